@@ -1,0 +1,38 @@
+# Notes
+
+## Open questions
+The brief is silent on these. Each says what the app does for now.
+
+1. **Is a client who has no checklist yet ready?** No, and they aren't late either. They can't take anyone's time, and nobody can take theirs, since no paper has been asked of them. The book flags them for the accountant.
+2. **Does a firm time stay firm if the list grows?** No. A new paper, or a tick that's taken back, puts it in pencil again, and it's open at once if the papers were already due. The client is told.
+3. **How late can a time be taken?** Until it starts. A practice may want a last quiet day, so that nobody is moved on their way in.
+4. **With several accountants, whose time is "the next free one"?** Anyone's. It's the earliest free time that starts later than the one that was lost.
+5. **Is there a limit on taking times, or on being moved?** No. A moved client's new time has its own due date, which may have passed already, so they can be moved again.
+
+## Rules that must always hold
+### Times
+- A client whose checklist is complete is never displaced, even if the last tick landed a moment earlier.
+- A time can only be taken from a client whose papers are still missing once they're due, and only by a client whose own list is complete.
+- Nobody is displaced unless a later time is free for them, and they get the next free one.
+- Neither client learns who the other is. No client learns anything of another's name, address or papers.
+- No time has two clients, and no client has two times to come.
+- A posted time, and the date on which it opens to others, never change.
+- Nobody books, takes, gives up or cancels a time that has started.
+- Staff can't move a client or hand their time to another. They can only call it off, which takes that time out of the book.
+- A client who is moved, or whose appointment is called off, is told.
+
+### Who may see and do what
+| | Sees | Does |
+|-|-|-|
+| Visitor | The practice's name | Joins as a client, or signs in |
+| Client | Their own time, checklist and updates, and the times that they could have | Pencils in a free time, takes an open one once ready, changes their time or gives it up |
+| Receptionist | The whole book, and every client's file | Ticks papers off, invites clients, pencils in a client who has no time, and takes a time out of the book |
+| Accountant | The same | All that a receptionist does. Also posts their own times, and decides what's on each checklist |
+| Admin | The same | All that an accountant does. Also sets up the practice, and gives roles |
+
+## Other rules
+- Papers are due a set number of days before a time, from 1 to 60, at the same hour on the office's clock. The accountant sets it when posting.
+- Times are shown on the office's clock, wherever the reader is. Its time zone has to be set before any time is posted, and can't change while there are times to come.
+- A ready client who takes an earlier time frees their own, and that counts as free for the client they displace.
+- Choosing a time that looked free never displaces anyone. If it has gone meanwhile, the client is told to choose again.
+- An accountant's times never overlap. Posting skips any that would, and any that have passed.
