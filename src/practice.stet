@@ -1,0 +1,26 @@
+// The practice's name, how to reach it, and its time zone.
+import calls { Edit }
+import tzdata
+import server/backend { Staff, User }
+import ./state { State }
+
+pub data Details { name: state.Name, contact: state.Contact, zone: Text }
+
+fn details_of(db: State) -> Details? {
+  db.practice.map(saved => Details { name: saved.name, contact: saved.contact, zone: saved.zone })
+}
+
+// It's none until an admin has set the practice up.
+export query details(_user: User?, db: State) -> Details? by anyone { details_of(db) }
+
+export query zones(_staff: Staff) -> List<Text> { tzdata.names() }
+
+export mutation save(staff: Staff, edit db: State, change: Edit<Details?>) -> Details? {
+  state.permit(staff, :run_practice)
+  Details { name, contact, zone } =
+    change.over(details_of(db)) else fail calls.invalid("Enter the practice's name.", field: "name")
+  if tzdata.load(zone) is none { fail calls.invalid("Choose a time zone from the list.") }
+
+  db.practice = state.Practice { name, contact, zone }
+  details_of(db)
+}

@@ -1,0 +1,43 @@
+import test_tabs { css, open_tab }
+import server/scenarios { TestClient, anonymous }
+import ./account { joined, signed_in }
+import ./main { play }
+import ./people { invited }
+
+const reed_and_lowe = Details {
+  name: "Reed & Lowe",
+  contact: "12 Mill Street, 555-0142",
+  zone: "UTC",
+}
+
+// Sets the practice up, and returns its admin.
+pub fn open_practice(zone: Str = "UTC") -> TestClient {
+  admin = signed_in("admin")
+  saved = admin.send(Server.practice.details())
+  _ = admin.send(Server.practice.save(Edit.of(saved, some(Details { ..reed_and_lowe, zone }))))
+  admin
+}
+
+test "an admin sets up the practice, and visitors see its name" with scenarios, test_tabs {
+  play(() => {
+    tab = signed_in("admin").open_tab("/practice")
+    tab.type("Name", "Reed & Lowe")
+    tab.type("Time zone", "America/Chicago")
+    tab.click("Save")
+    expect tab.texts(css(".brand")) == ["Reed & Lowe"]
+    expect anonymous().send(Server.practice.details())?.zone == "America/Chicago"
+    expect open_tab("/", browser: "visitor").is_visible("Reed & Lowe")
+  })
+}
+
+test "only an admin can set up the practice, and only in a real time zone" with scenarios {
+  play(() => {
+    saving = Server.practice.save(Edit.of(none, some(reed_and_lowe)))
+    for other in [joined("ann"), invited("max", :accountant).0] {
+      expect other.send(saving) fails e and e.kind is :forbidden
+    }
+
+    expect open_practice("Mars/Olympus") fails e
+      and e.message == "Choose a time zone from the list."
+  })
+}
