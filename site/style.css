@@ -12,6 +12,8 @@
 .account { display: flex; align-items: center; gap: .5rem; color: inherit; text-decoration: none }
 .eyebrow { color: var(--muted-foreground); font-size: .75rem; font-weight: 600; letter-spacing: .08em; text-transform: uppercase }
 .short-form { max-width: 32rem }
+.field-row { display: grid; grid-template-columns: repeat(auto-fit, minmax(7.5rem, 1fr)); gap: .75rem }
+.weekdays { display: flex; flex-wrap: wrap; gap: .4rem .9rem }
 
 /* Signing in */
 .welcome { display: grid; grid-template-columns: repeat(auto-fit, minmax(min(20rem, 100%), 1fr)); gap: 2rem 4rem; align-content: center; align-items: center; max-width: 60rem; min-height: 100dvh; margin-inline: auto; padding: 2rem 1.25rem }

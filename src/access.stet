@@ -3,6 +3,7 @@ part of state
 
 // The work that takes more than a place at the front desk.
 pub table Duty | least_role: Role | refusal: Str {
+  post_times   | :accountant      | "Only an accountant can post times."
   run_practice | :admin           | "Only an admin can do that."
 }
 

@@ -4,6 +4,8 @@ import server/two_worlds
 import ./account { joined, signed_in }
 import ./main { play }
 import ./people { invited }
+import ./practice { open_practice }
+import ./times { hours_on }
 
 // This fails if a user can see or change what's another's, or use what's only for staff. It finds
 // each export by itself, so keep it when you replace the example. If the app is meant to share
@@ -33,25 +35,38 @@ test "only staff can tell what a member's email address is" with scenarios {
   })
 }
 
-// List what a lower role may use after `except`, so that a route that's added later is refused too.
-const only_for_admins = """
-  /_calls/people/* /_calls/practice/* except /_calls/practice/details
-  /_calls/practice/zones /_calls/people/list /_calls/people/invite /_calls/people/withdraw
-  /_calls/people/set_disabled
+// Each list names what a role may use after `except`, so that a route that's added later is refused
+// too.
+const not_for_receptionists = """
+  /_calls/* except /_calls/account/* /_calls/reset/* /_calls/session /_calls/sign_out
+  /_calls/people/list /_calls/people/invite /_calls/people/withdraw /_calls/people/set_disabled
+  /_calls/practice/details /_calls/practice/zones /_calls/book/*
   """
 
-// This is called for each of two users, on one server. If the test can't make an export work, it
+const not_for_accountants = "/_calls/people/set_role /_calls/practice/save"
+
+// This is called for each of two clients, on one server. If the test can't make an export work, it
 // prints a line to add here, and a release waits for that.
 fn set_up_users(name: Str) -> Customer {
-  (user, signed_out, admin) = (joined(name), joined("old-{name}"), signed_in("admin"))
+  (client, signed_out, admin) = (joined(name), joined("old-{name}"), open_practice())
   expect signed_out.post("/_calls/sign_out", "").status() == 204
-  ((clerk, _), (leaver, leaver_id)) =
-    (invited("clerk-{name}", :receptionist), invited("left-{name}", :receptionist))
+  (clerk, _) = invited("clerk-{name}", :receptionist)
+  (accountant, _) = invited("accountant-{name}", :accountant)
+  (leaver, leaver_id) = invited("left-{name}", :receptionist)
+  _ = accountant.send(Server.times.post(hours_on(2, 9, 13)))
+
   Customer {
-    people: [user],
-    staff: [copy admin, copy clerk],  // They may see every user's data.
-    staff_only: ["/_calls/people/*", "/_calls/practice/save", "/_calls/practice/zones"],
-    refused: [(signed_out, "/_calls/account/me"), (clerk, only_for_admins)],
+    people: [client],
+    staff: [copy admin, copy accountant, copy clerk],  // They may see every client's data.
+    staff_only: [
+      "/_calls/book/*", "/_calls/people/*", "/_calls/practice/save", "/_calls/practice/zones",
+      "/_calls/times/*",
+    ],
+    refused: [
+      (signed_out, "/_calls/account/me"),
+      (clerk, not_for_receptionists),
+      (accountant, not_for_accountants),
+    ],
     leavers: [(leaver, admin.new_call(Server.people.set_disabled(leaver_id, true)))],
   }
 }

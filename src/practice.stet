@@ -1,7 +1,7 @@
 // The practice's name, how to reach it, and its time zone.
 import calls { Edit }
 import tzdata
-import server/backend { Staff, User }
+import server/backend { Staff, Tx, User }
 import ./state { State }
 
 pub data Details { name: state.Name, contact: state.Contact, zone: Text }
@@ -15,11 +15,21 @@ export query details(_user: User?, db: State) -> Details? by anyone { details_of
 
 export query zones(_staff: Staff) -> List<Text> { tzdata.names() }
 
-export mutation save(staff: Staff, edit db: State, change: Edit<Details?>) -> Details? {
+export mutation save(
+  staff: Staff,
+  edit db: State,
+  edit tx: Tx,
+  change: Edit<Details?>,
+) -> Details? {
   state.permit(staff, :run_practice)
   Details { name, contact, zone } =
     change.over(details_of(db)) else fail calls.invalid("Enter the practice's name.", field: "name")
   if tzdata.load(zone) is none { fail calls.invalid("Choose a time zone from the list.") }
+  if db.practice?.zone != zone and db.slots.all_by(it => it.start).after(tx.now).count() > 0 {
+    fail calls.invalid(
+      "The time zone can't change while there are times to come, since they'd all shift."
+    )
+  }
 
   db.practice = state.Practice { name, contact, zone }
   details_of(db)

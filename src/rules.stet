@@ -16,3 +16,19 @@ fn keep_office_rules(before: State, after: State, edit tx: Tx) {
   )
   proved require kept_practice
 }
+
+fn keep_slot_rules(before: State, after: State, edit tx: Tx) {
+  is_posted_properly = after.slots.all_changes(before.slots, (_, old_slot, new_slot) => {
+    slot = new_slot else return true
+    old_slot is none
+      and slot.accountant_id == tx.user_id
+      and tx.role >= Role.accountant.rank()
+      and tx.now < slot.starts_at
+  })
+
+  kept_posting = tx.keeps_rule(
+    "an accountant posts their own times, ahead, and they never change",
+    is_posted_properly,
+  )
+  proved require kept_posting
+}

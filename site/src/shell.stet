@@ -20,6 +20,9 @@ pub view Shell(children: view()) in Layout {
       <a class="brand" href="/"><Icon name={icons.stamp}/>{@details?.name else "Appointments"}</a>
       <nav>
         if @me.role is not :client {
+          <a href="/book" aria-current={current("book")}>
+            <Icon name={icons.calendar_days}/>"Book"
+          </a>
           <a href="/people" aria-current={current("people")}>
             <Icon name={icons.key_round}/>"People"
           </a>

@@ -1,0 +1,90 @@
+// The appointment book, a week at a time.
+import icons { Icon }
+import locale
+import time
+import ../../src/account
+import ../../src/book { Day, Entry, Week }
+import ../../src/practice
+import ./dates
+import ./post_times { PostTimes }
+import ./shell { Shell }
+
+view BookScreen(day: time.Date? = none) at "/book" in Shell {
+  live me = await Server.account.me()
+  live details = await Server.practice.details()
+  live week = await Server.book.week(day)
+  var is_posting = false
+
+  <title>"Book"</title>
+  <header>
+    <h1>{week_title(@week)}</h1>
+    <div class="row">
+      <WeekLinks monday={@week.monday}/>
+      if @me.duties.has(:post_times) and @details is not none {
+        <button class="primary" on.click={@is_posting = true}>
+          <Icon name={icons.plus}/>"Post times"
+        </button>
+      }
+    </div>
+  </header>
+  if @details is none {
+    <p class="alert">
+      if @me.duties.has(:run_practice) {
+        <span>
+          "Welcome. " <a href="/practice">"Set up the practice"</a> ", and then you can post times."
+        </span>
+      } else {
+        "An admin has to set up the practice before times can be posted."
+      }
+    </p>
+  }
+  if @week.days.all(it => it.entries.is_empty()) {
+    <p class="empty">"No times are posted for this week."</p>
+  } else {
+    <div class="week">
+      for one_day in @week.days if is_shown(one_day) {
+        <DayColumn day={one_day} is_today={one_day.date == @week.today}/>
+      }
+    </div>
+  }
+  if @is_posting { <PostTimes week={@week} on.close={@is_posting = false}/> }
+}
+
+fn week_title(week: Week) -> Text {
+  sunday = week.days.last()?.date else week.monday
+  "{locale.date(week.monday, :month_and_day)} – {locale.date(sunday)}"
+}
+
+// A Saturday or a Sunday only takes up room if it has times.
+fn is_shown(day: Day) -> Bool { day.date.weekday() <= 5 or not day.entries.is_empty() }
+
+view WeekLinks(monday: time.Date) {
+  <div class="row week-links">
+    if monday.plus_days(-7) is some(earlier) {
+      <a class="button icon" href="/book?day={earlier}" aria-label="Previous week">
+        <Icon name={icons.chevron_left}/>
+      </a>
+    }
+    <a class="button" href="/book">"This week"</a>
+    if monday.plus_days(7) is some(later) {
+      <a class="button icon" href="/book?day={later}" aria-label="Next week">
+        <Icon name={icons.chevron_right}/>
+      </a>
+    }
+  </div>
+}
+
+view DayColumn(day: Day, is_today: Bool) {
+  <div class="day" aria-current={if is_today { "date" }}>
+    <h2>{dates.short_day(day.date)}</h2>
+    for entry in day.entries { <EntryCard entry={entry}/> }
+    if day.entries.is_empty() { <p class="muted">"No times"</p> }
+  </div>
+}
+
+view EntryCard(entry: Entry) {
+  <div class="entry">
+    <time>{locale.time(entry.starts.time)}</time>
+    <small>"{entry.minutes} min · {entry.accountant}"</small>
+  </div>
+}

@@ -1,0 +1,88 @@
+// Posting times.
+import calls
+import time
+import server/backend { Staff, Tx }
+import ../share/posting { Posting }
+import ./office_clock { OfficeClock }
+import ./state { Slot, State }
+
+// Both limits are there to catch a mistyped date before it fills the book.
+const max_days_ahead = 730
+const max_times_at_once = 1_000
+
+// A time is skipped if it has passed, or overlaps one of the accountant's own.
+pub data Posted { added: Int, skipped: Int }
+
+export mutation post(staff: Staff, edit db: State, edit tx: Tx, plan: Posting) -> Posted {
+  state.permit(staff, :post_times)
+  if db.practice is none {
+    fail calls.invalid("An admin has to set up the practice, and its time zone, first.")
+  }
+
+  clock = OfficeClock(db.practice)
+  check_plan(plan, clock.when(tx.now).date)
+  var posted = Posted { added: 0, skipped: 0 }
+  for slot in planned_slots(plan, clock, staff.id) {
+    if slot.starts_at <= tx.now or overlaps_another(db, slot) {
+      posted.skipped += 1
+    } else {
+      db.slots.insert(tx.new_id(), slot)
+      posted.added += 1
+    }
+  }
+
+  if posted.added == 0 {
+    fail calls.invalid("Those times have passed, or overlap ones that you've posted.")
+  }
+
+  posted
+}
+
+fn check_plan(plan: Posting, today: time.Date) {
+  if plan.last_day < plan.first_day {
+    fail calls.invalid("The last day can't be before the first.")
+  }
+
+  if plan.last_day < today { fail calls.invalid("Those days have passed.") }
+  if time.days_between(today, plan.last_day) > max_days_ahead
+      or time.days_between(plan.first_day, plan.last_day) > posting.max_days {
+    fail calls.invalid("Post up to a year at once, and no more than two years ahead.")
+  }
+
+  if plan.days().is_empty() {
+    fail calls.invalid("None of those dates is on a day that you ticked.")
+  }
+
+  if plan.starts().is_empty() {
+    fail calls.invalid("No appointment of that length fits those hours.")
+  }
+
+  if plan.days().size * plan.starts().size > max_times_at_once {
+    fail calls.invalid("Post up to {max_times_at_once.with_commas()} times at once.")
+  }
+}
+
+fn planned_slots(plan: Posting, clock: OfficeClock, accountant_id: Str) -> List<Slot> {
+  var slots = List<Slot>()
+  for day in plan.days() {
+    due_day = day.plus_days(-plan.lead_days) else panic("the plan's dates are near today")
+    for start in plan.starts() {
+      starts_at = clock.moment(day, start)
+      slots.push(Slot {
+        accountant_id,
+        opens_at: clock.moment(due_day, start),
+        starts_at,
+        ends_at: starts_at + 1m * plan.minutes,
+      })
+    }
+  }
+
+  slots
+}
+
+// An accountant's times don't overlap, so only the last to start before this one ends could.
+fn overlaps_another(db: State, slot: Slot) -> Bool {
+  own = db.slots.all_by(it => it.diary).under(slot.accountant_id)
+  latest = own.before((slot.accountant_id, slot.ends_at)).reversed().limit(1).values()
+  latest.any(other => other.ends_at > slot.starts_at)
+}
