@@ -4,6 +4,7 @@ part of state
 // The work that takes more than a place at the front desk.
 pub table Duty | least_role: Role | refusal: Str {
   post_times   | :accountant      | "Only an accountant can post times."
+  write_lists  | :accountant      | "Only an accountant can change what's on a list."
   run_practice | :admin           | "Only an admin can do that."
 }
 
@@ -13,4 +14,29 @@ pub fn duties_of(rank: Int) -> List<Duty> {
 
 pub fn permit(staff: Staff, duty: Duty) {
   if staff.role < duty.least_role.rank() { fail calls.forbidden(duty.refusal) }
+}
+
+// Only staff can learn who the clients are, so these take a `Staff`.
+pub fn State.client_ids(self, _staff: Staff) -> List<Text> { @clients.all().keys() }
+
+pub fn State.email_of(self, _staff: Staff, client_id: Str) -> Text {
+  @clients.get(client_id) else fail calls.not_found("There's no such client.")
+}
+
+pub fn State.check_is_client(self, staff: Staff, id: Str) { _ = @email_of(staff, id) }
+
+// A client's affairs are between them and the staff.
+fn check_may_see(user: User, client_id: Str) {
+  claim succeeds == (user.id == client_id or user.role >= Role.receptionist.rank())
+
+  if user.id != client_id and user.role < Role.receptionist.rank() { fail calls.not_found() }
+}
+
+pub fn State.papers_of(self, user: User, client_id: Str) -> List<Paper> {
+  claim if succeeds {
+    user.id == client_id or user.role >= Role.receptionist.rank()
+  }
+
+  check_may_see(user, client_id)
+  @saved_papers(client_id)
 }

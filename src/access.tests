@@ -3,6 +3,7 @@ import server/scenarios { anonymous }
 import server/two_worlds
 import ./account { joined, signed_in }
 import ./main { play }
+import ./papers { ask_for_papers }
 import ./people { invited }
 import ./practice { open_practice }
 import ./times { hours_on }
@@ -40,7 +41,8 @@ test "only staff can tell what a member's email address is" with scenarios {
 const not_for_receptionists = """
   /_calls/* except /_calls/account/* /_calls/reset/* /_calls/session /_calls/sign_out
   /_calls/people/list /_calls/people/invite /_calls/people/withdraw /_calls/people/set_disabled
-  /_calls/practice/details /_calls/practice/zones /_calls/book/*
+  /_calls/practice/details /_calls/practice/zones /_calls/book/* /_calls/clients/*
+  /_calls/papers/set_received
   """
 
 const not_for_accountants = "/_calls/people/set_role /_calls/practice/save"
@@ -54,13 +56,14 @@ fn set_up_users(name: Str) -> Customer {
   (accountant, _) = invited("accountant-{name}", :accountant)
   (leaver, leaver_id) = invited("left-{name}", :receptionist)
   _ = accountant.send(Server.times.post(hours_on(2, 9, 13)))
+  ask_for_papers(accountant, name, ["W-2 for {name}", "Photo ID for {name}"])
 
   Customer {
     people: [client],
     staff: [copy admin, copy accountant, copy clerk],  // They may see every client's data.
     staff_only: [
-      "/_calls/book/*", "/_calls/people/*", "/_calls/practice/save", "/_calls/practice/zones",
-      "/_calls/times/*",
+      "/_calls/book/*", "/_calls/clients/*", "/_calls/papers/*", "/_calls/people/*",
+      "/_calls/practice/save", "/_calls/practice/zones", "/_calls/times/*",
     ],
     refused: [
       (signed_out, "/_calls/account/me"),

@@ -4,6 +4,7 @@
 //
 // Nothing here sets a password or an address, since whoever can do that can sign in as anyone, and
 // read what's private to them. People choose their own passwords, by a link that's mailed to them.
+import calls
 import server/backend { After, Staff, Tx }
 import server/members
 import server/password_reset
@@ -65,18 +66,30 @@ Invitation is backend.Change {
     member = password_reset.invite(edit tx, @email, members.as_staff(staff), database)
     members.set_role(edit tx, member.id, @role.rank(), members.as_staff(staff), database)
     db.names.put(member.id, @name)
+    record_role(edit db, tx, member.id, @role)
   }
 }
 
 // Removes someone who hasn't accepted, which ends their link and frees their address.
 export mutation withdraw(staff: Staff, edit db: State, edit tx: Tx, id: Text) {
   members.withdraw_invitation(edit tx, id, members.as_staff(staff), database)
+  if db.checklists.has(id) {
+    fail calls.invalid("The practice has begun a file on them. Disable their account instead.")
+  }
+
   db.names.remove(id)
+  db.remove_client(id)
 }
 
-export mutation set_role(staff: Staff, edit _db: State, edit tx: Tx, id: Text, role: Role) {
+export mutation set_role(staff: Staff, edit db: State, edit tx: Tx, id: Text, role: Role) {
   state.permit(staff, :run_practice)
   members.set_role(edit tx, id, role.rank(), members.as_staff(staff), database)
+  record_role(edit db, tx, id, role)
+}
+
+fn record_role(edit db: State, tx: Tx, id: Str, role: Role) {
+  member = tx.members.get(id) else fail calls.not_found()
+  if role is :client { db.add_client(id, member.name) } else { db.remove_client(id) }
 }
 
 // For someone who has left. They're signed out and can't sign in, and their rows stay.

@@ -4,6 +4,8 @@ import server/http
 import ./account
 import ./account_mail
 import ./book
+import ./clients
+import ./papers
 import ./people
 import ./practice
 import ./reset
@@ -21,6 +23,8 @@ pub fn config() -> http.Config {
 pub fn add(edit router: backend.Router) {
   account.add_routes(edit router)
   book.add_routes(edit router)
+  clients.add_routes(edit router)
+  papers.add_routes(edit router)
   people.add_routes(edit router)
   practice.add_routes(edit router)
   reset.add_routes(edit router)

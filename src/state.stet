@@ -3,10 +3,12 @@ part access
 part rules
 
 import calls
-import server/backend { Staff }
+import server/backend { Staff, User }
 import server/members
+import server/private_rows { Private }
 import server/saved_state { Tx }
 import server/store
+import ./checklist { Paper }
 import ./roles { Role }
 
 // A form shows the message that follows each `where`.
@@ -36,25 +38,23 @@ pub SlotIndexes is store.Indexes<Text, Slot> {
 pub type State {
   pub practice: Practice? = none,                      // It's none until an admin has set it up.
   pub names: store.Table<Text, Name> = store.Table(),  // by user id
+  clients: store.Table<Text, Text> = store.Table(),    // each client's email address, by their id
   pub slots: store.Table<Text, Slot, store.InMemory, SlotIndexes> = store.Table(),
+  pub checklists: store.Table<Text, Private<List<Paper>>> = store.Table(),  // by client id
 }
 
 pub State is store.Tables
 
-pub State is saved_state.Stored {
-  keeps_members = true
-  keeps_jobs = true
-  staff_role = Role.receptionist.rank()  // The lowest rank for an export that takes `Staff`.
+// A query on the store can't read the accounts, so whatever gives or takes the role of client
+// records that here too.
+pub fn State.add_client(edit self, id: Str, email: Str) { @clients.put(id, email) }
+pub fn State.remove_client(edit self, id: Str) { @clients.remove(id) }
 
-  // This runs after every change, whichever mutation, job or sign-up made it. If a rule is broken,
-  // nothing is saved.
-  fn rules(before: State, after: State, edit tx: Tx) {
-    // A new table won't compile until it's listed here, as a reminder to give it rules.
-    State { practice: _, names: _, slots: _ } = after
-
-    keep_office_rules(before, after, edit tx)
-    keep_slot_rules(before, after, edit tx)
-  }
+// The rules and the booking code need any client's papers, whoever is asking. Other modules can't
+// call this, and go through `papers_of`.
+fn State.saved_papers(self, client_id: Str) -> List<Paper> {
+  stored = @checklists.get(client_id) else return []
+  stored.read(private_rows.read_as(client_id)) else []
 }
 
 pub const database = saved_state.Database<State>.new()

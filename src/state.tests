@@ -1,6 +1,8 @@
 // These tests break each rule in rules.stet on purpose. The mutations never do, so nothing else
 // would notice if a rule were weakened or removed.
 
+import ./checklist { PaperName }
+
 const now = Moment.epoch() + 1_000h
 
 // A time of Max's that starts this long from now, and opens to others three days before that.
@@ -16,7 +18,15 @@ fn slot_in(wait: Duration) -> Slot {
 fn sample_state() -> State {
   var db = State {}
   db.slots.put("tomorrow", slot_in(24h))
+  give_list(edit db, "ann", [paper("W-2", now)])
+  give_list(edit db, "bo", [paper("W-2", none)])
   db
+}
+
+fn paper(name: PaperName, received_at: Moment?) -> Paper { Paper { id: name, name, received_at } }
+
+fn give_list(edit db: State, client_id: Str, take papers: List<Paper>) {
+  db.checklists.put(client_id, Private(client_id, papers))
 }
 
 // Returns the name of the rule that this edit breaks, if any.
@@ -49,4 +59,19 @@ test "an accountant posts their own times, ahead, and they never change" {
   expect broken_rule("ada", :admin, db => db.slots.put("new", slot_in(1h))) == rule
   expect broken_rule("max", :accountant, db => db.slots.put("new", slot_in(0s))) == rule
   expect broken_rule("max", :accountant, db => db.slots.put("tomorrow", slot_in(25h))) == rule
+}
+
+test "only staff can tick a paper off" {
+  expect broken_rule("rita", :receptionist, db => give_list(edit db, "bo", [paper("W-2", now)]))
+    is none
+  expect broken_rule("bo", :client, db => give_list(edit db, "bo", [paper("W-2", now)]))
+    == "only staff can tick a paper off"
+}
+
+test "only an accountant decides what's on a list" {
+  rule = "only an accountant decides what's on a list"
+  expect broken_rule("max", :accountant, db => give_list(edit db, "bo", [])) is none
+  expect broken_rule("rita", :receptionist, db => give_list(edit db, "bo", [paper("1099", none)]))
+    == rule
+  expect broken_rule("rita", :receptionist, db => db.checklists.remove("bo")) == rule
 }

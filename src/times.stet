@@ -22,7 +22,11 @@ export mutation post(staff: Staff, edit db: State, edit tx: Tx, plan: Posting) -
   clock = OfficeClock(db.practice)
   check_plan(plan, clock.when(tx.now).date)
   var posted = Posted { added: 0, skipped: 0 }
-  for slot in planned_slots(plan, clock, staff.id) {
+  for slot in planned_slots(plan, clock, tx.user_id) {
+    invariant every id: Text {
+      if (old db).slots.has(id) { db.slots.row(id) == (old db).slots.row(id) }
+    }
+
     if slot.starts_at <= tx.now or overlaps_another(db, slot) {
       posted.skipped += 1
     } else {
@@ -63,6 +67,8 @@ fn check_plan(plan: Posting, today: time.Date) {
 }
 
 fn planned_slots(plan: Posting, clock: OfficeClock, accountant_id: Str) -> List<Slot> {
+  claim every slot in result { slot.accountant_id == accountant_id }
+
   var slots = List<Slot>()
   for day in plan.days() {
     due_day = day.plus_days(-plan.lead_days) else panic("the plan's dates are near today")

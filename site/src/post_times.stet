@@ -11,7 +11,7 @@ import ../../src/times
 import ./layout { Field }
 
 pub view PostTimes(week: Week, on.close) {
-  var draft = Draft.of(suggestion(week))
+  var draft = Draft<Posting>.blank().preset((edit new) => new.set(suggestion(week)))
   live count = @draft.value().map(plan => plan.days().size * plan.starts().size) else 0
 
   action post(plan: Posting) {

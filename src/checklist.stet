@@ -1,0 +1,24 @@
+// A client's list of papers, and what it means for them.
+
+pub type PaperName = Text
+  where not it.is_blank() and it.char_count() <= 120, "Name each paper in up to 120 characters."
+
+pub data Paper { key id: Text, name: PaperName, received_at: Moment? = none }
+
+// A client who hasn't been asked for anything is neither ready nor late.
+pub type Standing = no_list | missing | complete
+
+pub fn standing(papers: [Paper]) -> Standing {
+  claim (result is :missing) == (any paper in papers { paper.received_at is none })
+  claim (result is :complete)
+    == (papers.size > 0 and every paper in papers { paper.received_at is not none })
+
+  if papers.is_empty() { return :no_list }
+  if papers.any(paper => paper.received_at is none) { :missing } else { :complete }
+}
+
+pub data Progress { received: Int, asked: Int }
+
+pub fn progress(papers: [Paper]) -> Progress {
+  Progress { received: papers.count(paper => paper.received_at is not none), asked: papers.size }
+}

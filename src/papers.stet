@@ -1,0 +1,71 @@
+// Asking a client for papers, and ticking them off as they arrive.
+import calls
+import time
+import unicode
+import server/backend { Staff, Tx, User }
+import server/private_rows { Private }
+import ./checklist { Paper, PaperName }
+import ./office_clock { OfficeClock }
+import ./state { State }
+
+pub data ListedPaper { key id: Text, name: Text, received_on: time.Date? }
+
+pub fn listed(papers: [Paper], clock: OfficeClock) -> List<ListedPaper> {
+  papers.map(paper => ListedPaper {
+    id: paper.id,
+    name: paper.name,
+    received_on: paper.received_at.map(at => clock.when(at).date),
+  })
+}
+
+// A paper that's on the list already is left as it is.
+export mutation ask_for(
+  staff: Staff,
+  edit db: State,
+  edit tx: Tx,
+  client_id: Text,
+  names: List<PaperName>,
+) {
+  state.permit(staff, :write_lists)
+  db.check_is_client(staff, client_id)
+  if names.is_empty() { fail calls.invalid("Name at least one paper.") }
+
+  var papers = db.papers_of(User.of_staff(staff), client_id)
+  for name in names {
+    if papers.any(paper => unicode.name_key(paper.name) == unicode.name_key(name)) { continue }
+    papers.push(Paper { id: tx.new_id(), name })
+  }
+
+  save(edit db, client_id, papers)
+}
+
+export mutation remove(staff: Staff, edit db: State, paper_id: Text, client_id: Text) {
+  state.permit(staff, :write_lists)
+  var papers = db.papers_of(User.of_staff(staff), client_id)
+  _ = papers.remove(position_of(papers, paper_id))
+  save(edit db, client_id, papers)
+}
+
+// Two people may tick the same paper. The first tick's time is kept.
+export mutation set_received(
+  staff: Staff,
+  edit db: State,
+  edit tx: Tx,
+  paper_id: Text,
+  client_id: Text,
+  is_received: Bool,
+) {
+  var papers = db.papers_of(User.of_staff(staff), client_id)
+  edit paper = papers[position_of(papers, paper_id)]
+  paper.received_at = if is_received { paper.received_at else tx.now } else { none }
+  save(edit db, client_id, papers)
+}
+
+fn position_of(papers: [Paper], paper_id: Str) -> Int {
+  papers.find_where(paper => paper.id == paper_id)
+    else fail calls.not_found("That paper is no longer on their list.")
+}
+
+fn save(edit db: State, client_id: Str, take papers: List<Paper>) {
+  db.checklists.put(client_id, Private(client_id, papers))
+}
