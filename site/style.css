@@ -6,6 +6,7 @@
 :root {
   --font-heading: "Iowan Old Style", "Palatino Linotype", Palatino, Georgia, "Liberation Serif", serif;
   --radius: 8px;
+  --firm: light-dark(#1d6b45, #74d0a0);
 }
 
 .brand { font-family: var(--font-heading); font-size: 1.15rem }
@@ -14,6 +15,18 @@
 .short-form { max-width: 32rem }
 .field-row { display: grid; grid-template-columns: repeat(auto-fit, minmax(7.5rem, 1fr)); gap: .75rem }
 .weekdays { display: flex; flex-wrap: wrap; gap: .4rem .9rem }
+.two-columns { display: grid; grid-template-columns: repeat(auto-fit, minmax(min(24rem, 100%), 1fr)); gap: 1.25rem; align-items: start }
+.card-title { display: flex; flex-wrap: wrap; align-items: center; justify-content: space-between; gap: .5rem }
+.email { display: block; color: var(--muted-foreground) }
+
+/* Checklists */
+.papers { margin: 0; padding: 0; list-style: none }
+.papers:empty { display: none }
+.papers li { display: flex; align-items: center; gap: .6rem; min-height: 2.75rem; border-top: 1px solid var(--border); overflow-wrap: anywhere }
+.papers li > :is(label, span) { flex: 1; padding-block: .6rem }
+.papers small { color: var(--muted-foreground); white-space: nowrap }
+.ask { gap: .6rem; padding-top: 1rem; border-top: 1px solid var(--border) }
+.bundles { --gap: .35rem }
 
 /* Signing in */
 .welcome { display: grid; grid-template-columns: repeat(auto-fit, minmax(min(20rem, 100%), 1fr)); gap: 2rem 4rem; align-content: center; align-items: center; max-width: 60rem; min-height: 100dvh; margin-inline: auto; padding: 2rem 1.25rem }

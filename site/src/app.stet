@@ -5,6 +5,8 @@ import site
 import ./layout { Layout }
 import ./account_screen
 import ./book_screen
+import ./clients_screen
+import ./file_screen
 import ./home_screen
 import ./people_screen
 import ./practice_screen

@@ -23,6 +23,9 @@ pub view Shell(children: view()) in Layout {
           <a href="/book" aria-current={current("book")}>
             <Icon name={icons.calendar_days}/>"Book"
           </a>
+          <a href="/clients" aria-current={current("clients")}>
+            <Icon name={icons.folder_open}/>"Clients"
+          </a>
           <a href="/people" aria-current={current("people")}>
             <Icon name={icons.key_round}/>"People"
           </a>

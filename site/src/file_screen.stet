@@ -1,0 +1,79 @@
+// One client's file, where the desk ticks off their papers.
+import icons { Icon }
+import locale
+import widgets/dialog
+import ../../src/account
+import ../../src/clients { File }
+import ../../src/papers { ListedPaper }
+import ./ask_for_papers { AskForPapers }
+import ./progress { ProgressBar }
+import ./shell { Shell }
+
+view FileScreen(id: Text) at "/clients/{id}" in Shell {
+  live me = await Server.account.me()
+  live file = await Server.clients.file(id)
+
+  <title>{@file.client.name}</title>
+  <hgroup>
+    <h1>{@file.client.name}</h1>
+    <p>{@file.client.email}</p>
+  </hgroup>
+  <div class="two-columns">
+    <Checklist file={@file} may_edit={@me.duties.has(:write_lists)}/>
+  </div>
+}
+
+view Checklist(file: File, may_edit: Bool) {
+  <div class="card stack">
+    <div class="card-title">
+      <h2>"Papers"</h2>
+      <ProgressBar progress={file.client.progress}/>
+    </div>
+    if file.papers.is_empty() {
+      <p class="muted">"Their time can't become firm until an accountant has given them a list."</p>
+    }
+    <ul class="papers" tabindex="-1">
+      for paper in file.papers {
+        <PaperRow paper={paper} client_id={file.client.id} may_edit={may_edit}/>
+      }
+    </ul>
+    if may_edit { <AskForPapers file={file}/> }
+  </div>
+}
+
+view PaperRow(paper: ListedPaper, client_id: Str, may_edit: Bool) {
+  // The box shows the tick that's being saved. If the server refuses, the box goes back.
+  live is_received = Server.papers.set_received.pending_for(paper.id)?.is_received
+    else (paper.received_on is not none)
+
+  <li>
+    <label>
+      <input
+        type="checkbox"
+        checked={@is_received}
+        on.change={Server.papers.set_received(paper.id, client_id, checked)}
+      />
+      {paper.name}
+    </label>
+    if paper.received_on is some(day) {
+      <small>"Received {locale.date(day, :month_and_day)}"</small>
+    }
+    if may_edit {
+      <button
+        class="ghost icon small"
+        aria-label="Remove {paper.name}"
+        on.click={
+          if await dialog.confirm(
+            "Take {paper.name} off their list?",
+            accept: "Remove",
+            is_destructive: true,
+          ) {
+            await Server.papers.remove(paper.id, client_id)
+          }
+        }
+      >
+        <Icon name={icons.x}/>
+      </button>
+    }
+  </li>
+}

@@ -1,0 +1,57 @@
+import test_tabs { css }
+import server/scenarios { becomes_true, wait }
+import ./account { joined }
+import ./main { play }
+import ./papers { ask_for_papers, file_of, ticking }
+import ./people { invited }
+import ./practice { open_practice }
+
+with scenarios, test_tabs
+
+test "an accountant builds a list from a bundle and their own words, and removes a paper" {
+  play(() => {
+    (admin, _) = (open_practice(), joined("ann"))
+    tab = admin.open_tab("/clients")
+    tab.click("ann")
+    tab.click("Add to their list")
+    expect tab.is_visible("Name at least one paper.")
+
+    tab.click("Investor")
+    tab.type("Ask for papers", "Boat sale contract")
+    tab.press("enter")
+    tab.click("Add to their list")
+    expect tab.texts(css(".papers label")) == ["1099-B", "1099-DIV", "Boat sale contract"]
+
+    tab.click("Remove 1099-DIV")
+    tab.click("Remove")
+    expect tab.texts(css(".papers label")) == ["1099-B", "Boat sale contract"]
+    expect tab.is_visible("0 of 2 in")
+  })
+}
+
+test "a receptionist's tick shows on a colleague's screen, and they aren't offered the list" {
+  play(() => {
+    (admin, (rita, _), _, _) =
+      (open_practice(), invited("rita", :receptionist), joined("ann"), joined("bo"))
+    ask_for_papers(admin, "ann", ["W-2", "Photo ID", "1099-B"])
+    (office, desk) = (admin.open_tab("/clients"), rita.open_tab("/clients"))
+    desk.click("ann")
+    desk.click("Photo ID")
+    expect desk.texts(css(".papers small")) == ["Received Mar 1"]
+    expect not desk.is_visible("Add to their list") and not desk.is_visible("Remove W-2")
+    expect becomes_true(5s, () => office.texts(css(".progress")) == ["1 of 3 in", "No list yet"])
+  })
+}
+
+test "a tick that can't be saved goes back, and says so" {
+  play(() => {
+    (admin, _) = (open_practice(), joined("ann"))
+    ask_for_papers(admin, "ann", ["W-2"])
+    tab = admin.open_tab("/clients/{file_of(admin, "ann").client.id}")
+    tab.set_network(:offline)
+    tab.click("W-2")
+    expect tab.is_checked("W-2") and tab.is_visible("0 of 1 in")
+    wait(1m)
+    expect not tab.is_checked("W-2") and tab.has_text(css("body"), "The server can't be reached")
+  })
+}
