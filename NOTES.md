@@ -35,4 +35,5 @@ The brief is silent on these. Each says what the app does for now.
 - Times are shown on the office's clock, wherever the reader is. Its time zone has to be set before any time is posted, and can't change while there are times to come.
 - A ready client who takes an earlier time frees their own, and that counts as free for the client they displace.
 - Choosing a time that looked free never displaces anyone. If it has gone meanwhile, the client is told to choose again.
+- A client who has an appointment to come can't be given a staff role.
 - An accountant's times never overlap. Posting skips any that would, and any that have passed.

@@ -25,6 +25,10 @@ pub fn State.email_of(self, _staff: Staff, client_id: Str) -> Text {
 
 pub fn State.check_is_client(self, staff: Staff, id: Str) { _ = @email_of(staff, id) }
 
+pub fn State.has_file(self, _staff: Staff, id: Str) -> Bool {
+  @checklists.has(id) or @bookings.has(id)
+}
+
 // A client's affairs are between them and the staff.
 fn check_may_see(user: User, client_id: Str) {
   claim succeeds == (user.id == client_id or user.role >= Role.receptionist.rank())
@@ -39,4 +43,18 @@ pub fn State.papers_of(self, user: User, client_id: Str) -> List<Paper> {
 
   check_may_see(user, client_id)
   @saved_papers(client_id)
+}
+
+pub fn State.time_of(self, user: User, client_id: Str, now: Moment) -> Held? {
+  claim if succeeds {
+    user.id == client_id or user.role >= Role.receptionist.rank()
+  }
+
+  check_may_see(user, client_id)
+  @held_by(client_id, now)
+}
+
+// Anyone may know which times are free. They're in order, earliest first.
+pub fn State.free_times(self, now: Moment) -> List<(Text, Slot)> {
+  @slots.all_by(it => it.start).after(now).to_list().filter(((id, _)) => @holder_of(id) is none)
 }

@@ -7,6 +7,7 @@ import ./papers { ask_for_papers }
 import ./people { invited }
 import ./practice { open_practice }
 import ./times { hours_on }
+import ./appointment
 
 // This fails if a user can see or change what's another's, or use what's only for staff. It finds
 // each export by itself, so keep it when you replace the example. If the app is meant to share
@@ -17,6 +18,10 @@ test "each route keeps users apart" with scenarios {
     :shared("/_calls/account/join"),
     :shared("/_calls/reset/*"),
     :shared("/_calls/practice/details"),
+
+    // Every client chooses from the same times. The tests below check that those name no client.
+    :shared("/_calls/appointment/choices"),
+    :shared_input("/_calls/appointment/pencil_in", "time_id"),
   ])
 }
 
@@ -42,7 +47,7 @@ const not_for_receptionists = """
   /_calls/* except /_calls/account/* /_calls/reset/* /_calls/session /_calls/sign_out
   /_calls/people/list /_calls/people/invite /_calls/people/withdraw /_calls/people/set_disabled
   /_calls/practice/details /_calls/practice/zones /_calls/book/* /_calls/clients/*
-  /_calls/papers/set_received
+  /_calls/papers/set_received /_calls/appointment/mine /_calls/appointment/choices
   """
 
 const not_for_accountants = "/_calls/people/set_role /_calls/practice/save"
@@ -57,6 +62,9 @@ fn set_up_users(name: Str) -> Customer {
   (leaver, leaver_id) = invited("left-{name}", :receptionist)
   _ = accountant.send(Server.times.post(hours_on(2, 9, 13)))
   ask_for_papers(accountant, name, ["W-2 for {name}", "Photo ID for {name}"])
+  client.send(
+    Server.appointment.pencil_in(client.send(Server.appointment.choices())[0].time.id, none)
+  )
 
   Customer {
     people: [client],

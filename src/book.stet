@@ -3,11 +3,11 @@ import calls
 import time
 import server/backend { Now, Staff }
 import ../share/posting { LeadDays }
-import ./account
-import ./office_clock { OfficeClock, When }
+import ./listed_time { ListedTime }
+import ./office_clock { OfficeClock }
 import ./state { Slot, State }
 
-pub data Entry { key id: Text, starts: When, minutes: Int, accountant: Text, has_started: Bool }
+pub data Entry { time: ListedTime, has_started: Bool }
 pub data Day { key date: time.Date, entries: List<Entry> }
 
 // `days` runs from Monday to Sunday. `lead_days` is what the posting form suggests.
@@ -26,19 +26,13 @@ export query week(_staff: Staff, db: State, now: Now, day: time.Date?) -> Week {
     db.slots.all_by(it => it.start).from(clock.start_of(monday)).before(clock.start_of(next_monday))
   entries = in_week.map(row => entry(db, clock, now, row.key(), row.value()))
   days = monday.through(next_monday)[..7]
-    .map(date => Day { date, entries: entries.filter(it => it.starts.date == date) })
+    .map(date => Day { date, entries: entries.filter(it => it.time.starts.date == date) })
 
   Week { monday, today, days, lead_days: last_lead_days(db, clock) else usual_lead_days }
 }
 
 fn entry(db: State, clock: OfficeClock, now: Moment, id: Str, slot: Slot) -> Entry {
-  Entry {
-    id,
-    starts: clock.when(slot.starts_at),
-    minutes: slot.minutes(),
-    accountant: account.name_of(db, slot.accountant_id),
-    has_started: slot.starts_at <= now,
-  }
+  Entry { time: ListedTime(db, clock, id, slot), has_started: slot.starts_at <= now }
 }
 
 // Ids are in the order that they were made, so the last is the time that was posted last.

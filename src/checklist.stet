@@ -22,3 +22,13 @@ pub data Progress { received: Int, asked: Int }
 pub fn progress(papers: [Paper]) -> Progress {
   Progress { received: papers.count(paper => paper.received_at is not none), asked: papers.size }
 }
+
+// How surely a client has their time.
+pub type Hold = awaiting_list | penciled | open | firm
+
+pub table hold(standing: Standing, is_due: Bool) -> Hold {
+  :no_list  | _     => :awaiting_list
+  :missing  | false => :penciled
+  :missing  | true  => :open
+  :complete | _     => :firm
+}

@@ -5,7 +5,7 @@
 // Nothing here sets a password or an address, since whoever can do that can sign in as anyone, and
 // read what's private to them. People choose their own passwords, by a link that's mailed to them.
 import calls
-import server/backend { After, Staff, Tx }
+import server/backend { After, Staff, Tx, User }
 import server/members
 import server/password_reset
 import ./account
@@ -73,7 +73,7 @@ Invitation is backend.Change {
 // Removes someone who hasn't accepted, which ends their link and frees their address.
 export mutation withdraw(staff: Staff, edit db: State, edit tx: Tx, id: Text) {
   members.withdraw_invitation(edit tx, id, members.as_staff(staff), database)
-  if db.checklists.has(id) {
+  if db.has_file(staff, id) {
     fail calls.invalid("The practice has begun a file on them. Disable their account instead.")
   }
 
@@ -84,6 +84,10 @@ export mutation withdraw(staff: Staff, edit db: State, edit tx: Tx, id: Text) {
 export mutation set_role(staff: Staff, edit db: State, edit tx: Tx, id: Text, role: Role) {
   state.permit(staff, :run_practice)
   members.set_role(edit tx, id, role.rank(), members.as_staff(staff), database)
+  if role is not :client and db.time_of(User.of_staff(staff), id, tx.now) is not none {
+    fail calls.invalid("They have an appointment as a client. Call that off first.")
+  }
+
   record_role(edit db, tx, id, role)
 }
 

@@ -10,7 +10,7 @@ pub State is saved_state.Stored {
 
   fn rules(before: State, after: State, edit tx: Tx) {
     // A new table won't compile until it's listed here, as a reminder to give it rules.
-    State { practice, names, clients: _, slots: _, checklists } = after
+    State { practice, names, clients: _, slots: _, checklists, bookings, visits: _ } = after
     is_staff = tx.role >= Role.receptionist.rank()
 
     is_own_name = names.all_changes(before.names, (id, _, _) => id == tx.user_id)
@@ -39,6 +39,24 @@ pub State is saved_state.Stored {
       asks_for_the_same(before, after) or tx.role >= Role.accountant.rank(),
     )
     proved require kept_lists
+
+    is_to_come = bookings.all_new_values(
+      before.bookings,
+      booking => booking.slot_id,
+      id => after.is_to_come(id, tx.now),
+    )
+    kept_to_come = tx.keeps_rule("nobody books a time that has started", is_to_come)
+    proved require kept_to_come
+
+    kept_past = tx.keeps_rule(
+      "a time that has started stays in the book, with its client",
+      keeps_the_past(before, after, tx.now),
+    )
+    proved require kept_past
+
+    is_own = bookings.all_changes(before.bookings, (id, _, _) => id == tx.user_id)
+    kept_own = tx.keeps_rule("only a client can change their time", is_own)
+    proved require kept_own
   }
 }
 
@@ -57,4 +75,18 @@ fn asks_for_the_same(before: State, after: State) -> Bool {
     after.saved_papers(id).map(paper => paper.name)
       == before.saved_papers(id).map(paper => paper.name)
   })
+}
+
+fn State.is_to_come(self, slot_id: Str, now: Moment) -> Bool {
+  @slots.get(slot_id) is some(slot) and now < slot.starts_at
+}
+
+fn keeps_the_past(before: State, after: State, now: Moment) -> Bool {
+  keeps_times = after.slots.all_old_rows(before.slots, slot => now < slot.starts_at)
+  keeps_clients = after.bookings.all_changes(before.bookings, (id, old_booking, _) => {
+    had = old_booking else return true
+    before.is_to_come(had.slot_id, now) or after.visits.get(had.slot_id) == id
+  })
+
+  keeps_times and keeps_clients
 }

@@ -1,5 +1,6 @@
 // What the server saves. rules.stet says how it may change, and access.stet who may see it.
 part access
+part booking
 part rules
 
 import calls
@@ -35,12 +36,27 @@ pub SlotIndexes is store.Indexes<Text, Slot> {
   }
 }
 
+pub data Booking { slot_id: Text }
+
+pub data BookingIndexes { slot: store.Index<Text> }
+
+pub BookingIndexes is store.Indexes<Text, Booking> {
+  fn add_keys(edit self, _client_id: Text, booking: Booking) { @slot.add_unique(booking.slot_id) }
+}
+
 pub type State {
   pub practice: Practice? = none,                      // It's none until an admin has set it up.
   pub names: store.Table<Text, Name> = store.Table(),  // by user id
   clients: store.Table<Text, Text> = store.Table(),    // each client's email address, by their id
   pub slots: store.Table<Text, Slot, store.InMemory, SlotIndexes> = store.Table(),
   pub checklists: store.Table<Text, Private<List<Paper>>> = store.Table(),  // by client id
+
+  // Each client's latest booking, by their id. So a client can't have two times to come, and the
+  // unique index keeps a time from having two clients.
+  bookings: store.Table<Text, Booking, store.InMemory, BookingIndexes> = store.Table(),
+
+  // Who had each past time, by its id, if they've booked again since.
+  visits: store.Table<Text, Text> = store.Table(),
 }
 
 pub State is store.Tables

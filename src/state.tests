@@ -17,10 +17,19 @@ fn slot_in(wait: Duration) -> Slot {
 
 fn sample_state() -> State {
   var db = State {}
+  db.slots.put("last week", slot_in(-168h))
+  db.slots.put("yesterday", slot_in(-24h))
   db.slots.put("tomorrow", slot_in(24h))
+  db.slots.put("next week", slot_in(168h))
+  book(edit db, "ann", "yesterday")
+  book(edit db, "bo", "tomorrow")
   give_list(edit db, "ann", [paper("W-2", now)])
   give_list(edit db, "bo", [paper("W-2", none)])
   db
+}
+
+fn book(edit db: State, client_id: Str, slot_id: Str) {
+  db.bookings.put(client_id, Booking { slot_id })
 }
 
 fn paper(name: PaperName, received_at: Moment?) -> Paper { Paper { id: name, name, received_at } }
@@ -74,4 +83,23 @@ test "only an accountant decides what's on a list" {
   expect broken_rule("rita", :receptionist, db => give_list(edit db, "bo", [paper("1099", none)]))
     == rule
   expect broken_rule("rita", :receptionist, db => db.checklists.remove("bo")) == rule
+}
+
+test "nobody books a time that has started" {
+  rule = "nobody books a time that has started"
+  expect broken_rule("cy", :client, db => book(edit db, "cy", "next week")) is none
+  slot_id = each("last week", "unknown")
+  expect broken_rule("cy", :client, db => book(edit db, "cy", slot_id)) == rule
+}
+
+test "a time that has started stays in the book, with its client" {
+  rule = "a time that has started stays in the book, with its client"
+  expect broken_rule("ann", :client, db => db.release("ann", now)) is none
+  expect broken_rule("ann", :client, db => db.bookings.remove("ann")) == rule
+  expect broken_rule("max", :accountant, db => db.slots.remove("last week")) == rule
+}
+
+test "only a client can change their time" {
+  expect broken_rule("bo", :client, db => book(edit db, "cy", "next week"))
+    == "only a client can change their time"
 }

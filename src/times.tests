@@ -65,7 +65,7 @@ test "posting skips times that have passed or overlap, but not another accountan
     expect max.send(Server.times.post(hours_on(1, 12, 13))).added == 1
     expect max.send(Server.times.post(longer)) fails e and e.message.contains("overlap")
     expect admin.send(Server.times.post(hours_on(1, 10, 11))).added == 1
-    expect entries_on(max, 1).map(it => it.starts.time.hour) == [10, 10, 11, 12, 13]
+    expect entries_on(max, 1).map(it => it.time.starts.time.hour) == [10, 10, 11, 12, 13]
   })
 }
 

@@ -43,6 +43,7 @@ pub view AskForPapers(file: File) {
     }
   }
 
+  // allow(unchecked-edit): this form only adds to the list, and replaces nothing.
   <form
     class="ask"
     on.submit={

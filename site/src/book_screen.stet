@@ -77,14 +77,14 @@ view WeekLinks(monday: time.Date) {
 view DayColumn(day: Day, is_today: Bool) {
   <div class="day" aria-current={if is_today { "date" }}>
     <h2>{dates.short_day(day.date)}</h2>
-    for entry in day.entries { <EntryCard entry={entry}/> }
+    for entry in day.entries key entry.time.id { <EntryCard entry={entry}/> }
     if day.entries.is_empty() { <p class="muted">"No times"</p> }
   </div>
 }
 
 view EntryCard(entry: Entry) {
   <div class="entry">
-    <time>{locale.time(entry.starts.time)}</time>
-    <small>"{entry.minutes} min · {entry.accountant}"</small>
+    <time>{locale.time(entry.time.starts.time)}</time>
+    <small>"{entry.time.minutes} min · {entry.time.accountant}"</small>
   </div>
 }

@@ -1,0 +1,54 @@
+// What a client sees and does.
+import time
+import server/backend { Now, Tx, User }
+import ./checklist { Progress, Standing }
+import ./listed_time { Appointment, ListedTime, appointment_of }
+import ./office_clock { OfficeClock }
+import ./papers { ListedPaper, listed }
+import ./state { State }
+
+pub data Overview {
+  today: time.Date,
+  appointment: Appointment?,
+  standing: Standing,
+  progress: Progress,
+  papers: List<ListedPaper>,
+}
+
+export query mine(user: User, db: State, now: Now) -> Overview {
+  clock = OfficeClock(db.practice)
+  own_papers = db.papers_of(user, user.id)
+  Overview {
+    today: clock.when(now).date,
+    appointment: appointment_of(db, clock, user, user.id, now),
+    standing: checklist.standing(own_papers),
+    progress: checklist.progress(own_papers),
+    papers: listed(own_papers, clock),
+  }
+}
+
+// `is_due` says that the time's papers are due already.
+pub data Choice { time: ListedTime, is_due: Bool }
+
+// The times that this client could have, earliest first.
+export query choices(_user: User, db: State, now: Now) -> List<Choice> {
+  clock = OfficeClock(db.practice)
+  db.free_times(now).map(((id, slot)) => Choice {
+    time: ListedTime(db, clock, id, slot),
+    is_due: slot.opens_at <= now,
+  })
+}
+
+export mutation pencil_in(
+  _user: User,
+  edit db: State,
+  edit tx: Tx,
+  time_id: Text,
+  instead_of: Text?,
+) {
+  db.pencil_in(tx, time_id, instead_of)
+}
+
+export mutation give_up(_user: User, edit db: State, edit tx: Tx, time_id: Text) {
+  db.give_up(tx, time_id)
+}

@@ -1,0 +1,150 @@
+import calls { ExportCall }
+import tasks
+import server/scenarios { TestClient, anonymous, wait }
+import ./account { joined }
+import ./checklist { Hold }
+import ./main { play }
+import ./papers { ask_for_papers, file_of, ticking }
+import ./practice { open_practice }
+import ./times { entries_on, hours_on }
+import ./people
+
+with scenarios
+
+// Opens a practice with hourly times on March 10, whose papers are due on March 7. Returns its
+// admin.
+pub fn open_with_times(from: Int, until: Int) -> TestClient {
+  admin = open_practice()
+  _ = admin.send(Server.times.post(hours_on(10, from, until)))
+  admin
+}
+
+// A new client who has been asked for a W-2, and hasn't brought it.
+pub fn unready(admin: TestClient, name: Str) -> TestClient {
+  client = joined(name)
+  ask_for_papers(admin, name, ["W-2"])
+  client
+}
+
+pub fn ready(admin: TestClient, name: Str) -> TestClient {
+  client = unready(admin, name)
+  admin.send(ticking(admin, name, "W-2"))
+  client
+}
+
+// The id of the time at that hour on March 10.
+pub fn time_at(staff: TestClient, hour: Int) -> Text {
+  copy (entries_on(staff, 10).first_where(it => it.time.starts.time.hour == hour)
+    else panic("not posted")).time.id
+}
+
+pub fn own_time(client: TestClient) -> ListedTime? {
+  client.send(Server.appointment.mine()).appointment.map(it => it.time)
+}
+
+pub fn hour_of(client: TestClient) -> Int? { own_time(client).map(it => Int(it.starts.time.hour)) }
+
+pub fn hold_of(client: TestClient) -> Hold? {
+  client.send(Server.appointment.mine()).appointment?.hold
+}
+
+pub fn pencil(admin: TestClient, client: TestClient, hour: Int) {
+  client.send(Server.appointment.pencil_in(time_at(admin, hour), own_time(client)?.id))
+}
+
+pub fn hours_offered(client: TestClient) -> List<Int> {
+  client.send(Server.appointment.choices()).map(it => Int(it.time.starts.time.hour))
+}
+
+test "a client holds one time, and changing it or giving it up frees it for others" {
+  play(() => {
+    (admin, ann, bo) = (open_with_times(9, 12), joined("ann"), joined("bo"))
+    pencil(admin, ann, 10)
+    expect hour_of(ann) == 10 and hours_offered(bo) == [9, 11]
+    pencil(admin, ann, 9)
+    expect hour_of(ann) == 9 and hours_offered(bo) == [10, 11]
+    ann.send(Server.appointment.give_up(time_at(admin, 9)))
+    expect hour_of(ann) is none and hours_offered(bo) == [9, 10, 11]
+  })
+}
+
+test "a time is in pencil, opens to others when the papers are due, and is firm once they're in" {
+  play(() => {
+    (admin, ann) = (open_with_times(10, 11), joined("ann"))
+    pencil(admin, ann, 10)
+    expect hold_of(ann) == :awaiting_list
+    ask_for_papers(admin, "ann", ["W-2"])
+    wait(144h)
+    expect hold_of(ann) == :penciled
+    wait(1h)
+    expect hold_of(ann) == :open
+    admin.send(ticking(admin, "ann", "W-2"))
+    expect hold_of(ann) == :firm
+  })
+}
+
+test "of four clients who race for a time, one gets it and the rest are told" {
+  play(() => {
+    simulate(only: [], () => {
+      call = Server.appointment.pencil_in(time_at(open_with_times(9, 10), 9), none)
+      clients = ["ann", "bo", "cy", "di"].map(name => joined(name))
+      replies = tasks.map_index(4, i => clients[i].post_call(call))
+      expect replies.count(reply => reply.contains("Someone has just booked that time")) == 3
+      expect clients.count(client => hour_of(client) == 9) == 1
+    })
+  })
+}
+
+test "a screen that's out of date can't give up a time that it hasn't shown" {
+  play(() => {
+    (admin, ann) = (open_with_times(9, 12), joined("ann"))
+    pencil(admin, ann, 9)
+    pencil(admin, ann, 10)
+    for call in [
+      Server.appointment.pencil_in(time_at(admin, 11), none),
+      Server.appointment.pencil_in(time_at(admin, 11), time_at(admin, 9)),
+      Server.appointment.give_up(time_at(admin, 9)),
+    ] {
+      expect ann.send(call) fails e and e.message.contains("Your appointment has changed")
+    }
+
+    expect hour_of(ann) == 10
+  })
+}
+
+test "a time that has started can't be booked or given up, and its client can book again" {
+  play(() => {
+    (admin, ann, bo) = (open_with_times(8, 11), joined("ann"), joined("bo"))
+    pencil(admin, ann, 8)
+    wait(216h)
+    expect hours_offered(bo) == [10] and hour_of(ann) is none
+    expect pencil(admin, bo, 9) fails e and e.message == "That time has already started."
+    expect ann.send(Server.appointment.give_up(time_at(admin, 8))) fails e
+      and e.message == "That time has already started."
+    pencil(admin, ann, 10)
+  })
+}
+
+test "only a client can pencil in a time, and nobody can give up another's" {
+  play(() => {
+    (admin, ann, bo) = (open_with_times(9, 11), joined("ann"), joined("bo"))
+    pencil(admin, ann, 9)
+    expect pencil(admin, admin, 10) fails e and e.kind is :forbidden
+    expect anonymous().send(Server.appointment.choices()) fails e and e.kind is :signed_out
+    for other in [bo, copy admin] {
+      expect other.send(Server.appointment.give_up(time_at(admin, 9))) fails _
+    }
+
+    expect hour_of(ann) == 9
+  })
+}
+
+test "a client who has an appointment can't be made staff" {
+  play(() => {
+    (admin, ann) = (open_with_times(9, 10), joined("ann"))
+    pencil(admin, ann, 9)
+    expect admin.send(
+      Server.people.set_role(file_of(admin, "ann").client.id, :receptionist)
+    ) fails e and e.message.contains("appointment")
+  })
+}

@@ -1,0 +1,65 @@
+// Who holds which time. The table of bookings is private to this module, so every way of changing
+// it is here. A client's own changes take their id from `tx`, so nobody can act for another.
+part of state
+
+// A client's time to come, if they have one.
+pub data Held { slot_id: Text, slot: Slot }
+
+fn State.held_by(self, client_id: Str, now: Moment) -> Held? {
+  slot_id = (try @bookings.get(client_id)).slot_id
+  slot = try @slots.get(slot_id)
+  if now < slot.starts_at { Held { slot_id, slot } } else { none }
+}
+
+fn State.holder_of(self, slot_id: Str) -> Text? {
+  @bookings.find(it => it.slot, slot_id).map(found => found.0)
+}
+
+fn State.slot_to_come(self, slot_id: Str, now: Moment) -> Slot {
+  slot = @slots.get(slot_id) else fail calls.not_found("That time is no longer in the book.")
+  if slot.starts_at <= now { fail calls.invalid("That time has already started.") }
+  slot
+}
+
+// `instead_of` is the time that the client's screen showed as theirs, so that a screen that's out
+// of date can't give up one that they haven't seen.
+fn State.check_chooser(self, tx: Tx, instead_of: Str?) {
+  if not @clients.has(tx.user_id) {
+    fail calls.forbidden("Only a client can have an appointment.")
+  }
+
+  if @held_by(tx.user_id, tx.now)?.slot_id != instead_of {
+    fail calls.invalid(
+      "Your appointment has changed since you last looked. Check it, and try again."
+    )
+  }
+}
+
+// Gives a client a time that nobody holds, in place of the one that they had.
+fn State.place(edit self, client_id: Str, slot_id: Str, now: Moment) {
+  @release(client_id, now)
+  @bookings.put(client_id, Booking { slot_id })
+}
+
+// A time to come is free again. One that has started stays in the book, as a visit.
+fn State.release(edit self, client_id: Str, now: Moment) {
+  booking = @bookings.get(client_id) else return
+  if @held_by(client_id, now) is none { @visits.put(booking.slot_id, client_id) }
+  @bookings.remove(client_id)
+}
+
+pub fn State.pencil_in(edit self, tx: Tx, slot_id: Str, instead_of: Str?) {
+  @check_chooser(tx, instead_of)
+  _ = @slot_to_come(slot_id, tx.now)
+  if @holder_of(slot_id) is some(holder_id) and holder_id != tx.user_id {
+    fail calls.invalid("Someone has just booked that time. Please choose another.")
+  }
+
+  @place(tx.user_id, slot_id, tx.now)
+}
+
+pub fn State.give_up(edit self, tx: Tx, slot_id: Str) {
+  _ = @slot_to_come(slot_id, tx.now)
+  @check_chooser(tx, slot_id)
+  @release(tx.user_id, tx.now)
+}
