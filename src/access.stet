@@ -54,7 +54,14 @@ pub fn State.time_of(self, user: User, client_id: Str, now: Moment) -> Held? {
   @held_by(client_id, now)
 }
 
-// Anyone may know which times are free. They're in order, earliest first.
-pub fn State.free_times(self, now: Moment) -> List<(Text, Slot)> {
-  @slots.all_by(it => it.start).after(now).to_list().filter(((id, _)) => @holder_of(id) is none)
+// A time that a client could have. If it's held, that's all that they learn of who holds it.
+pub data Offer { slot_id: Text, slot: Slot, is_held: Bool }
+
+// The free times, and those that this user could take, earliest first.
+pub fn State.offers(self, user: User, now: Moment) -> List<Offer> {
+  @slots.all_by(it => it.start).after(now).to_list().filter_map(((slot_id, slot)) => {
+    holder_id = @holder_of(slot_id) else return Offer { slot_id, slot, is_held: false }
+    _ = @plan_move(user.id, holder_id, slot, now) catch _ { return none }
+    Offer { slot_id, slot, is_held: true }
+  })
 }

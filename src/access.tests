@@ -22,6 +22,7 @@ test "each route keeps users apart" with scenarios {
     // Every client chooses from the same times. The tests below check that those name no client.
     :shared("/_calls/appointment/choices"),
     :shared_input("/_calls/appointment/pencil_in", "time_id"),
+    :shared_input("/_calls/appointment/take_over", "time_id"),
   ])
 }
 

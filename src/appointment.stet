@@ -27,15 +27,16 @@ export query mine(user: User, db: State, now: Now) -> Overview {
   }
 }
 
-// `is_due` says that the time's papers are due already.
-pub data Choice { time: ListedTime, is_due: Bool }
+// `is_due` says that the time's papers are due already, and `is_held` that choosing it would move
+// another client.
+pub data Choice { time: ListedTime, is_due: Bool, is_held: Bool }
 
-// The times that this client could have, earliest first.
-export query choices(_user: User, db: State, now: Now) -> List<Choice> {
+export query choices(user: User, db: State, now: Now) -> List<Choice> {
   clock = OfficeClock(db.practice)
-  db.free_times(now).map(((id, slot)) => Choice {
-    time: ListedTime(db, clock, id, slot),
-    is_due: slot.opens_at <= now,
+  db.offers(user, now).map(offer => Choice {
+    time: ListedTime(db, clock, offer.slot_id, offer.slot),
+    is_due: offer.slot.opens_at <= now,
+    is_held: offer.is_held,
   })
 }
 
@@ -47,6 +48,16 @@ export mutation pencil_in(
   instead_of: Text?,
 ) {
   db.pencil_in(tx, time_id, instead_of)
+}
+
+export mutation take_over(
+  _user: User,
+  edit db: State,
+  edit tx: Tx,
+  time_id: Text,
+  instead_of: Text?,
+) {
+  db.take_over(tx, time_id, instead_of)
 }
 
 export mutation give_up(_user: User, edit db: State, edit tx: Tx, time_id: Text) {

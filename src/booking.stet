@@ -6,12 +6,24 @@ part of state
 pub data Held { slot_id: Text, slot: Slot }
 
 fn State.held_by(self, client_id: Str, now: Moment) -> Held? {
+  // The rules and the code both call this and `holder_of`, so only their own claims would notice a
+  // mistake in them.
+  claim if @bookings.row(client_id) is some(booking)
+      and @slots.row(booking.slot_id) is some(slot)
+      and now < slot.starts_at {
+    result == Held { slot_id: booking.slot_id, slot }
+  } else {
+    result is none
+  }
+
   slot_id = (try @bookings.get(client_id)).slot_id
   slot = try @slots.get(slot_id)
   if now < slot.starts_at { Held { slot_id, slot } } else { none }
 }
 
 fn State.holder_of(self, slot_id: Str) -> Text? {
+  claim every id: Text { (result == id) == (@bookings.row(id)?.slot_id == slot_id) }
+
   @bookings.find(it => it.slot, slot_id).map(found => found.0)
 }
 

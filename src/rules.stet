@@ -54,9 +54,46 @@ pub State is saved_state.Stored {
     )
     proved require kept_past
 
-    is_own = bookings.all_changes(before.bookings, (id, _, _) => id == tx.user_id)
-    kept_own = tx.keeps_rule("only a client can change their time", is_own)
-    proved require kept_own
+    spares_the_ready = all_displaced(before, after, tx, (id, _) => {
+      before.standing_of(id) is not :complete and after.standing_of(id) is not :complete
+    })
+
+    kept_ready =
+      tx.keeps_rule("a client whose list is complete is never displaced", spares_the_ready)
+    proved require kept_ready
+
+    is_late = all_displaced(before, after, tx, (id, lost) => {
+      before.standing_of(id) is :missing and lost.slot.opens_at <= tx.now
+    })
+
+    kept_late =
+      tx.keeps_rule("a client is only displaced once their missing papers are due", is_late)
+    proved require kept_late
+
+    goes_to_the_ready = all_displaced(before, after, tx, (_, lost) => {
+      before.standing_of(tx.user_id) is :complete
+        and bookings.get(tx.user_id)?.slot_id == lost.slot_id
+    })
+
+    kept_taker = tx.keeps_rule(
+      "a time is only taken by a client whose list is complete, for themselves",
+      goes_to_the_ready,
+    )
+    proved require kept_taker
+
+    gets_later_time = all_displaced(before, after, tx, (id, lost) => {
+      after.held_by(id, tx.now) is some(held) and held.slot.starts_at > lost.slot.starts_at
+    })
+
+    kept_later = tx.keeps_rule("a client who is displaced gets a later time", gets_later_time)
+    proved require kept_later
+
+    is_own_choice = bookings.all_changes(before.bookings, (id, _, _) => {
+      id == tx.user_id or before.held_by(id, tx.now) is not none
+    })
+
+    kept_choice = tx.keeps_rule("nobody books a time for someone else", is_own_choice)
+    proved require kept_choice
   }
 }
 
@@ -89,4 +126,13 @@ fn keeps_the_past(before: State, after: State, now: Moment) -> Bool {
   })
 
   keeps_times and keeps_clients
+}
+
+// Tests each client who is displaced, with the time that they lost. That's anyone whose booking is
+// changed by someone else, while their time is still to come and still in the book.
+fn all_displaced(before: State, after: State, tx: Tx, rule: fn(Text, Held) -> Bool) -> Bool {
+  after.bookings.all_changes(before.bookings, (id, _, _) => {
+    lost = before.held_by(id, tx.now) else return true
+    id == tx.user_id or not after.slots.has(lost.slot_id) or rule(id, lost)
+  })
 }

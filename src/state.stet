@@ -2,6 +2,7 @@
 part access
 part booking
 part rules
+part taking
 
 import calls
 import server/backend { Staff, User }
@@ -9,7 +10,7 @@ import server/members
 import server/private_rows { Private }
 import server/saved_state { Tx }
 import server/store
-import ./checklist { Paper }
+import ./checklist { Paper, Standing }
 import ./roles { Role }
 
 // A form shows the message that follows each `where`.

@@ -15,13 +15,23 @@ fn slot_in(wait: Duration) -> Slot {
   }
 }
 
+// Ann and Di are ready, Bo and Ed have papers missing, and Cy and Flo have no list.
 fn sample_state() -> State {
   var db = State {}
   db.slots.put("last week", slot_in(-168h))
   db.slots.put("yesterday", slot_in(-24h))
   db.slots.put("tomorrow", slot_in(24h))
   db.slots.put("next week", slot_in(168h))
+  db.slots.put("in an hour", slot_in(1h))
+  db.slots.put("in two hours", slot_in(2h))
+  db.slots.put("in two days", slot_in(48h))
+  db.slots.put("not yet due", slot_in(72h + 1ms))
   book(edit db, "ann", "yesterday")
+  book(edit db, "di", "in two days")
+  book(edit db, "ed", "not yet due")
+  book(edit db, "flo", "in two hours")
+  give_list(edit db, "di", [paper("W-2", now)])
+  give_list(edit db, "ed", [paper("W-2", none)])
   book(edit db, "bo", "tomorrow")
   give_list(edit db, "ann", [paper("W-2", now)])
   give_list(edit db, "bo", [paper("W-2", none)])
@@ -99,7 +109,45 @@ test "a time that has started stays in the book, with its client" {
   expect broken_rule("max", :accountant, db => db.slots.remove("last week")) == rule
 }
 
-test "only a client can change their time" {
+test "nobody books a time for someone else" {
   expect broken_rule("bo", :client, db => book(edit db, "cy", "next week"))
-    == "only a client can change their time"
+    == "nobody books a time for someone else"
+}
+
+// Moves a client, and gives the time that they had to the taker, with none of take_over's checks.
+fn displace(edit db: State, taker_id: Str, client_id: Str, to_slot_id: Str) {
+  lost = db.bookings.get(client_id) else panic("they have no time")
+  db.release(taker_id, now)
+  book(edit db, client_id, to_slot_id)
+  book(edit db, taker_id, lost.slot_id)
+}
+
+test "a client whose list is complete is never displaced" {
+  rule = "a client whose list is complete is never displaced"
+  expect broken_rule("ann", :client, db => displace(edit db, "ann", "bo", "next week")) is none
+  expect broken_rule("ann", :client, db => displace(edit db, "ann", "di", "next week")) == rule
+  expect broken_rule("ada", :admin, db => db.bookings.remove("di")) == rule
+}
+
+test "a client is only displaced once their missing papers are due" {
+  not_late = each("ed", "flo")
+  expect broken_rule("ann", :client, db => displace(edit db, "ann", not_late, "next week"))
+    == "a client is only displaced once their missing papers are due"
+}
+
+test "a time is only taken by a client whose list is complete, for themselves" {
+  rule = "a time is only taken by a client whose list is complete, for themselves"
+  not_ready = each("cy", "ed")
+  expect broken_rule(not_ready, :client, db => displace(edit db, not_ready, "bo", "next week"))
+    == rule
+  expect broken_rule("ann", :client, db => book(edit db, "bo", "next week")) == rule
+}
+
+test "a client who is displaced gets a later time" {
+  rule = "a client who is displaced gets a later time"
+  expect broken_rule("ann", :client, db => displace(edit db, "ann", "bo", "in an hour")) == rule
+  expect broken_rule("ann", :client, db => {
+    displace(edit db, "ann", "bo", "next week")
+    db.bookings.remove("bo")
+  }) == rule
 }

@@ -1,0 +1,104 @@
+// How a client who is ready takes the time of one who isn't. The test and the move are one change,
+// so a tick that's saved a moment earlier is always seen.
+part of state
+
+// The client who makes way, and the time that they get instead.
+data Move { client_id: Text, to_slot_id: Text }
+
+fn State.standing_of(self, client_id: Str) -> Standing {
+  checklist.standing(@saved_papers(client_id))
+}
+
+// The taker's own time counts as free, since they're leaving it.
+fn State.is_free_after_taking(self, slot_id: Str, taker_id: Str) -> Bool {
+  @holder_of(slot_id) is not some(holder_id) or holder_id == taker_id
+}
+
+fn State.next_free(self, later_than: Moment, taker_id: Str) -> Text? {
+  claim if result is some(id) {
+    @slots.row(id) is some(next)
+      and next.starts_at > later_than
+      and @is_free_after_taking(id, taker_id)
+  }
+
+  // No free time is passed over.
+  claim every id: Text {
+    if @slots.row(id) is some(other)
+        and other.starts_at > later_than
+        and @is_free_after_taking(id, taker_id) {
+      result is some(found)
+        and @slots.row(found) is some(next)
+        and next.starts_at <= other.starts_at
+    }
+  }
+
+  later = @slots.all_by(it => it.start).after(later_than).keys()
+  prove every id: Text {
+    if @slots.row(id) is some(slot) and slot.starts_at > later_than { later.has(id) }
+  }
+
+  position = try later.find_where(id => @is_free_after_taking(id, taker_id))
+  prove every i in 0..later.size {
+    if @is_free_after_taking(later[i], taker_id) {
+      @slots.row(later[position]) is some(next)
+        and @slots.row(later[i]) is some(other)
+        and next.starts_at <= other.starts_at
+    }
+  }
+
+  later[position]
+}
+
+// Says who would move where if `taker_id` took this time from its holder, or fails with the reason
+// that they can't. No reason names the holder.
+fn State.plan_move(self, taker_id: Str, holder_id: Str, slot: Slot, now: Moment) -> Move {
+  // The rules would all hold if nobody could ever take a time, so this says exactly when they can.
+  claim succeeds
+    == (@standing_of(taker_id) is :complete
+      and @standing_of(holder_id) is :missing
+      and slot.opens_at <= now
+      and @next_free(slot.starts_at, taker_id) is not none)
+  claim if succeeds {
+    result.client_id == holder_id and @next_free(slot.starts_at, taker_id) == result.to_slot_id
+  }
+
+  if @standing_of(taker_id) is not :complete {
+    fail calls.forbidden("You can only take someone's time once all of your own papers are in.")
+  }
+
+  if now < slot.opens_at or @standing_of(holder_id) is not :missing {
+    fail calls.invalid("That time isn't open to others now. Please choose another.")
+  }
+
+  to_slot_id = @next_free(slot.starts_at, taker_id) else fail calls.invalid(
+    "That time can't be taken, since there's no later one for its client to move to."
+  )
+  Move { client_id: holder_id, to_slot_id }
+}
+
+// If the time has become free meanwhile, the taker simply gets it.
+pub fn State.take_over(edit self, tx: Tx, slot_id: Str, instead_of: Str?) {
+  claim if succeeds { @bookings.row(tx.user_id)?.slot_id == slot_id }
+
+  // The holder gets the next free time, and nobody else is moved.
+  claim if succeeds {
+    every id: Text {
+      if id != tx.user_id and (old self).holder_of(slot_id) == id {
+        @slots.row(slot_id) is some(lost)
+          and @bookings.row(id)?.slot_id == (old self).next_free(lost.starts_at, tx.user_id)
+      } else {
+        id == tx.user_id or @bookings.row(id) == (old @bookings).row(id)
+      }
+    }
+  }
+
+  @check_chooser(tx, instead_of)
+  slot = @slot_to_come(slot_id, tx.now)
+  if @holder_of(slot_id) is some(holder_id) and holder_id != tx.user_id {
+    move = @plan_move(tx.user_id, holder_id, slot, tx.now)
+    @release(tx.user_id, tx.now)
+    @place(move.client_id, move.to_slot_id, tx.now)
+  }
+
+  @place(tx.user_id, slot_id, tx.now)
+}
