@@ -7,6 +7,7 @@
   --font-heading: "Iowan Old Style", "Palatino Linotype", Palatino, Georgia, "Liberation Serif", serif;
   --radius: 8px;
   --firm: light-dark(#1d6b45, #74d0a0);
+  --open: light-dark(#9a4d06, #f0b264);
 }
 
 .brand { font-family: var(--font-heading); font-size: 1.15rem }
@@ -18,6 +19,12 @@
 .two-columns { display: grid; grid-template-columns: repeat(auto-fit, minmax(min(24rem, 100%), 1fr)); gap: 1.25rem; align-items: start }
 .card-title { display: flex; flex-wrap: wrap; align-items: center; justify-content: space-between; gap: .5rem }
 .email { display: block; color: var(--muted-foreground) }
+
+/* A time is drawn in pencil until it's firm, and then in ink. */
+[data-hold] { --hold-color: var(--muted-foreground); --hold-line: dashed; --hold-tint: color-mix(in srgb, var(--hold-color) 9%, var(--card)) }
+[data-hold=open] { --hold-color: var(--open) }
+[data-hold=firm] { --hold-color: var(--firm); --hold-line: solid }
+.hold-badge { display: inline-flex; align-items: center; gap: .3rem; color: var(--hold-color); font-size: .8125rem; font-weight: 600; white-space: nowrap }
 
 /* Checklists */
 .papers { margin: 0; padding: 0; list-style: none }

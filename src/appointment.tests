@@ -52,6 +52,13 @@ pub fn pencil(admin: TestClient, client: TestClient, hour: Int) {
   client.send(Server.appointment.pencil_in(time_at(admin, hour), own_time(client)?.id))
 }
 
+// From the start of a scene to March 8, when the papers for every time on March 10 are due.
+pub const until_due = 168h
+
+pub fn taking(admin: TestClient, client: TestClient, hour: Int) -> ExportCall<()> {
+  Server.appointment.take_over(time_at(admin, hour), own_time(client)?.id)
+}
+
 pub fn hours_offered(client: TestClient) -> List<Int> {
   client.send(Server.appointment.choices()).map(it => Int(it.time.starts.time.hour))
 }

@@ -1,9 +1,9 @@
-import calls { ExportCall }
 import tasks
-import server/scenarios { TestClient, kill, start, wait }
+import server/scenarios { kill, start, wait }
 import ./account { joined }
 import ./appointment {
-  hold_of, hour_of, hours_offered, open_with_times, own_time, pencil, ready, time_at, unready,
+  hold_of, hour_of, hours_offered, open_with_times, own_time, pencil, ready, taking, time_at,
+  unready, until_due,
 }
 import ./main { play }
 import ./papers { ask_for_papers, ticking }
@@ -11,13 +11,6 @@ import ./people { invited }
 import ./times { hours_on }
 
 with scenarios
-
-// From the start of a scene to March 8, when the papers for every time on March 10 are due.
-pub const until_due = 168h
-
-pub fn taking(admin: TestClient, client: TestClient, hour: Int) -> ExportCall<()> {
-  Server.appointment.take_over(time_at(admin, hour), own_time(client)?.id)
-}
 
 const not_open = "That time isn't open to others now. Please choose another."
 

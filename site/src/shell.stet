@@ -19,7 +19,14 @@ pub view Shell(children: view()) in Layout {
     <header>
       <a class="brand" href="/"><Icon name={icons.stamp}/>{@details?.name else "Appointments"}</a>
       <nav>
-        if @me.role is not :client {
+        if @me.role is :client {
+          <a href="/" aria-current={current("")}>
+            <Icon name={icons.calendar_check}/>"Your appointment"
+          </a>
+          <a href="/times" aria-current={current("times")}>
+            <Icon name={icons.calendar_days}/>"Choose a time"
+          </a>
+        } else {
           <a href="/book" aria-current={current("book")}>
             <Icon name={icons.calendar_days}/>"Book"
           </a>

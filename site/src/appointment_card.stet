@@ -1,0 +1,67 @@
+// A client's appointment, and what could happen to it.
+import locale
+import time
+import widgets/dialog
+import ../../src/appointment
+import ../../src/listed_time { Appointment, ListedTime }
+import ../../src/practice
+import ./dates
+import ./holds { HoldBadge }
+
+pub view AppointmentCard(appointment: Appointment, today: time.Date) {
+  live details = Server.practice.details()
+  live booked = appointment.time
+
+  <div class="card stack appointment" data-hold={appointment.hold.name}>
+    <div class="card-title">
+      <p class="eyebrow">"Your appointment"</p>
+      <HoldBadge hold={appointment.hold}/>
+    </div>
+    <div>
+      <h2>"{dates.long_day(@booked.starts.date)} at {locale.time(@booked.starts.time)}"</h2>
+      <p class="muted">"{@booked.minutes} minutes with {@booked.accountant}"</p>
+      if @details is some(some(office)) { <p class="muted">{office.contact}</p> }
+    </div>
+    <p class="outlook"><Outlook appointment={appointment} today={today}/></p>
+    <div class="row">
+      <a class="button" href="/times">"Change time"</a>
+      <button class="ghost" on.click={await give_up(@booked)}>"Give it up"</button>
+    </div>
+  </div>
+}
+
+view Outlook(appointment: Appointment, today: time.Date) {
+  opens = appointment.time.opens
+
+  match appointment.hold {
+    :awaiting_list => {
+      <strong>"Papers will be due {dates.day_and_time(opens)}."</strong>
+      "Nobody can take this time while you're waiting for your list."
+    }
+    :penciled => {
+      <strong>
+        "Opens to others {dates.day_and_time(opens)}, {locale.relative_date(opens.date, today)}."
+      </strong>
+      "If papers are still missing then, a client who is ready may take this time, and you'd move to the next free one."
+    }
+    :open => {
+      <strong>"Open to others, since papers were due {dates.day_and_time(opens)}."</strong>
+      "Until yours are in, a client who is ready may take this time. You'd only be moved if a later one is free."
+    }
+    :firm => {
+      <strong>"All of your papers are in."</strong>
+      "Nobody can take this time from you."
+    }
+  }
+}
+
+fn give_up(take booked: ListedTime) {
+  is_sure = await dialog.confirm(
+    "Give up {dates.day_and_time(booked.starts)}?",
+    detail: "Anyone can then book it. Your checklist stays as it is.",
+    accept: "Give up this time",
+    decline: "Keep it",
+    is_destructive: true,
+  )
+  if is_sure { await Server.appointment.give_up(booked.id) }
+}

@@ -1,0 +1,86 @@
+// Where a client chooses a time.
+import icons { Icon }
+import locale
+import time
+import ../../src/appointment { Choice }
+import ./confirm_choice { ConfirmChoice, Question }
+import ./dates
+import ./shell { Shell }
+
+const days_at_once = 10
+
+view TimesScreen() at "/times" in Shell {
+  live overview = await Server.appointment.mine()
+  live choices = await Server.appointment.choices()
+  live days = days_of(@choices)
+  var shown_days = days_at_once
+  var question: Question? = none
+
+  <title>"Choose a time"</title>
+  <hgroup>
+    <h1>"Choose a time"</h1>
+    <p>
+      if @overview.appointment is some(booked) {
+        "You have {dates.day_and_time(booked.time.starts)}, and keep it until you choose another. "
+      }
+      if @overview.standing is :complete {
+        "Your papers are in, so whichever you choose is firm."
+      } else {
+        "Once your papers are in, you can also take times whose clients aren't ready."
+      }
+    </p>
+  </hgroup>
+  if @choices.is_empty() {
+    <p class="empty">
+      "No times are free just now. New ones appear here as soon as they're posted."
+    </p>
+  }
+  <ul class="days">
+    for day in @days[..min(@shown_days, @days.size)] key day {
+      <li>
+        <h2>{dates.long_day(day)}</h2>
+        <div class="choices">
+          for choice in @choices if choice.time.starts.date == day key choice.time.id {
+            <ChoiceButton
+              choice={choice}
+              on.choose={@question = Question { choice, overview: @overview }}
+            />
+          }
+        </div>
+      </li>
+    }
+  </ul>
+  if @days.size > @shown_days {
+    <div><button on.click={@shown_days += days_at_once}>"Show later days"</button></div>
+  }
+  if @question is some(asked) {
+    <ConfirmChoice question={asked} on.close={@question = none}/>
+  }
+}
+
+// The choices come in order, so each day's are together.
+fn days_of(choices: [Choice]) -> List<time.Date> {
+  var days = List<time.Date>()
+  for choice in choices {
+    if days.last() != choice.time.starts.date { days.push(choice.time.starts.date) }
+  }
+
+  days
+}
+
+view ChoiceButton(choice: Choice, on.choose) {
+  live verb = if choice.is_held { "Take" } else { "Choose" }
+
+  <button
+    class="plain choice"
+    class.held={choice.is_held}
+    aria-label="{@verb} {dates.day_and_time(choice.time.starts)} with {choice.time.accountant}"
+    on.click={on.choose()}
+  >
+    <strong>{locale.time(choice.time.starts.time)}</strong>
+    <small>{choice.time.accountant}</small>
+    if choice.is_held {
+      <small class="note"><Icon name={icons.lock_open}/>"Open to you"</small>
+    }
+  </button>
+}

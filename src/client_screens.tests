@@ -1,0 +1,119 @@
+// What a client sees, and does, through the page.
+import test_tabs { css, open_blank_tab }
+import server/scenarios { becomes_true, wait }
+import ../share/posting { Posting }
+import ./account { joined, sign_in_by_form }
+import ./appointment { hour_of, open_with_times, pencil, ready, unready, until_due }
+import ./main { play }
+import ./papers { ask_for_papers, ticking }
+import ./practice { open_practice }
+import ./times { hours_on, march }
+
+with scenarios, test_tabs
+
+test "a client pencils in a time, sees what's missing and when it opens, and sees it turn firm" {
+  play(() => {
+    (admin, ann) = (open_with_times(9, 11), joined("ann"))
+    ask_for_papers(admin, "ann", ["Photo ID", "W-2", "1099-B"])
+    admin.send(ticking(admin, "ann", "Photo ID"))
+    tab = ann.open_tab("/")
+    tab.click(css("main a", text: "Choose a time"))
+    tab.click("Choose Wed Mar 10 at 10:00 AM with Admin")
+    expect tab.has_text(css("dialog"), "Your papers will be due Sun Mar 7 at 10:00 AM.")
+    tab.click("Pencil in this time")
+
+    expect tab.is_visible("Wednesday, Mar 10 at 10:00 AM") and tab.is_visible("Penciled in")
+    expect tab.is_visible("Opens to others Sun Mar 7 at 10:00 AM, in 6 days.")
+    expect tab.is_visible("Bring in 2 papers to make your time firm.")
+    expect tab.texts(css(".papers span")) == ["W-2", "1099-B", "Photo ID"]
+    expect tab.texts(css(".papers small")) == ["Missing", "Missing", "Received Mar 1"]
+
+    for paper in ["W-2", "1099-B"] { admin.send(ticking(admin, "ann", paper)) }
+    expect becomes_true(5s, () => tab.is_visible("Firm") and tab.is_visible("3 of 3 in"))
+  })
+}
+
+test "a ready client sees which times are open to them, and takes one" {
+  play(() => {
+    admin = open_with_times(9, 12)
+    (ann, bo) = (ready(admin, "ann"), unready(admin, "bo"))
+    pencil(admin, bo, 9)
+    pencil(admin, ann, 11)
+    wait(until_due)
+    expect bo.open_tab("/")
+      .is_visible("Open to others, since papers were due Sun Mar 7 at 9:00 AM.")
+
+    tab = ann.open_tab("/times")
+    expect tab.texts(css(".choice strong")) == ["9:00 AM", "10:00 AM"]
+    expect tab.texts(css(".held strong")) == ["9:00 AM"]
+    tab.click("Take Wed Mar 10 at 9:00 AM with Admin")
+    expect tab.has_text(css("dialog"), "You'll give up Wed Mar 10 at 11:00 AM.")
+    tab.click("Take this time")
+    expect tab.is_visible("Wednesday, Mar 10 at 9:00 AM") and hour_of(bo) == 10
+  })
+}
+
+test "a taker is told if the last tick lands while they're making up their mind" {
+  play(() => {
+    admin = open_with_times(9, 11)
+    (ann, bo) = (ready(admin, "ann"), unready(admin, "bo"))
+    pencil(admin, bo, 9)
+    wait(until_due)
+    tab = ann.open_tab("/times")
+    tab.click("Take Wed Mar 10 at 9:00 AM with Admin")
+    admin.send(ticking(admin, "bo", "W-2"))
+    expect becomes_true(5s, () => tab.count(css(".held")) == 0)
+    tab.click("Take this time")
+    expect tab.has_text(css("body"), "That time isn't open to others now.") and hour_of(bo) == 9
+  })
+}
+
+test "a time is taken once, whatever the network does" {
+  play(() => {
+    admin = open_with_times(9, 12)
+    (ann, bo) = (ready(admin, "ann"), unready(admin, "bo"))
+    pencil(admin, bo, 9)
+    wait(until_due)
+    tab = ann.open_tab("/times")
+    tab.click("Take Wed Mar 10 at 9:00 AM with Admin")
+    tab.set_network(each(:lost_request(1), :lost_reply(1), :repeat(5s)))
+    tab.click("Take this time")
+    wait(45s)
+    expect tab.is_visible("Firm") and (hour_of(ann), hour_of(bo)) == (9, 10)
+  })
+}
+
+test "a client gives up their time, once they've said that they're sure" {
+  play(() => {
+    (admin, ann) = (open_with_times(9, 10), joined("ann"))
+    pencil(admin, ann, 9)
+    tab = ann.open_tab("/times")
+    expect tab.has_text(css(".empty"), "No times are free just now.")
+    tab.visit("/")
+    tab.click("Give it up")
+    tab.click("Keep it")
+    expect tab.is_visible("Awaiting list")
+    tab.click("Give it up")
+    tab.click("Give up this time")
+    expect tab.is_visible("You have no appointment")
+  })
+}
+
+test "times are on the office's clock wherever the client is, ten days at a time" {
+  play(() => {
+    admin = open_practice("America/Los_Angeles")
+    _ = admin.send(Server.times.post(Posting { ..hours_on(10, 17, 18), last_day: march(20) }))
+    (_, tab) = (joined("ann"), open_blank_tab())
+    tab.set_time_zone("Asia/Tokyo")
+    tab.visit("/times")
+    sign_in_by_form(tab, "ann", "a-password")
+    expect tab.texts(css(".days h2"))[0] == "Wednesday, Mar 10"
+    expect tab.texts(css(".choice strong")) == List.filled(10, "5:00 PM")
+    tab.click("Show later days")
+    expect tab.texts(css(".days h2")).last() == "Saturday, Mar 20"
+  })
+}
+
+test "staff start at the book" {
+  play(() => { expect open_practice().open_tab("/").address() == "/book" })
+}
