@@ -25,6 +25,8 @@
 [data-hold=open] { --hold-color: var(--open) }
 [data-hold=firm] { --hold-color: var(--firm); --hold-line: solid }
 .hold-badge { display: inline-flex; align-items: center; gap: .3rem; color: var(--hold-color); font-size: .8125rem; font-weight: 600; white-space: nowrap }
+.appointment[data-hold] { border: 2px var(--hold-line) var(--hold-color) }
+.appointment h2 { margin-bottom: .35rem; font-size: clamp(1.4rem, 4vw, 1.9rem); line-height: 1.15 }
 
 /* Checklists */
 .papers { margin: 0; padding: 0; list-style: none }

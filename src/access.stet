@@ -65,3 +65,8 @@ pub fn State.offers(self, user: User, now: Moment) -> List<Offer> {
     Offer { slot_id, slot, is_held: true }
   })
 }
+
+// Only staff can learn whose a time is, or was.
+pub fn State.client_at(self, _staff: Staff, slot_id: Str) -> Text? {
+  @holder_of(slot_id) else @visits.get(slot_id)
+}

@@ -1,13 +1,16 @@
 // The appointment book, as staff see it.
 import calls
 import time
-import server/backend { Now, Staff }
+import server/backend { Now, Staff, User }
 import ../share/posting { LeadDays }
+import ./account
+import ./checklist { Hold, Progress }
 import ./listed_time { ListedTime }
 import ./office_clock { OfficeClock }
 import ./state { Slot, State }
 
-pub data Entry { time: ListedTime, has_started: Bool }
+pub data Holder { id: Text, name: Text, hold: Hold, progress: Progress }
+pub data Entry { time: ListedTime, has_started: Bool, holder: Holder? }
 pub data Day { key date: time.Date, entries: List<Entry> }
 
 // `days` runs from Monday to Sunday. `lead_days` is what the posting form suggests.
@@ -16,7 +19,7 @@ pub data Week { monday: time.Date, today: time.Date, days: List<Day>, lead_days:
 const usual_lead_days = 5
 
 // The week that has `day` in it, or else this one.
-export query week(_staff: Staff, db: State, now: Now, day: time.Date?) -> Week {
+export query week(staff: Staff, db: State, now: Now, day: time.Date?) -> Week {
   clock = OfficeClock(db.practice)
   today = clock.when(now).date
   monday = (day else today).monday()
@@ -24,15 +27,27 @@ export query week(_staff: Staff, db: State, now: Now, day: time.Date?) -> Week {
 
   in_week =
     db.slots.all_by(it => it.start).from(clock.start_of(monday)).before(clock.start_of(next_monday))
-  entries = in_week.map(row => entry(db, clock, now, row.key(), row.value()))
+  entries = in_week.to_list().map(((id, slot)) => Entry {
+    time: ListedTime(db, clock, id, slot),
+    has_started: slot.starts_at <= now,
+    holder: holder(db, staff, now, id, slot),
+  })
+
   days = monday.through(next_monday)[..7]
     .map(date => Day { date, entries: entries.filter(it => it.time.starts.date == date) })
 
   Week { monday, today, days, lead_days: last_lead_days(db, clock) else usual_lead_days }
 }
 
-fn entry(db: State, clock: OfficeClock, now: Moment, id: Str, slot: Slot) -> Entry {
-  Entry { time: ListedTime(db, clock, id, slot), has_started: slot.starts_at <= now }
+fn holder(db: State, staff: Staff, now: Moment, slot_id: Str, slot: Slot) -> Holder? {
+  id = try db.client_at(staff, slot_id)
+  papers = db.papers_of(User.of_staff(staff), id)
+  Holder {
+    id,
+    name: account.name_of(db, id),
+    hold: checklist.hold(checklist.standing(papers), is_due: slot.opens_at <= now),
+    progress: checklist.progress(papers),
+  }
 }
 
 // Ids are in the order that they were made, so the last is the time that was posted last.

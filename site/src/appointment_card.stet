@@ -18,7 +18,7 @@ pub view AppointmentCard(appointment: Appointment, today: time.Date) {
       <HoldBadge hold={appointment.hold}/>
     </div>
     <div>
-      <h2>"{dates.long_day(@booked.starts.date)} at {locale.time(@booked.starts.time)}"</h2>
+      <h2>{dates.in_full(@booked.starts)}</h2>
       <p class="muted">"{@booked.minutes} minutes with {@booked.accountant}"</p>
       if @details is some(some(office)) { <p class="muted">{office.contact}</p> }
     </div>

@@ -3,4 +3,3 @@
 .day { display: grid; gap: .5rem }
 .day h2 { padding-bottom: .4rem; border-bottom: 2px solid var(--border); font-size: 1.05rem }
 .day[aria-current] h2 { border-color: var(--primary); color: var(--primary-text) }
-.entry { display: grid; padding: .5rem .65rem; border: 1px solid var(--border); border-radius: var(--radius) }

@@ -3,9 +3,12 @@ import icons { Icon }
 import locale
 import time
 import ../../src/account
-import ../../src/book { Day, Entry, Week }
+import ../../src/book { Day, Week }
+import ../../src/checklist { Hold }
 import ../../src/practice
 import ./dates
+import ./entry_card { EntryCard }
+import ./holds { HoldBadge }
 import ./post_times { PostTimes }
 import ./shell { Shell }
 
@@ -41,6 +44,7 @@ view BookScreen(day: time.Date? = none) at "/book" in Shell {
   if @week.days.all(it => it.entries.is_empty()) {
     <p class="empty">"No times are posted for this week."</p>
   } else {
+    <Tally week={@week}/>
     <div class="week">
       for one_day in @week.days if is_shown(one_day) {
         <DayColumn day={one_day} is_today={one_day.date == @week.today}/>
@@ -82,9 +86,16 @@ view DayColumn(day: Day, is_today: Bool) {
   </div>
 }
 
-view EntryCard(entry: Entry) {
-  <div class="entry">
-    <time>{locale.time(entry.time.starts.time)}</time>
-    <small>"{entry.time.minutes} min · {entry.time.accountant}"</small>
-  </div>
+// Counts the week's times that are still to come.
+view Tally(week: Week) {
+  live to_come = week.days.flat_map(day => day.entries).filter(entry => not entry.has_started)
+
+  <dl class="stats">
+    for hold in [Hold.firm, Hold.penciled, Hold.open, Hold.awaiting_list] {
+      <div>
+        <dt><HoldBadge hold={hold}/></dt><dd>{@to_come.count(it => it.holder?.hold == hold)}</dd>
+      </div>
+    }
+    <div><dt>"Free"</dt><dd>{@to_come.count(it => it.holder is none)}</dd></div>
+  </dl>
 }

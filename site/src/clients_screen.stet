@@ -1,29 +1,67 @@
-// The staff's list of clients.
+// The staff's list of clients. Those whose papers are due soonest come first, to be chased.
 import fields
-import extra/data_table { DataTable }
-import ../../src/checklist { Progress }
+import extra/data_table { DataTable, FilterOption, Query }
+import ../../src/checklist { Hold }
 import ../../src/clients { Client }
+import ./dates
+import ./holds { HoldBadge, hold_label }
 import ./progress { ProgressBar }
 import ./shell { Shell }
 
-// The table sorts, searches and filters by these fields.
-data Row { id: Text, name: Text, email: Text, missing: Int, asked: Int }
+// What the table sorts, searches and filters by. `due` is none if nothing is waited for.
+data Row {
+  id: Text,
+  name: Text,
+  email: Text,
+  missing: Int,
+  status: Text,
+  starts: Moment?,
+  due: Moment?,
+}
 
 Row is fields.Fields
 
 fn Row.new(client: Client) -> Row {
-  Progress { received, asked } = client.progress
-  Row { id: client.id, name: client.name, email: client.email, missing: asked - received, asked }
+  Row {
+    id: client.id,
+    name: client.name,
+    email: client.email,
+    missing: client.progress.asked - client.progress.received,
+    status: client.appointment?.hold.name else "unbooked",
+    starts: client.appointment?.time.starts.at,
+    due: if client.standing is :complete { none } else { client.appointment?.time.opens.at },
+  }
 }
 
-view ClientsScreen() at "/clients" in Shell {
-  live clients = await Server.clients.list()
-  live columns = [
+fn columns() -> List<data_table.Column> {
+  var statuses = Hold.all.map(hold => FilterOption { value: hold.name, label: hold_label(hold) })
+  statuses.push(FilterOption { value: "unbooked", label: "No appointment" })
+  [
     data_table.column("name", "Client", also_shows: ["email"]),
-    data_table.column("missing", "Papers", searchable: false),
+    data_table.column("status", "Status", options: statuses, searchable: false),
+    data_table.column("missing", "Papers", cell_class: "papers-in", searchable: false),
+    data_table.column("due", "Papers due", cell_class: "due", searchable: false),
+    data_table.column("starts", "Appointment", searchable: false),
   ]
-  live table =
-    data_table.table(@clients.map(it => Row(it)), row => row.id, @columns, default_sort: "name")
+}
+
+view ClientsScreen(
+  edit search: Text = "",
+  edit filter: Text = "",
+  edit sort: Text = "",
+  edit page: Int = 1,
+  edit page_size: Int = 25,
+) at "/clients" in Shell {
+  live clients = await Server.clients.list()
+  live by_id = Map.of(@clients, client => (client.id, client))
+  live table = data_table.table(
+    @clients.sorted_by(it => it.name.lower_ascii()).map(it => Row(it)),
+    row => row.id,
+    columns(),
+    Query { search: @search, filter: @filter, sort: @sort, page: @page, page_size: @page_size },
+    default_sort: "due",
+    on.query: (@search, @filter, @sort, @page, @page_size) = value.parts(),
+  )
 
   <title>"Clients"</title>
   <header>
@@ -36,15 +74,22 @@ view ClientsScreen() at "/clients" in Shell {
     empty="Clients are listed here when they join, or are invited."
   >
     view cell(row, field) {
-      match field {
-        "name" => {
-          <a class="row-link" href="/clients/{row.id}">{row.name}</a>
-          <small class="email">{row.email}</small>
-        }
-        else => <ProgressBar
-          progress={Progress { received: row.asked - row.missing, asked: row.asked }}
-        />
-      }
+      if @by_id.get(row.id) is some(client) { <ClientCell client={client} field={field}/> }
     }
   </DataTable>
+}
+
+view ClientCell(client: Client, field: Str) {
+  match (field, client.appointment) {
+    ("name", _) => {
+      <a class="row-link" href="/clients/{client.id}">{client.name}</a>
+      <small class="email">{client.email}</small>
+    }
+    ("missing", _) => <ProgressBar progress={client.progress}/>
+    ("status", some(booked)) => <HoldBadge hold={booked.hold}/>
+    ("status", none) => <span class="muted">"No appointment"</span>
+    ("due", some(booked)) if booked.hold is not :firm => "{dates.short_day(booked.time.opens.date)}"
+    ("starts", some(booked)) => "{dates.day_and_time(booked.time.starts)}"
+    else => {}
+  }
 }

@@ -15,3 +15,6 @@ pub fn long_day(date: time.Date) -> Text {
 
 // As in "Tue Mar 9 at 9:00 AM".
 pub fn day_and_time(when: When) -> Text { "{short_day(when.date)} at {locale.time(when.time)}" }
+
+// As in "Tuesday, Mar 9 at 9:00 AM".
+pub fn in_full(when: When) -> Text { "{long_day(when.date)} at {locale.time(when.time)}" }

@@ -4,8 +4,11 @@ import locale
 import widgets/dialog
 import ../../src/account
 import ../../src/clients { File }
+import ../../src/listed_time { Appointment }
 import ../../src/papers { ListedPaper }
 import ./ask_for_papers { AskForPapers }
+import ./dates
+import ./holds { HoldBadge }
 import ./progress { ProgressBar }
 import ./shell { Shell }
 
@@ -20,6 +23,27 @@ view FileScreen(id: Text) at "/clients/{id}" in Shell {
   </hgroup>
   <div class="two-columns">
     <Checklist file={@file} may_edit={@me.duties.has(:write_lists)}/>
+    <div class="stack"><TheirAppointment appointment={@file.client.appointment}/></div>
+  </div>
+}
+
+view TheirAppointment(appointment: Appointment?) {
+  <div class="card stack appointment" data-hold={appointment?.hold.name}>
+    <div class="card-title">
+      <p class="eyebrow">"Appointment"</p>
+      if appointment is some(booked) { <HoldBadge hold={booked.hold}/> }
+    </div>
+    if appointment?.time is some(booked) {
+      <div>
+        <h2>{dates.in_full(booked.starts)}</h2>
+        <p class="muted">"{booked.minutes} minutes with {booked.accountant}"</p>
+        <p class="muted">"Papers due {dates.day_and_time(booked.opens)}"</p>
+      </div>
+      <a href="/book?day={booked.starts.date}">"See it in the book"</a>
+    } else {
+      <p class="muted">"They have no time to come."</p>
+      <a href="/book">"Find them one in the book"</a>
+    }
   </div>
 }
 

@@ -1,0 +1,64 @@
+import test_tabs { css }
+import server/scenarios { TestClient, wait }
+import ./account { joined }
+import ./appointment { open_with_times, pencil, ready, time_at, unready, until_due }
+import ./main { play }
+import ./papers { ask_for_papers, file_of }
+import ./times { entries_on, hours_on }
+
+with scenarios
+
+// It's March 8. On March 10 Ann and Di are ready, Bo is late, Cy has no list and three times are
+// free. Ed's time is on March 12, and his papers aren't due yet. Flo has no time.
+fn busy_week() -> TestClient {
+  admin = open_with_times(9, 16)
+  _ = admin.send(Server.times.post(hours_on(12, 9, 10)))
+  pencil(admin, ready(admin, "ann"), 10)
+  pencil(admin, unready(admin, "bo"), 9)
+  pencil(admin, joined("cy"), 12)
+  pencil(admin, ready(admin, "di"), 13)
+  unready(admin, "ed").send(Server.appointment.pencil_in(entries_on(admin, 12)[0].time.id, none))
+  ask_for_papers(admin, "ed", ["1099-B"])
+  _ = unready(admin, "flo")
+  wait(until_due)
+  admin
+}
+
+test "the book shows who has each time and how surely, and counts them" with test_tabs {
+  play(() => {
+    tab = busy_week().open_tab("/book")
+    expect tab.texts(css(".entry strong")) == ["bo", "ann", "cy", "di", "ed"]
+    expect tab.texts(css(".entry .hold-badge"))
+      == ["Open to others", "Firm", "Awaiting list", "Firm", "Penciled in"]
+    expect tab.texts(css(".entry .count")) == ["0/1", "1/1", "1/1", "0/2"]
+    expect tab.texts(css(".stats dt"))
+      == ["Firm", "Penciled in", "Open to others", "Awaiting list", "Free"]
+    expect tab.texts(css(".stats dd")) == ["2", "1", "1", "1", "3"]
+    tab.click("Previous week")
+    expect tab.is_visible("No times are posted for this week.")
+  })
+}
+
+test "the clients are listed by whose papers are due first, and can be filtered" with test_tabs {
+  play(() => {
+    tab = busy_week().open_tab("/clients")
+    expect tab.texts(css(".row-link")) == ["bo", "cy", "ed", "ann", "di", "flo"]
+    expect tab.texts(css("td.due")) == ["Sun Mar 7", "Sun Mar 7", "Tue Mar 9", "", "", ""]
+    tab.visit("/clients?filter=status:firm")
+    expect tab.texts(css(".row-link")) == ["ann", "di"]
+    tab.click("di")
+    expect tab.is_visible("Wednesday, Mar 10 at 1:00 PM") and tab.is_visible("Firm")
+  })
+}
+
+test "a past time keeps its client's name after they book again, and isn't counted" with test_tabs {
+  play(() => {
+    (admin, ann) = (open_with_times(8, 12), joined("ann"))
+    pencil(admin, ann, 8)
+    wait(216h)
+    pencil(admin, ann, 11)
+    tab = admin.open_tab("/book")
+    expect tab.texts(css(".entry strong")) == ["ann", "ann"]
+    expect tab.texts(css(".stats dd")) == ["0", "0", "0", "1", "1"]
+  })
+}
