@@ -54,6 +54,21 @@ pub fn State.time_of(self, user: User, client_id: Str, now: Moment) -> Held? {
   @held_by(client_id, now)
 }
 
+pub data Told { id: Text, at: Moment, event: Event, is_seen: Bool }
+
+// The newest come first.
+pub fn State.told(self, user: User, client_id: Str) -> List<Told> {
+  claim if succeeds {
+    user.id == client_id or user.role >= Role.receptionist.rank()
+  }
+
+  check_may_see(user, client_id)
+  last_seen = @last_seen.get(client_id) else ""
+  @notices.all().under(client_id).reversed().to_list().map((((_, id), notice)) => {
+    Told { id, at: notice.at, event: notice.event, is_seen: id <= last_seen }
+  })
+}
+
 // A time that a client could have. If it's held, that's all that they learn of who holds it.
 pub data Offer { slot_id: Text, slot: Slot, is_held: Bool }
 

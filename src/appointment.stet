@@ -6,6 +6,7 @@ import ./listed_time { Appointment, ListedTime, appointment_of }
 import ./office_clock { OfficeClock }
 import ./papers { ListedPaper, listed }
 import ./state { State }
+import ./updates { Update, updates_of }
 
 pub data Overview {
   today: time.Date,
@@ -13,6 +14,7 @@ pub data Overview {
   standing: Standing,
   progress: Progress,
   papers: List<ListedPaper>,
+  updates: List<Update>,
 }
 
 export query mine(user: User, db: State, now: Now) -> Overview {
@@ -24,6 +26,7 @@ export query mine(user: User, db: State, now: Now) -> Overview {
     standing: checklist.standing(own_papers),
     progress: checklist.progress(own_papers),
     papers: listed(own_papers, clock),
+    updates: updates_of(db, clock, user, user.id),
   }
 }
 
@@ -57,7 +60,7 @@ export mutation take_over(
   time_id: Text,
   instead_of: Text?,
 ) {
-  db.take_over(tx, time_id, instead_of)
+  db.take_over(edit tx, time_id, instead_of)
 }
 
 export mutation give_up(_user: User, edit db: State, edit tx: Tx, time_id: Text) {

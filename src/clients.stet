@@ -6,6 +6,7 @@ import ./listed_time { Appointment, appointment_of }
 import ./office_clock { OfficeClock }
 import ./papers { ListedPaper, listed }
 import ./state { State }
+import ./updates { Update, updates_of }
 
 pub data Client {
   key id: Text,
@@ -16,7 +17,7 @@ pub data Client {
   appointment: Appointment?,
 }
 
-pub data File { client: Client, papers: List<ListedPaper> }
+pub data File { client: Client, papers: List<ListedPaper>, updates: List<Update> }
 
 export query list(staff: Staff, db: State, now: Now) -> List<Client> {
   clock = OfficeClock(db.practice)
@@ -28,6 +29,7 @@ export query file(staff: Staff, db: State, now: Now, id: Text) -> File {
   File {
     client: client(db, clock, staff, id, now),
     papers: listed(db.papers_of(User.of_staff(staff), id), clock),
+    updates: updates_of(db, clock, User.of_staff(staff), id),
   }
 }
 

@@ -4,7 +4,7 @@ import time
 import unicode
 import server/backend { Staff, Tx, User }
 import server/private_rows { Private }
-import ./checklist { Paper, PaperName }
+import ./checklist { Paper, PaperName, Standing }
 import ./office_clock { OfficeClock }
 import ./state { State }
 
@@ -31,18 +31,25 @@ export mutation ask_for(
   if names.is_empty() { fail calls.invalid("Name at least one paper.") }
 
   var papers = db.papers_of(User.of_staff(staff), client_id)
+  earlier_count = papers.size
   for name in names {
     if papers.any(paper => unicode.name_key(paper.name) == unicode.name_key(name)) { continue }
     papers.push(Paper { id: tx.new_id(), name })
   }
 
+  if papers.size > earlier_count {
+    db.tell(edit tx, client_id, :papers_asked(papers.size - earlier_count))
+  }
+
   save(edit db, client_id, papers)
 }
 
-export mutation remove(staff: Staff, edit db: State, paper_id: Text, client_id: Text) {
+export mutation remove(staff: Staff, edit db: State, edit tx: Tx, paper_id: Text, client_id: Text) {
   state.permit(staff, :write_lists)
   var papers = db.papers_of(User.of_staff(staff), client_id)
+  was = checklist.standing(papers)
   _ = papers.remove(position_of(papers, paper_id))
+  tell_if_changed(edit db, edit tx, client_id, was, checklist.standing(papers))
   save(edit db, client_id, papers)
 }
 
@@ -56,14 +63,24 @@ export mutation set_received(
   is_received: Bool,
 ) {
   var papers = db.papers_of(User.of_staff(staff), client_id)
+  was = checklist.standing(papers)
   edit paper = papers[position_of(papers, paper_id)]
   paper.received_at = if is_received { paper.received_at else tx.now } else { none }
+  tell_if_changed(edit db, edit tx, client_id, was, checklist.standing(papers))
   save(edit db, client_id, papers)
 }
 
 fn position_of(papers: [Paper], paper_id: Str) -> Int {
   papers.find_where(paper => paper.id == paper_id)
     else fail calls.not_found("That paper is no longer on their list.")
+}
+
+fn tell_if_changed(edit db: State, edit tx: Tx, client_id: Str, was: Standing, now: Standing) {
+  match (was, now) {
+    (:missing, :complete) => db.tell(edit tx, client_id, :all_in)
+    (:complete, :missing) => db.tell(edit tx, client_id, :missing_again)
+    else => {}
+  }
 }
 
 fn save(edit db: State, client_id: Str, take papers: List<Paper>) {

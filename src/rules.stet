@@ -10,7 +10,18 @@ pub State is saved_state.Stored {
 
   fn rules(before: State, after: State, edit tx: Tx) {
     // A new table won't compile until it's listed here, as a reminder to give it rules.
-    State { practice, names, clients: _, slots: _, checklists, bookings, visits: _ } = after
+    State {
+      practice,
+      names,
+      clients: _,
+      slots: _,
+      checklists,
+      bookings,
+      visits: _,
+      notices,
+      last_seen: _,
+    } = after
+
     is_staff = tx.role >= Role.receptionist.rank()
 
     is_own_name = names.all_changes(before.names, (id, _, _) => id == tx.user_id)
@@ -94,6 +105,13 @@ pub State is saved_state.Stored {
 
     kept_choice = tx.keeps_rule("nobody books a time for someone else", is_own_choice)
     proved require kept_choice
+
+    is_told = bookings.all_changes(before.bookings, (id, _, _) => {
+      id == tx.user_id or notices.count_under(id) > before.notices.count_under(id)
+    })
+
+    kept_told = tx.keeps_rule("a client is told when someone else changes their time", is_told)
+    proved require kept_told
   }
 }
 

@@ -3,6 +3,7 @@ part access
 part booking
 part rules
 part taking
+part telling
 
 import calls
 import server/backend { Staff, User }
@@ -58,6 +59,9 @@ pub type State {
 
   // Who had each past time, by its id, if they've booked again since.
   visits: store.Table<Text, Text> = store.Table(),
+
+  notices: store.Table<(Text, Text), Notice> = store.Table(),  // by client id and notice id
+  last_seen: store.Table<Text, Text> = store.Table(),          // a notice's id, by client id
 }
 
 pub State is store.Tables

@@ -42,6 +42,10 @@ fn book(edit db: State, client_id: Str, slot_id: Str) {
   db.bookings.put(client_id, Booking { slot_id })
 }
 
+fn tell(edit db: State, client_id: Str) {
+  db.notices.put((client_id, "1"), Notice { at: now, event: :moved(from: now, to: now) })
+}
+
 fn paper(name: PaperName, received_at: Moment?) -> Paper { Paper { id: name, name, received_at } }
 
 fn give_list(edit db: State, client_id: Str, take papers: List<Paper>) {
@@ -120,6 +124,7 @@ fn displace(edit db: State, taker_id: Str, client_id: Str, to_slot_id: Str) {
   db.release(taker_id, now)
   book(edit db, client_id, to_slot_id)
   book(edit db, taker_id, lost.slot_id)
+  tell(edit db, client_id)
 }
 
 test "a client whose list is complete is never displaced" {
@@ -150,4 +155,11 @@ test "a client who is displaced gets a later time" {
     displace(edit db, "ann", "bo", "next week")
     db.bookings.remove("bo")
   }) == rule
+}
+
+test "a client is told when someone else changes their time" {
+  expect broken_rule("ann", :client, db => {
+    displace(edit db, "ann", "bo", "next week")
+    db.notices.remove(("bo", "1"))
+  }) == "a client is told when someone else changes their time"
 }

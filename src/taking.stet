@@ -77,7 +77,7 @@ fn State.plan_move(self, taker_id: Str, holder_id: Str, slot: Slot, now: Moment)
 }
 
 // If the time has become free meanwhile, the taker simply gets it.
-pub fn State.take_over(edit self, tx: Tx, slot_id: Str, instead_of: Str?) {
+pub fn State.take_over(edit self, edit tx: Tx, slot_id: Str, instead_of: Str?) {
   claim if succeeds { @bookings.row(tx.user_id)?.slot_id == slot_id }
 
   // The holder gets the next free time, and nobody else is moved.
@@ -98,6 +98,8 @@ pub fn State.take_over(edit self, tx: Tx, slot_id: Str, instead_of: Str?) {
     move = @plan_move(tx.user_id, holder_id, slot, tx.now)
     @release(tx.user_id, tx.now)
     @place(move.client_id, move.to_slot_id, tx.now)
+    new_slot = @slots.get(move.to_slot_id) else panic("next_free has just found it")
+    @tell(edit tx, move.client_id, :moved(from: slot.starts_at, to: new_slot.starts_at))
   }
 
   @place(tx.user_id, slot_id, tx.now)

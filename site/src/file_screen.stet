@@ -11,6 +11,7 @@ import ./dates
 import ./holds { HoldBadge }
 import ./progress { ProgressBar }
 import ./shell { Shell }
+import ./update_list { UpdateList }
 
 view FileScreen(id: Text) at "/clients/{id}" in Shell {
   live me = await Server.account.me()
@@ -23,7 +24,10 @@ view FileScreen(id: Text) at "/clients/{id}" in Shell {
   </hgroup>
   <div class="two-columns">
     <Checklist file={@file} may_edit={@me.duties.has(:write_lists)}/>
-    <div class="stack"><TheirAppointment appointment={@file.client.appointment}/></div>
+    <div class="stack">
+      <TheirAppointment appointment={@file.client.appointment}/>
+      <UpdateList title="What they've been told" updates={@file.updates}/>
+    </div>
   </div>
 }
 

@@ -3,3 +3,9 @@
 .papers :global(svg) { flex: none; width: 1.25rem; height: 1.25rem; color: var(--firm) }
 .papers .missing { font-weight: 600 }
 .papers .missing :global(svg), .papers .missing small { color: var(--open) }
+
+/* The papers get the second column to themselves, and the updates go under the appointment. */
+@media (width >= 56rem) {
+  .own { grid-template-rows: auto 1fr }
+  .own > :nth-child(2) { grid-row: span 2 }
+}

@@ -7,6 +7,7 @@ import ../../src/appointment { Overview }
 import ./appointment_card { AppointmentCard }
 import ./progress { ProgressBar }
 import ./shell { Shell }
+import ./update_list { UnseenChange, UpdateList }
 
 view HomeScreen() at "/" in Shell {
   live me = await Server.account.me()
@@ -24,13 +25,15 @@ view HomeScreen() at "/" in Shell {
       <h1>"Hello, {@me.name}"</h1>
       <p>{next_step(@overview)}</p>
     </hgroup>
-    <div class="two-columns">
+    <UnseenChange updates={@overview.updates}/>
+    <div class="two-columns own">
       if @overview.appointment is some(booked) {
         <AppointmentCard appointment={booked} today={@overview.today}/>
       } else {
         <NoAppointment/>
       }
       <OwnPapers overview={@overview}/>
+      <UpdateList title="Updates" updates={@overview.updates}/>
     </div>
   }
 }

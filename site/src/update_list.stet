@@ -1,0 +1,38 @@
+// What a client has been told, newest first.
+import ../../src/updates { Update }
+import ./dates
+
+const shown_at_first = 4
+
+pub view UpdateList(title: Str, updates: List<Update>) {
+  var shows_all = false
+
+  if not updates.is_empty() {
+    <div class="card stack">
+      <h2>{title}</h2>
+      <ul class="updates">
+        for i, update in updates if @shows_all or i < shown_at_first {
+          <li>
+            <p>{update.message.headline}</p>
+            <small>{dates.day_and_time(update.at)}</small>
+            if update.needs_notice { <span class="badge warning">"Not confirmed yet"</span> }
+          </li>
+        }
+      </ul>
+      if updates.size > shown_at_first and not @shows_all {
+        <div><button class="link" on.click={@shows_all = true}>"Show earlier ones"</button></div>
+      }
+    </div>
+  }
+}
+
+// Stays at the top of the client's screen until they say that they've seen it. It's the newest
+// change to their time, since that replaces any before it.
+pub view UnseenChange(updates: List<Update>) {
+  if updates.first_where(it => it.needs_notice) is some(update) {
+    <div class="change" role="alert">
+      <p><strong>{update.message.headline}</strong> {update.message.detail}</p>
+      <button on.click={await Server.updates.mark_seen(update.id)}>"Got it"</button>
+    </div>
+  }
+}

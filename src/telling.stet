@@ -1,0 +1,19 @@
+// What clients are told. The notices are private to this module, and are never changed.
+part of state
+
+// No case has room for anything about another client.
+pub type Event = moved(from: Moment, to: Moment) | papers_asked(count: Int) | all_in | missing_again
+
+data Notice { at: Moment, event: Event }
+
+// Call this in the change that the notice is about, so that both are saved or neither is.
+pub fn State.tell(edit self, edit tx: Tx, client_id: Str, event: Event) {
+  @notices.insert((client_id, tx.new_id()), Notice { at: tx.now, event })
+}
+
+// The client has read this notice, and so those before it. Ids are in the order that they were
+// made.
+pub fn State.mark_seen(edit self, tx: Tx, notice_id: Str) {
+  if not @notices.has((tx.user_id, notice_id)) { fail calls.not_found() }
+  if notice_id > (@last_seen.get(tx.user_id) else "") { @last_seen.put(tx.user_id, notice_id) }
+}

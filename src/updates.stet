@@ -1,0 +1,24 @@
+// What a client has been told, as they and the staff see it.
+import server/backend { Tx, User }
+import ./office_clock { OfficeClock, When }
+import ./state { Event, State }
+import ./wording { Message }
+
+// `needs_notice` is for a change to their time that they haven't yet said they've seen.
+pub data Update { key id: Text, at: When, message: Message, needs_notice: Bool }
+
+// The newest come first.
+pub fn updates_of(db: State, clock: OfficeClock, user: User, client_id: Str) -> List<Update> {
+  db.told(user, client_id).map(told => Update {
+    id: told.id,
+    at: clock.when(told.at),
+    message: wording.message(told.event, clock),
+    needs_notice: changes_their_time(told.event) and not told.is_seen,
+  })
+}
+
+fn changes_their_time(event: Event) -> Bool { event is :moved(_, _) }
+
+export mutation mark_seen(_user: User, edit db: State, edit tx: Tx, update_id: Text) {
+  db.mark_seen(tx, update_id)
+}

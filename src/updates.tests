@@ -1,0 +1,74 @@
+import test_tabs { css }
+import server/scenarios { TestClient, becomes_true, wait }
+import ./account { joined }
+import ./appointment { open_with_times, pencil, ready, taking, unready, until_due }
+import ./main { play }
+import ./papers { ask_for_papers, file_of, ticking }
+
+with scenarios
+
+// Oldest first.
+pub fn headlines(client: TestClient) -> List<Text> {
+  client.send(Server.appointment.mine()).updates.reversed().map(it => it.message.headline)
+}
+
+test "a moved client is told at once, and the desk can see whether they know" with test_tabs {
+  play(() => {
+    admin = open_with_times(9, 11)
+    (ann, bo) = (ready(admin, "annabel"), unready(admin, "bonifacio"))
+    pencil(admin, bo, 9)
+    wait(until_due)
+    (tab, desk) =
+      (bo.open_tab("/"), admin.open_tab("/clients/{file_of(admin, "bonifacio").client.id}"))
+    ann.send(taking(admin, ann, 9))
+
+    expect becomes_true(5s, () => tab.is_visible("Wednesday, Mar 10 at 10:00 AM"))
+    expect tab.texts(css(".change strong"))
+      == ["Your appointment has moved to Wed Mar 10 at 10:00 AM"]
+    expect tab.has_text(css(".change"), "Wed Mar 10 at 9:00 AM went to a client who was ready")
+    expect not tab.received_text().contains("annabel")
+    expect becomes_true(5s, () => desk.is_visible("Not confirmed yet"))
+
+    tab.click("Got it")
+    expect tab.count(css(".change")) == 0
+    expect becomes_true(5s, () => not desk.is_visible("Not confirmed yet"))
+  })
+}
+
+test "confirming one move doesn't hide a second, and nobody can confirm another's" {
+  play(() => {
+    admin = open_with_times(9, 12)
+    (ann, bo, cy) = (ready(admin, "ann"), unready(admin, "bo"), ready(admin, "cy"))
+    pencil(admin, bo, 9)
+    wait(until_due)
+    ann.send(taking(admin, ann, 9))
+    first_move = Server.updates.mark_seen(bo.send(Server.appointment.mine()).updates[0].id)
+    cy.send(taking(admin, cy, 10))
+
+    expect ann.send(first_move) fails e and e.kind is :not_found
+    bo.send(first_move)
+    unseen = bo.send(Server.appointment.mine()).updates.filter(it => it.needs_notice)
+    expect unseen.map(it => it.message.headline)
+      == ["Your appointment has moved to Wed Mar 10 at 11:00 AM"]
+  })
+}
+
+test "a client is told when their list grows, is complete or stops being, but not of every tick" {
+  play(() => {
+    (admin, ann) = (open_with_times(9, 10), joined("ann"))
+    ask_for_papers(admin, "ann", ["W-2", "Photo ID"])
+    ask_for_papers(admin, "ann", ["W-2"])
+    for paper in ["W-2", "Photo ID", "Photo ID"] { admin.send(ticking(admin, "ann", paper)) }
+    admin.send(ticking(admin, "ann", "W-2", is_received: false))
+    file = file_of(admin, "ann")
+    admin.send(Server.papers.remove(file.papers[0].id, file.client.id))
+    ask_for_papers(admin, "ann", ["1099-B"])
+    expect headlines(ann) == [
+      "Your accountant needs 2 papers",
+      "All of your papers are in",
+      "A paper is missing after all",
+      "All of your papers are in",
+      "Your accountant needs 1 paper",
+    ]
+  })
+}

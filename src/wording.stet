@@ -1,0 +1,26 @@
+// The words in which a client is told of each event.
+import ./office_clock { OfficeClock }
+import ./state { Event }
+
+pub data Message { headline: Text, detail: Text }
+
+pub fn message(event: Event, clock: OfficeClock) -> Message {
+  match event {
+    :moved(from, to) => Message {
+      headline: "Your appointment has moved to {clock.words(to)}",
+      detail: "Papers were still missing when they were due, so {clock.words(from)} went to a client who was ready. If the new time doesn't suit you, you can choose another.",
+    }
+    :papers_asked(count) => Message {
+      headline: "Your accountant needs {count.with_noun("paper", "papers")}",
+      detail: "An appointment is only firm once everything on your list is in.",
+    }
+    :all_in => Message {
+      headline: "All of your papers are in",
+      detail: "Any time that you hold or choose is now firm.",
+    }
+    :missing_again => Message {
+      headline: "A paper is missing after all",
+      detail: "Any time that you hold is in pencil again until it's in.",
+    }
+  }
+}
