@@ -49,6 +49,7 @@ const not_for_receptionists = """
   /_calls/people/list /_calls/people/invite /_calls/people/withdraw /_calls/people/set_disabled
   /_calls/practice/details /_calls/practice/zones /_calls/book/* /_calls/clients/*
   /_calls/papers/set_received /_calls/appointment/mine /_calls/appointment/choices
+  /_calls/desk/*
   """
 
 const not_for_accountants = "/_calls/people/set_role /_calls/practice/save"
@@ -71,8 +72,8 @@ fn set_up_users(name: Str) -> Customer {
     people: [client],
     staff: [copy admin, copy accountant, copy clerk],  // They may see every client's data.
     staff_only: [
-      "/_calls/book/*", "/_calls/clients/*", "/_calls/papers/*", "/_calls/people/*",
-      "/_calls/practice/save", "/_calls/practice/zones", "/_calls/times/*",
+      "/_calls/book/*", "/_calls/clients/*", "/_calls/desk/*", "/_calls/papers/*",
+      "/_calls/people/*", "/_calls/practice/save", "/_calls/practice/zones", "/_calls/times/*",
     ],
     refused: [
       (signed_out, "/_calls/account/me"),

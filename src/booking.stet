@@ -75,3 +75,39 @@ pub fn State.give_up(edit self, tx: Tx, slot_id: Str) {
   @check_chooser(tx, slot_id)
   @release(tx.user_id, tx.now)
 }
+
+// ## At the desk
+
+fn State.free_slot(self, slot_id: Str, now: Moment) -> Slot {
+  slot = @slot_to_come(slot_id, now)
+  if @holder_of(slot_id) is not none { fail calls.invalid("A client has just booked that time.") }
+  slot
+}
+
+pub fn State.pencil_in_for(edit self, staff: Staff, edit tx: Tx, slot_id: Str, client_id: Str) {
+  @check_is_client(staff, client_id)
+  slot = @free_slot(slot_id, tx.now)
+  if @held_by(client_id, tx.now) is not none {
+    fail calls.invalid("They already have a time, and only they can change it.")
+  }
+
+  @place(client_id, slot_id, tx.now)
+  @tell(edit tx, client_id, :booked(slot.starts_at))
+}
+
+// The time leaves the book too, so that calling off can't be used to give it to someone else.
+pub fn State.call_off(edit self, _staff: Staff, edit tx: Tx, slot_id: Str, client_id: Str) {
+  slot = @slot_to_come(slot_id, tx.now)
+  if @holder_of(slot_id) != client_id {
+    fail calls.invalid("That time is no longer theirs, so nothing has been called off.")
+  }
+
+  @release(client_id, tx.now)
+  @slots.remove(slot_id)
+  @tell(edit tx, client_id, :called_off(slot.starts_at))
+}
+
+pub fn State.remove_free(edit self, _staff: Staff, tx: Tx, slot_id: Str) {
+  _ = @free_slot(slot_id, tx.now)
+  @slots.remove(slot_id)
+}

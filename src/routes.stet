@@ -6,6 +6,7 @@ import ./account_mail
 import ./appointment
 import ./book
 import ./clients
+import ./desk
 import ./papers
 import ./people
 import ./practice
@@ -27,6 +28,7 @@ pub fn add(edit router: backend.Router) {
   appointment.add_routes(edit router)
   book.add_routes(edit router)
   clients.add_routes(edit router)
+  desk.add_routes(edit router)
   papers.add_routes(edit router)
   people.add_routes(edit router)
   practice.add_routes(edit router)

@@ -14,7 +14,7 @@ pub State is saved_state.Stored {
       practice,
       names,
       clients: _,
-      slots: _,
+      slots,
       checklists,
       bookings,
       visits: _,
@@ -38,6 +38,16 @@ pub State is saved_state.Stored {
       is_posted_properly(before, after, tx),
     )
     proved require kept_posting
+
+    is_removed_properly = slots.all_changes(before.slots, (id, _, slot) => {
+      slot is not none or (is_staff and after.holder_of(id) is none)
+    })
+
+    kept_removal = tx.keeps_rule(
+      "only staff can remove a time, and no client is left holding it",
+      is_removed_properly,
+    )
+    proved require kept_removal
 
     kept_ticks = tx.keeps_rule(
       "only staff can tick a paper off",
@@ -100,10 +110,10 @@ pub State is saved_state.Stored {
     proved require kept_later
 
     is_own_choice = bookings.all_changes(before.bookings, (id, _, _) => {
-      id == tx.user_id or before.held_by(id, tx.now) is not none
+      id == tx.user_id or is_staff or before.held_by(id, tx.now) is not none
     })
 
-    kept_choice = tx.keeps_rule("nobody books a time for someone else", is_own_choice)
+    kept_choice = tx.keeps_rule("only staff can book a time for someone else", is_own_choice)
     proved require kept_choice
 
     is_told = bookings.all_changes(before.bookings, (id, _, _) => {

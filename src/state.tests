@@ -84,6 +84,13 @@ test "an accountant posts their own times, ahead, and they never change" {
   expect broken_rule("max", :accountant, db => db.slots.put("tomorrow", slot_in(25h))) == rule
 }
 
+test "only staff can remove a time, and no client is left holding it" {
+  rule = "only staff can remove a time, and no client is left holding it"
+  expect broken_rule("rita", :receptionist, db => db.slots.remove("next week")) is none
+  expect broken_rule("bo", :client, db => db.slots.remove("next week")) == rule
+  expect broken_rule("rita", :receptionist, db => db.slots.remove("tomorrow")) == rule
+}
+
 test "only staff can tick a paper off" {
   expect broken_rule("rita", :receptionist, db => give_list(edit db, "bo", [paper("W-2", now)]))
     is none
@@ -113,9 +120,14 @@ test "a time that has started stays in the book, with its client" {
   expect broken_rule("max", :accountant, db => db.slots.remove("last week")) == rule
 }
 
-test "nobody books a time for someone else" {
+test "only staff can book a time for someone else" {
+  expect broken_rule("rita", :receptionist, db => {
+    book(edit db, "cy", "next week")
+    tell(edit db, "cy")
+  }) is none
+
   expect broken_rule("bo", :client, db => book(edit db, "cy", "next week"))
-    == "nobody books a time for someone else"
+    == "only staff can book a time for someone else"
 }
 
 // Moves a client, and gives the time that they had to the taker, with none of take_over's checks.

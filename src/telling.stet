@@ -2,7 +2,13 @@
 part of state
 
 // No case has room for anything about another client.
-pub type Event = moved(from: Moment, to: Moment) | papers_asked(count: Int) | all_in | missing_again
+pub type Event =
+  | moved(from: Moment, to: Moment)
+  | booked(starts: Moment)
+  | called_off(starts: Moment)
+  | papers_asked(count: Int)
+  | all_in
+  | missing_again
 
 data Notice { at: Moment, event: Event }
 

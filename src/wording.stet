@@ -10,6 +10,14 @@ pub fn message(event: Event, clock: OfficeClock) -> Message {
       headline: "Your appointment has moved to {clock.words(to)}",
       detail: "Papers were still missing when they were due, so {clock.words(from)} went to a client who was ready. If the new time doesn't suit you, you can choose another.",
     }
+    :booked(starts) => Message {
+      headline: "We've booked you for {clock.words(starts)}",
+      detail: "Like any time, it's firm once all of your papers are in.",
+    }
+    :called_off(starts) => Message {
+      headline: "Your appointment on {clock.words(starts)} is called off",
+      detail: "The practice has taken that time out of the book. Please choose another.",
+    }
     :papers_asked(count) => Message {
       headline: "Your accountant needs {count.with_noun("paper", "papers")}",
       detail: "An appointment is only firm once everything on your list is in.",

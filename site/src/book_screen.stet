@@ -8,6 +8,7 @@ import ../../src/checklist { Hold }
 import ../../src/practice
 import ./dates
 import ./entry_card { EntryCard }
+import ./entry_dialog { EntryDialog }
 import ./holds { HoldBadge }
 import ./post_times { PostTimes }
 import ./shell { Shell }
@@ -79,10 +80,17 @@ view WeekLinks(monday: time.Date) {
 }
 
 view DayColumn(day: Day, is_today: Bool) {
+  var open_id: Text? = none
+
   <div class="day" aria-current={if is_today { "date" }}>
     <h2>{dates.short_day(day.date)}</h2>
-    for entry in day.entries key entry.time.id { <EntryCard entry={entry}/> }
+    for entry in day.entries key entry.time.id {
+      <EntryCard entry={entry} on.click={@open_id = entry.time.id}/>
+    }
     if day.entries.is_empty() { <p class="muted">"No times"</p> }
+    if day.entries.first_where(it => it.time.id == @open_id) is some(entry) {
+      <EntryDialog entry={entry} day={day} on.close={@open_id = none}/>
+    }
   </div>
 }
 

@@ -1,0 +1,1 @@
+.remove { --gap: .5rem; padding-top: 1rem; border-top: 1px solid var(--border) }

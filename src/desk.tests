@@ -1,0 +1,109 @@
+import test_tabs { css }
+import server/scenarios { wait }
+import ./account { joined }
+import ./appointment {
+  hour_of, hours_offered, open_with_times, pencil, ready, taking, time_at, unready, until_due,
+}
+import ./main { play }
+import ./papers { file_of }
+import ./people { invited }
+import ./times { entries_on, hours_on }
+import ./updates { headlines }
+
+with scenarios
+
+test "the receptionist pencils in a client who has phoned, and they're told" with test_tabs {
+  play(() => {
+    (admin, ann, bo) = (open_with_times(9, 11), joined("ann"), joined("bo"))
+    pencil(admin, bo, 9)
+    tab = invited("rita", :receptionist).0.open_tab("/book?day=2027-03-10")
+    expect not tab.is_visible("Post times")
+    tab.click(css(".entry", showing: "Free"))
+    tab.type("Client", "example")
+    expect tab.texts(css("[role=option]")) == ["ann (ann@example.com)"]
+    tab.click("ann (ann@example.com)")
+    tab.click("Pencil them in")
+    expect tab.texts(css(".entry strong")) == ["bo", "ann"]
+    expect headlines(ann) == ["We've booked you for Wed Mar 10 at 10:00 AM"]
+  })
+}
+
+test "staff can't move a client, hand their time to another, or book one of themselves" {
+  play(() => {
+    admin = open_with_times(9, 11)
+    (bo, _, (_, rita_id)) =
+      (unready(admin, "bo"), ready(admin, "ann"), invited("rita", :receptionist))
+    pencil(admin, bo, 9)
+    wait(until_due)
+    (ann_id, bo_id) = (file_of(admin, "ann").client.id, file_of(admin, "bo").client.id)
+    expect admin.send(Server.desk.pencil_in(time_at(admin, 10), bo_id)) fails e
+      and e.message.contains("already have")
+    expect admin.send(Server.desk.pencil_in(time_at(admin, 9), ann_id)) fails e
+      and e.message.contains("just booked")
+    expect admin.send(Server.desk.pencil_in(time_at(admin, 10), rita_id)) fails e
+      and e.kind is :not_found
+    expect hour_of(bo) == 9
+  })
+}
+
+test "calling off an appointment takes its time out of the book, and tells the client"
+    with test_tabs {
+  play(() => {
+    admin = open_with_times(9, 11)
+    (ann, bo) = (ready(admin, "ann"), joined("bo"))
+    pencil(admin, ann, 9)
+    gone = time_at(admin, 9)
+    tab = admin.open_tab("/book?day=2027-03-10")
+    tab.click(css(".entry", showing: "ann"))
+    tab.click("Call off…")
+    tab.click("Call it off")
+    expect tab.texts(css(".entry time")) == ["10:00 AM"] and tab.count(css("dialog")) == 0
+    expect hour_of(ann) is none and hours_offered(bo) == [10]
+    expect ann.open_tab("/").is_visible("Your appointment on Wed Mar 10 at 9:00 AM is called off")
+    expect bo.send(Server.appointment.pencil_in(gone, none)) fails e
+      and e.message == "That time is no longer in the book."
+  })
+}
+
+test "a screen that's behind can't call off, or remove, the time of a client it hasn't shown" {
+  play(() => {
+    admin = open_with_times(9, 12)
+    (ann, bo) = (ready(admin, "ann"), unready(admin, "bo"))
+    pencil(admin, bo, 9)
+    wait(until_due)
+    calling_off = Server.desk.call_off(time_at(admin, 9), file_of(admin, "bo").client.id)
+    removing = Server.desk.remove_free([time_at(admin, 11), time_at(admin, 10)])
+    ann.send(taking(admin, ann, 9))
+    expect admin.send(calling_off) fails e and e.message.contains("no longer theirs")
+    expect admin.send(removing) fails e and e.message.contains("just booked")
+    expect entries_on(admin, 10).size == 3 and (hour_of(ann), hour_of(bo)) == (9, 10)
+  })
+}
+
+test "a day's free times are removed together, but not a colleague's" with test_tabs {
+  play(() => {
+    (admin, (max, _)) = (open_with_times(9, 12), invited("max", :accountant))
+    _ = max.send(Server.times.post(hours_on(10, 14, 15)))
+    pencil(admin, joined("ann"), 10)
+    tab = admin.open_tab("/book?day=2027-03-10")
+    tab.click(css(".entry", showing: "9:00 AM"))
+    tab.click("Remove Admin's 2 free times that day")
+    expect tab.texts(css(".entry time")) == ["10:00 AM", "2:00 PM"]
+  })
+}
+
+test "a time that has started can't be called off, removed or filled" {
+  play(() => {
+    (admin, ann) = (open_with_times(8, 10), joined("ann"))
+    pencil(admin, ann, 8)
+    wait(216h)
+    ann_id = file_of(admin, "ann").client.id
+    for call in [
+      Server.desk.call_off(time_at(admin, 8), ann_id),
+      Server.desk.remove_free([time_at(admin, 9)]),
+      Server.desk.pencil_in(time_at(admin, 9), ann_id),
+    ] {
+      expect admin.send(call) fails e and e.message == "That time has already started."
+    }
+  })
+}
