@@ -37,4 +37,5 @@ The brief is silent on these. Each says what the app does for now.
 - Choosing a time that looked free never displaces anyone. If it has gone meanwhile, the client is told to choose again.
 - A client who has an appointment to come can't be given a staff role.
 - A client is told when their list grows, becomes complete or stops being complete, but not of each tick. A change to their time stays at the top of their screen until they confirm it, and staff can see whether they have.
+- A client with papers missing is reminded two days before their time opens to others, and when it does.
 - An accountant's times never overlap. Posting skips any that would, and any that have passed.

@@ -51,6 +51,7 @@ fn State.check_chooser(self, tx: Tx, instead_of: Str?) {
 fn State.place(edit self, client_id: Str, slot_id: Str, now: Moment) {
   @release(client_id, now)
   @bookings.put(client_id, Booking { slot_id })
+  @schedule_reminder(client_id, now)
 }
 
 // A time to come is free again. One that has started stays in the book, as a visit.

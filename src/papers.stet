@@ -4,9 +4,9 @@ import time
 import unicode
 import server/backend { Staff, Tx, User }
 import server/private_rows { Private }
-import ./checklist { Paper, PaperName, Standing }
+import ./checklist { Paper, PaperName }
 import ./office_clock { OfficeClock }
-import ./state { State }
+import ./state { Event, State }
 
 pub data ListedPaper { key id: Text, name: Text, received_on: time.Date? }
 
@@ -31,26 +31,19 @@ export mutation ask_for(
   if names.is_empty() { fail calls.invalid("Name at least one paper.") }
 
   var papers = db.papers_of(User.of_staff(staff), client_id)
-  earlier_count = papers.size
   for name in names {
     if papers.any(paper => unicode.name_key(paper.name) == unicode.name_key(name)) { continue }
     papers.push(Paper { id: tx.new_id(), name })
   }
 
-  if papers.size > earlier_count {
-    db.tell(edit tx, client_id, :papers_asked(papers.size - earlier_count))
-  }
-
-  save(edit db, client_id, papers)
+  save(edit db, edit tx, staff, client_id, papers)
 }
 
 export mutation remove(staff: Staff, edit db: State, edit tx: Tx, paper_id: Text, client_id: Text) {
   state.permit(staff, :write_lists)
   var papers = db.papers_of(User.of_staff(staff), client_id)
-  was = checklist.standing(papers)
   _ = papers.remove(position_of(papers, paper_id))
-  tell_if_changed(edit db, edit tx, client_id, was, checklist.standing(papers))
-  save(edit db, client_id, papers)
+  save(edit db, edit tx, staff, client_id, papers)
 }
 
 // Two people may tick the same paper. The first tick's time is kept.
@@ -63,11 +56,9 @@ export mutation set_received(
   is_received: Bool,
 ) {
   var papers = db.papers_of(User.of_staff(staff), client_id)
-  was = checklist.standing(papers)
   edit paper = papers[position_of(papers, paper_id)]
   paper.received_at = if is_received { paper.received_at else tx.now } else { none }
-  tell_if_changed(edit db, edit tx, client_id, was, checklist.standing(papers))
-  save(edit db, client_id, papers)
+  save(edit db, edit tx, staff, client_id, papers)
 }
 
 fn position_of(papers: [Paper], paper_id: Str) -> Int {
@@ -75,14 +66,19 @@ fn position_of(papers: [Paper], paper_id: Str) -> Int {
     else fail calls.not_found("That paper is no longer on their list.")
 }
 
-fn tell_if_changed(edit db: State, edit tx: Tx, client_id: Str, was: Standing, now: Standing) {
-  match (was, now) {
-    (:missing, :complete) => db.tell(edit tx, client_id, :all_in)
-    (:complete, :missing) => db.tell(edit tx, client_id, :missing_again)
-    else => {}
-  }
+// Saves a list, and tells its client if the change matters to them.
+fn save(edit db: State, edit tx: Tx, staff: Staff, client_id: Str, papers: List<Paper>) {
+  earlier = db.papers_of(User.of_staff(staff), client_id)
+  db.checklists.put(client_id, Private(client_id, papers))
+  if news(earlier, papers) is some(event) { db.tell(edit tx, client_id, event) }
+  if checklist.standing(earlier) is not :missing { db.remind(edit tx, client_id) }
 }
 
-fn save(edit db: State, client_id: Str, take papers: List<Paper>) {
-  db.checklists.put(client_id, Private(client_id, papers))
+fn news(earlier: [Paper], papers: [Paper]) -> Event? {
+  if papers.size > earlier.size { return :papers_asked(papers.size - earlier.size) }
+  match (checklist.standing(earlier), checklist.standing(papers)) {
+    (:missing, :complete) => :all_in
+    (:complete, :missing) => :missing_again
+    else => none
+  }
 }

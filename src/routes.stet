@@ -36,6 +36,7 @@ pub fn add(edit router: backend.Router) {
   times.add_routes(edit router)
   updates.add_routes(edit router)
   backend.add_sign_out(edit router, database)
+  router.background(() => state.send_reminders())
   router.background(() => account_mail.send_codes(database))
   router.background(() => account_mail.send_links(database))
 }

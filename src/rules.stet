@@ -19,6 +19,7 @@ pub State is saved_state.Stored {
       bookings,
       visits: _,
       notices,
+      reminders: _,
       last_seen: _,
     } = after
 

@@ -1,12 +1,14 @@
 // What the server saves. rules.stet says how it may change, and access.stet who may see it.
 part access
 part booking
+part reminding
 part rules
 part taking
 part telling
 
 import calls
 import server/backend { Staff, User }
+import server/jobs
 import server/members
 import server/private_rows { Private }
 import server/saved_state { Tx }
@@ -61,7 +63,9 @@ pub type State {
   visits: store.Table<Text, Text> = store.Table(),
 
   notices: store.Table<(Text, Text), Notice> = store.Table(),  // by client id and notice id
-  last_seen: store.Table<Text, Text> = store.Table(),          // a notice's id, by client id
+  // by client id
+  reminders: store.Table<Text, Moment, store.InMemory, ReminderIndexes> = store.Table(),
+  last_seen: store.Table<Text, Text> = store.Table(),  // a notice's id, by client id
 }
 
 pub State is store.Tables

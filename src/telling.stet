@@ -9,6 +9,8 @@ pub type Event =
   | papers_asked(count: Int)
   | all_in
   | missing_again
+  | due_soon(due: Moment)
+  | opened(starts: Moment)
 
 data Notice { at: Moment, event: Event }
 

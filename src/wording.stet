@@ -8,7 +8,7 @@ pub fn message(event: Event, clock: OfficeClock) -> Message {
   match event {
     :moved(from, to) => Message {
       headline: "Your appointment has moved to {clock.words(to)}",
-      detail: "Papers were still missing when they were due, so {clock.words(from)} went to a client who was ready. If the new time doesn't suit you, you can choose another.",
+      detail: "Papers were still missing when they were due, so {clock.words(from)} went to a client who was ready. The new time is only firm once your papers are in. If it doesn't suit you, you can choose another.",
     }
     :booked(starts) => Message {
       headline: "We've booked you for {clock.words(starts)}",
@@ -29,6 +29,14 @@ pub fn message(event: Event, clock: OfficeClock) -> Message {
     :missing_again => Message {
       headline: "A paper is missing after all",
       detail: "Any time that you hold is in pencil again until it's in.",
+    }
+    :due_soon(due) => Message {
+      headline: "Your papers are due {clock.words(due)}",
+      detail: "If any are still missing then, a client who is ready may take your time.",
+    }
+    :opened(starts) => Message {
+      headline: "Your time on {clock.words(starts)} is open to others",
+      detail: "It's still yours for now, and becomes firm as soon as your last paper is in.",
     }
   }
 }

@@ -1,0 +1,66 @@
+import test_tabs
+import server/scenarios { becomes_true, kill, start, wait }
+import ./account { joined }
+import ./appointment { open_with_times, pencil, ready, time_at, unready, until_due }
+import ./main { play }
+import ./papers { ask_for_papers, ticking }
+import ./updates { headlines }
+
+with scenarios
+
+const due_soon = "Your papers are due Sun Mar 7 at 10:00 AM"
+const opened = "Your time on Wed Mar 10 at 10:00 AM is open to others"
+
+test "a client with papers missing is warned two days ahead, and again when their time opens"
+    with test_tabs {
+  play(() => {
+    admin = open_with_times(10, 11)
+    bo = unready(admin, "bo")
+    pencil(admin, bo, 10)
+    wait(96h)
+    expect headlines(bo)[1..] == []
+    wait(2h)
+    expect headlines(bo)[1..] == [due_soon]
+
+    kill()
+    start([])
+    wait(46h + 50m)
+    tab = bo.open_tab("/")
+    expect tab.is_visible("Penciled in")
+    expect becomes_true(11m, () => tab.is_visible("Open to others"))
+    tab.close()  // An open page would ask for changes all through the wait.
+    wait(100h)
+    expect headlines(bo)[1..] == [due_soon, opened]
+  })
+}
+
+test "nobody is reminded who is ready, has no list or has given up their time" {
+  play(() => {
+    admin = open_with_times(9, 12)
+    (ann, bo, cy) = (ready(admin, "ann"), joined("bo"), unready(admin, "cy"))
+    pencil(admin, ann, 9)
+    pencil(admin, bo, 10)
+    pencil(admin, cy, 11)
+    cy.send(Server.appointment.give_up(time_at(admin, 11)))
+    wait(until_due)
+    expect [ann, bo, cy].map(client => headlines(client).size) == [2, 0, 1]
+  })
+}
+
+test "a client is warned at once if a new paper, or a tick taken back, opens their time" {
+  play(() => {
+    (admin, bo) = (open_with_times(10, 11), joined("bo"))
+    pencil(admin, bo, 10)
+    wait(until_due)
+    ask_for_papers(admin, "bo", ["W-2"])
+    admin.send(ticking(admin, "bo", "W-2"))
+    admin.send(ticking(admin, "bo", "W-2", is_received: false))
+    expect headlines(bo) == [
+      "Your accountant needs 1 paper",
+      opened,
+      "All of your papers are in",
+      "A paper is missing after all",
+      opened,
+    ]
+  })
+}

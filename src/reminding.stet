@@ -1,0 +1,46 @@
+// Reminders for a client whose papers are missing. They only inform: whether a time is open is
+// worked out from the clock whenever it's asked, so a reminder that runs late changes nothing.
+part of state
+
+const warning_time = 48h
+
+data ReminderIndexes { due: store.Due }
+
+ReminderIndexes is store.Indexes<Text, Moment> {
+  fn add_keys(edit self, _client_id: Text, at: Moment) { @due.add(at) }
+}
+
+// There's one reminder shortly before the papers are due, and another when they are.
+fn State.schedule_reminder(edit self, client_id: Str, now: Moment) {
+  @reminders.remove(client_id)
+  opens_at = (@held_by(client_id, now) else return).slot.opens_at
+  if now < opens_at - warning_time {
+    @reminders.put(client_id, opens_at - warning_time)
+  } else if now < opens_at {
+    @reminders.put(client_id, opens_at)
+  }
+}
+
+// Tells a client whose papers are missing when their time opens to others, or that it has.
+pub fn State.remind(edit self, edit tx: Tx, client_id: Str) {
+  slot = (@held_by(client_id, tx.now) else return).slot
+  if @standing_of(client_id) is not :missing or tx.now < slot.opens_at - warning_time { return }
+  event: Event = if tx.now < slot.opens_at {
+    :due_soon(slot.opens_at)
+  } else {
+    :opened(slot.starts_at)
+  }
+
+  @tell(edit tx, client_id, event)
+}
+
+pub fn send_reminders() {
+  jobs.when_due(
+    database,
+    db => db.reminders.times(it => it.due),
+    (db, tx, client_id) => {
+      db.remind(edit tx, client_id)
+      db.schedule_reminder(client_id, tx.now)
+    },
+  )
+}
