@@ -13,6 +13,7 @@ import ./practice
 import ./reset
 import ./state { database }
 import ./times
+import ./update_mail
 import ./updates
 
 // To keep one user from filling the server, add `calls_per_tenant` (`stet doc OVERLOAD`).
@@ -37,6 +38,7 @@ pub fn add(edit router: backend.Router) {
   updates.add_routes(edit router)
   backend.add_sign_out(edit router, database)
   router.background(() => state.send_reminders())
+  router.background(() => update_mail.send_letters())
   router.background(() => account_mail.send_codes(database))
   router.background(() => account_mail.send_links(database))
 }

@@ -15,6 +15,7 @@ import server/saved_state { Tx }
 import server/store
 import ./checklist { Paper, Standing }
 import ./roles { Role }
+import ./update_mail { Letter, Letters }
 
 // A form shows the message that follows each `where`.
 pub type Name = Text

@@ -1,6 +1,8 @@
 // What clients are told. The notices are private to this module, and are never changed.
 part of state
 
+import server/jobs { Queue }
+
 // No case has room for anything about another client.
 pub type Event =
   | moved(from: Moment, to: Moment)
@@ -17,6 +19,7 @@ data Notice { at: Moment, event: Event }
 // Call this in the change that the notice is about, so that both are saved or neither is.
 pub fn State.tell(edit self, edit tx: Tx, client_id: Str, event: Event) {
   @notices.insert((client_id, tx.new_id()), Notice { at: tx.now, event })
+  Letters {}.add(edit tx, client_id, Letter { client_id, event })
 }
 
 // The client has read this notice, and so those before it. Ids are in the order that they were

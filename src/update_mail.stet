@@ -1,0 +1,47 @@
+// Mails each update to its client, who may not have the page open. The job is saved with the
+// update, so a crash or a mail outage only delays it.
+import error
+import json { Json }
+import smtp
+import server/jobs
+import server/mail
+import ./mail_settings { Mailer }
+import ./office_clock { OfficeClock }
+import ./state { database, Event }
+import ./wording
+
+pub data Letter { client_id: Text, event: Event }
+
+pub Letter is Json { is_saved = true }
+
+pub data Letters {}
+
+pub Letters is jobs.Queue {
+  name = "letters"
+  Value = Letter
+}
+
+// Runs until the server stops. `account_mail.send_links` logs what's wrong with the settings.
+pub fn send_letters() {
+  (mailer, site_url) = (mail_settings.mailer(), mail_settings.site_url()) catch _ { return }
+  Letters {}.run_calls(database, :one_peer, job => send(mailer, site_url, job.value))
+}
+
+// If this fails, it's called again later.
+fn send(mailer: Mailer, site_url: Href, letter: Letter) {
+  member = database.members().get(letter.client_id) else return
+  if member.disabled { return }
+  address = smtp.Address.parse_international(member.name)
+    else fail jobs.give_up(error.other("a client's address can't be mailed"))
+
+  practice = copy database.state().practice
+  message = wording.message(letter.event, OfficeClock(practice))
+  email = smtp.Mail {
+    sender: smtp.Mailbox { name: practice?.name else "", address: mailer.sender },
+    to: [smtp.Mailbox { name: "", address }],
+    subject: message.headline,
+    text: "{message.headline}. {message.detail}\n\nSee your appointment and your papers as they are now:\n{site_url}\n",
+  }
+
+  with mail.Transport = mailer.relay { jobs.require_sent(mail.try_send("", email)) }
+}

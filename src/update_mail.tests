@@ -1,0 +1,43 @@
+import server/scenarios { Checkpoint, checkpoint, last_as_reply, wait }
+import ./appointment { open_with_times, pencil, ready, taking, unready, until_due }
+import ./main { play }
+import ./papers { ask_for_papers, file_of }
+import ./people
+
+with scenarios
+
+fn mail_count(since: Checkpoint, name: Str) -> Int {
+  since.outgoing_calls("MAIL {name}@example.com").size
+}
+
+test "a client who is moved gets a mail that doesn't name the taker, even after a crash" {
+  play(() => {
+    admin = open_with_times(9, 11)
+    (ann, bo) = (ready(admin, "annabel"), unready(admin, "bo"))
+    pencil(admin, bo, 9)
+    wait(until_due)
+    (since, same_call, attempt) =
+      (checkpoint(), ann.with_header("idempotency-key", "take"), taking(admin, ann, 9))
+    _ = simulate(() => same_call.post_call(attempt))
+    same_call.send(attempt)
+    wait(30m)
+
+    body = last_as_reply(since.outgoing_calls("MAIL bo@example.com")).body
+    expect body.contains("Your appointment has moved to Wed Mar 10 at 10:00 AM")
+    expect body.contains("https://app.example") and not body.contains("annabel")
+    expect mail_count(since, "annabel") == 0
+  })
+}
+
+test "a client whose account is disabled gets no mail" {
+  play(() => {
+    admin = open_with_times(9, 11)
+    _ = (unready(admin, "ann"), unready(admin, "bo"))
+    admin.send(Server.people.set_disabled(file_of(admin, "bo").client.id, true))
+    wait(1m)
+    since = checkpoint()
+    for name in ["ann", "bo"] { ask_for_papers(admin, name, ["1099-B"]) }
+    wait(1m)
+    expect (mail_count(since, "ann"), mail_count(since, "bo")) == (1, 0)
+  })
+}
