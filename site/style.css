@@ -5,9 +5,11 @@
 
 :root {
   --font-heading: "Iowan Old Style", "Palatino Linotype", Palatino, Georgia, "Liberation Serif", serif;
+  --font-size: 15px;
   --radius: 8px;
   --firm: light-dark(#1d6b45, #74d0a0);
   --open: light-dark(#9a4d06, #f0b264);
+  --open-tint: light-dark(#fdf3dc, #33270f);
 }
 
 .brand { font-family: var(--font-heading); font-size: 1.15rem }
@@ -16,17 +18,20 @@
 .short-form { max-width: 32rem }
 .field-row { display: grid; grid-template-columns: repeat(auto-fit, minmax(7.5rem, 1fr)); gap: .75rem }
 .weekdays { display: flex; flex-wrap: wrap; gap: .4rem .9rem }
+.weekdays label { gap: .35rem }
+dialog.roomy { width: 32rem }
 .two-columns { display: grid; grid-template-columns: repeat(auto-fit, minmax(min(24rem, 100%), 1fr)); gap: 1.25rem; align-items: start }
 .card-title { display: flex; flex-wrap: wrap; align-items: center; justify-content: space-between; gap: .5rem }
+.card-title > *, .appointment p { margin: 0 }
 .email { display: block; color: var(--muted-foreground) }
 
 /* A time is drawn in pencil until it's firm, and then in ink. */
 [data-hold] { --hold-color: var(--muted-foreground); --hold-line: dashed; --hold-tint: color-mix(in srgb, var(--hold-color) 9%, var(--card)) }
-[data-hold=open] { --hold-color: var(--open) }
+[data-hold=open] { --hold-color: var(--open); --hold-tint: var(--open-tint) }
 [data-hold=firm] { --hold-color: var(--firm); --hold-line: solid }
-.hold-badge { display: inline-flex; align-items: center; gap: .3rem; color: var(--hold-color); font-size: .8125rem; font-weight: 600; white-space: nowrap }
+.hold-badge { display: inline-flex; align-items: center; gap: .3rem; color: var(--hold-color); font-size: .8125rem; font-weight: 600; white-space: nowrap; vertical-align: middle }
 .appointment[data-hold] { border: 2px var(--hold-line) var(--hold-color) }
-.appointment h2 { margin-bottom: .35rem; font-size: clamp(1.4rem, 4vw, 1.9rem); line-height: 1.15 }
+.appointment h2 { margin-bottom: .35rem; font-family: var(--font-heading); font-size: clamp(1.4rem, 4vw, 1.9rem); line-height: 1.15 }
 
 /* Checklists */
 .papers { margin: 0; padding: 0; list-style: none }
@@ -44,6 +49,7 @@
 .welcome li { display: flex; gap: .9rem; color: var(--muted-foreground) }
 .welcome li svg { flex: none; width: 1.5rem; height: 1.5rem; color: var(--primary-text) }
 .welcome li strong { display: block; color: var(--foreground) }
+.sign-in button { width: 100% }
 .sign-in { width: 100%; max-width: 24rem; margin-inline: auto }
 .signed-out { visibility: hidden }
 .sign-in-again { width: 26rem; border: 0; background: none; box-shadow: none }

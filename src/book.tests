@@ -31,9 +31,9 @@ test "the book shows who has each time and how surely, and counts them" with tes
     expect tab.texts(css(".entry .hold-badge"))
       == ["Open to others", "Firm", "Awaiting list", "Firm", "Penciled in"]
     expect tab.texts(css(".entry .count")) == ["0/1", "1/1", "1/1", "0/2"]
-    expect tab.texts(css(".stats dt"))
+    expect tab.texts(css(".tally dt"))
       == ["Firm", "Penciled in", "Open to others", "Awaiting list", "Free"]
-    expect tab.texts(css(".stats dd")) == ["2", "1", "1", "1", "3"]
+    expect tab.texts(css(".tally dd")) == ["2", "1", "1", "1", "3"]
     tab.click("Previous week")
     expect tab.is_visible("No times are posted for this week.")
   })
@@ -59,6 +59,6 @@ test "a past time keeps its client's name after they book again, and isn't count
     pencil(admin, ann, 11)
     tab = admin.open_tab("/book")
     expect tab.texts(css(".entry strong")) == ["ann", "ann"]
-    expect tab.texts(css(".stats dd")) == ["0", "0", "0", "1", "1"]
+    expect tab.texts(css(".tally dd")) == ["0", "0", "0", "1", "1"]
   })
 }

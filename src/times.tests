@@ -45,14 +45,14 @@ test "an accountant posts a run of times, and sees them in the book" with test_t
     tab.type("From", "09:00")
     tab.type("Until", "11:00")
     tab.type("Minutes each", "45")
-    tab.type("Days before that papers are due", "4")
+    tab.type("Papers are due this many days before", "4")
     tab.click("Post 6 times")
 
     expect tab.texts(css("h1")) == ["Mar 8 – Mar 14, 2027"]
     expect tab.texts(css(".day:has(.entry) h2")) == ["Tue Mar 9", "Thu Mar 11", "Fri Mar 12"]
     expect tab.texts(css(".entry time"))[..2] == ["9:00 AM", "9:45 AM"]
     tab.click("Post times")
-    expect tab.value("Days before that papers are due") == "4"
+    expect tab.value("Papers are due this many days before") == "4"
   })
 }
 

@@ -27,11 +27,11 @@ test "a moved client is told at once, and the desk can see whether they know" wi
       == ["Your appointment has moved to Wed Mar 10 at 10:00 AM"]
     expect tab.has_text(css(".change"), "Wed Mar 10 at 9:00 AM went to a client who was ready")
     expect not tab.received_text().contains("annabel")
-    expect becomes_true(5s, () => desk.is_visible("Not confirmed yet"))
+    expect becomes_true(5s, () => desk.is_visible("Not seen yet"))
 
     tab.click("Got it")
     expect tab.count(css(".change")) == 0
-    expect becomes_true(5s, () => not desk.is_visible("Not confirmed yet"))
+    expect becomes_true(5s, () => not desk.is_visible("Not seen yet"))
   })
 }
 

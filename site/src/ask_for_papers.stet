@@ -55,7 +55,7 @@ pub view AskForPapers(file: File) {
     <MultiSelect
       id="new-papers"
       name="names"
-      placeholder="Type a paper, or pick a bundle below"
+      placeholder="Name a paper"
       allows_custom={true}
       chosen={@chosen}
       options={@offered.map(name => as_option(name))}

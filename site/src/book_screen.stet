@@ -98,7 +98,7 @@ view DayColumn(day: Day, is_today: Bool) {
 view Tally(week: Week) {
   live to_come = week.days.flat_map(day => day.entries).filter(entry => not entry.has_started)
 
-  <dl class="stats">
+  <dl class="tally">
     for hold in [Hold.firm, Hold.penciled, Hold.open, Hold.awaiting_list] {
       <div>
         <dt><HoldBadge hold={hold}/></dt><dd>{@to_come.count(it => it.holder?.hold == hold)}</dd>

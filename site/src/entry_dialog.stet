@@ -13,7 +13,7 @@ import ./progress { ProgressBar }
 pub view EntryDialog(entry: Entry, day: Day, on.close) {
   live title = dates.in_full(entry.time.starts)
 
-  <dialog.Dialog aria-label={@title} on.close={on.close()}>
+  <dialog.Dialog class="roomy" aria-label={@title} on.close={on.close()}>
     <div class="stack">
       <hgroup>
         <h2>{@title}</h2>
@@ -86,6 +86,7 @@ view PencilInForm(time: ListedTime, on.close) {
       "Client"
       <SearchableSelect
         name="client_id"
+        placeholder="Name or email"
         options={@options}
         no_options="No client without a time matches."
         on.search={@typed = value}

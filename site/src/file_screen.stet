@@ -26,7 +26,7 @@ view FileScreen(id: Text) at "/clients/{id}" in Shell {
     <Checklist file={@file} may_edit={@me.duties.has(:write_lists)}/>
     <div class="stack">
       <TheirAppointment appointment={@file.client.appointment}/>
-      <UpdateList title="What they've been told" updates={@file.updates}/>
+      <UpdateList title="What they've been told" updates={@file.updates} marks_unseen={true}/>
     </div>
   </div>
 }

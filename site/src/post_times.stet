@@ -23,7 +23,7 @@ pub view PostTimes(week: Week, on.close) {
     await on.close()
   }
 
-  <dialog.Dialog aria-label="Post times" on.close={on.close()}>
+  <dialog.Dialog class="roomy" aria-label="Post times" on.close={on.close()}>
     <h2>"Post times"</h2>
     <form edits={edit @draft} key={1} on.submit={post(form)}>
       <div class="field-row">
@@ -45,7 +45,7 @@ pub view PostTimes(week: Week, on.close) {
         <Field label="Minutes each" type="number" value={edit @draft.minutes} required/>
       </div>
       <Field
-        label="Days before that papers are due"
+        label="Papers are due this many days before"
         type="number"
         value={edit @draft.lead_days}
         required

@@ -4,7 +4,7 @@ import ./dates
 
 const shown_at_first = 4
 
-pub view UpdateList(title: Str, updates: List<Update>) {
+pub view UpdateList(title: Str, updates: List<Update>, marks_unseen: Bool = false) {
   var shows_all = false
 
   if not updates.is_empty() {
@@ -15,7 +15,9 @@ pub view UpdateList(title: Str, updates: List<Update>) {
           <li>
             <p>{update.message.headline}</p>
             <small>{dates.day_and_time(update.at)}</small>
-            if update.needs_notice { <span class="badge warning">"Not confirmed yet"</span> }
+            if marks_unseen and update.needs_notice {
+              <span class="badge warning">"Not seen yet"</span>
+            }
           </li>
         }
       </ul>
@@ -32,7 +34,7 @@ pub view UnseenChange(updates: List<Update>) {
   if updates.first_where(it => it.needs_notice) is some(update) {
     <div class="change" role="alert">
       <p><strong>{update.message.headline}</strong> {update.message.detail}</p>
-      <button on.click={await Server.updates.mark_seen(update.id)}>"Got it"</button>
+      <button class="primary" on.click={await Server.updates.mark_seen(update.id)}>"Got it"</button>
     </div>
   }
 }
