@@ -55,3 +55,14 @@ test "a tick that can't be saved goes back, and says so" {
     expect not tab.is_checked("W-2") and tab.has_text(css("body"), "The server can't be reached")
   })
 }
+
+test "a receptionist invites a client, who is listed at once" {
+  play(() => {
+    tab = invited("rita", :receptionist).0.open_tab("/clients")
+    tab.click("Invite a client")
+    tab.type("Their name", "Ann Okafor")
+    tab.type("Their email", "ann@example.com")
+    tab.click("Invite")
+    expect tab.texts(css(".row-link")) == ["Ann Okafor"]
+  })
+}

@@ -5,6 +5,7 @@ import ../../src/checklist { Hold }
 import ../../src/clients { Client }
 import ./dates
 import ./holds { HoldBadge, hold_label }
+import ./invite { InviteButton }
 import ./progress { ProgressBar }
 import ./shell { Shell }
 
@@ -66,7 +67,7 @@ view ClientsScreen(
   <title>"Clients"</title>
   <header>
     <h1>"Clients"</h1>
-    <a class="button" href="/people">"Invite a client"</a>
+    <InviteButton label="Invite a client"/>
   </header>
   <DataTable
     table={@table}
