@@ -1,5 +1,5 @@
 // Joining, signing in, and a user's own account.
-import calls
+import calls { Edit }
 import server/backend { Password, Session, User }
 import ../share/joining { anyone_may_join }
 import ./account_mail
@@ -10,14 +10,25 @@ pub type UserName = state.Name
 
 pub fn name_of(db: State, user_id: Str) -> Text { db.names.get(user_id) else "" }
 
-pub data Me { name: Text, role: roles.Role, duties: List<Duty> }
+fn own_name(db: State, user: User) -> UserName {
+  db.names.get(user.id) else panic("joining saves a name")
+}
+
+pub data Me { name: UserName, role: roles.Role, duties: List<Duty> }
 
 export query me(user: User, db: State) -> Me {
   Me {
-    name: name_of(db, user.id),
+    name: own_name(db, user),
     role: roles.with_rank(user.role),
     duties: state.duties_of(user.role),
   }
+}
+
+// Clients see an accountant's name beside each time, and the first admin starts out as "Admin".
+export mutation rename(user: User, edit db: State, name: Edit<UserName>) -> UserName {
+  new_name = name.over(own_name(db, user))
+  db.names.put(user.id, new_name)
+  new_name
 }
 
 // The page calls this twice: the first call mails a code, and the second brings it. Without that, a
