@@ -39,4 +39,5 @@ The brief is silent on these. Each says what the app does for now.
 - A client is told when their list grows, becomes complete or stops being complete, but not of each tick. A change to their time stays at the top of their screen until they confirm it, and staff can see whether they have.
 - A client with papers missing is reminded two days before their time opens to others, and when it does.
 - Each update is also mailed to its client, unless their account is disabled. A mail never names a paper.
+- A complete list stays complete after its appointment, until an accountant clears it for a new year.
 - An accountant's times never overlap. Posting skips any that would, and any that have passed.

@@ -1,3 +1,4 @@
+import calls { Seen }
 import test_tabs { css }
 import server/scenarios { becomes_true, wait }
 import ./account { joined }
@@ -64,5 +65,22 @@ test "a receptionist invites a client, who is listed at once" {
     tab.type("Their email", "ann@example.com")
     tab.click("Invite")
     expect tab.texts(css(".row-link")) == ["Ann Okafor"]
+  })
+}
+
+test "an accountant clears last year's list, but not one that has changed since they saw it" {
+  play(() => {
+    (admin, (rita, _), _) = (open_practice(), invited("rita", :receptionist), joined("ann"))
+    ask_for_papers(admin, "ann", ["W-2"])
+    file = file_of(admin, "ann")
+    clearing = Server.papers.clear(file.client.id, Seen.of(file.papers))
+    expect rita.send(clearing) fails e and e.kind is :forbidden
+    admin.send(ticking(admin, "ann", "W-2"))
+    expect admin.send(clearing) fails e and e.code == "changed_elsewhere"
+
+    tab = admin.open_tab("/clients/{file.client.id}")
+    tab.click("Start afresh, for a new year")
+    tab.click("Clear the list")
+    expect tab.is_visible("No list yet")
   })
 }

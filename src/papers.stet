@@ -1,5 +1,5 @@
 // Asking a client for papers, and ticking them off as they arrive.
-import calls
+import calls { Seen }
 import time
 import unicode
 import server/backend { Staff, Tx, User }
@@ -44,6 +44,21 @@ export mutation remove(staff: Staff, edit db: State, edit tx: Tx, paper_id: Text
   var papers = db.papers_of(User.of_staff(staff), client_id)
   _ = papers.remove(position_of(papers, paper_id))
   save(edit db, edit tx, staff, client_id, papers)
+}
+
+// For a new year, since last year's ticks shouldn't make a client ready.
+export mutation clear(
+  staff: Staff,
+  edit db: State,
+  client_id: Text,
+  seen: Seen<List<ListedPaper>>,
+) {
+  state.permit(staff, :write_lists)
+  db.check_is_client(staff, client_id)
+  seen.check_unchanged(
+    listed(db.papers_of(User.of_staff(staff), client_id), OfficeClock(db.practice))
+  )
+  db.checklists.remove(client_id)
 }
 
 // Two people may tick the same paper. The first tick's time is kept.

@@ -1,4 +1,5 @@
 // One client's file, where the desk ticks off their papers.
+import calls
 import icons { Icon }
 import locale
 import widgets/dialog
@@ -65,7 +66,31 @@ view Checklist(file: File, may_edit: Bool) {
         <PaperRow paper={paper} client_id={file.client.id} may_edit={may_edit}/>
       }
     </ul>
-    if may_edit { <AskForPapers file={file}/> }
+    if may_edit {
+      if not file.papers.is_empty() { <ClearList file={file}/> }
+      <AskForPapers file={file}/>
+    }
+  </div>
+}
+
+view ClearList(file: File) {
+  live decision = calls.deciding_on(file.papers)
+
+  <div>
+    <button
+      class="link"
+      on.click={
+        is_sure = await dialog.confirm(
+          "Clear {file.client.name}'s list?",
+          detail: "Its papers and their ticks all go, and no time of theirs is firm until a new list is complete.",
+          accept: "Clear the list",
+          is_destructive: true,
+        )
+        if is_sure { await Server.papers.clear(file.client.id, @decision.seen) }
+      }
+    >
+      "Start afresh, for a new year"
+    </button>
   </div>
 }
 
