@@ -22,7 +22,7 @@
 dialog.roomy { width: 32rem }
 .two-columns { display: grid; grid-template-columns: repeat(auto-fit, minmax(min(24rem, 100%), 1fr)); gap: 1.25rem; align-items: start }
 .card-title { display: flex; flex-wrap: wrap; align-items: center; justify-content: space-between; gap: .5rem }
-.card-title > *, .appointment p { margin: 0 }
+.card-title > *, .appointment p, form > p { margin: 0 }
 .email { display: block; color: var(--muted-foreground) }
 
 /* A time is drawn in pencil until it's firm, and then in ink. */

@@ -54,6 +54,12 @@ pub fn State.time_of(self, user: User, client_id: Str, now: Moment) -> Held? {
   @held_by(client_id, now)
 }
 
+// When the user's latest appointment started, if it has.
+pub fn State.last_visit(self, user: User, now: Moment) -> Moment? {
+  slot = try @slots.get((try @bookings.get(user.id)).slot_id)
+  if slot.starts_at <= now { slot.starts_at } else { none }
+}
+
 pub data Told { id: Text, at: Moment, event: Event, is_seen: Bool }
 
 // The newest come first.

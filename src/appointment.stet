@@ -3,7 +3,7 @@ import time
 import server/backend { Now, Tx, User }
 import ./checklist { Progress, Standing }
 import ./listed_time { Appointment, ListedTime, appointment_of }
-import ./office_clock { OfficeClock }
+import ./office_clock { OfficeClock, When }
 import ./papers { ListedPaper, listed }
 import ./state { State }
 import ./updates { Update, updates_of }
@@ -11,6 +11,7 @@ import ./updates { Update, updates_of }
 pub data Overview {
   today: time.Date,
   appointment: Appointment?,
+  last_visit: When?,
   standing: Standing,
   progress: Progress,
   papers: List<ListedPaper>,
@@ -23,6 +24,7 @@ export query mine(user: User, db: State, now: Now) -> Overview {
   Overview {
     today: clock.when(now).date,
     appointment: appointment_of(db, clock, user, user.id, now),
+    last_visit: db.last_visit(user, now).map(at => clock.when(at)),
     standing: checklist.standing(own_papers),
     progress: checklist.progress(own_papers),
     papers: listed(own_papers, clock),

@@ -69,12 +69,14 @@ pub fn State.pencil_in(edit self, tx: Tx, slot_id: Str, instead_of: Str?) {
   }
 
   @place(tx.user_id, slot_id, tx.now)
+  @mark_all_seen(tx.user_id)
 }
 
 pub fn State.give_up(edit self, tx: Tx, slot_id: Str) {
   _ = @slot_to_come(slot_id, tx.now)
   @check_chooser(tx, slot_id)
   @release(tx.user_id, tx.now)
+  @mark_all_seen(tx.user_id)
 }
 
 // ## At the desk

@@ -117,3 +117,12 @@ test "times are on the office's clock wherever the client is, ten days at a time
 test "staff start at the book" {
   play(() => { expect open_practice().open_tab("/").address() == "/book" })
 }
+
+test "a client whose time has started is shown when it was" {
+  play(() => {
+    (admin, ann) = (open_with_times(9, 10), joined("ann"))
+    pencil(admin, ann, 9)
+    wait(216h)
+    expect ann.open_tab("/").is_visible("Your last appointment was Wed Mar 10 at 9:00 AM")
+  })
+}

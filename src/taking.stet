@@ -103,4 +103,5 @@ pub fn State.take_over(edit self, edit tx: Tx, slot_id: Str, instead_of: Str?) {
   }
 
   @place(tx.user_id, slot_id, tx.now)
+  @mark_all_seen(tx.user_id)
 }

@@ -28,3 +28,9 @@ pub fn State.mark_seen(edit self, tx: Tx, notice_id: Str) {
   if not @notices.has((tx.user_id, notice_id)) { fail calls.not_found() }
   if notice_id > (@last_seen.get(tx.user_id) else "") { @last_seen.put(tx.user_id, notice_id) }
 }
+
+// A client who changes their own time has seen where they stood, so no earlier notice is news.
+fn State.mark_all_seen(edit self, client_id: Str) {
+  newest = @notices.all().under(client_id).reversed().limit(1).keys()
+  if newest.first() is some((_, notice_id)) { @last_seen.put(client_id, notice_id) }
+}

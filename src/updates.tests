@@ -72,3 +72,15 @@ test "a client is told when their list grows, is complete or stops being, but no
     ]
   })
 }
+
+test "word of a move goes once the client has chosen another time, since it's no longer true" {
+  play(() => {
+    admin = open_with_times(9, 12)
+    (ann, bo) = (ready(admin, "ann"), unready(admin, "bo"))
+    pencil(admin, bo, 9)
+    wait(until_due)
+    ann.send(taking(admin, ann, 9))
+    pencil(admin, bo, 11)
+    expect not bo.send(Server.appointment.mine()).updates.any(it => it.needs_notice)
+  })
+}

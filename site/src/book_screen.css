@@ -1,5 +1,5 @@
 .week-links { --gap: .25rem }
-.tally { display: flex; flex-wrap: wrap; gap: .4rem .5rem; margin-bottom: .5rem }
+.tally { display: flex; flex-wrap: wrap; gap: .4rem .5rem; margin-bottom: 1.5rem }
 .tally div { display: flex; align-items: center; gap: .5rem; padding: .25rem .75rem; border: 1px solid var(--border); border-radius: 2rem; background: var(--card) }
 .tally dt { display: flex; color: var(--muted-foreground); font-size: .8125rem; font-weight: 600 }
 .tally dd { margin: 0; font-weight: 700 }

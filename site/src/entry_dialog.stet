@@ -38,7 +38,7 @@ view HeldTime(entry: Entry, holder: Holder, on.close) {
   var is_calling_off = false
 
   <div class="card-title">
-    <a href="/clients/{holder.id}">{holder.name}</a>
+    <strong>{holder.name}</strong>
     if not entry.has_started {
       <span class="row">
         <ProgressBar progress={holder.progress}/><HoldBadge hold={holder.hold}/>
@@ -58,9 +58,9 @@ view HeldTime(entry: Entry, holder: Holder, on.close) {
   } else {
     <div class="row">
       if not entry.has_started {
-        <button class="ghost" on.click={@is_calling_off = true}>"Call off…"</button>
+        <button on.click={@is_calling_off = true}>"Call off…"</button>
       }
-      <button class="end" on.click={on.close()}>"Close"</button>
+      <button class="end" autofocus on.click={on.close()}>"Close"</button>
       <a class="button primary" href="/clients/{holder.id}">"Open their file"</a>
     </div>
   }

@@ -4,7 +4,9 @@ import locale
 import router
 import ../../src/account
 import ../../src/appointment { Overview }
+import ../../src/office_clock { When }
 import ./appointment_card { AppointmentCard }
+import ./dates
 import ./progress { ProgressBar }
 import ./shell { Shell }
 import ./update_list { UnseenChange, UpdateList }
@@ -30,7 +32,7 @@ view HomeScreen() at "/" in Shell {
       if @overview.appointment is some(booked) {
         <AppointmentCard appointment={booked} today={@overview.today}/>
       } else {
-        <NoAppointment/>
+        <NoAppointment last_visit={@overview.last_visit}/>
       }
       <OwnPapers overview={@overview}/>
       <UpdateList title="Updates" updates={@overview.updates}/>
@@ -49,11 +51,16 @@ fn next_step(overview: Overview) -> Text {
   }
 }
 
-view NoAppointment() {
+view NoAppointment(last_visit: When?) {
   <div class="card stack no-appointment">
     <Icon name={icons.calendar_plus}/>
-    <h2>"You have no appointment"</h2>
-    <p class="muted">"You can choose a time before your papers are in."</p>
+    if last_visit is some(visit) {
+      <h2>"Your last appointment was {dates.day_and_time(visit)}"</h2>
+      <p class="muted">"You can book another whenever you need one."</p>
+    } else {
+      <h2>"You have no appointment"</h2>
+      <p class="muted">"Any free time is yours to choose, whether or not your papers are in."</p>
+    }
     <a class="button primary" href="/times">"Choose a time"</a>
   </div>
 }
