@@ -110,7 +110,16 @@ pub fn State.call_off(edit self, _staff: Staff, edit tx: Tx, slot_id: Str, clien
   @tell(edit tx, client_id, :called_off(slot.starts_at))
 }
 
-pub fn State.remove_free(edit self, _staff: Staff, tx: Tx, slot_id: Str) {
-  _ = @free_slot(slot_id, tx.now)
-  @slots.remove(slot_id)
+pub fn State.remove_free(edit self, _staff: Staff, tx: Tx, slot_ids: [Text]) {
+  for slot_id in slot_ids {
+    invariant every id: Text {
+      @slots.row(id) == (old @slots).row(id)
+        or (@slots.row(id) is none
+          and (old self).is_to_come(id, tx.now)
+          and (old self).holder_of(id) is none)
+    }
+
+    _ = @free_slot(slot_id, tx.now)
+    @slots.remove(slot_id)
+  }
 }

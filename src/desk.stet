@@ -25,5 +25,5 @@ export mutation call_off(
 }
 
 export mutation remove_free(staff: Staff, edit db: State, edit tx: Tx, time_ids: List<Text>) {
-  for id in time_ids { db.remove_free(staff, tx, id) }
+  db.remove_free(staff, tx, time_ids)
 }

@@ -2,6 +2,7 @@
 part access
 part booking
 part reminding
+part rule_meanings
 part rules
 part taking
 part telling

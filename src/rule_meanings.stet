@@ -1,0 +1,121 @@
+// What each rule in rules.stet asks of a change.
+part of state
+
+fn is_at_least(rank: Int, least: Role) -> Bool { rank >= least.rank() }
+
+// ## The practice
+
+fn sets_names_properly(before: State, after: State, tx: Tx) -> Bool {
+  is_at_least(tx.role, :receptionist)
+    or after.names.all_changes(before.names, (id, _, _) => id == tx.user_id)
+}
+
+fn sets_practice_properly(before: State, after: State, tx: Tx) -> Bool {
+  is_at_least(tx.role, :admin) or after.practice == before.practice
+}
+
+// ## Times
+
+fn posts_properly(before: State, after: State, tx: Tx) -> Bool {
+  after.slots.all_changes(before.slots, (_, old_slot, new_slot) => {
+    slot = new_slot else return true
+    old_slot is none
+      and slot.accountant_id == tx.user_id
+      and is_at_least(tx.role, :accountant)
+      and tx.now < slot.starts_at
+  })
+}
+
+fn removes_properly(before: State, after: State, tx: Tx) -> Bool {
+  after.slots.all_changes(before.slots, (id, _, slot) => {
+    slot is not none or (is_at_least(tx.role, :receptionist) and after.holder_of(id) is none)
+  })
+}
+
+// ## Papers
+
+fn ticks_properly(before: State, after: State, tx: Tx) -> Bool {
+  after.checklists.all_changes(before.checklists, (_, _, _) => is_at_least(tx.role, :receptionist))
+}
+
+fn writes_lists_properly(before: State, after: State, tx: Tx) -> Bool {
+  after.checklists.all_changes(before.checklists, (id, _, _) => {
+    is_at_least(tx.role, :accountant)
+      or after.saved_papers(id).map(it => it.name) == before.saved_papers(id).map(it => it.name)
+  })
+}
+
+// ## Bookings
+
+fn State.is_to_come(self, slot_id: Str, now: Moment) -> Bool {
+  @slots.get(slot_id) is some(slot) and now < slot.starts_at
+}
+
+fn books_ahead(before: State, after: State, tx: Tx) -> Bool {
+  after.bookings.all_new_values(
+    before.bookings,
+    it => it.slot_id,
+    id => after.is_to_come(id, tx.now),
+  )
+}
+
+fn keeps_the_past(before: State, after: State, tx: Tx) -> Bool {
+  keeps_times = after.slots.all_old_rows(before.slots, slot => tx.now < slot.starts_at)
+  keeps_clients = after.bookings.all_changes(before.bookings, (id, old_booking, _) => {
+    had = old_booking else return true
+    before.is_to_come(had.slot_id, tx.now) or after.visits.get(had.slot_id) == id
+  })
+
+  keeps_times and keeps_clients
+}
+
+// A change for someone who already has a time is left to the rules on displacement.
+fn books_for_others_properly(before: State, after: State, tx: Tx) -> Bool {
+  after.bookings.all_changes(before.bookings, (id, _, _) => {
+    id == tx.user_id
+      or is_at_least(tx.role, :receptionist)
+      or before.held_by(id, tx.now) is not none
+  })
+}
+
+fn tells_the_client(before: State, after: State, tx: Tx) -> Bool {
+  after.bookings.all_changes(before.bookings, (id, _, _) => {
+    id == tx.user_id or after.notices.count_under(id) > before.notices.count_under(id)
+  })
+}
+
+// ## Displacement
+
+// Tests each client who is displaced, with the time that they lost. That's anyone whose booking is
+// changed by someone else, while their time is still to come and still in the book.
+fn all_displaced(before: State, after: State, tx: Tx, rule: fn(Text, Held) -> Bool) -> Bool {
+  after.bookings.all_changes(before.bookings, (id, _, _) => {
+    lost = before.held_by(id, tx.now) else return true
+    id == tx.user_id or not after.slots.has(lost.slot_id) or rule(id, lost)
+  })
+}
+
+fn spares_the_ready(before: State, after: State, tx: Tx) -> Bool {
+  all_displaced(before, after, tx, (id, _) => {
+    before.standing_of(id) is not :complete and after.standing_of(id) is not :complete
+  })
+}
+
+fn displaces_only_the_late(before: State, after: State, tx: Tx) -> Bool {
+  all_displaced(before, after, tx, (id, lost) => {
+    before.standing_of(id) is :missing and lost.slot.opens_at <= tx.now
+  })
+}
+
+fn gives_to_the_ready(before: State, after: State, tx: Tx) -> Bool {
+  all_displaced(before, after, tx, (_, lost) => {
+    before.standing_of(tx.user_id) is :complete
+      and after.bookings.get(tx.user_id)?.slot_id == lost.slot_id
+  })
+}
+
+fn gives_a_later_time(before: State, after: State, tx: Tx) -> Bool {
+  all_displaced(before, after, tx, (id, lost) => {
+    after.held_by(id, tx.now) is some(held) and held.slot.starts_at > lost.slot.starts_at
+  })
+}
