@@ -2,16 +2,15 @@ import server/access_test { Customer }
 import server/scenarios { anonymous }
 import server/two_worlds
 import ./account { joined, signed_in }
+import ./appointment
 import ./main { play }
 import ./papers { ask_for_papers }
 import ./people { invited }
 import ./practice { open_practice }
 import ./times { hours_on }
-import ./appointment
 
-// This fails if a user can see or change what's another's, or use what's only for staff. It finds
-// each export by itself, so keep it when you replace the example. If the app is meant to share
-// something, list that here.
+// This fails if a client can see or change what's another's, or anyone can use what's beyond their
+// role. It finds each export by itself.
 test "each route keeps users apart" with scenarios {
   set_time_limit(5m)
   access_test.run(play, set_up_users, [
@@ -19,7 +18,7 @@ test "each route keeps users apart" with scenarios {
     :shared("/_calls/reset/*"),
     :shared("/_calls/practice/details"),
 
-    // Every client chooses from the same times. The tests below check that those name no client.
+    // Every client chooses from the same times. privacy.tests checks that those give nobody away.
     :shared("/_calls/appointment/choices"),
     :shared_input("/_calls/appointment/pencil_in", "time_id"),
     :shared_input("/_calls/appointment/take_over", "time_id"),
@@ -27,8 +26,7 @@ test "each route keeps users apart" with scenarios {
 }
 
 // The test above lets a `:shared` route send anything. This one plays a scene twice, changing only
-// a secret, and fails if any route then sends an outsider something different. Copy it for each
-// thing that your app hides, such as a private title or a bid.
+// a secret, and fails if any route then sends an outsider something different.
 test "only staff can tell what a member's email address is" with scenarios {
   set_time_limit(5m)
   two_worlds.run(play, worlds => {
@@ -62,11 +60,15 @@ fn set_up_users(name: Str) -> Customer {
   (clerk, _) = invited("clerk-{name}", :receptionist)
   (accountant, _) = invited("accountant-{name}", :accountant)
   (leaver, leaver_id) = invited("left-{name}", :receptionist)
-  _ = accountant.send(Server.times.post(hours_on(2, 9, 13)))
+
+  // Every client may see who posted a time, so that's the admin, whose name is neither client's.
+  day = if name == access_test.names[0] { 2 } else { 3 }
+  _ = admin.send(Server.times.post(hours_on(day, 9, 13)))
   ask_for_papers(accountant, name, ["W-2 for {name}", "Photo ID for {name}"])
-  client.send(
-    Server.appointment.pencil_in(client.send(Server.appointment.choices())[0].time.id, none)
-  )
+  free = client.send(Server.appointment.choices()).map(it => it.time.id)
+  client.send(Server.appointment.pencil_in(free[0], none))
+  client.send(Server.appointment.pencil_in(free[1], free[0]))
+  client.send(Server.appointment.take_over(free[0], free[1]))
 
   Customer {
     people: [client],

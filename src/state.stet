@@ -81,7 +81,7 @@ pub fn State.remove_client(edit self, id: Str) { @clients.remove(id) }
 // call this, and go through `papers_of`.
 fn State.saved_papers(self, client_id: Str) -> List<Paper> {
   stored = @checklists.get(client_id) else return []
-  stored.read(private_rows.read_as(client_id)) else []
+  stored.read(private_rows.read_as(client_id)) else panic("a list is saved under its owner's id")
 }
 
 pub const database = saved_state.Database<State>.new()

@@ -11,6 +11,8 @@ fn State.standing_of(self, client_id: Str) -> Standing {
 
 // The taker's own time counts as free, since they're leaving it.
 fn State.is_free_after_taking(self, slot_id: Str, taker_id: Str) -> Bool {
+  claim result == every id: Text { id == taker_id or @bookings.row(id)?.slot_id != slot_id }
+
   @holder_of(slot_id) is not some(holder_id) or holder_id == taker_id
 }
 
@@ -58,6 +60,12 @@ fn State.plan_move(self, taker_id: Str, holder_id: Str, slot: Slot, now: Moment)
       and @standing_of(holder_id) is :missing
       and slot.opens_at <= now
       and @next_free(slot.starts_at, taker_id) is not none)
+
+  // Nobody loses a time that their screen calls anything but open.
+  claim if succeeds {
+    checklist.hold(@standing_of(holder_id), is_due: slot.opens_at <= now) is :open
+  }
+
   claim if succeeds {
     result.client_id == holder_id and @next_free(slot.starts_at, taker_id) == result.to_slot_id
   }

@@ -1,0 +1,70 @@
+// Each test plays a scene twice, changing only a secret, and fails if any route then sends an
+// outsider something different.
+import server/scenarios { anonymous, wait }
+import server/two_worlds
+import ./appointment {
+  hour_of, open_with_times, pencil, ready, taking, time_at, unready, until_due,
+}
+import ./main { play }
+import ./papers { ask_for_papers, file_of, ticking }
+
+with scenarios
+
+test "a client who takes a time can't tell whose it was" {
+  set_time_limit(5m)
+  two_worlds.run(play, worlds => {
+    admin = open_with_times(9, 12)
+    (ann, bo, cy) = (ready(admin, "ann"), unready(admin, "bo"), unready(admin, "cy"))
+    ask_for_papers(admin, "cy", ["1099-B", "Rent records"])
+    penciling = Server.appointment.pencil_in(time_at(admin, 9), none)
+    _ = worlds.secretly_either(
+      owner: admin,
+      outsiders: [ann, anonymous()],
+      () => bo.post_call(penciling),
+      () => cy.post_call(penciling),
+    )
+
+    expect ann.send(penciling) fails _
+    expect ann.send(taking(admin, ann, 9)) fails _
+    wait(until_due)
+    expect ann.send(Server.appointment.choices())[0].is_held
+    ann.send(taking(admin, ann, 9))
+    pencil(admin, ann, 11)
+  })
+}
+
+test "a client who is moved can't tell who took their time" {
+  set_time_limit(5m)
+  two_worlds.run(play, worlds => {
+    admin = open_with_times(9, 12)
+    (ann, bo, di) = (ready(admin, "ann"), unready(admin, "bo"), ready(admin, "di"))
+    pencil(admin, bo, 9)
+    wait(until_due)
+    attempt = taking(admin, ann, 9)
+    _ = worlds.secretly_either(
+      owner: admin,
+      outsiders: [bo, anonymous()],
+      () => ann.post_call(attempt),
+      () => di.post_call(attempt),
+    )
+
+    expect hour_of(bo) == 10
+    expect pencil(admin, bo, 9) fails _
+    admin.send(ticking(admin, "bo", "W-2"))
+    expect bo.send(taking(admin, bo, 9)) fails _
+  })
+}
+
+test "until a time's papers are due, nobody can tell whether its client has any missing" {
+  set_time_limit(5m)
+  two_worlds.run(play, worlds => {
+    admin = open_with_times(9, 10)
+    (ann, bo) = (ready(admin, "ann"), ready(admin, "bo"))
+    pencil(admin, bo, 9)
+    asking = Server.papers.ask_for(file_of(admin, "bo").client.id, ["Divorce decree"])
+    _ = worlds.secretly(owner: admin, outsiders: [ann, anonymous()], () => admin.post_call(asking))
+
+    expect pencil(admin, ann, 9) fails _
+    expect ann.send(taking(admin, ann, 9)) fails _
+  })
+}
