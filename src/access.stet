@@ -79,11 +79,22 @@ pub fn State.told(self, user: User, client_id: Str) -> List<Told> {
 pub data Offer { slot_id: Text, slot: Slot, is_held: Bool }
 
 // The free times, and those that this user could take, earliest first.
-pub fn State.offers(self, user: User, now: Moment) -> List<Offer> {
-  @slots.all_by(it => it.start).after(now).to_list().filter_map(((slot_id, slot)) => {
+pub fn State.offers(self, user: User, now: Moment) -> List<Offer> { @offers_for(user.id, now) }
+
+// Asking `plan_move` about each time would search the book over and over, so this finds the last
+// free one once. state.tests checks that the two agree.
+fn State.offers_for(self, user_id: Str, now: Moment) -> List<Offer> {
+  to_come = @slots.all_by(it => it.start).after(now).to_list()
+  last_free = to_come.last_where(((id, _)) => @is_free_after_taking(id, user_id))
+  room_until = last_free.map(((_, slot)) => slot.starts_at) else now
+  is_ready = @standing_of(user_id) is :complete
+  to_come.filter_map(((slot_id, slot)) => {
     holder_id = @holder_of(slot_id) else return Offer { slot_id, slot, is_held: false }
-    _ = @plan_move(user.id, holder_id, slot, now) catch _ { return none }
-    Offer { slot_id, slot, is_held: true }
+    may_take = is_ready
+      and slot.starts_at < room_until
+      and slot.opens_at <= now
+      and @standing_of(holder_id) is :missing
+    if may_take { Offer { slot_id, slot, is_held: true } } else { none }
   })
 }
 

@@ -175,3 +175,70 @@ test "a client is told when someone else changes their time" {
     db.notices.remove(("bo", "1"))
   }) == "a client is told when someone else changes their time"
 }
+
+// ## Against a plain model
+
+// A time in a generated book. There are few hours, so that times often tie, and some have started.
+type Hours = Int where -1 <= it <= 3
+data Line { starts_in: Hours, is_due: Bool, holder: Standing? }
+
+// Line i is the time "i", held by the client "i". The taker is the client "0".
+fn state_of(lines: [Line], taker: Standing) -> State {
+  var db = State {}
+  db.add_client("0", "taker@example.com")
+  for i, line in lines {
+    id = "{i}"
+    opens_at = if line.is_due { now } else { now + 1ms }
+    db.slots.put(id, Slot { ..slot_in(1h * line.starts_in), opens_at })
+    standing = line.holder else continue
+    book(edit db, id, id)
+    give_list(edit db, id, papers_for(standing))
+  }
+
+  give_list(edit db, "0", papers_for(taker))
+  db
+}
+
+fn papers_for(standing: Standing) -> List<Paper> {
+  match standing {
+    :no_list => []
+    :missing => [paper("Photo ID", now), paper("W-2", none)]
+    :complete => [paper("W-2", now)]
+  }
+}
+
+// How many hours from now the holder of line `i` would move to, if the brief lets it be taken.
+fn model_move(lines: [Line], taker: Standing, i: Int) -> Int? {
+  line = lines[i]
+  if taker != :complete or line.holder != :missing or not line.is_due or line.starts_in <= 0 {
+    return none
+  }
+
+  var best: Int? = none
+  for j, other in lines {
+    is_free = other.holder is none or j == 0
+    if is_free and other.starts_in > line.starts_in { best = min(other.starts_in, best else 99) }
+  }
+
+  best
+}
+
+test "a held time is offered, and can be taken, just when the brief says" (
+  lines: List<Line>,
+  taker: Standing,
+) {
+  db = state_of(lines, taker)
+  offered = db.offers_for("0", now).filter(it => it.is_held).map(it => it.slot_id)
+  for i, line in lines {
+    if i == 0 or line.holder is none { continue }
+    (id, expected) = ("{i}", model_move(lines, taker, i))
+    expect offered.has(id) == (expected is not none)
+
+    var after = copy db, tx = saved_state.fake_tx("0", now)
+    was_refused = after.take_over(edit tx, id, db.held_by("0", now)?.slot_id) fails _
+    expect was_refused == (expected is none)
+    if expected is some(hours) {
+      expect after.held_by(id, now)?.slot.starts_at == now + 1h * hours
+    }
+  }
+}
