@@ -34,6 +34,9 @@ test "the book shows who has each time and how surely, and counts them" with tes
     expect tab.texts(css(".tally dt"))
       == ["Firm", "Penciled in", "Open to others", "Awaiting list", "Free"]
     expect tab.texts(css(".tally dd")) == ["2", "1", "1", "1", "3"]
+    tab.click(css(".entry", showing: "Open to others"))
+    expect tab.is_visible("60 minutes with Admin. Papers due Sun Mar 7 at 9:00 AM.")
+    tab.click("Close")
     tab.click("Previous week")
     expect tab.is_visible("No times are posted for this week.")
   })
@@ -44,10 +47,13 @@ test "the clients are listed by whose papers are due first, and can be filtered"
     tab = busy_week().open_tab("/clients")
     expect tab.texts(css(".row-link")) == ["bo", "cy", "ed", "ann", "di", "flo"]
     expect tab.texts(css("td.due")) == ["Sun Mar 7", "Sun Mar 7", "Tue Mar 9", "", "", ""]
+    expect tab.texts(css("td.starts"))[..3]
+      == ["Wed Mar 10 at 9:00 AM", "Wed Mar 10 at 12:00 PM", "Fri Mar 12 at 9:00 AM"]
     tab.visit("/clients?filter=status:firm")
     expect tab.texts(css(".row-link")) == ["ann", "di"]
     tab.click("di")
     expect tab.is_visible("Wednesday, Mar 10 at 1:00 PM") and tab.is_visible("Firm")
+    expect tab.is_visible("Papers due Sun Mar 7 at 1:00 PM")
   })
 }
 
@@ -60,5 +66,16 @@ test "a past time keeps its client's name after they book again, and isn't count
     tab = admin.open_tab("/book")
     expect tab.texts(css(".entry strong")) == ["ann", "ann"]
     expect tab.texts(css(".tally dd")) == ["0", "0", "0", "1", "1"]
+  })
+}
+
+test "a Saturday has a column only if it has times" with test_tabs {
+  play(() => {
+    admin = open_with_times(9, 10)
+    tab = admin.open_tab("/book?day=2027-03-10")
+    expect tab.texts(css(".day > h2")).last() == "Fri Mar 12"
+    _ = admin.send(Server.times.post(hours_on(13, 9, 10)))
+    tab.reload()
+    expect tab.texts(css(".day > h2")).last() == "Sat Mar 13"
   })
 }

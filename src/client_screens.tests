@@ -27,6 +27,8 @@ test "a client pencils in a time, sees what's missing and when it opens, and see
     expect tab.is_visible("Bring in 2 papers to make your time firm.")
     expect tab.texts(css(".papers span")) == ["W-2", "1099-B", "Photo ID"]
     expect tab.texts(css(".papers small")) == ["Missing", "Missing", "Received Mar 1"]
+    expect tab.attribute(css(".track span"), "style") is some(style) and style.contains("33%")
+    expect tab.is_visible("60 minutes with Admin") and tab.is_visible("12 Mill Street, 555-0142")
 
     for paper in ["W-2", "1099-B"] { admin.send(ticking(admin, "ann", paper)) }
     expect becomes_true(5s, () => tab.is_visible("Firm") and tab.is_visible("3 of 3 in"))
@@ -124,5 +126,27 @@ test "a client whose time has started is shown when it was" {
     pencil(admin, ann, 9)
     wait(216h)
     expect ann.open_tab("/").is_visible("Your last appointment was Wed Mar 10 at 9:00 AM")
+  })
+}
+
+test "a client with papers missing is warned before they choose a time that's open already" {
+  play(() => {
+    bo = unready(open_with_times(9, 10), "bo")
+    wait(until_due)
+    tab = bo.open_tab("/times")
+    tab.click("Choose Wed Mar 10 at 9:00 AM with Admin")
+    expect tab.has_text(css("dialog"), "Its papers are due already")
+  })
+}
+
+test "a client sees their four newest updates, and can ask for the rest" {
+  play(() => {
+    (admin, bo) = (open_practice(), joined("bo"))
+    ask_for_papers(admin, "bo", ["W-2", "Photo ID"])
+    for number in 1..=4 { ask_for_papers(admin, "bo", ["Receipt {number}"]) }
+    tab = bo.open_tab("/")
+    expect tab.texts(css(".updates p")) == List.filled(4, "Your accountant needs 1 paper")
+    tab.click("Show earlier ones")
+    expect tab.texts(css(".updates p"))[4..] == ["Your accountant needs 2 papers"]
   })
 }

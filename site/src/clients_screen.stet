@@ -42,7 +42,7 @@ fn columns() -> List<data_table.Column> {
     data_table.column("status", "Status", options: statuses, searchable: false),
     data_table.column("missing", "Papers", searchable: false),
     data_table.column("due", "Papers due", cell_class: "due", searchable: false),
-    data_table.column("starts", "Appointment", searchable: false),
+    data_table.column("starts", "Appointment", cell_class: "starts", searchable: false),
   ]
 }
 
