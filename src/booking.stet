@@ -96,6 +96,7 @@ pub fn State.pencil_in_for(edit self, staff: Staff, edit tx: Tx, slot_id: Str, c
 
   @place(client_id, slot_id, tx.now)
   @tell(edit tx, client_id, :booked(slot.starts_at))
+  @remind(edit tx, client_id)
 }
 
 // The time leaves the book too, so that calling off can't be used to give it to someone else.

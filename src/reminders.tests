@@ -2,8 +2,9 @@ import test_tabs
 import server/scenarios { becomes_true, kill, start, wait }
 import ./account { joined }
 import ./appointment { open_with_times, pencil, ready, time_at, unready, until_due }
+import ./desk
 import ./main { play }
-import ./papers { ask_for_papers, ticking }
+import ./papers { ask_for_papers, file_of, ticking }
 import ./updates { headlines }
 
 with scenarios
@@ -62,5 +63,15 @@ test "a client is warned at once if a new paper, or a tick taken back, opens the
       "A paper is missing after all",
       opened,
     ]
+  })
+}
+
+test "a client whom the desk pencils into a time that's open already is told so" {
+  play(() => {
+    admin = open_with_times(10, 11)
+    bo = unready(admin, "bo")
+    wait(until_due)
+    admin.send(Server.desk.pencil_in(time_at(admin, 10), file_of(admin, "bo").client.id))
+    expect headlines(bo)[1..] == ["We've booked you for Wed Mar 10 at 10:00 AM", opened]
   })
 }
