@@ -15,6 +15,7 @@
 .brand { font-family: var(--font-heading); font-size: 1.15rem }
 .account { display: flex; align-items: center; gap: .5rem; color: inherit; text-decoration: none }
 .eyebrow { color: var(--muted-foreground); font-size: .75rem; font-weight: 600; letter-spacing: .08em; text-transform: uppercase }
+label > :has(> [role=combobox]), label [role=combobox] { width: 100% }
 .short-form { max-width: 32rem }
 .field-row { display: grid; grid-template-columns: repeat(auto-fit, minmax(7.5rem, 1fr)); gap: .75rem }
 .weekdays { display: flex; flex-wrap: wrap; gap: .4rem .9rem }

@@ -4,7 +4,8 @@ import tzdata
 import server/backend { Staff, Tx, User }
 import ./state { State }
 
-pub data Details { name: state.Name, contact: state.Contact, zone: Text }
+// `zone` is optional only because the form's picker can be left blank.
+pub data Details { name: state.Name, contact: state.Contact, zone: Text? }
 
 fn details_of(db: State) -> Details? {
   db.practice.map(saved => Details { name: saved.name, contact: saved.contact, zone: saved.zone })
@@ -22,8 +23,9 @@ export mutation save(
   change: Edit<Details?>,
 ) -> Details? {
   state.permit(staff, :run_practice)
-  Details { name, contact, zone } =
+  Details { name, contact, zone: chosen } =
     change.over(details_of(db)) else fail calls.invalid("Enter the practice's name.", field: "name")
+  zone = chosen else ""
   if tzdata.load(zone) is none { fail calls.invalid("Choose a time zone from the list.") }
   if db.practice?.zone != zone and db.slots.all_by(it => it.start).after(tx.now).count() > 0 {
     fail calls.invalid(

@@ -22,7 +22,8 @@ test "an admin sets up the practice, and visitors see its name" with scenarios, 
   play(() => {
     tab = signed_in("admin").open_tab("/practice")
     tab.type("Name", "Reed & Lowe")
-    tab.type("Time zone", "America/Chicago")
+    tab.type("Time zone", "chicago")
+    tab.click("America/Chicago")
     tab.click("Save")
     expect tab.texts(css(".brand")) == ["Reed & Lowe"]
     expect anonymous().send(Server.practice.details())?.zone == "America/Chicago"

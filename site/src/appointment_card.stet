@@ -50,7 +50,7 @@ view Outlook(appointment: Appointment, today: time.Date) {
     }
     :firm => {
       <strong>"All of your papers are in."</strong>
-      "Nobody can take this time from you."
+      "No other client can take this time."
     }
   }
 }

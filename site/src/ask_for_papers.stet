@@ -46,6 +46,7 @@ pub view AskForPapers(file: File) {
   // allow(unchecked-edit): this form only adds to the list, and replaces nothing.
   <form
     class="ask"
+    data-never-store=""
     on.submit={
       await Server.papers.ask_for(file.client.id, form)
       @chosen = []
@@ -55,7 +56,7 @@ pub view AskForPapers(file: File) {
     <MultiSelect
       id="new-papers"
       name="names"
-      placeholder="Name a paper"
+      placeholder={if @chosen.is_empty() { "Name a paper, or pick a bundle below" }}
       allows_custom={true}
       chosen={@chosen}
       options={@offered.map(name => as_option(name))}

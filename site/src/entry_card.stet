@@ -20,7 +20,7 @@ pub view EntryCard(entry: Entry, ...button) {
         <span class="line">
           <HoldBadge hold={holder.hold}/>
           if holder.progress.asked > 0 {
-            <small class="count" title="Papers in">
+            <small class="count" data-tip="Papers in">
               "{holder.progress.received}/{holder.progress.asked}"
             </small>
           }

@@ -1,2 +1,1 @@
 .remove { --gap: .5rem; padding-top: 1rem; border-top: 1px solid var(--border) }
-label :global(*:has(> input)), label :global(input) { width: 100% }
