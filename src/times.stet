@@ -24,7 +24,11 @@ export mutation post(staff: Staff, edit db: State, edit tx: Tx, plan: Posting) -
   var posted = Posted { added: 0, skipped: 0 }
   for slot in planned_slots(plan, clock, tx.user_id) {
     invariant every id: Text {
-      if (old db).slots.has(id) { db.slots.row(id) == (old db).slots.row(id) }
+      if (old db).slots.has(id) {
+        db.slots.row(id) == (old db).slots.row(id)
+      } else if db.slots.row(id) is some(added) {
+        added.accountant_id == tx.user_id and tx.now < added.starts_at
+      }
     }
 
     if slot.starts_at <= tx.now or overlaps_another(db, slot) {
