@@ -14,7 +14,7 @@ The brief is silent on these. Each says what the app does for now.
 - A client whose checklist is complete is never displaced, even if the last tick landed a moment earlier.
 - A time can only be taken from a client whose papers are still missing once they're due, and only by a client whose own list is complete.
 - Nobody is displaced unless a later time is free for them, and they get the next free one.
-- Neither client learns who the other is. No client learns anything of another's name, address or papers.
+- Neither client learns who the other is. No client learns another's name or address, or what's on their list.
 - No time has two clients, and no client has two times to come.
 - A posted time, and the date on which it opens to others, never change.
 - Nobody books, takes, gives up or cancels a time that has started.
@@ -24,10 +24,10 @@ The brief is silent on these. Each says what the app does for now.
 ### Who may see and do what
 | | Sees | Does |
 |-|-|-|
-| Visitor | The practice's name | Joins as a client, or signs in |
+| Visitor | The practice's name, address and phone | Joins as a client, or signs in |
 | Client | Their own time, checklist and updates, and the times that they could have | Pencils in a free time, takes an open one once ready, changes their time or gives it up |
-| Receptionist | The whole book, and every client's file | Ticks papers off, invites clients, pencils in a client who has no time, and takes a time out of the book |
-| Accountant | The same | All that a receptionist does. Also posts their own times, and decides what's on each checklist |
+| Receptionist | The whole book, and every client's file | Ticks papers off, invites and disables clients, pencils in a client who has no time, and takes a time out of the book |
+| Accountant | The same | All that a receptionist does. Also posts their own times, decides what's on each checklist, and can disable a receptionist |
 | Admin | The same | All that an accountant does. Also sets up the practice, and gives roles |
 
 ## Other rules
@@ -36,8 +36,11 @@ The brief is silent on these. Each says what the app does for now.
 - A ready client who takes an earlier time frees their own, and that counts as free for the client they displace.
 - Choosing a time that looked free never displaces anyone. If it has gone meanwhile, the client is told to choose again.
 - A client who has an appointment to come can't be given a staff role.
-- A client is told when their list grows, becomes complete or stops being complete, but not of each tick. A change to their time stays at the top of their screen until they confirm it, and staff can see whether they have.
-- A client with papers missing is reminded two days before their time opens to others, and when it does.
+- A client is told when their list grows, becomes complete or stops being complete, but not of each tick. A change to their time stays at the top of their screen until they dismiss it or change their time themselves, and staff can see whether they have.
+- A client with papers missing is reminded two days before their time opens to others, and when it does. They're told at once if a new paper, a tick that's taken back or a booking by the desk puts them inside those two days.
 - Each update is also mailed to its client, unless their account is disabled. A mail never names a paper.
 - A complete list stays complete after its appointment, until an accountant clears it for a new year.
+- Disabling a client doesn't free their time. Staff call it off.
+- An invitation can't be withdrawn once its client has a list or a booking.
+- Up to 1,000 times are posted at once, over at most a year and no more than two years ahead.
 - An accountant's times never overlap. Posting skips any that would, and any that have passed.
