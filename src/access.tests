@@ -1,19 +1,23 @@
+import calls { Edit }
 import server/access_test { Customer }
 import server/scenarios { anonymous }
 import server/two_worlds
+import ../share/posting { Posting }
 import ./account { joined, signed_in }
 import ./appointment
 import ./main { play }
 import ./papers { ask_for_papers }
 import ./people { invited }
-import ./practice { open_practice }
-import ./times { hours_on }
+import ./practice { Details, open_practice }
+import ./roles { Role }
+import ./times { hours_on, march }
+import ./desk
 
 // This fails if a client can see or change what's another's, or anyone can use what's beyond their
 // role. It finds each export by itself.
 test "each route keeps users apart" with scenarios {
   set_time_limit(5m)
-  access_test.run(play, set_up_users, [
+  access_test.run(play_in_practice, set_up_users, [
     :shared("/_calls/account/join"),
     :shared("/_calls/reset/*"),
     :shared("/_calls/practice/details"),
@@ -52,23 +56,52 @@ const not_for_receptionists = """
 
 const not_for_accountants = "/_calls/people/set_role /_calls/practice/save"
 
+// The first save of the practice only works once, so it can't be in the set-up, where no role could
+// try it.
+fn play_in_practice(scene: fn()) {
+  play(() => {
+    _ = open_practice()
+    scene()
+  })
+}
+
+// A time at this hour on each of seven days.
+fn daily_from(day: Int, hour: Int) -> Posting {
+  Posting { ..hours_on(day, hour, hour + 1), last_day: march(day + 6) }
+}
+
 // This is called for each of two clients, on one server. If the test can't make an export work, it
 // prints a line to add here, and a release waits for that.
 fn set_up_users(name: Str) -> Customer {
-  (client, signed_out, admin) = (joined(name), joined("old-{name}"), open_practice())
+  (client, signed_out, admin) = (joined(name), joined("old-{name}"), signed_in("admin"))
   expect signed_out.post("/_calls/sign_out", "").status() == 204
   (clerk, _) = invited("clerk-{name}", :receptionist)
   (accountant, _) = invited("accountant-{name}", :accountant)
   (leaver, leaver_id) = invited("left-{name}", :receptionist)
+  (_, spare_id) = invited("spare-{name}")
+  for role in [Role.admin, :accountant, :receptionist] {
+    admin.send(Server.people.set_role(spare_id, role))
+  }
 
   // Every client may see who posted a time, so that's the admin, whose name is neither client's.
-  day = if name == access_test.names[0] { 2 } else { 3 }
-  _ = admin.send(Server.times.post(hours_on(day, 9, 13)))
+  hour = if name == access_test.names[0] { 9 } else { 10 }
+  _ = admin.send(Server.times.post(daily_from(2, hour)))
   ask_for_papers(accountant, name, ["W-2 for {name}", "Photo ID for {name}"])
   free = client.send(Server.appointment.choices()).map(it => it.time.id)
   client.send(Server.appointment.pencil_in(free[0], none))
   client.send(Server.appointment.pencil_in(free[1], free[0]))
   client.send(Server.appointment.take_over(free[0], free[1]))
+  admin.send(Server.desk.remove_free([free[2], free[3]]))
+
+  // Each of these works only once, so the lower roles try it just before it's sent. It comes last,
+  // once they all have their access.
+  saved = admin.send(Server.practice.details())
+  _ = admin.send(Server.practice.save(Edit.of(saved, saved.map(it => Details {
+    ..it,
+    contact: "Open at {hour}",
+  }))))
+
+  _ = admin.send(Server.times.post(daily_from(9, hour)))
 
   Customer {
     people: [client],
