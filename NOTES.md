@@ -16,6 +16,7 @@ The brief is silent on these. Each says what the app does for now.
 - Nobody is displaced unless a later time is free for them, and they get the next free one.
 - Neither client learns who the other is. No client learns another's name or address, or what's on their list.
 - No time has two clients, and no client has two times to come.
+- Only a client has a time to come, so one who has a time can't be given a staff role, even by a new invitation.
 - A posted time, and the date on which it opens to others, never change.
 - Nobody books, takes, gives up or cancels a time that has started.
 - Staff can't move a client or hand their time to another. They can only call it off, which takes that time out of the book.
@@ -35,7 +36,6 @@ The brief is silent on these. Each says what the app does for now.
 - Times are shown on the office's clock, wherever the reader is. Its time zone has to be set before any time is posted, and can't change while there are times to come.
 - A ready client who takes an earlier time frees their own, and that counts as free for the client they displace.
 - Choosing a time that looked free never displaces anyone. If it has gone meanwhile, the client is told to choose again.
-- A client who has an appointment to come can't be given a staff role.
 - A client is told when their list grows, becomes complete or stops being complete, but not of each tick. A change to their time stays at the top of their screen until they dismiss it or change their time themselves, and staff can see whether they have.
 - A client with papers missing is reminded two days before their time opens to others, and when it does. They're told at once if a new paper, a tick that's taken back or a booking by the desk puts them inside those two days.
 - Each update is also mailed to its client, unless their account is disabled. A mail never names a paper.

@@ -8,6 +8,7 @@ import ./papers { ask_for_papers, file_of, ticking }
 import ./practice { open_practice }
 import ./times { entries_on, hours_on }
 import ./people
+import ./desk
 
 with scenarios
 
@@ -153,5 +154,17 @@ test "a client who has an appointment can't be made staff" {
     expect admin.send(
       Server.people.set_role(file_of(admin, "ann").client.id, :receptionist)
     ) fails e and e.message.contains("appointment")
+  })
+}
+
+test "nor can one be made staff by being invited again, before they've accepted" {
+  play(() => {
+    admin = open_with_times(9, 10)
+    admin.send(Server.people.invite("ann", "ann@example.com", :client))
+    admin.send(Server.desk.pencil_in(time_at(admin, 9), file_of(admin, "ann").client.id))
+    expect admin.send(Server.people.invite("ann", "ann@example.com", :receptionist)) fails e
+      and e.message.contains("appointment")
+    admin.send(Server.people.invite("ann", "ann@example.com", :client))
+    expect file_of(admin, "ann").client.appointment is not none
   })
 }

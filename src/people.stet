@@ -66,7 +66,7 @@ Invitation is backend.Change {
     member = password_reset.invite(edit tx, @email, members.as_staff(staff), database)
     members.set_role(edit tx, member.id, @role.rank(), members.as_staff(staff), database)
     db.names.put(member.id, @name)
-    record_role(edit db, tx, member.id, @role)
+    record_role(edit db, tx, staff, member.id, @role)
   }
 }
 
@@ -84,14 +84,15 @@ export mutation withdraw(staff: Staff, edit db: State, edit tx: Tx, id: Text) {
 export mutation set_role(staff: Staff, edit db: State, edit tx: Tx, id: Text, role: Role) {
   state.permit(staff, :run_practice)
   members.set_role(edit tx, id, role.rank(), members.as_staff(staff), database)
+  record_role(edit db, tx, staff, id, role)
+}
+
+// Inviting someone again can change their role too, and the desk may have booked them by then.
+fn record_role(edit db: State, tx: Tx, staff: Staff, id: Str, role: Role) {
   if role is not :client and db.time_of(User.of_staff(staff), id, tx.now) is not none {
     fail calls.invalid("They have an appointment as a client. Call that off first.")
   }
 
-  record_role(edit db, tx, id, role)
-}
-
-fn record_role(edit db: State, tx: Tx, id: Str, role: Role) {
   member = tx.members.get(id) else fail calls.not_found()
   if role is :client { db.add_client(id, member.name) } else { db.remove_client(id) }
 }

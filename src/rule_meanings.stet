@@ -10,6 +10,20 @@ fn sets_names_properly(before: State, after: State, tx: Tx) -> Bool {
     or after.names.all_changes(before.names, (id, _, _) => id == tx.user_id)
 }
 
+// Everyone gets a name as they join or are invited, so someone who had none is joining now.
+fn lists_clients_properly(before: State, after: State, tx: Tx) -> Bool {
+  is_at_least(tx.role, :receptionist)
+    or after.clients.all_changes(before.clients, (id, _, email) => {
+      id == tx.user_id and email is not none and not before.names.has(id)
+    })
+}
+
+fn keeps_clients_with_files(before: State, after: State, tx: Tx) -> Bool {
+  is_at_least(tx.role, :admin) or after.clients.all_changes(before.clients, (id, _, email) => {
+    email is not none or not (before.checklists.has(id) or before.bookings.has(id))
+  })
+}
+
 fn sets_practice_properly(before: State, after: State, tx: Tx) -> Bool {
   is_at_least(tx.role, :admin) or after.practice == before.practice
 }
@@ -76,6 +90,19 @@ fn books_for_others_properly(before: State, after: State, tx: Tx) -> Bool {
       or is_at_least(tx.role, :receptionist)
       or before.held_by(id, tx.now) is not none
   })
+}
+
+// This can be broken by booking someone, or by taking them off the list of clients.
+fn books_only_clients(before: State, after: State, tx: Tx) -> Bool {
+  books_clients = after.bookings.all_changes(before.bookings, (id, _, booking) => {
+    booking is none or after.clients.has(id) or before.held_by(id, tx.now) is not none
+  })
+
+  keeps_holders = after.clients.all_changes(before.clients, (id, _, email) => {
+    email is not none or after.held_by(id, tx.now) is none
+  })
+
+  books_clients and keeps_holders
 }
 
 fn tells_the_client(before: State, after: State, tx: Tx) -> Bool {

@@ -29,6 +29,18 @@ pub State is saved_state.Stored {
     )
     proved require kept_names
 
+    kept_clients = tx.keeps_rule(
+      "only staff decide who is a client, apart from someone who is joining",
+      lists_clients_properly(before, after, tx),
+    )
+    proved require kept_clients
+
+    kept_files = tx.keeps_rule(
+      "only an admin can take a client who has a file off the list of clients",
+      keeps_clients_with_files(before, after, tx),
+    )
+    proved require kept_files
+
     kept_practice = tx.keeps_rule(
       "only an admin can set up the practice",
       sets_practice_properly(before, after, tx),
@@ -101,5 +113,9 @@ pub State is saved_state.Stored {
       tells_the_client(before, after, tx),
     )
     proved require kept_told
+
+    kept_holders =
+      tx.keeps_rule("only a client has a time to come", books_only_clients(before, after, tx))
+    proved require kept_holders
   }
 }

@@ -18,6 +18,12 @@ fn slot_in(wait: Duration) -> Slot {
 // Ann and Di are ready, Bo and Ed have papers missing, and Cy and Flo have no list.
 fn sample_state() -> State {
   var db = State {}
+  for id in ["ann", "bo", "cy", "di", "ed", "flo"] {
+    db.add_client(id, "{id}@example.com")
+    db.names.put(id, "Client {id}")
+  }
+
+  db.names.put("max", "Max")
   db.slots.put("last week", slot_in(-168h))
   db.slots.put("yesterday", slot_in(-24h))
   db.slots.put("tomorrow", slot_in(24h))
@@ -66,6 +72,24 @@ test "only staff can set someone else's name" {
   expect broken_rule("rita", :receptionist, db => db.names.put("ann", "Ann")) is none
   expect broken_rule("bo", :client, db => db.names.put("ann", "Ann"))
     == "only staff can set someone else's name"
+}
+
+test "only staff decide who is a client, apart from someone who is joining" {
+  rule = "only staff decide who is a client, apart from someone who is joining"
+  expect broken_rule("gus", :client, db => db.add_client("gus", "gus@example.com")) is none
+  expect broken_rule("rita", :receptionist, db => db.add_client("gus", "gus@example.com")) is none
+  expect broken_rule("bo", :client, db => db.add_client("gus", "gus@example.com")) == rule
+  expect broken_rule("bo", :client, db => db.add_client("bo", "ann@example.com")) == rule
+  expect broken_rule("max", :client, db => db.add_client("max", "max@example.com")) == rule
+  expect broken_rule("cy", :client, db => db.remove_client("cy")) == rule
+}
+
+test "only an admin can take a client who has a file off the list of clients" {
+  expect broken_rule("rita", :receptionist, db => db.remove_client("cy")) is none
+  expect broken_rule("ada", :admin, db => db.remove_client("ann")) is none
+  with_file = each("ann", "flo")
+  expect broken_rule("max", :accountant, db => db.remove_client(with_file))
+    == "only an admin can take a client who has a file off the list of clients"
 }
 
 test "only an admin can set up the practice" {
@@ -128,6 +152,12 @@ test "only staff can book a time for someone else" {
 
   expect broken_rule("bo", :client, db => book(edit db, "cy", "next week"))
     == "only staff can book a time for someone else"
+}
+
+test "only a client has a time to come" {
+  rule = "only a client has a time to come"
+  expect broken_rule("max", :accountant, db => book(edit db, "max", "next week")) == rule
+  expect broken_rule("ada", :admin, db => db.remove_client("bo")) == rule
 }
 
 // Moves a client, and gives the time that they had to the taker, with none of take_over's checks.
