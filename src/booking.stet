@@ -21,8 +21,13 @@ fn State.held_by(self, client_id: Str, now: Moment) -> Held? {
   if now < slot.starts_at { Held { slot_id, slot } } else { none }
 }
 
+spec fn State.is_held(self, slot_id: Str) -> Bool {
+  any id: Text { @bookings.row(id)?.slot_id == slot_id }
+}
+
 fn State.holder_of(self, slot_id: Str) -> Text? {
   claim every id: Text { (result == id) == (@bookings.row(id)?.slot_id == slot_id) }
+  claim (result is not none) == @is_held(slot_id)
 
   @bookings.find(it => it.slot, slot_id).map(found => found.0)
 }
@@ -36,7 +41,7 @@ fn State.slot_to_come(self, slot_id: Str, now: Moment) -> Slot {
 // `instead_of` is the time that the client's screen showed as theirs, so that a screen that's out
 // of date can't give up one that they haven't seen.
 fn State.check_chooser(self, tx: Tx, instead_of: Str?) {
-  if not @clients.has(tx.user_id) {
+  if tx.role >= Role.receptionist.rank() or not @clients.has(tx.user_id) {
     fail calls.forbidden("Only a client can have an appointment.")
   }
 

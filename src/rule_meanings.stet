@@ -114,11 +114,13 @@ fn tells_the_client(before: State, after: State, tx: Tx) -> Bool {
 // ## Displacement
 
 // Tests each client who is displaced, with the time that they lost. That's anyone whose booking is
-// changed by someone else, while their time is still to come and still in the book.
+// changed by someone else, while their time is still to come, unless it's called off. Then the time
+// has left the book, and they're given no other.
 fn all_displaced(before: State, after: State, tx: Tx, rule: fn(Text, Held) -> Bool) -> Bool {
   after.bookings.all_changes(before.bookings, (id, _, _) => {
     lost = before.held_by(id, tx.now) else return true
-    id == tx.user_id or not after.slots.has(lost.slot_id) or rule(id, lost)
+    is_called_off = not after.slots.has(lost.slot_id) and not after.bookings.has(id)
+    id == tx.user_id or is_called_off or rule(id, lost)
   })
 }
 
@@ -145,4 +147,32 @@ fn gives_a_later_time(before: State, after: State, tx: Tx) -> Bool {
   all_displaced(before, after, tx, (id, lost) => {
     after.held_by(id, tx.now) is some(held) and held.slot.starts_at > lost.slot.starts_at
   })
+}
+
+fn gives_the_next_free_time(before: State, after: State, tx: Tx) -> Bool {
+  all_displaced(before, after, tx, (id, lost) => {
+    held = after.held_by(id, tx.now) else return false
+    after.is_full_between(lost.slot.starts_at, held.slot.starts_at)
+  })
+}
+
+spec fn State.has_none_free(self, from: Moment, until: Moment) -> Bool {
+  every id: Text {
+    if @slots.row(id) is some(slot) and from < slot.starts_at < until { @is_held(id) }
+  }
+}
+
+fn State.is_full_between(self, from: Moment, until: Moment) -> Bool {
+  claim result == @has_none_free(from, until)
+
+  between = @slots.all_by(it => it.start).after(from).before(until).keys()
+  prove every id: Text {
+    between.has(id) == (@slots.row(id) is some(slot) and from < slot.starts_at < until)
+  }
+
+  between.all(id => @holder_of(id) is not none)
+}
+
+fn keeps_staff_from_moving(before: State, after: State, tx: Tx) -> Bool {
+  all_displaced(before, after, tx, (_, _) => not is_at_least(tx.role, :receptionist))
 }

@@ -102,6 +102,18 @@ pub State is saved_state.Stored {
     )
     proved require kept_later
 
+    kept_next = tx.keeps_rule(
+      "no free time is passed over for a client who is displaced",
+      gives_the_next_free_time(before, after, tx),
+    )
+    proved require kept_next
+
+    kept_staff = tx.keeps_rule(
+      "staff can call an appointment off, but can't move its client",
+      keeps_staff_from_moving(before, after, tx),
+    )
+    proved require kept_staff
+
     kept_choice = tx.keeps_rule(
       "only staff can book a time for someone else",
       books_for_others_properly(before, after, tx),

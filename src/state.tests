@@ -28,6 +28,7 @@ fn sample_state() -> State {
   db.slots.put("yesterday", slot_in(-24h))
   db.slots.put("tomorrow", slot_in(24h))
   db.slots.put("next week", slot_in(168h))
+  db.slots.put("next month", slot_in(720h))
   db.slots.put("in an hour", slot_in(1h))
   db.slots.put("in two hours", slot_in(2h))
   db.slots.put("in two days", slot_in(48h))
@@ -196,6 +197,41 @@ test "a client who is displaced gets a later time" {
   expect broken_rule("ann", :client, db => {
     displace(edit db, "ann", "bo", "next week")
     db.bookings.remove("bo")
+  }) == rule
+}
+
+test "no free time is passed over for a client who is displaced" {
+  expect broken_rule("ann", :client, db => displace(edit db, "ann", "bo", "next month"))
+    == "no free time is passed over for a client who is displaced"
+
+  // Di's own time is the next that's free, once she has left it.
+  expect broken_rule("di", :client, db => displace(edit db, "di", "bo", "in two days")) is none
+  expect broken_rule("di", :client, db => displace(edit db, "di", "bo", "next week"))
+    == "no free time is passed over for a client who is displaced"
+}
+
+test "staff can call an appointment off, but can't move its client" {
+  expect broken_rule("rita", :receptionist, db => {
+    db.bookings.remove("di")
+    db.slots.remove("in two days")
+    tell(edit db, "di")
+  }) is none
+
+  // Ann's list is still complete from when she was a client.
+  expect broken_rule("ann", :receptionist, db => displace(edit db, "ann", "bo", "next week"))
+    == "staff can call an appointment off, but can't move its client"
+}
+
+test "removing a client's time is no way to move them" {
+  (client_id, slot_id, rule) = each(
+    ("di", "in two days", "a client whose list is complete is never displaced"),
+    ("ed", "not yet due", "a client is only displaced once their missing papers are due"),
+    ("bo", "tomorrow", "a time is only taken by a client whose list is complete, for themselves"),
+  )
+  expect broken_rule("ada", :admin, db => {
+    db.slots.remove(slot_id)
+    book(edit db, client_id, "next week")
+    tell(edit db, client_id)
   }) == rule
 }
 

@@ -10,24 +10,26 @@ fn State.standing_of(self, client_id: Str) -> Standing {
 }
 
 // The taker's own time counts as free, since they're leaving it.
+spec fn State.is_free_for(self, slot_id: Str, taker_id: Str) -> Bool {
+  every id: Text { id == taker_id or @bookings.row(id)?.slot_id != slot_id }
+}
+
 fn State.is_free_after_taking(self, slot_id: Str, taker_id: Str) -> Bool {
-  claim result == every id: Text { id == taker_id or @bookings.row(id)?.slot_id != slot_id }
+  claim result == @is_free_for(slot_id, taker_id)
 
   @holder_of(slot_id) is not some(holder_id) or holder_id == taker_id
 }
 
 fn State.next_free(self, later_than: Moment, taker_id: Str) -> Text? {
   claim if result is some(id) {
-    @slots.row(id) is some(next)
-      and next.starts_at > later_than
-      and @is_free_after_taking(id, taker_id)
+    @slots.row(id) is some(next) and next.starts_at > later_than and @is_free_for(id, taker_id)
   }
 
   // No free time is passed over.
   claim every id: Text {
     if @slots.row(id) is some(other)
         and other.starts_at > later_than
-        and @is_free_after_taking(id, taker_id) {
+        and @is_free_for(id, taker_id) {
       result is some(found)
         and @slots.row(found) is some(next)
         and next.starts_at <= other.starts_at
@@ -41,7 +43,7 @@ fn State.next_free(self, later_than: Moment, taker_id: Str) -> Text? {
 
   position = try later.find_where(id => @is_free_after_taking(id, taker_id))
   prove every i in 0..later.size {
-    if @is_free_after_taking(later[i], taker_id) {
+    if @is_free_for(later[i], taker_id) {
       @slots.row(later[position]) is some(next)
         and @slots.row(later[i]) is some(other)
         and next.starts_at <= other.starts_at
@@ -100,13 +102,36 @@ pub fn State.take_over(edit self, edit tx: Tx, slot_id: Str, instead_of: Str?) {
     }
   }
 
+  // No time that they were moved past is left free.
+  claim if succeeds {
+    every moved_id: Text {
+      if (old @bookings).row(moved_id)?.slot_id == slot_id
+          and @slots.row(slot_id) is some(lost)
+          and @bookings.row(moved_id) is some(booking)
+          and @slots.row(booking.slot_id) is some(given) {
+        @has_none_free(lost.starts_at, given.starts_at)
+      }
+    }
+  }
+
   @check_chooser(tx, instead_of)
   slot = @slot_to_come(slot_id, tx.now)
   if @holder_of(slot_id) is some(holder_id) and holder_id != tx.user_id {
     move = @plan_move(tx.user_id, holder_id, slot, tx.now)
+    prove every id: Text {
+      if @slots.row(id) is some(other)
+          and @slots.row(move.to_slot_id) is some(given)
+          and slot.starts_at < other.starts_at < given.starts_at {
+        any client_id: Text {
+          client_id != tx.user_id and @bookings.row(client_id)?.slot_id == id
+        }
+      }
+    }
+
     @release(tx.user_id, tx.now)
     @place(move.client_id, move.to_slot_id, tx.now)
     new_slot = @slots.get(move.to_slot_id) else panic("next_free has just found it")
+    prove @has_none_free(slot.starts_at, new_slot.starts_at)
     @tell(edit tx, move.client_id, :moved(from: slot.starts_at, to: new_slot.starts_at))
   }
 
