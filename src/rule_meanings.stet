@@ -83,6 +83,14 @@ fn keeps_the_past(before: State, after: State, tx: Tx) -> Bool {
   keeps_times and keeps_clients
 }
 
+fn records_visits_properly(before: State, after: State, tx: Tx) -> Bool {
+  after.visits.all_changes(before.visits, (slot_id, _, visitor) => {
+    visitor is some(id)
+      and before.bookings.get(id)?.slot_id == slot_id
+      and not before.is_to_come(slot_id, tx.now)
+  })
+}
+
 // A change for someone who already has a time is left to the rules on displacement.
 fn books_for_others_properly(before: State, after: State, tx: Tx) -> Bool {
   after.bookings.all_changes(before.bookings, (id, _, _) => {

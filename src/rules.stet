@@ -1,6 +1,7 @@
 // The rules that every change has to keep, whichever mutation, job or sign-up made it. Each is
 // tested as a change is saved, and `proved require` also shows that no code can break it.
-// rule_meanings.stet says what each one asks, and state.tests breaks each on purpose.
+// rule_meanings.stet and telling_rules.stet say what each one asks, and their tests break each on
+// purpose.
 part of state
 
 pub State is saved_state.Stored {
@@ -78,6 +79,12 @@ pub State is saved_state.Stored {
     )
     proved require kept_past
 
+    kept_visits = tx.keeps_rule(
+      "a visit is only saved for the client who held that time, and is never removed",
+      records_visits_properly(before, after, tx),
+    )
+    proved require kept_visits
+
     kept_ready = tx.keeps_rule(
       "a client whose list is complete is never displaced",
       spares_the_ready(before, after, tx),
@@ -129,5 +136,15 @@ pub State is saved_state.Stored {
     kept_holders =
       tx.keeps_rule("only a client has a time to come", books_only_clients(before, after, tx))
     proved require kept_holders
+
+    kept_notices =
+      tx.keeps_rule("a notice is never changed or removed", keeps_notices(before, after))
+    proved require kept_notices
+
+    kept_seen = tx.keeps_rule(
+      "only its client marks a notice as seen, and that is never undone",
+      marks_seen_properly(before, after, tx),
+    )
+    proved require kept_seen
   }
 }

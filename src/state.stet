@@ -6,6 +6,7 @@ part rule_meanings
 part rules
 part taking
 part telling
+part telling_rules
 
 import calls
 import server/backend { Staff, User }

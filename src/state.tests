@@ -42,6 +42,12 @@ fn sample_state() -> State {
   book(edit db, "bo", "tomorrow")
   give_list(edit db, "ann", [paper("W-2", now)])
   give_list(edit db, "bo", [paper("W-2", none)])
+  db.visits.put("last week", "bo")
+  for id in ["a", "b", "c"] {
+    db.notices.put(("bo", id), Notice { at: now - 1h, event: :papers_asked(1) })
+  }
+
+  db.last_seen.put("bo", "b")
   db
 }
 
@@ -143,6 +149,13 @@ test "a time that has started stays in the book, with its client" {
   expect broken_rule("ann", :client, db => db.release("ann", now)) is none
   expect broken_rule("ann", :client, db => db.bookings.remove("ann")) == rule
   expect broken_rule("max", :accountant, db => db.slots.remove("last week")) == rule
+}
+
+test "a visit is only saved for the client who held that time, and is never removed" {
+  rule = "a visit is only saved for the client who held that time, and is never removed"
+  expect broken_rule("ada", :admin, db => db.visits.remove("last week")) == rule
+  (slot_id, client_id) = each(("last week", "ann"), ("yesterday", "bo"), ("tomorrow", "bo"))
+  expect broken_rule("ada", :admin, db => db.visits.put(slot_id, client_id)) == rule
 }
 
 test "only staff can book a time for someone else" {

@@ -26,11 +26,15 @@ pub fn State.tell(edit self, edit tx: Tx, client_id: Str, event: Event) {
 // made.
 pub fn State.mark_seen(edit self, tx: Tx, notice_id: Str) {
   if not @notices.has((tx.user_id, notice_id)) { fail calls.not_found() }
-  if notice_id > (@last_seen.get(tx.user_id) else "") { @last_seen.put(tx.user_id, notice_id) }
+  @move_mark(tx.user_id, notice_id)
+}
+
+fn State.move_mark(edit self, client_id: Str, notice_id: Str) {
+  if notice_id > (@last_seen.get(client_id) else "") { @last_seen.put(client_id, notice_id) }
 }
 
 // A client who changes their own time has seen where they stood, so no earlier notice is news.
 fn State.mark_all_seen(edit self, client_id: Str) {
   newest = @notices.all().under(client_id).reversed().limit(1).keys()
-  if newest.first() is some((_, notice_id)) { @last_seen.put(client_id, notice_id) }
+  if newest.first() is some((_, notice_id)) { @move_mark(client_id, notice_id) }
 }
