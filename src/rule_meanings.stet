@@ -113,12 +113,6 @@ fn books_only_clients(before: State, after: State, tx: Tx) -> Bool {
   books_clients and keeps_holders
 }
 
-fn tells_the_client(before: State, after: State, tx: Tx) -> Bool {
-  after.bookings.all_changes(before.bookings, (id, _, _) => {
-    id == tx.user_id or after.notices.count_under(id) > before.notices.count_under(id)
-  })
-}
-
 // ## Displacement
 
 // Tests each client who is displaced, with the time that they lost. That's anyone whose booking is

@@ -128,7 +128,7 @@ pub State is saved_state.Stored {
     proved require kept_choice
 
     kept_told = tx.keeps_rule(
-      "a client is told when someone else changes their time",
+      "a client is told just what someone else did to their time",
       tells_the_client(before, after, tx),
     )
     proved require kept_told
@@ -136,6 +136,10 @@ pub State is saved_state.Stored {
     kept_holders =
       tx.keeps_rule("only a client has a time to come", books_only_clients(before, after, tx))
     proved require kept_holders
+
+    kept_true =
+      tx.keeps_rule("what a notice says is true as it's saved", tells_the_truth(before, after, tx))
+    proved require kept_true
 
     kept_notices =
       tx.keeps_rule("a notice is never changed or removed", keeps_notices(before, after))

@@ -55,8 +55,12 @@ fn book(edit db: State, client_id: Str, slot_id: Str) {
   db.bookings.put(client_id, Booking { slot_id })
 }
 
-fn tell(edit db: State, client_id: Str) {
-  db.notices.put((client_id, "1"), Notice { at: now, event: :moved(from: now, to: now) })
+fn tell(edit db: State, client_id: Str, event: Event) {
+  db.notices.put((client_id, "new"), Notice { at: now, event })
+}
+
+fn start_of(slot_id: Str) -> Moment {
+  sample_state().slots.get(slot_id)?.starts_at else panic("it isn't in the sample")
 }
 
 fn paper(name: PaperName, received_at: Moment?) -> Paper { Paper { id: name, name, received_at } }
@@ -161,7 +165,7 @@ test "a visit is only saved for the client who held that time, and is never remo
 test "only staff can book a time for someone else" {
   expect broken_rule("rita", :receptionist, db => {
     book(edit db, "cy", "next week")
-    tell(edit db, "cy")
+    tell(edit db, "cy", :booked(start_of("next week")))
   }) is none
 
   expect broken_rule("bo", :client, db => book(edit db, "cy", "next week"))
@@ -180,7 +184,7 @@ fn displace(edit db: State, taker_id: Str, client_id: Str, to_slot_id: Str) {
   db.release(taker_id, now)
   book(edit db, client_id, to_slot_id)
   book(edit db, taker_id, lost.slot_id)
-  tell(edit db, client_id)
+  tell(edit db, client_id, :moved(from: start_of(lost.slot_id), to: start_of(to_slot_id)))
 }
 
 test "a client whose list is complete is never displaced" {
@@ -227,7 +231,7 @@ test "staff can call an appointment off, but can't move its client" {
   expect broken_rule("rita", :receptionist, db => {
     db.bookings.remove("di")
     db.slots.remove("in two days")
-    tell(edit db, "di")
+    tell(edit db, "di", :called_off(start_of("in two days")))
   }) is none
 
   // Ann's list is still complete from when she was a client.
@@ -244,15 +248,8 @@ test "removing a client's time is no way to move them" {
   expect broken_rule("ada", :admin, db => {
     db.slots.remove(slot_id)
     book(edit db, client_id, "next week")
-    tell(edit db, client_id)
+    tell(edit db, client_id, :moved(from: start_of(slot_id), to: start_of("next week")))
   }) == rule
-}
-
-test "a client is told when someone else changes their time" {
-  expect broken_rule("ann", :client, db => {
-    displace(edit db, "ann", "bo", "next week")
-    db.notices.remove(("bo", "1"))
-  }) == "a client is told when someone else changes their time"
 }
 
 // ## Against a plain model

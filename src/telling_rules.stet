@@ -1,6 +1,63 @@
 // What each rule in rules.stet about notices and reminders asks of a change.
 part of state
 
+// Tests whether this change gives the client a notice of that event.
+fn is_told(before: State, after: State, client_id: Str, event: Event) -> Bool {
+  claim result == any id: Text {
+    after.notices.row((client_id, id))?.event == event
+      and before.notices.row((client_id, id)) is none
+  }
+
+  theirs = after.notices.all().under(client_id).keys()
+  theirs.any(key => not before.notices.has(key) and after.notices.get(key)?.event == event)
+}
+
+// What a change does to a client's time, going by the book alone.
+fn change_of_time(before: State, after: State, client_id: Str, now: Moment) -> Event? {
+  match (before.held_by(client_id, now), after.held_by(client_id, now)) {
+    (none, some(given)) => :booked(given.slot.starts_at)
+    (some(lost), none) => :called_off(lost.slot.starts_at)
+    (some(lost), some(given)) if lost.slot_id != given.slot_id =>
+      :moved(from: lost.slot.starts_at, to: given.slot.starts_at)
+    else => none
+  }
+}
+
+fn tells_the_client(before: State, after: State, tx: Tx) -> Bool {
+  after.bookings.all_changes(before.bookings, (id, _, _) => {
+    id == tx.user_id
+      or (change_of_time(before, after, id, tx.now) is some(event)
+        and is_told(before, after, id, event))
+  })
+}
+
+fn tells_the_truth(before: State, after: State, tx: Tx) -> Bool {
+  after.notices.all_changes(before.notices, (key, old_notice, new_notice) => {
+    notice = new_notice else return true
+    old_notice is not none
+      or (notice.at == tx.now and is_true(notice.event, before, after, key.0, tx.now))
+  })
+}
+
+fn is_true(event: Event, before: State, after: State, client_id: Str, now: Moment) -> Bool {
+  match event {
+    :moved(_, _) | :booked(_) | :called_off(_) =>
+      change_of_time(before, after, client_id, now) == event
+    :papers_asked(count) =>
+      after.saved_papers(client_id).size - before.saved_papers(client_id).size == count
+    :all_in => after.standing_of(client_id) is :complete
+    :missing_again => after.standing_of(client_id) is :missing
+    :due_soon(due) => after.standing_of(client_id) is :missing
+      and after.held_by(client_id, now) is some(held)
+      and held.slot.opens_at == due
+      and now < due
+    :opened(starts) => after.standing_of(client_id) is :missing
+      and after.held_by(client_id, now) is some(held)
+      and held.slot.starts_at == starts
+      and held.slot.opens_at <= now
+  }
+}
+
 fn keeps_notices(before: State, after: State) -> Bool {
   after.notices.all_old_rows(before.notices, _ => false)
 }

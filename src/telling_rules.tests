@@ -1,5 +1,70 @@
 // These tests break each rule about notices and reminders on purpose, as state.tests does the rest.
 
+const told_of_time = "a client is told just what someone else did to their time"
+const told_the_truth = "what a notice says is true as it's saved"
+
+test "a client who is moved has to be told" {
+  expect broken_rule("ann", :client, db => {
+    displace(edit db, "ann", "bo", "next week")
+    db.notices.remove(("bo", "new"))
+  }) == told_of_time
+}
+
+test "a move can't be announced as something else, or with the wrong times" {
+  (from, to) = (start_of("tomorrow"), start_of("next week"))
+  event = each(
+    Event.booked(to),
+    :called_off(from),
+    :missing_again,
+    :moved(from, from),
+    :moved(to, to),
+    :moved(to, from),
+  )
+  expect broken_rule("ann", :client, db => {
+    displace(edit db, "ann", "bo", "next week")
+    tell(edit db, "bo", event)
+  }) == told_of_time
+}
+
+test "nor can a booking by the desk, or calling one off" {
+  expect broken_rule("rita", :receptionist, db => {
+    book(edit db, "cy", "next week")
+    tell(edit db, "cy", :booked(start_of("next month")))
+  }) == told_of_time
+
+  expect broken_rule("rita", :receptionist, db => {
+    db.bookings.remove("di")
+    db.slots.remove("in two days")
+    tell(edit db, "di", :all_in)
+  }) == told_of_time
+}
+
+test "a notice that's true can be saved" {
+  (client_id, event) =
+    each(("di", Event.all_in), ("bo", :opened(start_of("tomorrow"))), ("ed", :due_soon(now + 1ms)))
+  expect broken_rule("", :client, db => tell(edit db, client_id, event)) is none
+}
+
+test "a notice that's false can't" {
+  (client_id, event) = each(
+    ("bo", Event.moved(start_of("tomorrow"), start_of("next week"))),
+    ("bo", :booked(start_of("tomorrow"))),
+    ("bo", :called_off(start_of("tomorrow"))),
+    ("bo", :papers_asked(1)),
+    ("bo", :all_in),
+    ("di", :missing_again),
+    ("ed", :due_soon(now + 1h)),
+    ("bo", :due_soon(now - 48h)),
+    ("ed", :opened(start_of("not yet due"))),
+    ("bo", :opened(start_of("next week"))),
+    ("di", :opened(start_of("in two days"))),
+  )
+  expect broken_rule("", :client, db => tell(edit db, client_id, event)) == told_the_truth
+  expect broken_rule("", :client, db => {
+    db.notices.put(("di", "new"), Notice { at: now - 1h, event: :all_in })
+  }) == told_the_truth
+}
+
 test "a notice is never changed or removed" {
   rule = "a notice is never changed or removed"
   expect broken_rule("bo", :client, db => db.notices.remove(("bo", "a"))) == rule
