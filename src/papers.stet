@@ -50,15 +50,16 @@ export mutation remove(staff: Staff, edit db: State, edit tx: Tx, paper_id: Text
 export mutation clear(
   staff: Staff,
   edit db: State,
+  edit tx: Tx,
   client_id: Text,
   seen: Seen<List<ListedPaper>>,
 ) {
   state.permit(staff, :write_lists)
   db.check_is_client(staff, client_id)
-  seen.check_unchanged(
-    listed(db.papers_of(User.of_staff(staff), client_id), OfficeClock(db.practice))
-  )
+  earlier = db.papers_of(User.of_staff(staff), client_id)
+  seen.check_unchanged(listed(earlier, OfficeClock(db.practice)))
   db.checklists.remove(client_id)
+  if news(earlier, []) is some(event) { db.tell(edit tx, client_id, event) }
 }
 
 // Two people may tick the same paper. The first tick's time is kept.
@@ -94,6 +95,7 @@ fn news(earlier: [Paper], papers: [Paper]) -> Event? {
   match (checklist.standing(earlier), checklist.standing(papers)) {
     (:missing, :complete) => :all_in
     (:complete, :missing) => :missing_again
+    (:complete, :no_list) => :list_cleared
     else => none
   }
 }

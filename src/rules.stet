@@ -137,6 +137,12 @@ pub State is saved_state.Stored {
       tx.keeps_rule("only a client has a time to come", books_only_clients(before, after, tx))
     proved require kept_holders
 
+    kept_news = tx.keeps_rule(
+      "a client is told when their list grows, becomes complete or stops being complete",
+      tells_of_the_list(before, after),
+    )
+    proved require kept_news
+
     kept_true =
       tx.keeps_rule("what a notice says is true as it's saved", tells_the_truth(before, after, tx))
     proved require kept_true

@@ -127,8 +127,11 @@ test "only staff can remove a time, and no client is left holding it" {
 }
 
 test "only staff can tick a paper off" {
-  expect broken_rule("rita", :receptionist, db => give_list(edit db, "bo", [paper("W-2", now)]))
-    is none
+  expect broken_rule("rita", :receptionist, db => {
+    give_list(edit db, "bo", [paper("W-2", now)])
+    tell(edit db, "bo", :all_in)
+  }) is none
+
   expect broken_rule("bo", :client, db => give_list(edit db, "bo", [paper("W-2", now)]))
     == "only staff can tick a paper off"
 }

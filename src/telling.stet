@@ -13,6 +13,7 @@ pub type Event =
   | missing_again
   | due_soon(due: Moment)
   | opened(starts: Moment)
+  | list_cleared
 
 data Notice { at: Moment, event: Event }
 

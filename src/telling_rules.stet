@@ -31,6 +31,19 @@ fn tells_the_client(before: State, after: State, tx: Tx) -> Bool {
   })
 }
 
+fn tells_of_the_list(before: State, after: State) -> Bool {
+  after.checklists.all_changes(before.checklists, (id, _, _) => {
+    added = after.saved_papers(id).size - before.saved_papers(id).size
+    if added > 0 { return is_told(before, after, id, :papers_asked(added)) }
+    match (before.standing_of(id), after.standing_of(id)) {
+      (:missing, :complete) => is_told(before, after, id, :all_in)
+      (:complete, :missing) => is_told(before, after, id, :missing_again)
+      (:complete, :no_list) => is_told(before, after, id, :list_cleared)
+      else => true
+    }
+  })
+}
+
 fn tells_the_truth(before: State, after: State, tx: Tx) -> Bool {
   after.notices.all_changes(before.notices, (key, old_notice, new_notice) => {
     notice = new_notice else return true
@@ -47,6 +60,7 @@ fn is_true(event: Event, before: State, after: State, client_id: Str, now: Momen
       after.saved_papers(client_id).size - before.saved_papers(client_id).size == count
     :all_in => after.standing_of(client_id) is :complete
     :missing_again => after.standing_of(client_id) is :missing
+    :list_cleared => after.standing_of(client_id) is :no_list
     :due_soon(due) => after.standing_of(client_id) is :missing
       and after.held_by(client_id, now) is some(held)
       and held.slot.opens_at == due

@@ -39,6 +39,21 @@ test "nor can a booking by the desk, or calling one off" {
   }) == told_of_time
 }
 
+test "a client is told when their list grows, becomes complete or stops being complete" {
+  (client_id, papers, event) = each<(Text, List<Paper>, Event)>(
+    ("cy", [paper("W-2", none), paper("1099", none)], :papers_asked(2)),
+    ("bo", [paper("W-2", now)], :all_in),
+    ("di", [paper("W-2", none)], :missing_again),
+    ("di", [], :list_cleared),
+  )
+  expect broken_rule("max", :accountant, db => give_list(edit db, client_id, papers))
+    == "a client is told when their list grows, becomes complete or stops being complete"
+  expect broken_rule("max", :accountant, db => {
+    give_list(edit db, client_id, papers)
+    tell(edit db, client_id, event)
+  }) is none
+}
+
 test "a notice that's true can be saved" {
   (client_id, event) =
     each(("di", Event.all_in), ("bo", :opened(start_of("tomorrow"))), ("ed", :due_soon(now + 1ms)))
@@ -53,6 +68,7 @@ test "a notice that's false can't" {
     ("bo", :papers_asked(1)),
     ("bo", :all_in),
     ("di", :missing_again),
+    ("di", :list_cleared),
     ("ed", :due_soon(now + 1h)),
     ("bo", :due_soon(now - 48h)),
     ("ed", :opened(start_of("not yet due"))),

@@ -1,3 +1,4 @@
+import calls { Seen }
 import test_tabs { css }
 import server/scenarios { TestClient, becomes_true, wait }
 import ./account { joined }
@@ -70,6 +71,21 @@ test "a client is told when their list grows, is complete or stops being, but no
       "All of your papers are in",
       "Your accountant needs 1 paper",
     ]
+  })
+}
+
+test "a client is told when a complete list is emptied, since their time is no longer firm" {
+  play(() => {
+    admin = open_with_times(9, 10)
+    clients = [ready(admin, "ann"), ready(admin, "bo"), unready(admin, "cy")]
+    [ann, bo, cy] = ["ann", "bo", "cy"].map(name => file_of(admin, name)) else never
+    admin.send(Server.papers.remove(ann.papers[0].id, ann.client.id))
+    for file in [bo, cy] {
+      admin.send(Server.papers.clear(file.client.id, Seen.of(file.papers)))
+    }
+
+    cleared = "Your list of papers has been cleared"
+    expect clients.map(client => headlines(client).last() == cleared) == [true, true, false]
   })
 }
 

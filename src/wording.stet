@@ -30,6 +30,10 @@ pub fn message(event: Event, clock: OfficeClock) -> Message {
       headline: "A paper is missing after all",
       detail: "Any time that you hold is in pencil again until it's in.",
     }
+    :list_cleared => Message {
+      headline: "Your list of papers has been cleared",
+      detail: "Your accountant will give you a new one. Until then, nobody can take a time that you hold.",
+    }
     :due_soon(due) => Message {
       headline: "Your papers are due {clock.words(due)}",
       detail: "If any are still missing then, a client who is ready may take your time.",
