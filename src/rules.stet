@@ -156,5 +156,11 @@ pub State is saved_state.Stored {
       marks_seen_properly(before, after, tx),
     )
     proved require kept_seen
+
+    kept_reminders = tx.keeps_rule(
+      "a reminder is set for each client whose time hasn't yet opened",
+      sets_reminders(before, after, tx),
+    )
+    proved require kept_reminders
   }
 }

@@ -53,6 +53,7 @@ fn sample_state() -> State {
 
 fn book(edit db: State, client_id: Str, slot_id: Str) {
   db.bookings.put(client_id, Booking { slot_id })
+  db.schedule_reminder(client_id, now)
 }
 
 fn tell(edit db: State, client_id: Str, event: Event) {

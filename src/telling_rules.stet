@@ -82,3 +82,18 @@ fn marks_seen_properly(before: State, after: State, tx: Tx) -> Bool {
     id == tx.user_id and after.notices.has((id, notice_id)) and notice_id > (old_mark else "")
   })
 }
+
+// This can be broken by booking a client, or by changing their reminder.
+fn sets_reminders(before: State, after: State, tx: Tx) -> Bool {
+  after.bookings.all_changes(before.bookings, (id, _, _) => after.has_reminder_set(id, tx.now))
+    and after.reminders.all_changes(
+      before.reminders,
+      (id, _, _) => after.has_reminder_set(id, tx.now),
+    )
+}
+
+fn State.has_reminder_set(self, client_id: Str, now: Moment) -> Bool {
+  opens_at = (@held_by(client_id, now) else return true).slot.opens_at
+  next = [opens_at - 48h, opens_at].first_where(at => now < at) else return true
+  @reminders.get(client_id) == next
+}

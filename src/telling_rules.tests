@@ -97,3 +97,15 @@ test "only its client marks a notice as seen, and that is never undone" {
   expect broken_rule("bo", :client, db => db.last_seen.put("bo", "z")) == rule
   expect broken_rule("bo", :client, db => db.last_seen.remove("bo")) == rule
 }
+
+test "a reminder is set for each client whose time hasn't yet opened" {
+  rule = "a reminder is set for each client whose time hasn't yet opened"
+  expect broken_rule("cy", :client, db => db.bookings.put("cy", Booking { slot_id: "next week" }))
+    == rule
+  expect broken_rule("", :client, db => db.reminders.remove("ed")) == rule
+  expect broken_rule("", :client, db => db.reminders.put("ed", now + 2ms)) == rule
+  expect broken_rule("cy", :client, db => {
+    book(edit db, "cy", "next week")
+    db.reminders.put("cy", start_of("next week") - 72h)
+  }) == rule
+}
