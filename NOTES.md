@@ -18,6 +18,7 @@ The brief is silent on these. Each says what the app does for now.
 - No time has two clients, and no client has two times to come.
 - Only a client has a time to come, so one who has a time can't be given a staff role, even by a new invitation.
 - A posted time, and the date on which it opens to others, never change.
+- A time opens to others before it starts, and an accountant's times never overlap.
 - Nobody books, takes, gives up or cancels a time that has started.
 - Staff can't move a client or hand their time to another. They can only call it off, which takes that time out of the book.
 - A client who is moved, or whose appointment is called off, is told.
@@ -43,4 +44,4 @@ The brief is silent on these. Each says what the app does for now.
 - Disabling a client doesn't free their time. Staff call it off.
 - An invitation can't be withdrawn once its client has a list or a booking.
 - Up to 1,000 times are posted at once, over at most a year and no more than two years ahead.
-- An accountant's times never overlap. Posting skips any that would, and any that have passed.
+- Posting skips any time that would overlap one of the accountant's own, and any that has passed.

@@ -2,8 +2,11 @@
 // the server posts them by.
 import time
 
+// Saved times rest on this too, so it can be raised but not lowered.
+pub const max_minutes = 480
+
 pub type Weekday = mon | tue | wed | thu | fri | sat | sun
-pub type Minutes = Int where 10 <= it <= 480, "Choose from 10 to 480 minutes."
+pub type Minutes = Int where 10 <= it <= max_minutes, "Choose from 10 to 480 minutes."
 pub type LeadDays = Int where 1 <= it <= 60, "Choose from 1 to 60 days."
 
 pub data Posting {

@@ -28,6 +28,14 @@ fn sets_practice_properly(before: State, after: State, tx: Tx) -> Bool {
   is_at_least(tx.role, :admin) or after.practice == before.practice
 }
 
+fn keeps_the_zone(before: State, after: State, tx: Tx) -> Bool {
+  if after.practice?.zone != before.practice?.zone {
+    return after.slots.all_by(it => it.start).after(tx.now).count() == 0
+  }
+
+  after.practice is not none or after.slots.all_changes(before.slots, (_, _, slot) => slot is none)
+}
+
 // ## Times
 
 fn posts_properly(before: State, after: State, tx: Tx) -> Bool {
@@ -46,7 +54,25 @@ fn removes_properly(before: State, after: State, tx: Tx) -> Bool {
   })
 }
 
+fn keeps_times_in_order(before: State, after: State) -> Bool {
+  after.slots.all_new_values(before.slots, it => it, slot => slot.is_in_order())
+}
+
+fn keeps_times_apart(before: State, after: State) -> Bool {
+  after.slots.all_changes(before.slots, (id, _, new_slot) => {
+    slot = new_slot else return true
+    after.overlapped_by(slot).all(other_id => other_id == id)
+  })
+}
+
 // ## Papers
+
+fn files_lists_by_owner(before: State, after: State) -> Bool {
+  after.checklists.all_changes(
+    before.checklists,
+    (id, _, list) => list is not some(saved) or saved.owner == id,
+  )
+}
 
 fn ticks_properly(before: State, after: State, tx: Tx) -> Bool {
   after.checklists.all_changes(before.checklists, (_, _, _) => is_at_least(tx.role, :receptionist))

@@ -48,6 +48,12 @@ pub State is saved_state.Stored {
     )
     proved require kept_practice
 
+    kept_zone = tx.keeps_rule(
+      "the time zone is set before any time is posted, and stays while any is to come",
+      keeps_the_zone(before, after, tx),
+    )
+    proved require kept_zone
+
     kept_posting = tx.keeps_rule(
       "an accountant posts their own times, ahead, and they never change",
       posts_properly(before, after, tx),
@@ -162,5 +168,28 @@ pub State is saved_state.Stored {
       sets_reminders(before, after, tx),
     )
     proved require kept_reminders
+
+    // This says what the invariants on times come to, without the search that they share with the
+    // code. Only a test that breaks a rule on purpose skips the proof.
+    if not tx.skips_proof {
+      proved require if before.has_sound_times() { after.has_sound_times() }
+    }
+  }
+
+  // These are true of all the rows, so a start also tests any that an earlier build saved.
+  fn invariants(before: State, after: State, edit checks: saved_state.Checks) {
+    kept_order = checks.keeps_rule(
+      "a time opens to others before it starts, and isn't too long",
+      keeps_times_in_order(before, after),
+    )
+    proved require kept_order
+
+    kept_apart =
+      checks.keeps_rule("an accountant's times never overlap", keeps_times_apart(before, after))
+    proved require kept_apart
+
+    kept_owners =
+      checks.keeps_rule("a list is saved under its owner's id", files_lists_by_owner(before, after))
+    proved require kept_owners
   }
 }

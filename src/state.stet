@@ -1,6 +1,7 @@
 // What the server saves. rules.stet says how it may change, and access.stet who may see it.
 part access
 part booking
+part diary
 part reminding
 part rule_meanings
 part rules
@@ -15,6 +16,7 @@ import server/members
 import server/private_rows { Private }
 import server/saved_state { Tx }
 import server/store
+import ../share/posting { max_minutes }
 import ./checklist { Paper, Standing }
 import ./roles { Role }
 import ./update_mail { Letter, Letters }

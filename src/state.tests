@@ -17,7 +17,7 @@ fn slot_in(wait: Duration) -> Slot {
 
 // Ann and Di are ready, Bo and Ed have papers missing, and Cy and Flo have no list.
 fn sample_state() -> State {
-  var db = State {}
+  var db = State { practice: Practice { name: "Reed", contact: "", zone: "UTC" } }
   for id in ["ann", "bo", "cy", "di", "ed", "flo"] {
     db.add_client(id, "{id}@example.com")
     db.names.put(id, "Client {id}")
@@ -72,7 +72,10 @@ fn give_list(edit db: State, client_id: Str, take papers: List<Paper>) {
 
 // Returns the name of the rule that this edit breaks, if any.
 fn broken_rule(user_id: Str, role: Role, make_edit: fn(edit State)) -> Text? {
-  before = sample_state()
+  broken_rule_from(sample_state(), user_id, role, make_edit)
+}
+
+fn broken_rule_from(before: State, user_id: Str, role: Role, make_edit: fn(edit State)) -> Text? {
   var after = copy before, tx = saved_state.fake_tx(user_id, now, role.rank())
   make_edit(edit after)
   saved_state.run_rules(before, after, edit tx)
@@ -111,13 +114,61 @@ test "only an admin can set up the practice" {
     == "only an admin can set up the practice"
 }
 
+test "the time zone is set before any time is posted, and stays while any is to come" {
+  rule = "the time zone is set before any time is posted, and stays while any is to come"
+  in_tokyo = Practice { name: "Reed", contact: "", zone: "Asia/Tokyo" }
+  expect broken_rule("ada", :admin, db => { db.practice = in_tokyo }) == rule
+  expect broken_rule("ada", :admin, db => { db.practice = none }) == rule
+  expect broken_rule_from(State {}, "ada", :admin, db => { db.practice = in_tokyo }) is none
+  expect broken_rule_from(State {}, "max", :accountant, db => db.slots.put("new", slot_in(1h)))
+    == rule
+}
+
 test "an accountant posts their own times, ahead, and they never change" {
   rule = "an accountant posts their own times, ahead, and they never change"
-  expect broken_rule("max", :accountant, db => db.slots.put("new", slot_in(1h))) is none
+  expect broken_rule("max", :accountant, db => db.slots.put("new", slot_in(3h))) is none
   expect broken_rule("max", :receptionist, db => db.slots.put("new", slot_in(1h))) == rule
   expect broken_rule("ada", :admin, db => db.slots.put("new", slot_in(1h))) == rule
   expect broken_rule("max", :accountant, db => db.slots.put("new", slot_in(0s))) == rule
   expect broken_rule("max", :accountant, db => db.slots.put("tomorrow", slot_in(25h))) == rule
+}
+
+test "a time opens to others before it starts, and isn't too long" {
+  good = slot_in(200h)
+  longest = Slot { ..good, opens_at: good.starts_at - 1ms, ends_at: good.starts_at + 8h }
+  expect broken_rule("max", :accountant, db => db.slots.put("new", longest)) is none
+  bad = each(
+    Slot { ..good, opens_at: good.starts_at },
+    Slot { ..good, ends_at: good.starts_at },
+    Slot { ..longest, ends_at: longest.ends_at + 1ms },
+  )
+  expect broken_rule("max", :accountant, db => db.slots.put("new", bad))
+    == "a time opens to others before it starts, and isn't too long"
+}
+
+test "an accountant's times never overlap" {
+  for touching in [slot_in(23h), slot_in(25h)] {
+    expect broken_rule("max", :accountant, db => db.slots.put("new", touching)) is none
+  }
+
+  expect broken_rule("ada", :admin, db => {
+    db.slots.put("new", Slot { ..slot_in(24h), accountant_id: "ada" })
+  }) is none
+
+  bad = each(slot_in(23h + 1ms), slot_in(24h), slot_in(25h - 1ms), Slot {
+    ..slot_in(20h),
+    ends_at: now + 28h,
+  })
+
+  expect broken_rule("max", :accountant, db => db.slots.put("new", bad))
+    == "an accountant's times never overlap"
+}
+
+// The rules before this one would panic as they read such a list, so it's called by itself.
+test "a list is saved under its owner's id" {
+  var after = State {}
+  after.checklists.put("cy", Private("bo", [paper("W-2", now)]))
+  expect not files_lists_by_owner(State {}, after)
 }
 
 test "only staff can remove a time, and no client is left holding it" {

@@ -27,11 +27,22 @@ export mutation post(staff: Staff, edit db: State, edit tx: Tx, plan: Posting) -
       if (old db).slots.has(id) {
         db.slots.row(id) == (old db).slots.row(id)
       } else if db.slots.row(id) is some(added) {
-        added.accountant_id == tx.user_id and tx.now < added.starts_at
+        added.accountant_id == tx.user_id
+          and tx.now < added.starts_at
+          and added.is_in_order()
+          and every other_id: Text {
+            if db.slots.row(other_id) is some(other)
+                and other.is_in_order()
+                and added.overlaps(other) {
+              other_id == id
+            }
+          }
       }
     }
 
-    if slot.starts_at <= tx.now or overlaps_another(db, slot) {
+    // The prover knows too little about time zones to see this, so it's tested for each time.
+    if not slot.is_in_order() { panic("no clock goes forward by a whole day") }
+    if slot.starts_at <= tx.now or not db.overlapped_by(slot).is_empty() {
       posted.skipped += 1
     } else {
       db.slots.insert(tx.new_id(), slot)
@@ -88,11 +99,4 @@ fn planned_slots(plan: Posting, clock: OfficeClock, accountant_id: Str) -> List<
   }
 
   slots
-}
-
-// An accountant's times don't overlap, so only the last to start before this one ends could.
-fn overlaps_another(db: State, slot: Slot) -> Bool {
-  own = db.slots.all_by(it => it.diary).under(slot.accountant_id)
-  latest = own.before((slot.accountant_id, slot.ends_at)).reversed().limit(1).values()
-  latest.any(other => other.ends_at > slot.starts_at)
 }

@@ -1,4 +1,5 @@
 import test_tabs { css }
+import tzdata
 import server/scenarios { TestClient, wait }
 import ../share/posting { Weekday }
 import ./account { joined, signed_in }
@@ -112,6 +113,37 @@ test "papers are due at the same hour on the office's clock, even if it changes 
   [slot] = planned_slots(hours_on(15, 9, 10), clock, "max") else panic("one time fits")
   expect time.format(slot.starts_at) == "2027-03-15T14:00:00.000Z"
   expect time.format(slot.opens_at) == "2027-03-12T15:00:00.000Z"
+}
+
+test "in every zone, a time opens before it starts, even as the clocks change" {
+  (first, last) = (Clock.now(), Clock.now() + 24h * max_days_ahead)
+  for name in tzdata.names() {
+    clock = OfficeClock(state.Practice { name: "Reed & Lowe", contact: "", zone: name })
+    var at = first
+    while tzdata.load(name)?.next_change(at) is some(change) and change < last {
+      at = change
+      day = clock.when(change).date
+      plan = Posting {
+        ..hours_on(1, 0, 23),
+        first_day: day,
+        last_day: day.plus_days(1) else never,
+        lead_days: 1,
+      }
+
+      for slot in planned_slots(plan, clock, "max") {
+        expect slot.is_in_order() and 22h <= slot.starts_at - slot.opens_at <= 26h
+      }
+    }
+  }
+}
+
+test "the longest time is seen by a short one that starts just before it ends" {
+  play(() => {
+    admin = open_practice()
+    _ = admin.send(Server.times.post(Posting { ..hours_on(10, 9, 17), minutes: 480 }))
+    short = Posting { ..hours_on(10, 16, 18), minutes: 10 }
+    expect admin.send(Server.times.post(short)) == Posted { added: 6, skipped: 6 }
+  })
 }
 
 test "the time zone can't change while there are times to come" {

@@ -1,0 +1,46 @@
+// What's true of all the times in the book, and finding those that a new one would overlap.
+part of state
+
+const max_length = 1m * max_minutes
+
+pub fn Slot.is_in_order(self) -> Bool {
+  @opens_at < @starts_at < @ends_at and @ends_at - max_length <= @starts_at
+}
+
+pub spec fn Slot.overlaps(self, other: Slot) -> Bool {
+  @accountant_id == other.accountant_id
+    and @starts_at < other.ends_at
+    and other.starts_at < @ends_at
+}
+
+// A new book starts out like this, and `State.rules` shows that every change keeps it so.
+spec fn State.has_sound_times(self) -> Bool {
+  every id: Text {
+    if @slots.row(id) is some(slot) {
+      slot.is_in_order() and every other_id: Text {
+        if @slots.row(other_id) is some(other) and slot.overlaps(other) { other_id == id }
+      }
+    }
+  }
+}
+
+pub proof fn new_book_is_sound() { claim State {}.has_sound_times() }
+
+// The ids of the times that this one overlaps. If it's in the book, it's among them. No time is
+// longer than `max_length`, so this needn't look further back than that.
+pub fn State.overlapped_by(self, slot: Slot) -> List<Text> {
+  claim every id: Text {
+    result.has(id)
+      == (@slots.row(id) is some(other) and other.is_in_order() and slot.overlaps(other))
+  }
+
+  owner_id = slot.accountant_id
+  near = @slots
+    .all_by(it => it.diary)
+    .from((owner_id, slot.starts_at - max_length))
+    .before((owner_id, slot.ends_at))
+    .keys()
+  near.filter(
+    id => @slots.get(id) is some(other) and other.is_in_order() and slot.starts_at < other.ends_at
+  )
+}
