@@ -15,6 +15,8 @@ The brief is silent on these. Each says what the app does for now.
 - A time can only be taken from a client whose papers are still missing once they're due, and only by a client whose own list is complete.
 - Nobody is displaced unless a later time is free for them, and they get the next free one.
 - Neither client learns who the other is. No client learns another's name or address, or what's on their list.
+- A client sees which of their papers are missing, and when their time opens to others. Nobody can take it before then, or while their screen calls it anything but open.
+- A client is offered just the times that they could have: those that are free, and those that they may take.
 - No time has two clients, and no client has two times to come.
 - Only a client has a time to come, so one who has a time can't be given a staff role, even by a new invitation.
 - A posted time, and the date on which it opens to others, never change.

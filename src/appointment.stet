@@ -19,6 +19,17 @@ pub data Overview {
 }
 
 export query mine(user: User, db: State, now: Now) -> Overview {
+  // A client is sent their own time, when it opens to others, and whether it has.
+  claim succeeds and listed_time.is_appointment_of(db, user.id, now, result.appointment)
+
+  // They're sent each paper on their list, and whether it's missing.
+  claim succeeds
+    and result.papers.map(it => (it.id, it.name, it.received_on is none))
+      == db.list_of(user.id).map(it => (it.id, it.name, it.received_at is none))
+
+  claim succeeds and (result.standing is :complete) == db.is_ready(user.id)
+  claim succeeds and (result.standing is :missing) == db.is_missing_papers(user.id)
+
   clock = OfficeClock(db.practice)
   own_papers = db.papers_of(user, user.id)
   Overview {
@@ -37,10 +48,29 @@ export query mine(user: User, db: State, now: Now) -> Overview {
 pub data Choice { time: ListedTime, is_due: Bool, is_held: Bool }
 
 export query choices(user: User, db: State, now: Now) -> List<Choice> {
+  // Each choice is a time that's free, or else one that they may take, and says when it opens.
+  claim succeeds and every choice in result {
+    db.slots.row(choice.time.id) is some(slot)
+      and choice.time.shows(choice.time.id, slot)
+      and choice.is_due == (slot.opens_at <= now)
+      and if choice.is_held {
+        db.may_take(user.id, choice.time.id, now)
+      } else {
+        db.is_free(choice.time.id, now)
+      }
+  }
+
+  // No such time is left out.
+  claim succeeds and every id: Text {
+    if db.is_free(id, now) or db.may_take(user.id, id, now) {
+      any choice in result { choice.time.id == id }
+    }
+  }
+
   clock = OfficeClock(db.practice)
   db.offers(user, now).map(offer => Choice {
     time: ListedTime(db, clock, offer.slot_id, offer.slot),
-    is_due: offer.slot.opens_at <= now,
+    is_due: offer.slot.is_due(now),
     is_held: offer.is_held,
   })
 }

@@ -40,12 +40,19 @@ export query week(staff: Staff, db: State, now: Now, day: time.Date?) -> Week {
 }
 
 fn holder(db: State, staff: Staff, now: Moment, slot_id: Str, slot: Slot) -> Holder? {
+  // Staff see who holds the time, and the same hold that they do.
+  claim every id: Text {
+    if succeeds and db.holds(id, slot_id) {
+      result?.id == id and result?.hold == db.hold_on(id, slot, now)
+    }
+  }
+
   id = try db.client_at(staff, slot_id)
   papers = db.papers_of(User.of_staff(staff), id)
   Holder {
     id,
     name: account.name_of(db, id),
-    hold: checklist.hold(checklist.standing(papers), is_due: slot.opens_at <= now),
+    hold: checklist.hold(checklist.standing(papers), is_due: slot.is_due(now)),
     progress: checklist.progress(papers),
   }
 }

@@ -8,25 +8,15 @@ pub data Held { slot_id: Text, slot: Slot }
 fn State.held_by(self, client_id: Str, now: Moment) -> Held? {
   // The rules and the code both call this and `holder_of`, so only their own claims would notice a
   // mistake in them.
-  claim if @bookings.row(client_id) is some(booking)
-      and @slots.row(booking.slot_id) is some(slot)
-      and now < slot.starts_at {
-    result == Held { slot_id: booking.slot_id, slot }
-  } else {
-    result is none
-  }
+  claim result == @time_to_come(client_id, now)
 
   slot_id = (try @bookings.get(client_id)).slot_id
   slot = try @slots.get(slot_id)
   if now < slot.starts_at { Held { slot_id, slot } } else { none }
 }
 
-spec fn State.is_held(self, slot_id: Str) -> Bool {
-  any id: Text { @bookings.row(id)?.slot_id == slot_id }
-}
-
 fn State.holder_of(self, slot_id: Str) -> Text? {
-  claim every id: Text { (result == id) == (@bookings.row(id)?.slot_id == slot_id) }
+  claim every id: Text { (result == id) == @holds(id, slot_id) }
   claim (result is not none) == @is_held(slot_id)
 
   @bookings.find(it => it.slot, slot_id).map(found => found.0)

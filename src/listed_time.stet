@@ -7,6 +7,10 @@ import ./state { Slot, State }
 
 pub data ListedTime { key id: Text, starts: When, opens: When, minutes: Int, accountant: Text }
 
+pub spec fn ListedTime.shows(self, id: Str, slot: Slot) -> Bool {
+  @id == id and @starts.at == slot.starts_at and @opens.at == slot.opens_at
+}
+
 pub fn ListedTime.new(db: State, clock: OfficeClock, id: Str, slot: Slot) -> ListedTime {
   ListedTime {
     id,
@@ -19,6 +23,13 @@ pub fn ListedTime.new(db: State, clock: OfficeClock, id: Str, slot: Slot) -> Lis
 
 pub data Appointment { time: ListedTime, hold: Hold }
 
+pub spec fn is_appointment_of(db: State, client_id: Str, now: Moment, shown: Appointment?) -> Bool {
+  held = db.time_to_come(client_id, now) else return shown is none
+  shown is some(appointment)
+    and appointment.time.shows(held.slot_id, held.slot)
+    and appointment.hold == db.hold_on(client_id, held.slot, now)
+}
+
 // A client's appointment to come, for themselves or for staff.
 pub fn appointment_of(
   db: State,
@@ -27,10 +38,12 @@ pub fn appointment_of(
   client_id: Str,
   now: Moment,
 ) -> Appointment? {
+  claim if succeeds { is_appointment_of(db, client_id, now, result) }
+
   held = try db.time_of(user, client_id, now)
   standing = checklist.standing(db.papers_of(user, client_id))
   Appointment {
     time: ListedTime(db, clock, held.slot_id, held.slot),
-    hold: checklist.hold(standing, is_due: held.slot.opens_at <= now),
+    hold: checklist.hold(standing, is_due: held.slot.is_due(now)),
   }
 }

@@ -25,10 +25,10 @@ fn State.schedule_reminder(edit self, client_id: Str, now: Moment) {
 pub fn State.remind(edit self, edit tx: Tx, client_id: Str) {
   slot = (@held_by(client_id, tx.now) else return).slot
   if @standing_of(client_id) is not :missing or tx.now < slot.opens_at - warning_time { return }
-  event: Event = if tx.now < slot.opens_at {
-    :due_soon(slot.opens_at)
-  } else {
+  event: Event = if slot.is_due(tx.now) {
     :opened(slot.starts_at)
+  } else {
+    :due_soon(slot.opens_at)
   }
 
   @tell(edit tx, client_id, event)

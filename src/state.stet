@@ -8,6 +8,7 @@ part rules
 part taking
 part telling
 part telling_rules
+part terms
 
 import calls
 import server/backend { Staff, User }
@@ -17,7 +18,7 @@ import server/private_rows { Private }
 import server/saved_state { Tx }
 import server/store
 import ../share/posting { max_minutes }
-import ./checklist { Paper, Standing }
+import ./checklist { Hold, Paper, Standing }
 import ./roles { Role }
 import ./update_mail { Letter, Letters }
 
@@ -35,6 +36,8 @@ pub data Practice { name: Name, contact: Contact, zone: Text }
 pub data Slot { accountant_id: Text, opens_at: Moment, starts_at: Moment, ends_at: Moment }
 
 pub fn Slot.minutes(self) -> Int { (@ends_at - @starts_at).ms() / 60_000 }
+
+pub fn Slot.is_due(self, now: Moment) -> Bool { @opens_at <= now }
 
 pub data SlotIndexes { start: store.Index<Moment>, diary: store.Index<(Text, Moment)> }
 
@@ -83,6 +86,8 @@ pub fn State.remove_client(edit self, id: Str) { @clients.remove(id) }
 // The rules and the booking code need any client's papers, whoever is asking. Other modules can't
 // call this, and go through `papers_of`.
 fn State.saved_papers(self, client_id: Str) -> List<Paper> {
+  claim result == @list_of(client_id)
+
   stored = @checklists.get(client_id) else return []
   stored.read(private_rows.read_as(client_id)) else panic("a list is saved under its owner's id")
 }

@@ -6,12 +6,10 @@ part of state
 data Move { client_id: Text, to_slot_id: Text }
 
 fn State.standing_of(self, client_id: Str) -> Standing {
-  checklist.standing(@saved_papers(client_id))
-}
+  claim (result is :complete) == @is_ready(client_id)
+  claim (result is :missing) == @is_missing_papers(client_id)
 
-// The taker's own time counts as free, since they're leaving it.
-spec fn State.is_free_for(self, slot_id: Str, taker_id: Str) -> Bool {
-  every id: Text { id == taker_id or @bookings.row(id)?.slot_id != slot_id }
+  checklist.standing(@saved_papers(client_id))
 }
 
 fn State.is_free_after_taking(self, slot_id: Str, taker_id: Str) -> Bool {
@@ -64,9 +62,7 @@ fn State.plan_move(self, taker_id: Str, holder_id: Str, slot: Slot, now: Moment)
       and @next_free(slot.starts_at, taker_id) is not none)
 
   // Nobody loses a time that their screen calls anything but open.
-  claim if succeeds {
-    checklist.hold(@standing_of(holder_id), is_due: slot.opens_at <= now) is :open
-  }
+  claim if succeeds { @hold_on(holder_id, slot, now) is :open }
 
   claim if succeeds {
     result.client_id == holder_id and @next_free(slot.starts_at, taker_id) == result.to_slot_id
@@ -76,7 +72,7 @@ fn State.plan_move(self, taker_id: Str, holder_id: Str, slot: Slot, now: Moment)
     fail calls.forbidden("You can only take someone's time once all of your own papers are in.")
   }
 
-  if now < slot.opens_at or @standing_of(holder_id) is not :missing {
+  if not slot.is_due(now) or @standing_of(holder_id) is not :missing {
     fail calls.invalid("That time isn't open to others now. Please choose another.")
   }
 

@@ -1,0 +1,66 @@
+// The brief's terms, for claims. None of this is built, and it calls none of the code that it's
+// used to check, so a slip there can't change what a claim means.
+part of state
+
+pub spec fn State.list_of(self, client_id: Str) -> [Paper] {
+  stored = @checklists.row(client_id) else return []
+  stored.read(private_rows.read_as(stored.owner)) else []
+}
+
+pub spec fn State.is_missing_papers(self, client_id: Str) -> Bool {
+  any paper in @list_of(client_id) { paper.received_at is none }
+}
+
+pub spec fn State.is_ready(self, client_id: Str) -> Bool {
+  @list_of(client_id).size > 0 and not @is_missing_papers(client_id)
+}
+
+pub spec fn State.holds(self, client_id: Str, slot_id: Str) -> Bool {
+  @bookings.row(client_id)?.slot_id == slot_id
+}
+
+pub spec fn State.is_held(self, slot_id: Str) -> Bool {
+  any id: Text { @holds(id, slot_id) }
+}
+
+// The taker's own time counts as free, since they're leaving it.
+pub spec fn State.is_free_for(self, slot_id: Str, taker_id: Str) -> Bool {
+  every id: Text { id == taker_id or not @holds(id, slot_id) }
+}
+
+pub spec fn State.time_to_come(self, client_id: Str, now: Moment) -> Held? {
+  slot_id = (try @bookings.row(client_id)).slot_id
+  slot = try @slots.row(slot_id)
+  if now < slot.starts_at { Held { slot_id, slot } } else { none }
+}
+
+// How surely a client has a time. It's only `:open` that lets another take it.
+pub spec fn State.hold_on(self, client_id: Str, slot: Slot, now: Moment) -> Hold {
+  if @is_ready(client_id) { return :firm }
+  if not @is_missing_papers(client_id) { return :awaiting_list }
+  if now < slot.opens_at { :penciled } else { :open }
+}
+
+pub spec fn State.is_free(self, slot_id: Str, now: Moment) -> Bool {
+  @slots.row(slot_id) is some(slot) and now < slot.starts_at and not @is_held(slot_id)
+}
+
+pub spec fn State.is_open(self, slot_id: Str, now: Moment) -> Bool {
+  @slots.row(slot_id) is some(slot)
+    and any id: Text { @holds(id, slot_id) and @hold_on(id, slot, now) is :open }
+}
+
+pub spec fn State.has_room_after(self, later_than: Moment, taker_id: Str) -> Bool {
+  any id: Text {
+    @slots.row(id) is some(slot) and slot.starts_at > later_than and @is_free_for(id, taker_id)
+  }
+}
+
+// The brief's rule for taking another client's time.
+pub spec fn State.may_take(self, taker_id: Str, slot_id: Str, now: Moment) -> Bool {
+  @slots.row(slot_id) is some(slot)
+    and now < slot.starts_at
+    and @is_ready(taker_id)
+    and @has_room_after(slot.starts_at, taker_id)
+    and @is_open(slot_id, now)
+}
