@@ -82,6 +82,14 @@ export mutation pencil_in(
   time_id: Text,
   instead_of: Text?,
 ) {
+  claim succeeds
+    == ((old db).may_choose(old tx, instead_of)
+      and (old db).is_ahead(time_id, tx.now)
+      and (old db).is_free_for(time_id, tx.user_id))
+  claim if succeeds {
+    db.holds(tx.user_id, time_id) and db.rebooks_only(old db, tx.user_id)
+  }
+
   db.pencil_in(tx, time_id, instead_of)
 }
 
@@ -92,9 +100,21 @@ export mutation take_over(
   time_id: Text,
   instead_of: Text?,
 ) {
+  claim succeeds
+    == ((old db).may_choose(old tx, instead_of)
+      and (old db).is_ahead(time_id, tx.now)
+      and ((old db).is_free_for(time_id, tx.user_id)
+        or (old db).may_take(tx.user_id, time_id, tx.now)))
+  claim if succeeds { db.holds(tx.user_id, time_id) }
+
   db.take_over(edit tx, time_id, instead_of)
 }
 
 export mutation give_up(_user: User, edit db: State, edit tx: Tx, time_id: Text) {
+  claim succeeds == (old db).may_choose(old tx, time_id)
+  claim if succeeds {
+    db.time_to_come(tx.user_id, tx.now) is none and db.rebooks_only(old db, tx.user_id)
+  }
+
   db.give_up(tx, time_id)
 }

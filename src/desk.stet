@@ -10,6 +10,14 @@ export mutation pencil_in(
   time_id: Text,
   client_id: Text,
 ) {
+  claim succeeds
+    == ((old db).is_client(client_id)
+      and (old db).is_free(time_id, tx.now)
+      and (old db).time_to_come(client_id, tx.now) is none)
+  claim if succeeds {
+    db.holds(client_id, time_id) and db.rebooks_only(old db, client_id)
+  }
+
   db.pencil_in_for(staff, edit tx, time_id, client_id)
 }
 
@@ -21,6 +29,11 @@ export mutation call_off(
   time_id: Text,
   client_id: Text,
 ) {
+  claim succeeds == ((old db).holds(client_id, time_id) and (old db).is_ahead(time_id, tx.now))
+  claim if succeeds {
+    db.slots.row(time_id) is none and db.rebooks_only(old db, client_id)
+  }
+
   db.call_off(staff, edit tx, time_id, client_id)
 }
 

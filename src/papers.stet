@@ -6,6 +6,7 @@ import server/backend { Staff, Tx, User }
 import server/private_rows { Private }
 import ./checklist { Paper, PaperName }
 import ./office_clock { OfficeClock }
+import ./roles { Role }
 import ./state { Event, State }
 
 pub data ListedPaper { key id: Text, name: Text, received_on: time.Date? }
@@ -71,6 +72,24 @@ export mutation set_received(
   client_id: Text,
   is_received: Bool,
 ) {
+  spec earlier = (old db).list_of(client_id)
+  claim if staff.role >= Role.receptionist.rank() {
+    succeeds == any paper in earlier { paper.id == paper_id }
+  }
+
+  // That paper is ticked or unticked as asked, and no other paper on anyone's list changes.
+  claim if succeeds {
+    any at in 0..earlier.size {
+      earlier[at].id == paper_id
+        and db.list_of(client_id) == earlier.with_item_at(at, Paper {
+          ..earlier[at],
+          received_at: if is_received { earlier[at].received_at else tx.now } else { none },
+        })
+    }
+  }
+
+  claim db.checklists.differs_only_at(old db.checklists, client_id)
+
   var papers = db.papers_of(User.of_staff(staff), client_id)
   edit paper = papers[position_of(papers, paper_id)]
   paper.received_at = if is_received { paper.received_at else tx.now } else { none }

@@ -173,6 +173,9 @@ pub State is saved_state.Stored {
     // code. Only a test that breaks a rule on purpose skips the proof.
     if not tx.skips_proof {
       proved require if before.has_sound_times() { after.has_sound_times() }
+
+      // The unique index would refuse such a change, so this shows that it never has to.
+      proved require if before.has_no_shared_time() { after.has_no_shared_time() }
     }
   }
 

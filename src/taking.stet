@@ -56,13 +56,9 @@ fn State.next_free(self, later_than: Moment, taker_id: Str) -> Text? {
 fn State.plan_move(self, taker_id: Str, holder_id: Str, slot: Slot, now: Moment) -> Move {
   // The rules would all hold if nobody could ever take a time, so this says exactly when they can.
   claim succeeds
-    == (@standing_of(taker_id) is :complete
-      and @standing_of(holder_id) is :missing
-      and slot.opens_at <= now
-      and @next_free(slot.starts_at, taker_id) is not none)
-
-  // Nobody loses a time that their screen calls anything but open.
-  claim if succeeds { @hold_on(holder_id, slot, now) is :open }
+    == (@is_ready(taker_id)
+      and @hold_on(holder_id, slot, now) is :open
+      and @has_room_after(slot.starts_at, taker_id))
 
   claim if succeeds {
     result.client_id == holder_id and @next_free(slot.starts_at, taker_id) == result.to_slot_id

@@ -41,8 +41,12 @@ pub spec fn State.hold_on(self, client_id: Str, slot: Slot, now: Moment) -> Hold
   if now < slot.opens_at { :penciled } else { :open }
 }
 
+pub spec fn State.is_ahead(self, slot_id: Str, now: Moment) -> Bool {
+  @slots.row(slot_id) is some(slot) and now < slot.starts_at
+}
+
 pub spec fn State.is_free(self, slot_id: Str, now: Moment) -> Bool {
-  @slots.row(slot_id) is some(slot) and now < slot.starts_at and not @is_held(slot_id)
+  @is_ahead(slot_id, now) and not @is_held(slot_id)
 }
 
 pub spec fn State.is_open(self, slot_id: Str, now: Moment) -> Bool {
@@ -63,4 +67,28 @@ pub spec fn State.may_take(self, taker_id: Str, slot_id: Str, now: Moment) -> Bo
     and @is_ready(taker_id)
     and @has_room_after(slot.starts_at, taker_id)
     and @is_open(slot_id, now)
+}
+
+pub spec fn State.is_client(self, id: Str) -> Bool { @clients.row(id) is not none }
+
+// The caller is a client, and `shown_id` is the time that they have now.
+pub spec fn State.may_choose(self, tx: Tx, shown_id: Str?) -> Bool {
+  @is_client(tx.user_id)
+    and tx.role < Role.receptionist.rank()
+    and @time_to_come(tx.user_id, tx.now)?.slot_id == shown_id
+}
+
+// Only this client's booking differs from what it was.
+pub spec fn State.rebooks_only(self, earlier: State, client_id: Str) -> Bool {
+  every id: Text {
+    id == client_id or @bookings.row(id) == earlier.bookings.row(id)
+  }
+}
+
+spec fn State.has_no_shared_time(self) -> Bool {
+  every a: Text {
+    every b: Text {
+      if @bookings.row(a) is some(booking) and @holds(b, booking.slot_id) { a == b }
+    }
+  }
 }
