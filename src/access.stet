@@ -16,7 +16,20 @@ pub fn permit(staff: Staff, duty: Duty) {
   if staff.role < duty.least_role.rank() { fail calls.forbidden(duty.refusal) }
 }
 
+pub fn State.own_name(self, user: User) -> Name {
+  @names.get(user.id) else panic("joining saves a name")
+}
+
+// Anyone may learn whom a time is with. This takes the time's id and not the accountant's, so that
+// it can't be asked for a client's name.
+pub fn State.accountant_at(self, slot_id: Str) -> Text {
+  slot = @slots.get(slot_id) else return ""
+  @names.get(slot.accountant_id) else ""
+}
+
 // Only staff can learn who the clients are, so these take a `Staff`.
+pub fn State.name_of(self, _staff: Staff, id: Str) -> Text { @names.get(id) else "" }
+
 pub fn State.client_ids(self, _staff: Staff) -> List<Text> { @clients.all().keys() }
 
 pub fn State.email_of(self, _staff: Staff, client_id: Str) -> Text {

@@ -8,17 +8,11 @@ import ./state { database, Duty, State }
 
 pub type UserName = state.Name
 
-pub fn name_of(db: State, user_id: Str) -> Text { db.names.get(user_id) else "" }
-
-fn own_name(db: State, user: User) -> UserName {
-  db.names.get(user.id) else panic("joining saves a name")
-}
-
 pub data Me { name: UserName, role: roles.Role, duties: List<Duty> }
 
 export query me(user: User, db: State) -> Me {
   Me {
-    name: own_name(db, user),
+    name: db.own_name(user),
     role: roles.with_rank(user.role),
     duties: state.duties_of(user.role),
   }
@@ -26,8 +20,8 @@ export query me(user: User, db: State) -> Me {
 
 // Clients see an accountant's name beside each time, and the first admin starts out as "Admin".
 export mutation rename(user: User, edit db: State, name: Edit<UserName>) -> UserName {
-  new_name = name.over(own_name(db, user))
-  db.names.put(user.id, new_name)
+  new_name = name.over(db.own_name(user))
+  db.set_name(user.id, new_name)
   new_name
 }
 
@@ -47,7 +41,7 @@ export mutation join(
   if not anyone_may_join { fail calls.forbidden("You need an invitation to join.") }
   account_mail.check_can_send()
   backend.sign_up_with_code(edit session, email, password, code, database, (draft, user) => {
-    draft.state.names.insert(user.id, name)
+    draft.state.add_name(user.id, name)
     draft.state.add_client(user.id, user.name)
   })
 }

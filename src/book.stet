@@ -3,7 +3,6 @@ import calls
 import time
 import server/backend { Now, Staff, User }
 import ../share/posting { LeadDays }
-import ./account
 import ./checklist { Hold, Progress }
 import ./listed_time { ListedTime }
 import ./office_clock { OfficeClock }
@@ -51,7 +50,7 @@ fn holder(db: State, staff: Staff, now: Moment, slot_id: Str, slot: Slot) -> Hol
   papers = db.papers_of(User.of_staff(staff), id)
   Holder {
     id,
-    name: account.name_of(db, id),
+    name: db.name_of(staff, id),
     hold: checklist.hold(checklist.standing(papers), is_due: slot.is_due(now)),
     progress: checklist.progress(papers),
   }

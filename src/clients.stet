@@ -1,6 +1,5 @@
 // The staff's list of clients, and each client's file.
 import server/backend { Now, Staff, User }
-import ./account
 import ./checklist { Progress, Standing }
 import ./listed_time { Appointment, appointment_of }
 import ./office_clock { OfficeClock }
@@ -38,7 +37,7 @@ fn client(db: State, clock: OfficeClock, staff: Staff, id: Str, now: Moment) -> 
   papers = db.papers_of(user, id)
   Client {
     id,
-    name: account.name_of(db, id),
+    name: db.name_of(staff, id),
     email: db.email_of(staff, id),
     standing: checklist.standing(papers),
     progress: checklist.progress(papers),

@@ -1,6 +1,5 @@
 // A time in the book, as the screens show it. It says nothing of who holds it.
 import server/backend { User }
-import ./account
 import ./checklist { Hold }
 import ./office_clock { OfficeClock, When }
 import ./state { Slot, State }
@@ -17,7 +16,7 @@ pub fn ListedTime.new(db: State, clock: OfficeClock, id: Str, slot: Slot) -> Lis
     starts: clock.when(slot.starts_at),
     opens: clock.when(slot.opens_at),
     minutes: slot.minutes(),
-    accountant: account.name_of(db, slot.accountant_id),
+    accountant: db.accountant_at(id),
   }
 }
 

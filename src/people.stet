@@ -8,7 +8,6 @@ import calls
 import server/backend { After, Staff, Tx, User }
 import server/members
 import server/password_reset
-import ./account
 import ./account { UserName }
 import ./account_mail
 import ./roles
@@ -23,7 +22,7 @@ pub fn add_first_admin() {
     "ADMIN_PASSWORD",
     database,
     Role.admin.rank(),
-    (draft, admin) => { draft.state.names.insert(admin.id, "Admin") },
+    (draft, admin) => { draft.state.add_name(admin.id, "Admin") },
   )
 }
 
@@ -40,7 +39,7 @@ pub data Person {
 export query list(staff: Staff) -> List<Person> {
   database.members().list().items.map(member => Person {
     id: member.id,
-    name: account.name_of(database.state(), member.id),
+    name: database.state().name_of(staff, member.id),
     email: member.name,
     role: roles.with_rank(member.role),
     is_invited: member.invited,
@@ -65,7 +64,7 @@ Invitation is backend.Change {
     if @role is not :client { state.permit(staff, :run_practice) }
     member = password_reset.invite(edit tx, @email, members.as_staff(staff), database)
     members.set_role(edit tx, member.id, @role.rank(), members.as_staff(staff), database)
-    db.names.put(member.id, @name)
+    db.set_name(member.id, @name)
     record_role(edit db, tx, staff, member.id, @role)
   }
 }
@@ -77,7 +76,7 @@ export mutation withdraw(staff: Staff, edit db: State, edit tx: Tx, id: Text) {
     fail calls.invalid("The practice has begun a file on them. Disable their account instead.")
   }
 
-  db.names.remove(id)
+  db.remove_name(id)
   db.remove_client(id)
 }
 

@@ -57,9 +57,9 @@ pub BookingIndexes is store.Indexes<Text, Booking> {
 }
 
 pub type State {
-  pub practice: Practice? = none,                      // It's none until an admin has set it up.
-  pub names: store.Table<Text, Name> = store.Table(),  // by user id
-  clients: store.Table<Text, Text> = store.Table(),    // each client's email address, by their id
+  pub practice: Practice? = none,                    // It's none until an admin has set it up.
+  names: store.Table<Text, Name> = store.Table(),    // by user id
+  clients: store.Table<Text, Text> = store.Table(),  // each client's email address, by their id
   pub slots: store.Table<Text, Slot, store.InMemory, SlotIndexes> = store.Table(),
   pub checklists: store.Table<Text, Private<List<Paper>>> = store.Table(),  // by client id
 
@@ -82,6 +82,10 @@ pub State is store.Tables
 // records that here too.
 pub fn State.add_client(edit self, id: Str, email: Str) { @clients.put(id, email) }
 pub fn State.remove_client(edit self, id: Str) { @clients.remove(id) }
+
+pub fn State.add_name(edit self, id: Str, name: Name) { @names.insert(id, name) }
+pub fn State.set_name(edit self, id: Str, name: Name) { @names.put(id, name) }
+pub fn State.remove_name(edit self, id: Str) { @names.remove(id) }
 
 // The rules and the booking code need any client's papers, whoever is asking. Other modules can't
 // call this, and go through `papers_of`.
