@@ -82,91 +82,31 @@ pub fn State.told(self, user: User, client_id: Str) -> List<Told> {
   }
 
   check_may_see(user, client_id)
+  @told_to(client_id).reversed()
+}
+
+fn State.told_to(self, client_id: Str) -> List<Told> {
+  claim @lists_notices(result, client_id)
+
   last_seen = @last_seen.get(client_id) else ""
-  @notices.all().under(client_id).reversed().to_list().map((((_, id), notice)) => {
-    Told { id, at: notice.at, event: notice.event, is_seen: id <= last_seen }
+  @notices.keys_in(:under(client_id)).map(key => {
+    notice = @notices.get(key) else panic("its key has just been listed")
+    Told { id: key.1, at: notice.at, event: notice.event, is_seen: key.1 <= last_seen }
   })
 }
 
-// A time that a client could have. If it's held, that's all that they learn of who holds it.
-pub data Offer { slot_id: Text, slot: Slot, is_held: Bool }
-
-spec fn State.is_fair(self, offer: Offer, user_id: Str, now: Moment) -> Bool {
-  @slots.row(offer.slot_id) == offer.slot
-    and if offer.is_held {
-      @may_take(user_id, offer.slot_id, now)
-    } else {
-      @is_free(offer.slot_id, now)
+// `list` has all of this client's notices in order, and nobody else's.
+spec fn State.lists_notices(self, list: [Told], client_id: Str) -> Bool {
+  list.strictly_sorted((a, b) => a.id < b.id)
+    and every told in list {
+      @notices.row((client_id, told.id)) == Notice { at: told.at, event: told.event }
+        and told.is_seen == (told.id <= (@last_seen.row(client_id) else ""))
     }
-}
-
-// The free times, and those that this user could take, earliest first.
-pub fn State.offers(self, user: User, now: Moment) -> List<Offer> { @offers_for(user.id, now) }
-
-// Asking `plan_move` about each time would search the book over and over, so this finds the last
-// free one once. The claims of both are about `may_take`, so the two agree.
-fn State.offers_for(self, user_id: Str, now: Moment) -> List<Offer> {
-  claim every offer in result { @is_fair(offer, user_id, now) }
-  claim every id: Text {
-    if @is_free(id, now) or @may_take(user_id, id, now) {
-      any offer in result { offer.slot_id == id }
-    }
-  }
-
-  to_come = @times_to_come(now)
-  last_free = to_come.last_where(((id, _)) => @is_free_after_taking(id, user_id))
-  room_until = last_free.map(((_, slot)) => slot.starts_at) else now
-  prove every (_, slot) in to_come {
-    (slot.starts_at < room_until) == @has_room_after(slot.starts_at, user_id)
-  }
-
-  is_ready = @standing_of(user_id) is :complete
-  var offers = List<Offer>()
-  for done, (slot_id, slot) in to_come {
-    invariant every offer in offers { @is_fair(offer, user_id, now) }
-    invariant every i in 0..done {
-      if @is_free(to_come[i].0, now) or @may_take(user_id, to_come[i].0, now) {
-        any offer in offers { offer.slot_id == to_come[i].0 }
+    and every id: Text {
+      if @notices.row((client_id, id)) is not none {
+        any told in list { told.id == id }
       }
     }
-
-    can_move_holder = is_ready and slot.starts_at < room_until
-    if @offer_of(slot_id, slot, now, can_move_holder) is some(offer) { offers.push(offer) }
-  }
-
-  offers
-}
-
-fn State.times_to_come(self, now: Moment) -> List<(Text, Slot)> {
-  claim every (id, slot) in result { @slots.row(id) == slot and now < slot.starts_at }
-  claim every id: Text {
-    if @slots.row(id) is some(slot) and now < slot.starts_at {
-      any row in result { row.0 == id }
-    }
-  }
-
-  claim every j in 0..result.size {
-    every i in 0..j { result[i].1.starts_at <= result[j].1.starts_at }
-  }
-
-  @slots.all_by(it => it.start).after(now).to_list()
-}
-
-fn State.offer_of(self, slot_id: Str, slot: Slot, now: Moment, can_move_holder: Bool) -> Offer? {
-  claim result
-    == if not @is_held(slot_id) {
-      some(Offer { slot_id, slot, is_held: false })
-    } else if can_move_holder and @is_open(slot_id, now) {
-      some(Offer { slot_id, slot, is_held: true })
-    } else {
-      none
-    }
-
-  proved require @slots.row(slot_id) == slot
-
-  holder_id = @holder_of(slot_id) else return Offer { slot_id, slot, is_held: false }
-  may_take = can_move_holder and slot.is_due(now) and @standing_of(holder_id) is :missing
-  if may_take { Offer { slot_id, slot, is_held: true } } else { none }
 }
 
 // Only staff can learn whose a time is, or was.

@@ -1,5 +1,6 @@
 // Each test plays a scene twice, changing only a secret, and fails if any route then sends an
-// outsider something different.
+// outsider something different. They cover what the proofs in privacy.stet leave out: signing in,
+// the routes for staff and accounts, and the ids in a reply.
 import server/scenarios { anonymous, wait }
 import server/two_worlds
 import ./appointment {

@@ -2,6 +2,8 @@
 part access
 part booking
 part diary
+part knowing
+part offering
 part reminding
 part rule_meanings
 part rules

@@ -36,6 +36,20 @@ fn State.move_mark(edit self, client_id: Str, notice_id: Str) {
 
 // A client who changes their own time has seen where they stood, so no earlier notice is news.
 fn State.mark_all_seen(edit self, client_id: Str) {
-  newest = @notices.all().under(client_id).reversed().limit(1).keys()
-  if newest.first() is some((_, notice_id)) { @move_mark(client_id, notice_id) }
+  claim identical(self, State { ..old self, last_seen: @last_seen })
+  claim @last_seen.differs_only_at(old @last_seen, client_id)
+
+  // The mark ends up at their newest notice, unless it was past that already.
+  claim every id: Text {
+    if @notices.row((client_id, id)) is not none { id <= (@last_seen.row(client_id) else "") }
+  }
+
+  claim @last_seen.row(client_id) == (old @last_seen).row(client_id)
+    or (@last_seen.row(client_id) is some(mark)
+      and @notices.row((client_id, mark)) is not none
+      and mark > ((old @last_seen).row(client_id) else ""))
+
+  if @notices.keys_in(:under(client_id)).last() is some((_, notice_id)) {
+    @move_mark(client_id, notice_id)
+  }
 }

@@ -1,0 +1,86 @@
+// The times that a client is offered.
+part of state
+
+// A time that a client could have. If it's held, that's all that they learn of who holds it.
+pub data Offer { slot_id: Text, slot: Slot, is_held: Bool }
+
+// What the brief lets this client be offered of one time.
+spec fn State.fair_offer(self, user_id: Str, slot_id: Str, slot: Slot, now: Moment) -> Offer? {
+  if @is_free(slot_id, now) { return Offer { slot_id, slot, is_held: false } }
+  if @may_take(user_id, slot_id, now) { Offer { slot_id, slot, is_held: true } } else { none }
+}
+
+// The free times, and those that this user could take, earliest first.
+pub fn State.offers(self, user: User, now: Moment) -> List<Offer> { @offers_for(user.id, now) }
+
+// Asking `plan_move` about each time would search the book over and over, so this finds the last
+// free one once. The claims of both are about `may_take`, so the two agree.
+fn State.offers_for(self, user_id: Str, now: Moment) -> List<Offer> {
+  claim result
+    == times_to_come(@slots, now).filter_map(((id, slot)) => @fair_offer(user_id, id, slot, now))
+  claim every id: Text {
+    if @is_free(id, now) or @may_take(user_id, id, now) {
+      any offer in result { offer.slot_id == id }
+    }
+  }
+
+  to_come = times_to_come(@slots, now)
+  last_free = to_come.last_where(((id, _)) => @is_free_after_taking(id, user_id))
+  room_until = last_free.map(((_, slot)) => slot.starts_at) else now
+  prove every (_, slot) in to_come {
+    (slot.starts_at < room_until) == @has_room_after(slot.starts_at, user_id)
+  }
+
+  is_ready = @standing_of(user_id) is :complete
+  var offers = List<Offer>()
+  for done, (slot_id, slot) in to_come {
+    invariant offers == to_come[..done].filter_map(((id, it)) => @fair_offer(user_id, id, it, now))
+    invariant every i in 0..done {
+      if @is_free(to_come[i].0, now) or @may_take(user_id, to_come[i].0, now) {
+        any offer in offers { offer.slot_id == to_come[i].0 }
+      }
+    }
+
+    can_move_holder = is_ready and slot.starts_at < room_until
+    if @offer_of(slot_id, slot, now, can_move_holder) is some(offer) { offers.push(offer) }
+  }
+
+  offers
+}
+
+// This takes only the table, so that a proof can see that nothing else decides the order of ties.
+fn times_to_come(
+  slots: store.Table<Text, Slot, store.InMemory, SlotIndexes>,
+  now: Moment,
+) -> List<(Text, Slot)> {
+  claim every (id, slot) in result { slots.row(id) == slot and now < slot.starts_at }
+  claim every id: Text {
+    if slots.row(id) is some(slot) and now < slot.starts_at {
+      any row in result { row.0 == id }
+    }
+  }
+
+  claim every j in 0..result.size {
+    every i in 0..j { result[i].1.starts_at <= result[j].1.starts_at }
+  }
+
+  slots.all_by(it => it.start).after(now).to_list()
+}
+
+// `can_move_holder` says that the client who asks is ready, and that a later time is free.
+fn State.offer_of(self, slot_id: Str, slot: Slot, now: Moment, can_move_holder: Bool) -> Offer? {
+  claim result
+    == if not @is_held(slot_id) {
+      some(Offer { slot_id, slot, is_held: false })
+    } else if can_move_holder and @is_open(slot_id, now) {
+      some(Offer { slot_id, slot, is_held: true })
+    } else {
+      none
+    }
+
+  proved require @slots.row(slot_id) == slot
+
+  holder_id = @holder_of(slot_id) else return Offer { slot_id, slot, is_held: false }
+  may_take = can_move_holder and slot.is_due(now) and @standing_of(holder_id) is :missing
+  if may_take { Offer { slot_id, slot, is_held: true } } else { none }
+}
