@@ -1,12 +1,13 @@
-import calls { Edit }
+import calls { Edit, Seen }
 import server/access_test { Customer }
+import server/request_search
 import server/scenarios { anonymous }
 import server/two_worlds
 import ../share/posting { Posting }
 import ./account { joined, signed_in }
-import ./appointment
+import ./appointment { ready, unready }
 import ./main { play }
-import ./papers { ask_for_papers }
+import ./papers { ask_for_papers, file_of, ticking }
 import ./people { invited }
 import ./practice { Details, open_practice }
 import ./roles { Role }
@@ -29,7 +30,34 @@ test "each route keeps users apart" with scenarios {
   ])
 }
 
-// The test above lets a `:shared` route send anything. This one plays a scene twice, changing only
+// The proofs say nothing of a call that panics. This sends generated requests, moves the clock and
+// restarts the server, and fails on any 500.
+test "no request panics or breaks a rule" (seed: request_search.Seed) with scenarios {
+  set_time_limit(10m)
+  request_search.run(play_in_practice, seed, set_up_a_move, requests: 200)
+}
+
+// The search replays parts of this in other orders, so it passes through the states that are hard
+// to reach by chance. The papers for these times are due already.
+fn set_up_a_move(name: Str) -> Customer {
+  admin = signed_in("admin")
+  (taker, late) = (ready(admin, name), unready(admin, "late-{name}"))
+  from = if name == access_test.names[0] { 9 } else { 12 }
+  _ = admin.send(Server.times.post(hours_on(2, from, from + 3)))
+  time_id = late.send(Server.appointment.choices())[0].time.id
+  admin.send(Server.desk.pencil_in(time_id, file_of(admin, "late-{name}").client.id))
+  taker.send(Server.appointment.take_over(time_id, none))
+
+  file = file_of(admin, name)
+  admin.send(Server.papers.clear(file.client.id, Seen.of(file.papers)))
+  ask_for_papers(admin, name, ["W-2"])
+  admin.send(ticking(admin, name, "W-2"))
+  admin.send(Server.people.invite("new-{name}", "new-{name}@example.com", :client))
+  admin.send(Server.people.withdraw(file_of(admin, "new-{name}").client.id))
+  Customer { people: [taker, late], staff: [admin] }
+}
+
+// The first test lets a `:shared` route send anything. This one plays a scene twice, changing only
 // a secret, and fails if any route then sends an outsider something different.
 test "only staff can tell what a member's email address is" with scenarios {
   set_time_limit(5m)
