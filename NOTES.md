@@ -8,6 +8,7 @@ The brief is silent on these. Each says what the app does for now.
 3. **How late can a time be taken?** Until it starts. A practice may want a last quiet day, so that nobody is moved on their way in.
 4. **With several accountants, whose time is "the next free one"?** Anyone's. It's the earliest free time that starts later than the one that was lost.
 5. **Is there a limit on taking times, or on being moved?** No. A moved client's new time has its own due date, which may have passed already, so they can be moved again.
+6. **Should an accountant who becomes a client be hidden from other clients?** Their name stays on the times that they posted, so others see it there, but not that they're a client.
 
 ## Rules that must always hold
 ### Times
@@ -23,7 +24,9 @@ The brief is silent on these. Each says what the app does for now.
 - A time opens to others before it starts, and an accountant's times never overlap.
 - Nobody books, takes, gives up or cancels a time that has started.
 - Staff can't move a client or hand their time to another. They can only call it off, which takes that time out of the book.
-- A client who is moved, or whose appointment is called off, is told.
+- A time that has started stays in the book, with its client.
+- A client who is moved, booked by the desk or called off is told just that, with the right times.
+- A notice is true when it's given, and is never changed or removed. Only its client marks it as seen.
 
 ### Who may see and do what
 | | Sees | Does |
@@ -39,11 +42,12 @@ The brief is silent on these. Each says what the app does for now.
 - Times are shown on the office's clock, wherever the reader is. Its time zone has to be set before any time is posted, and can't change while there are times to come.
 - A ready client who takes an earlier time frees their own, and that counts as free for the client they displace.
 - Choosing a time that looked free never displaces anyone. If it has gone meanwhile, the client is told to choose again.
-- A client is told when their list grows, becomes complete or stops being complete, but not of each tick. A change to their time stays at the top of their screen until they dismiss it or change their time themselves, and staff can see whether they have.
+- A client is told when their list grows, becomes complete or stops being complete, even by being cleared, but not of each tick. A change to their time stays at the top of their screen until they dismiss it or change their time themselves, and staff can see whether they have.
 - A client with papers missing is reminded two days before their time opens to others, and when it does. They're told at once if a new paper, a tick that's taken back or a booking by the desk puts them inside those two days.
 - Each update is also mailed to its client, unless their account is disabled. A mail never names a paper.
 - A complete list stays complete after its appointment, until an accountant clears it for a new year.
 - Disabling a client doesn't free their time. Staff call it off.
 - An invitation can't be withdrawn once its client has a list or a booking.
+- A time lasts from 10 minutes to eight hours.
 - Up to 1,000 times are posted at once, over at most a year and no more than two years ahead.
 - Posting skips any time that would overlap one of the accountant's own, and any that has passed.

@@ -11,28 +11,54 @@ Open http://127.0.0.1:8081 and sign in. Set up the practice, invite an accountan
     stet test --thorough --scripts    # runs the tests, and opens the built app in Chromium
 
 ## What's proved
-For every change that the server can make (src/rules.stet):
-- A client whose list is complete when the change is saved is never displaced. Staff can still call an appointment off, but then its time leaves the book.
-- A client is only displaced if papers are missing and due. Their time goes to the client who asked, whose list is complete, and they get a later time.
-- Whenever someone else changes a client's time, a notice is saved for them. What it says, and its mail, are only tested.
-- A posted time never changes. Nobody books a time that has started, or removes one from the book.
+### For every change that the server can make (src/rules.stet)
+- A client whose list is complete when the change is saved is never displaced.
+- A client is only displaced if papers are missing and due. Their time goes to the client who asked, whose list is complete. They get a later time, and no free one is passed over.
+- Staff can't move a client. They can call an appointment off, and then its time leaves the book and the client has none. Each rule is about one change, so staff can still book that client again afterward, or post the same hour anew.
+- Only a client has a time to come, and no time has two. Only staff decide who is a client, apart from someone who is joining.
+- A posted time never changes, and an accountant's times never overlap. The time zone is set before any is posted, and stays while any is to come.
+- Nobody books a time that has started, or removes one from the book. Who had it is never removed, and can only be saved as the client who held it.
+- When someone else moves a client, books them or calls them off, a notice of just that is saved for them, with the right times. So is one when their list grows, becomes complete or stops being complete.
+- Every notice is true as it's saved, and is never changed or removed. Only its client marks it as seen.
+- Whenever a client's booking or reminder changes, their next reminder is left set, unless their time has opened. Sending it is only tested.
 - Only staff tick papers, and only an accountant or an admin posts times or changes what's on a list.
 
-For taking a time (src/taking.stet):
-- The displaced client gets the earliest later time that's free, and nobody else is moved.
-- The function that decides allows it exactly when the taker is ready, the holder is late and a later time is free. That an allowed request then goes through is only tested.
+### What a client is sent (src/appointment.stet)
+- They get their own time, the moment at which it opens to others, and each paper on their list with whether it's missing. Their time is called open just when papers are missing and due, and nobody can take it otherwise. The book's function for one held time gives staff the same answer.
+- They're offered every time that's free or that they may take, and no other.
 
-A client can't have two times to come, and a time can't have two clients, because of the store's keys. The proofs take the store's word for how it works.
+### That no client learns who another is (src/privacy.stet)
+Take two states that agree on a client's own file, the practice, the posted times and their accountants' names, and which times are held and which are open. The other clients may differ in every other way. Then that client gets the same reply, or the same refusal, when they read their screen, their choices, their account or the practice's details, and when they pencil in, take or give up a time, mark a notice as seen or change their name. Nor does such a change copy anything of another's into their own file. The notice to a client who is moved has nothing in it but times.
+
+This covers the exports that are listed in that file, and says nothing of how long a reply takes.
+
+### That a fair request goes through (src/appointment.stet, src/desk.stet, src/papers.stet)
+Penciling in, taking a time, giving one up, a booking by the desk, calling off and ticking a paper are each refused just when the rules say, or when the screen was out of date. Otherwise they do what was asked. No other client is moved, apart from the one whose time is taken, and a tick changes no other paper.
+
+### Where the proofs stop
+- They're about calls that return, so a panic is left to the tests.
+- They take the library's word for how the store works, who is signed in and what their role is. That a client has one booking at most comes from the store's keys.
+- They end at what the server sends, and compare moments. Putting those into dates and words is only tested.
+- They're about this build's changes. Of the rows that are saved already, a start only checks that times are in order and don't overlap, and that each list is under its owner's id.
+
+## What's checked as it runs
+- That a time opens to others before it starts, and lasts no more than eight hours. It's proved that no other is saved, but only because posting tests each one and panics. A test tries every clock change of the next two years, in every zone.
+- Each named rule in src/rules.stet, again, on every change.
 
 ## What's only tested
-- That no client learns who another is. Only one module can read bookings and checklists, and it's proved that its getters for a client's time, papers and notices refuse other clients. But that no reply gives anyone away is tested, by playing a scene with different clients and comparing every reply.
-- The list of times that a client is offered, which is compared with a plain model.
-- Working out due dates on the office's clock, overlaps, reminders, mail and accounts.
-- Races, crashes, lost replies and screens that are out of date.
+- Working out due dates on the office's clock, which times a posting makes, and when reminders are sent.
+- The words of each notice, and its mail.
+- Accounts, invitations and roles, and that each role is refused the routes that aren't for it.
+- That joining, signing in and the staff's routes give no client away, by playing a scene with different clients and comparing every reply.
+- That other requests go through, such as posting times or writing a list, and that no request panics.
+- Putting together the staff's week, their list of clients and each file.
+- Races, crashes and lost replies.
 - Everything on the page.
 
+Offering and taking a time are also compared with a plain model.
+
 ## Finding your way
-- src/state.stet is the saved data. Its parts are rules and rule_meanings (how it may change), access (who may see it), and booking, taking, telling and reminding (which change it). src/routes.stet lists the modules that the page calls.
+- src/state.stet is the saved data. Its parts are rules, rule_meanings and telling_rules (how it may change), access and offering (who may see it), diary (how times fit together), and booking, taking, telling and reminding (which change it). The parts terms and knowing are only for claims. src/routes.stet lists the modules that the page calls.
 - site/src/ is the page, with a file for each screen. share/ is code that both sides use.
 - The page uses Stet's look, data table, dialogs, menus, comboboxes, toasts, tooltips and icons. It leaves out uploads, since papers come to the desk and the app never holds them. The week isn't a data table, since its days are separate lists with no rows in common.
 

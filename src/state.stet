@@ -1,4 +1,5 @@
 // What the server saves. rules.stet says how it may change, and access.stet who may see it.
+// terms.stet has the words that claims use for it.
 part access
 part booking
 part diary
