@@ -79,13 +79,9 @@ export mutation set_received(
 
   // That paper is ticked or unticked as asked, and no other paper on anyone's list changes.
   claim if succeeds {
-    any at in 0..earlier.size {
-      earlier[at].id == paper_id
-        and db.list_of(client_id) == earlier.with_item_at(at, Paper {
-          ..earlier[at],
-          received_at: if is_received { earlier[at].received_at else tx.now } else { none },
-        })
-    }
+    earlier.find_where(paper => paper.id == paper_id) is some(at)
+      and db.list_of(client_id)
+        == earlier.with_item_at(at, ticked(earlier[at], is_received, tx.now))
   }
 
   claim db.checklists.differs_only_at(old db.checklists, client_id)
@@ -96,6 +92,11 @@ export mutation set_received(
   save(edit db, edit tx, staff, client_id, papers)
 }
 
+spec fn ticked(paper: Paper, is_received: Bool, now: Moment) -> Paper {
+  if not is_received { return Paper { ..paper, received_at: none } }
+  if paper.received_at is none { Paper { ..paper, received_at: now } } else { paper }
+}
+
 fn position_of(papers: [Paper], paper_id: Str) -> Int {
   papers.find_where(paper => paper.id == paper_id)
     else fail calls.not_found("That paper is no longer on their list.")
@@ -103,8 +104,13 @@ fn position_of(papers: [Paper], paper_id: Str) -> Int {
 
 // Saves a list, and tells its client if the change matters to them.
 fn save(edit db: State, edit tx: Tx, staff: Staff, client_id: Str, papers: List<Paper>) {
+  claim if succeeds { db.list_of(client_id) == papers }
+
   earlier = db.papers_of(User.of_staff(staff), client_id)
   db.checklists.put(client_id, Private(client_id, papers))
+
+  // The rules on notices read the list back, so their proofs need this.
+  prove db.list_of(client_id) == papers
   if news(earlier, papers) is some(event) { db.tell(edit tx, client_id, event) }
   if checklist.standing(earlier) is not :missing { db.remind(edit tx, client_id) }
 }
