@@ -1,8 +1,13 @@
-import server/scenarios { Checkpoint, checkpoint, last_as_reply, set_peer, wait }
-import ./appointment { open_with_times, pencil, ready, taking, unready, until_due }
+import calls { Seen }
+import server/scenarios { Checkpoint, TestClient, checkpoint, last_as_reply, set_peer, wait }
+import ./appointment {
+  Overview, open_with_times, own_time, pencil, ready, taking, unready, until_due,
+}
+import ./desk
 import ./main { play }
 import ./papers { ask_for_papers, file_of, ticking }
 import ./people
+import ./updates { headlines }
 
 with scenarios
 
@@ -78,5 +83,104 @@ test "nor is one told that all of their papers are in, once a tick has been take
     set_peer("smtp", :ok)
     wait(30m)
     expect mailed_headlines(since, "bo") == ["A paper is missing after all"]
+  })
+}
+
+// ## Whatever happens while the relay is down
+
+type Step =
+  | tick
+  | untick
+  | ask_for_more
+  | clear_list
+  | lose_time
+  | choose_time
+  | give_up
+  | desk_books
+  | call_off
+  | papers_fall_due
+
+type Steps = List<Step> where it.size <= 8
+
+// Does this to Bo, unless the app refuses it just then. Ann is ready.
+fn take_step(step: Step, admin: TestClient, ann: TestClient, bo: TestClient) {
+  file = file_of(admin, "bo")
+  (bo_id, held_id) = (file.client.id, file.client.appointment?.time.id else "")
+  free_id = bo.send(Server.appointment.choices()).first_where(it => not it.is_held)?.time.id else ""
+  _ = match step {
+    :tick | :untick => {
+      for paper in file.papers {
+        admin.send(Server.papers.set_received(paper.id, bo_id, step is :tick))
+      }
+
+      return
+    }
+    :ask_for_more => admin.post_call(Server.papers.ask_for(bo_id, ["Form {file.papers.size}"]))
+    :clear_list => admin.post_call(Server.papers.clear(bo_id, Seen.of(file.papers)))
+    :lose_time => ann.post_call(Server.appointment.take_over(held_id, own_time(ann)?.id))
+    :choose_time => bo.post_call(Server.appointment.pencil_in(free_id, own_time(bo)?.id))
+    :give_up => bo.post_call(Server.appointment.give_up(held_id))
+    :desk_books => admin.post_call(Server.desk.pencil_in(free_id, bo_id))
+    :call_off => admin.post_call(Server.desk.call_off(held_id, bo_id))
+    :papers_fall_due => {
+      if bo.send(Server.appointment.mine()).today.day < 8 { wait(48h) }
+      return
+    }
+  }
+}
+
+// Whether a client who read this would find the same on their screen.
+fn agrees_with(screen: Overview, headline: Str) -> Bool {
+  (clock, booked) = (OfficeClock(none), screen.appointment)
+  names_start = booked is some(it) and headline.contains(clock.words(it.time.starts.at))
+  names_due = booked is some(it) and headline.contains(clock.words(it.time.opens.at))
+  meanings: List<(Text, Bool)> = [
+    ("has moved to", names_start),
+    ("booked you for", names_start),
+    ("is called off", not names_start),
+    ("is open to others", names_start and booked?.hold == :open),
+    ("papers are due", names_due and booked?.hold == :penciled),
+    ("accountant needs", screen.standing is :missing),
+    ("missing after all", screen.standing is :missing),
+    ("papers are in", screen.standing is :complete),
+    ("has been cleared", screen.standing is :no_list),
+  ]
+  (meanings.first_where(it => headline.contains(it.0)) else panic("a new kind of update")).1
+}
+
+test "after an outage, a client is mailed just those updates that are still true" (steps: Steps) {
+  set_time_limit(5m)
+  play(() => {
+    admin = open_with_times(14, 22)
+    (ann, bo) = (ready(admin, "ann"), unready(admin, "bo"))
+    pencil(admin, bo, 14)
+    wait(until_due - 48h)
+    told_before = headlines(bo).size
+    set_peer("smtp", :down, optional: true)
+    for step in steps { take_step(step, admin, ann, bo) }
+
+    since = checkpoint()
+    set_peer("smtp", :ok, optional: true)
+    wait(1h)
+    screen = bo.send(Server.appointment.mine())
+    expect mailed_headlines(since, "bo").sorted()
+      == headlines(bo)[told_before..].filter(it => agrees_with(screen, it)).sorted()
+  })
+}
+
+test "while the relay is up, a client is mailed every update" (steps: Steps) {
+  set_time_limit(5m)
+  play(() => {
+    admin = open_with_times(14, 22)
+    (ann, bo) = (ready(admin, "ann"), unready(admin, "bo"))
+    pencil(admin, bo, 14)
+    wait(until_due - 48h)
+    (since, told_before) = (checkpoint(), headlines(bo).size)
+    for step in steps {
+      take_step(step, admin, ann, bo)
+      wait(5s)
+    }
+
+    expect mailed_headlines(since, "bo") == headlines(bo)[told_before..]
   })
 }
