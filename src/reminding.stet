@@ -21,17 +21,15 @@ fn State.schedule_reminder(edit self, client_id: Str, now: Moment) {
   }
 }
 
-// Tells a client whose papers are missing when their time opens to others, or that it has.
-pub fn State.remind(edit self, edit tx: Tx, client_id: Str) {
-  slot = (@held_by(client_id, tx.now) else return).slot
-  if @standing_of(client_id) is not :missing or tx.now < slot.opens_at - warning_time { return }
-  event: Event = if slot.is_due(tx.now) {
-    :opened(slot.starts_at)
-  } else {
-    :due_soon(slot.opens_at)
-  }
+// For a client whose papers are missing, that their time soon opens to others, or that it has.
+fn State.warning_for(self, client_id: Str, now: Moment) -> Event? {
+  slot = (try @held_by(client_id, now)).slot
+  if @standing_of(client_id) is not :missing or now < slot.opens_at - warning_time { return none }
+  if slot.is_due(now) { :opened(slot.starts_at) } else { :due_soon(slot.opens_at) }
+}
 
-  @tell(edit tx, client_id, event)
+pub fn State.remind(edit self, edit tx: Tx, client_id: Str) {
+  if @warning_for(client_id, tx.now) is some(event) { @tell(edit tx, client_id, event) }
 }
 
 pub fn send_reminders() {

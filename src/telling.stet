@@ -23,6 +23,20 @@ pub fn State.tell(edit self, edit tx: Tx, client_id: Str, event: Event) {
   Letters {}.add(edit tx, client_id, Letter { client_id, event })
 }
 
+// Whether a client who heard of this event only now would be told the truth.
+pub fn State.is_still_true(self, client_id: Str, event: Event, now: Moment) -> Bool {
+  slot = @held_by(client_id, now)?.slot
+  standing = @standing_of(client_id)
+  match event {
+    :moved(_, starts) | :booked(starts) => slot?.starts_at == starts
+    :called_off(starts) => slot?.starts_at != starts
+    :papers_asked(_) | :missing_again => standing is :missing
+    :all_in => standing is :complete
+    :list_cleared => standing is :no_list
+    :due_soon(_) | :opened(_) => @warning_for(client_id, now) == event
+  }
+}
+
 // The client has read this notice, and so those before it. Ids are in the order that they were
 // made.
 pub fn State.mark_seen(edit self, tx: Tx, notice_id: Str) {

@@ -24,13 +24,22 @@ pub Letters is jobs.Queue {
 // Runs until the server stops. `account_mail.send_links` logs what's wrong with the settings.
 pub fn send_letters() {
   (mailer, site_url) = (mail_settings.mailer(), mail_settings.site_url()) catch _ { return }
-  Letters {}.run_calls(database, :one_peer, job => send(mailer, site_url, job.value))
+
+  // A client's mails go one at a time, so that one that's slow can't be passed by a newer one.
+  options = jobs.Options { max_concurrent_per_owner: 1 }
+  Letters {}.run_calls(
+    database,
+    :one_peer,
+    job => send(mailer, site_url, job.value),
+    options: options,
+  )
 }
 
-// If this fails, it's called again later.
+// If this fails, it's called again later, perhaps after a newer letter has gone.
 fn send(mailer: Mailer, site_url: Href, letter: Letter) {
   member = database.members().get(letter.client_id) else return
   if member.disabled { return }
+  if not database.state().is_still_true(letter.client_id, letter.event, Clock.now()) { return }
   address = smtp.Address.parse_international(member.name)
     else fail jobs.give_up(error.other("a client's address can't be mailed"))
 
