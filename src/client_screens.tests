@@ -1,9 +1,10 @@
 // What a client sees, and does, through the page.
 import test_tabs { css, open_blank_tab }
+import time
 import server/scenarios { becomes_true, wait }
 import ../share/posting { Posting }
 import ./account { joined, sign_in_by_form }
-import ./appointment { hour_of, open_with_times, pencil, ready, unready, until_due }
+import ./appointment { hour_of, open_with_times, pencil, ready, taking, unready, until_due }
 import ./main { play }
 import ./papers { ask_for_papers, ticking }
 import ./practice { open_practice }
@@ -148,5 +149,27 @@ test "a client sees their four newest updates, and can ask for the rest" {
     expect tab.texts(css(".updates p")) == List.filled(4, "Your accountant needs 1 paper")
     tab.click("Show earlier ones")
     expect tab.texts(css(".updates p"))[4..] == ["Your accountant needs 2 papers"]
+  })
+}
+
+test "a client who is moved into next year is told which year it is" {
+  play(() => {
+    admin = open_with_times(9, 10)
+    day = time.Date.of(2028, 3, 15) else never
+    _ = admin.send(Server.times.post(Posting {
+      ..hours_on(1, 9, 10),
+      first_day: day,
+      last_day: day,
+    }))
+
+    (ann, bo) = (ready(admin, "ann"), unready(admin, "bo"))
+    pencil(admin, bo, 9)
+    wait(until_due)
+    expect ann.open_tab("/times").texts(css(".days h2"))
+      == ["Wednesday, Mar 10, 2027", "Wednesday, Mar 15, 2028"]
+    ann.send(taking(admin, ann, 9))
+    tab = bo.open_tab("/")
+    expect tab.is_visible("Your appointment has moved to Wed Mar 15, 2028 at 9:00 AM")
+    expect tab.is_visible("Wednesday, Mar 15, 2028 at 9:00 AM")
   })
 }
