@@ -39,7 +39,7 @@ The brief is silent on these. Each says what the app does for now.
 
 ## Other rules
 - Papers are due a set number of days before a time, from 1 to 60, at the same hour on the office's clock. The accountant sets it when posting.
-- Times are shown on the office's clock, wherever the reader is. Its time zone has to be set before any time is posted, and can't change while there are times to come.
+- Times are shown with their year, on the office's clock, wherever the reader is. Its time zone has to be set before any time is posted, and can't change while there are times to come.
 - A ready client who takes an earlier time frees their own, and that counts as free for the client they displace.
 - Choosing a time that looked free never displaces anyone. If it has gone meanwhile, the client is told to choose again.
 - A client is told when their list grows, becomes complete or stops being complete, even by being cleared, but not of each tick. A change to their time stays at the top of their screen until they dismiss it or change their time themselves, and staff can see whether they have.

@@ -35,7 +35,7 @@ test "the book shows who has each time and how surely, and counts them" with tes
       == ["Firm", "Penciled in", "Open to others", "Awaiting list", "Free"]
     expect tab.texts(css(".tally dd")) == ["2", "1", "1", "1", "3"]
     tab.click(css(".entry", showing: "Open to others"))
-    expect tab.is_visible("60 minutes with Admin. Papers due Sun Mar 7 at 9:00 AM.")
+    expect tab.is_visible("60 minutes with Admin. Papers due Sun Mar 7, 2027 at 9:00 AM.")
     tab.click("Close")
     tab.click("Previous week")
     expect tab.is_visible("No times are posted for this week.")
@@ -46,14 +46,18 @@ test "the clients are listed by whose papers are due first, and can be filtered"
   play(() => {
     tab = busy_week().open_tab("/clients")
     expect tab.texts(css(".row-link")) == ["bo", "cy", "ed", "ann", "di", "flo"]
-    expect tab.texts(css("td.due")) == ["Sun Mar 7", "Sun Mar 7", "Tue Mar 9", "", "", ""]
-    expect tab.texts(css("td.starts"))[..3]
-      == ["Wed Mar 10 at 9:00 AM", "Wed Mar 10 at 12:00 PM", "Fri Mar 12 at 9:00 AM"]
+    expect tab.texts(css("td.due"))
+      == ["Sun Mar 7, 2027", "Sun Mar 7, 2027", "Tue Mar 9, 2027", "", "", ""]
+    expect tab.texts(css("td.starts"))[..3] == [
+      "Wed Mar 10, 2027 at 9:00 AM",
+      "Wed Mar 10, 2027 at 12:00 PM",
+      "Fri Mar 12, 2027 at 9:00 AM",
+    ]
     tab.visit("/clients?filter=status:firm")
     expect tab.texts(css(".row-link")) == ["ann", "di"]
     tab.click("di")
-    expect tab.is_visible("Wednesday, Mar 10 at 1:00 PM") and tab.is_visible("Firm")
-    expect tab.is_visible("Papers due Sun Mar 7 at 1:00 PM")
+    expect tab.is_visible("Wednesday, Mar 10, 2027 at 1:00 PM") and tab.is_visible("Firm")
+    expect tab.is_visible("Papers due Sun Mar 7, 2027 at 1:00 PM")
   })
 }
 

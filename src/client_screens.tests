@@ -19,15 +19,15 @@ test "a client pencils in a time, sees what's missing and when it opens, and see
     admin.send(ticking(admin, "ann", "Photo ID"))
     tab = ann.open_tab("/")
     tab.click(css("main a", text: "Choose a time"))
-    tab.click("Choose Wed Mar 10 at 10:00 AM with Admin")
-    expect tab.has_text(css("dialog"), "Your papers will be due Sun Mar 7 at 10:00 AM.")
+    tab.click("Choose Wed Mar 10, 2027 at 10:00 AM with Admin")
+    expect tab.has_text(css("dialog"), "Your papers will be due Sun Mar 7, 2027 at 10:00 AM.")
     tab.click("Pencil in this time")
 
-    expect tab.is_visible("Wednesday, Mar 10 at 10:00 AM") and tab.is_visible("Penciled in")
-    expect tab.is_visible("Opens to others Sun Mar 7 at 10:00 AM, in 6 days.")
+    expect tab.is_visible("Wednesday, Mar 10, 2027 at 10:00 AM") and tab.is_visible("Penciled in")
+    expect tab.is_visible("Opens to others Sun Mar 7, 2027 at 10:00 AM, in 6 days.")
     expect tab.is_visible("Bring in 2 papers to make your time firm.")
     expect tab.texts(css(".papers span")) == ["W-2", "1099-B", "Photo ID"]
-    expect tab.texts(css(".papers small")) == ["Missing", "Missing", "Received Mar 1"]
+    expect tab.texts(css(".papers small")) == ["Missing", "Missing", "Received Mar 1, 2027"]
     expect tab.attribute(css(".track span"), "style") is some(style) and style.contains("33%")
     expect tab.is_visible("60 minutes with Admin") and tab.is_visible("12 Mill Street, 555-0142")
 
@@ -44,15 +44,15 @@ test "a ready client sees which times are open to them, and takes one" {
     pencil(admin, ann, 11)
     wait(until_due)
     expect bo.open_tab("/")
-      .is_visible("Open to others, since papers were due Sun Mar 7 at 9:00 AM.")
+      .is_visible("Open to others, since papers were due Sun Mar 7, 2027 at 9:00 AM.")
 
     tab = ann.open_tab("/times")
     expect tab.texts(css(".choice strong")) == ["9:00 AM", "10:00 AM"]
     expect tab.texts(css(".held strong")) == ["9:00 AM"]
-    tab.click("Take Wed Mar 10 at 9:00 AM with Admin")
-    expect tab.has_text(css("dialog"), "You'll give up Wed Mar 10 at 11:00 AM.")
+    tab.click("Take Wed Mar 10, 2027 at 9:00 AM with Admin")
+    expect tab.has_text(css("dialog"), "You'll give up Wed Mar 10, 2027 at 11:00 AM.")
     tab.click("Take this time")
-    expect tab.is_visible("Wednesday, Mar 10 at 9:00 AM") and hour_of(bo) == 10
+    expect tab.is_visible("Wednesday, Mar 10, 2027 at 9:00 AM") and hour_of(bo) == 10
   })
 }
 
@@ -63,7 +63,7 @@ test "a taker is told if the last tick lands while they're making up their mind"
     pencil(admin, bo, 9)
     wait(until_due)
     tab = ann.open_tab("/times")
-    tab.click("Take Wed Mar 10 at 9:00 AM with Admin")
+    tab.click("Take Wed Mar 10, 2027 at 9:00 AM with Admin")
     admin.send(ticking(admin, "bo", "W-2"))
     expect becomes_true(5s, () => tab.count(css(".held")) == 0)
     tab.click("Take this time")
@@ -78,7 +78,7 @@ test "a time is taken once, whatever the network does" {
     pencil(admin, bo, 9)
     wait(until_due)
     tab = ann.open_tab("/times")
-    tab.click("Take Wed Mar 10 at 9:00 AM with Admin")
+    tab.click("Take Wed Mar 10, 2027 at 9:00 AM with Admin")
     tab.set_network(each(:lost_request(1), :lost_reply(1), :repeat(5s)))
     tab.click("Take this time")
     wait(45s)
@@ -110,10 +110,10 @@ test "times are on the office's clock wherever the client is, ten days at a time
     tab.set_time_zone("Asia/Tokyo")
     tab.visit("/times")
     sign_in_by_form(tab, "ann", "a-password")
-    expect tab.texts(css(".days h2"))[0] == "Wednesday, Mar 10"
+    expect tab.texts(css(".days h2"))[0] == "Wednesday, Mar 10, 2027"
     expect tab.texts(css(".choice strong")) == List.filled(10, "5:00 PM")
     tab.click("Show later days")
-    expect tab.texts(css(".days h2")).last() == "Saturday, Mar 20"
+    expect tab.texts(css(".days h2")).last() == "Saturday, Mar 20, 2027"
   })
 }
 
@@ -126,7 +126,7 @@ test "a client whose time has started is shown when it was" {
     (admin, ann) = (open_with_times(9, 10), joined("ann"))
     pencil(admin, ann, 9)
     wait(216h)
-    expect ann.open_tab("/").is_visible("Your last appointment was Wed Mar 10 at 9:00 AM")
+    expect ann.open_tab("/").is_visible("Your last appointment was Wed Mar 10, 2027 at 9:00 AM")
   })
 }
 
@@ -135,7 +135,7 @@ test "a client with papers missing is warned before they choose a time that's op
     bo = unready(open_with_times(9, 10), "bo")
     wait(until_due)
     tab = bo.open_tab("/times")
-    tab.click("Choose Wed Mar 10 at 9:00 AM with Admin")
+    tab.click("Choose Wed Mar 10, 2027 at 9:00 AM with Admin")
     expect tab.has_text(css("dialog"), "Its papers are due already")
   })
 }

@@ -38,7 +38,7 @@ test "a receptionist's tick shows on a colleague's screen, and they aren't offer
     (office, desk) = (admin.open_tab("/clients"), rita.open_tab("/clients"))
     desk.click("ann")
     desk.click("Photo ID")
-    expect desk.texts(css(".papers small")) == ["Received Mar 1"]
+    expect desk.texts(css(".papers small")) == ["Received Mar 1, 2027"]
     expect not desk.is_visible("Add to their list") and not desk.is_visible("Remove W-2")
     expect becomes_true(5s, () => office.texts(css(".progress")) == ["1 of 3 in", "No list yet"])
   })

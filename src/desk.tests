@@ -24,7 +24,7 @@ test "the receptionist pencils in a client who has phoned, and they're told" wit
     tab.click("ann (ann@example.com)")
     tab.click("Pencil them in")
     expect tab.texts(css(".entry strong")) == ["bo", "ann"]
-    expect headlines(ann) == ["We've booked you for Wed Mar 10 at 10:00 AM"]
+    expect headlines(ann) == ["We've booked you for Wed Mar 10, 2027 at 10:00 AM"]
   })
 }
 
@@ -59,7 +59,8 @@ test "calling off an appointment takes its time out of the book, and tells the c
     tab.click("Call it off")
     expect tab.texts(css(".entry time")) == ["10:00 AM"] and tab.count(css("dialog")) == 0
     expect hour_of(ann) is none and hours_offered(bo) == [10]
-    expect ann.open_tab("/").is_visible("Your appointment on Wed Mar 10 at 9:00 AM is called off")
+    expect ann.open_tab("/")
+      .is_visible("Your appointment on Wed Mar 10, 2027 at 9:00 AM is called off")
     expect bo.send(Server.appointment.pencil_in(gone, none)) fails e
       and e.message == "That time is no longer in the book."
   })

@@ -19,8 +19,10 @@ pub fn OfficeClock.when(self, at: Moment) -> When {
   When { at, date: local.date, time: local.time }
 }
 
-// As in "Tue Mar 9 at 9:00 AM".
-pub fn OfficeClock.words(self, at: Moment) -> Text { @zone.format("%a %b %-d at %-I:%M %p", at) }
+// As in "Tue Mar 9, 2027 at 9:00 AM".
+pub fn OfficeClock.words(self, at: Moment) -> Text {
+  @zone.format("%a %b %-d, %Y at %-I:%M %p", at)
+}
 
 pub fn OfficeClock.start_of(self, day: time.Date) -> Moment { @zone.start_of_day(day) }
 

@@ -9,8 +9,8 @@ import ./updates { headlines }
 
 with scenarios
 
-const due_soon = "Your papers are due Sun Mar 7 at 10:00 AM"
-const opened = "Your time on Wed Mar 10 at 10:00 AM is open to others"
+const due_soon = "Your papers are due Sun Mar 7, 2027 at 10:00 AM"
+const opened = "Your time on Wed Mar 10, 2027 at 10:00 AM is open to others"
 
 test "a client with papers missing is warned two days ahead, and again when their time opens"
     with test_tabs {
@@ -72,6 +72,6 @@ test "a client whom the desk pencils into a time that's open already is told so"
     bo = unready(admin, "bo")
     wait(until_due)
     admin.send(Server.desk.pencil_in(time_at(admin, 10), file_of(admin, "bo").client.id))
-    expect headlines(bo)[1..] == ["We've booked you for Wed Mar 10 at 10:00 AM", opened]
+    expect headlines(bo)[1..] == ["We've booked you for Wed Mar 10, 2027 at 10:00 AM", opened]
   })
 }

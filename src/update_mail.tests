@@ -33,7 +33,7 @@ test "a client who is moved gets a mail that doesn't name the taker, even after 
     wait(30m)
 
     body = last_as_reply(since.outgoing_calls("MAIL bo@example.com")).body
-    expect body.contains("Your appointment has moved to Wed Mar 10 at 10:00 AM")
+    expect body.contains("Your appointment has moved to Wed Mar 10, 2027 at 10:00 AM")
     expect body.contains("https://app.example") and not body.contains("annabel")
     expect mail_count(since, "annabel") == 0
   })
@@ -66,7 +66,7 @@ test "after a mail outage, a client who was moved twice isn't sent to the time t
     set_peer("smtp", :ok)
     wait(30m)
     expect mailed_headlines(since, "bo").filter(it => it.contains("moved"))
-      == ["Your appointment has moved to Wed Mar 10 at 11:00 AM"]
+      == ["Your appointment has moved to Wed Mar 10, 2027 at 11:00 AM"]
   })
 }
 

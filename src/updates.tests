@@ -23,10 +23,13 @@ test "a moved client is told at once, and the desk can see whether they know" wi
       (bo.open_tab("/"), admin.open_tab("/clients/{file_of(admin, "bonifacio").client.id}"))
     ann.send(taking(admin, ann, 9))
 
-    expect becomes_true(5s, () => tab.is_visible("Wednesday, Mar 10 at 10:00 AM"))
+    expect becomes_true(5s, () => tab.is_visible("Wednesday, Mar 10, 2027 at 10:00 AM"))
     expect tab.texts(css(".change strong"))
-      == ["Your appointment has moved to Wed Mar 10 at 10:00 AM"]
-    expect tab.has_text(css(".change"), "Wed Mar 10 at 9:00 AM went to a client who was ready")
+      == ["Your appointment has moved to Wed Mar 10, 2027 at 10:00 AM"]
+    expect tab.has_text(
+      css(".change"),
+      "Wed Mar 10, 2027 at 9:00 AM went to a client who was ready",
+    )
     expect not tab.received_text().contains("annabel")
     expect becomes_true(5s, () => desk.is_visible("Not seen yet"))
 
@@ -50,7 +53,7 @@ test "confirming one move doesn't hide a second, and nobody can confirm another'
     bo.send(first_move)
     unseen = bo.send(Server.appointment.mine()).updates.filter(it => it.needs_notice)
     expect unseen.map(it => it.message.headline)
-      == ["Your appointment has moved to Wed Mar 10 at 11:00 AM"]
+      == ["Your appointment has moved to Wed Mar 10, 2027 at 11:00 AM"]
   })
 }
 

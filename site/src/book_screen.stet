@@ -83,7 +83,7 @@ view DayColumn(day: Day, is_today: Bool) {
   var open_id: Text? = none
 
   <div class="day" aria-current={if is_today { "date" }}>
-    <h2>{dates.short_day(day.date)}</h2>
+    <h2>{dates.without_year(day.date)}</h2>
     for entry in day.entries key entry.time.id {
       <EntryCard entry={entry} on.click={@open_id = entry.time.id}/>
     }

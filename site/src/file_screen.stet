@@ -109,7 +109,7 @@ view PaperRow(paper: ListedPaper, client_id: Str, may_edit: Bool) {
       {paper.name}
     </label>
     if paper.received_on is some(day) {
-      <small>"Received {locale.date(day, :month_and_day)}"</small>
+      <small>"Received {locale.date(day)}"</small>
     }
     if may_edit {
       <button

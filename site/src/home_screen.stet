@@ -82,11 +82,7 @@ view OwnPapers(overview: Overview) {
           />
           <span>{paper.name}</span>
           <small>
-            if paper.received_on is some(day) {
-              "Received {locale.date(day, :month_and_day)}"
-            } else {
-              "Missing"
-            }
+            if paper.received_on is some(day) { "Received {locale.date(day)}" } else { "Missing" }
           </small>
         </li>
       }

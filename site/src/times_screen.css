@@ -1,5 +1,5 @@
 .days { margin-inline: 0; padding: 0; list-style: none }
-.days li { display: grid; grid-template-columns: 13rem 1fr; gap: .6rem 1rem; padding-block: 1rem; border-top: 1px solid var(--border) }
+.days li { display: grid; grid-template-columns: 15rem 1fr; gap: .6rem 1rem; padding-block: 1rem; border-top: 1px solid var(--border) }
 .days h2 { font-family: var(--font-heading); font-size: 1.2rem }
 .choices { display: grid; grid-template-columns: repeat(auto-fill, minmax(9rem, 1fr)); gap: .5rem }
 .choice { display: grid; align-content: start; justify-content: start; gap: .1rem; padding: .55rem .75rem; border: 1px solid var(--input); border-radius: var(--radius); background: var(--card); text-align: start }
