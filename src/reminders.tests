@@ -1,10 +1,11 @@
 import test_tabs
 import server/scenarios { becomes_true, kill, start, wait }
 import ./account { joined }
-import ./appointment { open_with_times, pencil, ready, time_at, unready, until_due }
+import ./appointment { open_with_times, pencil, ready, taking, time_at, unready, until_due }
 import ./desk
 import ./main { play }
 import ./papers { ask_for_papers, file_of, ticking }
+import ./times { hours_on }
 import ./updates { headlines }
 
 with scenarios
@@ -73,5 +74,18 @@ test "a client whom the desk pencils into a time that's open already is told so"
     wait(until_due)
     admin.send(Server.desk.pencil_in(time_at(admin, 10), file_of(admin, "bo").client.id))
     expect headlines(bo)[1..] == ["We've booked you for Wed Mar 10, 2027 at 10:00 AM", opened]
+  })
+}
+
+test "a client who is moved to a time that's open, or soon will be, is told so" {
+  (day, warning) = each((10, opened), (12, "Your papers are due Tue Mar 9, 2027 at 10:00 AM"))
+  play(() => {
+    admin = open_with_times(9, 10)
+    _ = admin.send(Server.times.post(hours_on(day, 10, 11)))
+    (ann, bo) = (ready(admin, "ann"), unready(admin, "bo"))
+    pencil(admin, bo, 9)
+    wait(until_due)
+    ann.send(taking(admin, ann, 9))
+    expect headlines(bo)[4..] == [warning]
   })
 }
