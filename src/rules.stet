@@ -169,6 +169,12 @@ pub State is saved_state.Stored {
     )
     proved require kept_reminders
 
+    kept_warned = tx.keeps_rule(
+      "a client is warned at once if someone else leaves their time open, or about to be",
+      warns_at_once(before, after, tx),
+    )
+    proved require kept_warned
+
     // This says what the invariants on times come to, without the search that they share with the
     // code. Only a test that breaks a rule on purpose skips the proof.
     if not tx.skips_proof {

@@ -60,6 +60,11 @@ fn tell(edit db: State, client_id: Str, event: Event) {
   db.notices.put((client_id, "new"), Notice { at: now, event })
 }
 
+fn warn(edit db: State, client_id: Str) {
+  event = db.warning_for(client_id, now) else return
+  db.notices.put((client_id, "warning"), Notice { at: now, event })
+}
+
 fn start_of(slot_id: Str) -> Moment {
   sample_state().slots.get(slot_id)?.starts_at else panic("it isn't in the sample")
 }
@@ -240,6 +245,7 @@ fn displace(edit db: State, taker_id: Str, client_id: Str, to_slot_id: Str) {
   book(edit db, client_id, to_slot_id)
   book(edit db, taker_id, lost.slot_id)
   tell(edit db, client_id, :moved(from: start_of(lost.slot_id), to: start_of(to_slot_id)))
+  warn(edit db, client_id)
 }
 
 test "a client whose list is complete is never displaced" {

@@ -97,3 +97,24 @@ fn State.has_reminder_set(self, client_id: Str, now: Moment) -> Bool {
   next = [opens_at - 48h, opens_at].first_where(at => now < at) else return true
   @reminders.get(client_id) == next
 }
+
+// This can be broken by giving a client a time, or by leaving them with papers missing.
+fn warns_at_once(before: State, after: State, tx: Tx) -> Bool {
+  warns_of_time = after.bookings.all_changes(before.bookings, (id, _, _) => {
+    id == tx.user_id or is_warned_if_at_risk(before, after, id, tx.now)
+  })
+
+  warns_of_list = after.checklists.all_changes(before.checklists, (id, _, _) => {
+    before.standing_of(id) is :missing or is_warned_if_at_risk(before, after, id, tx.now)
+  })
+
+  warns_of_time and warns_of_list
+}
+
+fn is_warned_if_at_risk(before: State, after: State, client_id: Str, now: Moment) -> Bool {
+  slot = (after.held_by(client_id, now) else return true).slot
+  after.standing_of(client_id) is not :missing
+    or now < slot.opens_at - 48h
+    or is_told(before, after, client_id, :due_soon(slot.opens_at))
+    or is_told(before, after, client_id, :opened(slot.starts_at))
+}

@@ -51,6 +51,7 @@ test "a client is told when their list grows, becomes complete or stops being co
   expect broken_rule("max", :accountant, db => {
     give_list(edit db, client_id, papers)
     tell(edit db, client_id, event)
+    warn(edit db, client_id)
   }) is none
 }
 
@@ -107,5 +108,19 @@ test "a reminder is set for each client whose time hasn't yet opened" {
   expect broken_rule("cy", :client, db => {
     book(edit db, "cy", "next week")
     db.reminders.put("cy", start_of("next week") - 72h)
+  }) == rule
+}
+
+test "a client is warned at once if someone else leaves their time open, or about to be" {
+  rule = "a client is warned at once if someone else leaves their time open, or about to be"
+  expect broken_rule("bo", :client, db => book(edit db, "bo", "in an hour")) is none
+  expect broken_rule("di", :client, db => {
+    displace(edit db, "di", "bo", "in two days")
+    db.notices.remove(("bo", "warning"))
+  }) == rule
+
+  expect broken_rule("rita", :receptionist, db => {
+    give_list(edit db, "di", [paper("W-2", none)])
+    tell(edit db, "di", :missing_again)
   }) == rule
 }
