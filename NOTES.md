@@ -43,7 +43,7 @@ The brief is silent on these. Each says what the app does for now.
 - A ready client who takes an earlier time frees their own, and that counts as free for the client they displace.
 - Choosing a time that looked free never displaces anyone. If it has gone meanwhile, the client is told to choose again.
 - A client is told when their list grows, becomes complete or stops being complete, even by being cleared, but not of each tick. A change to their time stays at the top of their screen until they dismiss it or change their time themselves, and staff can see whether they have.
-- A client with papers missing is reminded two days before their time opens to others, and when it does. They're told at once if a new paper, a tick that's taken back or a booking by the desk puts them inside those two days.
+- A client with papers missing is reminded two days before their time opens to others, and when it does. They're told at once if a new paper, a tick that's taken back, a booking by the desk or a move puts them inside those two days, or past them.
 - Each update is also mailed to its client, unless their account is disabled. If a mail is held up, it's only sent if it's still true. A mail never names a paper.
 - A complete list stays complete after its appointment, until an accountant clears it for a new year.
 - Disabling a client doesn't free their time. Staff call it off.

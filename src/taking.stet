@@ -125,6 +125,7 @@ pub fn State.take_over(edit self, edit tx: Tx, slot_id: Str, instead_of: Str?) {
     new_slot = @slots.get(move.to_slot_id) else panic("next_free has just found it")
     prove @has_none_free(slot.starts_at, new_slot.starts_at)
     @tell(edit tx, move.client_id, :moved(from: slot.starts_at, to: new_slot.starts_at))
+    @remind(edit tx, move.client_id)
   }
 
   @place(tx.user_id, slot_id, tx.now)

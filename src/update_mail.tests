@@ -1,5 +1,5 @@
 import calls { Seen }
-import server/scenarios { Checkpoint, TestClient, checkpoint, last_as_reply, set_peer, wait }
+import server/scenarios { Checkpoint, TestClient, checkpoint, set_peer, wait }
 import ./appointment {
   Overview, open_with_times, own_time, pencil, ready, taking, unready, until_due,
 }
@@ -32,7 +32,7 @@ test "a client who is moved gets a mail that doesn't name the taker, even after 
     same_call.send(attempt)
     wait(30m)
 
-    body = last_as_reply(since.outgoing_calls("MAIL bo@example.com")).body
+    body = since.outgoing_calls("MAIL bo@example.com").map(mail => mail.body).join("")
     expect body.contains("Your appointment has moved to Wed Mar 10, 2027 at 10:00 AM")
     expect body.contains("https://app.example") and not body.contains("annabel")
     expect mail_count(since, "annabel") == 0

@@ -46,7 +46,8 @@ test "confirming one move doesn't hide a second, and nobody can confirm another'
     pencil(admin, bo, 9)
     wait(until_due)
     ann.send(taking(admin, ann, 9))
-    first_move = Server.updates.mark_seen(bo.send(Server.appointment.mine()).updates[0].id)
+    news = bo.send(Server.appointment.mine()).updates.filter(it => it.needs_notice)
+    first_move = Server.updates.mark_seen(news[0].id)
     cy.send(taking(admin, cy, 10))
 
     expect ann.send(first_move) fails e and e.kind is :not_found
