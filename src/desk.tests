@@ -1,3 +1,4 @@
+import calls { Edit }
 import test_tabs { css }
 import server/scenarios { wait }
 import ./account { joined }
@@ -90,6 +91,18 @@ test "a day's free times are removed together, but not a colleague's" with test_
     tab.click(css(".entry", showing: "9:00 AM"))
     tab.click("Remove Admin's 2 free times that day")
     expect tab.texts(css(".entry time")) == ["10:00 AM", "2:00 PM"]
+  })
+}
+
+test "nor are those of a colleague who has the same name" with test_tabs {
+  play(() => {
+    (admin, (max, _)) = (open_with_times(9, 11), invited("max", :accountant))
+    _ = max.send(Server.account.rename(Edit.of("max", "Admin")))
+    _ = max.send(Server.times.post(hours_on(10, 14, 15)))
+    tab = admin.open_tab("/book?day=2027-03-10")
+    tab.click(css(".entry", showing: "9:00 AM"))
+    tab.click(css("button", showing: "free times that day"))
+    expect tab.texts(css(".entry time")) == ["2:00 PM"]
   })
 }
 
