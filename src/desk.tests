@@ -1,15 +1,17 @@
 import calls { Edit }
 import test_tabs { css }
-import server/scenarios { wait }
+import server/scenarios { TestClient, wait }
 import ./account { joined }
 import ./appointment {
   hour_of, hours_offered, open_with_times, pencil, ready, taking, time_at, unready, until_due,
 }
 import ./main { play }
 import ./papers { file_of }
+import ./practice { open_practice }
 import ./people { invited }
 import ./times { entries_on, hours_on }
 import ./updates { headlines }
+import ./clients
 
 with scenarios
 
@@ -120,4 +122,67 @@ test "a time that has started can't be called off, removed or filled" {
       expect admin.send(call) fails e and e.message == "That time has already started."
     }
   })
+}
+
+// ## Namesakes
+
+type DeskJob = remove_day | pencil_in | call_off | tick
+
+// Max and Mia have three times each. Ann and Bo hold one of each's, and Cy and Di have none.
+// Everyone is called Pat. Returns the admin.
+fn practice_of_pats() -> TestClient {
+  admin = open_practice()
+  var pats = List<(Text, TestClient)>()
+  for (name, client_name, hour) in [("max", "ann", 9), ("mia", "bo", 13)] {
+    (accountant, client) = (invited(name, :accountant).0, unready(admin, client_name))
+    _ = accountant.send(Server.times.post(hours_on(10, hour, hour + 3)))
+    pencil(admin, client, hour)
+    pats.extend([(name, accountant), (client_name, client)])
+  }
+
+  for name in ["cy", "di"] { pats.push((name, joined(name))) }
+  for (name, pat) in pats { _ = pat.send(Server.account.rename(Edit.of(name, "Pat"))) }
+  admin
+}
+
+test "what the desk does to one person is done to nobody else of that name" with test_tabs {
+  job = each(DeskJob.all)
+  (hour, holder, other) = each((9, "ann", "cy"), (13, "bo", "di"))
+  play(() => {
+    admin = practice_of_pats()
+    (hours_before, clients_before) = (hours_in_book(admin), admin.send(Server.clients.list()))
+    tab = admin.open_tab("/book?day=2027-03-10")
+    card_hour = if job is :remove_day | :pencil_in { hour + 1 } else { hour }
+    tab.click(css(".entry", showing: "{card_hour % 12}:00 {if hour < 12 { "AM" } else { "PM" }}"))
+    (removed, changed): (List<Int>, List<Text>) = match job {
+      :remove_day => {
+        tab.click(css("button", showing: "free times that day"))
+        ([hour + 1, hour + 2], [])
+      }
+      :pencil_in => {
+        tab.type("Client", "Pat")
+        tab.click("Pat ({other}@example.com)")
+        tab.click("Pencil them in")
+        ([], ["{other}@example.com"])
+      }
+      :call_off => {
+        tab.click("Call off…")
+        tab.click("Call it off")
+        ([hour], ["{holder}@example.com"])
+      }
+      :tick => {
+        tab.click("Open their file")
+        tab.click("W-2")
+        ([], ["{holder}@example.com"])
+      }
+    }
+
+    expect hours_before.filter(it => not hours_in_book(admin).has(it)) == removed
+    clients = admin.send(Server.clients.list())
+    expect clients.filter(it => not clients_before.has(it)).map(it => it.email) == changed
+  })
+}
+
+fn hours_in_book(staff: TestClient) -> List<Int> {
+  entries_on(staff, 10).map(it => Int(it.time.starts.time.hour))
 }
