@@ -9,7 +9,7 @@ import ./office_clock { OfficeClock }
 import ./state { Slot, State }
 
 pub data Holder { id: Text, name: Text, hold: Hold, progress: Progress }
-pub data Entry { time: ListedTime, has_started: Bool, holder: Holder? }
+pub data Entry { time: ListedTime, accountant_id: Text, has_started: Bool, holder: Holder? }
 pub data Day { key date: time.Date, entries: List<Entry> }
 
 // `days` runs from Monday to Sunday. `lead_days` is what the posting form suggests.
@@ -28,6 +28,7 @@ export query week(staff: Staff, db: State, now: Now, day: time.Date?) -> Week {
     db.slots.all_by(it => it.start).from(clock.start_of(monday)).before(clock.start_of(next_monday))
   entries = in_week.to_list().map(((id, slot)) => Entry {
     time: ListedTime(db, clock, id, slot),
+    accountant_id: slot.accountant_id,
     has_started: slot.starts_at <= now,
     holder: holder(db, staff, now, id, slot),
   })

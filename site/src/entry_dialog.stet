@@ -28,7 +28,7 @@ pub view EntryDialog(entry: Entry, day: Day, on.close) {
         <div><button on.click={on.close()}>"Close"</button></div>
       } else {
         <PencilInForm time={entry.time} on.close={on.close()}/>
-        <RemoveButtons time={entry.time} day={day}/>
+        <RemoveButtons entry={entry} day={day}/>
       }
     </div>
   </dialog.Dialog>
@@ -100,20 +100,20 @@ view PencilInForm(time: ListedTime, on.close) {
   </form>
 }
 
-view RemoveButtons(time: ListedTime, day: Day) {
+view RemoveButtons(entry: Entry, day: Day) {
   live same_day = day.entries
     .filter(
-      it => it.holder is none and not it.has_started and it.time.accountant == time.accountant
+      it => it.holder is none and not it.has_started and it.accountant_id == entry.accountant_id
     )
     .map(it => it.time.id)
 
   <div class="row remove">
-    <button class="small" on.click={await Server.desk.remove_free([time.id])}>
+    <button class="small" on.click={await Server.desk.remove_free([entry.time.id])}>
       "Remove this time"
     </button>
     if @same_day.size > 1 {
       <button class="small" on.click={await Server.desk.remove_free(@same_day)}>
-        "Remove {time.accountant}'s {@same_day.size} free times that day"
+        "Remove {entry.time.accountant}'s {@same_day.size} free times that day"
       </button>
     }
   </div>
