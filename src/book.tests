@@ -5,6 +5,8 @@ import ./appointment { open_with_times, pencil, ready, time_at, unready, until_d
 import ./main { play }
 import ./papers { ask_for_papers, file_of }
 import ./times { entries_on, hours_on }
+import ./people
+import ./desk
 
 with scenarios
 
@@ -70,6 +72,22 @@ test "a past time keeps its client's name after they book again, and isn't count
     tab = admin.open_tab("/book")
     expect tab.texts(css(".entry strong")) == ["ann", "ann"]
     expect tab.texts(css(".tally dd")) == ["0", "0", "0", "1", "1"]
+  })
+}
+
+test "it keeps the name of a client who never accepted their invitation, too" {
+  play(() => {
+    admin = open_with_times(8, 12)
+    admin.send(Server.people.invite("ann", "ann@example.com", :client))
+    ann_id = file_of(admin, "ann").client.id
+    admin.send(Server.desk.pencil_in(time_at(admin, 8), ann_id))
+    wait(216h)
+    admin.send(Server.desk.pencil_in(time_at(admin, 11), ann_id))
+    admin.send(Server.desk.call_off(time_at(admin, 11), ann_id))
+
+    withdrawal = admin.post_call(Server.people.withdraw(ann_id))
+    expect entries_on(admin, 10)[0].holder?.name == "ann"
+    expect withdrawal.contains("Disable their account instead")
   })
 }
 
