@@ -22,6 +22,14 @@ fn State.holder_of(self, slot_id: Str) -> Text? {
   @bookings.find(it => it.slot, slot_id).map(found => found.0)
 }
 
+// Whether any time in the book is theirs, or was.
+fn State.is_in_book(self, client_id: Str) -> Bool {
+  claim result
+    == (@bookings.row(client_id) is not none or any id: Text { @visits.row(id) == client_id })
+
+  @bookings.has(client_id) or @visits.all().values().any(id => id == client_id)
+}
+
 fn State.slot_to_come(self, slot_id: Str, now: Moment) -> Slot {
   slot = @slots.get(slot_id) else fail calls.not_found("That time is no longer in the book.")
   if slot.starts_at <= now { fail calls.invalid("That time has already started.") }

@@ -10,6 +10,12 @@ fn sets_names_properly(before: State, after: State, tx: Tx) -> Bool {
     or after.names.all_changes(before.names, (id, _, _) => id == tx.user_id)
 }
 
+fn keeps_names_in_use(before: State, after: State) -> Bool {
+  after.names.all_changes(before.names, (id, _, name) => {
+    name is not none or not (after.checklists.has(id) or after.is_in_book(id))
+  })
+}
+
 // Everyone gets a name as they join or are invited, so someone who had none is joining now.
 fn lists_clients_properly(before: State, after: State, tx: Tx) -> Bool {
   is_at_least(tx.role, :receptionist)

@@ -30,6 +30,12 @@ pub State is saved_state.Stored {
     )
     proved require kept_names
 
+    kept_named = tx.keeps_rule(
+      "a client keeps their name while they have a list, or any time in the book",
+      keeps_names_in_use(before, after),
+    )
+    proved require kept_named
+
     kept_clients = tx.keeps_rule(
       "only staff decide who is a client, apart from someone who is joining",
       lists_clients_properly(before, after, tx),

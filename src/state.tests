@@ -94,6 +94,19 @@ test "only staff can set someone else's name" {
     == "only staff can set someone else's name"
 }
 
+test "a client keeps their name while they have a list, or any time in the book" {
+  var before = sample_state()
+  before.names.put("gus", "Gus")
+  before.visits.put("last week", "gus")
+  before.bookings.remove("bo")
+  expect broken_rule_from(before, "ada", :admin, db => db.remove_name("cy")) is none
+
+  // Bo has only a list, Flo only a time to come, and Gus only a visit.
+  in_use = each("bo", "flo", "gus")
+  expect broken_rule_from(before, "ada", :admin, db => db.remove_name(in_use))
+    == "a client keeps their name while they have a list, or any time in the book"
+}
+
 test "only staff decide who is a client, apart from someone who is joining" {
   rule = "only staff decide who is a client, apart from someone who is joining"
   expect broken_rule("gus", :client, db => db.add_client("gus", "gus@example.com")) is none
