@@ -47,7 +47,7 @@ The brief is silent on these. Each says what the app does for now.
 - Each update is also mailed to its client, unless their account is disabled. If a mail is held up, it's only sent if it's still true. A mail never names a paper.
 - A complete list stays complete after its appointment, until an accountant clears it for a new year.
 - Disabling a client doesn't free their time. Staff call it off.
-- An invitation can't be withdrawn once its client has a list or a booking.
+- An invitation can't be withdrawn once its client has a list, or a time in the book, even a past one.
 - A time lasts from 10 minutes to eight hours.
 - Up to 1,000 times are posted at once, over at most a year and no more than two years ahead.
 - Posting skips any time that would overlap one of the accountant's own, and any that has passed.

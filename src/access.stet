@@ -39,7 +39,7 @@ pub fn State.email_of(self, _staff: Staff, client_id: Str) -> Text {
 pub fn State.check_is_client(self, staff: Staff, id: Str) { _ = @email_of(staff, id) }
 
 pub fn State.has_file(self, _staff: Staff, id: Str) -> Bool {
-  @checklists.has(id) or @bookings.has(id)
+  @checklists.has(id) or @is_in_book(id)
 }
 
 // A client's affairs are between them and the staff.
