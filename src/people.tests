@@ -54,6 +54,16 @@ test "staff can't give a role, or change their equals or an admin" with scenario
   })
 }
 
+test "nor can they take a role away, by inviting someone again as a client" with scenarios {
+  play(() => {
+    (admin, (max, _)) = (signed_in("admin"), invited("max", :accountant))
+    admin.send(Server.people.invite("rita", "rita@example.com", :receptionist))
+    inviting = Server.people.invite("rita", "rita@example.com", :client)
+    expect max.send(inviting) fails e and e.kind is :forbidden
+    expect admin.send(Server.people.list()).last()?.role == :receptionist
+  })
+}
+
 test "an admin can disable another, even the first, but not themselves" with scenarios {
   play(() => {
     ((ann, ann_id), first) = (invited("ann", :admin), signed_in("admin"))
