@@ -64,6 +64,33 @@ test "nor can they take a role away, by inviting someone again as a client" with
   })
 }
 
+test "whatever they ask for, nobody but an admin changes anyone's role" with scenarios {
+  (own_role, has_accepted) = (each(Role.receptionist, :accountant), each(false, true))
+  play(() => {
+    (admin, (asker, _)) = (signed_in("admin"), invited("asker", own_role))
+    for role in Role.all {
+      if has_accepted {
+        _ = invited("the-{role.name}", role)
+      } else {
+        admin.send(Server.people.invite(role.name, "the-{role.name}@example.com", role))
+      }
+    }
+
+    everyone = admin.send(Server.people.list())
+    for person in everyone {
+      for role in Role.all {
+        for call in [
+          Server.people.invite(person.name, person.email, role),
+          Server.people.set_role(person.id, role),
+        ] {
+          _ = asker.post_call(call)
+          expect admin.send(Server.people.list()).map(it => it.role) == everyone.map(it => it.role)
+        }
+      }
+    }
+  })
+}
+
 test "an admin can disable another, even the first, but not themselves" with scenarios {
   play(() => {
     ((ann, ann_id), first) = (invited("ann", :admin), signed_in("admin"))
