@@ -63,6 +63,9 @@ Invitation is backend.Change {
   fn save(self, staff: Staff, edit db: State, edit tx: Tx) {
     if @role is not :client { state.permit(staff, :run_practice) }
     member = password_reset.invite(edit tx, @email, members.as_staff(staff), database)
+
+    // Someone who is invited again has a role already.
+    if member.role != @role.rank() { state.permit(staff, :run_practice) }
     members.set_role(edit tx, member.id, @role.rank(), members.as_staff(staff), database)
     db.set_name(member.id, @name)
     record_role(edit db, tx, staff, member.id, @role)
