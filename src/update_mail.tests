@@ -157,15 +157,29 @@ test "after an outage, a client is mailed just those updates that are still true
     wait(until_due - 48h)
     told_before = headlines(bo).size
     set_peer("smtp", :down, optional: true)
-    for step in steps { take_step(step, admin, ann, bo) }
+    var always_true = List<Text>()
+    for step in steps {
+      told_so_far = headlines(bo).size
+      take_step(step, admin, ann, bo)
+      always_true.extend(headlines(bo)[told_so_far..])
+      screen_then = bo.send(Server.appointment.mine())
+      always_true.retain(it => agrees_with(screen_then, it))
+    }
 
     since = checkpoint()
     set_peer("smtp", :ok, optional: true)
     wait(1h)
-    screen = bo.send(Server.appointment.mine())
-    expect mailed_headlines(since, "bo").sorted()
-      == headlines(bo)[told_before..].filter(it => agrees_with(screen, it)).sorted()
+    (screen, mailed) = (bo.send(Server.appointment.mine()), mailed_headlines(since, "bo"))
+    true_now = headlines(bo)[told_before..].filter(it => agrees_with(screen, it))
+
+    // One that was untrue for a while is dropped if it happened to be tried then.
+    expect is_among(always_true, mailed) and is_among(mailed, true_now)
   })
+}
+
+// This counts repeats.
+fn is_among(few: [Text], many: [Text]) -> Bool {
+  few.all(line => few.count(it => it == line) <= many.count(it => it == line))
 }
 
 test "while the relay is up, a client is mailed every update" (steps: Steps) {
