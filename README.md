@@ -15,16 +15,17 @@ Open http://127.0.0.1:8081 and sign in. Set up the practice, invite an accountan
 - A client whose list is complete when the change is saved is never displaced.
 - A client is only displaced if papers are missing and due. Their time goes to the client who asked, whose list is complete. They get a later time, and no free one is passed over.
 - Staff can't move a client. They can call an appointment off, and then its time leaves the book and the client has none. Each rule is about one change, so staff can still book that client again afterward, or post the same hour anew.
-- Only a client has a time to come, and no time has two. Only staff decide who is a client, apart from someone who is joining.
+- Only someone on the list of clients has a time to come, and no time has two. Only staff decide who is on that list, apart from someone who is joining. That the list matches people's roles is only tested.
 - A posted time never changes, and an accountant's times never overlap. The time zone is set before any is posted, and stays while any is to come.
-- Nobody books a time that has started, or removes one from the book. Who had it is never removed, and can only be saved as the client who held it.
+- Nobody books a time that has started, or removes one from the book. The book keeps who had it, and their name.
 - When someone else moves a client, books them or calls them off, a notice of just that is saved for them, with the right times. So is one when their list grows, becomes complete or stops being complete.
+- A client is warned at once if their time is open to others, or within two days of it, when someone else gives it to them or when their list goes from no papers missing to some.
 - Every notice is true as it's saved, and is never changed or removed. Only its client marks it as seen.
 - Whenever a client's booking or reminder changes, their next reminder is left set, unless their time has opened. Sending it is only tested.
 - Only staff tick papers, and only an accountant or an admin posts times or changes what's on a list.
 
 ### What a client is sent (src/appointment.stet)
-- They get their own time, the moment at which it opens to others, and each paper on their list with whether it's missing. Their time is called open just when papers are missing and due, and nobody can take it otherwise. The book's function for one held time gives staff the same answer.
+- They get their own time, the moment at which it opens to others, and each paper on their list with whether it's missing. Their time is called open just when papers are missing and due, and nobody can take it otherwise. Staff's view of a held time is worked out to the same answer.
 - They're offered every time that's free or that they may take, and no other.
 
 ### That no client learns who another is (src/privacy.stet)
@@ -47,11 +48,11 @@ Penciling in, taking a time, giving one up, a booking by the desk, calling off a
 
 ## What's only tested
 - Working out due dates on the office's clock, which times a posting makes, and when reminders are sent.
-- The words of each notice, and its mail.
-- Accounts, invitations and roles, and that each role is refused the routes that aren't for it.
+- The words of each notice, that it's mailed, and that a mail which is held up is only sent if it's still true.
+- Accounts and invitations, that only an admin changes a role, and that each role is refused the routes that aren't for it.
 - That joining, signing in and the staff's routes give no client away, by playing a scene with different clients and comparing every reply.
 - That other requests go through, such as posting times or writing a list, and that no request panics.
-- Putting together the staff's week, their list of clients and each file.
+- Putting together the staff's week, their list of clients and each file, and which times a removal takes out.
 - Races, crashes and lost replies.
 - Everything on the page.
 
