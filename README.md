@@ -2,6 +2,10 @@
 
 A tax practice's appointment book. A client pencils in a time, and it becomes firm once the front desk has ticked off every paper on their list. If papers are still missing when they're due, a client who is ready may take the time, and the first client moves to the next free one. NOTES.md has the rules, who may do what, and the questions that the brief left open.
 
+Two things that a practice should know:
+- **Anyone can join and hold a time.** Nobody can take it from them until they're given a list, so give one to each client whom the book flags, or call their time off.
+- **A list counts until it's cleared.** A client with last year's ticks is ready, and can take someone's time. So clear each list for a new year.
+
 ## Starting it
     ADMIN_EMAIL=you@example.com ADMIN_PASSWORD=… stet run --watch
 
