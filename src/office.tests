@@ -1,0 +1,60 @@
+// A practice for scenes that go by the hour. They start at 10:00 on Monday, March 1, and its times
+// are on Thursday, March 4, with papers due five days before. So those are due already.
+import calls { ExportCall }
+import time
+import server/scenarios { TestClient, wait }
+import ../share/posting { Posting }
+import ./appointment { own_time, ready, unready }
+import ./book { Entry }
+import ./people { invited }
+import ./practice { open_practice }
+import ./times { entries_on, hours_on }
+
+pub const monday = 1
+pub const thursday = 4
+
+// Ann and Cy have complete lists, and Bo is missing his W-2.
+pub data Office {
+  admin: TestClient,
+  maxine: TestClient,
+  nadir: TestClient,
+  nadir_id: Text,
+  ann: TestClient,
+  bo: TestClient,
+  cy: TestClient,
+}
+
+// Maxine posts a time at each of these hours.
+pub fn open_office(hours: [Int]) -> Office {
+  admin = open_practice()
+  ((maxine, _), (nadir, nadir_id)) = (invited("maxine", :accountant), invited("nadir", :accountant))
+  for hour in hours { _ = maxine.send(Server.times.post(hour_at(hour))) }
+  (ann, bo, cy) = (ready(admin, "ann"), unready(admin, "bo"), ready(admin, "cy"))
+  wait_until(monday, 10)
+  Office { admin, maxine, nadir, nadir_id, ann, bo, cy }
+}
+
+pub fn hour_at(hour: Int, day: Int = thursday) -> Posting {
+  Posting { ..hours_on(day, hour, hour + 1), lead_days: 5 }
+}
+
+pub fn wait_until(day: Int, hour: Int, minute: Int = 0, second: Int = 0) {
+  first = time.parse("2027-03-01T00:00:00Z") else never
+  wait(first + 24h * (day - 1) + 1h * hour + 1m * minute + 1s * second - Clock.now())
+}
+
+pub fn Office.entry(self, hour: Int, day: Int = thursday) -> Entry {
+  entries_on(@admin, day).first_where(it => it.time.starts.time.hour == hour)
+    else panic("not posted")
+}
+
+pub fn Office.penciling(self, client: TestClient, hour: Int) -> ExportCall<()> {
+  Server.appointment.pencil_in(@entry(hour).time.id, own_time(client)?.id)
+}
+
+pub fn Office.taking(self, client: TestClient, hour: Int) -> ExportCall<()> {
+  Server.appointment.take_over(@entry(hour).time.id, own_time(client)?.id)
+}
+
+pub fn Office.pencil(self, client: TestClient, hour: Int) { client.send(@penciling(client, hour)) }
+pub fn Office.take_over(self, client: TestClient, hour: Int) { client.send(@taking(client, hour)) }
