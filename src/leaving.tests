@@ -1,12 +1,12 @@
 // What becomes of the times of an accountant who leaves.
-import calls { ExportCall }
-import server/scenarios
-import ./appointment { hour_of, hours_offered }
+import server/scenarios { TestClient, kill, start }
+import ./appointment { hour_of, hours_offered, own_time }
 import ./desk
 import ./main { play }
 import ./office { Office, hour_at, open_office }
 import ./papers { file_of }
 import ./people
+import ./roles { Role }
 import ./times
 
 with scenarios
@@ -41,5 +41,76 @@ test "a client isn't moved to see an accountant who has left, until they come ba
     expect (hour_of(ann), hour_of(bo)) == (9, 11)
     admin.send(returning)
     expect hours_offered(office.cy).has(10)
+  })
+}
+
+// ## Whatever happens to their account
+
+type Hour = Int where 9 <= it <= 13
+type Client = ann | bo | cy
+
+type Step =
+  | set_disabled(Bool)
+  | set_role(Role)
+  | restart
+  | pencil_in(Client, Hour)
+  | take_over(Client, Hour)
+  | desk_books(Client, Hour)
+  | give_up(Client)
+
+type Steps = List<Step> where it.size <= 8
+
+fn Office.client(self, client: Client) -> TestClient { [@ann, @bo, @cy][Int(client)] }
+
+// Does this, unless the app refuses it just then.
+fn Office.try_step(self, step: Step) {
+  _ = match step {
+    :set_disabled(is_disabled) =>
+      @admin.post_call(Server.people.set_disabled(@nadir_id, is_disabled))
+    :set_role(role) => @admin.post_call(Server.people.set_role(@nadir_id, role))
+    :restart => {
+      kill()
+      return start([])
+    }
+    :pencil_in(who, hour) => @client(who).post_call(@penciling(@client(who), hour))
+    :take_over(who, hour) => @client(who).post_call(@taking(@client(who), hour))
+    :desk_books(who, hour) => @admin.post_call(
+      Server.desk.pencil_in(@entry(hour).time.id, file_of(@admin, who.name).client.id)
+    )
+    :give_up(who) =>
+      @client(who).post_call(Server.appointment.give_up(own_time(@client(who))?.id else ""))
+  }
+}
+
+// This goes by the accounts, as People shows them.
+fn Office.is_nadir_there(self) -> Bool {
+  @admin.send(Server.people.list())
+    .any(it => it.id == @nadir_id and not it.is_disabled and it.role is :accountant | :admin)
+}
+
+test "an accountant's times are offered and given just while they're there" (
+  role: Role,
+  steps: Steps,
+) {
+  set_time_limit(5m)
+  play(() => {
+    (office, nadirs_hours) = (open_office([9, 11, 13]), [10, 12])
+    for hour in nadirs_hours { _ = office.nadir.send(Server.times.post(hour_at(hour))) }
+    office.pencil(office.bo, 9)
+    for step in [Step.set_role(role)] + steps {
+      holders_before = nadirs_hours.map(hour => office.entry(hour).holder?.id)
+      office.try_step(step)
+      (is_there, offered) = (office.is_nadir_there(), hours_offered(office.cy))
+      for i, hour in nadirs_hours {
+        holder = office.entry(hour).holder?.id
+        if is_there {
+          expect holder is not none or offered.has(hour)
+        } else {
+          expect not offered.has(hour) and (holder is none or holder == holders_before[i])
+        }
+
+        if step is :set_disabled(_) | :set_role(_) { expect holder == holders_before[i] }
+      }
+    }
   })
 }
