@@ -84,7 +84,7 @@ export mutation pencil_in(
 ) {
   claim succeeds
     == ((old db).may_choose(old tx, instead_of)
-      and (old db).is_ahead(time_id, tx.now)
+      and (old db).is_bookable(time_id, tx.now)
       and (old db).is_free_for(time_id, tx.user_id))
   claim if succeeds {
     db.holds(tx.user_id, time_id) and db.rebooks_only(old db, tx.user_id)
@@ -102,7 +102,7 @@ export mutation take_over(
 ) {
   claim succeeds
     == ((old db).may_choose(old tx, instead_of)
-      and (old db).is_ahead(time_id, tx.now)
+      and (old db).is_bookable(time_id, tx.now)
       and ((old db).is_free_for(time_id, tx.user_id)
         or (old db).may_take(tx.user_id, time_id, tx.now)))
   claim if succeeds { db.holds(tx.user_id, time_id) }

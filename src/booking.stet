@@ -36,6 +36,15 @@ fn State.slot_to_come(self, slot_id: Str, now: Moment) -> Slot {
   slot
 }
 
+fn State.bookable_slot(self, slot_id: Str, now: Moment) -> Slot {
+  slot = @slot_to_come(slot_id, now)
+  if @is_withheld(slot) {
+    fail calls.invalid("That time's accountant has left. Please choose another.")
+  }
+
+  slot
+}
+
 // `instead_of` is the time that the client's screen showed as theirs, so that a screen that's out
 // of date can't give up one that they haven't seen.
 fn State.check_chooser(self, tx: Tx, instead_of: Str?) {
@@ -66,7 +75,7 @@ fn State.release(edit self, client_id: Str, now: Moment) {
 
 pub fn State.pencil_in(edit self, tx: Tx, slot_id: Str, instead_of: Str?) {
   @check_chooser(tx, instead_of)
-  _ = @slot_to_come(slot_id, tx.now)
+  _ = @bookable_slot(slot_id, tx.now)
   if @holder_of(slot_id) is some(holder_id) and holder_id != tx.user_id {
     fail calls.invalid("Someone has just booked that time. Please choose another.")
   }
@@ -84,15 +93,14 @@ pub fn State.give_up(edit self, tx: Tx, slot_id: Str) {
 
 // ## At the desk
 
-fn State.free_slot(self, slot_id: Str, now: Moment) -> Slot {
-  slot = @slot_to_come(slot_id, now)
+fn State.check_not_held(self, slot_id: Str) {
   if @holder_of(slot_id) is not none { fail calls.invalid("A client has just booked that time.") }
-  slot
 }
 
 pub fn State.pencil_in_for(edit self, staff: Staff, edit tx: Tx, slot_id: Str, client_id: Str) {
   @check_is_client(staff, client_id)
-  slot = @free_slot(slot_id, tx.now)
+  slot = @bookable_slot(slot_id, tx.now)
+  @check_not_held(slot_id)
   if @held_by(client_id, tx.now) is not none {
     fail calls.invalid("They already have a time, and only they can change it.")
   }
@@ -123,7 +131,8 @@ pub fn State.remove_free(edit self, _staff: Staff, tx: Tx, slot_ids: [Text]) {
           and (old self).holder_of(id) is none)
     }
 
-    _ = @free_slot(slot_id, tx.now)
+    _ = @slot_to_come(slot_id, tx.now)
+    @check_not_held(slot_id)
     @slots.remove(slot_id)
   }
 }

@@ -18,12 +18,13 @@ pub spec fn State.has_same_file(self, other: State, client_id: Str) -> Bool {
     }
 }
 
-// Of each time, anyone may know whom it's with, whether another client holds it, and whether it's
-// open.
+// Of each time, anyone may know whom it's with and whether they're still there, whether another
+// client holds it, and whether it's open.
 pub spec fn State.has_same_book(self, other: State, viewer_id: Str, now: Moment) -> Bool {
   @practice == other.practice and identical(@slots, other.slots) and every id: Text {
     if @slots.row(id) is some(slot) {
       @names.row(slot.accountant_id) == other.names.row(slot.accountant_id)
+        and @has_accountant(slot) == other.has_accountant(slot)
         and @is_free_for(id, viewer_id) == other.is_free_for(id, viewer_id)
         and @is_open(id, now) == other.is_open(id, now)
     }

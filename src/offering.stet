@@ -25,7 +25,7 @@ fn State.offers_for(self, user_id: Str, now: Moment) -> List<Offer> {
   }
 
   to_come = times_to_come(@slots, now)
-  last_free = to_come.last_where(((id, _)) => @is_free_after_taking(id, user_id))
+  last_free = to_come.last_where(((id, _)) => @is_spare_after_taking(id, user_id))
   room_until = last_free.map(((_, slot)) => slot.starts_at) else now
   prove every (_, slot) in to_come {
     (slot.starts_at < room_until) == @has_room_after(slot.starts_at, user_id)
@@ -70,7 +70,9 @@ fn times_to_come(
 // `can_move_holder` says that the client who asks is ready, and that a later time is free.
 fn State.offer_of(self, slot_id: Str, slot: Slot, now: Moment, can_move_holder: Bool) -> Offer? {
   claim result
-    == if not @is_held(slot_id) {
+    == if not @has_accountant(slot) {
+      none
+    } else if not @is_held(slot_id) {
       some(Offer { slot_id, slot, is_held: false })
     } else if can_move_holder and @is_open(slot_id, now) {
       some(Offer { slot_id, slot, is_held: true })
@@ -80,6 +82,7 @@ fn State.offer_of(self, slot_id: Str, slot: Slot, now: Moment, can_move_holder: 
 
   proved require @slots.row(slot_id) == slot
 
+  if @is_withheld(slot) { return none }
   holder_id = @holder_of(slot_id) else return Offer { slot_id, slot, is_held: false }
   may_take = can_move_holder and slot.is_due(now) and @standing_of(holder_id) is :missing
   if may_take { Offer { slot_id, slot, is_held: true } } else { none }

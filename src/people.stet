@@ -8,6 +8,7 @@ import calls
 import server/backend { After, Staff, Tx, User }
 import server/members
 import server/password_reset
+import server/rules
 import ./account { UserName }
 import ./account_mail
 import ./roles
@@ -24,6 +25,14 @@ pub fn add_first_admin() {
     Role.admin.rank(),
     (draft, admin) => { draft.state.add_name(admin.id, "Admin") },
   )
+}
+
+// Run at each start. It covers the first admin, and accounts that an earlier build saved or
+// changed.
+pub fn record_accountants() {
+  database.change(rules.no_caller(), (db, tx) => {
+    for member in tx.members.list().items { db.record_if_accountant(tx, member.id) }
+  })
 }
 
 pub data Person {
@@ -81,6 +90,7 @@ export mutation withdraw(staff: Staff, edit db: State, edit tx: Tx, id: Text) {
 
   db.remove_name(id)
   db.remove_client(id)
+  db.record_if_accountant(tx, id)
 }
 
 export mutation set_role(staff: Staff, edit db: State, edit tx: Tx, id: Text, role: Role) {
@@ -97,12 +107,13 @@ fn record_role(edit db: State, tx: Tx, staff: Staff, id: Str, role: Role) {
 
   member = tx.members.get(id) else fail calls.not_found()
   if role is :client { db.add_client(id, member.name) } else { db.remove_client(id) }
+  db.record_if_accountant(tx, id)
 }
 
 // For someone who has left. They're signed out and can't sign in, and their rows stay.
 export mutation set_disabled(
   staff: Staff,
-  edit _db: State,
+  edit db: State,
   edit tx: Tx,
   id: Text,
   is_disabled: Bool,
@@ -112,4 +123,6 @@ export mutation set_disabled(
   } else {
     members.enable(edit tx, id, members.as_staff(staff), database)
   }
+
+  db.record_if_accountant(tx, id)
 }

@@ -30,6 +30,12 @@ fn keeps_clients_with_files(before: State, after: State, tx: Tx) -> Bool {
   })
 }
 
+fn lists_accountants_properly(before: State, after: State, tx: Tx) -> Bool {
+  after.accountants.all_changes(before.accountants, (id, _, row) => {
+    (row is not none) == is_working_accountant(tx, id)
+  })
+}
+
 fn sets_practice_properly(before: State, after: State, tx: Tx) -> Bool {
   is_at_least(tx.role, :admin) or after.practice == before.practice
 }
@@ -102,6 +108,14 @@ fn books_ahead(before: State, after: State, tx: Tx) -> Bool {
     before.bookings,
     it => it.slot_id,
     id => after.is_to_come(id, tx.now),
+  )
+}
+
+fn books_with_an_accountant(before: State, after: State) -> Bool {
+  after.bookings.all_new_values(
+    before.bookings,
+    it => it.slot_id,
+    id => after.slots.get(id) is some(slot) and not after.is_withheld(slot),
   )
 }
 
@@ -192,7 +206,9 @@ fn gives_the_next_free_time(before: State, after: State, tx: Tx) -> Bool {
 
 spec fn State.has_none_free(self, from: Moment, until: Moment) -> Bool {
   every id: Text {
-    if @slots.row(id) is some(slot) and from < slot.starts_at < until { @is_held(id) }
+    if @slots.row(id) is some(slot) and from < slot.starts_at < until and @has_accountant(slot) {
+      @is_held(id)
+    }
   }
 }
 
@@ -204,7 +220,9 @@ fn State.is_full_between(self, from: Moment, until: Moment) -> Bool {
     between.has(id) == (@slots.row(id) is some(slot) and from < slot.starts_at < until)
   }
 
-  between.all(id => @holder_of(id) is not none)
+  between.all(
+    id => @holder_of(id) is not none or (@slots.get(id) is some(slot) and @is_withheld(slot))
+  )
 }
 
 fn keeps_staff_from_moving(before: State, after: State, tx: Tx) -> Bool {

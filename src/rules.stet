@@ -15,6 +15,7 @@ pub State is saved_state.Stored {
       practice: _,
       names: _,
       clients: _,
+      accountants: _,
       slots: _,
       checklists: _,
       bookings: _,
@@ -47,6 +48,12 @@ pub State is saved_state.Stored {
       keeps_clients_with_files(before, after, tx),
     )
     proved require kept_files
+
+    kept_accountants = tx.keeps_rule(
+      "the list of accountants only changes to agree with their accounts",
+      lists_accountants_properly(before, after, tx),
+    )
+    proved require kept_accountants
 
     kept_practice = tx.keeps_rule(
       "only an admin can set up the practice",
@@ -84,6 +91,12 @@ pub State is saved_state.Stored {
     kept_to_come =
       tx.keeps_rule("nobody books a time that has started", books_ahead(before, after, tx))
     proved require kept_to_come
+
+    kept_withheld = tx.keeps_rule(
+      "nobody newly gets a time whose accountant has left",
+      books_with_an_accountant(before, after),
+    )
+    proved require kept_withheld
 
     kept_past = tx.keeps_rule(
       "a time that has started stays in the book, with its client",

@@ -60,9 +60,10 @@ pub BookingIndexes is store.Indexes<Text, Booking> {
 }
 
 pub type State {
-  pub practice: Practice? = none,                    // It's none until an admin has set it up.
-  names: store.Table<Text, Name> = store.Table(),    // by user id
-  clients: store.Table<Text, Text> = store.Table(),  // each client's email address, by their id
+  pub practice: Practice? = none,                      // It's none until an admin has set it up.
+  names: store.Table<Text, Name> = store.Table(),      // by user id
+  clients: store.Table<Text, Text> = store.Table(),    // each client's email address, by their id
+  accountants: store.Table<Text, ()> = store.Table(),  // the ids of those who are still there
   pub slots: store.Table<Text, Slot, store.InMemory, SlotIndexes> = store.Table(),
   pub checklists: store.Table<Text, Private<List<Paper>>> = store.Table(),  // by client id
 
@@ -85,6 +86,24 @@ pub State is store.Tables
 // records that here too.
 pub fn State.add_client(edit self, id: Str, email: Str) { @clients.put(id, email) }
 pub fn State.remove_client(edit self, id: Str) { @clients.remove(id) }
+
+// Likewise, whatever changes an account's role, or disables or enables it, then calls this.
+pub fn State.record_if_accountant(edit self, tx: Tx, id: Str) {
+  if is_working_accountant(tx, id) { @accountants.put(id, ()) } else { @accountants.remove(id) }
+}
+
+fn is_working_accountant(tx: Tx, id: Str) -> Bool {
+  tx.members.get(id) is some(member)
+    and not member.disabled
+    and is_at_least(member.role, :accountant)
+}
+
+// While a time's accountant has left, nobody newly gets it.
+pub fn State.is_withheld(self, slot: Slot) -> Bool {
+  claim result == not @has_accountant(slot)
+
+  not @accountants.has(slot.accountant_id)
+}
 
 pub fn State.add_name(edit self, id: Str, name: Name) { @names.insert(id, name) }
 pub fn State.set_name(edit self, id: Str, name: Name) { @names.put(id, name) }

@@ -15,7 +15,7 @@ fn slot_in(wait: Duration) -> Slot {
   }
 }
 
-// Ann and Di are ready, Bo and Ed have papers missing, and Cy and Flo have no list.
+// Ann and Di are ready, Bo and Ed have papers missing, and Cy and Flo have no list. Nadir has left.
 fn sample_state() -> State {
   var db = State { practice: Practice { name: "Reed", contact: "", zone: "UTC" } }
   for id in ["ann", "bo", "cy", "di", "ed", "flo"] {
@@ -24,6 +24,7 @@ fn sample_state() -> State {
   }
 
   db.names.put("max", "Max")
+  db.accountants.put("max", ())
   db.slots.put("last week", slot_in(-168h))
   db.slots.put("yesterday", slot_in(-24h))
   db.slots.put("tomorrow", slot_in(24h))
@@ -33,6 +34,7 @@ fn sample_state() -> State {
   db.slots.put("in two hours", slot_in(2h))
   db.slots.put("in two days", slot_in(48h))
   db.slots.put("not yet due", slot_in(72h + 1ms))
+  db.slots.put("nadir's", Slot { ..slot_in(100h), accountant_id: "nadir" })
   book(edit db, "ann", "yesterday")
   book(edit db, "di", "in two days")
   book(edit db, "ed", "not yet due")
@@ -123,6 +125,13 @@ test "only an admin can take a client who has a file off the list of clients" {
   with_file = each("ann", "flo")
   expect broken_rule("max", :accountant, db => db.remove_client(with_file))
     == "only an admin can take a client who has a file off the list of clients"
+}
+
+// A test's Tx has no accounts, so nobody here is really an accountant.
+test "the list of accountants only changes to agree with their accounts" {
+  expect broken_rule("ada", :admin, db => db.accountants.remove("max")) is none
+  expect broken_rule("ada", :admin, db => db.accountants.put("bo", ()))
+    == "the list of accountants only changes to agree with their accounts"
 }
 
 test "only an admin can set up the practice" {
@@ -219,6 +228,12 @@ test "nobody books a time that has started" {
   expect broken_rule("cy", :client, db => book(edit db, "cy", "next week")) is none
   slot_id = each("last week", "unknown")
   expect broken_rule("cy", :client, db => book(edit db, "cy", slot_id)) == rule
+}
+
+test "nobody newly gets a time whose accountant has left" {
+  rule = "nobody newly gets a time whose accountant has left"
+  expect broken_rule("cy", :client, db => book(edit db, "cy", "nadir's")) == rule
+  expect broken_rule("ann", :client, db => displace(edit db, "ann", "bo", "nadir's")) == rule
 }
 
 test "a time that has started stays in the book, with its client" {
@@ -330,16 +345,18 @@ test "removing a client's time is no way to move them" {
 
 // A time in a generated book. There are few hours, so that times often tie, and some have started.
 type Hours = Int where -1 <= it <= 3
-data Line { starts_in: Hours, is_due: Bool, holder: Standing? }
+data Line { starts_in: Hours, is_due: Bool, is_withheld: Bool, holder: Standing? }
 
 // Line i is the time "i", held by the client "i". The taker is the client "0".
 fn state_of(lines: [Line], taker: Standing) -> State {
   var db = State {}
   db.add_client("0", "taker@example.com")
+  db.accountants.put("max", ())
   for i, line in lines {
     id = "{i}"
     opens_at = if line.is_due { now } else { now + 1ms }
-    db.slots.put(id, Slot { ..slot_in(1h * line.starts_in), opens_at })
+    accountant_id = if line.is_withheld { "nadir" } else { "max" }
+    db.slots.put(id, Slot { ..slot_in(1h * line.starts_in), accountant_id, opens_at })
     standing = line.holder else continue
     book(edit db, id, id)
     give_list(edit db, id, papers_for(standing))
@@ -364,9 +381,10 @@ fn model_move(lines: [Line], taker: Standing, i: Int) -> Int? {
     return none
   }
 
+  if line.is_withheld { return none }
   var best: Int? = none
   for j, other in lines {
-    is_free = other.holder is none or j == 0
+    is_free = (other.holder is none or j == 0) and not other.is_withheld
     if is_free and other.starts_in > line.starts_in { best = min(other.starts_in, best else 99) }
   }
 

@@ -12,22 +12,21 @@ fn State.standing_of(self, client_id: Str) -> Standing {
   checklist.standing(@saved_papers(client_id))
 }
 
-fn State.is_free_after_taking(self, slot_id: Str, taker_id: Str) -> Bool {
-  claim result == @is_free_for(slot_id, taker_id)
+fn State.is_spare_after_taking(self, slot_id: Str, taker_id: Str) -> Bool {
+  claim result == @is_spare(slot_id, taker_id)
 
-  @holder_of(slot_id) is not some(holder_id) or holder_id == taker_id
+  slot = @slots.get(slot_id) else return false
+  not @is_withheld(slot) and (@holder_of(slot_id) is not some(holder_id) or holder_id == taker_id)
 }
 
 fn State.next_free(self, later_than: Moment, taker_id: Str) -> Text? {
   claim if result is some(id) {
-    @slots.row(id) is some(next) and next.starts_at > later_than and @is_free_for(id, taker_id)
+    @slots.row(id) is some(next) and next.starts_at > later_than and @is_spare(id, taker_id)
   }
 
   // No free time is passed over.
   claim every id: Text {
-    if @slots.row(id) is some(other)
-        and other.starts_at > later_than
-        and @is_free_for(id, taker_id) {
+    if @slots.row(id) is some(other) and other.starts_at > later_than and @is_spare(id, taker_id) {
       result is some(found)
         and @slots.row(found) is some(next)
         and next.starts_at <= other.starts_at
@@ -39,9 +38,9 @@ fn State.next_free(self, later_than: Moment, taker_id: Str) -> Text? {
     if @slots.row(id) is some(slot) and slot.starts_at > later_than { later.has(id) }
   }
 
-  position = try later.find_where(id => @is_free_after_taking(id, taker_id))
+  position = try later.find_where(id => @is_spare_after_taking(id, taker_id))
   prove every i in 0..later.size {
-    if @is_free_for(later[i], taker_id) {
+    if @is_spare(later[i], taker_id) {
       @slots.row(later[position]) is some(next)
         and @slots.row(later[i]) is some(other)
         and next.starts_at <= other.starts_at
@@ -107,13 +106,14 @@ pub fn State.take_over(edit self, edit tx: Tx, slot_id: Str, instead_of: Str?) {
   }
 
   @check_chooser(tx, instead_of)
-  slot = @slot_to_come(slot_id, tx.now)
+  slot = @bookable_slot(slot_id, tx.now)
   if @holder_of(slot_id) is some(holder_id) and holder_id != tx.user_id {
     move = @plan_move(tx.user_id, holder_id, slot, tx.now)
     prove every id: Text {
       if @slots.row(id) is some(other)
           and @slots.row(move.to_slot_id) is some(given)
-          and slot.starts_at < other.starts_at < given.starts_at {
+          and slot.starts_at < other.starts_at < given.starts_at
+          and @has_accountant(other) {
         any client_id: Text {
           client_id != tx.user_id and @bookings.row(client_id)?.slot_id == id
         }

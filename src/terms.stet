@@ -45,8 +45,17 @@ pub spec fn State.is_ahead(self, slot_id: Str, now: Moment) -> Bool {
   @slots.row(slot_id) is some(slot) and now < slot.starts_at
 }
 
+// Whoever posted the time is still there.
+pub spec fn State.has_accountant(self, slot: Slot) -> Bool {
+  @accountants.row(slot.accountant_id) is not none
+}
+
+pub spec fn State.is_bookable(self, slot_id: Str, now: Moment) -> Bool {
+  @slots.row(slot_id) is some(slot) and now < slot.starts_at and @has_accountant(slot)
+}
+
 pub spec fn State.is_free(self, slot_id: Str, now: Moment) -> Bool {
-  @is_ahead(slot_id, now) and not @is_held(slot_id)
+  @is_bookable(slot_id, now) and not @is_held(slot_id)
 }
 
 pub spec fn State.is_open(self, slot_id: Str, now: Moment) -> Bool {
@@ -54,16 +63,21 @@ pub spec fn State.is_open(self, slot_id: Str, now: Moment) -> Bool {
     and any id: Text { @holds(id, slot_id) and @hold_on(id, slot, now) is :open }
 }
 
+// A displaced client could be given this time, if it suits them.
+pub spec fn State.is_spare(self, slot_id: Str, taker_id: Str) -> Bool {
+  @slots.row(slot_id) is some(slot) and @has_accountant(slot) and @is_free_for(slot_id, taker_id)
+}
+
 pub spec fn State.has_room_after(self, later_than: Moment, taker_id: Str) -> Bool {
   any id: Text {
-    @slots.row(id) is some(slot) and slot.starts_at > later_than and @is_free_for(id, taker_id)
+    @slots.row(id) is some(slot) and slot.starts_at > later_than and @is_spare(id, taker_id)
   }
 }
 
 // The brief's rule for taking another client's time.
 pub spec fn State.may_take(self, taker_id: Str, slot_id: Str, now: Moment) -> Bool {
   @slots.row(slot_id) is some(slot)
-    and now < slot.starts_at
+    and @is_bookable(slot_id, now)
     and @is_ready(taker_id)
     and @has_room_after(slot.starts_at, taker_id)
     and @is_open(slot_id, now)
