@@ -9,7 +9,16 @@ import ./office_clock { OfficeClock }
 import ./state { Slot, State }
 
 pub data Holder { id: Text, name: Text, hold: Hold, progress: Progress }
-pub data Entry { time: ListedTime, accountant_id: Text, has_started: Bool, holder: Holder? }
+
+// `is_withheld` marks a time to come whose accountant has left.
+pub data Entry {
+  time: ListedTime,
+  accountant_id: Text,
+  has_started: Bool,
+  is_withheld: Bool,
+  holder: Holder?,
+}
+
 pub data Day { key date: time.Date, entries: List<Entry> }
 
 // `days` runs from Monday to Sunday. `lead_days` is what the posting form suggests.
@@ -30,6 +39,7 @@ export query week(staff: Staff, db: State, now: Now, day: time.Date?) -> Week {
     time: ListedTime(db, clock, id, slot),
     accountant_id: slot.accountant_id,
     has_started: slot.starts_at <= now,
+    is_withheld: now < slot.starts_at and db.is_withheld(slot),
     holder: holder(db, staff, now, id, slot),
   })
 

@@ -1,9 +1,10 @@
 // What becomes of the times of an accountant who leaves.
+import test_tabs { css }
 import server/scenarios { TestClient, kill, start }
 import ./appointment { hour_of, hours_offered, own_time }
 import ./desk
 import ./main { play }
-import ./office { Office, hour_at, open_office }
+import ./office { Office, hour_at, open_office, thursday, wait_until }
 import ./papers { file_of }
 import ./people
 import ./roles { Role }
@@ -34,13 +35,61 @@ test "a client isn't moved to see an accountant who has left, until they come ba
 
     office.pencil(bo, 9)
     admin.send(leaving)
-    expect hours_offered(ann) == [9, 11]
+    expect hours_offered(ann) == [9, 11] and office.entry(10).is_withheld
     booking = Server.desk.pencil_in(office.entry(10).time.id, file_of(admin, "ann").client.id)
     expect admin.send(booking) fails e and e.message.contains("accountant has left")
     office.take_over(ann, 9)
     expect (hour_of(ann), hour_of(bo)) == (9, 11)
     admin.send(returning)
     expect hours_offered(office.cy).has(10)
+  })
+}
+
+test "a client keeps such a time, and nobody can take it or be moved into it" {
+  play(() => {
+    office = shared_morning()
+    Office { admin, ann, bo, cy, .. } = office
+    office.pencil(bo, 10)
+    admin.send(Server.people.set_disabled(office.nadir_id, true))
+    expect hour_of(bo) == 10 and hours_offered(ann) == [9, 11]
+    expect office.take_over(ann, 10) fails e and e.message.contains("accountant has left")
+
+    // Nor does it count as free when it's the taker's own.
+    admin.send(Server.people.set_disabled(office.nadir_id, false))
+    for (client, hour) in [(bo, 9), (ann, 10), (cy, 11)] { office.pencil(client, hour) }
+    admin.send(Server.people.set_disabled(office.nadir_id, true))
+    expect hours_offered(ann) == []
+    expect office.take_over(ann, 9) fails e and e.message.contains("no later one")
+  })
+}
+
+test "the book marks those times, free or held, and the desk can clear them away" with test_tabs {
+  play(() => {
+    office = shared_morning()
+    for hour in [12, 13] { _ = office.nadir.send(Server.times.post(hour_at(hour))) }
+    office.pencil(office.bo, 10)
+    office.admin.send(Server.people.set_disabled(office.nadir_id, true))
+    tab = office.admin.open_tab("/book")
+    expect tab.texts(css(".entry:has(.left) time")) == ["10:00 AM", "12:00 PM", "1:00 PM"]
+    expect tab.texts(css(".tally dt")).reversed()[..2] == ["Withheld", "Free"]
+    expect tab.texts(css(".tally dd")).reversed()[..2] == ["2", "2"]
+
+    tab.click(css(".entry", showing: "12:00 PM"))
+    expect tab.has_text(css("dialog"), "nadir has left") and not tab.is_visible("Pencil them in")
+    tab.click("Remove nadir's 2 free times that day")
+    tab.click(css(".entry", showing: "10:00 AM"))
+    tab.click("Call off…")
+    tab.click("Call it off")
+    expect tab.texts(css(".entry time")) == ["9:00 AM", "11:00 AM"]
+  })
+}
+
+test "it doesn't mark a time that has started" {
+  play(() => {
+    office = shared_morning()
+    wait_until(thursday, 10)
+    office.admin.send(Server.people.set_disabled(office.nadir_id, true))
+    expect not office.entry(10).is_withheld
   })
 }
 
@@ -103,6 +152,7 @@ test "an accountant's times are offered and given just while they're there" (
       (is_there, offered) = (office.is_nadir_there(), hours_offered(office.cy))
       for i, hour in nadirs_hours {
         holder = office.entry(hour).holder?.id
+        expect office.entry(hour).is_withheld == not is_there
         if is_there {
           expect holder is not none or offered.has(hour)
         } else {

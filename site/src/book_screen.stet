@@ -97,6 +97,7 @@ view DayColumn(day: Day, is_today: Bool) {
 // Counts the week's times that are still to come.
 view Tally(week: Week) {
   live to_come = week.days.flat_map(day => day.entries).filter(entry => not entry.has_started)
+  live withheld = @to_come.count(it => it.holder is none and it.is_withheld)
 
   <dl class="tally">
     for hold in [Hold.firm, Hold.penciled, Hold.open, Hold.awaiting_list] {
@@ -104,6 +105,7 @@ view Tally(week: Week) {
         <dt><HoldBadge hold={hold}/></dt><dd>{@to_come.count(it => it.holder?.hold == hold)}</dd>
       </div>
     }
-    <div><dt>"Free"</dt><dd>{@to_come.count(it => it.holder is none)}</dd></div>
+    <div><dt>"Free"</dt><dd>{@to_come.count(it => it.holder is none and not it.is_withheld)}</dd></div>
+    if @withheld > 0 { <div><dt>"Withheld"</dt><dd>{@withheld}</dd></div> }
   </dl>
 }

@@ -7,3 +7,4 @@
 .line time { font-size: .8125rem; font-weight: 600; white-space: nowrap }
 .line small { overflow: hidden; color: var(--muted-foreground); text-overflow: ellipsis; white-space: nowrap }
 .line .count { flex: none }
+.left { display: flex; align-items: center; gap: .3rem; font-weight: 600 }

@@ -1,4 +1,5 @@
 // One time in the staff's book.
+import icons { Icon }
 import locale
 import ../../src/book { Entry }
 import ./holds { HoldBadge }
@@ -28,8 +29,11 @@ pub view EntryCard(entry: Entry, ...button) {
       }
     } else {
       <span class="muted">
-        if entry.has_started { "Not booked" } else { "Free" }
+        if entry.has_started { "Not booked" } else if entry.is_withheld { "Withheld" } else { "Free" }
       </span>
+    }
+    if entry.is_withheld {
+      <small class="left danger"><Icon name={icons.user_x}/>"Accountant has left"</small>
     }
   </button>
 }

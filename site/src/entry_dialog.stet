@@ -21,13 +21,22 @@ pub view EntryDialog(entry: Entry, day: Day, on.close) {
           "{entry.time.minutes} minutes with {entry.time.accountant}. Papers due {dates.day_and_time(entry.time.opens)}."
         </p>
       </hgroup>
+      if entry.is_withheld {
+        <p class="alert warning">
+          "{entry.time.accountant} has left, so nobody new can have this time unless they come back."
+        </p>
+      }
       if entry.holder is some(holder) {
         <HeldTime entry={entry} holder={holder} key={holder.id} on.close={on.close()}/>
       } else if entry.has_started {
         <p>"Nobody booked this time."</p>
         <div><button on.click={on.close()}>"Close"</button></div>
       } else {
-        <PencilInForm time={entry.time} on.close={on.close()}/>
+        if entry.is_withheld {
+          <div><button on.click={on.close()}>"Close"</button></div>
+        } else {
+          <PencilInForm time={entry.time} on.close={on.close()}/>
+        }
         <RemoveButtons entry={entry} day={day}/>
       }
     </div>
