@@ -49,8 +49,8 @@ pub proof fn same_book_offers_the_same(a: State, b: State, user: User, now: Mome
   }
 
   prove every id: Text { a.is_free(id, now) == b.is_free(id, now) }
-  prove every at: Moment {
-    a.has_room_after(at, user.id) == b.has_room_after(at, user.id)
+  prove every lost: Slot {
+    a.has_room_for(lost, user.id) == b.has_room_for(lost, user.id)
   }
 
   prove every id: Text { a.may_take(user.id, id, now) == b.may_take(user.id, id, now) }

@@ -13,8 +13,8 @@ spec fn State.fair_offer(self, user_id: Str, slot_id: Str, slot: Slot, now: Mome
 // The free times, and those that this user could take, earliest first.
 pub fn State.offers(self, user: User, now: Moment) -> List<Offer> { @offers_for(user.id, now) }
 
-// Asking `plan_move` about each time would search the book over and over, so this finds the last
-// free one once. The claims of both are about `may_take`, so the two agree.
+// Asking `plan_move` about each time would search the book over and over, so this picks out the
+// best spare ones once. The claims of both are about `may_take`, so the two agree.
 fn State.offers_for(self, user_id: Str, now: Moment) -> List<Offer> {
   claim result
     == times_to_come(@slots, now).filter_map(((id, slot)) => @fair_offer(user_id, id, slot, now))
@@ -25,10 +25,9 @@ fn State.offers_for(self, user_id: Str, now: Moment) -> List<Offer> {
   }
 
   to_come = times_to_come(@slots, now)
-  last_free = to_come.last_where(((id, _)) => @is_spare_after_taking(id, user_id))
-  room_until = last_free.map(((_, slot)) => slot.starts_at) else now
+  spares = @best_spares(to_come, user_id)
   prove every (_, slot) in to_come {
-    (slot.starts_at < room_until) == @has_room_after(slot.starts_at, user_id)
+    (any spare in spares { spare.could_replace(slot) }) == @has_room_for(slot, user_id)
   }
 
   is_ready = @standing_of(user_id) is :complete
@@ -41,11 +40,24 @@ fn State.offers_for(self, user_id: Str, now: Moment) -> List<Offer> {
       }
     }
 
-    can_move_holder = is_ready and slot.starts_at < room_until
+    can_move_holder =
+      is_ready and spares.any(it => it.starts_at > slot.starts_at and it.length() >= slot.length())
     if @offer_of(slot_id, slot, now, can_move_holder) is some(offer) { offers.push(offer) }
   }
 
   offers
+}
+
+// The last spare time of each length, unless a longer one comes later still. If any time would do
+// for a displaced client, one of these few does.
+fn State.best_spares(self, to_come: [(Text, Slot)], taker_id: Str) -> List<Slot> {
+  var best = List<Slot>()
+  for (slot_id, slot) in reverse to_come {
+    is_longest = best.all(it => it.length() < slot.length())
+    if is_longest and @is_spare_after_taking(slot_id, taker_id) { best.push(slot) }
+  }
+
+  best
 }
 
 // This takes only the table, so that a proof can see that nothing else decides the order of ties.
@@ -67,7 +79,8 @@ fn times_to_come(
   slots.all_by(it => it.start).after(now).to_list()
 }
 
-// `can_move_holder` says that the client who asks is ready, and that a later time is free.
+// `can_move_holder` says that the client who asks is ready, and that the holder has a time to go
+// to.
 fn State.offer_of(self, slot_id: Str, slot: Slot, now: Moment, can_move_holder: Bool) -> Offer? {
   claim result
     == if not @has_accountant(slot) {

@@ -197,32 +197,43 @@ fn gives_a_later_time(before: State, after: State, tx: Tx) -> Bool {
   })
 }
 
-fn gives_the_next_free_time(before: State, after: State, tx: Tx) -> Bool {
+fn gives_as_long_a_time(before: State, after: State, tx: Tx) -> Bool {
   all_displaced(before, after, tx, (id, lost) => {
-    held = after.held_by(id, tx.now) else return false
-    after.is_full_between(lost.slot.starts_at, held.slot.starts_at)
+    given = (after.held_by(id, tx.now) else return false).slot
+    given.ends_at - given.starts_at >= lost.slot.ends_at - lost.slot.starts_at
   })
 }
 
-spec fn State.has_none_free(self, from: Moment, until: Moment) -> Bool {
+fn gives_the_next_free_time(before: State, after: State, tx: Tx) -> Bool {
+  all_displaced(before, after, tx, (id, lost) => {
+    held = after.held_by(id, tx.now) else return false
+    after.is_full_between(lost.slot, held.slot.starts_at)
+  })
+}
+
+spec fn State.has_none_free(self, lost: Slot, until: Moment) -> Bool {
   every id: Text {
-    if @slots.row(id) is some(slot) and from < slot.starts_at < until and @has_accountant(slot) {
+    if @slots.row(id) is some(slot)
+        and slot.could_replace(lost)
+        and slot.starts_at < until
+        and @has_accountant(slot) {
       @is_held(id)
     }
   }
 }
 
-fn State.is_full_between(self, from: Moment, until: Moment) -> Bool {
-  claim result == @has_none_free(from, until)
+fn State.is_full_between(self, lost: Slot, until: Moment) -> Bool {
+  claim result == @has_none_free(lost, until)
 
-  between = @slots.all_by(it => it.start).after(from).before(until).keys()
+  between = @slots.all_by(it => it.start).after(lost.starts_at).before(until).keys()
   prove every id: Text {
-    between.has(id) == (@slots.row(id) is some(slot) and from < slot.starts_at < until)
+    between.has(id) == (@slots.row(id) is some(slot) and lost.starts_at < slot.starts_at < until)
   }
 
-  between.all(
-    id => @holder_of(id) is not none or (@slots.get(id) is some(slot) and @is_withheld(slot))
-  )
+  between.all(id => {
+    slot = @slots.get(id) else return true
+    @holder_of(id) is not none or @is_withheld(slot) or slot.length() < lost.length()
+  })
 }
 
 fn keeps_staff_from_moving(before: State, after: State, tx: Tx) -> Bool {

@@ -134,8 +134,14 @@ pub State is saved_state.Stored {
     )
     proved require kept_later
 
+    kept_length = tx.keeps_rule(
+      "a client who is displaced gets a time that's at least as long",
+      gives_as_long_a_time(before, after, tx),
+    )
+    proved require kept_length
+
     kept_next = tx.keeps_rule(
-      "no free time is passed over for a client who is displaced",
+      "no free time that would do is passed over for a client who is displaced",
       gives_the_next_free_time(before, after, tx),
     )
     proved require kept_next

@@ -38,7 +38,9 @@ pub data Practice { name: Name, contact: Contact, zone: Text }
 // from one who isn't.
 pub data Slot { accountant_id: Text, opens_at: Moment, starts_at: Moment, ends_at: Moment }
 
-pub fn Slot.minutes(self) -> Int { (@ends_at - @starts_at).ms() / 60_000 }
+fn Slot.length(self) -> Duration { @ends_at - @starts_at }
+
+pub fn Slot.minutes(self) -> Int { @length().ms() / 60_000 }
 
 pub fn Slot.is_due(self, now: Moment) -> Bool { @opens_at <= now }
 

@@ -35,6 +35,7 @@ fn sample_state() -> State {
   db.slots.put("in two days", slot_in(48h))
   db.slots.put("not yet due", slot_in(72h + 1ms))
   db.slots.put("nadir's", Slot { ..slot_in(100h), accountant_id: "nadir" })
+  db.slots.put("too short", Slot { ..slot_in(110h), ends_at: now + 111h - 1ms })
   book(edit db, "ann", "yesterday")
   book(edit db, "di", "in two days")
   book(edit db, "ed", "not yet due")
@@ -306,14 +307,18 @@ test "a client who is displaced gets a later time" {
   }) == rule
 }
 
-test "no free time is passed over for a client who is displaced" {
-  expect broken_rule("ann", :client, db => displace(edit db, "ann", "bo", "next month"))
-    == "no free time is passed over for a client who is displaced"
+test "a client who is displaced gets a time that's at least as long" {
+  expect broken_rule("ann", :client, db => displace(edit db, "ann", "bo", "too short"))
+    == "a client who is displaced gets a time that's at least as long"
+}
+
+test "no free time that would do is passed over for a client who is displaced" {
+  rule = "no free time that would do is passed over for a client who is displaced"
+  expect broken_rule("ann", :client, db => displace(edit db, "ann", "bo", "next month")) == rule
 
   // Di's own time is the next that's free, once she has left it.
   expect broken_rule("di", :client, db => displace(edit db, "di", "bo", "in two days")) is none
-  expect broken_rule("di", :client, db => displace(edit db, "di", "bo", "next week"))
-    == "no free time is passed over for a client who is displaced"
+  expect broken_rule("di", :client, db => displace(edit db, "di", "bo", "next week")) == rule
 }
 
 test "staff can call an appointment off, but can't move its client" {
@@ -345,7 +350,8 @@ test "removing a client's time is no way to move them" {
 
 // A time in a generated book. There are few hours, so that times often tie, and some have started.
 type Hours = Int where -1 <= it <= 3
-data Line { starts_in: Hours, is_due: Bool, is_withheld: Bool, holder: Standing? }
+type Quarters = Int where 1 <= it <= 3
+data Line { starts_in: Hours, length: Quarters, is_due: Bool, is_withheld: Bool, holder: Standing? }
 
 // Line i is the time "i", held by the client "i". The taker is the client "0".
 fn state_of(lines: [Line], taker: Standing) -> State {
@@ -356,7 +362,14 @@ fn state_of(lines: [Line], taker: Standing) -> State {
     id = "{i}"
     opens_at = if line.is_due { now } else { now + 1ms }
     accountant_id = if line.is_withheld { "nadir" } else { "max" }
-    db.slots.put(id, Slot { ..slot_in(1h * line.starts_in), accountant_id, opens_at })
+    starts_at = now + 1h * line.starts_in
+    db.slots.put(id, Slot {
+      accountant_id,
+      opens_at,
+      starts_at,
+      ends_at: starts_at + 15m * line.length,
+    })
+
     standing = line.holder else continue
     book(edit db, id, id)
     give_list(edit db, id, papers_for(standing))
@@ -385,7 +398,9 @@ fn model_move(lines: [Line], taker: Standing, i: Int) -> Int? {
   var best: Int? = none
   for j, other in lines {
     is_free = (other.holder is none or j == 0) and not other.is_withheld
-    if is_free and other.starts_in > line.starts_in { best = min(other.starts_in, best else 99) }
+    if is_free and other.starts_in > line.starts_in and other.length >= line.length {
+      best = min(other.starts_in, best else 99)
+    }
   }
 
   best
@@ -406,7 +421,9 @@ test "a held time is offered, and can be taken, just when the brief says" (
     was_refused = after.take_over(edit tx, id, db.held_by("0", now)?.slot_id) fails _
     expect was_refused == (expected is none)
     if expected is some(hours) {
-      expect after.held_by(id, now)?.slot.starts_at == now + 1h * hours
+      given = (after.held_by(id, now) else panic("they were moved")).slot
+      expect given.starts_at == now + 1h * hours
+      expect given.minutes() >= 15 * line.length and given.accountant_id == "max"
     }
   }
 }

@@ -19,28 +19,31 @@ fn State.is_spare_after_taking(self, slot_id: Str, taker_id: Str) -> Bool {
   not @is_withheld(slot) and (@holder_of(slot_id) is not some(holder_id) or holder_id == taker_id)
 }
 
-fn State.next_free(self, later_than: Moment, taker_id: Str) -> Text? {
-  claim if result is some(id) {
-    @slots.row(id) is some(next) and next.starts_at > later_than and @is_spare(id, taker_id)
-  }
+fn State.next_free(self, lost: Slot, taker_id: Str) -> Text? {
+  claim if result is some(id) { @is_room_for(id, lost, taker_id) }
 
-  // No free time is passed over.
+  // No time that would do is passed over.
   claim every id: Text {
-    if @slots.row(id) is some(other) and other.starts_at > later_than and @is_spare(id, taker_id) {
+    if @slots.row(id) is some(other) and @is_room_for(id, lost, taker_id) {
       result is some(found)
         and @slots.row(found) is some(next)
         and next.starts_at <= other.starts_at
     }
   }
 
-  later = @slots.all_by(it => it.start).after(later_than).keys()
+  later = @slots.all_by(it => it.start).after(lost.starts_at).keys()
   prove every id: Text {
-    if @slots.row(id) is some(slot) and slot.starts_at > later_than { later.has(id) }
+    if @slots.row(id) is some(slot) and slot.starts_at > lost.starts_at { later.has(id) }
   }
 
-  position = try later.find_where(id => @is_spare_after_taking(id, taker_id))
+  position = try later.find_where(id => {
+    @is_spare_after_taking(id, taker_id)
+      and @slots.get(id) is some(slot)
+      and slot.length() >= lost.length()
+  })
+
   prove every i in 0..later.size {
-    if @is_spare(later[i], taker_id) {
+    if @is_room_for(later[i], lost, taker_id) {
       @slots.row(later[position]) is some(next)
         and @slots.row(later[i]) is some(other)
         and next.starts_at <= other.starts_at
@@ -57,10 +60,10 @@ fn State.plan_move(self, taker_id: Str, holder_id: Str, slot: Slot, now: Moment)
   claim succeeds
     == (@is_ready(taker_id)
       and @hold_on(holder_id, slot, now) is :open
-      and @has_room_after(slot.starts_at, taker_id))
+      and @has_room_for(slot, taker_id))
 
   claim if succeeds {
-    result.client_id == holder_id and @next_free(slot.starts_at, taker_id) == result.to_slot_id
+    result.client_id == holder_id and @next_free(slot, taker_id) == result.to_slot_id
   }
 
   if @standing_of(taker_id) is not :complete {
@@ -71,8 +74,8 @@ fn State.plan_move(self, taker_id: Str, holder_id: Str, slot: Slot, now: Moment)
     fail calls.invalid("That time isn't open to others now. Please choose another.")
   }
 
-  to_slot_id = @next_free(slot.starts_at, taker_id) else fail calls.invalid(
-    "That time can't be taken, since there's no later one for its client to move to."
+  to_slot_id = @next_free(slot, taker_id) else fail calls.invalid(
+    "That time can't be taken, since there's no later one that's long enough for its client."
   )
   Move { client_id: holder_id, to_slot_id }
 }
@@ -86,21 +89,21 @@ pub fn State.take_over(edit self, edit tx: Tx, slot_id: Str, instead_of: Str?) {
     every id: Text {
       if id != tx.user_id and (old self).holder_of(slot_id) == id {
         @slots.row(slot_id) is some(lost)
-          and @bookings.row(id)?.slot_id == (old self).next_free(lost.starts_at, tx.user_id)
+          and @bookings.row(id)?.slot_id == (old self).next_free(lost, tx.user_id)
       } else {
         id == tx.user_id or @bookings.row(id) == (old @bookings).row(id)
       }
     }
   }
 
-  // No time that they were moved past is left free.
+  // No time that they were moved past would have done.
   claim if succeeds {
     every moved_id: Text {
       if (old @bookings).row(moved_id)?.slot_id == slot_id
           and @slots.row(slot_id) is some(lost)
           and @bookings.row(moved_id) is some(booking)
           and @slots.row(booking.slot_id) is some(given) {
-        @has_none_free(lost.starts_at, given.starts_at)
+        @has_none_free(lost, given.starts_at)
       }
     }
   }
@@ -112,7 +115,8 @@ pub fn State.take_over(edit self, edit tx: Tx, slot_id: Str, instead_of: Str?) {
     prove every id: Text {
       if @slots.row(id) is some(other)
           and @slots.row(move.to_slot_id) is some(given)
-          and slot.starts_at < other.starts_at < given.starts_at
+          and other.could_replace(slot)
+          and other.starts_at < given.starts_at
           and @has_accountant(other) {
         any client_id: Text {
           client_id != tx.user_id and @bookings.row(client_id)?.slot_id == id
@@ -123,7 +127,7 @@ pub fn State.take_over(edit self, edit tx: Tx, slot_id: Str, instead_of: Str?) {
     @release(tx.user_id, tx.now)
     @place(move.client_id, move.to_slot_id, tx.now)
     new_slot = @slots.get(move.to_slot_id) else panic("next_free has just found it")
-    prove @has_none_free(slot.starts_at, new_slot.starts_at)
+    prove @has_none_free(slot, new_slot.starts_at)
     @tell(edit tx, move.client_id, :moved(from: slot.starts_at, to: new_slot.starts_at))
     @remind(edit tx, move.client_id)
   }

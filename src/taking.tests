@@ -1,11 +1,14 @@
 import tasks
+import time
 import server/scenarios { kill, start, wait }
+import ../share/posting { Minutes, Posting }
 import ./account { joined }
 import ./appointment {
   hold_of, hour_of, hours_offered, open_with_times, own_time, pencil, ready, taking, time_at,
   unready, until_due,
 }
 import ./main { play }
+import ./office { Office, hour_at, open_office }
 import ./papers { ask_for_papers, ticking }
 import ./people { invited }
 import ./times { hours_on }
@@ -80,6 +83,35 @@ test "the taker's own time counts as free, if it's later" {
     expect hours_offered(ann) == [9]
     ann.send(taking(admin, ann, 9))
     expect (hour_of(ann), hour_of(bo), hour_of(cy)) == (9, 10, 11)
+  })
+}
+
+// One time at that hour on Thursday.
+fn lasting(minutes: Minutes, hour: Int) -> Posting {
+  until = time.TimeOfDay.from_ms_since_midnight((hour * 60 + minutes) * 60_000)
+  Posting { ..hour_at(hour), until, minutes }
+}
+
+test "a client is only moved to a time that's at least as long as theirs" {
+  play(() => {
+    office = open_office([])
+    Office { maxine, nadir, ann, bo, .. } = office
+    _ = maxine.send(Server.times.post(lasting(120, 9)))
+    _ = nadir.send(Server.times.post(lasting(15, 10)))
+    office.pencil(bo, 9)
+    expect hours_offered(ann) == [10]
+    expect office.take_over(ann, 9) fails e and e.message.contains("long enough")
+    office.pencil(ann, 10)
+    expect hours_offered(ann) == []
+    expect office.take_over(ann, 9) fails e and e.message.contains("long enough")
+
+    _ = nadir.send(Server.times.post(lasting(120, 13)))
+    expect hours_offered(ann) == [9, 13]
+    office.take_over(ann, 9)
+    expect (hour_of(ann), hour_of(bo)) == (9, 13)
+
+    // He may still choose a shorter one himself.
+    office.pencil(bo, 10)
   })
 }
 

@@ -63,15 +63,21 @@ pub spec fn State.is_open(self, slot_id: Str, now: Moment) -> Bool {
     and any id: Text { @holds(id, slot_id) and @hold_on(id, slot, now) is :open }
 }
 
-// A displaced client could be given this time, if it suits them.
 pub spec fn State.is_spare(self, slot_id: Str, taker_id: Str) -> Bool {
   @slots.row(slot_id) is some(slot) and @has_accountant(slot) and @is_free_for(slot_id, taker_id)
 }
 
-pub spec fn State.has_room_after(self, later_than: Moment, taker_id: Str) -> Bool {
-  any id: Text {
-    @slots.row(id) is some(slot) and slot.starts_at > later_than and @is_spare(id, taker_id)
-  }
+pub spec fn Slot.could_replace(self, lost: Slot) -> Bool {
+  @starts_at > lost.starts_at and @ends_at - @starts_at >= lost.ends_at - lost.starts_at
+}
+
+// The client who loses `lost` could be moved to this time.
+pub spec fn State.is_room_for(self, slot_id: Str, lost: Slot, taker_id: Str) -> Bool {
+  @slots.row(slot_id) is some(slot) and slot.could_replace(lost) and @is_spare(slot_id, taker_id)
+}
+
+pub spec fn State.has_room_for(self, lost: Slot, taker_id: Str) -> Bool {
+  any id: Text { @is_room_for(id, lost, taker_id) }
 }
 
 // The brief's rule for taking another client's time.
@@ -79,7 +85,7 @@ pub spec fn State.may_take(self, taker_id: Str, slot_id: Str, now: Moment) -> Bo
   @slots.row(slot_id) is some(slot)
     and @is_bookable(slot_id, now)
     and @is_ready(taker_id)
-    and @has_room_after(slot.starts_at, taker_id)
+    and @has_room_for(slot, taker_id)
     and @is_open(slot_id, now)
 }
 

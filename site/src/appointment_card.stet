@@ -42,11 +42,11 @@ view Outlook(appointment: Appointment, today: time.Date) {
       <strong>
         "Opens to others {dates.day_and_time(opens)}, {locale.relative_date(opens.date, today)}."
       </strong>
-      "If papers are still missing then, a client who is ready may take this time, and you'd move to the next free one."
+      "If papers are still missing then, a client who is ready may take this time, and you'd move to the next free one that's at least as long."
     }
     :open => {
       <strong>"Open to others, since papers were due {dates.day_and_time(opens)}."</strong>
-      "Until yours are in, a client who is ready may take this time. You'd only be moved if a later one is free."
+      "Until yours are in, a client who is ready may take this time. You'd only be moved if a later one is free, and is at least as long."
     }
     :firm => {
       <strong>"All of your papers are in."</strong>

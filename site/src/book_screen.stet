@@ -105,7 +105,9 @@ view Tally(week: Week) {
         <dt><HoldBadge hold={hold}/></dt><dd>{@to_come.count(it => it.holder?.hold == hold)}</dd>
       </div>
     }
-    <div><dt>"Free"</dt><dd>{@to_come.count(it => it.holder is none and not it.is_withheld)}</dd></div>
+    <div>
+      <dt>"Free"</dt><dd>{@to_come.count(it => it.holder is none and not it.is_withheld)}</dd>
+    </div>
     if @withheld > 0 { <div><dt>"Withheld"</dt><dd>{@withheld}</dd></div> }
   </dl>
 }

@@ -48,7 +48,7 @@ fn verb_for(question: Question) -> Text {
 fn outlook(question: Question) -> Text {
   Question { choice, overview } = question
   if choice.is_held {
-    "The client who penciled it in will move to the next free time. Neither of you is told who the other is."
+    "The client who penciled it in will move to the next free time that's at least as long. Neither of you is told who the other is."
   } else if overview.standing is :complete {
     "Your papers are in, so it will be firm at once."
   } else if choice.is_due {

@@ -29,7 +29,13 @@ pub view EntryCard(entry: Entry, ...button) {
       }
     } else {
       <span class="muted">
-        if entry.has_started { "Not booked" } else if entry.is_withheld { "Withheld" } else { "Free" }
+        if entry.has_started {
+          "Not booked"
+        } else if entry.is_withheld {
+          "Withheld"
+        } else {
+          "Free"
+        }
       </span>
     }
     if entry.is_withheld {
