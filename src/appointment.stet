@@ -48,11 +48,12 @@ export query mine(user: User, db: State, now: Now) -> Overview {
 pub data Choice { time: ListedTime, is_due: Bool, is_held: Bool }
 
 export query choices(user: User, db: State, now: Now) -> List<Choice> {
-  // Each choice is a time that's free, or else one that they may take, and says when it opens.
+  // Each choice is a time that's free, or else one that they may take, and says when its
+  // papers are due.
   claim succeeds and every choice in result {
     db.slots.row(choice.time.id) is some(slot)
       and choice.time.shows(choice.time.id, slot)
-      and choice.is_due == (slot.opens_at <= now)
+      and choice.is_due == (slot.due_at <= now)
       and if choice.is_held {
         db.may_take(user.id, choice.time.id, now)
       } else {

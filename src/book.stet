@@ -71,5 +71,5 @@ fn holder(db: State, staff: Staff, now: Moment, slot_id: Str, slot: Slot) -> Hol
 fn last_lead_days(db: State, clock: OfficeClock) -> LeadDays? {
   newest = db.slots.all().reversed().limit(1).values()
   slot = try newest.first()
-  LeadDays.of(time.days_between(clock.when(slot.opens_at).date, clock.when(slot.starts_at).date))
+  LeadDays.of(time.days_between(clock.when(slot.due_at).date, clock.when(slot.starts_at).date))
 }

@@ -4,7 +4,7 @@ part of state
 const max_length = 1m * max_minutes
 
 pub fn Slot.is_in_order(self) -> Bool {
-  @opens_at < @starts_at < @ends_at and @ends_at - max_length <= @starts_at
+  @due_at < @starts_at < @ends_at and @ends_at - max_length <= @starts_at
 }
 
 pub spec fn Slot.overlaps(self, other: Slot) -> Bool {

@@ -4,17 +4,17 @@ import ./checklist { Hold }
 import ./office_clock { OfficeClock, When }
 import ./state { Slot, State }
 
-pub data ListedTime { key id: Text, starts: When, opens: When, minutes: Int, accountant: Text }
+pub data ListedTime { key id: Text, starts: When, due: When, minutes: Int, accountant: Text }
 
 pub spec fn ListedTime.shows(self, id: Str, slot: Slot) -> Bool {
-  @id == id and @starts.at == slot.starts_at and @opens.at == slot.opens_at
+  @id == id and @starts.at == slot.starts_at and @due.at == slot.due_at
 }
 
 pub fn ListedTime.new(db: State, clock: OfficeClock, id: Str, slot: Slot) -> ListedTime {
   ListedTime {
     id,
     starts: clock.when(slot.starts_at),
-    opens: clock.when(slot.opens_at),
+    due: clock.when(slot.due_at),
     minutes: slot.minutes(),
     accountant: db.accountant_at(id),
   }

@@ -13,19 +13,19 @@ ReminderIndexes is store.Indexes<Text, Moment> {
 // There's one reminder shortly before the papers are due, and another when they are.
 fn State.schedule_reminder(edit self, client_id: Str, now: Moment) {
   @reminders.remove(client_id)
-  opens_at = (@held_by(client_id, now) else return).slot.opens_at
-  if now < opens_at - warning_time {
-    @reminders.put(client_id, opens_at - warning_time)
-  } else if now < opens_at {
-    @reminders.put(client_id, opens_at)
+  due_at = (@held_by(client_id, now) else return).slot.due_at
+  if now < due_at - warning_time {
+    @reminders.put(client_id, due_at - warning_time)
+  } else if now < due_at {
+    @reminders.put(client_id, due_at)
   }
 }
 
 // For a client whose papers are missing, that their time soon opens to others, or that it has.
 fn State.warning_for(self, client_id: Str, now: Moment) -> Event? {
   slot = (try @held_by(client_id, now)).slot
-  if @standing_of(client_id) is not :missing or now < slot.opens_at - warning_time { return none }
-  if slot.is_due(now) { :opened(slot.starts_at) } else { :due_soon(slot.opens_at) }
+  if @standing_of(client_id) is not :missing or now < slot.due_at - warning_time { return none }
+  if slot.is_due(now) { :opened(slot.starts_at) } else { :due_soon(slot.due_at) }
 }
 
 pub fn State.remind(edit self, edit tx: Tx, client_id: Str) {

@@ -180,7 +180,7 @@ fn spares_the_ready(before: State, after: State, tx: Tx) -> Bool {
 
 fn displaces_only_the_late(before: State, after: State, tx: Tx) -> Bool {
   all_displaced(before, after, tx, (id, lost) => {
-    before.standing_of(id) is :missing and lost.slot.opens_at <= tx.now
+    before.standing_of(id) is :missing and lost.slot.due_at <= tx.now
   })
 }
 

@@ -213,7 +213,7 @@ pub State is saved_state.Stored {
   // These are true of all the rows, so a start also tests any that an earlier build saved.
   fn invariants(before: State, after: State, edit checks: saved_state.Checks) {
     kept_order = checks.keeps_rule(
-      "a time opens to others before it starts, and isn't too long",
+      "a time's papers are due before it starts, and it isn't too long",
       keeps_times_in_order(before, after),
     )
     proved require kept_order

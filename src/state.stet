@@ -34,15 +34,16 @@ pub type Contact = Text where it.char_count() <= 200, "Keep this to 200 characte
 // `zone` names the time zone of the office's clock, such as America/Chicago.
 pub data Practice { name: Name, contact: Contact, zone: Text }
 
-// A time in the book. From `opens_at`, when its papers are due, a client who is ready may take it
-// from one who isn't.
-pub data Slot { accountant_id: Text, opens_at: Moment, starts_at: Moment, ends_at: Moment }
+// A time in the book. `due_at` is when its papers are due.
+pub data Slot { accountant_id: Text, due_at: Moment, starts_at: Moment, ends_at: Moment }
+
+pub Slot is store.Row { due_at as "opens_at" }
 
 fn Slot.length(self) -> Duration { @ends_at - @starts_at }
 
 pub fn Slot.minutes(self) -> Int { @length().ms() / 60_000 }
 
-pub fn Slot.is_due(self, now: Moment) -> Bool { @opens_at <= now }
+pub fn Slot.is_due(self, now: Moment) -> Bool { @due_at <= now }
 
 pub data SlotIndexes { start: store.Index<Moment>, diary: store.Index<(Text, Moment)> }
 

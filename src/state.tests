@@ -5,11 +5,11 @@ import ./checklist { PaperName }
 
 const now = Moment.epoch() + 1_000h
 
-// A time of Max's that starts this long from now, and opens to others three days before that.
+// A time of Max's that starts this long from now, with papers due three days before that.
 fn slot_in(wait: Duration) -> Slot {
   Slot {
     accountant_id: "max",
-    opens_at: now + wait - 72h,
+    due_at: now + wait - 72h,
     starts_at: now + wait,
     ends_at: now + wait + 1h,
   }
@@ -161,17 +161,17 @@ test "an accountant posts their own times, ahead, and they never change" {
   expect broken_rule("max", :accountant, db => db.slots.put("tomorrow", slot_in(25h))) == rule
 }
 
-test "a time opens to others before it starts, and isn't too long" {
+test "a time's papers are due before it starts, and it isn't too long" {
   good = slot_in(200h)
-  longest = Slot { ..good, opens_at: good.starts_at - 1ms, ends_at: good.starts_at + 8h }
+  longest = Slot { ..good, due_at: good.starts_at - 1ms, ends_at: good.starts_at + 8h }
   expect broken_rule("max", :accountant, db => db.slots.put("new", longest)) is none
   bad = each(
-    Slot { ..good, opens_at: good.starts_at },
+    Slot { ..good, due_at: good.starts_at },
     Slot { ..good, ends_at: good.starts_at },
     Slot { ..longest, ends_at: longest.ends_at + 1ms },
   )
   expect broken_rule("max", :accountant, db => db.slots.put("new", bad))
-    == "a time opens to others before it starts, and isn't too long"
+    == "a time's papers are due before it starts, and it isn't too long"
 }
 
 test "an accountant's times never overlap" {
@@ -360,12 +360,12 @@ fn state_of(lines: [Line], taker: Standing) -> State {
   db.accountants.put("max", ())
   for i, line in lines {
     id = "{i}"
-    opens_at = if line.is_due { now } else { now + 1ms }
+    due_at = if line.is_due { now } else { now + 1ms }
     accountant_id = if line.is_withheld { "nadir" } else { "max" }
     starts_at = now + 1h * line.starts_in
     db.slots.put(id, Slot {
       accountant_id,
-      opens_at,
+      due_at,
       starts_at,
       ends_at: starts_at + 15m * line.length,
     })

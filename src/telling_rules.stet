@@ -63,12 +63,12 @@ fn is_true(event: Event, before: State, after: State, client_id: Str, now: Momen
     :list_cleared => after.standing_of(client_id) is :no_list
     :due_soon(due) => after.standing_of(client_id) is :missing
       and after.held_by(client_id, now) is some(held)
-      and held.slot.opens_at == due
+      and held.slot.due_at == due
       and now < due
     :opened(starts) => after.standing_of(client_id) is :missing
       and after.held_by(client_id, now) is some(held)
       and held.slot.starts_at == starts
-      and held.slot.opens_at <= now
+      and held.slot.due_at <= now
   }
 }
 
@@ -93,8 +93,8 @@ fn sets_reminders(before: State, after: State, tx: Tx) -> Bool {
 }
 
 fn State.has_reminder_set(self, client_id: Str, now: Moment) -> Bool {
-  opens_at = (@held_by(client_id, now) else return true).slot.opens_at
-  next = [opens_at - 48h, opens_at].first_where(at => now < at) else return true
+  due_at = (@held_by(client_id, now) else return true).slot.due_at
+  next = [due_at - 48h, due_at].first_where(at => now < at) else return true
   @reminders.get(client_id) == next
 }
 
@@ -114,7 +114,7 @@ fn warns_at_once(before: State, after: State, tx: Tx) -> Bool {
 fn is_warned_if_at_risk(before: State, after: State, client_id: Str, now: Moment) -> Bool {
   slot = (after.held_by(client_id, now) else return true).slot
   after.standing_of(client_id) is not :missing
-    or now < slot.opens_at - 48h
-    or is_told(before, after, client_id, :due_soon(slot.opens_at))
+    or now < slot.due_at - 48h
+    or is_told(before, after, client_id, :due_soon(slot.due_at))
     or is_told(before, after, client_id, :opened(slot.starts_at))
 }

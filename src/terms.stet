@@ -38,7 +38,7 @@ pub spec fn State.time_to_come(self, client_id: Str, now: Moment) -> Held? {
 pub spec fn State.hold_on(self, client_id: Str, slot: Slot, now: Moment) -> Hold {
   if @is_ready(client_id) { return :firm }
   if not @is_missing_papers(client_id) { return :awaiting_list }
-  if now < slot.opens_at { :penciled } else { :open }
+  if now < slot.due_at { :penciled } else { :open }
 }
 
 pub spec fn State.is_ahead(self, slot_id: Str, now: Moment) -> Bool {

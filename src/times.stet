@@ -91,7 +91,7 @@ fn planned_slots(plan: Posting, clock: OfficeClock, accountant_id: Str) -> List<
       starts_at = clock.moment(day, start)
       slots.push(Slot {
         accountant_id,
-        opens_at: clock.moment(due_day, start),
+        due_at: clock.moment(due_day, start),
         starts_at,
         ends_at: starts_at + 1m * plan.minutes,
       })

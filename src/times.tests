@@ -112,7 +112,7 @@ test "papers are due at the same hour on the office's clock, even if it changes 
   clock = OfficeClock(state.Practice { name: "Reed & Lowe", contact: "", zone: "America/Chicago" })
   [slot] = planned_slots(hours_on(15, 9, 10), clock, "max") else panic("one time fits")
   expect time.format(slot.starts_at) == "2027-03-15T14:00:00.000Z"
-  expect time.format(slot.opens_at) == "2027-03-12T15:00:00.000Z"
+  expect time.format(slot.due_at) == "2027-03-12T15:00:00.000Z"
 }
 
 test "in every zone, a time opens before it starts, even as the clocks change" {
@@ -131,7 +131,7 @@ test "in every zone, a time opens before it starts, even as the clocks change" {
       }
 
       for slot in planned_slots(plan, clock, "max") {
-        expect slot.is_in_order() and 22h <= slot.starts_at - slot.opens_at <= 26h
+        expect slot.is_in_order() and 22h <= slot.starts_at - slot.due_at <= 26h
       }
     }
   }

@@ -133,7 +133,7 @@ fn take_step(step: Step, admin: TestClient, ann: TestClient, bo: TestClient) {
 fn agrees_with(screen: Overview, headline: Str) -> Bool {
   (clock, booked) = (OfficeClock(none), screen.appointment)
   names_start = booked is some(it) and headline.contains(clock.words(it.time.starts.at))
-  names_due = booked is some(it) and headline.contains(clock.words(it.time.opens.at))
+  names_due = booked is some(it) and headline.contains(clock.words(it.time.due.at))
   meanings: List<(Text, Bool)> = [
     ("has moved to", names_start),
     ("booked you for", names_start),

@@ -31,7 +31,7 @@ pub view AppointmentCard(appointment: Appointment, today: time.Date) {
 }
 
 view Outlook(appointment: Appointment, today: time.Date) {
-  opens = appointment.time.opens
+  opens = appointment.time.due
 
   match appointment.hold {
     :awaiting_list => {

@@ -30,7 +30,7 @@ fn Row.new(client: Client) -> Row {
     missing: client.progress.asked - client.progress.received,
     status: client.appointment?.hold.name else "unbooked",
     starts: client.appointment?.time.starts.at,
-    due: if client.standing is :complete { none } else { client.appointment?.time.opens.at },
+    due: if client.standing is :complete { none } else { client.appointment?.time.due.at },
   }
 }
 
@@ -89,7 +89,7 @@ view ClientCell(client: Client, field: Str) {
     ("missing", _) => <ProgressBar progress={client.progress}/>
     ("status", some(booked)) => <HoldBadge hold={booked.hold}/>
     ("status", none) => <span class="muted">"No appointment"</span>
-    ("due", some(booked)) if booked.hold is not :firm => "{dates.short_day(booked.time.opens.date)}"
+    ("due", some(booked)) if booked.hold is not :firm => "{dates.short_day(booked.time.due.date)}"
     ("starts", some(booked)) => "{dates.day_and_time(booked.time.starts)}"
     else => {}
   }

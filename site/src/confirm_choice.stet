@@ -54,6 +54,6 @@ fn outlook(question: Question) -> Text {
   } else if choice.is_due {
     "Its papers are due already, so while any of yours are missing, a client who is ready may take it."
   } else {
-    "Your papers will be due {dates.day_and_time(choice.time.opens)}."
+    "Your papers will be due {dates.day_and_time(choice.time.due)}."
   }
 }

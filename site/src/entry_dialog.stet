@@ -18,7 +18,7 @@ pub view EntryDialog(entry: Entry, day: Day, on.close) {
       <hgroup>
         <h2>{@title}</h2>
         <p>
-          "{entry.time.minutes} minutes with {entry.time.accountant}. Papers due {dates.day_and_time(entry.time.opens)}."
+          "{entry.time.minutes} minutes with {entry.time.accountant}. Papers due {dates.day_and_time(entry.time.due)}."
         </p>
       </hgroup>
       if entry.is_withheld {

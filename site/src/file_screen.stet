@@ -42,7 +42,7 @@ view TheirAppointment(appointment: Appointment?) {
       <div>
         <h2>{dates.in_full(booked.starts)}</h2>
         <p class="muted">"{booked.minutes} minutes with {booked.accountant}"</p>
-        <p class="muted">"Papers due {dates.day_and_time(booked.opens)}"</p>
+        <p class="muted">"Papers due {dates.day_and_time(booked.due)}"</p>
       </div>
       <a href="/book?day={booked.starts.date}">"See it in the book"</a>
     } else {
