@@ -43,9 +43,9 @@ export query mine(user: User, db: State, now: Now) -> Overview {
   }
 }
 
-// `is_due` says that the time's papers are due already, and `is_held` that choosing it would move
-// another client.
-pub data Choice { time: ListedTime, is_due: Bool, is_held: Bool }
+// `is_due` says that the time's papers are due already, `is_closed` that its last 12 hours have
+// begun, and `is_held` that choosing it would move another client.
+pub data Choice { time: ListedTime, is_due: Bool, is_closed: Bool, is_held: Bool }
 
 export query choices(user: User, db: State, now: Now) -> List<Choice> {
   // Each choice is a time that's free, or else one that they may take, and says when its
@@ -54,6 +54,7 @@ export query choices(user: User, db: State, now: Now) -> List<Choice> {
     db.slots.row(choice.time.id) is some(slot)
       and choice.time.shows(choice.time.id, slot)
       and choice.is_due == (slot.due_at <= now)
+      and choice.is_closed == (slot.starts_at - 12h <= now)
       and if choice.is_held {
         db.may_take(user.id, choice.time.id, now)
       } else {
@@ -72,6 +73,7 @@ export query choices(user: User, db: State, now: Now) -> List<Choice> {
   db.offers(user, now).map(offer => Choice {
     time: ListedTime(db, clock, offer.slot_id, offer.slot),
     is_due: offer.slot.is_due(now),
+    is_closed: offer.slot.closes_at() <= now,
     is_held: offer.is_held,
   })
 }

@@ -5,10 +5,10 @@ import server/backend { Now, Staff, User }
 import ../share/posting { LeadDays }
 import ./checklist { Hold, Progress }
 import ./listed_time { ListedTime }
-import ./office_clock { OfficeClock }
+import ./office_clock { OfficeClock, When }
 import ./state { Slot, State }
 
-pub data Holder { id: Text, name: Text, hold: Hold, progress: Progress }
+pub data Holder { id: Text, name: Text, hold: Hold, closes: When, progress: Progress }
 
 // `is_withheld` marks a time to come whose accountant has left.
 pub data Entry {
@@ -40,7 +40,7 @@ export query week(staff: Staff, db: State, now: Now, day: time.Date?) -> Week {
     accountant_id: slot.accountant_id,
     has_started: slot.starts_at <= now,
     is_withheld: now < slot.starts_at and db.is_withheld(slot),
-    holder: holder(db, staff, now, id, slot),
+    holder: holder(db, clock, staff, now, id, slot),
   })
 
   days = monday.through(next_monday)[..7]
@@ -49,7 +49,14 @@ export query week(staff: Staff, db: State, now: Now, day: time.Date?) -> Week {
   Week { monday, today, days, lead_days: last_lead_days(db, clock) else usual_lead_days }
 }
 
-fn holder(db: State, staff: Staff, now: Moment, slot_id: Str, slot: Slot) -> Holder? {
+fn holder(
+  db: State,
+  clock: OfficeClock,
+  staff: Staff,
+  now: Moment,
+  slot_id: Str,
+  slot: Slot,
+) -> Holder? {
   // Staff see who holds the time, and the same hold that they do.
   claim every id: Text {
     if succeeds and db.holds(id, slot_id) {
@@ -59,10 +66,12 @@ fn holder(db: State, staff: Staff, now: Moment, slot_id: Str, slot: Slot) -> Hol
 
   id = try db.client_at(staff, slot_id)
   papers = db.papers_of(User.of_staff(staff), id)
+  opening = slot.opening()
   Holder {
     id,
     name: db.name_of(staff, id),
-    hold: checklist.hold(checklist.standing(papers), is_due: slot.is_due(now)),
+    hold: checklist.hold(checklist.standing(papers), opening, now),
+    closes: clock.when(opening.until),
     progress: checklist.progress(papers),
   }
 }

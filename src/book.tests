@@ -34,8 +34,8 @@ test "the book shows who has each time and how surely, and counts them" with tes
       == ["Open to others", "Firm", "Awaiting list", "Firm", "Penciled in"]
     expect tab.texts(css(".entry .count")) == ["0/1", "1/1", "1/1", "0/2"]
     expect tab.texts(css(".tally dt"))
-      == ["Firm", "Penciled in", "Open to others", "Awaiting list", "Free"]
-    expect tab.texts(css(".tally dd")) == ["2", "1", "1", "1", "3"]
+      == ["Firm", "Penciled in", "Open to others", "Can't be taken", "Awaiting list", "Free"]
+    expect tab.texts(css(".tally dd")) == ["2", "1", "1", "0", "1", "3"]
     tab.click(css(".entry", showing: "Open to others"))
     expect tab.is_visible("60 minutes with Admin. Papers due Sun Mar 7, 2027 at 9:00 AM.")
     tab.click("Close")
@@ -71,7 +71,7 @@ test "a past time keeps its client's name after they book again, and isn't count
     pencil(admin, ann, 11)
     tab = admin.open_tab("/book")
     expect tab.texts(css(".entry strong")) == ["ann", "ann"]
-    expect tab.texts(css(".tally dd")) == ["0", "0", "0", "1", "1"]
+    expect tab.texts(css(".tally dd")) == ["0", "0", "0", "0", "1", "1"]
   })
 }
 

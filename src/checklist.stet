@@ -23,12 +23,20 @@ pub fn progress(papers: [Paper]) -> Progress {
   Progress { received: papers.count(paper => paper.received_at is not none), asked: papers.size }
 }
 
-// How surely a client has their time.
-pub type Hold = awaiting_list | penciled | open | firm
+// When a held time is open to others, if its client's papers are missing. It never is if `from`
+// isn't before `until`.
+pub data Opening { from: Moment, until: Moment }
 
-pub table hold(standing: Standing, is_due: Bool) -> Hold {
-  :no_list  | _     => :awaiting_list
-  :missing  | false => :penciled
-  :missing  | true  => :open
-  :complete | _     => :firm
+// How surely a client has their time. If it's `closed`, papers are missing, but it can't open any
+// more.
+pub type Hold = awaiting_list | penciled | open | closed | firm
+
+pub fn hold(standing: Standing, opening: Opening, now: Moment) -> Hold {
+  match standing {
+    :no_list => :awaiting_list
+    :missing if opening.until <= now or opening.until <= opening.from => :closed
+    :missing if now < opening.from => :penciled
+    :missing => :open
+    :complete => :firm
+  }
 }

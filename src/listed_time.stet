@@ -20,13 +20,15 @@ pub fn ListedTime.new(db: State, clock: OfficeClock, id: Str, slot: Slot) -> Lis
   }
 }
 
-pub data Appointment { time: ListedTime, hold: Hold }
+// `closes` only matters while the hold is penciled or open.
+pub data Appointment { time: ListedTime, hold: Hold, closes: When }
 
 pub spec fn is_appointment_of(db: State, client_id: Str, now: Moment, shown: Appointment?) -> Bool {
   held = db.time_to_come(client_id, now) else return shown is none
   shown is some(appointment)
     and appointment.time.shows(held.slot_id, held.slot)
     and appointment.hold == db.hold_on(client_id, held.slot, now)
+    and appointment.closes.at == held.slot.starts_at - 12h
 }
 
 // A client's appointment to come, for themselves or for staff.
@@ -41,8 +43,10 @@ pub fn appointment_of(
 
   held = try db.time_of(user, client_id, now)
   standing = checklist.standing(db.papers_of(user, client_id))
+  opening = held.slot.opening()
   Appointment {
     time: ListedTime(db, clock, held.slot_id, held.slot),
-    hold: checklist.hold(standing, is_due: held.slot.is_due(now)),
+    hold: checklist.hold(standing, opening, now),
+    closes: clock.when(opening.until),
   }
 }

@@ -11,6 +11,7 @@ import ./practice { open_practice }
 import ./times { entries_on, hours_on }
 
 pub const monday = 1
+pub const wednesday = 3
 pub const thursday = 4
 
 // Ann and Cy have complete lists, and Bo is missing his W-2.

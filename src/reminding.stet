@@ -10,22 +10,28 @@ ReminderIndexes is store.Indexes<Text, Moment> {
   fn add_keys(edit self, _client_id: Text, at: Moment) { @due.add(at) }
 }
 
-// There's one reminder shortly before the papers are due, and another when they are.
+// There's one reminder shortly before the time opens, and another when it does. A last one, as it
+// closes, tells nobody anything, but it's a change, and so brings open screens up to date.
 fn State.schedule_reminder(edit self, client_id: Str, now: Moment) {
   @reminders.remove(client_id)
-  due_at = (@held_by(client_id, now) else return).slot.due_at
-  if now < due_at - warning_time {
-    @reminders.put(client_id, due_at - warning_time)
-  } else if now < due_at {
-    @reminders.put(client_id, due_at)
+  opening = (@held_by(client_id, now) else return).slot.opening()
+  if now < opening.from - warning_time {
+    @reminders.put(client_id, opening.from - warning_time)
+  } else if now < opening.from {
+    @reminders.put(client_id, opening.from)
+  } else if now < opening.until {
+    @reminders.put(client_id, opening.until)
   }
 }
 
 // For a client whose papers are missing, that their time soon opens to others, or that it has.
 fn State.warning_for(self, client_id: Str, now: Moment) -> Event? {
   slot = (try @held_by(client_id, now)).slot
-  if @standing_of(client_id) is not :missing or now < slot.due_at - warning_time { return none }
-  if slot.is_due(now) { :opened(slot.starts_at) } else { :due_soon(slot.due_at) }
+  match @hold_of(client_id, slot, now) {
+    :penciled if now >= slot.due_at - warning_time => :due_soon(slot.due_at)
+    :open => :opened(slot.starts_at)
+    else => none
+  }
 }
 
 pub fn State.remind(edit self, edit tx: Tx, client_id: Str) {

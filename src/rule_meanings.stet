@@ -184,6 +184,10 @@ fn displaces_only_the_late(before: State, after: State, tx: Tx) -> Bool {
   })
 }
 
+fn spares_the_last_hours(before: State, after: State, tx: Tx) -> Bool {
+  all_displaced(before, after, tx, (_, lost) => tx.now + 12h < lost.slot.starts_at)
+}
+
 fn gives_to_the_ready(before: State, after: State, tx: Tx) -> Bool {
   all_displaced(before, after, tx, (_, lost) => {
     before.standing_of(tx.user_id) is :complete

@@ -122,6 +122,12 @@ pub State is saved_state.Stored {
     )
     proved require kept_late
 
+    kept_last_hours = tx.keeps_rule(
+      "nobody is displaced in the last 12 hours before their time",
+      spares_the_last_hours(before, after, tx),
+    )
+    proved require kept_last_hours
+
     kept_taker = tx.keeps_rule(
       "a time is only taken by a client whose list is complete, for themselves",
       gives_to_the_ready(before, after, tx),

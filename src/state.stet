@@ -21,7 +21,7 @@ import server/private_rows { Private }
 import server/saved_state { Tx }
 import server/store
 import ../share/posting { max_minutes }
-import ./checklist { Hold, Paper, Standing }
+import ./checklist { Hold, Opening, Paper, Standing }
 import ./roles { Role }
 import ./update_mail { Letter, Letters }
 
@@ -44,6 +44,9 @@ fn Slot.length(self) -> Duration { @ends_at - @starts_at }
 pub fn Slot.minutes(self) -> Int { @length().ms() / 60_000 }
 
 pub fn Slot.is_due(self, now: Moment) -> Bool { @due_at <= now }
+
+// From then on nobody can take it, so that its client isn't moved on their way in.
+pub fn Slot.closes_at(self) -> Moment { @starts_at - 12h }
 
 pub data SlotIndexes { start: store.Index<Moment>, diary: store.Index<(Text, Moment)> }
 

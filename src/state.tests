@@ -270,10 +270,11 @@ test "only a client has a time to come" {
 // Moves a client, and gives the time that they had to the taker, with none of take_over's checks.
 fn displace(edit db: State, taker_id: Str, client_id: Str, to_slot_id: Str) {
   lost = db.bookings.get(client_id) else panic("they have no time")
+  lost_start = db.slots.get(lost.slot_id)?.starts_at else panic("it isn't in the book")
   db.release(taker_id, now)
   book(edit db, client_id, to_slot_id)
   book(edit db, taker_id, lost.slot_id)
-  tell(edit db, client_id, :moved(from: start_of(lost.slot_id), to: start_of(to_slot_id)))
+  tell(edit db, client_id, :moved(from: lost_start, to: start_of(to_slot_id)))
   warn(edit db, client_id)
 }
 
@@ -288,6 +289,15 @@ test "a client is only displaced once their missing papers are due" {
   not_late = each("ed", "flo")
   expect broken_rule("ann", :client, db => displace(edit db, "ann", not_late, "next week"))
     == "a client is only displaced once their missing papers are due"
+}
+
+test "nobody is displaced in the last 12 hours before their time" {
+  rule = "nobody is displaced in the last 12 hours before their time"
+  (wait, broken) = each<(Duration, Text?)>((12h + 1ms, none), (12h, rule), (3h, rule))
+  var before = sample_state()
+  before.slots.put("tomorrow", slot_in(wait))
+  expect broken_rule_from(before, "ann", :client, db => displace(edit db, "ann", "bo", "next week"))
+    == broken
 }
 
 test "a time is only taken by a client whose list is complete, for themselves" {
@@ -348,8 +358,9 @@ test "removing a client's time is no way to move them" {
 
 // ## Against a plain model
 
-// A time in a generated book. There are few hours, so that times often tie, and some have started.
-type Hours = Int where -1 <= it <= 3
+// A time in a generated book. There are few hours, so that times often tie. Some have started, and
+// some are in their last 12 hours.
+type Hours = Int where -1 <= it <= 1 or 12 <= it <= 15
 type Quarters = Int where 1 <= it <= 3
 data Line { starts_in: Hours, length: Quarters, is_due: Bool, is_withheld: Bool, holder: Standing? }
 
@@ -390,7 +401,7 @@ fn papers_for(standing: Standing) -> List<Paper> {
 // How many hours from now the holder of line `i` would move to, if the brief lets it be taken.
 fn model_move(lines: [Line], taker: Standing, i: Int) -> Int? {
   line = lines[i]
-  if taker != :complete or line.holder != :missing or not line.is_due or line.starts_in <= 0 {
+  if taker != :complete or line.holder != :missing or not line.is_due or line.starts_in <= 12 {
     return none
   }
 
@@ -406,10 +417,17 @@ fn model_move(lines: [Line], taker: Standing, i: Int) -> Int? {
   best
 }
 
-test "a held time is offered, and can be taken, just when the brief says" (
-  lines: List<Line>,
-  taker: Standing,
-) {
+// Few drawn times are open, so each book also has this one.
+const open_line = Line {
+  starts_in: 13,
+  length: 2,
+  is_due: true,
+  is_withheld: false,
+  holder: :missing,
+}
+
+test "a held time is offered, and can be taken, just when the brief says" (drawn: List<Line>) {
+  (lines, taker) = (drawn + [open_line], each(Standing.all))
   db = state_of(lines, taker)
   offered = db.offers_for("0", now).filter(it => it.is_held).map(it => it.slot_id)
   for i, line in lines {

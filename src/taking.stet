@@ -12,6 +12,14 @@ fn State.standing_of(self, client_id: Str) -> Standing {
   checklist.standing(@saved_papers(client_id))
 }
 
+pub fn Slot.opening(self) -> Opening { Opening { from: @due_at, until: @closes_at() } }
+
+fn State.hold_of(self, client_id: Str, slot: Slot, now: Moment) -> Hold {
+  claim result == @hold_on(client_id, slot, now)
+
+  checklist.hold(@standing_of(client_id), slot.opening(), now)
+}
+
 fn State.is_spare_after_taking(self, slot_id: Str, taker_id: Str) -> Bool {
   claim result == @is_spare(slot_id, taker_id)
 
@@ -70,7 +78,7 @@ fn State.plan_move(self, taker_id: Str, holder_id: Str, slot: Slot, now: Moment)
     fail calls.forbidden("You can only take someone's time once all of your own papers are in.")
   }
 
-  if not slot.is_due(now) or @standing_of(holder_id) is not :missing {
+  if @hold_of(holder_id, slot, now) is not :open {
     fail calls.invalid("That time isn't open to others now. Please choose another.")
   }
 

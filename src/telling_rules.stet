@@ -64,11 +64,11 @@ fn is_true(event: Event, before: State, after: State, client_id: Str, now: Momen
     :due_soon(due) => after.standing_of(client_id) is :missing
       and after.held_by(client_id, now) is some(held)
       and held.slot.due_at == due
-      and now < due
+      and now < due < held.slot.starts_at - 12h
     :opened(starts) => after.standing_of(client_id) is :missing
       and after.held_by(client_id, now) is some(held)
       and held.slot.starts_at == starts
-      and held.slot.due_at <= now
+      and held.slot.due_at <= now < starts - 12h
   }
 }
 
@@ -115,6 +115,7 @@ fn is_warned_if_at_risk(before: State, after: State, client_id: Str, now: Moment
   slot = (after.held_by(client_id, now) else return true).slot
   after.standing_of(client_id) is not :missing
     or now < slot.due_at - 48h
+    or slot.starts_at - 12h <= max(now, slot.due_at)
     or is_told(before, after, client_id, :due_soon(slot.due_at))
     or is_told(before, after, client_id, :opened(slot.starts_at))
 }

@@ -82,6 +82,13 @@ test "a notice that's false can't" {
   }) == told_the_truth
 }
 
+test "nor can a warning about a time that can't open any more" {
+  var before = sample_state()
+  before.slots.put("tomorrow", slot_in(12h))
+  expect broken_rule_from(before, "", :client, db => tell(edit db, "bo", :opened(now + 12h)))
+    == told_the_truth
+}
+
 test "a notice is never changed or removed" {
   rule = "a notice is never changed or removed"
   expect broken_rule("bo", :client, db => db.notices.remove(("bo", "a"))) == rule

@@ -38,6 +38,7 @@ pub spec fn State.time_to_come(self, client_id: Str, now: Moment) -> Held? {
 pub spec fn State.hold_on(self, client_id: Str, slot: Slot, now: Moment) -> Hold {
   if @is_ready(client_id) { return :firm }
   if not @is_missing_papers(client_id) { return :awaiting_list }
+  if now >= slot.starts_at - 12h or slot.due_at >= slot.starts_at - 12h { return :closed }
   if now < slot.due_at { :penciled } else { :open }
 }
 

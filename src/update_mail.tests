@@ -16,7 +16,7 @@ fn mail_count(since: Checkpoint, name: Str) -> Int {
 }
 
 // Each mail starts with its update's headline. The oldest comes first.
-fn mailed_headlines(since: Checkpoint, name: Str) -> List<Text> {
+pub fn mailed_headlines(since: Checkpoint, name: Str) -> List<Text> {
   since.outgoing_calls("MAIL {name}@example.com").map(mail => Text(mail.body.cut('.').0))
 }
 

@@ -46,7 +46,11 @@ view Outlook(appointment: Appointment, today: time.Date) {
     }
     :open => {
       <strong>"Open to others, since papers were due {dates.day_and_time(opens)}."</strong>
-      "Until yours are in, a client who is ready may take this time. You'd only be moved if a later one is free, and is at least as long."
+      "It's open until {dates.day_and_time(appointment.closes)}, unless yours are in first. A client who is ready may take it, but only if a later time that's at least as long is free for you."
+    }
+    :closed => {
+      <strong>"This time can't be taken."</strong>
+      "It's now too close for anyone to move you. Papers are still missing, so please bring them in."
     }
     :firm => {
       <strong>"All of your papers are in."</strong>

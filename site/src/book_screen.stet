@@ -100,7 +100,7 @@ view Tally(week: Week) {
   live withheld = @to_come.count(it => it.holder is none and it.is_withheld)
 
   <dl class="tally">
-    for hold in [Hold.firm, Hold.penciled, Hold.open, Hold.awaiting_list] {
+    for hold in [Hold.firm, Hold.penciled, Hold.open, Hold.closed, Hold.awaiting_list] {
       <div>
         <dt><HoldBadge hold={hold}/></dt><dd>{@to_come.count(it => it.holder?.hold == hold)}</dd>
       </div>

@@ -51,6 +51,8 @@ fn outlook(question: Question) -> Text {
     "The client who penciled it in will move to the next free time that's at least as long. Neither of you is told who the other is."
   } else if overview.standing is :complete {
     "Your papers are in, so it will be firm at once."
+  } else if choice.is_closed {
+    "It's so soon that nobody can take it from you, even if papers are missing."
   } else if choice.is_due {
     "Its papers are due already, so while any of yours are missing, a client who is ready may take it."
   } else {

@@ -7,7 +7,7 @@ import ../../src/clients
 import ../../src/desk
 import ../../src/listed_time { ListedTime }
 import ./dates
-import ./holds { HoldBadge }
+import ./holds { HoldBadge, OpeningNote }
 import ./progress { ProgressBar }
 
 pub view EntryDialog(entry: Entry, day: Day, on.close) {
@@ -54,6 +54,7 @@ view HeldTime(entry: Entry, holder: Holder, on.close) {
       </span>
     }
   </div>
+  if not entry.has_started { <OpeningNote hold={holder.hold} closes={holder.closes}/> }
   if @is_calling_off {
     <form on.submit={await Server.desk.call_off(entry.time.id, holder.id)}>
       <p class="alert warning">

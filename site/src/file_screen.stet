@@ -9,7 +9,7 @@ import ../../src/listed_time { Appointment }
 import ../../src/papers { ListedPaper }
 import ./ask_for_papers { AskForPapers }
 import ./dates
-import ./holds { HoldBadge }
+import ./holds { HoldBadge, OpeningNote }
 import ./progress { ProgressBar }
 import ./shell { Shell }
 import ./update_list { UpdateList }
@@ -38,13 +38,14 @@ view TheirAppointment(appointment: Appointment?) {
       <p class="eyebrow">"Appointment"</p>
       if appointment is some(booked) { <HoldBadge hold={booked.hold}/> }
     </div>
-    if appointment?.time is some(booked) {
+    if appointment is some(booked) {
       <div>
-        <h2>{dates.in_full(booked.starts)}</h2>
-        <p class="muted">"{booked.minutes} minutes with {booked.accountant}"</p>
-        <p class="muted">"Papers due {dates.day_and_time(booked.due)}"</p>
+        <h2>{dates.in_full(booked.time.starts)}</h2>
+        <p class="muted">"{booked.time.minutes} minutes with {booked.time.accountant}"</p>
+        <p class="muted">"Papers due {dates.day_and_time(booked.time.due)}"</p>
+        <OpeningNote hold={booked.hold} closes={booked.closes}/>
       </div>
-      <a href="/book?day={booked.starts.date}">"See it in the book"</a>
+      <a href="/book?day={booked.time.starts.date}">"See it in the book"</a>
     } else {
       <p class="muted">"They have no time to come."</p>
       <a href="/book">"Find them one in the book"</a>

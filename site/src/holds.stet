@@ -1,11 +1,14 @@
 // How the screens name and mark the hold that a client has on their time.
 import icons { Icon }
 import ../../src/checklist { Hold }
+import ../../src/office_clock { When }
+import ./dates
 
 pub table hold_label(hold: Hold) -> Str {
   :awaiting_list => "Awaiting list"
   :penciled      => "Penciled in"
   :open          => "Open to others"
+  :closed        => "Can't be taken"
   :firm          => "Firm"
 }
 
@@ -15,8 +18,18 @@ pub view HoldBadge(hold: Hold) {
       :awaiting_list => <Icon name={icons.hourglass}/>
       :penciled => <Icon name={icons.pencil}/>
       :open => <Icon name={icons.lock_open}/>
+      :closed => <Icon name={icons.lock}/>
       :firm => <Icon name={icons.stamp}/>
     }
     {hold_label(hold)}
   </span>
+}
+
+// Tells staff whether a time whose papers are missing can be taken, and when.
+pub view OpeningNote(hold: Hold, closes: When) {
+  match hold {
+    :open => <p class="muted">"Open to others until {dates.day_and_time(closes)}."</p>
+    :closed => <p class="muted">"Papers are missing, but it's too late for anyone to take it."</p>
+    else => {}
+  }
 }
