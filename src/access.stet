@@ -67,6 +67,15 @@ pub fn State.time_of(self, user: User, client_id: Str, now: Moment) -> Held? {
   @held_by(client_id, now)
 }
 
+pub fn State.opening_of(self, user: User, client_id: Str, slot: Slot) -> Opening {
+  claim if succeeds {
+    user.id == client_id or user.role >= Role.receptionist.rank()
+  }
+
+  check_may_see(user, client_id)
+  @opening_for(client_id, slot)
+}
+
 // When the user's latest appointment started, if it has.
 pub fn State.last_visit(self, user: User, now: Moment) -> Moment? {
   slot = try @slots.get((try @bookings.get(user.id)).slot_id)

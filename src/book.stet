@@ -8,7 +8,7 @@ import ./listed_time { ListedTime }
 import ./office_clock { OfficeClock, When }
 import ./state { Slot, State }
 
-pub data Holder { id: Text, name: Text, hold: Hold, closes: When, progress: Progress }
+pub data Holder { id: Text, name: Text, hold: Hold, opens: When, closes: When, progress: Progress }
 
 // `is_withheld` marks a time to come whose accountant has left.
 pub data Entry {
@@ -57,20 +57,24 @@ fn holder(
   slot_id: Str,
   slot: Slot,
 ) -> Holder? {
-  // Staff see who holds the time, and the same hold that they do.
+  // Staff see who holds the time, and the same hold and moments that they do.
   claim every id: Text {
     if succeeds and db.holds(id, slot_id) {
-      result?.id == id and result?.hold == db.hold_on(id, slot, now)
+      result?.id == id
+        and result?.hold == db.hold_on(id, slot, now)
+        and result?.opens.at == db.opens_at(id, slot)
+        and result?.closes.at == slot.starts_at - 12h
     }
   }
 
   id = try db.client_at(staff, slot_id)
   papers = db.papers_of(User.of_staff(staff), id)
-  opening = slot.opening()
+  opening = db.opening_of(User.of_staff(staff), id, slot)
   Holder {
     id,
     name: db.name_of(staff, id),
     hold: checklist.hold(checklist.standing(papers), opening, now),
+    opens: clock.when(opening.from),
     closes: clock.when(opening.until),
     progress: checklist.progress(papers),
   }

@@ -59,10 +59,21 @@ fn State.check_chooser(self, tx: Tx, instead_of: Str?) {
   }
 }
 
-// Gives a client a time that nobody holds, in place of the one that they had.
+// Gives a client a time that nobody holds, in place of the one that they had. If it's theirs
+// already, they haven't left it, and keep any grace.
 fn State.place(edit self, client_id: Str, slot_id: Str, now: Moment) {
+  if @bookings.get(client_id)?.slot_id == slot_id { return }
   @release(client_id, now)
   @bookings.put(client_id, Booking { slot_id })
+  @schedule_reminder(client_id, now)
+}
+
+const grace_time = 24h
+
+// For a client who has just been moved, or whose list has just gone from no papers missing to some.
+pub fn State.start_grace(edit self, client_id: Str, now: Moment) {
+  held = @held_by(client_id, now) else return
+  @bookings.put(client_id, Booking { slot_id: held.slot_id, grace_until: now + grace_time })
   @schedule_reminder(client_id, now)
 }
 

@@ -20,14 +20,15 @@ pub fn ListedTime.new(db: State, clock: OfficeClock, id: Str, slot: Slot) -> Lis
   }
 }
 
-// `closes` only matters while the hold is penciled or open.
-pub data Appointment { time: ListedTime, hold: Hold, closes: When }
+// `opens` allows for any grace. It and `closes` only matter while the hold is penciled or open.
+pub data Appointment { time: ListedTime, hold: Hold, opens: When, closes: When }
 
 pub spec fn is_appointment_of(db: State, client_id: Str, now: Moment, shown: Appointment?) -> Bool {
   held = db.time_to_come(client_id, now) else return shown is none
   shown is some(appointment)
     and appointment.time.shows(held.slot_id, held.slot)
     and appointment.hold == db.hold_on(client_id, held.slot, now)
+    and appointment.opens.at == db.opens_at(client_id, held.slot)
     and appointment.closes.at == held.slot.starts_at - 12h
 }
 
@@ -43,10 +44,11 @@ pub fn appointment_of(
 
   held = try db.time_of(user, client_id, now)
   standing = checklist.standing(db.papers_of(user, client_id))
-  opening = held.slot.opening()
+  opening = db.opening_of(user, client_id, held.slot)
   Appointment {
     time: ListedTime(db, clock, held.slot_id, held.slot),
     hold: checklist.hold(standing, opening, now),
+    opens: clock.when(opening.from),
     closes: clock.when(opening.until),
   }
 }

@@ -11,6 +11,7 @@ import ./practice { open_practice }
 import ./times { entries_on, hours_on }
 
 pub const monday = 1
+pub const tuesday = 2
 pub const wednesday = 3
 pub const thursday = 4
 

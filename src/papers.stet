@@ -112,7 +112,10 @@ fn save(edit db: State, edit tx: Tx, staff: Staff, client_id: Str, papers: List<
   // The rules on notices read the list back, so their proofs need this.
   prove db.list_of(client_id) == papers
   if news(earlier, papers) is some(event) { db.tell(edit tx, client_id, event) }
-  if checklist.standing(earlier) is not :missing { db.remind(edit tx, client_id) }
+  if checklist.standing(earlier) is not :missing and checklist.standing(papers) is :missing {
+    db.start_grace(client_id, tx.now)
+    db.remind(edit tx, client_id)
+  }
 }
 
 fn news(earlier: [Paper], papers: [Paper]) -> Event? {

@@ -11,6 +11,7 @@ import ./updates { headlines }
 with scenarios
 
 const due_soon = "Your papers are due Sun Mar 7, 2027 at 10:00 AM"
+const grace_ends = "Your time opens to others Tue Mar 9, 2027 at 9:00 AM"
 const opened = "Your time on Wed Mar 10, 2027 at 10:00 AM is open to others"
 
 test "a client with papers missing is warned two days ahead, and again when their time opens"
@@ -49,7 +50,7 @@ test "nobody is reminded who is ready, has no list or has given up their time" {
   })
 }
 
-test "a client is warned at once if a new paper, or a tick taken back, opens their time" {
+test "a client is warned at once if a new paper, or a tick taken back, will open their time" {
   play(() => {
     (admin, bo) = (open_with_times(10, 11), joined("bo"))
     pencil(admin, bo, 10)
@@ -59,10 +60,10 @@ test "a client is warned at once if a new paper, or a tick taken back, opens the
     admin.send(ticking(admin, "bo", "W-2", is_received: false))
     expect headlines(bo) == [
       "Your accountant needs 1 paper",
-      opened,
+      grace_ends,
       "All of your papers are in",
       "A paper is missing after all",
-      opened,
+      grace_ends,
     ]
   })
 }
@@ -77,8 +78,8 @@ test "a client whom the desk pencils into a time that's open already is told so"
   })
 }
 
-test "a client who is moved to a time that's open, or soon will be, is told so" {
-  (day, warning) = each((10, opened), (12, "Your papers are due Tue Mar 9, 2027 at 10:00 AM"))
+test "a client who is moved to a time that will soon be open is told so" {
+  (day, warning) = each((10, grace_ends), (12, "Your papers are due Tue Mar 9, 2027 at 10:00 AM"))
   play(() => {
     admin = open_with_times(9, 10)
     _ = admin.send(Server.times.post(hours_on(day, 10, 11)))

@@ -14,7 +14,7 @@ ReminderIndexes is store.Indexes<Text, Moment> {
 // closes, tells nobody anything, but it's a change, and so brings open screens up to date.
 fn State.schedule_reminder(edit self, client_id: Str, now: Moment) {
   @reminders.remove(client_id)
-  opening = (@held_by(client_id, now) else return).slot.opening()
+  opening = @opening_for(client_id, (@held_by(client_id, now) else return).slot)
   if now < opening.from - warning_time {
     @reminders.put(client_id, opening.from - warning_time)
   } else if now < opening.from {
@@ -27,8 +27,10 @@ fn State.schedule_reminder(edit self, client_id: Str, now: Moment) {
 // For a client whose papers are missing, that their time soon opens to others, or that it has.
 fn State.warning_for(self, client_id: Str, now: Moment) -> Event? {
   slot = (try @held_by(client_id, now)).slot
+  opens_at = @opening_for(client_id, slot).from
   match @hold_of(client_id, slot, now) {
-    :penciled if now >= slot.due_at - warning_time => :due_soon(slot.due_at)
+    :penciled if now < opens_at - warning_time => none
+    :penciled => if opens_at == slot.due_at { :due_soon(opens_at) } else { :grace_ends(opens_at) }
     :open => :opened(slot.starts_at)
     else => none
   }

@@ -159,14 +159,39 @@ fn books_only_clients(before: State, after: State, tx: Tx) -> Bool {
   books_clients and keeps_holders
 }
 
+// This can be broken by changing a client's booking, or their list.
+fn gives_grace_properly(before: State, after: State, tx: Tx) -> Bool {
+  after.bookings.all_changes(before.bookings, (id, _, _) => has_right_grace(before, after, id, tx))
+    and after.checklists.all_changes(
+      before.checklists,
+      (id, _, _) => has_right_grace(before, after, id, tx),
+    )
+}
+
+fn has_right_grace(before: State, after: State, client_id: Str, tx: Tx) -> Bool {
+  held = after.held_by(client_id, tx.now) else return true
+  grace_until = after.bookings.get(client_id)?.grace_until
+  had = before.held_by(client_id, tx.now) else return grace_until is none
+  if had.slot_id != held.slot_id {
+    return if client_id == tx.user_id { grace_until is none } else { grace_until == tx.now + 24h }
+  }
+
+  if before.standing_of(client_id) is not :missing and after.standing_of(client_id) is :missing {
+    return grace_until == tx.now + 24h
+  }
+
+  grace_until == before.bookings.get(client_id)?.grace_until
+}
+
 // ## Displacement
 
-// Tests each client who is displaced, with the time that they lost. That's anyone whose booking is
+// Tests each client who is displaced, with the time that they lost. That's anyone whose time is
 // changed by someone else, while their time is still to come, unless it's called off. Then the time
 // has left the book, and they're given no other.
 fn all_displaced(before: State, after: State, tx: Tx, rule: fn(Text, Held) -> Bool) -> Bool {
-  after.bookings.all_changes(before.bookings, (id, _, _) => {
+  after.bookings.all_changes(before.bookings, (id, _, booking) => {
     lost = before.held_by(id, tx.now) else return true
+    if booking?.slot_id == lost.slot_id { return true }
     is_called_off = not after.slots.has(lost.slot_id) and not after.bookings.has(id)
     id == tx.user_id or is_called_off or rule(id, lost)
   })
@@ -181,6 +206,12 @@ fn spares_the_ready(before: State, after: State, tx: Tx) -> Bool {
 fn displaces_only_the_late(before: State, after: State, tx: Tx) -> Bool {
   all_displaced(before, after, tx, (id, lost) => {
     before.standing_of(id) is :missing and lost.slot.due_at <= tx.now
+  })
+}
+
+fn spares_those_in_grace(before: State, after: State, tx: Tx) -> Bool {
+  all_displaced(before, after, tx, (id, _) => {
+    before.bookings.get(id)?.grace_until is not some(until) or until <= tx.now
   })
 }
 

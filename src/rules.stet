@@ -122,6 +122,12 @@ pub State is saved_state.Stored {
     )
     proved require kept_late
 
+    kept_in_grace = tx.keeps_rule(
+      "nobody is displaced during their grace",
+      spares_those_in_grace(before, after, tx),
+    )
+    proved require kept_in_grace
+
     kept_last_hours = tx.keeps_rule(
       "nobody is displaced in the last 12 hours before their time",
       spares_the_last_hours(before, after, tx),
@@ -205,6 +211,12 @@ pub State is saved_state.Stored {
       warns_at_once(before, after, tx),
     )
     proved require kept_warned
+
+    kept_grace = tx.keeps_rule(
+      "a client gets a day's grace just when they're moved, or their papers go missing",
+      gives_grace_properly(before, after, tx),
+    )
+    proved require kept_grace
 
     // This says what the invariants on times come to, without the search that they share with the
     // code. Only a test that breaks a rule on purpose skips the proof.

@@ -57,7 +57,8 @@ pub SlotIndexes is store.Indexes<Text, Slot> {
   }
 }
 
-pub data Booking { slot_id: Text }
+// A grace is kept with the booking, so it ends when its client leaves that time.
+pub data Booking { slot_id: Text, grace_until: Moment? = none }
 
 pub data BookingIndexes { slot: store.Index<Text> }
 

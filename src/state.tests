@@ -273,6 +273,7 @@ fn displace(edit db: State, taker_id: Str, client_id: Str, to_slot_id: Str) {
   lost_start = db.slots.get(lost.slot_id)?.starts_at else panic("it isn't in the book")
   db.release(taker_id, now)
   book(edit db, client_id, to_slot_id)
+  db.start_grace(client_id, now)
   book(edit db, taker_id, lost.slot_id)
   tell(edit db, client_id, :moved(from: lost_start, to: start_of(to_slot_id)))
   warn(edit db, client_id)
@@ -289,6 +290,60 @@ test "a client is only displaced once their missing papers are due" {
   not_late = each("ed", "flo")
   expect broken_rule("ann", :client, db => displace(edit db, "ann", not_late, "next week"))
     == "a client is only displaced once their missing papers are due"
+}
+
+fn set_grace(edit db: State, client_id: Str, grace_until: Moment?) {
+  booking = db.bookings.get(client_id) else panic("they have no time")
+  db.bookings.put(client_id, Booking { ..booking, grace_until })
+  db.schedule_reminder(client_id, now)
+}
+
+test "nobody is displaced during their grace" {
+  (left, broken) =
+    each<(Duration, Text?)>((0s, none), (1ms, "nobody is displaced during their grace"))
+  var before = sample_state()
+  set_grace(edit before, "bo", now + left)
+  expect broken_rule_from(before, "ann", :client, db => displace(edit db, "ann", "bo", "next week"))
+    == broken
+}
+
+const grace_rule = "a client gets a day's grace just when they're moved, or their papers go missing"
+
+test "a client who is moved, or whose papers go missing, gets exactly a day's grace" {
+  wrong = each<Moment?>(none, now + 24h - 1ms, now + 24h + 1ms)
+  expect broken_rule("ann", :client, db => {
+    displace(edit db, "ann", "bo", "next week")
+    set_grace(edit db, "bo", wrong)
+  }) == grace_rule
+
+  expect broken_rule("rita", :receptionist, db => {
+    give_list(edit db, "di", [paper("W-2", none)])
+    tell(edit db, "di", :missing_again)
+    set_grace(edit db, "di", wrong)
+    warn(edit db, "di")
+  }) == grace_rule
+}
+
+test "nothing else starts a grace, lengthens it or cuts it short" {
+  var before = sample_state()
+  set_grace(edit before, "bo", now + 1h)
+  expect broken_rule_from(before, "bo", :client, db => set_grace(edit db, "bo", none)) == grace_rule
+  expect broken_rule_from(before, "max", :accountant, db => {
+    give_list(edit db, "bo", [paper("W-2", none), paper("1099", none)])
+    tell(edit db, "bo", :papers_asked(1))
+    db.start_grace("bo", now)
+  }) == grace_rule
+
+  expect broken_rule_from(before, "bo", :client, db => {
+    book(edit db, "bo", "next week")
+    set_grace(edit db, "bo", now + 1h)
+  }) == grace_rule
+
+  expect broken_rule("rita", :receptionist, db => {
+    book(edit db, "cy", "next week")
+    tell(edit db, "cy", :booked(start_of("next week")))
+    db.start_grace("cy", now)
+  }) == grace_rule
 }
 
 test "nobody is displaced in the last 12 hours before their time" {
@@ -361,8 +416,17 @@ test "removing a client's time is no way to move them" {
 // A time in a generated book. There are few hours, so that times often tie. Some have started, and
 // some are in their last 12 hours.
 type Hours = Int where -1 <= it <= 1 or 12 <= it <= 15
+type Grace = not_given | just_ended | about_to_end
 type Quarters = Int where 1 <= it <= 3
-data Line { starts_in: Hours, length: Quarters, is_due: Bool, is_withheld: Bool, holder: Standing? }
+
+data Line {
+  starts_in: Hours,
+  length: Quarters,
+  is_due: Bool,
+  is_withheld: Bool,
+  holder: Standing?,
+  grace: Grace,
+}
 
 // Line i is the time "i", held by the client "i". The taker is the client "0".
 fn state_of(lines: [Line], taker: Standing) -> State {
@@ -383,6 +447,8 @@ fn state_of(lines: [Line], taker: Standing) -> State {
 
     standing = line.holder else continue
     book(edit db, id, id)
+    if line.grace is :just_ended { set_grace(edit db, id, now) }
+    if line.grace is :about_to_end { set_grace(edit db, id, now + 1ms) }
     give_list(edit db, id, papers_for(standing))
   }
 
@@ -405,7 +471,7 @@ fn model_move(lines: [Line], taker: Standing, i: Int) -> Int? {
     return none
   }
 
-  if line.is_withheld { return none }
+  if line.is_withheld or line.grace is :about_to_end { return none }
   var best: Int? = none
   for j, other in lines {
     is_free = (other.holder is none or j == 0) and not other.is_withheld
@@ -424,6 +490,7 @@ const open_line = Line {
   is_due: true,
   is_withheld: false,
   holder: :missing,
+  grace: :just_ended,
 }
 
 test "a held time is offered, and can be taken, just when the brief says" (drawn: List<Line>) {

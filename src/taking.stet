@@ -12,12 +12,18 @@ fn State.standing_of(self, client_id: Str) -> Standing {
   checklist.standing(@saved_papers(client_id))
 }
 
-pub fn Slot.opening(self) -> Opening { Opening { from: @due_at, until: @closes_at() } }
+// `slot` is the time that this client holds.
+fn State.opening_for(self, client_id: Str, slot: Slot) -> Opening {
+  claim result.from == @opens_at(client_id, slot) and result.until == slot.starts_at - 12h
+
+  grace_until = @bookings.get(client_id)?.grace_until else slot.due_at
+  Opening { from: max(slot.due_at, grace_until), until: slot.closes_at() }
+}
 
 fn State.hold_of(self, client_id: Str, slot: Slot, now: Moment) -> Hold {
   claim result == @hold_on(client_id, slot, now)
 
-  checklist.hold(@standing_of(client_id), slot.opening(), now)
+  checklist.hold(@standing_of(client_id), @opening_for(client_id, slot), now)
 }
 
 fn State.is_spare_after_taking(self, slot_id: Str, taker_id: Str) -> Bool {
@@ -134,6 +140,7 @@ pub fn State.take_over(edit self, edit tx: Tx, slot_id: Str, instead_of: Str?) {
 
     @release(tx.user_id, tx.now)
     @place(move.client_id, move.to_slot_id, tx.now)
+    @start_grace(move.client_id, tx.now)
     new_slot = @slots.get(move.to_slot_id) else panic("next_free has just found it")
     prove @has_none_free(slot, new_slot.starts_at)
     @tell(edit tx, move.client_id, :moved(from: slot.starts_at, to: new_slot.starts_at))

@@ -128,7 +128,7 @@ test "a client with papers missing, or with no list, can't take a time" {
   })
 }
 
-test "a client with no list can't be displaced, but one whose list has grown can" {
+test "a client with no list can't be displaced, but one whose list has grown can, a day later" {
   play(() => {
     admin = open_with_times(9, 12)
     (ann, bo, cy) = (ready(admin, "ann"), joined("bo"), ready(admin, "cy"))
@@ -137,6 +137,8 @@ test "a client with no list can't be displaced, but one whose list has grown can
     wait(until_due)
     expect ann.send(taking(admin, ann, 9)) fails e and e.message == not_open
     ask_for_papers(admin, "cy", ["1099-B"])
+    expect ann.send(taking(admin, ann, 10)) fails e and e.message == not_open
+    wait(24h)
     ann.send(taking(admin, ann, 10))
     expect hour_of(cy) == 11
   })

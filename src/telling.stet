@@ -14,6 +14,7 @@ pub type Event =
   | due_soon(due: Moment)
   | opened(starts: Moment)
   | list_cleared
+  | grace_ends(opens: Moment)
 
 data Notice { at: Moment, event: Event }
 
@@ -33,7 +34,7 @@ pub fn State.is_still_true(self, client_id: Str, event: Event, now: Moment) -> B
     :papers_asked(_) | :missing_again => standing is :missing
     :all_in => standing is :complete
     :list_cleared => standing is :no_list
-    :due_soon(_) | :opened(_) => @warning_for(client_id, now) == event
+    :due_soon(_) | :grace_ends(_) | :opened(_) => @warning_for(client_id, now) == event
   }
 }
 

@@ -24,8 +24,9 @@ fn change_of_time(before: State, after: State, client_id: Str, now: Moment) -> E
 }
 
 fn tells_the_client(before: State, after: State, tx: Tx) -> Bool {
-  after.bookings.all_changes(before.bookings, (id, _, _) => {
+  after.bookings.all_changes(before.bookings, (id, old_booking, new_booking) => {
     id == tx.user_id
+      or old_booking?.slot_id == new_booking?.slot_id
       or (change_of_time(before, after, id, tx.now) is some(event)
         and is_told(before, after, id, event))
   })
@@ -61,14 +62,15 @@ fn is_true(event: Event, before: State, after: State, client_id: Str, now: Momen
     :all_in => after.standing_of(client_id) is :complete
     :missing_again => after.standing_of(client_id) is :missing
     :list_cleared => after.standing_of(client_id) is :no_list
-    :due_soon(due) => after.standing_of(client_id) is :missing
+    :due_soon(opens_at) | :grace_ends(opens_at) => after.standing_of(client_id) is :missing
       and after.held_by(client_id, now) is some(held)
-      and held.slot.due_at == due
-      and now < due < held.slot.starts_at - 12h
+      and after.opening_for(client_id, held.slot).from == opens_at
+      and (opens_at == held.slot.due_at) == (event is :due_soon(_))
+      and now < opens_at < held.slot.starts_at - 12h
     :opened(starts) => after.standing_of(client_id) is :missing
       and after.held_by(client_id, now) is some(held)
       and held.slot.starts_at == starts
-      and held.slot.due_at <= now < starts - 12h
+      and after.opening_for(client_id, held.slot).from <= now < starts - 12h
   }
 }
 
@@ -93,8 +95,8 @@ fn sets_reminders(before: State, after: State, tx: Tx) -> Bool {
 }
 
 fn State.has_reminder_set(self, client_id: Str, now: Moment) -> Bool {
-  due_at = (@held_by(client_id, now) else return true).slot.due_at
-  next = [due_at - 48h, due_at].first_where(at => now < at) else return true
+  opens_at = @opening_for(client_id, (@held_by(client_id, now) else return true).slot).from
+  next = [opens_at - 48h, opens_at].first_where(at => now < at) else return true
   @reminders.get(client_id) == next
 }
 
@@ -113,9 +115,11 @@ fn warns_at_once(before: State, after: State, tx: Tx) -> Bool {
 
 fn is_warned_if_at_risk(before: State, after: State, client_id: Str, now: Moment) -> Bool {
   slot = (after.held_by(client_id, now) else return true).slot
+  opens_at = after.opening_for(client_id, slot).from
   after.standing_of(client_id) is not :missing
-    or now < slot.due_at - 48h
-    or slot.starts_at - 12h <= max(now, slot.due_at)
-    or is_told(before, after, client_id, :due_soon(slot.due_at))
+    or now < opens_at - 48h
+    or slot.starts_at - 12h <= max(now, opens_at)
+    or is_told(before, after, client_id, :due_soon(opens_at))
+    or is_told(before, after, client_id, :grace_ends(opens_at))
     or is_told(before, after, client_id, :opened(slot.starts_at))
 }

@@ -51,6 +51,7 @@ test "a client is told when their list grows, becomes complete or stops being co
   expect broken_rule("max", :accountant, db => {
     give_list(edit db, client_id, papers)
     tell(edit db, client_id, event)
+    if papers.any(it => it.received_at is none) { db.start_grace(client_id, now) }
     warn(edit db, client_id)
   }) is none
 }
@@ -86,6 +87,24 @@ test "nor can a warning about a time that can't open any more" {
   var before = sample_state()
   before.slots.put("tomorrow", slot_in(12h))
   expect broken_rule_from(before, "", :client, db => tell(edit db, "bo", :opened(now + 12h)))
+    == told_the_truth
+}
+
+test "nor one that leaves out a grace, or makes one up" {
+  var before = sample_state()
+  set_grace(edit before, "bo", now + 1h)
+  set_grace(edit before, "ed", now + 60h + 1ms)  // It runs into the last 12 hours.
+  expect broken_rule_from(before, "", :client, db => tell(edit db, "bo", :grace_ends(now + 1h)))
+    is none
+  (client_id, event) = each(
+    ("bo", Event.opened(start_of("tomorrow"))),
+    ("bo", :grace_ends(now + 2h)),
+    ("ed", :due_soon(now + 1ms)),
+    ("ed", :grace_ends(now + 60h + 1ms)),
+  )
+  expect broken_rule_from(before, "", :client, db => tell(edit db, client_id, event))
+    == told_the_truth
+  expect broken_rule("", :client, db => tell(edit db, "ed", :grace_ends(now + 1ms)))
     == told_the_truth
 }
 
@@ -128,6 +147,7 @@ test "a client is warned at once if someone else leaves their time open, or abou
 
   expect broken_rule("rita", :receptionist, db => {
     give_list(edit db, "di", [paper("W-2", none)])
+    db.start_grace("di", now)
     tell(edit db, "di", :missing_again)
   }) == rule
 }

@@ -34,12 +34,19 @@ pub spec fn State.time_to_come(self, client_id: Str, now: Moment) -> Held? {
   if now < slot.starts_at { Held { slot_id, slot } } else { none }
 }
 
+// When their time opens to others, if their papers are missing and that isn't too late.
+pub spec fn State.opens_at(self, client_id: Str, slot: Slot) -> Moment {
+  grace_until = @bookings.row(client_id)?.grace_until else return slot.due_at
+  if grace_until > slot.due_at { grace_until } else { slot.due_at }
+}
+
 // How surely a client has a time. It's only `:open` that lets another take it.
 pub spec fn State.hold_on(self, client_id: Str, slot: Slot, now: Moment) -> Hold {
   if @is_ready(client_id) { return :firm }
   if not @is_missing_papers(client_id) { return :awaiting_list }
-  if now >= slot.starts_at - 12h or slot.due_at >= slot.starts_at - 12h { return :closed }
-  if now < slot.due_at { :penciled } else { :open }
+  opens_at = @opens_at(client_id, slot)
+  if now >= slot.starts_at - 12h or opens_at >= slot.starts_at - 12h { return :closed }
+  if now < opens_at { :penciled } else { :open }
 }
 
 pub spec fn State.is_ahead(self, slot_id: Str, now: Moment) -> Bool {

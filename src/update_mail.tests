@@ -60,7 +60,7 @@ test "after a mail outage, a client who was moved twice isn't sent to the time t
     wait(until_due)
     set_peer("smtp", :down)
     ann.send(taking(admin, ann, 9))
-    wait(20m)
+    wait(24h + 20m)
     since = checkpoint()
     cy.send(taking(admin, cy, 10))
     set_peer("smtp", :ok)
@@ -133,13 +133,14 @@ fn take_step(step: Step, admin: TestClient, ann: TestClient, bo: TestClient) {
 fn agrees_with(screen: Overview, headline: Str) -> Bool {
   (clock, booked) = (OfficeClock(none), screen.appointment)
   names_start = booked is some(it) and headline.contains(clock.words(it.time.starts.at))
-  names_due = booked is some(it) and headline.contains(clock.words(it.time.due.at))
+  names_opening = booked is some(it) and headline.contains(clock.words(it.opens.at))
   meanings: List<(Text, Bool)> = [
     ("has moved to", names_start),
     ("booked you for", names_start),
     ("is called off", not names_start),
     ("is open to others", names_start and booked?.hold == :open),
-    ("papers are due", names_due and booked?.hold == :penciled),
+    ("papers are due", names_opening and booked?.hold == :penciled),
+    ("opens to others", names_opening and booked?.hold == :penciled),
     ("accountant needs", screen.standing is :missing),
     ("missing after all", screen.standing is :missing),
     ("papers are in", screen.standing is :complete),

@@ -48,6 +48,7 @@ test "confirming one move doesn't hide a second, and nobody can confirm another'
     ann.send(taking(admin, ann, 9))
     news = bo.send(Server.appointment.mine()).updates.filter(it => it.needs_notice)
     first_move = Server.updates.mark_seen(news[0].id)
+    wait(24h)
     cy.send(taking(admin, cy, 10))
 
     expect ann.send(first_move) fails e and e.kind is :not_found

@@ -38,6 +38,10 @@ pub fn message(event: Event, clock: OfficeClock) -> Message {
       headline: "Your papers are due {clock.words(due)}",
       detail: "If any are still missing then, a client who is ready may take your time.",
     }
+    :grace_ends(opens) => Message {
+      headline: "Your time opens to others {clock.words(opens)}",
+      detail: "That's after a day's grace. If papers are still missing then, a client who is ready may take it.",
+    }
     :opened(starts) => Message {
       headline: "Your time on {clock.words(starts)} is open to others",
       detail: "It's still yours for now, and becomes firm as soon as your last paper is in.",

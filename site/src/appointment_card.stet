@@ -31,11 +31,11 @@ pub view AppointmentCard(appointment: Appointment, today: time.Date) {
 }
 
 view Outlook(appointment: Appointment, today: time.Date) {
-  opens = appointment.time.due
+  (due, opens) = (appointment.time.due, appointment.opens)
 
   match appointment.hold {
     :awaiting_list => {
-      <strong>"Papers will be due {dates.day_and_time(opens)}."</strong>
+      <strong>"Papers will be due {dates.day_and_time(due)}."</strong>
       "Nobody can take this time while you're waiting for your list."
     }
     :penciled => {
@@ -45,7 +45,8 @@ view Outlook(appointment: Appointment, today: time.Date) {
       "If papers are still missing then, a client who is ready may take this time, and you'd move to the next free one that's at least as long."
     }
     :open => {
-      <strong>"Open to others, since papers were due {dates.day_and_time(opens)}."</strong>
+      cause = if opens == due { "papers were due" } else { "your day's grace ended" }
+      <strong>"Open to others, since {cause} {dates.day_and_time(opens)}."</strong>
       "It's open until {dates.day_and_time(appointment.closes)}, unless yours are in first. A client who is ready may take it, but only if a later time that's at least as long is free for you."
     }
     :closed => {

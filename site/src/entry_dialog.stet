@@ -54,7 +54,9 @@ view HeldTime(entry: Entry, holder: Holder, on.close) {
       </span>
     }
   </div>
-  if not entry.has_started { <OpeningNote hold={holder.hold} closes={holder.closes}/> }
+  if not entry.has_started {
+    <OpeningNote hold={holder.hold} opens={holder.opens} closes={holder.closes}/>
+  }
   if @is_calling_off {
     <form on.submit={await Server.desk.call_off(entry.time.id, holder.id)}>
       <p class="alert warning">

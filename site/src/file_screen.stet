@@ -43,7 +43,7 @@ view TheirAppointment(appointment: Appointment?) {
         <h2>{dates.in_full(booked.time.starts)}</h2>
         <p class="muted">"{booked.time.minutes} minutes with {booked.time.accountant}"</p>
         <p class="muted">"Papers due {dates.day_and_time(booked.time.due)}"</p>
-        <OpeningNote hold={booked.hold} closes={booked.closes}/>
+        <OpeningNote hold={booked.hold} opens={booked.opens} closes={booked.closes}/>
       </div>
       <a href="/book?day={booked.time.starts.date}">"See it in the book"</a>
     } else {

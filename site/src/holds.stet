@@ -26,9 +26,12 @@ pub view HoldBadge(hold: Hold) {
 }
 
 // Tells staff whether a time whose papers are missing can be taken, and when.
-pub view OpeningNote(hold: Hold, closes: When) {
+pub view OpeningNote(hold: Hold, opens: When, closes: When) {
   match hold {
-    :open => <p class="muted">"Open to others until {dates.day_and_time(closes)}."</p>
+    :penciled => <p class="muted">"Opens to others {dates.day_and_time(opens)}."</p>
+    :open => <p class="muted">
+      "Open to others since {dates.day_and_time(opens)}, until {dates.day_and_time(closes)}."
+    </p>
     :closed => <p class="muted">"Papers are missing, but it's too late for anyone to take it."</p>
     else => {}
   }
