@@ -110,6 +110,18 @@ export mutation take_over(
         or (old db).may_take(tx.user_id, time_id, tx.now)))
   claim if succeeds { db.holds(tx.user_id, time_id) }
 
+  // Whoever loses the time had a screen that called it open, from one moment until another.
+  claim every id: Text {
+    every shown: Appointment {
+      if succeeds
+          and id != tx.user_id
+          and (old db).holds(id, time_id)
+          and listed_time.is_appointment_of(old db, id, tx.now, shown) {
+        shown.hold is :open and shown.opens.at <= tx.now < shown.closes.at
+      }
+    }
+  }
+
   db.take_over(edit tx, time_id, instead_of)
 }
 

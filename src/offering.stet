@@ -51,13 +51,41 @@ fn State.offers_for(self, user_id: Str, now: Moment) -> List<Offer> {
 // The last spare time of each length, unless a longer one comes later still. If any time would do
 // for a displaced client, one of these few does.
 fn State.best_spares(self, to_come: [(Text, Slot)], taker_id: Str) -> List<Slot> {
+  claim every spare in result {
+    any (id, slot) in to_come { slot == spare and @is_spare(id, taker_id) }
+  }
+
+  claim every (id, slot) in to_come {
+    if @is_spare(id, taker_id) {
+      any spare in result { spare.is_as_good_as(slot) }
+    }
+  }
+
+  proved require every j in 0..to_come.size {
+    every i in 0..j { to_come[i].1.starts_at <= to_come[j].1.starts_at }
+  }
+
   var best = List<Slot>()
-  for (slot_id, slot) in reverse to_come {
+  for at, (slot_id, slot) in reverse to_come {
+    invariant every spare in best {
+      any i in at..to_come.size { to_come[i].1 == spare and @is_spare(to_come[i].0, taker_id) }
+    }
+
+    invariant every i in at..to_come.size {
+      if @is_spare(to_come[i].0, taker_id) {
+        any spare in best { spare.is_as_good_as(to_come[i].1) }
+      }
+    }
+
     is_longest = best.all(it => it.length() < slot.length())
     if is_longest and @is_spare_after_taking(slot_id, taker_id) { best.push(slot) }
   }
 
   best
+}
+
+spec fn Slot.is_as_good_as(self, other: Slot) -> Bool {
+  @starts_at >= other.starts_at and @ends_at - @starts_at >= other.ends_at - other.starts_at
 }
 
 // This takes only the table, so that a proof can see that nothing else decides the order of ties.

@@ -30,9 +30,7 @@ pub fn add_first_admin() {
 // Run at each start. It covers the first admin, and accounts that an earlier build saved or
 // changed.
 pub fn record_accountants() {
-  database.change(rules.no_caller(), (db, tx) => {
-    for member in tx.members.list().items { db.record_if_accountant(tx, member.id) }
-  })
+  database.change(rules.no_caller(), (db, tx) => db.record_accountants(tx))
 }
 
 pub data Person {

@@ -99,6 +99,18 @@ pub fn State.record_if_accountant(edit self, tx: Tx, id: Str) {
   if is_working_accountant(tx, id) { @accountants.put(id, ()) } else { @accountants.remove(id) }
 }
 
+pub fn State.record_accountants(edit self, tx: Tx) {
+  for member in tx.members.list().items {
+    invariant identical(self, State { ..old self, accountants: @accountants })
+    invariant every id: Text {
+      @accountants.row(id) == (old @accountants).row(id)
+        or (@accountants.row(id) is not none) == is_working_accountant(tx, id)
+    }
+
+    @record_if_accountant(tx, member.id)
+  }
+}
+
 fn is_working_accountant(tx: Tx, id: Str) -> Bool {
   tx.members.get(id) is some(member)
     and not member.disabled
