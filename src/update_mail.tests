@@ -99,12 +99,16 @@ type Step =
   | desk_books
   | call_off
   | papers_fall_due
+  | day_passes
 
+// By March 8 the papers are due, and two days later most times are in their last 12 hours.
+type FirstDay = Int where it == 6 or it == 8
 type Steps = List<Step> where it.size <= 8
 
-// Does this to Bo, unless the app refuses it just then. Ann is ready.
-fn take_step(step: Step, admin: TestClient, ann: TestClient, bo: TestClient) {
-  file = file_of(admin, "bo")
+// Does this to Bo, unless the app refuses it just then. Ann is ready. A mail is only tried for
+// three days, so the steps end within two of `first_day`.
+fn take_step(step: Step, first_day: Int, admin: TestClient, ann: TestClient, bo: TestClient) {
+  (file, today) = (file_of(admin, "bo"), Int(bo.send(Server.appointment.mine()).today.day))
   (bo_id, held_id) = (file.client.id, file.client.appointment?.time.id else "")
   free_id = bo.send(Server.appointment.choices()).first_where(it => not it.is_held)?.time.id else ""
   _ = match step {
@@ -123,7 +127,11 @@ fn take_step(step: Step, admin: TestClient, ann: TestClient, bo: TestClient) {
     :desk_books => admin.post_call(Server.desk.pencil_in(free_id, bo_id))
     :call_off => admin.post_call(Server.desk.call_off(held_id, bo_id))
     :papers_fall_due => {
-      if bo.send(Server.appointment.mine()).today.day < 8 { wait(48h) }
+      if today < 8 { wait(24h * (8 - today)) }
+      return
+    }
+    :day_passes => {
+      if today < first_day + 2 { wait(24h + 1m) }
       return
     }
   }
@@ -149,19 +157,22 @@ fn agrees_with(screen: Overview, headline: Str) -> Bool {
   (meanings.first_where(it => headline.contains(it.0)) else panic("a new kind of update")).1
 }
 
-test "after an outage, a client is mailed just those updates that are still true" (steps: Steps) {
+test "after an outage, a client is mailed just those updates that are still true" (
+  first_day: FirstDay,
+  steps: Steps,
+) {
   set_time_limit(5m)
   play(() => {
     admin = open_with_times(14, 22)
     (ann, bo) = (ready(admin, "ann"), unready(admin, "bo"))
     pencil(admin, bo, 14)
-    wait(until_due - 48h)
+    wait(24h * (first_day - 1))
     told_before = headlines(bo).size
     set_peer("smtp", :down, optional: true)
     var always_true = List<Text>()
     for step in steps {
       told_so_far = headlines(bo).size
-      take_step(step, admin, ann, bo)
+      take_step(step, first_day, admin, ann, bo)
       always_true.extend(headlines(bo)[told_so_far..])
       screen_then = bo.send(Server.appointment.mine())
       always_true.retain(it => agrees_with(screen_then, it))
@@ -183,16 +194,16 @@ fn is_among(few: [Text], many: [Text]) -> Bool {
   few.all(line => few.count(it => it == line) <= many.count(it => it == line))
 }
 
-test "while the relay is up, a client is mailed every update" (steps: Steps) {
+test "while the relay is up, a client is mailed every update" (first_day: FirstDay, steps: Steps) {
   set_time_limit(5m)
   play(() => {
     admin = open_with_times(14, 22)
     (ann, bo) = (ready(admin, "ann"), unready(admin, "bo"))
     pencil(admin, bo, 14)
-    wait(until_due - 48h)
+    wait(24h * (first_day - 1))
     (since, told_before) = (checkpoint(), headlines(bo).size)
     for step in steps {
-      take_step(step, admin, ann, bo)
+      take_step(step, first_day, admin, ann, bo)
       wait(5s)
     }
 
