@@ -47,7 +47,7 @@ view Outlook(appointment: Appointment, today: time.Date) {
     :open => {
       cause = if opens == due { "papers were due" } else { "your day's grace ended" }
       <strong>"Open to others, since {cause} {dates.day_and_time(opens)}."</strong>
-      "It's open until {dates.day_and_time(appointment.closes)}, unless yours are in first. A client who is ready may take it, but only if a later time that's at least as long is free for you."
+      "It's open until {dates.day_and_time(appointment.closes)}, unless your papers are in first. A client who is ready may take it, but only if a later time that's at least as long is free for you."
     }
     :closed => {
       <strong>"This time can't be taken."</strong>
