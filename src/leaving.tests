@@ -1,6 +1,6 @@
 // What becomes of the times of an accountant who leaves.
 import test_tabs { css }
-import server/scenarios { TestClient, kill, start }
+import server/scenarios { TestClient, kill, set_disk_fault, start }
 import ./appointment { hour_of, hours_offered, own_time }
 import ./desk
 import ./main { play }
@@ -90,6 +90,17 @@ test "it doesn't mark a time that has started" {
     wait_until(thursday, 10)
     office.admin.send(Server.people.set_disabled(office.nadir_id, true))
     expect not office.entry(10).is_withheld
+  })
+}
+
+test "the server still starts, and offers the right times, when its disk is full" {
+  play(() => {
+    office = shared_morning()
+    office.admin.send(Server.people.set_disabled(office.nadir_id, true))
+    kill()
+    set_disk_fault(:full)
+    start([])
+    expect hours_offered(office.ann) == [9, 11]
   })
 }
 

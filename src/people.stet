@@ -27,10 +27,13 @@ pub fn add_first_admin() {
   )
 }
 
-// Run at each start. It covers the first admin, and accounts that an earlier build saved or
-// changed.
+// This covers the first admin, and accounts that an earlier build saved or changed. An ordinary
+// start saves nothing, so it works on a full disk.
 pub fn record_accountants() {
-  database.change(rules.no_caller(), (db, tx) => db.record_accountants(tx))
+  for member in database.members().list().items {
+    if database.state().is_up_to_date_on(member) { continue }
+    database.change(rules.no_caller(), (db, tx) => db.record_if_accountant(tx, member.id))
+  }
 }
 
 pub data Person {

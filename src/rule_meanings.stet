@@ -32,7 +32,7 @@ fn keeps_clients_with_files(before: State, after: State, tx: Tx) -> Bool {
 
 fn lists_accountants_properly(before: State, after: State, tx: Tx) -> Bool {
   after.accountants.all_changes(before.accountants, (id, _, row) => {
-    (row is not none) == is_working_accountant(tx, id)
+    (row is not none) == is_working_accountant(tx.members.get(id))
   })
 }
 

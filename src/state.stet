@@ -96,25 +96,19 @@ pub fn State.remove_client(edit self, id: Str) { @clients.remove(id) }
 
 // Likewise, whatever changes an account's role, or disables or enables it, then calls this.
 pub fn State.record_if_accountant(edit self, tx: Tx, id: Str) {
-  if is_working_accountant(tx, id) { @accountants.put(id, ()) } else { @accountants.remove(id) }
-}
-
-pub fn State.record_accountants(edit self, tx: Tx) {
-  for member in tx.members.list().items {
-    invariant identical(self, State { ..old self, accountants: @accountants })
-    invariant every id: Text {
-      @accountants.row(id) == (old @accountants).row(id)
-        or (@accountants.row(id) is not none) == is_working_accountant(tx, id)
-    }
-
-    @record_if_accountant(tx, member.id)
+  if is_working_accountant(tx.members.get(id)) {
+    @accountants.put(id, ())
+  } else {
+    @accountants.remove(id)
   }
 }
 
-fn is_working_accountant(tx: Tx, id: Str) -> Bool {
-  tx.members.get(id) is some(member)
-    and not member.disabled
-    and is_at_least(member.role, :accountant)
+pub fn State.is_up_to_date_on(self, member: members.Member) -> Bool {
+  @accountants.has(member.id) == is_working_accountant(member)
+}
+
+fn is_working_accountant(account: members.Member?) -> Bool {
+  account is some(member) and not member.disabled and is_at_least(member.role, :accountant)
 }
 
 // While a time's accountant has left, nobody newly gets it.
