@@ -25,7 +25,7 @@ Each says what the app does for now.
 - Staff can't move a client or hand their time to another. They can only call it off, which takes that time out of the book.
 - A time that has started stays in the book, with its client and their name.
 - A client who is moved, booked by the desk or called off is told just that, with the right times.
-- A client is warned at once if someone else leaves their time open to others, or within two days of it, as by a move, a booking, a new paper or a tick that's taken back.
+- A client is warned at once if someone else leaves their time open to others, or within two days of it, as by a move, a booking, a new paper or a tick that's taken back. That's unless it can't open any more.
 - A mail is true when it's sent. One that's held up until it's untrue is dropped.
 - A notice is true when it's given, and is never changed or removed. Only its client marks it as seen.
 
@@ -45,6 +45,7 @@ Each says what the app does for now.
 - A list counts for any number of appointments, until an accountant clears it. Asking again for a paper that's on it keeps its tick.
 - A client may choose a free time of any length, until it starts.
 - A ready client who takes an earlier time frees their own. That counts as free for the client they displace, if it's long enough and its accountant is still there.
+- A grace doesn't change when papers are due, so the staff's list of clients still gives and sorts by the posted date.
 - There's no limit on how often a client takes a time or is moved, and nobody is moved back.
 - A client who chooses the time that they already have hasn't left it, and keeps their grace.
 - An open time's client sees until when it's open. Once it can't open any more, their screen and the book say that it can't be taken, and still show that papers are missing. It isn't called firm.

@@ -1,6 +1,6 @@
 # Appointments for the Prepared
 
-A tax practice's appointment book. A client pencils in a time, and it becomes firm once the front desk has ticked off every paper on their list. If papers are still missing when they're due, a client who is ready may take the time, and the first client moves to the next free one. NOTES.md has the rules, who may do what, and the questions that the brief left open.
+A tax practice's appointment book. A client pencils in a time, and it becomes firm once the front desk has ticked off every paper on their list. If papers are still missing when they're due, a client who is ready may take the time, and the first client moves to the next free one that's at least as long. A client gets a day's grace after a move, or when their papers go missing, and nobody is moved in the last 12 hours. NOTES.md has the rules, who may do what, and any open question.
 
 Two things that a practice should know:
 - **Anyone can join and hold a time.** Nobody can take it from them until they're given a list, so give one to each client whom the book flags, or call their time off.
@@ -17,23 +17,26 @@ Open http://127.0.0.1:8081 and sign in. Set up the practice, invite an accountan
 ## What's proved
 ### For every change that the server can make (src/rules.stet)
 - A client whose list is complete when the change is saved is never displaced.
-- A client is only displaced if papers are missing and due. Their time goes to the client who asked, whose list is complete. They get a later time, and no free one is passed over.
+- A client is only displaced if papers are missing and due. Their time goes to the client who asked, whose list is complete. They get a later time that's at least as long, and no such time is passed over if it's free and its accountant is still there.
+- Nobody is displaced during their grace, or in the last 12 hours before their time.
+- A client gets exactly 24 hours' grace when they're moved, and when their list goes from no papers missing to some while they hold a time. Nothing else starts or changes one, and it ends when they leave that time.
+- Nobody newly gets a time unless whoever posted it is on the list of accountants who are still there. That the list matches people's accounts is only tested.
 - Staff can't move a client. They can call an appointment off, and then its time leaves the book and the client has none. Each rule is about one change, so staff can still book that client again afterward, or post the same hour anew.
 - Only someone on the list of clients has a time to come, and no time has two. Only staff decide who is on that list, apart from someone who is joining. That the list matches people's roles is only tested.
 - A posted time never changes, and an accountant's times never overlap. The time zone is set before any is posted, and stays while any is to come.
 - Nobody books a time that has started, or removes one from the book. The book keeps who had it, and their name.
 - When someone else moves a client, books them or calls them off, a notice of just that is saved for them, with the right times. So is one when their list grows, becomes complete or stops being complete.
-- A client is warned at once if their time is open to others, or within two days of it, when someone else gives it to them or when their list goes from no papers missing to some.
-- Every notice is true as it's saved, and is never changed or removed. Only its client marks it as seen.
+- A client is warned at once if their time is open to others, or within two days of it, when someone else gives it to them or when their list goes from no papers missing to some. That's unless it can't open any more.
+- Every notice is true as it's saved, and is never changed or removed. So a warning allows for any grace, and none is given about a time that can't open any more. Only its client marks it as seen.
 - Whenever a client's booking or reminder changes, their next reminder is left set, unless their time has opened. Sending it is only tested.
 - Only staff tick papers, and only an accountant or an admin posts times or changes what's on a list.
 
 ### What a client is sent (src/appointment.stet)
-- They get their own time, the moment at which it opens to others, and each paper on their list with whether it's missing. Their time is called open just when papers are missing and due, and nobody can take it otherwise. Staff's view of a held time is worked out to the same answer.
-- They're offered every time that's free or that they may take, and no other.
+- They get their own time, the moment at which it opens to others, grace included, the moment at which it closes, and each paper on their list with whether it's missing. Their time is called open just when papers are missing and it's between those moments, and nobody can take it otherwise. Staff's view of a held time is worked out to the same answer.
+- They're offered every time that's free or that they may take, and no other. That leaves out the times of anyone who isn't on the list of accountants.
 
 ### That no client learns who another is (src/privacy.stet)
-Take two states that agree on a client's own file, the practice, the posted times and their accountants' names, and which times are held and which are open. The other clients may differ in every other way. Then that client gets the same reply, or the same refusal, when they read their screen, their choices, their account or the practice's details, and when they pencil in, take or give up a time, mark a notice as seen or change their name. Nor does such a change copy anything of another's into their own file. The notice to a client who is moved has nothing in it but times.
+Take two states that agree on a client's own file, the practice, the posted times, their accountants' names and whether they're still there, and which times are held and which are open. The other clients may differ in every other way. Then that client gets the same reply, or the same refusal, when they read their screen, their choices, their account or the practice's details, and when they pencil in, take or give up a time, mark a notice as seen or change their name. Nor does such a change copy anything of another's into their own file. The notices to a client who is moved have nothing in them but times.
 
 This covers the exports that are listed in that file, and says nothing of how long a reply takes.
 
@@ -47,7 +50,7 @@ Penciling in, taking a time, giving one up, a booking by the desk, calling off a
 - They're about this build's changes. Of the rows that are saved already, a start only checks that times are in order and don't overlap, and that each list is under its owner's id.
 
 ## What's checked as it runs
-- That a time opens to others before it starts, and lasts no more than eight hours. It's proved that no other is saved, but only because posting tests each one and panics. A test tries every clock change of the next two years, in every zone.
+- That a time's papers are due before it starts, and lasts no more than eight hours. It's proved that no other is saved, but only because posting tests each one and panics. A test tries every clock change of the next two years, in every zone.
 - Each named rule in src/rules.stet, again, on every change.
 
 ## What's only tested
@@ -56,11 +59,11 @@ Penciling in, taking a time, giving one up, a booking by the desk, calling off a
 - Accounts and invitations, that only an admin changes a role, and that each role is refused the routes that aren't for it.
 - That joining, signing in and the staff's routes give no client away, by playing a scene with different clients and comparing every reply.
 - That other requests go through, such as posting times or writing a list, and that no request panics.
-- Putting together the staff's week, their list of clients and each file, and which times a removal takes out.
+- Putting together the staff's week, with its marks on the times of an accountant who has left, their list of clients and each file, and which times a removal takes out.
 - Races, crashes and lost replies.
 - Everything on the page.
 
-Offering and taking a time are also compared with a plain model.
+Offering and taking a time, and when a grace ends, are also compared with a plain model.
 
 ## Finding your way
 - src/state.stet is the saved data. Its parts are rules, rule_meanings and telling_rules (how it may change), access and offering (who may see it), diary (how times fit together), and booking, taking, telling and reminding (which change it). The parts terms and knowing are only for claims. src/routes.stet lists the modules that the page calls.
