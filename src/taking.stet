@@ -98,6 +98,21 @@ fn State.plan_move(self, taker_id: Str, holder_id: Str, slot: Slot, now: Moment)
 pub fn State.take_over(edit self, edit tx: Tx, slot_id: Str, instead_of: Str?) {
   claim if succeeds { @bookings.row(tx.user_id)?.slot_id == slot_id }
 
+  // The taker has no grace, unless the time was theirs already.
+  claim if succeeds {
+    @bookings.row(tx.user_id)?.grace_until
+      == if (old self).holds(tx.user_id, slot_id) {
+        (old @bookings).row(tx.user_id)?.grace_until
+      } else {
+        none
+      }
+  }
+
+  // Nor are they told anything.
+  claim every id: Text {
+    @notices.row((tx.user_id, id)) == (old @notices).row((tx.user_id, id))
+  }
+
   // The holder gets the next free time, and nobody else is moved.
   claim if succeeds {
     every id: Text {
