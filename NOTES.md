@@ -3,7 +3,8 @@
 ## Open questions
 Each says what the app does for now.
 
-1. **Should a client hear that their accountant has left?** They don't. Only the book marks their time, and it's for the desk to call it off. Their screen may still call it open, though nobody can take it unless the accountant comes back.
+1. **Should a client be warned when their accountant comes back?** They aren't, since the ticket on standby asks for no new notice. While the accountant is away, a client still gets the warning that says when their time will open, but not the one that says it has. So their time can be open again, and be taken, with no further mail.
+2. **Whom may a request to stand by name?** Anyone who can post times and is still there, even if they've posted none. So clients see each admin's name in that list too.
 
 ## Rules that must always hold
 ### Times
@@ -29,12 +30,24 @@ Each says what the app does for now.
 - A mail is true when it's sent. One that's held up until it's untrue is dropped.
 - A notice is true when it's given, and is never changed or removed. Only its client marks it as seen.
 
+### Standing by
+- Standby only gives a client a time that suits their own request, and never while someone ahead in line could be served with it.
+- A time suits if it fits the request, starts more than 24 hours from now, and is one that the client could choose just then, free or open. If they hold a time, it also starts before theirs and lasts at least as long.
+- Only a client whose list is complete is served, and only once their newest tick is 15 minutes old. Others are passed over, and keep their place.
+- The first in line who can be served, and whom some time suits, gets the earliest free one that does, or else the earliest open one. Of two that start together, they get the first posted. Then it begins again from the front.
+- That happens within a minute of becoming possible, even if nobody is signed in. After an outage, it goes by how things stand on starting.
+- Standby displaces nobody whom that client couldn't have displaced by hand at that moment. It counts as their own choice, and gives them no grace.
+- A client who is served is told their new time, its accountant, and any time that it replaces.
+- A client has one request at most, and only they can make or change it. A new or changed one goes to the back of the line.
+- A request ends when it's met or withdrawn, when its last date has passed, when its client's own time starts, when they're disabled or become staff, or when they themselves change or give up a time that they hold. Nothing else ends it.
+- No client learns who else is standing by, or what they asked for.
+
 ### Who may see and do what
 | | Sees | Does |
 |-|-|-|
 | Visitor | The practice's name, address and phone | Joins as a client, or signs in |
-| Client | Their own time, checklist and updates, and the times that they could have | Pencils in a free time, takes an open one once ready, changes their time or gives it up |
-| Receptionist | The whole book, and every client's file | Ticks papers off, invites and disables clients, pencils in a client who has no time, and takes a time out of the book |
+| Client | Their own time, checklist, updates and request, the times that they could have, and the accountants' names | Pencils in a free time, takes an open one once ready, changes their time or gives it up, and stands by |
+| Receptionist | The whole book, every client's file, and the standby line | Ticks papers off, invites and disables clients, pencils in a client who has no time, and takes a time out of the book |
 | Accountant | The same | All that a receptionist does. Also posts their own times, decides what's on each checklist, and can disable a receptionist or withdraw their invitation |
 | Admin | The same | All that an accountant does. Also sets up the practice, and gives or changes roles |
 
@@ -43,13 +56,14 @@ Each says what the app does for now.
 - Times are shown with their year, on the office's clock, wherever the reader is. Its time zone has to be set before any time is posted, and can't change while there are times to come. After a change, past times are shown on the new clock.
 - A client with no list is neither ready nor late. They can't take anyone's time, and nobody can take theirs. The book flags them for the accountant.
 - A list counts for any number of appointments, until an accountant clears it. Asking again for a paper that's on it keeps its tick.
-- A client may choose a free time of any length, until it starts.
+- A client may choose a free time of any length, until it starts. Each time that they're offered shows its length.
 - A ready client who takes an earlier time frees their own. That counts as free for the client they displace, if it's long enough and its accountant is still there.
 - A grace doesn't change when papers are due, so the staff's list of clients still gives and sorts by the posted date.
 - There's no limit on how often a client takes a time or is moved, and nobody is moved back.
 - A client who chooses the time that they already have hasn't left it, and keeps their grace.
 - An open time's client sees until when it's open. Once it can't open any more, their screen and the book say that it can't be taken, and still show that papers are missing. It isn't called firm.
 - The book marks each time to come whose accountant has left, free or held, and doesn't count it as free. Staff can still remove it or call it off. If the accountant comes back, so do their times.
+- A client whose accountant has left reads that they're no longer available, and is asked to choose another time. Meanwhile their screen doesn't call the time open, and nor does any new notice or mail. Earlier updates stay in their list, with their dates.
 - An accountant who becomes a client keeps their name on the times that they posted, and can still change it. Other clients aren't told that they're a client.
 - Staff can call off a firm time and then book its client elsewhere, and an accountant can post that hour again for someone else. The client is told, and nothing records who did it.
 - A disabled client keeps their time until staff call it off. They can still be booked or moved, and hear nothing of it. Only People shows that they're disabled.
@@ -57,6 +71,11 @@ Each says what the app does for now.
 - A client is told when their list grows, becomes complete or stops being complete, even by being cleared, but not of each tick. A change to their time stays at the top of their screen until they dismiss it or change their time themselves, and staff can see whether they have.
 - A client with papers missing is reminded two days before their time opens to others, and when it does.
 - Each update is also mailed to its client, unless their account is disabled. A mail is tried for three days, and never names a paper.
+- A request has a first and last date, days of the week, an earliest and a latest start, and one accountant or any. The limits are inclusive, on the office's clock. It's refused if they're out of order, if it has no days of the week, or if its last date has passed or is after this date next year.
+- Saving a request unchanged keeps its place. A client isn't shown their place, and isn't told when a request runs out.
+- A request that names an accountant who then leaves stays in line, and says that they're no longer available, without their name.
+- Choosing the time that a client already holds doesn't end their request. Before any change of theirs that would, the screen warns them.
+- Until standby gives a time away, anyone may book it as usual.
 - A comma ends a paper's name as it's typed, unless the name is in double quotes.
 - An invitation can't be withdrawn once its client has a list, or a time in the book, even a past one.
 - A time lasts from 10 minutes to eight hours.
