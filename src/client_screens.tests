@@ -56,6 +56,18 @@ test "a ready client sees which times are open to them, and takes one" {
   })
 }
 
+test "each time that's offered shows its length, whether it's free or open" {
+  play(() => {
+    admin = open_with_times(9, 10)
+    _ = admin.send(Server.times.post(Posting { ..hours_on(10, 10, 12), minutes: 90 }))
+    (ann, bo) = (ready(admin, "ann"), unready(admin, "bo"))
+    pencil(admin, bo, 9)
+    wait(until_due)
+    expect ann.open_tab("/times").texts(css(".choice strong + small"))
+      == ["60 minutes", "90 minutes"]
+  })
+}
+
 test "a taker is told if the last tick lands while they're making up their mind" {
   play(() => {
     admin = open_with_times(9, 11)

@@ -70,14 +70,17 @@ fn days_of(choices: [Choice]) -> List<time.Date> {
 
 view ChoiceButton(choice: Choice, on.choose) {
   live verb = if choice.is_held { "Take" } else { "Choose" }
+  live length = "{choice.time.minutes} minutes"
 
   <button
     class="plain choice"
     class.held={choice.is_held}
     aria-label="{@verb} {dates.day_and_time(choice.time.starts)} with {choice.time.accountant}"
+    aria-description={@length}
     on.click={on.choose()}
   >
     <strong>{locale.time(choice.time.starts.time)}</strong>
+    <small>{@length}</small>
     <small>{choice.time.accountant}</small>
     if choice.is_held {
       <small class="note"><Icon name={icons.lock_open}/>"Open to you"</small>
