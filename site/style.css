@@ -28,7 +28,7 @@ dialog.roomy { width: 32rem }
 
 /* A time is drawn in pencil until it's firm, and then in ink. */
 [data-hold] { --hold-color: var(--muted-foreground); --hold-line: dashed; --hold-tint: color-mix(in srgb, var(--hold-color) 9%, var(--card)) }
-[data-hold=open] { --hold-color: var(--open); --hold-tint: var(--open-tint) }
+[data-hold=open], [data-hold=withheld] { --hold-color: var(--open); --hold-tint: var(--open-tint) }
 [data-hold=firm] { --hold-color: var(--firm); --hold-line: solid }
 .hold-badge { display: inline-flex; align-items: center; gap: .3rem; color: var(--hold-color); font-size: .8125rem; font-weight: 600; white-space: nowrap; vertical-align: middle }
 .appointment[data-hold] { border: 2px var(--hold-line) var(--hold-color) }

@@ -1,6 +1,6 @@
 // What becomes of the times of an accountant who leaves.
 import test_tabs { css }
-import server/scenarios { TestClient, kill, set_disk_fault, start }
+import server/scenarios { TestClient, becomes_true, checkpoint, kill, set_disk_fault, start, wait }
 import ./appointment { hour_of, hours_offered, own_time }
 import ./desk
 import ./main { play }
@@ -9,6 +9,8 @@ import ./papers { file_of }
 import ./people
 import ./roles { Role }
 import ./times
+import ./update_mail { mailed_headlines }
+import ./updates { headlines }
 
 with scenarios
 
@@ -101,6 +103,50 @@ test "the server still starts, and offers the right times, when its disk is full
     set_disk_fault(:full)
     start([])
     expect hours_offered(office.ann) == [9, 11]
+  })
+}
+
+test "a client reads that their accountant has left, and isn't told that their time is open"
+    with test_tabs {
+  play(() => {
+    office = shared_morning()
+    office.pencil(office.bo, 10)
+    (tab, told, since) = (office.bo.open_tab("/"), headlines(office.bo), checkpoint())
+    office.admin.send(Server.people.set_disabled(office.nadir_id, true))
+    expect becomes_true(5s, () => tab.is_visible("nadir is no longer available."))
+    expect tab.has_text(css(".outlook"), "Please choose another time.")
+    expect not tab.screen().lower_ascii().contains("open")
+
+    office.admin.send(Server.people.set_disabled(office.nadir_id, false))
+    expect becomes_true(5s, () => tab.is_visible("Open to others"))
+    expect not tab.screen().contains("available")
+    wait(1m)
+    expect headlines(office.bo) == told and mailed_headlines(since, "bo") == []
+  })
+}
+
+test "nor is one whose papers are in told that they're all set" with test_tabs {
+  play(() => {
+    office = shared_morning()
+    office.pencil(office.ann, 10)
+    office.admin.send(Server.people.set_role(office.nadir_id, :receptionist))
+    tab = office.ann.open_tab("/")
+    expect tab.is_visible("nadir is no longer available.")
+      and tab.is_visible("You need a new time.")
+    expect not tab.is_visible("Firm")
+  })
+}
+
+test "meanwhile a client is warned of when their papers are due, but not that their time has opened" {
+  play(() => {
+    office = open_office([])
+    _ = office.nadir.send(Server.times.post(hour_at(9, day: 11)))
+    office.bo.send(Server.appointment.pencil_in(office.entry(9, day: 11).time.id, none))
+    office.admin.send(Server.people.set_disabled(office.nadir_id, true))
+    (told, since) = (headlines(office.bo).size, checkpoint())
+    wait_until(7, 9)
+    expect headlines(office.bo)[told..] == ["Your papers are due Sat Mar 6, 2027 at 9:00 AM"]
+    expect mailed_headlines(since, "bo") == headlines(office.bo)[told..]
   })
 }
 

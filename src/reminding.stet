@@ -31,7 +31,7 @@ fn State.warning_for(self, client_id: Str, now: Moment) -> Event? {
   match @hold_of(client_id, slot, now) {
     :penciled if now < opens_at - warning_time => none
     :penciled => if opens_at == slot.due_at { :due_soon(opens_at) } else { :grace_ends(opens_at) }
-    :open => :opened(slot.starts_at)
+    :open if not @is_withheld(slot) => :opened(slot.starts_at)
     else => none
   }
 }

@@ -70,6 +70,7 @@ fn is_true(event: Event, before: State, after: State, client_id: Str, now: Momen
     :opened(starts) => after.standing_of(client_id) is :missing
       and after.held_by(client_id, now) is some(held)
       and held.slot.starts_at == starts
+      and not after.is_withheld(held.slot)
       and after.opening_for(client_id, held.slot).from <= now < starts - 12h
   }
 }

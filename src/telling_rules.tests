@@ -90,6 +90,13 @@ test "nor can a warning about a time that can't open any more" {
     == told_the_truth
 }
 
+test "nor one that calls a time open while its accountant has left" {
+  var before = sample_state()
+  before.accountants.remove("max")
+  expect broken_rule_from(before, "", :client, db => tell(edit db, "bo", :opened(now + 24h)))
+    == told_the_truth
+}
+
 test "nor one that leaves out a grace, or makes one up" {
   var before = sample_state()
   set_grace(edit before, "bo", now + 1h)

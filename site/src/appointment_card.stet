@@ -1,4 +1,5 @@
 // A client's appointment, and what could happen to it.
+import icons { Icon }
 import locale
 import time
 import widgets/dialog
@@ -12,10 +13,14 @@ pub view AppointmentCard(appointment: Appointment, today: time.Date) {
   live details = Server.practice.details()
   live booked = appointment.time
 
-  <div class="card stack appointment" data-hold={appointment.hold.name}>
+  <div class="card stack appointment" data-hold={if appointment.is_withheld { "withheld" } else { appointment.hold.name }}>
     <div class="card-title">
       <p class="eyebrow">"Your appointment"</p>
-      <HoldBadge hold={appointment.hold}/>
+      if appointment.is_withheld {
+        <span class="hold-badge"><Icon name={icons.user_x}/>"Accountant unavailable"</span>
+      } else {
+        <HoldBadge hold={appointment.hold}/>
+      }
     </div>
     <div>
       <h2>{dates.in_full(@booked.starts)}</h2>
@@ -34,6 +39,10 @@ view Outlook(appointment: Appointment, today: time.Date) {
   (due, opens) = (appointment.time.due, appointment.opens)
 
   match appointment.hold {
+    _ if appointment.is_withheld => {
+      <strong>"{appointment.time.accountant} is no longer available."</strong>
+      "Please choose another time."
+    }
     :awaiting_list => {
       <strong>"Papers will be due {dates.day_and_time(due)}."</strong>
       "Nobody can take this time while you're waiting for your list."
