@@ -27,6 +27,18 @@ pub fn State.accountant_at(self, slot_id: Str) -> Text {
   @names.get(slot.accountant_id) else ""
 }
 
+pub data Accountant { key id: Text, name: Text }
+
+// Anyone may learn whom they could ask for. Someone who has left may be a client by now.
+pub fn State.accountant_name(self, id: Str) -> Text? {
+  if not @accountants.has(id) { return none }
+  @names.get(id) else ""
+}
+
+pub fn State.working_accountants(self) -> List<Accountant> {
+  @accountants.all().keys().map(id => Accountant { id, name: @accountant_name(id) else "" })
+}
+
 // Only staff can learn who the clients are, so these take a `Staff`.
 pub fn State.name_of(self, _staff: Staff, id: Str) -> Text { @names.get(id) else "" }
 
@@ -121,4 +133,11 @@ spec fn State.lists_notices(self, list: [Told], client_id: Str) -> Bool {
 // Only staff can learn whose a time is, or was.
 pub fn State.client_at(self, _staff: Staff, slot_id: Str) -> Text? {
   @holder_of(slot_id) else @visits.get(slot_id)
+}
+
+pub fn State.own_request(self, user: User) -> Request? { @request_by(user.id) }
+
+// Only staff can learn who is standing by. The front of the line comes first.
+pub fn State.requests(self, _staff: Staff) -> List<(Text, Request)> {
+  @line().map(((id, standby)) => (id, standby.request))
 }

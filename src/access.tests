@@ -11,6 +11,7 @@ import ./papers { ask_for_papers, file_of, ticking }
 import ./people { invited }
 import ./practice { Details, open_practice }
 import ./roles { Role }
+import ./standby { in_march, stand_by }
 import ./times { hours_on, march }
 import ./desk
 
@@ -22,6 +23,7 @@ test "each route keeps users apart" with scenarios {
     :shared("/_calls/account/join"),
     :shared("/_calls/reset/*"),
     :shared("/_calls/practice/details"),
+    :shared("/_calls/standby/accountants"),
 
     // Every client chooses from the same times. privacy.tests checks that those give nobody away.
     :shared("/_calls/appointment/choices"),
@@ -52,6 +54,9 @@ fn set_up_a_move(name: Str) -> Customer {
   admin.send(Server.papers.clear(file.client.id, Seen.of(file.papers)))
   ask_for_papers(admin, name, ["W-2"])
   admin.send(ticking(admin, name, "W-2"))
+  stand_by(taker)
+  stand_by(late)
+  late.send(Server.standby.withdraw())
   admin.send(Server.people.invite("new-{name}", "new-{name}@example.com", :client))
   admin.send(Server.people.withdraw(file_of(admin, "new-{name}").client.id))
   Customer { people: [taker, late], staff: [admin] }
@@ -79,7 +84,7 @@ const not_for_receptionists = """
   /_calls/people/list /_calls/people/invite /_calls/people/withdraw /_calls/people/set_disabled
   /_calls/practice/details /_calls/practice/zones /_calls/book/* /_calls/clients/*
   /_calls/papers/set_received /_calls/appointment/mine /_calls/appointment/choices
-  /_calls/desk/*
+  /_calls/desk/* /_calls/standby/accountants /_calls/standby/line
   """
 
 const not_for_accountants = "/_calls/people/set_role /_calls/practice/save"
@@ -120,6 +125,7 @@ fn set_up_users(name: Str) -> Customer {
   client.send(Server.appointment.pencil_in(free[1], free[0]))
   client.send(Server.appointment.take_over(free[0], free[1]))
   admin.send(Server.desk.remove_free([free[2], free[3]]))
+  stand_by(client, request: in_march(last: 10 + hour))
 
   // Each of these works only once, so the lower roles try it just before it's sent. It comes last,
   // once they all have their access.
@@ -137,6 +143,7 @@ fn set_up_users(name: Str) -> Customer {
     staff_only: [
       "/_calls/book/*", "/_calls/clients/*", "/_calls/desk/*", "/_calls/papers/*",
       "/_calls/people/*", "/_calls/practice/save", "/_calls/practice/zones", "/_calls/times/*",
+      "/_calls/standby/line",
     ],
     refused: [
       (signed_out, "/_calls/account/me"),

@@ -5,6 +5,7 @@ import ./checklist { Progress, Standing }
 import ./listed_time { Appointment, ListedTime, appointment_of }
 import ./office_clock { OfficeClock, When }
 import ./papers { ListedPaper, listed }
+import ./standby { ListedRequest }
 import ./state { State }
 import ./updates { Update, updates_of }
 
@@ -12,6 +13,7 @@ pub data Overview {
   today: time.Date,
   appointment: Appointment?,
   last_visit: When?,
+  standby: ListedRequest?,
   standing: Standing,
   progress: Progress,
   papers: List<ListedPaper>,
@@ -36,6 +38,7 @@ export query mine(user: User, db: State, now: Now) -> Overview {
     today: clock.when(now).date,
     appointment: appointment_of(db, clock, user, user.id, now),
     last_visit: db.last_visit(user, now).map(at => clock.when(at)),
+    standby: db.own_request(user).map(request => ListedRequest(db, request)),
     standing: checklist.standing(own_papers),
     progress: checklist.progress(own_papers),
     papers: listed(own_papers, clock),

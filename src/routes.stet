@@ -11,6 +11,7 @@ import ./papers
 import ./people
 import ./practice
 import ./reset
+import ./standby
 import ./state { database }
 import ./times
 import ./update_mail
@@ -34,6 +35,7 @@ pub fn add(edit router: backend.Router) {
   people.add_routes(edit router)
   practice.add_routes(edit router)
   reset.add_routes(edit router)
+  standby.add_routes(edit router)
   times.add_routes(edit router)
   updates.add_routes(edit router)
   backend.add_sign_out(edit router, database)

@@ -1,7 +1,7 @@
 // The rules that every change has to keep, whichever mutation, job or sign-up made it. Each is
 // tested as a change is saved, and `proved require` also shows that no code can break it.
-// rule_meanings.stet and telling_rules.stet say what each one asks, and their tests break each on
-// purpose.
+// rule_meanings.stet, telling_rules.stet and standby_rules.stet say what each one asks, and their
+// tests break each on purpose.
 part of state
 
 pub State is saved_state.Stored {
@@ -23,6 +23,7 @@ pub State is saved_state.Stored {
       notices: _,
       reminders: _,
       last_seen: _,
+      standbys: _,
     } = after
 
     kept_names = tx.keeps_rule(
@@ -217,6 +218,12 @@ pub State is saved_state.Stored {
       gives_grace_properly(before, after, tx),
     )
     proved require kept_grace
+
+    kept_asking = tx.keeps_rule(
+      "only a client makes or changes their request, and it goes to the back of the line",
+      asks_properly(before, after, tx),
+    )
+    proved require kept_asking
 
     // This says what the invariants on times come to, without the search that they share with the
     // code. Only a test that breaks a rule on purpose skips the proof.

@@ -8,12 +8,15 @@ part offering
 part reminding
 part rule_meanings
 part rules
+part standby_rules
+part standing_by
 part taking
 part telling
 part telling_rules
 part terms
 
 import calls
+import time
 import server/backend { Staff, User }
 import server/jobs
 import server/members
@@ -22,6 +25,8 @@ import server/saved_state { Tx }
 import server/store
 import ../share/posting { max_minutes }
 import ./checklist { Hold, Opening, Paper, Standing }
+import ./office_clock { OfficeClock }
+import ./request { Request }
 import ./roles { Role }
 import ./update_mail { Letter, Letters }
 
@@ -84,7 +89,8 @@ pub type State {
   notices: store.Table<(Text, Text), Notice> = store.Table(),  // by client id and notice id
   // by client id
   reminders: store.Table<Text, Moment, store.InMemory, ReminderIndexes> = store.Table(),
-  last_seen: store.Table<Text, Text> = store.Table(),  // a notice's id, by client id
+  last_seen: store.Table<Text, Text> = store.Table(),    // a notice's id, by client id
+  standbys: store.Table<Text, Standby> = store.Table(),  // by client id
 }
 
 pub State is store.Tables
