@@ -135,9 +135,9 @@ pub fn State.client_at(self, _staff: Staff, slot_id: Str) -> Text? {
   @holder_of(slot_id) else @visits.get(slot_id)
 }
 
-pub fn State.own_request(self, user: User) -> Request? { @request_by(user.id) }
+pub fn State.own_request(self, user: User, now: Moment) -> Request? { @request_by(user.id, now) }
 
 // Only staff can learn who is standing by. The front of the line comes first.
-pub fn State.requests(self, _staff: Staff) -> List<(Text, Request)> {
-  @line().map(((id, standby)) => (id, standby.request))
+pub fn State.requests(self, _staff: Staff, now: Moment) -> List<(Text, Request)> {
+  @line(now).map(((id, standby)) => (id, standby.request))
 }

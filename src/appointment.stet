@@ -38,7 +38,7 @@ export query mine(user: User, db: State, now: Now) -> Overview {
     today: clock.when(now).date,
     appointment: appointment_of(db, clock, user, user.id, now),
     last_visit: db.last_visit(user, now).map(at => clock.when(at)),
-    standby: db.own_request(user).map(request => ListedRequest(db, request)),
+    standby: db.own_request(user, now).map(request => ListedRequest(db, request)),
     standing: checklist.standing(own_papers),
     progress: checklist.progress(own_papers),
     papers: listed(own_papers, clock),

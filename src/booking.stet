@@ -81,6 +81,13 @@ pub fn State.start_grace(edit self, client_id: Str, now: Moment) {
 fn State.release(edit self, client_id: Str, now: Moment) {
   booking = @bookings.get(client_id) else return
   if @held_by(client_id, now) is none { @visits.put(booking.slot_id, client_id) }
+
+  // Without this booking, nothing would show that their request had run out.
+  if @standbys.get(client_id) is some(standby)
+      and @has_started_since(client_id, standby.asked_at, now) {
+    @standbys.remove(client_id)
+  }
+
   @bookings.remove(client_id)
 }
 
@@ -91,6 +98,7 @@ pub fn State.pencil_in(edit self, tx: Tx, slot_id: Str, instead_of: Str?) {
     fail calls.invalid("Someone has just booked that time. Please choose another.")
   }
 
+  @end_request_if_leaving(tx.user_id, slot_id, tx.now)
   @place(tx.user_id, slot_id, tx.now)
   @mark_all_seen(tx.user_id)
 }
@@ -98,6 +106,7 @@ pub fn State.pencil_in(edit self, tx: Tx, slot_id: Str, instead_of: Str?) {
 pub fn State.give_up(edit self, tx: Tx, slot_id: Str) {
   _ = @slot_to_come(slot_id, tx.now)
   @check_chooser(tx, slot_id)
+  @standbys.remove(tx.user_id)
   @release(tx.user_id, tx.now)
   @mark_all_seen(tx.user_id)
 }

@@ -126,4 +126,5 @@ export mutation set_disabled(
   }
 
   db.record_if_accountant(tx, id)
+  db.end_request_if_disabled(tx, id)
 }

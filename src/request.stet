@@ -15,8 +15,14 @@ pub data Request {
 
 // Gives the request as it's saved, with each day of the week once and in order.
 pub fn Request.checked(self, today: time.Date) -> Request {
-  if @last_day < @first_day { fail calls.invalid("The last date can't be before the first.") }
-  if @latest < @earliest { fail calls.invalid("The latest start can't be before the earliest.") }
+  if @last_day < @first_day {
+    fail calls.invalid("The last date can't be before the first.")
+  }
+
+  if @latest < @earliest {
+    fail calls.invalid("The latest start can't be before the earliest.")
+  }
+
   if @weekdays.is_empty() { fail calls.invalid("Tick at least one day of the week.") }
   if @last_day < today { fail calls.invalid("The last date has passed.") }
   if today.plus_months(12) is some(limit) and @last_day > limit {

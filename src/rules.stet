@@ -225,6 +225,18 @@ pub State is saved_state.Stored {
     )
     proved require kept_asking
 
+    kept_requests = tx.keeps_rule(
+      "only its client ends a request, unless it has run out or they've gone",
+      keeps_requests(before, after, tx),
+    )
+    proved require kept_requests
+
+    kept_ending = tx.keeps_rule(
+      "a request ends when its client leaves their time, has had it, or stops being a client",
+      ends_requests(before, after, tx),
+    )
+    proved require kept_ending
+
     // This says what the invariants on times come to, without the search that they share with the
     // code. Only a test that breaks a rule on purpose skips the proof.
     if not tx.skips_proof {

@@ -1,6 +1,6 @@
 // Asking to stand by for an earlier time, and the line as staff see it.
 import calls { Edit }
-import server/backend { Staff, Tx, User }
+import server/backend { Now, Staff, Tx, User }
 import ./request { Request }
 import ./state { Accountant, State }
 
@@ -16,9 +16,10 @@ export query accountants(_user: User, db: State) -> List<Accountant> { db.workin
 
 // This makes a request, or changes the one that they have.
 export mutation ask(user: User, edit db: State, edit tx: Tx, change: Edit<Request?>) -> Request? {
-  asked = change.over(db.own_request(user)) else fail calls.invalid("Say which times would suit.")
+  asked =
+    change.over(db.own_request(user, tx.now)) else fail calls.invalid("Say which times would suit.")
   db.stand_by(tx, asked)
-  db.own_request(user)
+  db.own_request(user, tx.now)
 }
 
 export mutation withdraw(_user: User, edit db: State, edit tx: Tx) { db.withdraw_request(tx) }
@@ -26,8 +27,8 @@ export mutation withdraw(_user: User, edit db: State, edit tx: Tx) { db.withdraw
 pub data InLine { key id: Text, name: Text, asked: ListedRequest }
 
 // The front comes first.
-export query line(staff: Staff, db: State) -> List<InLine> {
-  db.requests(staff).map(((id, request)) => InLine {
+export query line(staff: Staff, db: State, now: Now) -> List<InLine> {
+  db.requests(staff, now).map(((id, request)) => InLine {
     id,
     name: db.name_of(staff, id),
     asked: ListedRequest(db, request),

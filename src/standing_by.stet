@@ -6,11 +6,36 @@ data Standby { request: Request, place: Int, asked_at: Moment }
 
 fn State.today(self, now: Moment) -> time.Date { OfficeClock(@practice).when(now).date }
 
-fn State.request_by(self, client_id: Str) -> Request? { @standbys.get(client_id)?.request }
+// Whether a request has run out is worked out from the clock whenever it's asked, so it doesn't
+// matter how soon its row is dropped.
+fn State.has_run_out(
+  self,
+  client_id: Str,
+  standby: Standby,
+  today: time.Date,
+  now: Moment,
+) -> Bool {
+  standby.request.last_day < today or @has_started_since(client_id, standby.asked_at, now)
+}
+
+fn State.has_started_since(self, client_id: Str, since: Moment, now: Moment) -> Bool {
+  @bookings.get(client_id) is some(booking)
+    and @slots.get(booking.slot_id) is some(slot)
+    and since < slot.starts_at <= now
+}
+
+fn State.request_by(self, client_id: Str, now: Moment) -> Request? {
+  standby = try @standbys.get(client_id)
+  if @has_run_out(client_id, standby, @today(now), now) { none } else { standby.request }
+}
 
 // The front comes first.
-fn State.line(self) -> List<(Text, Standby)> {
-  @standbys.all().to_list().sorted_by(((_, standby)) => standby.place)
+fn State.line(self, now: Moment) -> List<(Text, Standby)> {
+  today = @today(now)
+  @standbys.all()
+    .to_list()
+    .filter(((id, standby)) => not @has_run_out(id, standby, today, now))
+    .sorted_by(((_, standby)) => standby.place)
 }
 
 pub fn State.stand_by(edit self, tx: Tx, asked: Request) {
@@ -23,15 +48,40 @@ pub fn State.stand_by(edit self, tx: Tx, asked: Request) {
     fail calls.invalid("That accountant is no longer available. Please choose another.")
   }
 
-  if @request_by(tx.user_id) == request { return }
+  if @request_by(tx.user_id, tx.now) == request { return }
   last_place = @standbys.all().values().map(it => it.place).max() else 0
   @standbys.put(tx.user_id, Standby { request, place: last_place + 1, asked_at: tx.now })
 }
 
+// ## Ending
+
 pub fn State.withdraw_request(edit self, tx: Tx) {
-  if @request_by(tx.user_id) is none {
+  if @request_by(tx.user_id, tx.now) is none {
     fail calls.invalid("Your request had already ended. Check your appointment.")
   }
 
   @standbys.remove(tx.user_id)
+}
+
+// For a client who is about to choose this time for themselves.
+fn State.end_request_if_leaving(edit self, client_id: Str, slot_id: Str, now: Moment) {
+  if @held_by(client_id, now) is some(held) and held.slot_id != slot_id {
+    @standbys.remove(client_id)
+  }
+}
+
+pub fn State.end_request_if_disabled(edit self, tx: Tx, id: Str) {
+  if tx.members.get(id)?.disabled == true { @standbys.remove(id) }
+}
+
+fn State.run_out_ids(self, now: Moment) -> List<Text> {
+  today = @today(now)
+  @standbys.all()
+    .keys()
+    .filter(id => @standbys.get(id) is some(standby) and @has_run_out(id, standby, today, now))
+}
+
+// This is a change, and so it also brings open screens up to date.
+fn State.drop_run_out(edit self, now: Moment) {
+  for id in @run_out_ids(now) { @standbys.remove(id) }
 }

@@ -8,6 +8,7 @@ part offering
 part reminding
 part rule_meanings
 part rules
+part serving
 part standby_rules
 part standing_by
 part taking
@@ -98,7 +99,11 @@ pub State is store.Tables
 // A query on the store can't read the accounts, so whatever gives or takes the role of client
 // records that here too.
 pub fn State.add_client(edit self, id: Str, email: Str) { @clients.put(id, email) }
-pub fn State.remove_client(edit self, id: Str) { @clients.remove(id) }
+
+pub fn State.remove_client(edit self, id: Str) {
+  @clients.remove(id)
+  @standbys.remove(id)
+}
 
 // Likewise, whatever changes an account's role, or disables or enables it, then calls this.
 pub fn State.record_if_accountant(edit self, tx: Tx, id: Str) {

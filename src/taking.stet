@@ -139,6 +139,7 @@ pub fn State.take_over(edit self, edit tx: Tx, slot_id: Str, instead_of: Str?) {
 
   @check_chooser(tx, instead_of)
   slot = @bookable_slot(slot_id, tx.now)
+  @end_request_if_leaving(tx.user_id, slot_id, tx.now)
   if @holder_of(slot_id) is some(holder_id) and holder_id != tx.user_id {
     move = @plan_move(tx.user_id, holder_id, slot, tx.now)
     prove every id: Text {

@@ -13,7 +13,10 @@ pub view AppointmentCard(appointment: Appointment, today: time.Date) {
   live details = Server.practice.details()
   live booked = appointment.time
 
-  <div class="card stack appointment" data-hold={if appointment.is_withheld { "withheld" } else { appointment.hold.name }}>
+  <div
+    class="card stack appointment"
+    data-hold={if appointment.is_withheld { "withheld" } else { appointment.hold.name }}
+  >
     <div class="card-title">
       <p class="eyebrow">"Your appointment"</p>
       if appointment.is_withheld {
