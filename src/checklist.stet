@@ -17,6 +17,12 @@ pub fn standing(papers: [Paper]) -> Standing {
   if papers.any(paper => paper.received_at is none) { :missing } else { :complete }
 }
 
+// When standby may begin to serve this list's client. The wait lets the desk undo a slip.
+pub fn settled_at(papers: [Paper]) -> Moment? {
+  if standing(papers) is not :complete { return none }
+  papers.filter_map(paper => paper.received_at).max().map(newest => newest + 15m)
+}
+
 pub data Progress { received: Int, asked: Int }
 
 pub fn progress(papers: [Paper]) -> Progress {

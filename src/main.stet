@@ -20,6 +20,9 @@ import ./state { database }
 // Only this function can look inside a saved checklist.
 claim never uses private_rows.read_as except [state.State.saved_papers]
 
+// Only standby makes a change for a client who hasn't just asked for it.
+claim never uses saved_state.Tx.act_for except [state.serve_next]
+
 fn main() {
   system.private_file_modes()  // so that this machine's other users can't read what it saves
   host = settings.host("HOST") else "127.0.0.1"

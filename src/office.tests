@@ -60,3 +60,17 @@ pub fn Office.taking(self, client: TestClient, hour: Int) -> ExportCall<()> {
 
 pub fn Office.pencil(self, client: TestClient, hour: Int) { client.send(@penciling(client, hour)) }
 pub fn Office.take_over(self, client: TestClient, hour: Int) { client.send(@taking(client, hour)) }
+
+// Maxine posts a time on each of these days in March.
+pub fn office_with(days: [Int]) -> Office {
+  office = open_office([])
+  for day in days {
+    _ = office.maxine.send(Server.times.post(hour_at(9, day: day)))
+  }
+
+  office
+}
+
+pub fn Office.book(self, client: TestClient, day: Int) {
+  client.send(Server.appointment.pencil_in(@entry(9, day: day).time.id, own_time(client)?.id))
+}

@@ -2,6 +2,7 @@
 import calls
 import time
 import ../share/posting { Weekday }
+import ./office_clock { When }
 
 // The limits are inclusive, and on the office's clock. With no `accountant_id`, any will do.
 pub data Request {
@@ -30,4 +31,11 @@ pub fn Request.checked(self, today: time.Date) -> Request {
   }
 
   Request { ..self, weekdays: Weekday.all.filter(day => @weekdays.has(day)) }
+}
+
+pub fn Request.fits(self, accountant_id: Str, starts: When) -> Bool {
+  @first_day <= starts.date <= @last_day
+    and @earliest <= starts.time <= @latest
+    and (@accountant_id is not some(id) or id == accountant_id)
+    and @weekdays.any(day => Int(day) + 1 == starts.date.weekday())
 }

@@ -40,7 +40,7 @@ pub fn add(edit router: backend.Router) {
   updates.add_routes(edit router)
   backend.add_sign_out(edit router, database)
   router.background(() => state.send_reminders())
-  router.background(() => state.keep_line_moving())
+  database.background(edit router, operator => state.keep_line_moving(operator))
   router.background(() => update_mail.send_letters())
   router.background(() => account_mail.send_codes(database))
   router.background(() => account_mail.send_links(database))

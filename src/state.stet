@@ -26,7 +26,7 @@ import server/saved_state { Tx }
 import server/store
 import ../share/posting { max_minutes }
 import ./checklist { Hold, Opening, Paper, Standing }
-import ./office_clock { OfficeClock }
+import ./office_clock { OfficeClock, When }
 import ./request { Request }
 import ./roles { Role }
 import ./update_mail { Letter, Letters }

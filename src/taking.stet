@@ -94,8 +94,13 @@ fn State.plan_move(self, taker_id: Str, holder_id: Str, slot: Slot, now: Moment)
   Move { client_id: holder_id, to_slot_id }
 }
 
-// If the time has become free meanwhile, the taker simply gets it.
 pub fn State.take_over(edit self, edit tx: Tx, slot_id: Str, instead_of: Str?) {
+  @get_time(edit tx, slot_id, instead_of)
+  @mark_all_seen(tx.user_id)
+}
+
+// By hand, or by standby. If the time is free, the taker simply gets it.
+fn State.get_time(edit self, edit tx: Tx, slot_id: Str, instead_of: Str?) {
   claim if succeeds { @bookings.row(tx.user_id)?.slot_id == slot_id }
 
   // The taker has no grace, unless the time was theirs already.
@@ -164,5 +169,4 @@ pub fn State.take_over(edit self, edit tx: Tx, slot_id: Str, instead_of: Str?) {
   }
 
   @place(tx.user_id, slot_id, tx.now)
-  @mark_all_seen(tx.user_id)
 }

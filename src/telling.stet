@@ -15,6 +15,7 @@ pub type Event =
   | opened(starts: Moment)
   | list_cleared
   | grace_ends(opens: Moment)
+  | served(slot_id: Text, starts: Moment, accountant: Text, replaces: Moment?)  // by standby
 
 data Notice { at: Moment, event: Event }
 
@@ -30,6 +31,7 @@ pub fn State.is_still_true(self, client_id: Str, event: Event, now: Moment) -> B
   standing = @standing_of(client_id)
   match event {
     :moved(_, starts) | :booked(starts) => slot?.starts_at == starts
+    :served(slot_id, _, _, _) => @held_by(client_id, now)?.slot_id == slot_id
     :called_off(starts) => slot?.starts_at != starts
     :papers_asked(_) | :missing_again => standing is :missing
     :all_in => standing is :complete

@@ -57,6 +57,11 @@ fn is_true(event: Event, before: State, after: State, client_id: Str, now: Momen
   match event {
     :moved(_, _) | :booked(_) | :called_off(_) =>
       change_of_time(before, after, client_id, now) == event
+    :served(slot_id, starts, accountant, replaces) => after.held_by(client_id, now) is some(held)
+      and held.slot_id == slot_id
+      and held.slot.starts_at == starts
+      and accountant == after.accountant_at(slot_id)
+      and replaces == before.held_by(client_id, now)?.slot.starts_at
     :papers_asked(count) =>
       after.saved_papers(client_id).size - before.saved_papers(client_id).size == count
     :all_in => after.standing_of(client_id) is :complete

@@ -115,6 +115,21 @@ test "nor one that leaves out a grace, or makes one up" {
     == told_the_truth
 }
 
+test "a client who is served can't be told of the wrong time, accountant or old time" {
+  (starts, had) = (start_of("too short"), some(start_of("in two days")))
+  (event, broken) = each<(Event, Text?)>(
+    (:served("too short", starts, "Max", had), none),
+    (:served("next week", starts, "Max", had), told_the_truth),
+    (:served("too short", starts + 1ms, "Max", had), told_the_truth),
+    (:served("too short", starts, "Client bo", had), told_the_truth),
+    (:served("too short", starts, "Max", none), told_the_truth),
+  )
+  expect broken_rule("di", :client, db => {
+    book(edit db, "di", "too short")
+    tell(edit db, "di", event)
+  }) == broken
+}
+
 test "a notice is never changed or removed" {
   rule = "a notice is never changed or removed"
   expect broken_rule("bo", :client, db => db.notices.remove(("bo", "a"))) == rule

@@ -14,6 +14,13 @@ pub fn message(event: Event, clock: OfficeClock) -> Message {
       headline: "We've booked you for {clock.words(starts)}",
       detail: "Like any time, it's firm once all of your papers are in.",
     }
+    :served(_, starts, accountant, replaces) => {
+      instead = replaces.map(at => ", and replaces {clock.words(at)}") else ""
+      Message {
+        headline: "Your new time is {clock.words(starts)}",
+        detail: "It's with {accountant}{instead}. That meets your request to stand by.",
+      }
+    }
     :called_off(starts) => Message {
       headline: "Your appointment on {clock.words(starts)} is called off",
       detail: "The practice has taken that time out of the book. Please choose another.",

@@ -1,0 +1,218 @@
+// The cases from the ticket on standing by. Times are Maxine's, start at 9:00, last an hour and
+// have papers due five days before, unless a case says otherwise.
+import server/scenarios { TestClient, checkpoint, kill, start, wait }
+import ../share/posting { Posting }
+import ./account { joined }
+import ./appointment { hold_of, own_time }
+import ./main { play }
+import ./office { Office, hour_at, office_with, wait_until }
+import ./papers { ticking }
+import ./people
+import ./request { Request }
+import ./standby { clock_time, in_march, names_in_line, request_of, stand_by }
+import ./times
+import ./update_mail { mailed_headlines }
+import ./updates { headlines }
+
+with scenarios
+
+pub fn day_of(client: TestClient) -> Int? { own_time(client).map(it => Int(it.starts.date.day)) }
+
+pub fn give_up(client: TestClient) {
+  client.send(Server.appointment.give_up((own_time(client) else panic("they have no time")).id))
+}
+
+test "a time that's given up goes to a client who is standing by, and they're told" {
+  play(() => {
+    (office, di) = (office_with([4, 18]), joined("di"))
+    ann = office.ann
+    office.book(di, 4)
+    office.book(ann, 18)
+    stand_by(ann)
+    wait(5m)
+    expect (day_of(di), day_of(ann)) == (4, 18)
+
+    since = checkpoint()
+    give_up(di)
+    wait(1m)
+    expect day_of(ann) == 4 and hold_of(ann) == :firm
+    expect request_of(ann) is none and office.entry(9, day: 18).holder is none
+
+    update = ann.send(Server.appointment.mine()).updates[0]
+    news = "It's with maxine, and replaces Thu Mar 18, 2027 at 9:00 AM."
+    expect update.needs_notice and update.message.detail.contains(news)
+    expect update.message.headline == "Your new time is Thu Mar 4, 2027 at 9:00 AM"
+    expect mailed_headlines(since, "ann") == [update.message.headline]
+    expect since.outgoing_calls("MAIL ann@")[0].body.contains(news)
+  })
+}
+
+// Bo holds March 11, whose papers are due on March 6 at 9:00.
+fn waiting_for_bos_time() -> Office {
+  office = office_with([11, 18])
+  office.book(office.bo, 11)
+  office.book(office.ann, 18)
+  stand_by(office.ann)
+  office
+}
+
+test "a time is taken as it opens, unless its client's last paper comes in first" {
+  is_ticked = each(false, true)
+  play(() => {
+    Office { admin, ann, bo, .. } = waiting_for_bos_time()
+    wait_until(6, 8, minute: 59)
+    expect (day_of(ann), day_of(bo)) == (18, 11)
+    if is_ticked { admin.send(ticking(admin, "bo", "W-2")) }
+    since = checkpoint()
+    wait_until(6, 9, minute: 1)
+    expect (day_of(ann), day_of(bo)) == if is_ticked { (18, 11) } else { (11, 18) }
+
+    moved = "Your appointment has moved to Thu Mar 18, 2027 at 9:00 AM"
+    expect headlines(bo).has(moved) == not is_ticked
+    expect mailed_headlines(since, "bo").has(moved) == not is_ticked
+  })
+}
+
+test "after an outage, it goes by how things stand on starting" {
+  (day, hour, minute, days) = each((7, 9, 0, (11, 18)), (10, 8, 59, (11, 18)), (10, 9, 0, (18, 11)))
+  play(() => {
+    Office { ann, bo, .. } = waiting_for_bos_time()
+    wait_until(5, 9)
+    kill()
+    wait_until(day, hour, minute: minute)
+    start([])
+    wait(1m)
+    expect day_of(ann) == days.0 and day_of(bo) == days.1
+  })
+}
+
+test "the front of the line is served first, and the time that they leave goes to the next" {
+  does_ann_change = each(false, true)
+  play(() => {
+    (office, di) = (office_with([4, 11, 18]), joined("di"))
+    Office { admin, ann, cy, .. } = office
+    for (client, day) in [(di, 4), (ann, 11), (cy, 18)] { office.book(client, day) }
+    for client in [ann, cy] { stand_by(client) }
+    expect names_in_line(admin) == ["ann", "cy"]
+    if does_ann_change { stand_by(ann, request: in_march(last: 30)) }
+    give_up(di)
+    wait(1m)
+    if does_ann_change {
+      expect (day_of(ann), day_of(cy)) == (11, 4) and names_in_line(admin) == ["ann"]
+    } else {
+      expect (day_of(ann), day_of(cy)) == (4, 11) and names_in_line(admin) == []
+    }
+  })
+}
+
+test "nobody is displaced while a free time suits" {
+  is_thursdays_only = each(false, true)
+  play(() => {
+    office = office_with([4, 5, 18])
+    Office { ann, bo, .. } = office
+    office.book(bo, 4)
+    office.book(ann, 18)
+    asked_at = Clock.now()
+    stand_by(
+      ann,
+      request: if is_thursdays_only {
+        Request { ..in_march(), weekdays: [:thu] }
+      } else {
+        in_march()
+      },
+    )
+    wait(1m)
+    expect (day_of(ann), day_of(bo)) == if is_thursdays_only { (4, 5) } else { (5, 4) }
+    if is_thursdays_only {
+      expect hold_of(bo) == :penciled
+      expect office.entry(9, day: 5).holder is some(holder)
+        and 24h <= holder.opens.at - asked_at < 24h + 1m
+    }
+  })
+}
+
+test "a client is passed over, and keeps their place, until their last tick is 15 minutes old" {
+  is_slip = each(false, true)
+  play(() => {
+    office = office_with([18])
+    Office { admin, maxine, bo, cy, .. } = office
+    office.book(bo, 18)
+    for client in [bo, cy] { stand_by(client) }
+    _ = maxine.send(Server.times.post(Posting { ..hour_at(9, day: 11), until: clock_time(12) }))
+    wait(1m)
+    expect office.entry(9, day: 11).holder?.name == "cy" and names_in_line(admin) == ["bo"]
+    expect cy.send(Server.appointment.mine()).updates[0].message.detail
+      .starts_with("It's with maxine.")
+
+    wait_until(1, 12)
+    admin.send(ticking(admin, "bo", "W-2"))
+    wait_until(1, 12, minute: 10)
+    if is_slip { admin.send(ticking(admin, "bo", "W-2", is_received: false)) }
+    wait_until(1, 12, minute: 14, second: 59)
+    expect day_of(bo) == 18
+    wait_until(1, 12, minute: 16)
+    if is_slip {
+      expect day_of(bo) == 18 and names_in_line(admin) == ["bo"]
+    } else {
+      expect office.entry(10, day: 11).holder?.name == "bo"
+    }
+  })
+}
+
+fn two_hours_at(hour: Int, day: Int) -> Posting {
+  Posting { ..hour_at(hour, day: day), until: clock_time(hour + 2), minutes: 120 }
+}
+
+test "a time has to fit the request, be over a day away, and be as long as the client's own" {
+  play(() => {
+    office = office_with([3])
+    Office { maxine, nadir, ann, .. } = office
+    for (hour, day) in [(9, 18), (9, 2), (12, 3), (9, 15)] {
+      _ = maxine.send(Server.times.post(two_hours_at(hour, day)))
+    }
+
+    _ = nadir.send(Server.times.post(two_hours_at(9, 4)))
+    office.book(ann, 18)
+    stand_by(ann, request: Request {
+      ..in_march(last: 12),
+      earliest: clock_time(9),
+      latest: clock_time(11),
+      accountant_id: office.entry(9, day: 18).accountant_id,
+    })
+
+    wait(5m)
+    expect day_of(ann) == 18
+    _ = maxine.send(Server.times.post(two_hours_at(11, 12)))
+    wait(1m)
+    expect office.entry(11, day: 12).holder?.name == "ann"
+  })
+}
+
+test "a client who changes to a later time isn't moved back" {
+  play(() => {
+    office = office_with([11, 18])
+    office.book(office.ann, 11)
+    stand_by(office.ann)
+    wait(5m)
+    office.book(office.ann, 18)
+    wait(5m)
+    expect day_of(office.ann) == 18 and office.entry(9, day: 11).holder is none
+  })
+}
+
+test "the times of an accountant who has left are given to nobody, until they come back" {
+  play(() => {
+    office = office_with([18])
+    Office { admin, nadir, nadir_id, ann, bo, .. } = office
+    for day in [4, 5] { _ = nadir.send(Server.times.post(hour_at(9, day: day))) }
+    office.book(bo, 4)
+    office.book(ann, 18)
+    admin.send(Server.people.set_disabled(nadir_id, true))
+    stand_by(ann)
+    wait(5m)
+    expect (day_of(ann), day_of(bo)) == (18, 4)
+    admin.send(Server.people.set_disabled(nadir_id, false))
+    wait(1m)
+    expect (day_of(ann), day_of(bo)) == (5, 4) and hold_of(bo) == :open
+  })
+}
