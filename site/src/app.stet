@@ -12,6 +12,7 @@ import ./people_screen
 import ./practice_screen
 import ./reset_screens
 import ./sign_in { Welcome }
+import ./stand_by_screen
 import ./times_screen
 
 const config = site.Config {}

@@ -8,8 +8,9 @@ import ../../src/listed_time { Appointment, ListedTime }
 import ../../src/practice
 import ./dates
 import ./holds { HoldBadge }
+import ./request_words { ending_warning }
 
-pub view AppointmentCard(appointment: Appointment, today: time.Date) {
+pub view AppointmentCard(appointment: Appointment, today: time.Date, is_standing_by: Bool) {
   live details = Server.practice.details()
   live booked = appointment.time
 
@@ -33,7 +34,7 @@ pub view AppointmentCard(appointment: Appointment, today: time.Date) {
     <p class="outlook"><Outlook appointment={appointment} today={today}/></p>
     <div class="row">
       <a class="button" href="/times">"Change time"</a>
-      <button class="ghost" on.click={await give_up(@booked)}>"Give it up"</button>
+      <button class="ghost" on.click={await give_up(@booked, is_standing_by)}>"Give it up"</button>
     </div>
   </div>
 }
@@ -72,10 +73,11 @@ view Outlook(appointment: Appointment, today: time.Date) {
   }
 }
 
-fn give_up(take booked: ListedTime) {
+fn give_up(take booked: ListedTime, is_standing_by: Bool) {
+  detail = "Anyone can then book it. Your checklist stays as it is."
   is_sure = await dialog.confirm(
     "Give up {dates.day_and_time(booked.starts)}?",
-    detail: "Anyone can then book it. Your checklist stays as it is.",
+    detail: if is_standing_by { "{detail} {ending_warning}" } else { detail },
     accept: "Give up this time",
     decline: "Keep it",
     is_destructive: true,

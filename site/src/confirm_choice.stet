@@ -3,6 +3,7 @@ import router
 import widgets/dialog
 import ../../src/appointment { Choice, Overview }
 import ./dates
+import ./request_words { ending_warning }
 
 // What was on the screen at the press, so that the call is for just what the client was asked
 // about. If anything changes while they decide, the server tells them.
@@ -31,6 +32,7 @@ pub view ConfirmChoice(question: Question, on.close) {
       <p>{outlook(question)}</p>
       if question.overview.appointment is some(booked) {
         <p>"You'll give up {dates.day_and_time(booked.time.starts)}."</p>
+        if question.overview.standby is not none { <p class="alert warning">{ending_warning}</p> }
       }
       <footer>
         <button type="button" on.click={on.close()}>"Back"</button>

@@ -4,7 +4,7 @@
 .papers .missing { font-weight: 600 }
 .papers .missing :global(svg), .papers .missing small { color: var(--open) }
 
-/* The papers get the second column to themselves, and the updates go under the appointment. */
+/* The papers get the second column to themselves, and the rest goes under the appointment. */
 @media (width >= 56rem) {
   .own { grid-template-rows: auto 1fr }
   .own > :nth-child(2) { grid-row: span 2 }

@@ -9,6 +9,7 @@ import ./appointment_card { AppointmentCard }
 import ./dates
 import ./progress { ProgressBar }
 import ./shell { Shell }
+import ./standby_card { StandbyCard }
 import ./update_list { UnseenChange, UpdateList }
 
 view HomeScreen() at "/" in Shell {
@@ -30,12 +31,19 @@ view HomeScreen() at "/" in Shell {
     <UnseenChange updates={@overview.updates}/>
     <div class="two-columns own">
       if @overview.appointment is some(booked) {
-        <AppointmentCard appointment={booked} today={@overview.today}/>
+        <AppointmentCard
+          appointment={booked}
+          today={@overview.today}
+          is_standing_by={@overview.standby is not none}
+        />
       } else {
         <NoAppointment last_visit={@overview.last_visit}/>
       }
       <OwnPapers overview={@overview}/>
-      <UpdateList title="Updates" updates={@overview.updates}/>
+      <div class="stack">
+        <StandbyCard standby={@overview.standby} standing={@overview.standing}/>
+        <UpdateList title="Updates" updates={@overview.updates}/>
+      </div>
     </div>
   }
 }

@@ -17,19 +17,24 @@ view TimesScreen() at "/times" in Shell {
   var question: Question? = none
 
   <title>"Choose a time"</title>
-  <hgroup>
-    <h1>"Choose a time"</h1>
-    <p>
-      if @overview.appointment is some(booked) {
-        "You have {dates.day_and_time(booked.time.starts)}, and keep it until you choose another. "
-      }
-      if @overview.standing is :complete {
-        "Your papers are in, so whichever you choose is firm."
-      } else {
-        "Once your papers are in, you can also take times whose clients aren't ready."
-      }
-    </p>
-  </hgroup>
+  <header>
+    <hgroup>
+      <h1>"Choose a time"</h1>
+      <p>
+        if @overview.appointment is some(booked) {
+          "You have {dates.day_and_time(booked.time.starts)}, and keep it until you choose another. "
+        }
+        if @overview.standing is :complete {
+          "Your papers are in, so whichever you choose is firm."
+        } else {
+          "Once your papers are in, you can also take times whose clients aren't ready."
+        }
+      </p>
+    </hgroup>
+    <a class="button" href="/stand-by">
+      if @overview.standby is none { "Stand by" } else { "Change request" }
+    </a>
+  </header>
   if @choices.is_empty() {
     <p class="empty">
       "No times are free just now. New ones appear here as soon as they're posted."
