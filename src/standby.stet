@@ -1,6 +1,8 @@
 // Asking to stand by for an earlier time, and the line as staff see it.
 import calls { Edit }
 import server/backend { Now, Staff, Tx, User }
+import ./checklist { Paper }
+import ./office_clock { OfficeClock, When }
 import ./request { Request }
 import ./state { Accountant, State }
 
@@ -24,13 +26,23 @@ export mutation ask(user: User, edit db: State, edit tx: Tx, change: Edit<Reques
 
 export mutation withdraw(_user: User, edit db: State, edit tx: Tx) { db.withdraw_request(tx) }
 
-pub data InLine { key id: Text, name: Text, asked: ListedRequest }
+pub type PassedOver = no_list | papers_missing | just_ticked(until: When)
+
+pub data InLine { key id: Text, name: Text, asked: ListedRequest, passed_over: PassedOver? }
 
 // The front comes first.
 export query line(staff: Staff, db: State, now: Now) -> List<InLine> {
+  clock = OfficeClock(db.practice)
   db.requests(staff, now).map(((id, request)) => InLine {
     id,
     name: db.name_of(staff, id),
     asked: ListedRequest(db, request),
+    passed_over: passed_over(db.papers_of(User.of_staff(staff), id), clock, now),
   })
+}
+
+fn passed_over(papers: [Paper], clock: OfficeClock, now: Moment) -> PassedOver? {
+  if papers.is_empty() { return :no_list }
+  settled_at = checklist.settled_at(papers) else return :papers_missing
+  if now < settled_at { :just_ticked(clock.when(settled_at)) } else { none }
 }

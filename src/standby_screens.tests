@@ -1,8 +1,9 @@
 // Standing by, through the page.
 import test_tabs { css }
 import server/scenarios { becomes_true, wait }
+import ./account { joined }
 import ./main { play }
-import ./office { Office, hour_at, office_with }
+import ./office { Office, hour_at, office_with, wait_until }
 import ./papers { ticking }
 import ./people
 import ./request { Request }
@@ -119,5 +120,36 @@ test "a screen that's left open stops showing a request that has run out" {
     tab = cy.open_tab("/")
     expect tab.texts(css(".standby dd"))[0] == "Mar 1, 2027"
     expect becomes_true(3m, () => not tab.is_visible("You're standing by"))
+  })
+}
+
+test "staff see the line in order, with each request, and who is being passed over" {
+  play(() => {
+    (office, di) = (office_with([]), joined("di"))
+    Office { admin, nadir_id, ann, bo, .. } = office
+    tab = office.maxine.open_tab("/book")
+    tab.click("Standby")
+    expect tab.is_visible("Nobody is standing by.")
+
+    stand_by(di, request: in_march(last: 2))
+    stand_by(ann, request: Request {
+      ..in_march(),
+      weekdays: [:fri, :mon],
+      latest: clock_time(11),
+      accountant_id: nadir_id,
+    })
+
+    stand_by(bo)
+    expect becomes_true(5s, () => tab.texts(css(".row-link")) == ["1. di", "2. ann", "3. bo"])
+    expect tab.texts(css("tbody tr:nth-child(2) > *"))[2..]
+      == ["Mar 2, 2027 to Mar 31, 2027", "Mon, Fri", "12:00 AM to 11:00 AM", "nadir"]
+    expect tab.texts(css("tbody .badge"))
+      == ["Passed over: no list yet", "Waiting for a time", "Passed over: papers missing"]
+
+    wait_until(1, 10, minute: 1)
+    admin.send(ticking(admin, "bo", "W-2"))
+    wait_until(1, 10, minute: 15, second: 55)
+    expect tab.texts(css("tbody .badge"))[2] == "Passed over until 10:16 AM"
+    expect becomes_true(10s, () => tab.texts(css("tbody .badge"))[2] == "Waiting for a time")
   })
 }

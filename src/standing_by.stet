@@ -81,7 +81,6 @@ fn State.run_out_ids(self, now: Moment) -> List<Text> {
     .filter(id => @standbys.get(id) is some(standby) and @has_run_out(id, standby, today, now))
 }
 
-// This is a change, and so it also brings open screens up to date.
 fn State.drop_run_out(edit self, now: Moment) {
   for id in @run_out_ids(now) { @standbys.remove(id) }
 }

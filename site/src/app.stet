@@ -8,6 +8,7 @@ import ./book_screen
 import ./clients_screen
 import ./file_screen
 import ./home_screen
+import ./line_screen
 import ./people_screen
 import ./practice_screen
 import ./reset_screens

@@ -34,6 +34,9 @@ pub view Shell(children: view()) in Layout {
           <a href="/clients" aria-current={current("clients")}>
             <Icon name={icons.folder_open}/>"Clients"
           </a>
+          <a href="/line" aria-current={current("line")}>
+            <Icon name={icons.list_ordered}/>"Standby"
+          </a>
           <a href="/people" aria-current={current("people")}>
             <Icon name={icons.key_round}/>"People"
           </a>

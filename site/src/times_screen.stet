@@ -32,7 +32,7 @@ view TimesScreen() at "/times" in Shell {
       </p>
     </hgroup>
     <a class="button" href="/stand-by">
-      if @overview.standby is none { "Stand by" } else { "Change request" }
+      if @overview.standby is none { "Stand by" } else { "Change standby request" }
     </a>
   </header>
   if @choices.is_empty() {
