@@ -8,6 +8,8 @@ import ./appointment {
 }
 import ./main { play }
 import ./papers { ask_for_papers, file_of, ticking }
+import ./request { Request }
+import ./standby { clock_time, in_march, stand_by }
 
 with scenarios
 
@@ -67,5 +69,41 @@ test "until a time's papers are due, nobody can tell whether its client has any 
 
     expect pencil(admin, ann, 9) fails _
     expect ann.send(taking(admin, ann, 9)) fails _
+  })
+}
+
+test "a client who stands by can't tell whether anyone else does, or for what" {
+  set_time_limit(5m)
+  two_worlds.run(play, worlds => {
+    admin = open_with_times(9, 10)
+    (ann, bo) = (ready(admin, "ann"), unready(admin, "bo"))
+    call = standby.asking(bo)
+    _ = worlds.secretly(owner: bo, outsiders: [ann, anonymous()], () => bo.post_call(call))
+
+    stand_by(ann, request: in_march(last: 9))
+    ann.send(Server.standby.withdraw())
+    stand_by(ann)
+    wait(16m)
+    expect hour_of(ann) == 9
+  })
+}
+
+test "a client who is moved by standby can't tell who was standing by" {
+  set_time_limit(5m)
+  two_worlds.run(play, worlds => {
+    admin = open_with_times(9, 11)
+    (ann, bo, di) = (ready(admin, "ann"), unready(admin, "bo"), ready(admin, "di"))
+    pencil(admin, bo, 9)
+    wait(until_due)
+    call = standby.asking(ann, request: Request { ..in_march(), latest: clock_time(9) })
+    _ = worlds.secretly_either(
+      owner: admin,
+      outsiders: [bo, anonymous()],
+      () => ann.post_call(call),
+      () => di.post_call(call),
+    )
+
+    wait(1m)
+    expect hour_of(bo) == 10
   })
 }

@@ -1,6 +1,7 @@
 // The cases from the ticket on standing by. Times are Maxine's, start at 9:00, last an hour and
 // have papers due five days before, unless a case says otherwise.
-import server/scenarios { TestClient, checkpoint, kill, start, wait }
+import tasks
+import server/scenarios { set_disk_fault, set_peer, TestClient, checkpoint, kill, start, wait }
 import ../share/posting { Posting }
 import ./account { joined }
 import ./appointment { hold_of, own_time }
@@ -214,5 +215,85 @@ test "the times of an accountant who has left are given to nobody, until they co
     admin.send(Server.people.set_disabled(nadir_id, false))
     wait(1m)
     expect (day_of(ann), day_of(bo)) == (5, 4) and hold_of(bo) == :open
+  })
+}
+
+// ## Races and faults
+
+test "a time goes to one client when someone books it by hand just as standby looks" {
+  second = each(0..10)
+  play(() => {
+    office = office_with([18])
+    Office { admin, maxine, ann, bo, cy, .. } = office
+    office.book(ann, 18)
+    stand_by(ann)
+    _ = maxine.send(Server.times.post(hour_at(9, day: 11)))
+    (call, rivals) =
+      (Server.appointment.pencil_in(office.entry(9, day: 11).time.id, none), [bo, cy])
+    wait(1s * second)
+    replies = tasks.map_index(2, i => rivals[i].post_call(call))
+    wait(1m)
+    winners = replies.count(reply => reply.status() == 200)
+    expect rivals.count(it => day_of(it) == 11) == winners
+    expect (winners, day_of(ann), names_in_line(admin).size) is (1, some(18), 1) | (0, some(11), 0)
+  })
+}
+
+test "a last tick that races standby either keeps the time, or comes after the move" {
+  second = each(0..10)
+  play(() => {
+    Office { admin, ann, bo, .. } = waiting_for_bos_time()
+    tick = ticking(admin, "bo", "W-2")
+    wait_until(6, 9, second: second)
+    admin.send(tick)
+    day_when_firm = day_of(bo)
+    wait(1m)
+    expect day_of(bo) == day_when_firm
+      and (day_of(ann), day_of(bo)) is (some(18), some(11)) | (some(11), some(18))
+  })
+}
+
+test "each client is served and told once, whenever the server crashes" {
+  set_time_limit(5m)
+  play(() => {
+    (office, di) = (office_with([4, 11, 18]), joined("di"))
+    Office { admin, ann, cy, .. } = office
+    for (client, day) in [(di, 4), (ann, 11), (cy, 18)] { office.book(client, day) }
+    for client in [ann, cy] { stand_by(client) }
+    give_up(di)
+    simulate(() => wait(11s))
+    wait(2m)
+    expect (day_of(ann), day_of(cy)) == (4, 11) and names_in_line(admin) == []
+    for client in [ann, cy] {
+      expect headlines(client).count(it => it.contains("new time")) == 1
+    }
+  })
+}
+
+test "the line moves on once a full disk has room again" {
+  play(() => {
+    Office { ann, .. } = waiting_for_bos_time()
+    wait_until(6, 8, minute: 59)
+    set_disk_fault(:full)
+    wait(9m)
+    expect day_of(ann) == 18
+    set_disk_fault(:ok)
+    wait(1m)
+    expect day_of(ann) == 11
+  })
+}
+
+test "a mail about a time from standby is dropped if they've left that time before it's sent" {
+  does_she_leave = each(false, true)
+  play(() => {
+    office = office_with([11, 18])
+    set_peer("smtp", :down)
+    stand_by(office.ann)
+    wait(1m)
+    if does_she_leave { office.book(office.ann, 18) }
+    since = checkpoint()
+    set_peer("smtp", :ok)
+    wait(30m)
+    expect mailed_headlines(since, "ann").any(it => it.contains("new time")) == not does_she_leave
   })
 }
