@@ -170,12 +170,8 @@ const regulars = [
   },
 ]
 
-test "the line is served just as the ticket says" (
-  drawn: Scene,
-  all_settled: List<(Time?, Wish, u8)>,
-) {
-  more = all_settled.map(((time, wish, place)) => Person { time, papers: :settled, wish, place })
-  var model = Model(Scene { free: drawn.free, people: drawn.people + more + regulars })
+fn expect_as_modeled(scene: Scene) {
+  var model = Model(scene)
   var db = model.state()
   loop {
     turn = db.next_turn(now)
@@ -186,4 +182,19 @@ test "the line is served just as the ticket says" (
     for i, at in model.held { expect db.held_by(id_of(i), now)?.slot_id == at.map(id_of) }
     expect db.bookings.get(client_id)?.grace_until is none
   }
+}
+
+test "the line is served just as the ticket says" (
+  drawn: Scene,
+  all_settled: List<(Time?, Wish, u8)>,
+) {
+  more = all_settled.map(((time, wish, place)) => Person { time, papers: :settled, wish, place })
+  expect_as_modeled(Scene { free: drawn.free, people: drawn.people + more + regulars })
+}
+
+test "so it is when the only time for a late client to go to is the taker's own" {
+  own = Time { starts_in: 49, length: each(1, 2), is_due: true, poster: each(Poster.all) }
+  late = Time { starts_in: 25, length: each(1, 2), is_due: true, poster: :max }
+  people = [Person { ..regulars[0], time: late }, Person { ..regulars[1], time: own }]
+  expect_as_modeled(Scene { free: [], people })
 }
