@@ -31,6 +31,7 @@ export query mine(user: User, db: State, now: Now) -> Overview {
 
   claim succeeds and (result.standing is :complete) == db.is_ready(user.id)
   claim succeeds and (result.standing is :missing) == db.is_missing_papers(user.id)
+  claim succeeds and result.standby?.request == db.standing_request(user.id, now)
 
   clock = OfficeClock(db.practice)
   own_papers = db.papers_of(user, user.id)

@@ -98,8 +98,8 @@ pub fn State.pencil_in(edit self, tx: Tx, slot_id: Str, instead_of: Str?) {
     fail calls.invalid("Someone has just booked that time. Please choose another.")
   }
 
-  @end_request_if_leaving(tx.user_id, slot_id, tx.now)
   @place(tx.user_id, slot_id, tx.now)
+  @end_request_if_left(tx.user_id, slot_id, instead_of)
   @mark_all_seen(tx.user_id)
 }
 

@@ -2,9 +2,19 @@
 part of state
 
 // The two agree on all that this client may know. They may differ in anything else: who the other
-// clients are, which of them holds which time, and what's on their lists.
+// clients are, which of them holds which time, what's on their lists, who is standing by and for
+// what, and where this client is in line.
 pub spec fn State.looks_like(self, other: State, viewer_id: Str, now: Moment) -> Bool {
-  @has_same_file(other, viewer_id) and @has_same_book(other, viewer_id, now)
+  @has_same_file(other, viewer_id)
+    and @has_same_book(other, viewer_id, now)
+    and @has_same_accountants(other)
+}
+
+// Anyone may know the names of those who are still there.
+spec fn State.has_same_accountants(self, other: State) -> Bool {
+  identical(@accountants, other.accountants) and every id: Text {
+    if @accountants.row(id) is not none { @names.row(id) == other.names.row(id) }
+  }
 }
 
 pub spec fn State.has_same_file(self, other: State, client_id: Str) -> Bool {
@@ -13,9 +23,15 @@ pub spec fn State.has_same_file(self, other: State, client_id: Str) -> Bool {
     and @list_of(client_id) == other.list_of(client_id)
     and @bookings.row(client_id) == other.bookings.row(client_id)
     and @last_seen.row(client_id) == other.last_seen.row(client_id)
+    and @has_same_request(other, client_id)
     and every id: Text {
       @notices.row((client_id, id)) == other.notices.row((client_id, id))
     }
+}
+
+pub spec fn State.has_same_request(self, other: State, client_id: Str) -> Bool {
+  @standbys.row(client_id)?.request == other.standbys.row(client_id)?.request
+    and @standbys.row(client_id)?.asked_at == other.standbys.row(client_id)?.asked_at
 }
 
 // Of each time, anyone may know whom it's with and whether they're still there, whether another

@@ -6,6 +6,8 @@ import server/backend { Now, Tx, User }
 import ./account
 import ./appointment
 import ./practice
+import ./request { Request }
+import ./standby
 import ./state { State }
 import ./updates
 
@@ -58,6 +60,16 @@ pub fn choices_tell_nothing(a: State, b: State, user: User, now: Now) -> ProofOn
   proof_only(identical(in_a, in_b))
 }
 
+pub fn accountants_tell_nothing(a: State, b: State, user: User, now: Now) -> ProofOnly<Bool>
+    fails nothing {
+  proved require a.looks_like(b, user.id, now)
+  claim result
+
+  in_a = outcome(() => standby.accountants(user, a))
+  in_b = outcome(() => standby.accountants(user, b))
+  proof_only(identical(in_a, in_b))
+}
+
 // ## Changes
 
 // A state, and a change that's being made to it. Each has its own Tx, since that has the accounts.
@@ -100,7 +112,8 @@ pub fn taking_tells_nothing(
   in_a = outcome(() => appointment.take_over(user, edit a.db, edit a.tx, time_id, instead_of))
   in_b = outcome(() => appointment.take_over(user, edit b.db, edit b.tx, time_id, instead_of))
 
-  // Without this step, the proof needs a long search.
+  // These steps shorten the proof's search.
+  prove if in_a is :replied(_) and in_b is :replied(_) { a.db.has_same_request(b.db, a.tx.user_id) }
   prove if in_a is :replied(_) and in_b is :replied(_) { have_same_file(a, b) }
   proof_only(identical(in_a, in_b) and (in_a is :refused(_) or have_same_file(a, b)))
 }
@@ -116,6 +129,30 @@ pub fn giving_up_tells_nothing(
 
   in_a = outcome(() => appointment.give_up(user, edit a.db, edit a.tx, time_id))
   in_b = outcome(() => appointment.give_up(user, edit b.db, edit b.tx, time_id))
+  proof_only(identical(in_a, in_b) and (in_a is :refused(_) or have_same_file(a, b)))
+}
+
+pub fn asking_tells_nothing(
+  edit a: World,
+  edit b: World,
+  user: User,
+  change: Edit<Request?>,
+) -> ProofOnly<Bool> fails nothing {
+  proved require are_alike(a, b) and user.id == a.tx.user_id
+  claim result
+
+  in_a = outcome(() => standby.ask(user, edit a.db, edit a.tx, change))
+  in_b = outcome(() => standby.ask(user, edit b.db, edit b.tx, change))
+  proof_only(identical(in_a, in_b) and (in_a is :refused(_) or have_same_file(a, b)))
+}
+
+pub fn withdrawing_tells_nothing(edit a: World, edit b: World, user: User) -> ProofOnly<Bool>
+    fails nothing {
+  proved require are_alike(a, b)
+  claim result
+
+  in_a = outcome(() => standby.withdraw(user, edit a.db, edit a.tx))
+  in_b = outcome(() => standby.withdraw(user, edit b.db, edit b.tx))
   proof_only(identical(in_a, in_b) and (in_a is :refused(_) or have_same_file(a, b)))
 }
 

@@ -27,7 +27,9 @@ fn keeps_requests(before: State, after: State, tx: Tx) -> Bool {
 fn ends_requests(before: State, after: State, tx: Tx) -> Bool {
   ends_with_time = after.bookings.all_changes(before.bookings, (id, had, has) => {
     standby = after.standbys.get(id) else return true
-    has_left = id == tx.user_id and before.held_by(id, tx.now) is not none
+    has_left = id == tx.user_id
+      and not is_at_least(tx.role, :receptionist)
+      and before.held_by(id, tx.now) is not none
     had?.slot_id == has?.slot_id
       or not (has_left or before.has_started_since(id, standby.asked_at, tx.now))
   })

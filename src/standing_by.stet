@@ -25,17 +25,37 @@ fn State.has_started_since(self, client_id: Str, since: Moment, now: Moment) -> 
 }
 
 fn State.request_by(self, client_id: Str, now: Moment) -> Request? {
+  claim result == @standing_request(client_id, now)
+
   standby = try @standbys.get(client_id)
   if @has_run_out(client_id, standby, @today(now), now) { none } else { standby.request }
 }
 
 // The front comes first.
 fn State.line(self, now: Moment) -> List<(Text, Standby)> {
+  claim every (id, standby) in result {
+    @standbys.row(id) == standby and @standing_request(id, now) == standby.request
+  }
+
+  claim every id: Text {
+    if @standing_request(id, now) is not none {
+      any row in result { row.0 == id }
+    }
+  }
+
+  claim every j in 0..result.size {
+    every i in 0..j { result[i].1.place <= result[j].1.place }
+  }
+
   today = @today(now)
-  @standbys.all()
-    .to_list()
-    .filter(((id, standby)) => not @has_run_out(id, standby, today, now))
-    .sorted_by(((_, standby)) => standby.place)
+  standing = @standbys.all().to_list().filter(((id, it)) => not @has_run_out(id, it, today, now))
+  prove every id: Text {
+    if @standing_request(id, now) is not none {
+      any row in standing { row.0 == id }
+    }
+  }
+
+  standing.sorted_by(((_, standby)) => standby.place)
 }
 
 pub fn State.stand_by(edit self, tx: Tx, asked: Request) {
@@ -63,11 +83,9 @@ pub fn State.withdraw_request(edit self, tx: Tx) {
   @standbys.remove(tx.user_id)
 }
 
-// For a client who is about to choose this time for themselves.
-fn State.end_request_if_leaving(edit self, client_id: Str, slot_id: Str, now: Moment) {
-  if @held_by(client_id, now) is some(held) and held.slot_id != slot_id {
-    @standbys.remove(client_id)
-  }
+// For a client who has just chosen this time by hand.
+fn State.end_request_if_left(edit self, client_id: Str, slot_id: Str, instead_of: Str?) {
+  if instead_of is some(had_id) and had_id != slot_id { @standbys.remove(client_id) }
 }
 
 pub fn State.end_request_if_disabled(edit self, tx: Tx, id: Str) {
@@ -75,6 +93,10 @@ pub fn State.end_request_if_disabled(edit self, tx: Tx, id: Str) {
 }
 
 fn State.run_out_ids(self, now: Moment) -> List<Text> {
+  claim every id in result {
+    @standbys.row(id) is not none and @standing_request(id, now) is none
+  }
+
   today = @today(now)
   @standbys.all()
     .keys()
@@ -82,5 +104,12 @@ fn State.run_out_ids(self, now: Moment) -> List<Text> {
 }
 
 fn State.drop_run_out(edit self, now: Moment) {
-  for id in @run_out_ids(now) { @standbys.remove(id) }
+  for client_id in @run_out_ids(now) {
+    invariant every id: Text {
+      @standbys.row(id) == (old @standbys).row(id)
+        or (@standbys.row(id) is none and (old self).standing_request(id, now) is none)
+    }
+
+    @standbys.remove(client_id)
+  }
 }

@@ -96,6 +96,7 @@ fn State.plan_move(self, taker_id: Str, holder_id: Str, slot: Slot, now: Moment)
 
 pub fn State.take_over(edit self, edit tx: Tx, slot_id: Str, instead_of: Str?) {
   @get_time(edit tx, slot_id, instead_of)
+  @end_request_if_left(tx.user_id, slot_id, instead_of)
   @mark_all_seen(tx.user_id)
 }
 
@@ -113,7 +114,18 @@ fn State.get_time(edit self, edit tx: Tx, slot_id: Str, instead_of: Str?) {
       }
   }
 
-  // Nor are they told anything.
+  // This leaves their request alone, unless their last time has started since they asked.
+  claim if succeeds {
+    @standbys.row(tx.user_id)
+      == if (old @standbys).row(tx.user_id) is some(standby)
+          and (old self).has_had_time_since(tx.user_id, standby.asked_at, tx.now) {
+            none
+          } else {
+            (old @standbys).row(tx.user_id)
+          }
+  }
+
+  // They aren't told anything.
   claim every id: Text {
     @notices.row((tx.user_id, id)) == (old @notices).row((tx.user_id, id))
   }
@@ -144,7 +156,6 @@ fn State.get_time(edit self, edit tx: Tx, slot_id: Str, instead_of: Str?) {
 
   @check_chooser(tx, instead_of)
   slot = @bookable_slot(slot_id, tx.now)
-  @end_request_if_leaving(tx.user_id, slot_id, tx.now)
   if @holder_of(slot_id) is some(holder_id) and holder_id != tx.user_id {
     move = @plan_move(tx.user_id, holder_id, slot, tx.now)
     prove every id: Text {

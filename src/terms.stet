@@ -120,3 +120,88 @@ spec fn State.has_no_shared_time(self) -> Bool {
     }
   }
 }
+
+// ## Standing by
+
+// This is the one term that shares code with what it checks. The office's clock is only tested.
+pub spec fn State.on_clock(self, at: Moment) -> When { OfficeClock(@practice).when(at) }
+
+pub spec fn State.has_had_time_since(self, client_id: Str, since: Moment, now: Moment) -> Bool {
+  @bookings.row(client_id) is some(booking)
+    and @slots.row(booking.slot_id) is some(slot)
+    and since < slot.starts_at <= now
+}
+
+// Their request, unless its last date has passed, or their own time has started since they asked.
+pub spec fn State.standing_request(self, client_id: Str, now: Moment) -> Request? {
+  standby = try @standbys.row(client_id)
+  has_passed = standby.request.last_day < @on_clock(now).date
+  if has_passed or @has_had_time_since(client_id, standby.asked_at, now) {
+    none
+  } else {
+    standby.request
+  }
+}
+
+pub spec fn State.is_settled(self, client_id: Str, now: Moment) -> Bool {
+  @is_ready(client_id)
+    and every paper in @list_of(client_id) { paper.received_at is some(at) and at + 15m <= now }
+}
+
+pub spec fn is_within(request: Request, accountant_id: Str, starts: When) -> Bool {
+  request.first_day <= starts.date <= request.last_day
+    and request.earliest <= starts.time <= request.latest
+    and (any day in request.weekdays { Int(day) + 1 == starts.date.weekday() })
+    and (request.accountant_id is none or request.accountant_id == accountant_id)
+}
+
+pub spec fn Slot.improves_on(self, own: Slot) -> Bool {
+  @starts_at < own.starts_at and @ends_at - @starts_at >= own.ends_at - own.starts_at
+}
+
+// The ticket's rule for which times suit.
+pub spec fn State.suits(self, client_id: Str, request: Request, slot_id: Str, now: Moment) -> Bool {
+  @slots.row(slot_id) is some(slot)
+    and is_within(request, slot.accountant_id, @on_clock(slot.starts_at))
+    and now + 24h < slot.starts_at
+    and (@is_free(slot_id, now) or @may_take(client_id, slot_id, now))
+    and (@time_to_come(client_id, now) is not some(own) or slot.improves_on(own.slot))
+}
+
+pub spec fn State.could_serve(self, client_id: Str, slot_id: Str, now: Moment) -> Bool {
+  @standing_request(client_id, now) is some(request)
+    and @is_settled(client_id, now)
+    and @suits(client_id, request, slot_id, now)
+}
+
+pub spec fn State.is_ahead_in_line(self, client_id: Str, other_id: Str) -> Bool {
+  @standbys.row(client_id) is some(own)
+    and @standbys.row(other_id) is some(other)
+    and own.place < other.place
+}
+
+// A free time before an open one, then the earlier, and then the first posted.
+pub spec fn State.is_preferred(self, slot_id: Str, other_id: Str) -> Bool {
+  (some(slot), some(other)) = (@slots.row(slot_id), @slots.row(other_id)) else return false
+  if @is_held(slot_id) != @is_held(other_id) { return @is_held(other_id) }
+  if slot.starts_at != other.starts_at {
+    slot.starts_at < other.starts_at
+  } else {
+    slot_id < other_id
+  }
+}
+
+// The ticket's rule for who gets which time next.
+pub spec fn State.is_turn(self, client_id: Str, slot_id: Str, now: Moment) -> Bool {
+  @could_serve(client_id, slot_id, now)
+    and every id: Text {
+      if @could_serve(client_id, id, now) { not @is_preferred(id, slot_id) }
+    }
+    and every other_id: Text {
+      if @is_ahead_in_line(other_id, client_id) { @is_left_waiting(other_id, now) }
+    }
+}
+
+pub spec fn State.is_left_waiting(self, client_id: Str, now: Moment) -> Bool {
+  every id: Text { not @could_serve(client_id, id, now) }
+}
