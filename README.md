@@ -1,10 +1,10 @@
 # Appointments for the Prepared
 
-A tax practice's appointment book. A client pencils in a time, and it becomes firm once the front desk has ticked off every paper on their list. If papers are still missing when they're due, a client who is ready may take the time, and the first client moves to the next free one that's at least as long. A client gets a day's grace after a move, or when their papers go missing, and nobody is moved in the last 12 hours. NOTES.md has the rules, who may do what, and any open question.
+A tax practice's appointment book. A client pencils in a time, and it becomes firm once the front desk has ticked off every paper on their list. If papers are still missing when they're due, a client who is ready may take the time, and the first client moves to the next free one that's at least as long. A client gets a day's grace after a move, or when their papers go missing, and nobody is moved in the last 12 hours. A client can also stand by, and is then given a time that suits them when it comes up. NOTES.md has the rules, who may do what, and any open question.
 
 Two things that a practice should know:
 - **Anyone can join and hold a time.** Nobody can take it from them until they're given a list, so give one to each client whom the book flags, or call their time off.
-- **A list counts until it's cleared.** A client with last year's ticks is ready, and can take someone's time. So clear each list for a new year.
+- **A list counts until it's cleared.** A client with last year's ticks is ready, and can take someone's time, by hand or by standby. So clear each list for a new year.
 
 ## Starting it
     ADMIN_EMAIL=you@example.com ADMIN_PASSWORD=… stet run --watch
@@ -17,7 +17,7 @@ Open http://127.0.0.1:8081 and sign in. Set up the practice, invite an accountan
 ## What's proved
 ### For every change that the server can make (src/rules.stet)
 - A client whose list is complete when the change is saved is never displaced.
-- A client is only displaced if papers are missing and due. Their time goes to the client who asked, whose list is complete. They get a later time that's at least as long, and no such time is passed over if it's free and its accountant is still there.
+- A client is only displaced if papers are missing and due. Their time goes to the client who asked, by hand or by standing by, whose list is complete. They get a later time that's at least as long, and no such time is passed over if it's free and its accountant is still there.
 - Nobody is displaced during their grace, or in the last 12 hours before their time.
 - A client gets exactly 24 hours' grace when they're moved, and when their list goes from no papers missing to some while they hold a time. Nothing else starts or changes one, and it ends when they leave that time.
 - Nobody newly gets a time unless whoever posted it is on the list of accountants who are still there. That the list matches people's accounts is only tested.
@@ -27,18 +27,32 @@ Open http://127.0.0.1:8081 and sign in. Set up the practice, invite an accountan
 - Nobody books a time that has started, or removes one from the book. The book keeps who had it, and their name.
 - When someone else moves a client, books them or calls them off, a notice of just that is saved for them, with the right times. So is one when their list grows, becomes complete or stops being complete.
 - A client is warned at once if their time is open to others, or within two days of it, when someone else gives it to them or when their list goes from no papers missing to some. That's unless it can't open any more.
-- Every notice is true as it's saved, and is never changed or removed. So a warning allows for any grace, and none is given about a time that can't open any more. Only its client marks it as seen.
+- Every notice is true as it's saved, and is never changed or removed. So a warning allows for any grace, none is given about a time that can't open any more, and none says that a time is open while its accountant has left. Only its client marks it as seen.
 - Whenever a client's booking or reminder changes, their next reminder is left set, unless their time has opened. Sending it is only tested.
 - Only staff tick papers, and only an accountant or an admin posts times or changes what's on a list.
+- Only a client makes or changes their request to stand by, and it then goes to the back of the line. It ends when they change or give up a time that they hold, or leave the list of clients, and one that has run out isn't revived by a new booking. Nobody else can end it, unless it has run out, or they're disabled or off that list.
+
+### Standby (src/serving.stet)
+- It only gives a client a time that suits their own request, and only while that request stands, their list is complete and every tick is 15 minutes old.
+- Nobody ahead of them in line could have been served, with that time or any other. They get the earliest free time that suits, or else the earliest open one, with ties going to the lower id. That ids are in the order of posting is the library's word.
+- It moves nobody else, apart from a client whose time they could have taken by hand just then. Each move is saved as that client's own change, so all of the rules above apply to it. None of the app's other code can act for a client.
+- Their request ends, and a notice is saved with their new time, its accountant and any time that it replaces.
+- The search comes up empty only if nobody could be served. That it runs every ten seconds, and goes on until then, is only tested.
+
+These claims use the same code as the app to read the office's clock, so that a moment gets the right date and hour is only tested.
+
+Each move searches afresh, so a burst of them takes a while. Measured by hand with 17,000 times, 2,000 moves took about 20 seconds. Behind 1,000 year-long requests that nothing suited, 800 took over a minute and a half.
 
 ### What a client is sent (src/appointment.stet)
-- They get their own time, the moment at which it opens to others, grace included, the moment at which it closes, and each paper on their list with whether it's missing. Their time is called open just when papers are missing and it's between those moments, and nobody can take it otherwise. Staff's view of a held time is worked out to the same answer.
+- They get their own time, the moment at which it opens to others, grace included, the moment at which it closes, and each paper on their list with whether it's missing. Their time is marked as open just when papers are missing and it's between those moments, and nobody can take it otherwise. Staff's view of a held time is worked out to the same answer.
+- They're sent whether their accountant has left, and then nobody can take their time. That the page says so, in place of calling it open, is only tested.
+- They get their own request to stand by, for just as long as it stands.
 - They're offered every time that's free or that they may take, and no other. That leaves out the times of anyone who isn't on the list of accountants.
 
 ### That no client learns who another is (src/privacy.stet)
-Take two states that agree on a client's own file, the practice, the posted times, their accountants' names and whether they're still there, and which times are held and which are open. The other clients may differ in every other way. Then that client gets the same reply, or the same refusal, when they read their screen, their choices, their account or the practice's details, and when they pencil in, take or give up a time, mark a notice as seen or change their name. Nor does such a change copy anything of another's into their own file. The notices to a client who is moved have nothing in them but times.
+Take two states that agree on a client's own file and request, the practice, the posted times, the accountants' names and whether they're still there, and which times are held and which are open. The other clients may differ in every other way, including who is standing by, for what, and where in line. Then that client gets the same reply, or the same refusal, when they read their screen, their choices, their account, the list of accountants or the practice's details, and when they pencil in, take or give up a time, make, change or withdraw a request, mark a notice as seen or change their name. Nor does such a change copy anything of another's into their own file. The notices to a client who is moved have nothing in them but times, and from standby the accountant's name.
 
-This covers the exports that are listed in that file, and says nothing of how long a reply takes.
+This covers the exports that are listed in that file, and says nothing of how long a reply takes. A client who watches the book may guess that someone was standing by, though not who.
 
 ### That a fair request goes through (src/appointment.stet, src/desk.stet, src/papers.stet)
 Penciling in, taking a time, giving one up, a booking by the desk, calling off and ticking a paper are each refused just when the rules say, or when the screen was out of date. Otherwise they do what was asked. No other client is moved, apart from the one whose time is taken, and a tick changes no other paper.
@@ -60,15 +74,16 @@ Penciling in, taking a time, giving one up, a booking by the desk, calling off a
 - That joining, signing in and the staff's routes give no client away, by playing a scene with different clients and comparing every reply.
 - That other requests go through, such as posting times or writing a list, and that no request panics.
 - Putting together the staff's week, with its marks on the times of an accountant who has left, their list of clients and each file, and which times a removal takes out.
+- Which requests to stand by are refused, that one ends when its client is disabled and survives their first time, and who staff are shown as passed over.
 - Races, crashes and lost replies.
 - Everything on the page.
 
-Offering and taking a time, and when a grace ends, are also compared with a plain model.
+Offering and taking a time, when a grace ends, and serving a whole line are also compared with a plain model.
 
 ## Finding your way
-- src/state.stet is the saved data. Its parts are rules, rule_meanings and telling_rules (how it may change), access and offering (who may see it), diary (how times fit together), and booking, taking, telling and reminding (which change it). The parts terms and knowing are only for claims. src/routes.stet lists the modules that the page calls.
+- src/state.stet is the saved data. Its parts are rules, rule_meanings, telling_rules and standby_rules (how it may change), access and offering (who may see it), diary (how times fit together), and booking, taking, standing_by, serving, telling and reminding (which change it). The parts terms and knowing are only for claims. src/routes.stet lists the modules that the page calls.
 - site/src/ is the page, with a file for each screen. share/ is code that both sides use.
-- The page uses Stet's look, data table, dialogs, menus, comboboxes, toasts, tooltips and icons. It leaves out uploads, since papers come to the desk and the app never holds them. The week isn't a data table, since its days are separate lists with no rows in common.
+- The page uses Stet's look, data table, dialogs, menus, comboboxes, toasts, tooltips and icons. It leaves out uploads, since papers come to the desk and the app never holds them. The week isn't a data table, since its days are separate lists with no rows in common. A request's accountant is a plain select and not a combobox, since a practice has few.
 
 ## Putting it online
 Stet's pages are experimental.
