@@ -3,8 +3,7 @@
 ## Open questions
 Each says what the app does for now.
 
-1. **Should a client be warned when their accountant comes back?** They aren't, since the ticket on standby asks for no new notice. While the accountant is away, a client still gets the warning that says when their time will open, but not the one that says it has. So their time can be open again, and be taken, with no further mail.
-2. **Whom may a request to stand by name?** Anyone who can post times and is still there, even if they've posted none. So clients see each admin's name in that list too.
+1. **What if a time that's being taken on overlaps one of the colleague's own?** The ticket has them take on every time to come, but an accountant's times must never overlap. So that time stays with whoever left, its client hears nothing, and the colleague gets the rest and is shown how many stayed. If all of them overlap, it's refused. That goes even for an overlap with a free time, which they can remove before they try again.
 
 ## Rules that must always hold
 ### Times
@@ -13,20 +12,22 @@ Each says what the app does for now.
 - Nobody is displaced during their grace, or from exactly 12 hours before their time starts.
 - A client gets 24 hours' grace when they're moved, and when their list goes from no papers missing to some while they hold a time. Nothing else starts or lengthens one, and it ends if they leave that time. Their time opens to others when the grace ends, or when its papers are due if that's later.
 - A displaced client gets the earliest later free time that's at least as long as theirs, with any accountant who is still there. If there's none, their time can't be taken.
-- While whoever posted a time is disabled, or is neither an accountant nor an admin, nobody newly gets that time. A client who holds it keeps it.
+- While a time's accountant has left, meaning that they're disabled or are neither an accountant nor an admin, nobody newly gets that time. A client who holds it keeps it.
 - Neither client learns who the other is. No client learns another's name or address, or what's on their list.
 - A client sees which of their papers are missing, and when their time opens to others, grace included. Nobody can take it before then, or while their screen calls it anything but open.
 - Once a time can't open any more, because its last 12 hours have begun or a grace runs into them, no new warning or mail says that it's open or is going to be.
 - A client is offered just the times that they could have: those that are free, and those that they may take.
 - No time has two clients, and no client has two times to come.
 - Only a client has a time to come, so one who has a time can't be given a staff role, even by a new invitation.
-- A posted time, and the date on which its papers are due, never change.
+- A posted time only changes by being taken on, and then only its accountant does. Who holds it, their grace, when it starts and ends, and when its papers are due stay the same.
+- A time only passes from someone who has left, only to the accountant or admin who asked for it, and only before it starts.
+- A client whose time passes to another accountant is always told whom it's now with.
 - A time's papers are due before it starts, and an accountant's times never overlap.
 - Nobody books, takes, gives up or cancels a time that has started.
 - Staff can't move a client or hand their time to another. They can only call it off, which takes that time out of the book.
 - A time that has started stays in the book, with its client and their name.
 - A client who is moved, booked by the desk or called off is told just that, with the right times.
-- A client is warned at once if someone else leaves their time open to others, or within two days of it, as by a move, a booking, a new paper or a tick that's taken back. That's unless it can't open any more.
+- A client is warned at once if someone else leaves their time open to others, or within two days of it, as by a move, a booking, a new paper, a tick that's taken back, its accountant coming back or its being taken on. That's unless it can't open any more.
 - A mail is true when it's sent. One that's held up until it's untrue is dropped.
 - A notice is true when it's given, and is never changed or removed. Only its client marks it as seen.
 
@@ -48,7 +49,7 @@ Each says what the app does for now.
 | Visitor | The practice's name, address and phone | Joins as a client, or signs in |
 | Client | Their own time, checklist, updates and request, the times that they could have, and the accountants' names | Pencils in a free time, takes an open one once ready, changes their time or gives it up, and stands by |
 | Receptionist | The whole book, every client's file, and the standby line | Ticks papers off, invites and disables clients, pencils in a client who has no time, and takes a time out of the book |
-| Accountant | The same | All that a receptionist does. Also posts their own times, decides what's on each checklist, and can disable a receptionist or withdraw their invitation |
+| Accountant | The same | All that a receptionist does. Also posts their own times, takes on those of someone who has left, decides what's on each checklist, and can disable a receptionist or withdraw their invitation |
 | Admin | The same | All that an accountant does. Also sets up the practice, and gives or changes roles |
 
 ## Other rules
@@ -62,18 +63,20 @@ Each says what the app does for now.
 - There's no limit on how often a client takes a time or is moved, and nobody is moved back.
 - A client who chooses the time that they already have hasn't left it, and keeps their grace.
 - An open time's client sees until when it's open. Once it can't open any more, their screen and the book say that it can't be taken, and still show that papers are missing. It isn't called firm.
-- The book marks each time to come whose accountant has left, free or held, and doesn't count it as free. Staff can still remove it or call it off. If the accountant comes back, so do their times.
+- The book marks each time to come whose accountant has left, free or held, and doesn't count it as free. Staff can still remove it or call it off. If the accountant comes back, so do their times, apart from any that were taken on.
+- From the book, an accountant or an admin takes on all of someone's times to come, free and held, after confirming, and is shown how many they got. Those then count as their own. It's refused if that person is there by then, or has no times to come.
 - A client whose accountant has left reads that they're no longer available, and is asked to choose another time. Meanwhile their screen doesn't call the time open, and nor does any new notice or mail. Earlier updates stay in their list, with their dates.
-- An accountant who becomes a client keeps their name on the times that they posted, and can still change it. Other clients aren't told that they're a client.
+- An accountant who becomes a client keeps their name on the times that are still theirs, and can still change it. Other clients aren't told that they're a client.
 - Staff can call off a firm time and then book its client elsewhere, and an accountant can post that hour again for someone else. The client is told, and nothing records who did it.
 - A disabled client keeps their time until staff call it off. They can still be booked or moved, and hear nothing of it. Only People shows that they're disabled.
 - Choosing a time that looked free never displaces anyone. If it has gone meanwhile, the client is told to choose again.
-- A client is told when their list grows, becomes complete or stops being complete, even by being cleared, but not of each tick. A change to their time stays at the top of their screen until they dismiss it or change their time themselves, and staff can see whether they have.
+- A client is told when their list grows, becomes complete or stops being complete, even by being cleared, but not of each tick. A change to their time stays at the top of their screen until they dismiss it or change their time themselves, and staff can see whether they have. A new accountant is such a change, and doesn't hide an earlier one that they haven't dismissed.
 - A client with papers missing is reminded two days before their time opens to others, and when it does.
-- Each update is also mailed to its client, unless their account is disabled. A mail is tried for three days, and never names a paper.
+- Each update is also mailed to its client, unless their account is disabled. A mail is tried for three days, and never names a paper. One that says whom a time is with is dropped if the time has passed to someone else.
 - A request has a first and last date, days of the week, an earliest and a latest start, and one accountant or any. The limits are inclusive, on the office's clock. It's refused if they're out of order, if it has no days of the week, or if its last date has passed or is after this date next year.
+- A request may name anyone who can post times and is still there, admins included, even if they've posted none.
 - Saving a request unchanged keeps its place. A client isn't shown their place, and isn't told when a request runs out.
-- A request that names an accountant who then leaves stays in line, and says that they're no longer available, without their name.
+- A request that names an accountant who then leaves stays in line, and says that they're no longer available, without their name. It doesn't follow their times to whoever takes them on.
 - Choosing the time that a client already holds doesn't end their request. Before any change of theirs that would, the screen warns them.
 - Until standby gives a time away, anyone may book it as usual.
 - A comma ends a paper's name as it's typed, unless the name is in double quotes.
