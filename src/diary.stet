@@ -1,4 +1,4 @@
-// What's true of all the times in the book, and finding those that a new one would overlap.
+// What's true of all the times in the book, and finding an accountant's own among them.
 part of state
 
 const max_length = 1m * max_minutes
@@ -25,6 +25,11 @@ spec fn State.has_sound_times(self) -> Bool {
 }
 
 pub proof fn new_book_is_sound() { claim State {}.has_sound_times() }
+
+// The ids of an accountant's times to come, earliest first.
+fn State.times_of(self, accountant_id: Str, now: Moment) -> List<Text> {
+  @slots.all_by(it => it.diary).under(accountant_id).after((accountant_id, now)).keys()
+}
 
 // The ids of the times that this one overlaps. If it's in the book, it's among them. No time is
 // longer than `max_length`, so this needn't look further back than that.

@@ -4,11 +4,11 @@ import server/scenarios { TestClient, becomes_true, checkpoint, kill, set_disk_f
 import ./appointment { hour_of, hours_offered, own_time }
 import ./desk
 import ./main { play }
-import ./office { Office, hour_at, open_office, thursday, wait_until }
+import ./office { Office, hour_at, office_with, open_office, thursday, wait_until }
 import ./papers { file_of }
 import ./people
 import ./roles { Role }
-import ./times
+import ./times { march }
 import ./update_mail { mailed_headlines }
 import ./updates { headlines }
 
@@ -116,12 +116,16 @@ test "a client reads that their accountant has left, and isn't told that their t
     expect becomes_true(5s, () => tab.is_visible("nadir is no longer available."))
     expect tab.has_text(css(".outlook"), "Please choose another time.")
     expect not tab.screen().lower_ascii().contains("open")
+    wait(1m)
+    expect headlines(office.bo) == told and mailed_headlines(since, "bo") == []
 
     office.admin.send(Server.people.set_disabled(office.nadir_id, false))
     expect becomes_true(5s, () => tab.is_visible("Open to others"))
     expect not tab.screen().contains("available")
     wait(1m)
-    expect headlines(office.bo) == told and mailed_headlines(since, "bo") == []
+    warning = "Your time on Thu Mar 4, 2027 at 10:00 AM is open to others"
+    expect headlines(office.bo)[told.size..] == [warning]
+    expect mailed_headlines(since, "bo") == [warning]
   })
 }
 
@@ -147,6 +151,86 @@ test "meanwhile a client is warned of when their papers are due, but not that th
     wait_until(7, 9)
     expect headlines(office.bo)[told..] == ["Your papers are due Sat Mar 6, 2027 at 9:00 AM"]
     expect mailed_headlines(since, "bo") == headlines(office.bo)[told..]
+  })
+}
+
+// ## When they come back
+
+// Bo holds Nadir's March 11, which opens on March 6 at 9:00. Maxine has March 25 free.
+fn bo_with_nadir() -> Office {
+  office = office_with([25])
+  for day in [4, 11, 18] {
+    _ = office.nadir.send(Server.times.post(hour_at(9, day: day)))
+  }
+
+  office.book(office.bo, 11)
+  office
+}
+
+const bos_time_is_open = "Your time on Thu Mar 11, 2027 at 9:00 AM is open to others"
+const bos_papers_are_due = "Your papers are due Sat Mar 6, 2027 at 9:00 AM"
+
+test "a client whose time is open is warned at once, and gets no grace" {
+  is_demoted = each(false, true)
+  play(() => {
+    office = bo_with_nadir()
+    Office { admin, nadir_id, ann, bo, .. } = office
+    wait_until(5, 10)
+    admin.send(
+      if is_demoted {
+        Server.people.set_role(nadir_id, :receptionist)
+      } else {
+        Server.people.set_disabled(nadir_id, true)
+      }
+    )
+
+    wait_until(7, 10)
+    (told, since) = (headlines(bo).size, checkpoint())
+    admin.send(Server.people.set_disabled(nadir_id, false))
+    admin.send(Server.people.set_role(nadir_id, :accountant))
+    expect headlines(bo)[told..] == [bos_time_is_open]
+
+    // He's there already, so this brings nobody back.
+    admin.send(Server.people.set_role(nadir_id, :admin))
+    wait(5s)
+    expect headlines(bo)[told..] == [bos_time_is_open]
+    expect mailed_headlines(since, "bo") == [bos_time_is_open]
+    ann.send(Server.appointment.take_over(office.entry(9, day: 11).time.id, none))
+    expect own_time(bo)?.starts.date == march(18)
+  })
+}
+
+test "so is one whose time is within two days of opening, but not if it can't open any more" {
+  (left, back, hour, warnings) = each<(Int, Int, Int, List<Text>)>(
+    (1, 2, 10, []),
+    (1, 4, 8, []),
+    (1, 5, 10, [bos_papers_are_due]),
+    (5, 10, 20, [bos_time_is_open]),
+    (5, 10, 22, []),
+  )
+  play(() => {
+    Office { admin, nadir_id, bo, .. } = bo_with_nadir()
+    wait_until(left, 11)
+    admin.send(Server.people.set_disabled(nadir_id, true))
+    wait_until(back, hour)
+    (told, since) = (headlines(bo).size, checkpoint())
+    admin.send(Server.people.set_disabled(nadir_id, false))
+    wait(1m)
+    expect headlines(bo)[told..] == warnings and mailed_headlines(since, "bo") == warnings
+  })
+}
+
+test "one whose time is further off hears nothing until their usual reminder" {
+  play(() => {
+    Office { admin, nadir_id, bo, .. } = bo_with_nadir()
+    told = headlines(bo).size
+    admin.send(Server.people.set_disabled(nadir_id, true))
+    wait_until(2, 10)
+    admin.send(Server.people.set_disabled(nadir_id, false))
+    wait_until(4, 8, minute: 59)
+    expect headlines(bo).size == told
+    wait_until(4, 9, second: 5)
+    expect headlines(bo)[told..] == [bos_papers_are_due]
   })
 }
 

@@ -32,7 +32,7 @@ pub fn add_first_admin() {
 pub fn record_accountants() {
   for member in database.members().list().items {
     if database.state().is_up_to_date_on(member) { continue }
-    database.change(rules.no_caller(), (db, tx) => db.record_if_accountant(tx, member.id))
+    database.change(rules.no_caller(), (db, tx) => db.record_if_accountant(edit tx, member.id))
   }
 }
 
@@ -78,7 +78,7 @@ Invitation is backend.Change {
     if member.role != @role.rank() { state.permit(staff, :run_practice) }
     members.set_role(edit tx, member.id, @role.rank(), members.as_staff(staff), database)
     db.set_name(member.id, @name)
-    record_role(edit db, tx, staff, member.id, @role)
+    record_role(edit db, edit tx, staff, member.id, @role)
   }
 }
 
@@ -91,24 +91,24 @@ export mutation withdraw(staff: Staff, edit db: State, edit tx: Tx, id: Text) {
 
   db.remove_name(id)
   db.remove_client(id)
-  db.record_if_accountant(tx, id)
+  db.record_if_accountant(edit tx, id)
 }
 
 export mutation set_role(staff: Staff, edit db: State, edit tx: Tx, id: Text, role: Role) {
   state.permit(staff, :run_practice)
   members.set_role(edit tx, id, role.rank(), members.as_staff(staff), database)
-  record_role(edit db, tx, staff, id, role)
+  record_role(edit db, edit tx, staff, id, role)
 }
 
 // Inviting someone again can change their role too, and the desk may have booked them by then.
-fn record_role(edit db: State, tx: Tx, staff: Staff, id: Str, role: Role) {
+fn record_role(edit db: State, edit tx: Tx, staff: Staff, id: Str, role: Role) {
   if role is not :client and db.time_of(User.of_staff(staff), id, tx.now) is not none {
     fail calls.invalid("They have an appointment as a client. Call that off first.")
   }
 
   member = tx.members.get(id) else fail calls.not_found()
   if role is :client { db.add_client(id, member.name) } else { db.remove_client(id) }
-  db.record_if_accountant(tx, id)
+  db.record_if_accountant(edit tx, id)
 }
 
 // For someone who has left. They're signed out and can't sign in, and their rows stay.
@@ -125,6 +125,6 @@ export mutation set_disabled(
     members.enable(edit tx, id, members.as_staff(staff), database)
   }
 
-  db.record_if_accountant(tx, id)
+  db.record_if_accountant(edit tx, id)
   db.end_request_if_disabled(tx, id)
 }

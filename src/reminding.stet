@@ -40,6 +40,13 @@ pub fn State.remind(edit self, edit tx: Tx, client_id: Str) {
   if @warning_for(client_id, tx.now) is some(event) { @tell(edit tx, client_id, event) }
 }
 
+// For times that were withheld, and that others could now take.
+fn State.remind_holders(edit self, edit tx: Tx, slot_ids: [Text]) {
+  for slot_id in slot_ids {
+    if @holder_of(slot_id) is some(client_id) { @remind(edit tx, client_id) }
+  }
+}
+
 pub fn send_reminders() {
   jobs.when_due(
     database,

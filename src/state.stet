@@ -106,11 +106,12 @@ pub fn State.remove_client(edit self, id: Str) {
 }
 
 // Likewise, whatever changes an account's role, or disables or enables it, then calls this.
-pub fn State.record_if_accountant(edit self, tx: Tx, id: Str) {
-  if is_working_accountant(tx.members.get(id)) {
-    @accountants.put(id, ())
-  } else {
+pub fn State.record_if_accountant(edit self, edit tx: Tx, id: Str) {
+  if not is_working_accountant(tx.members.get(id)) {
     @accountants.remove(id)
+  } else if not @accountants.has(id) {
+    @accountants.put(id, ())
+    @remind_holders(edit tx, @times_of(id, tx.now))
   }
 }
 

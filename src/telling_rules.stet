@@ -106,7 +106,8 @@ fn State.has_reminder_set(self, client_id: Str, now: Moment) -> Bool {
   @reminders.get(client_id) == next
 }
 
-// This can be broken by giving a client a time, or by leaving them with papers missing.
+// This can be broken by giving a client a time, by leaving them with papers missing, or by bringing
+// their accountant back.
 fn warns_at_once(before: State, after: State, tx: Tx) -> Bool {
   warns_of_time = after.bookings.all_changes(before.bookings, (id, _, _) => {
     id == tx.user_id or is_warned_if_at_risk(before, after, id, tx.now)
@@ -116,7 +117,17 @@ fn warns_at_once(before: State, after: State, tx: Tx) -> Bool {
     before.standing_of(id) is :missing or is_warned_if_at_risk(before, after, id, tx.now)
   })
 
-  warns_of_time and warns_of_list
+  warns_of_return = after.accountants.all_changes(before.accountants, (id, was_there, is_there) => {
+    was_there is not none
+      or is_there is none
+      or after.times_of(id, tx.now).all(it => warns_holder(before, after, it, tx.now))
+  })
+
+  warns_of_time and warns_of_list and warns_of_return
+}
+
+fn warns_holder(before: State, after: State, slot_id: Str, now: Moment) -> Bool {
+  after.holder_of(slot_id) is not some(id) or is_warned_if_at_risk(before, after, id, now)
 }
 
 fn is_warned_if_at_risk(before: State, after: State, client_id: Str, now: Moment) -> Bool {

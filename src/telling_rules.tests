@@ -173,3 +173,18 @@ test "a client is warned at once if someone else leaves their time open, or abou
     tell(edit db, "di", :missing_again)
   }) == rule
 }
+
+// A test's Tx has no accounts, so an earlier rule would refuse this, and it's called by itself.
+test "or if their accountant comes back" {
+  var before = sample_state()
+  before.accountants.remove("max")
+  forgotten = each<Text?>(none, "bo", "ed")  // Bo's time is open, and Ed's is about to be.
+  var after = copy before
+  after.accountants.put("max", ())
+  for id in ["bo", "ed"] {
+    if id != forgotten { warn(edit after, id) }
+  }
+
+  tx = saved_state.fake_tx("ada", now, Role.admin.rank())
+  expect warns_at_once(before, after, tx) == (forgotten is none)
+}
