@@ -2,10 +2,11 @@
 part of state
 
 // The work that takes more than a place at the front desk.
-pub table Duty | least_role: Role | refusal: Str {
-  post_times   | :accountant      | "Only an accountant can post times."
-  write_lists  | :accountant      | "Only an accountant can change what's on a list."
-  run_practice | :admin           | "Only an admin can do that."
+pub table Duty  | least_role: Role | refusal: Str {
+  post_times    | :accountant      | "Only an accountant can post times."
+  take_on_times | :accountant      | "Only an accountant can take on someone's times."
+  write_lists   | :accountant      | "Only an accountant can change what's on a list."
+  run_practice  | :admin           | "Only an admin can do that."
 }
 
 pub fn duties_of(rank: Int) -> List<Duty> {

@@ -59,6 +59,12 @@ fn set_up_a_move(name: Str) -> Customer {
   late.send(Server.standby.withdraw())
   admin.send(Server.people.invite("new-{name}", "new-{name}@example.com", :client))
   admin.send(Server.people.withdraw(file_of(admin, "new-{name}").client.id))
+
+  (colleague, colleague_id) = invited("colleague-{name}", :accountant)
+  _ = colleague.send(Server.times.post(hours_on(2, from + 2, from + 4)))
+  _ = colleague.send(Server.times.post(hours_on(3, from, from + 1)))
+  admin.send(Server.people.set_disabled(colleague_id, true))
+  _ = admin.send(Server.times.take_on(colleague_id))
   Customer { people: [taker, late], staff: [admin] }
 }
 
@@ -119,6 +125,9 @@ fn set_up_users(name: Str) -> Customer {
   // Every client may see who posted a time, so that's the admin, whose name is neither client's.
   hour = if name == access_test.names[0] { 9 } else { 10 }
   _ = admin.send(Server.times.post(daily_from(2, hour)))
+  (colleague, colleague_id) = invited("colleague-{name}", :accountant)
+  _ = colleague.send(Server.times.post(daily_from(16, hour)))
+  admin.send(Server.people.set_disabled(colleague_id, true))
   ask_for_papers(accountant, name, ["W-2 for {name}", "Photo ID for {name}"])
   free = client.send(Server.appointment.choices()).map(it => it.time.id)
   client.send(Server.appointment.pencil_in(free[0], none))
@@ -136,6 +145,7 @@ fn set_up_users(name: Str) -> Customer {
   }))))
 
   _ = admin.send(Server.times.post(daily_from(9, hour)))
+  _ = admin.send(Server.times.take_on(colleague_id))
 
   Customer {
     people: [client],

@@ -4,7 +4,7 @@ import server/scenarios { TestClient, becomes_true, checkpoint, kill, set_disk_f
 import ./appointment { hour_of, hours_offered, own_time }
 import ./desk
 import ./main { play }
-import ./office { Office, hour_at, office_with, open_office, thursday, wait_until }
+import ./office { Office, hour_at, nadirs_march, open_office, thursday, wait_until }
 import ./papers { file_of }
 import ./people
 import ./roles { Role }
@@ -156,13 +156,9 @@ test "meanwhile a client is warned of when their papers are due, but not that th
 
 // ## When they come back
 
-// Bo holds Nadir's March 11, which opens on March 6 at 9:00. Maxine has March 25 free.
+// Bo holds Nadir's March 11, which opens on March 6 at 9:00.
 fn bo_with_nadir() -> Office {
-  office = office_with([25])
-  for day in [4, 11, 18] {
-    _ = office.nadir.send(Server.times.post(hour_at(9, day: day)))
-  }
-
+  office = nadirs_march()
   office.book(office.bo, 11)
   office
 }

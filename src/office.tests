@@ -8,6 +8,7 @@ import ./appointment { own_time, ready, unready }
 import ./book { Entry }
 import ./people { invited }
 import ./practice { open_practice }
+import ./state { TakenOn }
 import ./times { entries_on, hours_on }
 
 pub const monday = 1
@@ -73,4 +74,22 @@ pub fn office_with(days: [Int]) -> Office {
 
 pub fn Office.book(self, client: TestClient, day: Int) {
   client.send(Server.appointment.pencil_in(@entry(9, day: day).time.id, own_time(client)?.id))
+}
+
+// Nadir has posted March 4, 11 and 18, and Maxine March 25.
+pub fn nadirs_march() -> Office {
+  office = office_with([25])
+  for day in [4, 11, 18] { _ = office.nadir.send(Server.times.post(hour_at(9, day: day))) }
+  office
+}
+
+pub fn Office.set_nadir_disabled(self, is_disabled: Bool) {
+  @admin.send(Server.people.set_disabled(@nadir_id, is_disabled))
+}
+
+pub fn Office.taking_on(self) -> ExportCall<TakenOn> { Server.times.take_on(@nadir_id) }
+
+// Whom the book shows each of Nadir's three times as being with.
+pub fn Office.accountants(self) -> List<Text> {
+  [4, 11, 18].map(day => @entry(9, day: day).time.accountant)
 }

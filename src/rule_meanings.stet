@@ -45,18 +45,41 @@ fn keeps_the_zone(before: State, after: State, tx: Tx) -> Bool {
     return after.slots.all_by(it => it.start).after(tx.now).count() == 0
   }
 
-  after.practice is not none or after.slots.all_changes(before.slots, (_, _, slot) => slot is none)
+  after.practice is not none
+    or after.slots.all_changes(before.slots, (_, had, slot) => had is not none or slot is none)
 }
 
 // ## Times
 
 fn posts_properly(before: State, after: State, tx: Tx) -> Bool {
   after.slots.all_changes(before.slots, (_, old_slot, new_slot) => {
-    slot = new_slot else return true
-    old_slot is none
-      and slot.accountant_id == tx.user_id
+    (none, some(slot)) = (old_slot, new_slot) else return true
+    slot.accountant_id == tx.user_id
       and is_at_least(tx.role, :accountant)
       and tx.now < slot.starts_at
+  })
+}
+
+// Tests each time that's in the book both before and after, and has changed, with its id.
+fn all_altered(before: State, after: State, rule: fn(Text, Slot, Slot) -> Bool) -> Bool {
+  after.slots.all_changes(before.slots, (id, old_slot, new_slot) => {
+    (some(had), some(slot)) = (old_slot, new_slot) else return true
+    had == slot or rule(id, had, slot)
+  })
+}
+
+fn changes_only_accountants(before: State, after: State) -> Bool {
+  all_altered(before, after, (id, had, slot) => {
+    slot == Slot { ..had, accountant_id: slot.accountant_id }
+      and after.holder_of(id) == before.holder_of(id)
+  })
+}
+
+fn passes_properly(before: State, after: State, tx: Tx) -> Bool {
+  all_altered(before, after, (_, had, slot) => {
+    before.is_withheld(had)
+      and slot.accountant_id == tx.user_id
+      and is_at_least(tx.role, :accountant)
   })
 }
 

@@ -68,11 +68,21 @@ pub State is saved_state.Stored {
     )
     proved require kept_zone
 
-    kept_posting = tx.keeps_rule(
-      "an accountant posts their own times, ahead, and they never change",
-      posts_properly(before, after, tx),
-    )
+    kept_posting =
+      tx.keeps_rule("an accountant posts their own times, ahead", posts_properly(before, after, tx))
     proved require kept_posting
+
+    kept_times = tx.keeps_rule(
+      "only a time's accountant ever changes, and its client then keeps it",
+      changes_only_accountants(before, after),
+    )
+    proved require kept_times
+
+    kept_passing = tx.keeps_rule(
+      "a time only passes from someone who has left, to the accountant who asked",
+      passes_properly(before, after, tx),
+    )
+    proved require kept_passing
 
     kept_removal = tx.keeps_rule(
       "only staff can remove a time, and no client is left holding it",
@@ -176,6 +186,12 @@ pub State is saved_state.Stored {
       tells_the_client(before, after, tx),
     )
     proved require kept_told
+
+    kept_introduced = tx.keeps_rule(
+      "a client whose time passes to another accountant is told whom it's now with",
+      tells_of_passing(before, after),
+    )
+    proved require kept_introduced
 
     kept_holders =
       tx.keeps_rule("only a client has a time to come", books_only_clients(before, after, tx))

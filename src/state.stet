@@ -12,6 +12,7 @@ part serving
 part standby_rules
 part standing_by
 part taking
+part taking_on
 part telling
 part telling_rules
 part terms

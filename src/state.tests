@@ -152,13 +152,53 @@ test "the time zone is set before any time is posted, and stays while any is to 
     == rule
 }
 
-test "an accountant posts their own times, ahead, and they never change" {
-  rule = "an accountant posts their own times, ahead, and they never change"
+test "an accountant posts their own times, ahead" {
+  rule = "an accountant posts their own times, ahead"
   expect broken_rule("max", :accountant, db => db.slots.put("new", slot_in(3h))) is none
   expect broken_rule("max", :receptionist, db => db.slots.put("new", slot_in(1h))) == rule
   expect broken_rule("ada", :admin, db => db.slots.put("new", slot_in(1h))) == rule
   expect broken_rule("max", :accountant, db => db.slots.put("new", slot_in(0s))) == rule
+}
+
+fn pass(edit db: State, slot_id: Str, accountant_id: Str) {
+  slot = db.slots.get(slot_id) else panic("it isn't in the sample")
+  db.slots.put(slot_id, Slot { ..slot, accountant_id })
+}
+
+test "only a time's accountant ever changes, and its client then keeps it" {
+  rule = "only a time's accountant ever changes, and its client then keeps it"
   expect broken_rule("max", :accountant, db => db.slots.put("tomorrow", slot_in(25h))) == rule
+  expect broken_rule("max", :accountant, db => {
+    pass(edit db, "nadir's", "max")
+    book(edit db, "cy", "nadir's")
+  }) == rule
+
+  good = slot_in(100h)
+  expect broken_rule("max", :accountant, db => db.slots.put("nadir's", good)) is none
+  bad = each(
+    Slot { ..good, due_at: good.due_at + 1ms },
+    Slot { ..good, starts_at: good.starts_at + 1ms },
+    Slot { ..good, ends_at: good.ends_at + 1ms },
+  )
+  expect broken_rule("max", :accountant, db => db.slots.put("nadir's", bad)) == rule
+}
+
+test "a time only passes from someone who has left, to the accountant who asked" {
+  rule = "a time only passes from someone who has left, to the accountant who asked"
+  expect broken_rule("ada", :admin, db => pass(edit db, "nadir's", "ada")) is none
+  expect broken_rule("ada", :admin, db => pass(edit db, "next week", "ada")) == rule
+  expect broken_rule("ada", :admin, db => pass(edit db, "nadir's", "max")) == rule
+  expect broken_rule("rita", :receptionist, db => pass(edit db, "nadir's", "rita")) == rule
+}
+
+test "nor does one pass once it has started, or if it overlaps one of the taker's own" {
+  (wait, rule) = each(
+    (0s, "a time that has started stays in the book, with its client"),
+    (24h + 59m, "an accountant's times never overlap"),
+  )
+  var before = sample_state()
+  before.slots.put("nadir's", Slot { ..slot_in(wait), accountant_id: "nadir" })
+  expect broken_rule_from(before, "max", :accountant, db => pass(edit db, "nadir's", "max")) == rule
 }
 
 test "a time's papers are due before it starts, and it isn't too long" {

@@ -16,6 +16,7 @@ pub type Event =
   | list_cleared
   | grace_ends(opens: Moment)
   | served(slot_id: Text, starts: Moment, accountant: Text, replaces: Moment?)  // by standby
+  | taken_on(slot_id: Text, starts: Moment, accountant: Text, accountant_id: Text)
 
 data Notice { at: Moment, event: Event }
 
@@ -32,6 +33,8 @@ pub fn State.is_still_true(self, client_id: Str, event: Event, now: Moment) -> B
   match event {
     :moved(_, starts) | :booked(starts) => slot?.starts_at == starts
     :served(slot_id, _, _, _) => @held_by(client_id, now)?.slot_id == slot_id
+    :taken_on(slot_id, _, _, accountant_id) =>
+      @held_by(client_id, now)?.slot_id == slot_id and slot?.accountant_id == accountant_id
     :called_off(starts) => slot?.starts_at != starts
     :papers_asked(_) | :missing_again => standing is :missing
     :all_in => standing is :complete

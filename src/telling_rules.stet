@@ -32,6 +32,15 @@ fn tells_the_client(before: State, after: State, tx: Tx) -> Bool {
   })
 }
 
+fn tells_of_passing(before: State, after: State) -> Bool {
+  all_altered(before, after, (slot_id, _, slot) => {
+    client_id = after.holder_of(slot_id) else return true
+    event =
+      Event.taken_on(slot_id, slot.starts_at, after.accountant_at(slot_id), slot.accountant_id)
+    is_told(before, after, client_id, event)
+  })
+}
+
 fn tells_of_the_list(before: State, after: State) -> Bool {
   after.checklists.all_changes(before.checklists, (id, _, _) => {
     added = after.saved_papers(id).size - before.saved_papers(id).size
@@ -62,6 +71,14 @@ fn is_true(event: Event, before: State, after: State, client_id: Str, now: Momen
       and held.slot.starts_at == starts
       and accountant == after.accountant_at(slot_id)
       and replaces == before.held_by(client_id, now)?.slot.starts_at
+    :taken_on(slot_id, starts, accountant, accountant_id) => after.held_by(client_id, now)
+        is some(held)
+      and held.slot_id == slot_id
+      and held.slot.starts_at == starts
+      and held.slot.accountant_id == accountant_id
+      and accountant == after.accountant_at(slot_id)
+      and before.slots.get(slot_id) is some(had)
+      and had.accountant_id != accountant_id
     :papers_asked(count) =>
       after.saved_papers(client_id).size - before.saved_papers(client_id).size == count
     :all_in => after.standing_of(client_id) is :complete
@@ -106,8 +123,8 @@ fn State.has_reminder_set(self, client_id: Str, now: Moment) -> Bool {
   @reminders.get(client_id) == next
 }
 
-// This can be broken by giving a client a time, by leaving them with papers missing, or by bringing
-// their accountant back.
+// This can be broken by giving a client a time, by leaving them with papers missing, by bringing
+// their accountant back, or by taking on their time.
 fn warns_at_once(before: State, after: State, tx: Tx) -> Bool {
   warns_of_time = after.bookings.all_changes(before.bookings, (id, _, _) => {
     id == tx.user_id or is_warned_if_at_risk(before, after, id, tx.now)
@@ -123,7 +140,9 @@ fn warns_at_once(before: State, after: State, tx: Tx) -> Bool {
       or after.times_of(id, tx.now).all(it => warns_holder(before, after, it, tx.now))
   })
 
-  warns_of_time and warns_of_list and warns_of_return
+  warns_of_passing =
+    all_altered(before, after, (id, _, _) => warns_holder(before, after, id, tx.now))
+  warns_of_time and warns_of_list and warns_of_return and warns_of_passing
 }
 
 fn warns_holder(before: State, after: State, slot_id: Str, now: Moment) -> Bool {

@@ -130,6 +130,46 @@ test "a client who is served can't be told of the wrong time, accountant or old 
   }) == broken
 }
 
+// Max has left, so Ada can take on his times.
+fn without_max() -> State {
+  var db = sample_state()
+  db.accountants.remove("max")
+  db.accountants.put("ada", ())
+  db.names.put("ada", "Ada")
+  db
+}
+
+test "a client whose time passes to another accountant is told whom it's now with" {
+  rule = "a client whose time passes to another accountant is told whom it's now with"
+  starts = start_of("in two days")
+  (event, broken) = each<(Event, Text?)>(
+    (:taken_on("in two days", starts, "Ada", "ada"), none),
+    (:taken_on("in two days", starts, "Max", "ada"), rule),
+    (:taken_on("in two days", starts, "Ada", "max"), rule),
+    (:taken_on("in two days", starts + 1ms, "Ada", "ada"), rule),
+    (:taken_on("tomorrow", starts, "Ada", "ada"), rule),
+    (:all_in, rule),
+  )
+  expect broken_rule_from(without_max(), "ada", :admin, db => {
+    pass(edit db, "in two days", "ada")
+    tell(edit db, "di", event)
+  }) == broken
+}
+
+test "nobody is told so unless it has passed, and is theirs" {
+  starts = start_of("in two days")
+  expect broken_rule("max", :accountant, db => {
+    tell(edit db, "di", :taken_on("in two days", starts, "Max", "max"))
+  }) == told_the_truth
+
+  expect broken_rule_from(without_max(), "ada", :admin, db => {
+    pass(edit db, "in two days", "ada")
+    for id in ["di", "bo"] {
+      tell(edit db, id, :taken_on("in two days", starts, "Ada", "ada"))
+    }
+  }) == told_the_truth
+}
+
 test "a notice is never changed or removed" {
   rule = "a notice is never changed or removed"
   expect broken_rule("bo", :client, db => db.notices.remove(("bo", "a"))) == rule
@@ -172,6 +212,18 @@ test "a client is warned at once if someone else leaves their time open, or abou
     db.start_grace("di", now)
     tell(edit db, "di", :missing_again)
   }) == rule
+}
+
+test "or if their time is taken on" {
+  is_warned = each(false, true)
+  broken = broken_rule_from(without_max(), "ada", :admin, db => {
+    pass(edit db, "tomorrow", "ada")
+    tell(edit db, "bo", :taken_on("tomorrow", start_of("tomorrow"), "Ada", "ada"))
+    if is_warned { warn(edit db, "bo") }
+  })
+
+  rule = "a client is warned at once if someone else leaves their time open, or about to be"
+  expect broken == if is_warned { none } else { some(rule) }
 }
 
 // A test's Tx has no accounts, so an earlier rule would refuse this, and it's called by itself.

@@ -53,7 +53,7 @@ pub spec fn State.is_ahead(self, slot_id: Str, now: Moment) -> Bool {
   @slots.row(slot_id) is some(slot) and now < slot.starts_at
 }
 
-// Whoever posted the time is still there.
+// The time's accountant is still there.
 pub spec fn State.has_accountant(self, slot: Slot) -> Bool {
   @accountants.row(slot.accountant_id) is not none
 }

@@ -1,10 +1,10 @@
-// Posting times.
+// Posting times, and taking on those of a colleague who has left.
 import calls
 import time
 import server/backend { Staff, Tx }
 import ../share/posting { Posting }
 import ./office_clock { OfficeClock }
-import ./state { Slot, State }
+import ./state { Slot, State, TakenOn }
 
 // Both limits are there to catch a mistyped date before it fills the book.
 const max_days_ahead = 730
@@ -99,4 +99,9 @@ fn planned_slots(plan: Posting, clock: OfficeClock, accountant_id: Str) -> List<
   }
 
   slots
+}
+
+export mutation take_on(staff: Staff, edit db: State, edit tx: Tx, leaver_id: Text) -> TakenOn {
+  state.permit(staff, :take_on_times)
+  db.take_on(edit tx, leaver_id)
 }

@@ -21,6 +21,10 @@ pub fn message(event: Event, clock: OfficeClock) -> Message {
         detail: "It's with {accountant}{instead}. That meets your request to stand by.",
       }
     }
+    :taken_on(_, starts, accountant, _) => Message {
+      headline: "Your appointment on {clock.words(starts)} is now with {accountant}",
+      detail: "They've taken it on from a colleague. That doesn't change when it starts, or when your papers are due.",
+    }
     :called_off(starts) => Message {
       headline: "Your appointment on {clock.words(starts)} is called off",
       detail: "The practice has taken that time out of the book. Please choose another.",

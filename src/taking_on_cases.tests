@@ -1,0 +1,143 @@
+// The cases from the ticket on taking on a colleague's times. The last is in leaving.tests.
+import server/scenarios { TestClient, checkpoint, wait }
+import ./appointment { hold_of, own_time }
+import ./main { play }
+import ./office { Office, nadirs_march, wait_until }
+import ./papers { ticking }
+import ./people { invited }
+import ./request { Request }
+import ./standby { in_march, names_in_line, request_of, stand_by }
+import ./standby_cases { day_of }
+import ./state { TakenOn }
+import ./update_mail { mailed_headlines }
+import ./updates { headlines }
+
+with scenarios
+
+fn offered(client: TestClient) -> List<(Int, Text)> {
+  client.send(Server.appointment.choices())
+    .map(it => (Int(it.time.starts.date.day), it.time.accountant))
+}
+
+test "a colleague gets the free and the held times, and a client keeps theirs and is told" {
+  play(() => {
+    office = nadirs_march()
+    Office { maxine, ann, cy, .. } = office
+    office.book(ann, 11)
+    office.set_nadir_disabled(true)
+    (told, since) = (headlines(ann).size, checkpoint())
+    expect maxine.send(office.taking_on()) == TakenOn { count: 3, overlapping: 0 }
+
+    screen = ann.send(Server.appointment.mine())
+    expect day_of(ann) == 11 and hold_of(ann) == :firm and screen.appointment?.is_withheld == false
+    news = "Your appointment on Thu Mar 11, 2027 at 9:00 AM is now with maxine"
+    expect headlines(ann)[told..] == [news] and screen.updates[0].needs_notice
+    wait(5s)
+    expect mailed_headlines(since, "ann") == [news] and mailed_headlines(since, "cy") == []
+    expect offered(cy) == [(4, "maxine"), (18, "maxine"), (25, "maxine")]
+    expect [4, 11, 18, 25].all(day => not office.entry(9, day: day).is_withheld)
+  })
+}
+
+test "an admin can take them on, and a time still opens when it would have" {
+  play(() => {
+    office = nadirs_march()
+    Office { admin, bo, .. } = office
+    office.book(bo, 11)
+    admin.send(Server.people.set_role(office.nadir_id, :receptionist))
+    told = headlines(bo).size
+    _ = admin.send(office.taking_on())
+
+    news = "Your appointment on Thu Mar 11, 2027 at 9:00 AM is now with Admin"
+    wait_until(4, 8, minute: 59)
+    expect headlines(bo)[told..] == [news]
+    wait_until(4, 9, second: 5)
+    expect headlines(bo)[told..] == [news, "Your papers are due Sat Mar 6, 2027 at 9:00 AM"]
+    wait_until(6, 8, minute: 59)
+    expect hold_of(bo) == :penciled
+    wait_until(6, 9)
+    expect hold_of(bo) == :open
+  })
+}
+
+test "a client whose time is open is warned, and it can be taken at once" {
+  play(() => {
+    office = nadirs_march()
+    Office { maxine, ann, bo, .. } = office
+    office.book(bo, 4)
+    office.set_nadir_disabled(true)
+    (told, since) = (headlines(bo).size, checkpoint())
+    _ = maxine.send(office.taking_on())
+    wait(5s)
+    news: List<Text> = [
+      "Your appointment on Thu Mar 4, 2027 at 9:00 AM is now with maxine",
+      "Your time on Thu Mar 4, 2027 at 9:00 AM is open to others",
+    ]
+    expect headlines(bo)[told..] == news and mailed_headlines(since, "bo") == news
+
+    office.take_over(ann, 9)
+    expect (day_of(ann), day_of(bo)) == (4, 11) and own_time(bo)?.accountant == "maxine"
+  })
+}
+
+test "a time that has started is left alone, and the rest don't go back" {
+  minute = each(0, 30)
+  play(() => {
+    office = nadirs_march()
+    office.book(office.ann, 4)
+    wait_until(4, 9, minute: minute)
+    told = headlines(office.ann)
+    office.set_nadir_disabled(true)
+    expect office.maxine.send(office.taking_on()) == TakenOn { count: 2, overlapping: 0 }
+    expect office.entry(9).holder?.name == "ann" and headlines(office.ann) == told
+    office.set_nadir_disabled(false)
+    expect office.accountants() == ["nadir", "maxine", "maxine"]
+  })
+}
+
+test "it's refused while they're there, to anyone but an accountant, and once none are left" {
+  play(() => {
+    (office, (rita, _)) = (nadirs_march(), invited("rita", :receptionist))
+    Office { admin, maxine, nadir, ann, .. } = office
+    for accountant in [maxine, nadir] {
+      expect accountant.send(office.taking_on()) fails e and e.message.contains("still here")
+    }
+
+    office.set_nadir_disabled(true)
+    office.set_nadir_disabled(false)
+    expect maxine.send(office.taking_on()) fails e and e.message.contains("have come back")
+    office.set_nadir_disabled(true)
+    for other in [rita, ann] {
+      expect other.send(office.taking_on()) fails e and e.kind is :forbidden
+    }
+
+    expect office.accountants() == ["nadir", "nadir", "nadir"]
+    expect maxine.send(office.taking_on()).count == 3
+    expect admin.send(office.taking_on()) fails e and e.message == "They have no times to come."
+    expect office.accountants() == ["maxine", "maxine", "maxine"]
+  })
+}
+
+test "standby gives those times away, but not to a client who asked for whoever left" {
+  play(() => {
+    office = nadirs_march()
+    Office { admin, maxine, ann, cy, .. } = office
+    for is_received in [false, true] {
+      admin.send(ticking(admin, "cy", "W-2", is_received: is_received))
+    }
+
+    stand_by(cy, request: Request { ..in_march(), accountant_id: office.nadir_id })
+    wait(1m)
+    office.set_nadir_disabled(true)
+    office.book(ann, 25)
+    stand_by(ann)
+    wait_until(1, 11)
+    asked = request_of(cy)
+    expect day_of(ann) == 25 and names_in_line(admin) == ["cy", "ann"]
+
+    _ = maxine.send(office.taking_on())
+    wait(1m)
+    expect day_of(ann) == 4 and own_time(ann)?.accountant == "maxine"
+    expect day_of(cy) is none and names_in_line(admin) == ["cy"] and request_of(cy) == asked
+  })
+}
