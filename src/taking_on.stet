@@ -41,7 +41,6 @@ fn State.tell_holders(edit self, edit tx: Tx, slot_ids: [Text]) {
   for slot_id in slot_ids {
     client_id = @holder_of(slot_id) else continue
     slot = @slots.get(slot_id) else panic("it has just passed")
-    event = Event.taken_on(slot_id, slot.starts_at, @accountant_at(slot_id), slot.accountant_id)
-    @tell(edit tx, client_id, event)
+    @tell(edit tx, client_id, :taken_on(slot_id, slot.starts_at, @accountant_at(slot_id)))
   }
 }

@@ -16,25 +16,28 @@ pub type Event =
   | list_cleared
   | grace_ends(opens: Moment)
   | served(slot_id: Text, starts: Moment, accountant: Text, replaces: Moment?)  // by standby
-  | taken_on(slot_id: Text, starts: Moment, accountant: Text, accountant_id: Text)
+  | taken_on(slot_id: Text, starts: Moment, accountant: Text)
 
 data Notice { at: Moment, event: Event }
 
 // Call this in the change that the notice is about, so that both are saved or neither is.
 pub fn State.tell(edit self, edit tx: Tx, client_id: Str, event: Event) {
   @notices.insert((client_id, tx.new_id()), Notice { at: tx.now, event })
-  Letters {}.add(edit tx, client_id, Letter { client_id, event })
+  accountant_id = @held_by(client_id, tx.now)?.slot.accountant_id
+  Letters {}.add(edit tx, client_id, Letter { client_id, event, accountant_id })
 }
 
-// Whether a client who heard of this event only now would be told the truth.
-pub fn State.is_still_true(self, client_id: Str, event: Event, now: Moment) -> Bool {
+// Whether a client who got this letter only now would be told the truth.
+pub fn State.is_still_true(self, letter: Letter, now: Moment) -> Bool {
+  Letter { client_id, event, accountant_id } = letter
   slot = @held_by(client_id, now)?.slot
   standing = @standing_of(client_id)
   match event {
     :moved(_, starts) | :booked(starts) => slot?.starts_at == starts
-    :served(slot_id, _, _, _) => @held_by(client_id, now)?.slot_id == slot_id
-    :taken_on(slot_id, _, _, accountant_id) =>
-      @held_by(client_id, now)?.slot_id == slot_id and slot?.accountant_id == accountant_id
+    :served(slot_id, _, accountant, _) | :taken_on(slot_id, _, accountant) => @held_by(
+      client_id, now,
+    )?.slot_id == slot_id
+      and (slot?.accountant_id == accountant_id or @accountant_at(slot_id) == accountant)
     :called_off(starts) => slot?.starts_at != starts
     :papers_asked(_) | :missing_again => standing is :missing
     :all_in => standing is :complete

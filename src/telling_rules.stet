@@ -35,8 +35,7 @@ fn tells_the_client(before: State, after: State, tx: Tx) -> Bool {
 fn tells_of_passing(before: State, after: State) -> Bool {
   all_altered(before, after, (slot_id, _, slot) => {
     client_id = after.holder_of(slot_id) else return true
-    event =
-      Event.taken_on(slot_id, slot.starts_at, after.accountant_at(slot_id), slot.accountant_id)
+    event = Event.taken_on(slot_id, slot.starts_at, after.accountant_at(slot_id))
     is_told(before, after, client_id, event)
   })
 }
@@ -71,14 +70,12 @@ fn is_true(event: Event, before: State, after: State, client_id: Str, now: Momen
       and held.slot.starts_at == starts
       and accountant == after.accountant_at(slot_id)
       and replaces == before.held_by(client_id, now)?.slot.starts_at
-    :taken_on(slot_id, starts, accountant, accountant_id) => after.held_by(client_id, now)
-        is some(held)
+    :taken_on(slot_id, starts, accountant) => after.held_by(client_id, now) is some(held)
       and held.slot_id == slot_id
       and held.slot.starts_at == starts
-      and held.slot.accountant_id == accountant_id
       and accountant == after.accountant_at(slot_id)
       and before.slots.get(slot_id) is some(had)
-      and had.accountant_id != accountant_id
+      and had.accountant_id != held.slot.accountant_id
     :papers_asked(count) =>
       after.saved_papers(client_id).size - before.saved_papers(client_id).size == count
     :all_in => after.standing_of(client_id) is :complete

@@ -143,11 +143,10 @@ test "a client whose time passes to another accountant is told whom it's now wit
   rule = "a client whose time passes to another accountant is told whom it's now with"
   starts = start_of("in two days")
   (event, broken) = each<(Event, Text?)>(
-    (:taken_on("in two days", starts, "Ada", "ada"), none),
-    (:taken_on("in two days", starts, "Max", "ada"), rule),
-    (:taken_on("in two days", starts, "Ada", "max"), rule),
-    (:taken_on("in two days", starts + 1ms, "Ada", "ada"), rule),
-    (:taken_on("tomorrow", starts, "Ada", "ada"), rule),
+    (:taken_on("in two days", starts, "Ada"), none),
+    (:taken_on("in two days", starts, "Max"), rule),
+    (:taken_on("in two days", starts + 1ms, "Ada"), rule),
+    (:taken_on("tomorrow", starts, "Ada"), rule),
     (:all_in, rule),
   )
   expect broken_rule_from(without_max(), "ada", :admin, db => {
@@ -159,15 +158,22 @@ test "a client whose time passes to another accountant is told whom it's now wit
 test "nobody is told so unless it has passed, and is theirs" {
   starts = start_of("in two days")
   expect broken_rule("max", :accountant, db => {
-    tell(edit db, "di", :taken_on("in two days", starts, "Max", "max"))
+    tell(edit db, "di", :taken_on("in two days", starts, "Max"))
   }) == told_the_truth
 
   expect broken_rule_from(without_max(), "ada", :admin, db => {
     pass(edit db, "in two days", "ada")
-    for id in ["di", "bo"] {
-      tell(edit db, id, :taken_on("in two days", starts, "Ada", "ada"))
-    }
+    for id in ["di", "bo"] { tell(edit db, id, :taken_on("in two days", starts, "Ada")) }
   }) == told_the_truth
+}
+
+test "a letter that an earlier build saved goes by its accountant's name" {
+  var db = without_max()
+  event = Event.served("in two days", start_of("in two days"), "Max", none)
+  letter = Letter { client_id: "di", event, accountant_id: none }
+  expect db.is_still_true(letter, now)
+  pass(edit db, "in two days", "ada")
+  expect not db.is_still_true(letter, now)
 }
 
 test "a notice is never changed or removed" {
@@ -218,7 +224,7 @@ test "or if their time is taken on" {
   is_warned = each(false, true)
   broken = broken_rule_from(without_max(), "ada", :admin, db => {
     pass(edit db, "tomorrow", "ada")
-    tell(edit db, "bo", :taken_on("tomorrow", start_of("tomorrow"), "Ada", "ada"))
+    tell(edit db, "bo", :taken_on("tomorrow", start_of("tomorrow"), "Ada"))
     if is_warned { warn(edit db, "bo") }
   })
 

@@ -10,7 +10,9 @@ import ./office_clock { OfficeClock }
 import ./state { database, Event }
 import ./wording
 
-pub data Letter { client_id: Text, event: Event }
+// `accountant_id` is whom their time was with, since a name can change. An earlier build's letters
+// have none, and go by the name.
+pub data Letter { client_id: Text, event: Event, accountant_id: Text? }
 
 pub Letter is Json { is_saved = true }
 
@@ -39,7 +41,7 @@ pub fn send_letters() {
 fn send(mailer: Mailer, site_url: Href, letter: Letter) {
   member = database.members().get(letter.client_id) else return
   if member.disabled { return }
-  if not database.state().is_still_true(letter.client_id, letter.event, Clock.now()) { return }
+  if not database.state().is_still_true(letter, Clock.now()) { return }
   address = smtp.Address.parse_international(member.name)
     else fail jobs.give_up(error.other("a client's address can't be mailed"))
 

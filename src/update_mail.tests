@@ -1,13 +1,17 @@
-import calls { Seen }
+import calls { Edit, Seen }
 import server/scenarios { Checkpoint, TestClient, checkpoint, set_peer, wait }
 import ./appointment {
   Overview, open_with_times, own_time, pencil, ready, taking, unready, until_due,
 }
 import ./desk
 import ./main { play }
+import ./office { Office, nadirs_march }
 import ./papers { ask_for_papers, file_of, ticking }
 import ./people
+import ./standby { stand_by }
 import ./updates { headlines }
+import ./account
+import ./times
 
 with scenarios
 
@@ -83,6 +87,34 @@ test "nor is one told that all of their papers are in, once a tick has been take
     set_peer("smtp", :ok)
     wait(30m)
     expect mailed_headlines(since, "bo") == ["A paper is missing after all"]
+  })
+}
+
+test "nor that their time is with someone from whom it has since passed" {
+  (passes, expected) = each<(Int, Text)>(
+    (0, "Your new time is Thu Mar 4, 2027 at 9:00 AM"),
+    (1, "Your appointment on Thu Mar 4, 2027 at 9:00 AM is now with maxine"),
+    (2, "Your appointment on Thu Mar 4, 2027 at 9:00 AM is now with Admin"),
+  )
+  play(() => {
+    office = nadirs_march()
+    Office { admin, maxine, nadir, ann, .. } = office
+    maxine_id = office.entry(9, day: 25).accountant_id
+    set_peer("smtp", :down)
+    stand_by(ann)
+    wait(1m)
+
+    // A new name isn't a new accountant, and so is no reason to drop a mail.
+    _ = nadir.send(Server.account.rename(Edit.of("nadir", "Nadir Khan")))
+    for (taker, leaver_id) in [(maxine, office.nadir_id), (admin, maxine_id)][..passes] {
+      admin.send(Server.people.set_disabled(leaver_id, true))
+      _ = taker.send(Server.times.take_on(leaver_id))
+    }
+
+    since = checkpoint()
+    set_peer("smtp", :ok)
+    wait(30m)
+    expect mailed_headlines(since, "ann") == [expected]
   })
 }
 

@@ -18,7 +18,7 @@ pub fn updates_of(db: State, clock: OfficeClock, user: User, client_id: Str) -> 
 }
 
 fn changes_their_time(event: Event) -> Bool {
-  event is :moved(_, _) | :booked(_) | :called_off(_) | :served(_, _, _, _) | :taken_on(_, _, _, _)
+  event is :moved(_, _) | :booked(_) | :called_off(_) | :served(_, _, _, _) | :taken_on(_, _, _)
 }
 
 export mutation mark_seen(_user: User, edit db: State, edit tx: Tx, update_id: Text) {

@@ -21,7 +21,7 @@ pub fn message(event: Event, clock: OfficeClock) -> Message {
         detail: "It's with {accountant}{instead}. That meets your request to stand by.",
       }
     }
-    :taken_on(_, starts, accountant, _) => Message {
+    :taken_on(_, starts, accountant) => Message {
       headline: "Your appointment on {clock.words(starts)} is now with {accountant}",
       detail: "They've taken it on from a colleague. That doesn't change when it starts, or when your papers are due.",
     }
