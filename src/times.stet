@@ -1,7 +1,8 @@
 // Posting times, and taking on those of a colleague who has left.
 import calls
 import time
-import server/backend { Staff, Tx }
+import unicode
+import server/backend { Now, Staff, Tx }
 import ../share/posting { Posting }
 import ./office_clock { OfficeClock }
 import ./state { Slot, State, TakenOn }
@@ -99,6 +100,22 @@ fn planned_slots(plan: Posting, clock: OfficeClock, accountant_id: Str) -> List<
   }
 
   slots
+}
+
+pub data Leaver { key id: Text, name: Text, time_count: Int }
+
+// Those who have left and still have times to come, by name.
+export query leavers(staff: Staff, db: State, now: Now) -> List<Leaver> {
+  state.permit(staff, :take_on_times)
+  var counts = Map<Text, Int>()
+  for row in db.slots.all_by(it => it.start).after(now) {
+    slot = row.value()
+    if db.is_withheld(slot) { counts.get_or_insert(slot.accountant_id, 0) += 1 }
+  }
+
+  counts
+    .map((id, time_count) => Leaver { id, name: db.name_of(staff, id), time_count })
+    .sorted_by(it => unicode.name_key(it.name))
 }
 
 export mutation take_on(staff: Staff, edit db: State, edit tx: Tx, leaver_id: Text) -> TakenOn {

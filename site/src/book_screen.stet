@@ -12,6 +12,7 @@ import ./entry_dialog { EntryDialog }
 import ./holds { HoldBadge }
 import ./post_times { PostTimes }
 import ./shell { Shell }
+import ./take_on_times { TakeOnTimes }
 
 view BookScreen(day: time.Date? = none) at "/book" in Shell {
   live me = await Server.account.me()
@@ -24,6 +25,7 @@ view BookScreen(day: time.Date? = none) at "/book" in Shell {
     <h1>{week_title(@week)}</h1>
     <div class="row">
       <WeekLinks monday={@week.monday}/>
+      if @me.duties.has(:take_on_times) { <TakeOnTimes/> }
       if @me.duties.has(:post_times) and @details is not none {
         <button class="primary" on.click={@is_posting = true}>
           <Icon name={icons.plus}/>"Post times"

@@ -23,7 +23,7 @@ pub view EntryDialog(entry: Entry, day: Day, on.close) {
       </hgroup>
       if entry.is_withheld {
         <p class="alert warning">
-          "{entry.time.accountant} has left, so nobody new can have this time unless they come back."
+          "{entry.time.accountant} has left, so nobody new can have this time unless they come back or a colleague takes it on."
         </p>
       }
       if entry.holder is some(holder) {
