@@ -91,3 +91,20 @@ test "they're shown how many stayed behind, and can make room for those" {
     expect tab.is_visible("You took on 1 time.")
   })
 }
+
+test "a new accountant doesn't hide a move that the client hasn't yet seen" {
+  play(() => {
+    office = nadirs_march()
+    office.book(office.bo, 4)
+    office.take_over(office.ann, 9)
+    office.set_nadir_disabled(true)
+    _ = office.maxine.send(office.taking_on())
+    tab = office.bo.open_tab("/")
+    expect tab.texts(css(".change strong")) == [
+      "Your appointment has moved to Thu Mar 11, 2027 at 9:00 AM",
+      "Your appointment on Thu Mar 11, 2027 at 9:00 AM is now with maxine",
+    ]
+    tab.click("Got it")
+    expect tab.count(css(".change")) == 0
+  })
+}

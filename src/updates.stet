@@ -5,7 +5,8 @@ import ./state { Event, State }
 import ./wording { Message }
 
 // `needs_notice` is for a change to their time that they haven't yet said they've seen.
-pub data Update { key id: Text, at: When, message: Message, needs_notice: Bool }
+// `keeps_time` is for one that only changes whom it's with.
+pub data Update { key id: Text, at: When, message: Message, needs_notice: Bool, keeps_time: Bool }
 
 // The newest come first.
 pub fn updates_of(db: State, clock: OfficeClock, user: User, client_id: Str) -> List<Update> {
@@ -14,6 +15,7 @@ pub fn updates_of(db: State, clock: OfficeClock, user: User, client_id: Str) -> 
     at: clock.when(told.at),
     message: wording.message(told.event, clock),
     needs_notice: changes_their_time(told.event) and not told.is_seen,
+    keeps_time: told.event is :taken_on(_, _, _),
   })
 }
 
