@@ -1,0 +1,143 @@
+// Compares taking on with a plain model, and tries it in races and faults.
+import tasks
+import time
+import server/scenarios { TestClient, checkpoint, wait }
+import ../share/posting { Posting }
+import ./appointment { hold_of }
+import ./book { Entry }
+import ./main { play }
+import ./office { Office, hour_at, nadirs_march, open_office, thursday, wait_until }
+import ./papers { ticking }
+import ./standby { clock_time }
+import ./state { TakenOn }
+import ./times { entries_on }
+import ./update_mail { mailed_headlines }
+import ./updates { headlines }
+import ./listed_time { ListedTime }
+import ./people
+
+with scenarios
+
+// A time on Thursday, counted in half hours from 9:00.
+type Start = Int where 0 <= it <= 7
+type Length = Int where 1 <= it <= 3
+data Plan { start: Start, length: Length }
+type Plans = List<Plan> where it.size <= 4
+
+fn half_hour(count: Int) -> time.TimeOfDay { clock_time(9 + count / 2, minute: count % 2 * 30) }
+
+// One that overlaps their others is refused, and left out.
+fn post_each(accountant: TestClient, plans: [Plan]) {
+  for plan in plans {
+    (from, until) = (half_hour(plan.start), half_hour(plan.start + plan.length))
+    posting = Posting { ..hour_at(9), from, until, minutes: 30 * plan.length }
+    _ = accountant.post_call(Server.times.post(posting))
+  }
+}
+
+fn share_a_moment(a: Entry, b: Entry) -> Bool {
+  a.time.starts.at < b.time.starts.at + 1m * b.time.minutes
+    and b.time.starts.at < a.time.starts.at + 1m * a.time.minutes
+}
+
+test "just the times to come that fit pass, nothing else changes, and each client is told" (
+  nadirs: Plans,
+  maxines: Plans,
+  now: Start?,
+) {
+  set_time_limit(5m)
+  play(() => {
+    office = open_office([])
+    Office { admin, maxine, nadir, ann, bo, cy, .. } = office
+    post_each(nadir, nadirs)
+    post_each(maxine, maxines)
+    clients = [("ann", ann), ("bo", bo), ("cy", cy)]
+    for i, entry in entries_on(admin, thursday) {
+      if i < clients.size {
+        clients[i].1.send(Server.appointment.pencil_in(entry.time.id, none))
+      }
+    }
+
+    if now is some(count) { wait_until(thursday, 9, minute: 30 * count) }
+    office.set_nadir_disabled(true)
+    before = entries_on(admin, thursday)
+    to_come = before.filter(it => it.time.accountant == "nadir" and not it.has_started)
+    passing = to_come.filter(
+      it => not before.any(own => own.time.accountant == "maxine" and share_a_moment(it, own))
+    )
+
+    if passing.is_empty() {
+      expect maxine.send(office.taking_on()) fails e and e.kind is :invalid
+    } else {
+      expect maxine.send(office.taking_on())
+        == TakenOn { count: passing.size, overlapping: to_come.size - passing.size }
+    }
+
+    after = entries_on(admin, thursday)
+    expect after.map(it => it.holder) == before.map(it => it.holder)
+    expect after.map(it => it.time) == before.map(it => if passing.has(it) {
+      ListedTime { ..it.time, accountant: "maxine" }
+    } else {
+      it.time
+    })
+
+    for (name, client) in clients {
+      expect headlines(client).count(it => it.ends_with("is now with maxine"))
+        == passing.count(it => it.holder?.name == name)
+    }
+  })
+}
+
+test "a client keeps their grace, and is warned of when it ends" {
+  play(() => {
+    office = nadirs_march()
+    Office { admin, maxine, ann, .. } = office
+    office.book(ann, 4)
+    admin.send(ticking(admin, "ann", "W-2", is_received: false))
+    wait_until(1, 15)
+    office.set_nadir_disabled(true)
+    _ = maxine.send(office.taking_on())
+    expect headlines(ann).last() == "Your time opens to others Tue Mar 2, 2027 at 10:00 AM"
+    wait_until(2, 9, minute: 59)
+    expect hold_of(ann) == :penciled
+    wait_until(2, 10, minute: 1)
+    expect headlines(ann).last() == "Your time on Thu Mar 4, 2027 at 9:00 AM is open to others"
+  })
+}
+
+test "when two colleagues race each other and the leaver's return, one of them has all the times" {
+  play(() => {
+    simulate(only: [], () => {
+      office = nadirs_march()
+      Office { admin, maxine, ann, .. } = office
+      office.book(ann, 11)
+      office.set_nadir_disabled(true)
+      replies = tasks.map_index(3, i => {
+        if i < 2 { return [maxine, admin][i].post_call(office.taking_on()) }
+        admin.post_call(Server.people.set_disabled(office.nadir_id, false))
+      })
+
+      has_won = replies[..2].map(reply => reply.status() == 200)
+      winner = if has_won[0] { "maxine" } else if has_won[1] { "Admin" } else { "nadir" }
+      expect has_won.count(it => it) <= 1 and office.accountants().all(it => it == winner)
+      expect headlines(ann).count(it => it.contains("is now with")) == has_won.count(it => it)
+    })
+  })
+}
+
+test "through crashes and lost replies, they pass once, and their client is told and mailed" {
+  play(() => {
+    office = nadirs_march()
+    office.book(office.ann, 11)
+    office.set_nadir_disabled(true)
+    (since, same_call) = (checkpoint(), office.maxine.with_header("idempotency-key", "take on"))
+    _ = simulate(() => same_call.post_call(office.taking_on()))
+    expect same_call.send(office.taking_on()).count == 3
+    wait(30m)
+
+    news = "Your appointment on Thu Mar 11, 2027 at 9:00 AM is now with maxine"
+    expect office.accountants() == ["maxine", "maxine", "maxine"]
+    expect headlines(office.ann).count(it => it == news) == 1
+    expect mailed_headlines(since, "ann").has(news)
+  })
+}
