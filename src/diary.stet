@@ -14,7 +14,7 @@ pub spec fn Slot.overlaps(self, other: Slot) -> Bool {
 }
 
 // A new book starts out like this, and `State.rules` shows that every change keeps it so.
-spec fn State.has_sound_times(self) -> Bool {
+pub spec fn State.has_sound_times(self) -> Bool {
   every id: Text {
     if @slots.row(id) is some(slot) {
       slot.is_in_order() and every other_id: Text {
@@ -28,7 +28,10 @@ pub proof fn new_book_is_sound() { claim State {}.has_sound_times() }
 
 // The ids of an accountant's times to come, earliest first.
 fn State.times_of(self, accountant_id: Str, now: Moment) -> List<Text> {
-  @slots.all_by(it => it.diary).under(accountant_id).after((accountant_id, now)).keys()
+  claim every id: Text { result.has(id) == @is_time_of(id, accountant_id, now) }
+
+  to_come = @slots.all_by(it => it.start).after(now).keys()
+  to_come.filter(id => @slots.get(id)?.accountant_id == accountant_id)
 }
 
 // The ids of the times that this one overlaps. If it's in the book, it's among them. No time is

@@ -79,7 +79,10 @@ pub fn Office.book(self, client: TestClient, day: Int) {
 // Nadir has posted March 4, 11 and 18, and Maxine March 25.
 pub fn nadirs_march() -> Office {
   office = office_with([25])
-  for day in [4, 11, 18] { _ = office.nadir.send(Server.times.post(hour_at(9, day: day))) }
+  for day in [4, 11, 18] {
+    _ = office.nadir.send(Server.times.post(hour_at(9, day: day)))
+  }
+
   office
 }
 

@@ -42,7 +42,13 @@ pub fn State.remind(edit self, edit tx: Tx, client_id: Str) {
 
 // For times that were withheld, and that others could now take.
 fn State.remind_holders(edit self, edit tx: Tx, slot_ids: [Text]) {
-  for slot_id in slot_ids {
+  claim @adds_only_warnings(old self, tx.now)
+  claim every slot_id in slot_ids { @has_warned_holder(old self, slot_id, tx.now) }
+
+  for done, slot_id in slot_ids {
+    invariant @adds_only_warnings(old self, tx.now)
+    invariant every i in 0..done { @has_warned_holder(old self, slot_ids[i], tx.now) }
+
     if @holder_of(slot_id) is some(client_id) { @remind(edit tx, client_id) }
   }
 }
@@ -56,4 +62,24 @@ pub fn send_reminders() {
       db.schedule_reminder(client_id, tx.now)
     },
   )
+}
+
+// ## What `remind_holders` does, for its proof
+
+spec fn State.adds_only_warnings(self, earlier: State, now: Moment) -> Bool {
+  identical(self, State { ..earlier, notices: @notices }) and every key: (Text, Text) {
+    @notices.row(key) == earlier.notices.row(key)
+      or (earlier.notices.row(key) is none
+        and @notices.row(key) is some(notice)
+        and notice.at == now
+        and earlier.warning_for(key.0, now) == notice.event)
+  }
+}
+
+spec fn State.has_warned_holder(self, earlier: State, slot_id: Str, now: Moment) -> Bool {
+  every id: Text {
+    if earlier.holds(id, slot_id) and earlier.warning_for(id, now) is some(event) {
+      @has_told(earlier, id, event)
+    }
+  }
 }

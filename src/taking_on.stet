@@ -6,6 +6,7 @@ part of state
 pub data TakenOn { count: Int, overlapping: Int }
 
 pub fn State.take_on(edit self, edit tx: Tx, leaver_id: Str) -> TakenOn {
+  if not @accountants.has(tx.user_id) { fail calls.forbidden(Duty.take_on_times.refusal) }
   if @accountants.has(leaver_id) {
     fail calls.invalid("They're still here, or have come back, so their times stay theirs.")
   }
@@ -24,10 +25,25 @@ pub fn State.take_on(edit self, edit tx: Tx, leaver_id: Str) -> TakenOn {
 
 // Returns the ones that passed. An accountant can't be in two places at once, so the rest don't.
 fn State.pass_times(edit self, slot_ids: [Text], taker_id: Str) -> List<Text> {
+  claim @has_passed(old self, result, taker_id)
+  claim every id in result { slot_ids.has(id) }
+  claim if (old self).are_apart(slot_ids) {
+    every id in slot_ids { result.has(id) == (old self).fits_diary(id, taker_id) }
+  }
+
   var passed = List<Text>()
-  for slot_id in slot_ids {
+  for done, slot_id in slot_ids {
+    invariant @has_passed(old self, passed, taker_id)
+    invariant every id in passed { slot_ids.has(id) }
+    invariant if (old self).are_apart(slot_ids) {
+      (every id in passed { (old self).fits_diary(id, taker_id) }) and every i in 0..done {
+        if (old self).fits_diary(slot_ids[i], taker_id) { passed.has(slot_ids[i]) }
+      }
+    }
+
     had = @slots.get(slot_id) else panic("its id has just been listed")
     slot = Slot { ..had, accountant_id: taker_id }
+    if not slot.is_in_order() { panic("a start checks that every saved time is in order") }
     if @overlapped_by(slot).is_empty() {
       @slots.put(slot_id, slot)
       passed.push(slot_id)
@@ -38,9 +54,69 @@ fn State.pass_times(edit self, slot_ids: [Text], taker_id: Str) -> List<Text> {
 }
 
 fn State.tell_holders(edit self, edit tx: Tx, slot_ids: [Text]) {
-  for slot_id in slot_ids {
+  claim @adds_only_introductions(old self, slot_ids, tx.now)
+  claim every slot_id in slot_ids { @has_introduced(old self, slot_id) }
+
+  for done, slot_id in slot_ids {
+    invariant @adds_only_introductions(old self, slot_ids, tx.now)
+    invariant every i in 0..done { @has_introduced(old self, slot_ids[i]) }
+
     client_id = @holder_of(slot_id) else continue
     slot = @slots.get(slot_id) else panic("it has just passed")
     @tell(edit tx, client_id, :taken_on(slot_id, slot.starts_at, @accountant_at(slot_id)))
+  }
+}
+
+// ## What those loops do, for their proofs
+
+// They're all one accountant's in a sound book, so none that passes gets in another's way.
+spec fn State.are_apart(self, slot_ids: [Text]) -> Bool {
+  @has_sound_times() and every a in slot_ids {
+    every b in slot_ids { @slots.row(a)?.accountant_id == @slots.row(b)?.accountant_id }
+  }
+}
+
+// These times have passed, nothing else has changed, and none of them overlaps another.
+spec fn State.has_passed(self, earlier: State, passed: [Text], taker_id: Str) -> Bool {
+  identical(self, State { ..earlier, slots: @slots }) and every id: Text {
+    if passed.has(id) {
+      earlier.slots.row(id) is some(had)
+        and @slots.row(id) == had.passed_to(taker_id)
+        and had.is_in_order()
+        and had.accountant_id != taker_id
+        and every other_id: Text {
+          if @slots.row(other_id) is some(other)
+              and other.is_in_order()
+              and had.passed_to(taker_id).overlaps(other) {
+            other_id == id
+          }
+        }
+    } else {
+      @slots.row(id) == earlier.slots.row(id)
+    }
+  }
+}
+
+spec fn State.introduction(self, slot_id: Str) -> Event? {
+  Event.taken_on(slot_id, (try @slots.row(slot_id)).starts_at, @accountant_at(slot_id))
+}
+
+spec fn State.adds_only_introductions(self, earlier: State, slot_ids: [Text], now: Moment) -> Bool {
+  identical(self, State { ..earlier, notices: @notices }) and every key: (Text, Text) {
+    @notices.row(key) == earlier.notices.row(key)
+      or (earlier.notices.row(key) is none
+        and @notices.row(key) is some(notice)
+        and notice.at == now
+        and earlier.bookings.row(key.0) is some(booking)
+        and slot_ids.has(booking.slot_id)
+        and earlier.introduction(booking.slot_id) == notice.event)
+  }
+}
+
+spec fn State.has_introduced(self, earlier: State, slot_id: Str) -> Bool {
+  every id: Text {
+    if earlier.holds(id, slot_id) {
+      earlier.introduction(slot_id) is some(event) and @has_told(earlier, id, event)
+    }
   }
 }

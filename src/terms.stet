@@ -121,6 +121,41 @@ spec fn State.has_no_shared_time(self) -> Bool {
   }
 }
 
+// Since `earlier`, this client has been given a notice of that event.
+pub spec fn State.has_told(self, earlier: State, client_id: Str, event: Event) -> Bool {
+  any id: Text {
+    @notices.row((client_id, id))?.event == event and earlier.notices.row((client_id, id)) is none
+  }
+}
+
+// ## Taking on
+
+pub spec fn State.is_time_of(self, slot_id: Str, accountant_id: Str, now: Moment) -> Bool {
+  @slots.row(slot_id) is some(slot) and slot.accountant_id == accountant_id and now < slot.starts_at
+}
+
+pub spec fn Slot.passed_to(self, accountant_id: Str) -> Slot { Slot { ..self, accountant_id } }
+
+// The time overlaps none of this accountant's own.
+pub spec fn State.fits_diary(self, slot_id: Str, accountant_id: Str) -> Bool {
+  @slots.row(slot_id) is some(slot) and every id: Text {
+    if @slots.row(id) is some(own) { not slot.passed_to(accountant_id).overlaps(own) }
+  }
+}
+
+// The ticket's rule for which times pass, apart from any that would overlap.
+pub spec fn State.may_pass(self, slot_id: Str, leaver_id: Str, taker_id: Str, now: Moment) -> Bool {
+  @accountants.row(leaver_id) is none
+    and @accountants.row(taker_id) is not none
+    and @is_time_of(slot_id, leaver_id, now)
+    and @fits_diary(slot_id, taker_id)
+}
+
+// So every booking, grace, list and request is as it was.
+pub spec fn State.differs_only_in_times_and_notices(self, earlier: State) -> Bool {
+  identical(self, State { ..earlier, slots: @slots, notices: @notices })
+}
+
 // ## Standing by
 
 // This is the one term that shares code with what it checks. The office's clock is only tested.

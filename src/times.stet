@@ -5,6 +5,7 @@ import unicode
 import server/backend { Now, Staff, Tx }
 import ../share/posting { Posting }
 import ./office_clock { OfficeClock }
+import ./roles { Role }
 import ./state { Slot, State, TakenOn }
 
 // Both limits are there to catch a mistyped date before it fills the book.
@@ -119,6 +120,26 @@ export query leavers(staff: Staff, db: State, now: Now) -> List<Leaver> {
 }
 
 export mutation take_on(staff: Staff, edit db: State, edit tx: Tx, leaver_id: Text) -> TakenOn {
+  spec earlier = old db
+  claim if earlier.has_sound_times() {
+    succeeds
+      == (staff.role >= Role.accountant.rank()
+        and any id: Text { earlier.may_pass(id, leaver_id, tx.user_id, tx.now) })
+  }
+
+  // Just those times pass.
+  claim if succeeds and earlier.has_sound_times() {
+    every id: Text {
+      if earlier.may_pass(id, leaver_id, tx.user_id, tx.now) {
+        earlier.slots.row(id) is some(slot) and db.slots.row(id) == slot.passed_to(tx.user_id)
+      } else {
+        db.slots.row(id) == earlier.slots.row(id)
+      }
+    }
+  }
+
+  claim db.differs_only_in_times_and_notices(earlier)
+
   state.permit(staff, :take_on_times)
   db.take_on(edit tx, leaver_id)
 }
