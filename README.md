@@ -1,6 +1,6 @@
 # Appointments for the Prepared
 
-A tax practice's appointment book. A client pencils in a time, and it becomes firm once the front desk has ticked off every paper on their list. If papers are still missing when they're due, a client who is ready may take the time, and the first client moves to the next free one that's at least as long. A client gets a day's grace after a move, or when their papers go missing, and nobody is moved in the last 12 hours. A client can also stand by, and is then given a time that suits them when it comes up. NOTES.md has the rules, who may do what, and any open question.
+A tax practice's appointment book. A client pencils in a time, and it becomes firm once the front desk has ticked off every paper on their list. If papers are still missing when they're due, a client who is ready may take the time, and the first client moves to the next free one that's at least as long. A client gets a day's grace after a move, or when their papers go missing, and nobody is moved in the last 12 hours. A client can also stand by, and is then given a time that suits them when it comes up. If an accountant leaves, a colleague can take on their times from the book, and each client keeps theirs. NOTES.md has the rules, who may do what, and any open question.
 
 Two things that a practice should know:
 - **Anyone can join and hold a time.** Nobody can take it from them until they're given a list, so give one to each client whom the book flags, or call their time off.
@@ -20,13 +20,14 @@ Open http://127.0.0.1:8081 and sign in. Set up the practice, invite an accountan
 - A client is only displaced if papers are missing and due. Their time goes to the client who asked, by hand or by standing by, whose list is complete. They get a later time that's at least as long, and no such time is passed over if it's free and its accountant is still there.
 - Nobody is displaced during their grace, or in the last 12 hours before their time.
 - A client gets exactly 24 hours' grace when they're moved, and when their list goes from no papers missing to some while they hold a time. Nothing else starts or changes one, and it ends when they leave that time.
-- Nobody newly gets a time unless whoever posted it is on the list of accountants who are still there. That the list matches people's accounts is only tested.
+- Nobody newly gets a time unless its accountant is on the list of accountants who are still there. That the list matches people's accounts is only tested.
 - Staff can't move a client. They can call an appointment off, and then its time leaves the book and the client has none. Each rule is about one change, so staff can still book that client again afterward, or post the same hour anew.
 - Only someone on the list of clients has a time to come, and no time has two. Only staff decide who is on that list, apart from someone who is joining. That the list matches people's roles is only tested.
-- A posted time never changes, and an accountant's times never overlap. The time zone is set before any is posted, and stays while any is to come.
+- Nothing about a posted time changes but its accountant. It only passes before it starts, from someone who is off the list of accountants, to the accountant or admin who asked. Its client keeps it, with any grace, and a notice of whom it's now with is saved for them.
+- An accountant's times never overlap. The time zone is set before any is posted, and stays while any is to come.
 - Nobody books a time that has started, or removes one from the book. The book keeps who had it, and their name.
 - When someone else moves a client, books them or calls them off, a notice of just that is saved for them, with the right times. So is one when their list grows, becomes complete or stops being complete.
-- A client is warned at once if their time is open to others, or within two days of it, when someone else gives it to them or when their list goes from no papers missing to some. That's unless it can't open any more.
+- A client is warned at once if their time is open to others, or within two days of it, when someone else gives it to them, when their list goes from no papers missing to some, when its accountant is put back on the list, or when it's taken on. That's unless it can't open any more.
 - Every notice is true as it's saved, and is never changed or removed. So a warning allows for any grace, none is given about a time that can't open any more, and none says that a time is open while its accountant has left. Only its client marks it as seen.
 - Whenever a client's booking or reminder changes, their next reminder is left set, unless their time has opened. Sending it is only tested.
 - Only staff tick papers, and only an accountant or an admin posts times or changes what's on a list.
@@ -43,6 +44,14 @@ These claims use the same code as the app to read the office's clock, so that a 
 
 Each move searches afresh, so a burst of them takes a while. Measured by hand with 17,000 times, 2,000 moves took about 20 seconds. Behind 1,000 year-long requests that nothing suited, 800 took over a minute and a half.
 
+### Taking on a colleague's times (src/times.stet)
+- It's refused just when the caller isn't an accountant or an admin who is still there, the other person is still there, or they have no time to come that's clear of the caller's own.
+- Otherwise every such time passes to the caller, and no other time changes. Nor does any booking, grace, list or request to stand by.
+
+Which times pass, and when it's refused, are proved for a book whose times are in order and don't overlap, which a start checks and every change keeps. The counts that the caller is shown, and the list that they pick from, are only tested.
+
+Measured by hand, taking on 104,000 times, 3,000 of them held, took under four seconds. That's two years of ten-minute times, day and night.
+
 ### What a client is sent (src/appointment.stet)
 - They get their own time, the moment at which it opens to others, grace included, the moment at which it closes, and each paper on their list with whether it's missing. Their time is marked as open just when papers are missing and it's between those moments, and nobody can take it otherwise. Staff's view of a held time is worked out to the same answer.
 - They're sent whether their accountant has left, and then nobody can take their time. That the page says so, in place of calling it open, is only tested.
@@ -50,7 +59,7 @@ Each move searches afresh, so a burst of them takes a while. Measured by hand wi
 - They're offered every time that's free or that they may take, and no other. That leaves out the times of anyone who isn't on the list of accountants.
 
 ### That no client learns who another is (src/privacy.stet)
-Take two states that agree on a client's own file and request, the practice, the posted times, the accountants' names and whether they're still there, and which times are held and which are open. The other clients may differ in every other way, including who is standing by, for what, and where in line. Then that client gets the same reply, or the same refusal, when they read their screen, their choices, their account, the list of accountants or the practice's details, and when they pencil in, take or give up a time, make, change or withdraw a request, mark a notice as seen or change their name. Nor does such a change copy anything of another's into their own file. The notices to a client who is moved have nothing in them but times, and from standby the accountant's name.
+Take two states that agree on a client's own file and request, the practice, the posted times, the accountants' names and whether they're still there, and which times are held and which are open. The other clients may differ in every other way, including who is standing by, for what, and where in line. Then that client gets the same reply, or the same refusal, when they read their screen, their choices, their account, the list of accountants or the practice's details, and when they pencil in, take or give up a time, make, change or withdraw a request, mark a notice as seen or change their name. Nor does such a change copy anything of another's into their own file. The notices to a client who is moved have nothing in them but times, and from standby the accountant's name. The notice that a time was taken on has just that time and its new accountant's name.
 
 This covers the exports that are listed in that file, and says nothing of how long a reply takes. A client who watches the book may guess that someone was standing by, though not who.
 
@@ -64,7 +73,7 @@ Penciling in, taking a time, giving one up, a booking by the desk, calling off a
 - They're about this build's changes. Of the rows that are saved already, a start only checks that times are in order and don't overlap, and that each list is under its owner's id.
 
 ## What's checked as it runs
-- That a time's papers are due before it starts, and lasts no more than eight hours. It's proved that no other is saved, but only because posting tests each one and panics. A test tries every clock change of the next two years, in every zone.
+- That a time's papers are due before it starts, and lasts no more than eight hours. It's proved that no other is saved, but only because posting and taking on test each one and panic. A test tries every clock change of the next two years, in every zone.
 - Each named rule in src/rules.stet, again, on every change.
 
 ## What's only tested
@@ -78,10 +87,10 @@ Penciling in, taking a time, giving one up, a booking by the desk, calling off a
 - Races, crashes and lost replies.
 - Everything on the page.
 
-Offering and taking a time, when a grace ends, and serving a whole line are also compared with a plain model.
+Offering and taking a time, when a grace ends, serving a whole line, and taking on a colleague's times are also compared with a plain model.
 
 ## Finding your way
-- src/state.stet is the saved data. Its parts are rules, rule_meanings, telling_rules and standby_rules (how it may change), access and offering (who may see it), diary (how times fit together), and booking, taking, standing_by, serving, telling and reminding (which change it). The parts terms and knowing are only for claims. src/routes.stet lists the modules that the page calls.
+- src/state.stet is the saved data. Its parts are rules, rule_meanings, telling_rules and standby_rules (how it may change), access and offering (who may see it), diary (how times fit together), and booking, taking, taking_on, standing_by, serving, telling and reminding (which change it). The parts terms and knowing are only for claims. src/routes.stet lists the modules that the page calls.
 - site/src/ is the page, with a file for each screen. share/ is code that both sides use.
 - The page uses Stet's look, data table, dialogs, menus, comboboxes, toasts, tooltips and icons. It leaves out uploads, since papers come to the desk and the app never holds them. The week isn't a data table, since its days are separate lists with no rows in common. A request's accountant is a plain select and not a combobox, since a practice has few.
 
