@@ -15,32 +15,37 @@ Open http://127.0.0.1:8081 and sign in. Set up the practice, invite an accountan
     stet test --thorough --scripts    # runs the tests, and opens the built app in Chromium
 
 ## What's proved
+Four things that many of these rules rest on are only tested:
+- **Who is a client, and which accountants are still there.** The rules go by two lists that the app keeps, which aren't proved to match people's accounts. An accountant has left if they're disabled, or are no longer an accountant or an admin.
+- **The accountant's name.** It's proved which accountant a time is with, but not that a screen or a notice gives the right name for them.
+- **That a notice reaches its client.** Where a client is told or warned, it's proved that a notice is saved, but not that it's shown or mailed, or how it's worded.
+- **Dates and hours.** The rules compare moments. Reading those on the office's clock is only tested, as when working out a due date or seeing whether a time fits a request to stand by.
+
 ### For every change that the server can make (src/rules.stet)
 - A client whose list is complete when the change is saved is never displaced.
 - A client is only displaced if papers are missing and due. Their time goes to the client who asked, by hand or by standing by, whose list is complete. They get a later time that's at least as long, and no such time is passed over if it's free and its accountant is still there.
 - Nobody is displaced during their grace, or in the last 12 hours before their time.
 - A client gets exactly 24 hours' grace when they're moved, and when their list goes from no papers missing to some while they hold a time. Nothing else starts or changes one, and it ends when they leave that time.
-- Nobody newly gets a time unless its accountant is on the list of accountants who are still there. That the list matches people's accounts is only tested.
+- Nobody newly gets a time whose accountant has left.
 - Staff can't move a client. They can call an appointment off, and then its time leaves the book and the client has none. Each rule is about one change, so staff can still book that client again afterward, or post the same hour anew.
-- Only someone on the list of clients has a time to come, and no time has two. Only staff decide who is on that list, apart from someone who is joining. That the list matches people's roles is only tested.
-- Nothing about a posted time changes but its accountant. It only passes before it starts, from someone who is off the list of accountants, to the accountant or admin who asked. Its client keeps it, with any grace, and a notice of whom it's now with is saved for them.
+- Only a client has a time to come, and no time has two clients. Only staff decide who is a client, apart from someone who is joining.
+- Nothing about a posted time changes but its accountant. It only passes before it starts, from someone who has left, to the accountant or admin who asked. Its client keeps it, with any grace, and is told.
 - An accountant's times never overlap. The time zone is set before any is posted, and stays while any is to come.
 - Nobody books a time that has started, or removes one from the book. The book keeps who had it, and their name.
-- When someone else moves a client, books them or calls them off, a notice of just that is saved for them, with the right times. So is one when their list grows, becomes complete or stops being complete.
-- A client is warned at once if their time is open to others, or within two days of it, when someone else gives it to them, when their list goes from no papers missing to some, when its accountant is put back on the list, or when it's taken on. That's unless it can't open any more.
-- Every notice is true as it's saved, and is never changed or removed. So a warning allows for any grace, none is given about a time that can't open any more, and none says that a time is open while its accountant has left. Only its client marks it as seen.
+- When someone else moves a client, books them or calls them off, they're told just that, with the right times. They're also told when their list grows, becomes complete or stops being complete.
+- A client is warned at once if any of these leaves their time open to others, or within two days of opening: someone else gives them that time, their list goes from no papers missing to some, their accountant comes back, or the time is taken on. That's unless it can't open any more. Choosing such a time themselves brings no warning notice.
+- A notice has the right facts when it's saved, and is never changed or removed. Only its client marks it as seen. One that asks for papers counts those just added, and not all that are missing.
+- A warning allows for any grace, and none is given about a time that can't open any more. While a time's accountant has left, no new warning says that it's open, though one may say that it's going to open.
 - Whenever a client's booking or reminder changes, their next reminder is left set, unless their time has opened. Sending it is only tested.
 - Only staff tick papers, and only an accountant or an admin posts times or changes what's on a list.
-- Only a client makes or changes their request to stand by, and it then goes to the back of the line. It ends when they change or give up a time that they hold, or leave the list of clients, and one that has run out isn't revived by a new booking. Nobody else can end it, unless it has run out, or they're disabled or off that list.
+- Only a client makes or changes their request to stand by, and it then goes to the back of the line. It ends when they change or give up a time that they hold, or stop being a client. A new booking doesn't revive one that has run out. Nobody else can end it, unless it has run out, or they're disabled or no longer a client.
 
 ### Standby (src/serving.stet)
-- It only gives a client a time that suits their own request, and only while that request stands, their list is complete and every tick is 15 minutes old.
-- Nobody ahead of them in line could have been served, with that time or any other. They get the earliest free time that suits, or else the earliest open one, with ties going to the lower id. That ids are in the order of posting is the library's word.
+- It only gives a client a time that suits: one that fits their own request, is over 24 hours away, and is earlier than any that they hold and at least as long. Their request has to stand, and their list has to be complete, with every tick at least 15 minutes old.
+- Nobody ahead of them in line could have been served, with that time or any other. They get the earliest free time that suits, or else the earliest open one, and of two that start together, the first posted. The order of posting is taken on trust from Stet's library.
 - It moves nobody else, apart from a client whose time they could have taken by hand just then. Each move is saved as that client's own change, so all of the rules above apply to it. None of the app's other code can act for a client.
-- Their request ends, and a notice is saved with their new time, its accountant and any time that it replaces.
+- Their request ends, and they're told their new time and any time that it replaces.
 - The search comes up empty only if nobody could be served. That it runs every ten seconds, and goes on until then, is only tested.
-
-These claims use the same code as the app to read the office's clock, so that a moment gets the right date and hour is only tested.
 
 Each move searches afresh, so a burst of them takes a while. Measured by hand with 17,000 times, 2,000 moves took about 20 seconds. Behind 1,000 year-long requests that nothing suited, 800 took over a minute and a half.
 
@@ -53,15 +58,20 @@ Which times pass, and when it's refused, are proved for a book whose times are i
 Measured by hand, taking on 104,000 times, 3,000 of them held, took under four seconds. That's two years of ten-minute times, day and night.
 
 ### What a client is sent (src/appointment.stet)
-- They get their own time, the moment at which it opens to others, grace included, the moment at which it closes, and each paper on their list with whether it's missing. Their time is marked as open just when papers are missing and it's between those moments, and nobody can take it otherwise. Staff's view of a held time is worked out to the same answer.
-- They're sent whether their accountant has left, and then nobody can take their time. That the page says so, in place of calling it open, is only tested.
+- They're sent when their own time starts, when its papers are due, when it opens to others, grace included, and when it stops being open. They're sent each paper on their list, and whether it's missing.
+- Their time is marked as open just when papers are missing, and it has opened and not yet closed. Nobody can take it otherwise. Staff are sent the same mark.
+- They're sent whether their accountant has left, and then nobody can take their time. That the page says so, in place of calling it open, is only tested. Staff's screens still call it open.
 - They get their own request to stand by, for just as long as it stands.
-- They're offered every time that's free or that they may take, and no other. That leaves out the times of anyone who isn't on the list of accountants.
+- They're offered every time that's free or that they may take, and no other. That leaves out the times of anyone who has left.
+
+The length that's shown for a time is only tested.
 
 ### That no client learns who another is (src/privacy.stet)
-Take two states that agree on a client's own file and request, the practice, the posted times, the accountants' names and whether they're still there, and which times are held and which are open. The other clients may differ in every other way, including who is standing by, for what, and where in line. Then that client gets the same reply, or the same refusal, when they read their screen, their choices, their account, the list of accountants or the practice's details, and when they pencil in, take or give up a time, make, change or withdraw a request, mark a notice as seen or change their name. Nor does such a change copy anything of another's into their own file. The notices to a client who is moved have nothing in them but times, and from standby the accountant's name. The notice that a time was taken on has just that time and its new accountant's name.
+- What a client is sent, or why they're refused, depends only on their own file and request, the practice's details, the posted times, the accountants' names and whether they're still there, and which times are held and which are open. It doesn't depend on who the other clients are, or on who is standing by, for what, or where in line.
+- That covers reading their screen, their choices, their account, the list of accountants and the practice's details. It also covers penciling in, taking or giving up a time, making, changing or withdrawing a request, marking a notice as seen and changing their name. None of those copies anything of another client's into their file.
+- A notice about a client's time has nothing in it but times and, at most, its accountant's name.
 
-This covers the exports that are listed in that file, and says nothing of how long a reply takes. A client who watches the book may guess that someone was standing by, though not who.
+An accountant who becomes a client is still named to whoever holds one of their times. A client who watches the book may guess that someone was standing by, though not who. Nothing is proved about how long a reply takes.
 
 ### That a fair request goes through (src/appointment.stet, src/desk.stet, src/papers.stet)
 Penciling in, taking a time, giving one up, a booking by the desk, calling off and ticking a paper are each refused just when the rules say, or when the screen was out of date. Otherwise they do what was asked. No other client is moved, apart from the one whose time is taken, and a tick changes no other paper.
@@ -69,7 +79,7 @@ Penciling in, taking a time, giving one up, a booking by the desk, calling off a
 ### Where the proofs stop
 - They're about calls that return, so a panic is left to the tests.
 - They take the library's word for how the store works, who is signed in and what their role is. That a client has one booking at most comes from the store's keys.
-- They end at what the server sends, and compare moments. Putting those into dates and words is only tested.
+- They end at what the server sends, so a screen or a dialog can be out of date.
 - They're about this build's changes. Of the rows that are saved already, a start only checks that times are in order and don't overlap, and that each list is under its owner's id.
 
 ## What's checked as it runs
@@ -78,7 +88,7 @@ Penciling in, taking a time, giving one up, a booking by the desk, calling off a
 
 ## What's only tested
 - Working out due dates on the office's clock, which times a posting makes, and when reminders are sent.
-- The words of each notice, that it's mailed, and that a mail which is held up is only sent if it's still true.
+- The words of each notice, that it's shown and mailed, and that a mail which is held up is only sent if it's still true.
 - Accounts and invitations, that only an admin changes a role, and that each role is refused the routes that aren't for it.
 - That joining, signing in and the staff's routes give no client away, by playing a scene with different clients and comparing every reply.
 - That other requests go through, such as posting times or writing a list, and that no request panics.
