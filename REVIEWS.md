@@ -29,3 +29,35 @@ Each looks deliberate, or is named in README.md or NOTES.md, but could hurt some
 - **A disabled client can be moved with no mail,** and gets none when they're enabled again.
 - **An accountant who becomes a client is still named to another client** who holds one of their times, even by a name that they choose afterward.
 - **Standby may take more than its minute.** README.md records over 90 seconds for 800 moves behind 1,000 requests that nothing suited. My run of that size took 35 seconds, and other changes weren't held up.
+
+## January 9, 2027, a second look
+I looked where the review above didn't: accounts and invitations, writing a list, the desk's slips, and running the server. I played about 35 scenes, and drove the built server with a local mail relay and Chromium.
+
+These held up: ticks on a bad network, double clicks in the book, two clients on one browser, odd addresses and URLs, two admins demoting each other at once, a full disk while standby and reminders were due, 30 mailboxes that kept deferring beside a good one, and an upgrade from the build at ea8d4db with mail still queued. With 14,400 times and 4,000 clients, each screen that I opened took about half a second or less. A data file cut short was refused, and so was a second server on a link to the same folder. I couldn't try a backup, since `stet deploy docker` lacks a tool here. The two bugs above haven't been fixed.
+
+The inputs start from `nadirs_march()`, as above.
+
+### Bugs
+1. **Inviting a second person at the same address gives them the first one's file, with no warning.** A couple who share an address would do it.
+   - Input: Bo holds March 11. The receptionist invites Pat Lee at lee@example.com. Pat deals with the desk, and never opens the link. Pat's W-2 is ticked, and Pat comes in on March 4 and is then booked for March 18. The receptionist presses "Invite a client", and enters Sam Lee at lee@example.com.
+   - Right answer: she's refused, as she would be had Pat accepted, or is told that the address is Pat's and asked first. She asked to add a client, and NOTES.md says that a time that has started stays in the book "with its client and their name".
+   - What it did: it said "They'll get a link by email, to choose a password", as for anyone new. Pat was gone from the list of clients, and the book showed Sam Lee for both March 4 and March 18. Sam signed in to Pat's papers and updates, and read "You're all set". Without bringing a paper, Sam took March 11 from Bo once it opened.
+2. **"Choose a time" tells a client that they'll keep a time that anyone ready can take.**
+   - Input: Bo holds March 4, which is open to others, and opens "Choose a time". Cy takes March 4.
+   - Right answer: no such promise while his time is open. NOTES.md says that nobody can take it "while their screen calls it anything but open", and this is the screen where he decides whether to move to a safer one.
+   - What it did: it said "You have Thu Mar 4, 2027 at 9:00 AM, and keep it until you choose another", and nothing on that screen called it open. Once he'd been moved, it said the same of March 11. His first screen and his updates do have it right.
+3. **A client who is moved is told that their papers were late, when they weren't.**
+   - Input: Ann holds March 11, whose papers are due on March 6, and her list has been complete since March 1. On March 8 an accountant adds a 1099-B. Her grace ends, and on March 9 Cy takes her time.
+   - Right answer: a reason that's true, such as that a paper was still missing when her grace ended. NOTES.md says that a notice is true when it's given.
+   - What it did: the move was right, but she was mailed "Papers were still missing when they were due". None was.
+
+### For the owner to decide
+Each looks deliberate, or follows from NOTES.md, but could hurt someone. I saw each happen.
+- **After a mail outage, a client may never be mailed that they've lost their time.** With the relay down, standby moved Ann from March 25 to March 4, and Maxine then took on Nadir's times. Her only mail said that March 4 "is now with maxine" and "That doesn't change when it starts", so she may still come on March 25. Likewise Bo was moved from March 4 to 11, which was then called off, and his only mail was about March 11.
+- **Correcting a paper's name can move another client.** Cy stood by, with one misspelled paper missing. The accountant removed it, and added the right one 15 seconds later. By then Cy had Bo's March 4, and Bo stayed moved. The 15 minutes for undoing a slip only follow a tick.
+- **A time that's posted by mistake can cost a client their firm one.** In 11 seconds, standby gave Ann the wrong time, and gave her March 25 to Cy. Calling off the wrong one left her with no time and no request.
+- **Asking for a second W-2 does nothing, and doesn't say so.** The form warned that adding it "puts their time back in pencil", and then took it. Ann's list was unchanged, and she stayed firm.
+- **A semicolon splits a paper's name too,** though NOTES.md only names the comma. "W-2; spouse" asked for a paper called "spouse". The double quotes that protect a comma stay in the name.
+- **A mistyped address can't be corrected.** Once the client has a list or a time, the invitation can't be withdrawn. Whoever has that address can accept it and read the client's name and papers, unless staff notice and disable the account.
+- **"Disable" doesn't ask first, and "Enable" doesn't undo it.** Ann lost her request to stand by that way, and wasn't told.
+- **An invitation outlives the admin who sent it.** One invited another address as an admin, and was then disabled. The link still worked, and gave an admin's powers. So check People for invitations when an admin leaves.
