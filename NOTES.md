@@ -1,9 +1,7 @@
 # Notes
 
 ## Open questions
-Each says what the app does for now.
-
-1. **What if a time that's being taken on overlaps one of the colleague's own?** The ticket has them take on every time to come, but an accountant's times must never overlap. So that time stays with whoever left, its client hears nothing, and the colleague gets the rest and is shown how many stayed. If all of them overlap, it's refused. That goes even for an overlap with a free time, which they can remove before they try again.
+There are none.
 
 ## Rules that must always hold
 ### Times
@@ -65,6 +63,7 @@ Each says what the app does for now.
 - An open time's client sees until when it's open. Once it can't open any more, their screen and the book say that it can't be taken, and still show that papers are missing. It isn't called firm.
 - The book marks each time to come whose accountant has left, free or held, and doesn't count it as free. Staff can still remove it or call it off. If the accountant comes back, so do their times, apart from any that were taken on.
 - From the book, an accountant or an admin takes on all of someone's times to come, free and held, after confirming, and is shown how many they got. Those then count as their own. It's refused if that person is there by then, or has no times to come.
+- A time that overlaps one of the colleague's own, even a free one, stays with whoever left. The colleague gets the rest, and is shown how many stayed. If all of them overlap, it's refused.
 - A client whose accountant has left reads that they're no longer available, and is asked to choose another time. Meanwhile their screen doesn't call the time open, and nor does any new notice or mail. Earlier updates stay in their list, with their dates.
 - An accountant who becomes a client keeps their name on the times that are still theirs, and can still change it. Other clients aren't told that they're a client.
 - Staff can call off a firm time and then book its client elsewhere, and an accountant can post that hour again for someone else. The client is told, and nothing records who did it.
