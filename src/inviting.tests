@@ -1,0 +1,52 @@
+// Inviting an address that has been invited already.
+import server/scenarios { anonymous, checkpoint, wait }
+import ./account { mailed_code }
+import ./desk
+import ./main { play }
+import ./office { nadirs_march }
+import ./papers { ask_for_papers, file_of, ticking }
+import ./people { invited }
+import ./reset
+import ./clients
+
+with scenarios
+
+test "a second person can't be invited at an address, and the first keeps their file and link" {
+  play(() => {
+    (office, (rita, _), began) = (nadirs_march(), invited("rita", :receptionist), checkpoint())
+    admin = office.admin
+    rita.send(Server.people.invite("Pat Lee", "lee@example.com", :client))
+    code = mailed_code("lee", began)
+    ask_for_papers(admin, "Pat Lee", ["W-2"])
+    rita.send(ticking(rita, "Pat Lee", "W-2"))
+    pat_id = file_of(rita, "Pat Lee").client.id
+    rita.send(Server.desk.pencil_in(office.entry(9, day: 18).time.id, pat_id))
+    wait(1m)
+
+    (clients, since) = (rita.send(Server.clients.list()), checkpoint())
+    for staff in [rita, admin] {
+      expect staff.send(Server.people.invite("Sam Lee", "LEE@example.com", :client)) fails e
+        and e.message.contains("Pat Lee")
+    }
+
+    wait(1m)
+    expect since.outgoing_calls("MAIL").is_empty() and rita.send(Server.clients.list()) == clients
+    expect office.entry(9, day: 18).holder?.name == "Pat Lee"
+
+    rita.send(Server.people.invite("Sam Lee", "sam@example.com", :client))
+    expect file_of(rita, "Sam Lee").client.standing is :no_list
+    anonymous().send(Server.reset.set_password(code, "a-password"))
+  })
+}
+
+test "the same name gets a new link, and the file keeps its spelling" {
+  play(() => {
+    ((rita, _), began) = (invited("rita", :receptionist), checkpoint())
+    rita.send(Server.people.invite("Pat Lee", "lee@example.com", :client))
+    (first_code, since) = (mailed_code("lee", began), checkpoint())
+    rita.send(Server.people.invite("pat lee", "LEE@example.com", :client))
+    code = mailed_code("lee", since)
+    expect code != first_code and rita.send(Server.clients.list()).map(it => it.name) == ["Pat Lee"]
+    anonymous().send(Server.reset.set_password(code, "a-password"))
+  })
+}
