@@ -10,6 +10,13 @@ fn sets_names_properly(before: State, after: State, tx: Tx) -> Bool {
     or after.names.all_changes(before.names, (id, _, _) => id == tx.user_id)
 }
 
+fn renames_only_the_caller(before: State, after: State, tx: Tx) -> Bool {
+  after.names.all_changes(before.names, (id, old_name, new_name) => {
+    (some(had), some(name)) = (old_name, new_name) else return true
+    name == had or id == tx.user_id
+  })
+}
+
 fn keeps_names_in_use(before: State, after: State) -> Bool {
   after.names.all_changes(before.names, (id, _, name) => {
     name is not none or not (after.checklists.has(id) or after.is_in_book(id))

@@ -32,6 +32,12 @@ pub State is saved_state.Stored {
     )
     proved require kept_names
 
+    kept_own_names = tx.keeps_rule(
+      "once someone has a name, only they change it",
+      renames_only_the_caller(before, after, tx),
+    )
+    proved require kept_own_names
+
     kept_named = tx.keeps_rule(
       "a client keeps their name while they have a list, or any time in the book",
       keeps_names_in_use(before, after),

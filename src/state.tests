@@ -92,9 +92,15 @@ fn broken_rule_from(before: State, user_id: Str, role: Role, make_edit: fn(edit 
 
 test "only staff can set someone else's name" {
   expect broken_rule("ann", :client, db => db.names.put("ann", "Ann")) is none
-  expect broken_rule("rita", :receptionist, db => db.names.put("ann", "Ann")) is none
+  expect broken_rule("rita", :receptionist, db => db.names.put("gus", "Gus")) is none
   expect broken_rule("bo", :client, db => db.names.put("ann", "Ann"))
     == "only staff can set someone else's name"
+}
+
+test "once someone has a name, only they change it" {
+  (role, name) = (each(Role.receptionist, :admin), each<Name>("Sam Lee", "CLIENT ANN"))
+  expect broken_rule("ada", role, db => db.names.put("ann", name))
+    == "once someone has a name, only they change it"
 }
 
 test "a client keeps their name while they have a list, or any time in the book" {
