@@ -41,6 +41,9 @@ There are none.
 - A request ends when it's met or withdrawn, when its last date has passed, when its client's own time starts, when they're disabled or become staff, or when they themselves change or give up a time that they hold. Nothing else ends it.
 - No client learns who else is standing by, or what they asked for.
 
+### Names
+- Once someone has a name, only they change it. So an invitation never changes the name on a file.
+
 ### Who may see and do what
 | | Sees | Does |
 |-|-|-|
@@ -79,6 +82,7 @@ There are none.
 - Choosing the time that a client already holds doesn't end their request. Before any change of theirs that would, the screen warns them.
 - Until standby gives a time away, anyone may book it as usual.
 - A comma ends a paper's name as it's typed, unless the name is in double quotes.
+- An invitation to an address that's already invited under another name is refused, and says whose it is. Capitals are ignored in both, and so are spaces around the name. The same name gets a new link, and keeps its first spelling.
 - An invitation can't be withdrawn once its client has a list, or a time in the book, even a past one.
 - A time lasts from 10 minutes to eight hours.
 - Up to 1,000 times are posted at once, over at most a year and no more than two years ahead.

@@ -2,9 +2,10 @@
 
 A tax practice's appointment book. A client pencils in a time, and it becomes firm once the front desk has ticked off every paper on their list. If papers are still missing when they're due, a client who is ready may take the time, and the first client moves to the next free one that's at least as long. A client gets a day's grace after a move, or when their papers go missing, and nobody is moved in the last 12 hours. A client can also stand by, and is then given a time that suits them when it comes up. If an accountant leaves, a colleague can take on their times from the book, and each client keeps theirs. NOTES.md has the rules, who may do what, and any open question.
 
-Two things that a practice should know:
+Three things that a practice should know:
 - **Anyone can join and hold a time.** Nobody can take it from them until they're given a list, so give one to each client whom the book flags, or call their time off.
 - **A list counts until it's cleared.** A client with last year's ticks is ready, and can take someone's time, by hand or by standby. So clear each list for a new year.
+- **Each client needs their own address.** Inviting a second person at one is refused, but namesakes who share one can't be told apart. The second would be sent a link to the first's file.
 
 ## Starting it
     ADMIN_EMAIL=you@example.com ADMIN_PASSWORD=… stet run --watch
@@ -37,6 +38,7 @@ Four things that many of these rules rest on are only tested:
 - A notice has the right facts when it's saved, and is never changed or removed. Only its client marks it as seen. One that asks for papers counts those just added, and not all that are missing.
 - A warning allows for any grace, and none is given about a time that can't open any more. While a time's accountant has left, no new warning says that it's open, though one may say that it's going to open.
 - Whenever a client's booking or reminder changes, their next reminder is left set, unless their time has opened. Sending it is only tested.
+- Once someone has a name, only they change it. So an invitation never changes the name on a file. That a second person is refused at the same address is only tested.
 - Only staff tick papers, and only an accountant or an admin posts times or changes what's on a list.
 - Only a client makes or changes their request to stand by, and it then goes to the back of the line. It ends when they change or give up a time that they hold, or stop being a client. A new booking doesn't revive one that has run out. Nobody else can end it, unless it has run out, or they're disabled or no longer a client.
 

@@ -1,12 +1,15 @@
 // Inviting an address that has been invited already.
+import tasks
+import test_tabs { css }
 import server/scenarios { anonymous, checkpoint, wait }
-import ./account { mailed_code }
+import ./account { mailed_code, signed_in }
 import ./desk
 import ./main { play }
 import ./office { nadirs_march }
 import ./papers { ask_for_papers, file_of, ticking }
 import ./people { invited }
 import ./reset
+import ./roles { Role }
 import ./clients
 
 with scenarios
@@ -48,5 +51,37 @@ test "the same name gets a new link, and the file keeps its spelling" {
     code = mailed_code("lee", since)
     expect code != first_code and rita.send(Server.clients.list()).map(it => it.name) == ["Pat Lee"]
     anonymous().send(Server.reset.set_password(code, "a-password"))
+  })
+}
+
+test "the form says whose address it is, even if they're staff or disabled" with test_tabs {
+  (role, is_disabled) = (each(Role.client, :admin), each(false, true))
+  play(() => {
+    (admin, (rita, _)) = (signed_in("admin"), invited("rita", :receptionist))
+    admin.send(Server.people.invite("Émile Lee", "lee@example.com", role))
+    emile = admin.send(Server.people.list()).first_where(it => it.is_invited) else never
+    if is_disabled { admin.send(Server.people.set_disabled(emile.id, true)) }
+    tab = rita.open_tab("/clients")
+    tab.click("Invite a client")
+    tab.type("Their name", "Sam Lee")
+    tab.type("Their email", "Lee@Example.com")
+    tab.click("Invite")
+    expect tab.has_text(css("dialog"), "Émile Lee has been invited at that address.")
+    if not is_disabled {
+      admin.send(Server.people.invite("éMILE LEE", "lee@example.com", role))
+    }
+  })
+}
+
+test "of two people who are invited at one address at once, one gets it" {
+  play(() => {
+    simulate(only: [], () => {
+      (admin, names) = (signed_in("admin"), ["Pat Lee", "Sam Lee"])
+      inviting = names.map(name => Server.people.invite(name, "lee@example.com", :client))
+      replies = tasks.map_index(2, i => admin.post_call(inviting[i]))
+      winner = if replies[0].status() == 200 { 0 } else { 1 }
+      expect replies[1 - winner].contains("{names[winner]} has been invited")
+      expect admin.send(Server.clients.list()).map(it => it.name) == [names[winner]]
+    })
   })
 }

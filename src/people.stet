@@ -5,6 +5,7 @@
 // Nothing here sets a password or an address, since whoever can do that can sign in as anyone, and
 // read what's private to them. People choose their own passwords, by a link that's mailed to them.
 import calls
+import unicode
 import server/backend { After, Staff, Tx, User }
 import server/members
 import server/password_reset
@@ -72,13 +73,27 @@ data Invitation { name: UserName, email: Text, role: Role }
 Invitation is backend.Change {
   fn save(self, staff: Staff, edit db: State, edit tx: Tx) {
     if @role is not :client { state.permit(staff, :run_practice) }
+    if tx.members.by_name(@email) is some(holder) and holder.invited {
+      check_is_same_person(db.name_of(staff, holder.id), @name)
+    }
+
     member = password_reset.invite(edit tx, @email, members.as_staff(staff), database)
 
     // Someone who is invited again has a role already.
     if member.role != @role.rank() { state.permit(staff, :run_practice) }
     members.set_role(edit tx, member.id, @role.rank(), members.as_staff(staff), database)
-    db.set_name(member.id, @name)
+    db.name_if_new(member.id, @name)
     record_role(edit db, edit tx, staff, member.id, @role)
+  }
+}
+
+// Whoever opens the link gets the file that's under its address.
+fn check_is_same_person(invited_name: Str, name: Str) {
+  if unicode.name_key(invited_name) != unicode.name_key(name) {
+    fail calls.invalid(
+      "{invited_name} has been invited at that address. Each person needs their own.",
+      field: "email",
+    )
   }
 }
 

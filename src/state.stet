@@ -135,6 +135,10 @@ pub fn State.add_name(edit self, id: Str, name: Name) { @names.insert(id, name) 
 pub fn State.set_name(edit self, id: Str, name: Name) { @names.put(id, name) }
 pub fn State.remove_name(edit self, id: Str) { @names.remove(id) }
 
+pub fn State.name_if_new(edit self, id: Str, name: Name) {
+  if not @names.has(id) { @add_name(id, name) }
+}
+
 // The rules and the booking code need any client's papers, whoever is asking. Other modules can't
 // call this, and go through `papers_of`.
 fn State.saved_papers(self, client_id: Str) -> List<Paper> {
