@@ -34,8 +34,8 @@ pub fn progress(papers: [Paper]) -> Progress {
 pub data Opening { from: Moment, until: Moment }
 
 // How surely a client has their time. If it's `closed`, papers are missing, but it can't open any
-// more.
-pub type Hold = awaiting_list | penciled | open | closed | firm
+// more. If it's `withheld`, its accountant has left, and then it's none of the others.
+pub type Hold = awaiting_list | penciled | open | closed | firm | withheld
 
 pub fn hold(standing: Standing, opening: Opening, now: Moment) -> Hold {
   match standing {

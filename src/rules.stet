@@ -199,6 +199,12 @@ pub State is saved_state.Stored {
     )
     proved require kept_introduced
 
+    kept_informed = tx.keeps_rule(
+      "a client whose accountant leaves or comes back is told",
+      tells_of_leaving(before, after, tx),
+    )
+    proved require kept_informed
+
     kept_holders =
       tx.keeps_rule("only a client has a time to come", books_only_clients(before, after, tx))
     proved require kept_holders

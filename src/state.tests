@@ -136,7 +136,9 @@ test "only an admin can take a client who has a file off the list of clients" {
 
 // A test's Tx has no accounts, so nobody here is really an accountant.
 test "the list of accountants only changes to agree with their accounts" {
-  expect broken_rule("ada", :admin, db => db.accountants.remove("max")) is none
+  var before = sample_state()
+  before.accountants.put("nadir", ())
+  expect broken_rule_from(before, "ada", :admin, db => db.accountants.remove("nadir")) is none
   expect broken_rule("ada", :admin, db => db.accountants.put("bo", ()))
     == "the list of accountants only changes to agree with their accounts"
 }

@@ -17,6 +17,10 @@ pub type Event =
   | grace_ends(opens: Moment)
   | served(slot_id: Text, starts: Moment, accountant: Text, replaces: Moment?)  // by standby
   | taken_on(slot_id: Text, starts: Moment, accountant: Text)
+  | accountant_left(slot_id: Text, starts: Moment)
+  | accountant_back(slot_id: Text, starts: Moment, accountant: Text)
+  // It only opens if it has an accountant by then.
+  | due_while_withheld(due: Moment, opens: Moment)
 
 data Notice { at: Moment, event: Event }
 
@@ -30,19 +34,23 @@ pub fn State.tell(edit self, edit tx: Tx, client_id: Str, event: Event) {
 // Whether a client who got this letter only now would be told the truth.
 pub fn State.is_still_true(self, letter: Letter, now: Moment) -> Bool {
   Letter { client_id, event, accountant_id } = letter
-  slot = @held_by(client_id, now)?.slot
-  standing = @standing_of(client_id)
+  held = @held_by(client_id, now)
+  (slot, standing) = (held?.slot, @standing_of(client_id))
+  is_withheld = slot is some(it) and @is_withheld(it)
   match event {
     :moved(_, starts) | :booked(starts) => slot?.starts_at == starts
-    :served(slot_id, _, accountant, _) | :taken_on(slot_id, _, accountant) => @held_by(
-      client_id, now,
-    )?.slot_id == slot_id
-      and (slot?.accountant_id == accountant_id or @accountant_at(slot_id) == accountant)
+    :accountant_back(_, _, _) if is_withheld => false
+    :served(slot_id, _, name, _)
+      | :taken_on(slot_id, _, name)
+      | :accountant_back(slot_id, _, name) => held?.slot_id == slot_id
+        and (slot?.accountant_id == accountant_id or @accountant_at(slot_id) == name)
+    :accountant_left(slot_id, _) => held?.slot_id == slot_id and is_withheld
     :called_off(starts) => slot?.starts_at != starts
     :papers_asked(_) | :missing_again => standing is :missing
     :all_in => standing is :complete
     :list_cleared => standing is :no_list
-    :due_soon(_) | :grace_ends(_) | :opened(_) => @warning_for(client_id, now) == event
+    :due_soon(_) | :grace_ends(_) | :opened(_) | :due_while_withheld(_, _) =>
+      @warning_for(client_id, now) == event
   }
 }
 

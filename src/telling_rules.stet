@@ -40,6 +40,22 @@ fn tells_of_passing(before: State, after: State) -> Bool {
   })
 }
 
+fn tells_of_leaving(before: State, after: State, tx: Tx) -> Bool {
+  after.accountants.all_changes(before.accountants, (id, was_there, is_there) => {
+    was_there == is_there or after.times_of(id, tx.now).all(slot_id => {
+      client_id = after.holder_of(slot_id) else return true
+      starts = (after.slots.get(slot_id) else return true).starts_at
+      event: Event = if is_there is none {
+        :accountant_left(slot_id, starts)
+      } else {
+        :accountant_back(slot_id, starts, after.accountant_at(slot_id))
+      }
+
+      is_told(before, after, client_id, event)
+    })
+  })
+}
+
 fn tells_of_the_list(before: State, after: State) -> Bool {
   after.checklists.all_changes(before.checklists, (id, _, _) => {
     added = after.saved_papers(id).size - before.saved_papers(id).size
@@ -76,6 +92,17 @@ fn is_true(event: Event, before: State, after: State, client_id: Str, now: Momen
       and accountant == after.accountant_at(slot_id)
       and before.slots.get(slot_id) is some(had)
       and had.accountant_id != held.slot.accountant_id
+    :accountant_left(slot_id, starts) => after.held_by(client_id, now) is some(held)
+      and held.slot_id == slot_id
+      and held.slot.starts_at == starts
+      and not before.is_withheld(held.slot)
+      and after.is_withheld(held.slot)
+    :accountant_back(slot_id, starts, accountant) => after.held_by(client_id, now) is some(held)
+      and held.slot_id == slot_id
+      and held.slot.starts_at == starts
+      and accountant == after.accountant_at(slot_id)
+      and before.is_withheld(held.slot)
+      and not after.is_withheld(held.slot)
     :papers_asked(count) =>
       after.saved_papers(client_id).size - before.saved_papers(client_id).size == count
     :all_in => after.standing_of(client_id) is :complete
@@ -85,6 +112,13 @@ fn is_true(event: Event, before: State, after: State, client_id: Str, now: Momen
       and after.held_by(client_id, now) is some(held)
       and after.opening_for(client_id, held.slot).from == opens_at
       and (opens_at == held.slot.due_at) == (event is :due_soon(_))
+      and not after.is_withheld(held.slot)
+      and now < opens_at < held.slot.starts_at - 12h
+    :due_while_withheld(due, opens_at) => after.standing_of(client_id) is :missing
+      and after.held_by(client_id, now) is some(held)
+      and held.slot.due_at == due
+      and after.opening_for(client_id, held.slot).from == opens_at
+      and after.is_withheld(held.slot)
       and now < opens_at < held.slot.starts_at - 12h
     :opened(starts) => after.standing_of(client_id) is :missing
       and after.held_by(client_id, now) is some(held)
@@ -154,5 +188,6 @@ fn is_warned_if_at_risk(before: State, after: State, client_id: Str, now: Moment
     or slot.starts_at - 12h <= max(now, opens_at)
     or is_told(before, after, client_id, :due_soon(opens_at))
     or is_told(before, after, client_id, :grace_ends(opens_at))
+    or is_told(before, after, client_id, :due_while_withheld(slot.due_at, opens_at))
     or is_told(before, after, client_id, :opened(slot.starts_at))
 }

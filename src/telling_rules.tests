@@ -76,6 +76,9 @@ test "a notice that's false can't" {
     ("ed", :opened(start_of("not yet due"))),
     ("bo", :opened(start_of("next week"))),
     ("di", :opened(start_of("in two days"))),
+    ("ed", :due_while_withheld(now + 1ms, now + 1ms)),
+    ("di", :accountant_left("in two days", start_of("in two days"))),
+    ("di", :accountant_back("in two days", start_of("in two days"), "Max")),
   )
   expect broken_rule("", :client, db => tell(edit db, client_id, event)) == told_the_truth
   expect broken_rule("", :client, db => {
@@ -90,10 +93,19 @@ test "nor can a warning about a time that can't open any more" {
     == told_the_truth
 }
 
-test "nor one that calls a time open while its accountant has left" {
+test "nor one that says that a time is open, or is going to be, while its accountant has left" {
   var before = sample_state()
   before.accountants.remove("max")
-  expect broken_rule_from(before, "", :client, db => tell(edit db, "bo", :opened(now + 24h)))
+  set_grace(edit before, "bo", now + 1h)
+  (client_id, event, broken) = each<(Text, Event, Text?)>(
+    ("ed", :due_soon(now + 1ms), told_the_truth),
+    ("ed", :due_while_withheld(now + 1ms, now + 1ms), none),
+    ("bo", :grace_ends(now + 1h), told_the_truth),
+    ("bo", :due_while_withheld(now - 48h, now + 1h), none),
+    ("bo", :due_while_withheld(now + 1h, now + 1h), told_the_truth),
+  )
+  expect broken_rule_from(before, "", :client, db => tell(edit db, client_id, event)) == broken
+  expect broken_rule_from(without_max(), "", :client, db => tell(edit db, "bo", :opened(now + 24h)))
     == told_the_truth
 }
 
@@ -245,4 +257,41 @@ test "or if their accountant comes back" {
 
   tx = saved_state.fake_tx("ada", now, Role.admin.rank())
   expect warns_at_once(before, after, tx) == (forgotten is none)
+}
+
+// These are Max's clients with a time to come. Ann's was yesterday.
+const with_max: List<(Text, Text)> = [
+  ("bo", "tomorrow"), ("di", "in two days"), ("ed", "not yet due"), ("flo", "in two hours"),
+]
+
+test "a client whose accountant leaves is told, and only as they do" {
+  forgotten = each<Text?>(none, "bo", "di", "flo")
+  broken = broken_rule("ada", :admin, db => {
+    db.accountants.remove("max")
+    for (id, slot_id) in with_max {
+      if id != forgotten {
+        tell(edit db, id, :accountant_left(slot_id, start_of(slot_id)))
+      }
+    }
+  })
+
+  expect broken == forgotten.map(_ => "a client whose accountant leaves or comes back is told")
+  expect broken_rule_from(without_max(), "ada", :admin, db => {
+    tell(edit db, "di", :accountant_left("in two days", start_of("in two days")))
+  }) == told_the_truth
+}
+
+test "so is one whose accountant comes back" {
+  (before, forgotten) = (without_max(), each<Text?>(none, "bo", "di", "flo"))
+  var after = copy before
+  after.accountants.put("max", ())
+  for (id, slot_id) in with_max {
+    if id != forgotten {
+      tell(edit after, id, :accountant_back(slot_id, start_of(slot_id), "Max"))
+    }
+  }
+
+  tx = saved_state.fake_tx("ada", now, Role.admin.rank())
+  expect tells_of_leaving(before, after, tx) == (forgotten is none)
+  expect tells_the_truth(before, after, tx)
 }

@@ -42,6 +42,7 @@ pub spec fn State.opens_at(self, client_id: Str, slot: Slot) -> Moment {
 
 // How surely a client has a time. It's only `:open` that lets another take it.
 pub spec fn State.hold_on(self, client_id: Str, slot: Slot, now: Moment) -> Hold {
+  if not @has_accountant(slot) { return :withheld }
   if @is_ready(client_id) { return :firm }
   if not @is_missing_papers(client_id) { return :awaiting_list }
   opens_at = @opens_at(client_id, slot)

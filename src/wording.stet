@@ -25,6 +25,14 @@ pub fn message(event: Event, clock: OfficeClock) -> Message {
       headline: "Your appointment on {clock.words(starts)} is now with {accountant}",
       detail: "They've taken it on from a colleague. That doesn't change when it starts, or when your papers are due.",
     }
+    :accountant_left(_, starts) => Message {
+      headline: "Your accountant for {clock.words(starts)} is no longer available",
+      detail: "You still have that time, but please choose another.",
+    }
+    :accountant_back(_, starts, accountant) => Message {
+      headline: "Your appointment on {clock.words(starts)} stands",
+      detail: "{accountant} can see you then, so you needn't choose another time.",
+    }
     :called_off(starts) => Message {
       headline: "Your appointment on {clock.words(starts)} is called off",
       detail: "The practice has taken that time out of the book. Please choose another.",
@@ -52,6 +60,14 @@ pub fn message(event: Event, clock: OfficeClock) -> Message {
     :grace_ends(opens) => Message {
       headline: "Your time opens to others {clock.words(opens)}",
       detail: "That's after a day's grace. If papers are still missing then, a client who is ready may take it.",
+    }
+    :due_while_withheld(due, opens) => Message {
+      headline: if opens == due {
+        "Your papers are due {clock.words(due)}"
+      } else {
+        "Your day's grace ends {clock.words(opens)}"
+      },
+      detail: "Nobody can take your time while its accountant is unavailable. If they come back, or a colleague takes it on, you could lose it from then while papers are missing.",
     }
     :opened(starts) => Message {
       headline: "Your time on {clock.words(starts)} is open to others",

@@ -47,6 +47,7 @@ view Outlook(appointment: Appointment, today: time.Date) {
       <strong>"{appointment.time.accountant} is no longer available."</strong>
       "Please choose another time."
     }
+    :withheld => {}
     :awaiting_list => {
       <strong>"Papers will be due {dates.day_and_time(due)}."</strong>
       "Nobody can take this time while you're waiting for your list."

@@ -10,6 +10,7 @@ pub table hold_label(hold: Hold) -> Str {
   :open          => "Open to others"
   :closed        => "Can't be taken"
   :firm          => "Firm"
+  :withheld      => "Accountant has left"
 }
 
 pub view HoldBadge(hold: Hold) {
@@ -20,6 +21,7 @@ pub view HoldBadge(hold: Hold) {
       :open => <Icon name={icons.lock_open}/>
       :closed => <Icon name={icons.lock}/>
       :firm => <Icon name={icons.stamp}/>
+      :withheld => <Icon name={icons.user_x}/>
     }
     {hold_label(hold)}
   </span>
