@@ -20,6 +20,7 @@ There are none.
 - A posted time only changes by being taken on, and then only its accountant does. Who holds it, their grace, when it starts and ends, and when its papers are due stay the same.
 - A time only passes from someone who has left, only to the accountant or admin who asked for it, and only before it starts.
 - A client whose time passes to another accountant is always told whom it's now with.
+- A client who holds a time to come is always told, once, when its accountant leaves, and when they come back. Meanwhile nothing new that they're told, and no screen, calls or counts that time as firm, open or going to open.
 - A time's papers are due before it starts, and an accountant's times never overlap.
 - Nobody books, takes, gives up or cancels a time that has started.
 - Staff can't move a client or hand their time to another. They can only call it off, which takes that time out of the book.
@@ -64,17 +65,18 @@ There are none.
 - There's no limit on how often a client takes a time or is moved, and nobody is moved back.
 - A client who chooses the time that they already have hasn't left it, and keeps their grace.
 - An open time's client sees until when it's open. Once it can't open any more, their screen and the book say that it can't be taken, and still show that papers are missing. It isn't called firm.
-- The book marks each time to come whose accountant has left, free or held, and doesn't count it as free. Staff can still remove it or call it off. If the accountant comes back, so do their times, apart from any that were taken on.
+- The book marks each time to come whose accountant has left, and counts the free and the held ones apart from all others. Staff can still remove it or call it off. If the accountant comes back, so do their times, apart from any that were taken on.
 - From the book, an accountant or an admin takes on all of someone's times to come, free and held, after confirming, and is shown how many they got. Those then count as their own. It's refused if that person is there by then, or has no times to come.
 - A time that overlaps one of the colleague's own, even a free one, stays with whoever left. The colleague gets the rest, and is shown how many stayed. If all of them overlap, it's refused.
-- A client whose accountant has left reads that they're no longer available, and is asked to choose another time. Meanwhile their screen doesn't call the time open, and nor does any new notice or mail. Earlier updates stay in their list, with their dates.
+- A client whose accountant has left is told and mailed that they're no longer available, and is asked to choose another time. Their screen goes on saying so, and their file, the list of clients and the book say that the accountant has left. Earlier updates stay in their list, with their dates. If the accountant comes back, they're told that their time stands, besides any warning that's due.
+- Meanwhile they're still reminded of when their papers are due or their grace ends, since the time can open as soon as it has an accountant again.
 - An accountant who becomes a client keeps their name on the times that are still theirs, and can still change it. Other clients aren't told that they're a client.
 - Staff can call off a firm time and then book its client elsewhere, and an accountant can post that hour again for someone else. The client is told, and nothing records who did it.
 - A disabled client keeps their time until staff call it off. They can still be booked or moved, and hear nothing of it. Only People shows that they're disabled.
 - Choosing a time that looked free never displaces anyone. If it has gone meanwhile, the client is told to choose again.
-- A client is told when their list grows, becomes complete or stops being complete, even by being cleared, but not of each tick. A change to their time stays at the top of their screen until they dismiss it or change their time themselves, and staff can see whether they have. A new accountant is such a change, and doesn't hide an earlier one that they haven't dismissed.
+- A client is told when their list grows, becomes complete or stops being complete, even by being cleared, but not of each tick. A change to their time stays at the top of their screen until they dismiss it or change their time themselves, and staff can see whether they have. An accountant who is new, has left or is back is such a change, and doesn't hide a new time that they haven't dismissed.
 - A client with papers missing is reminded two days before their time opens to others, and when it does.
-- Each update is also mailed to its client, unless their account is disabled. A mail is tried for three days, and never names a paper. One that says whom a time is with is dropped if the time has passed to someone else.
+- Each update is also mailed to its client, unless their account is disabled. A mail is tried for three days, and never names a paper. One that says whom a time is with is dropped if the time has passed to someone else. One that says that it's been taken on, or that it stands, is also dropped if that accountant has left.
 - A request has a first and last date, days of the week, an earliest and a latest start, and one accountant or any. The limits are inclusive, on the office's clock. It's refused if they're out of order, if it has no days of the week, or if its last date has passed or is after this date next year.
 - A request may name anyone who can post times and is still there, admins included, even if they've posted none.
 - Saving a request unchanged keeps its place. A client isn't shown their place, and isn't told when a request runs out.

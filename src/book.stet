@@ -73,7 +73,7 @@ fn holder(
   Holder {
     id,
     name: db.name_of(staff, id),
-    hold: checklist.hold(checklist.standing(papers), opening, now),
+    hold: checklist.hold(checklist.standing(papers), opening, db.is_withheld(slot), now),
     opens: clock.when(opening.from),
     closes: clock.when(opening.until),
     progress: checklist.progress(papers),

@@ -37,7 +37,8 @@ pub data Opening { from: Moment, until: Moment }
 // more. If it's `withheld`, its accountant has left, and then it's none of the others.
 pub type Hold = awaiting_list | penciled | open | closed | firm | withheld
 
-pub fn hold(standing: Standing, opening: Opening, now: Moment) -> Hold {
+pub fn hold(standing: Standing, opening: Opening, is_withheld: Bool, now: Moment) -> Hold {
+  if is_withheld { return :withheld }
   match standing {
     :no_list => :awaiting_list
     :missing if opening.until <= now or opening.until <= opening.from => :closed

@@ -3,6 +3,7 @@ import test_tabs { css }
 import server/scenarios { TestClient, becomes_true, checkpoint, kill, set_disk_fault, start, wait }
 import ./appointment { hour_of, hours_offered, own_time }
 import ./desk
+import ./leaving_news { has_left, stands }
 import ./main { play }
 import ./office { Office, hour_at, nadirs_march, open_office, thursday, wait_until }
 import ./papers { file_of }
@@ -117,15 +118,20 @@ test "a client reads that their accountant has left, and isn't told that their t
     expect tab.has_text(css(".outlook"), "Please choose another time.")
     expect not tab.screen().lower_ascii().contains("open")
     wait(1m)
-    expect headlines(office.bo) == told and mailed_headlines(since, "bo") == []
+    var news: List<Text> = [
+      "Your accountant for Thu Mar 4, 2027 at 10:00 AM is no longer available",
+    ]
+    expect headlines(office.bo)[told.size..] == news and mailed_headlines(since, "bo") == news
+    expect tab.texts(css(".change strong")) == news
 
     office.admin.send(Server.people.set_disabled(office.nadir_id, false))
     expect becomes_true(5s, () => tab.is_visible("Open to others"))
-    expect not tab.screen().contains("available")
+    news.push("Your appointment on Thu Mar 4, 2027 at 10:00 AM stands")
+    expect tab.texts(css(".change strong")) == news[1..]
+    expect not tab.has_text(css(".appointment"), "available")
     wait(1m)
-    warning = "Your time on Thu Mar 4, 2027 at 10:00 AM is open to others"
-    expect headlines(office.bo)[told.size..] == [warning]
-    expect mailed_headlines(since, "bo") == [warning]
+    news.push("Your time on Thu Mar 4, 2027 at 10:00 AM is open to others")
+    expect headlines(office.bo)[told.size..] == news and mailed_headlines(since, "bo") == news
   })
 }
 
@@ -147,6 +153,7 @@ test "meanwhile a client is warned of when their papers are due, but not that th
     _ = office.nadir.send(Server.times.post(hour_at(9, day: 11)))
     office.bo.send(Server.appointment.pencil_in(office.entry(9, day: 11).time.id, none))
     office.admin.send(Server.people.set_disabled(office.nadir_id, true))
+    wait(1m)
     (told, since) = (headlines(office.bo).size, checkpoint())
     wait_until(7, 9)
     expect headlines(office.bo)[told..] == ["Your papers are due Sat Mar 6, 2027 at 9:00 AM"]
@@ -184,13 +191,13 @@ test "a client whose time is open is warned at once, and gets no grace" {
     (told, since) = (headlines(bo).size, checkpoint())
     admin.send(Server.people.set_disabled(nadir_id, false))
     admin.send(Server.people.set_role(nadir_id, :accountant))
-    expect headlines(bo)[told..] == [bos_time_is_open]
+    expect headlines(bo)[told..] == [stands(11), bos_time_is_open]
 
     // He's there already, so this brings nobody back.
     admin.send(Server.people.set_role(nadir_id, :admin))
     wait(5s)
-    expect headlines(bo)[told..] == [bos_time_is_open]
-    expect mailed_headlines(since, "bo") == [bos_time_is_open]
+    expect headlines(bo)[told..] == [stands(11), bos_time_is_open]
+    expect mailed_headlines(since, "bo") == [stands(11), bos_time_is_open]
     ann.send(Server.appointment.take_over(office.entry(9, day: 11).time.id, none))
     expect own_time(bo)?.starts.date == march(18)
   })
@@ -212,11 +219,12 @@ test "so is one whose time is within two days of opening, but not if it can't op
     (told, since) = (headlines(bo).size, checkpoint())
     admin.send(Server.people.set_disabled(nadir_id, false))
     wait(1m)
-    expect headlines(bo)[told..] == warnings and mailed_headlines(since, "bo") == warnings
+    news = [stands(11)] + warnings
+    expect headlines(bo)[told..] == news and mailed_headlines(since, "bo") == news
   })
 }
 
-test "one whose time is further off hears nothing until their usual reminder" {
+test "one whose time is further off isn't warned until their usual reminder" {
   play(() => {
     Office { admin, nadir_id, bo, .. } = bo_with_nadir()
     told = headlines(bo).size
@@ -224,9 +232,9 @@ test "one whose time is further off hears nothing until their usual reminder" {
     wait_until(2, 10)
     admin.send(Server.people.set_disabled(nadir_id, false))
     wait_until(4, 8, minute: 59)
-    expect headlines(bo).size == told
+    expect headlines(bo)[told..] == [has_left(11), stands(11)]
     wait_until(4, 9, second: 5)
-    expect headlines(bo)[told..] == [bos_papers_are_due]
+    expect headlines(bo)[told + 2..] == [bos_papers_are_due]
   })
 }
 

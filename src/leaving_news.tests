@@ -1,12 +1,17 @@
 // What a client and the desk are told when an accountant leaves, or comes back.
+import tasks
 import test_tabs { css }
-import server/scenarios { checkpoint, set_peer, wait }
+import server/scenarios { TestClient, checkpoint, set_peer, wait }
+import ./account { signed_in }
+import ./checklist { Hold }
 import ./main { play }
 import ./office { Office, nadirs_march, wait_until }
 import ./papers { file_of, ticking }
-import ./people
+import ./people { invited }
 import ./update_mail { mailed_headlines }
 import ./updates { headlines }
+import ./times
+import ./appointment
 
 with scenarios
 
@@ -97,7 +102,7 @@ test "leaving twice over is one update, whose held-up mail gives way to the new 
     office.set_nadir_disabled(false)
     admin.send(Server.people.set_role(nadir_id, :accountant))
     wait(30m)
-    passed = "Your appointment on Thu Mar 11, 2027 at 9:00 AM is now with maxine"
+    passed = now_with("maxine")
     expect headlines(ann)[told..] == [has_left(11), passed]
     expect mailed_headlines(since, "ann") == [passed]
   })
@@ -136,4 +141,111 @@ test "meanwhile no mail promises that the time is firm, or says that it's going 
       }
     }
   })
+}
+
+test "a client who gets a grace meanwhile is still warned of when it ends" {
+  play(() => {
+    office = nadirs_march()
+    office.book(office.ann, 4)
+    office.set_nadir_disabled(true)
+    office.admin.send(ticking(office.admin, "ann", "W-2", is_received: false))
+    wait_until(3, 9)
+    expect headlines(office.ann).last() == "Your day's grace ends Tue Mar 2, 2027 at 10:00 AM"
+  })
+}
+
+test "the news stays at the top of their screen, and doesn't hide a move" with test_tabs {
+  play(() => {
+    office = nadirs_march()
+    office.book(office.bo, 4)
+    office.take_over(office.ann, 9)
+    office.set_nadir_disabled(true)
+    tab = office.bo.open_tab("/")
+    expect tab.texts(css(".change strong"))
+      == ["Your appointment has moved to Thu Mar 11, 2027 at 9:00 AM", has_left(11)]
+    expect tab.has_text(css(".change"), "You still have that time, but please choose another.")
+  })
+}
+
+test "when two admins disable an accountant at once, through crashes, a client is told once" {
+  play(() => {
+    (office, (ada, _)) = (all_booked(), invited("ada", :admin))
+    (admins, since) = ([office.admin, ada], checkpoint())
+    disabling = Server.people.set_disabled(office.nadir_id, true)
+    _ = simulate(() => tasks.map_index(2, i => admins[i].post_call(disabling)))
+    ada.send(disabling)
+    wait(30m)
+    expect headlines(office.ann).count(it => it == has_left(11)) == 1
+    expect mailed_headlines(since, "ann").has(has_left(11))
+  })
+}
+
+// ## Whatever happens to their accountant
+
+type Accountant = nadir | maxine
+type Step = set_disabled(Accountant, Bool) | set_demoted(Accountant, Bool) | take_on(by: Accountant)
+type Steps = List<Step> where it.size <= 8
+
+test "a client is told just when their accountant changes, and isn't mailed what's no longer so" (
+  steps: Steps,
+) {
+  set_time_limit(5m)
+  play(() => {
+    office = nadirs_march()
+    Office { admin, ann, .. } = office
+    ids = [office.nadir_id, office.entry(9, day: 25).accountant_id]
+    office.book(ann, 11)
+    set_peer("smtp", :down, optional: true)
+    var is_there = true, with_whom = "nadir", latest: Text? = none
+    for step in [Step.set_disabled(:nadir, true)] + steps {
+      told = headlines(ann).size
+      _ = match step {
+        :set_disabled(who, is_disabled) =>
+          admin.post_call(Server.people.set_disabled(ids[Int(who)], is_disabled))
+        :set_demoted(who, is_demoted) => admin.post_call(
+          Server.people.set_role(
+            ids[Int(who)],
+            if is_demoted { :receptionist } else { :accountant },
+          )
+        )
+        :take_on(who) => {
+          if not is_working(admin, who.name) { continue }
+          signed_in(who.name).post_call(Server.times.take_on(ids[1 - Int(who)]))
+        }
+      }
+
+      booked = ann.send(Server.appointment.mine()).appointment else panic("she keeps her time")
+      (was_there, was_with) = (is_there, with_whom)
+      with_whom = booked.time.accountant
+      is_there = is_working(admin, with_whom)
+      news: List<Text> = if with_whom != was_with {
+        [now_with(with_whom)]
+      } else if is_there == was_there {
+        []
+      } else {
+        [if is_there { stands(11) } else { has_left(11) }]
+      }
+
+      expect headlines(ann)[told..] == news
+      expect booked.hold == if is_there { Hold.firm } else { Hold.withheld }
+      latest = news.first() else latest
+    }
+
+    since = checkpoint()
+    set_peer("smtp", :ok, optional: true)
+    wait(30m)
+    mailed = mailed_headlines(since, "ann")
+    true_now: List<Text> = if is_there { [stands(11), now_with(with_whom)] } else { [has_left(11)] }
+    expect mailed.all(it => true_now.has(it)) and mailed.any(it => it == latest)
+  })
+}
+
+fn now_with(name: Str) -> Text {
+  "Your appointment on Thu Mar 11, 2027 at 9:00 AM is now with {name}"
+}
+
+// This goes by the accounts, as People shows them.
+fn is_working(admin: TestClient, name: Str) -> Bool {
+  admin.send(Server.people.list())
+    .any(it => it.name == name and not it.is_disabled and it.role is :accountant)
 }

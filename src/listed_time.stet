@@ -21,8 +21,7 @@ pub fn ListedTime.new(db: State, clock: OfficeClock, id: Str, slot: Slot) -> Lis
 }
 
 // `opens` allows for any grace. It and `closes` only matter while the hold is penciled or open.
-// `is_withheld` says that its accountant has left, and then nobody can take it, whatever the hold.
-pub data Appointment { time: ListedTime, hold: Hold, opens: When, closes: When, is_withheld: Bool }
+pub data Appointment { time: ListedTime, hold: Hold, opens: When, closes: When }
 
 pub spec fn is_appointment_of(db: State, client_id: Str, now: Moment, shown: Appointment?) -> Bool {
   held = db.time_to_come(client_id, now) else return shown is none
@@ -31,7 +30,6 @@ pub spec fn is_appointment_of(db: State, client_id: Str, now: Moment, shown: App
     and appointment.hold == db.hold_on(client_id, held.slot, now)
     and appointment.opens.at == db.opens_at(client_id, held.slot)
     and appointment.closes.at == held.slot.starts_at - 12h
-    and appointment.is_withheld == not db.has_accountant(held.slot)
 }
 
 // A client's appointment to come, for themselves or for staff.
@@ -49,9 +47,8 @@ pub fn appointment_of(
   opening = db.opening_of(user, client_id, held.slot)
   Appointment {
     time: ListedTime(db, clock, held.slot_id, held.slot),
-    hold: checklist.hold(standing, opening, now),
+    hold: checklist.hold(standing, opening, db.is_withheld(held.slot), now),
     opens: clock.when(opening.from),
     closes: clock.when(opening.until),
-    is_withheld: db.is_withheld(held.slot),
   }
 }

@@ -27,11 +27,15 @@ fn State.schedule_reminder(edit self, client_id: Str, now: Moment) {
 // For a client whose papers are missing, that their time soon opens to others, or that it has.
 fn State.warning_for(self, client_id: Str, now: Moment) -> Event? {
   slot = (try @held_by(client_id, now)).slot
-  opens_at = @opening_for(client_id, slot).from
+  Opening { from: opens_at, until } = @opening_for(client_id, slot)
+  if now < opens_at - warning_time { return none }
   match @hold_of(client_id, slot, now) {
-    :penciled if now < opens_at - warning_time => none
     :penciled => if opens_at == slot.due_at { :due_soon(opens_at) } else { :grace_ends(opens_at) }
-    :open if not @is_withheld(slot) => :opened(slot.starts_at)
+    :open => :opened(slot.starts_at)
+
+    // It could open at once when it has an accountant again, so they still need the warning.
+    :withheld if @standing_of(client_id) is :missing and now < opens_at < until =>
+      :due_while_withheld(slot.due_at, opens_at)
     else => none
   }
 }

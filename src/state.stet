@@ -108,11 +108,16 @@ pub fn State.remove_client(edit self, id: Str) {
 
 // Likewise, whatever changes an account's role, or disables or enables it, then calls this.
 pub fn State.record_if_accountant(edit self, edit tx: Tx, id: Str) {
-  if not is_working_accountant(tx.members.get(id)) {
-    @accountants.remove(id)
-  } else if not @accountants.has(id) {
+  is_there = is_working_accountant(tx.members.get(id))
+  if is_there == @accountants.has(id) { return }
+  to_come = @times_of(id, tx.now)
+  if is_there {
     @accountants.put(id, ())
-    @remind_holders(edit tx, @times_of(id, tx.now))
+    @tell_holders(edit tx, to_come, :is_back)
+    @remind_holders(edit tx, to_come)
+  } else {
+    @accountants.remove(id)
+    @tell_holders(edit tx, to_come, :has_left)
   }
 }
 

@@ -23,7 +23,7 @@ fn State.opening_for(self, client_id: Str, slot: Slot) -> Opening {
 fn State.hold_of(self, client_id: Str, slot: Slot, now: Moment) -> Hold {
   claim result == @hold_on(client_id, slot, now)
 
-  checklist.hold(@standing_of(client_id), @opening_for(client_id, slot), now)
+  checklist.hold(@standing_of(client_id), @opening_for(client_id, slot), @is_withheld(slot), now)
 }
 
 fn State.is_spare_after_taking(self, slot_id: Str, taker_id: Str) -> Bool {

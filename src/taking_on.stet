@@ -18,7 +18,7 @@ pub fn State.take_on(edit self, edit tx: Tx, leaver_id: Str) -> TakenOn {
     fail calls.invalid("Each of their times overlaps one of your own.")
   }
 
-  @tell_holders(edit tx, passed)
+  @tell_holders(edit tx, passed, :is_new)
   @remind_holders(edit tx, passed)
   TakenOn { count: passed.size, overlapping: to_come.size - passed.size }
 }
@@ -53,21 +53,7 @@ fn State.pass_times(edit self, slot_ids: [Text], taker_id: Str) -> List<Text> {
   passed
 }
 
-fn State.tell_holders(edit self, edit tx: Tx, slot_ids: [Text]) {
-  claim @adds_only_introductions(old self, slot_ids, tx.now)
-  claim every slot_id in slot_ids { @has_introduced(old self, slot_id) }
-
-  for done, slot_id in slot_ids {
-    invariant @adds_only_introductions(old self, slot_ids, tx.now)
-    invariant every i in 0..done { @has_introduced(old self, slot_ids[i]) }
-
-    client_id = @holder_of(slot_id) else continue
-    slot = @slots.get(slot_id) else panic("it has just passed")
-    @tell(edit tx, client_id, :taken_on(slot_id, slot.starts_at, @accountant_at(slot_id)))
-  }
-}
-
-// ## What those loops do, for their proofs
+// ## What that loop does, for its proof
 
 // They're all one accountant's in a sound book, so none that passes gets in another's way.
 spec fn State.are_apart(self, slot_ids: [Text]) -> Bool {
@@ -93,30 +79,6 @@ spec fn State.has_passed(self, earlier: State, passed: [Text], taker_id: Str) ->
         }
     } else {
       @slots.row(id) == earlier.slots.row(id)
-    }
-  }
-}
-
-spec fn State.introduction(self, slot_id: Str) -> Event? {
-  Event.taken_on(slot_id, (try @slots.row(slot_id)).starts_at, @accountant_at(slot_id))
-}
-
-spec fn State.adds_only_introductions(self, earlier: State, slot_ids: [Text], now: Moment) -> Bool {
-  identical(self, State { ..earlier, notices: @notices }) and every key: (Text, Text) {
-    @notices.row(key) == earlier.notices.row(key)
-      or (earlier.notices.row(key) is none
-        and @notices.row(key) is some(notice)
-        and notice.at == now
-        and earlier.bookings.row(key.0) is some(booking)
-        and slot_ids.has(booking.slot_id)
-        and earlier.introduction(booking.slot_id) == notice.event)
-  }
-}
-
-spec fn State.has_introduced(self, earlier: State, slot_id: Str) -> Bool {
-  every id: Text {
-    if earlier.holds(id, slot_id) {
-      earlier.introduction(slot_id) is some(event) and @has_told(earlier, id, event)
     }
   }
 }

@@ -29,7 +29,7 @@ test "a colleague gets the free and the held times, and a client keeps theirs an
     expect maxine.send(office.taking_on()) == TakenOn { count: 3, overlapping: 0 }
 
     screen = ann.send(Server.appointment.mine())
-    expect day_of(ann) == 11 and hold_of(ann) == :firm and screen.appointment?.is_withheld == false
+    expect day_of(ann) == 11 and hold_of(ann) == :firm
     news = "Your appointment on Thu Mar 11, 2027 at 9:00 AM is now with maxine"
     expect headlines(ann)[told..] == [news] and screen.updates[0].needs_notice
     wait(5s)

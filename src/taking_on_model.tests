@@ -59,6 +59,7 @@ test "just the times to come that fit pass, nothing else changes, and each clien
     }
 
     if now is some(count) { wait_until(thursday, 9, minute: 30 * count) }
+    holders = entries_on(admin, thursday).map(it => it.holder)
     office.set_nadir_disabled(true)
     before = entries_on(admin, thursday)
     to_come = before.filter(it => it.time.accountant == "nadir" and not it.has_started)
@@ -74,7 +75,12 @@ test "just the times to come that fit pass, nothing else changes, and each clien
     }
 
     after = entries_on(admin, thursday)
-    expect after.map(it => it.holder) == before.map(it => it.holder)
+
+    // A time that passes is held just as it was before he left.
+    for i, entry in before {
+      expect after[i].holder == if passing.has(entry) { holders[i] } else { entry.holder }
+    }
+
     expect after.map(it => it.time) == before.map(it => if passing.has(it) {
       ListedTime { ..it.time, accountant: "maxine" }
     } else {

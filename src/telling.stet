@@ -31,6 +31,31 @@ pub fn State.tell(edit self, edit tx: Tx, client_id: Str, event: Event) {
   Letters {}.add(edit tx, client_id, Letter { client_id, event, accountant_id })
 }
 
+// What has become of a time's accountant.
+type AccountantNews = has_left | is_back | is_new
+
+fn State.event_about(self, slot_id: Str, news: AccountantNews) -> Event? {
+  starts = (try @slots.get(slot_id)).starts_at
+  match news {
+    :has_left => :accountant_left(slot_id, starts)
+    :is_back => :accountant_back(slot_id, starts, @accountant_at(slot_id))
+    :is_new => :taken_on(slot_id, starts, @accountant_at(slot_id))
+  }
+}
+
+fn State.tell_holders(edit self, edit tx: Tx, slot_ids: [Text], news: AccountantNews) {
+  claim @adds_only_news(old self, slot_ids, news, tx.now)
+  claim every slot_id in slot_ids { @has_told_holder(old self, slot_id, news) }
+
+  for done, slot_id in slot_ids {
+    invariant @adds_only_news(old self, slot_ids, news, tx.now)
+    invariant every i in 0..done { @has_told_holder(old self, slot_ids[i], news) }
+
+    client_id = @holder_of(slot_id) else continue
+    @tell(edit tx, client_id, @event_about(slot_id, news) else panic("its id has just been listed"))
+  }
+}
+
 // Whether a client who got this letter only now would be told the truth.
 pub fn State.is_still_true(self, letter: Letter, now: Moment) -> Bool {
   Letter { client_id, event, accountant_id } = letter
@@ -39,7 +64,9 @@ pub fn State.is_still_true(self, letter: Letter, now: Moment) -> Bool {
   is_withheld = slot is some(it) and @is_withheld(it)
   match event {
     :moved(_, starts) | :booked(starts) => slot?.starts_at == starts
-    :accountant_back(_, _, _) if is_withheld => false
+
+    // Either could arrive after word that they've left, and seem to take that back.
+    :taken_on(_, _, _) | :accountant_back(_, _, _) if is_withheld => false
     :served(slot_id, _, name, _)
       | :taken_on(slot_id, _, name)
       | :accountant_back(slot_id, _, name) => held?.slot_id == slot_id
@@ -82,5 +109,33 @@ fn State.mark_all_seen(edit self, client_id: Str) {
 
   if @notices.keys_in(:under(client_id)).last() is some((_, notice_id)) {
     @move_mark(client_id, notice_id)
+  }
+}
+
+// ## What `tell_holders` does, for its proof
+
+spec fn State.adds_only_news(
+  self,
+  earlier: State,
+  slot_ids: [Text],
+  news: AccountantNews,
+  now: Moment,
+) -> Bool {
+  identical(self, State { ..earlier, notices: @notices }) and every key: (Text, Text) {
+    @notices.row(key) == earlier.notices.row(key)
+      or (earlier.notices.row(key) is none
+        and @notices.row(key) is some(notice)
+        and notice.at == now
+        and earlier.bookings.row(key.0) is some(booking)
+        and slot_ids.has(booking.slot_id)
+        and earlier.event_about(booking.slot_id, news) == notice.event)
+  }
+}
+
+spec fn State.has_told_holder(self, earlier: State, slot_id: Str, news: AccountantNews) -> Bool {
+  every id: Text {
+    if earlier.holds(id, slot_id) {
+      earlier.event_about(slot_id, news) is some(event) and @has_told(earlier, id, event)
+    }
   }
 }

@@ -5,7 +5,7 @@ import ./state { Event, State }
 import ./wording { Message }
 
 // `needs_notice` is for a change to their time that they haven't yet said they've seen.
-// `keeps_time` is for one that only changes whom it's with.
+// `keeps_time` is for one that's only about its accountant.
 pub data Update { key id: Text, at: When, message: Message, needs_notice: Bool, keeps_time: Bool }
 
 // The newest come first.
@@ -15,12 +15,17 @@ pub fn updates_of(db: State, clock: OfficeClock, user: User, client_id: Str) -> 
     at: clock.when(told.at),
     message: wording.message(told.event, clock),
     needs_notice: changes_their_time(told.event) and not told.is_seen,
-    keeps_time: told.event is :taken_on(_, _, _),
+    keeps_time: is_about_their_accountant(told.event),
   })
 }
 
 fn changes_their_time(event: Event) -> Bool {
-  event is :moved(_, _) | :booked(_) | :called_off(_) | :served(_, _, _, _) | :taken_on(_, _, _)
+  event is :moved(_, _) | :booked(_) | :called_off(_) | :served(_, _, _, _)
+    or is_about_their_accountant(event)
+}
+
+fn is_about_their_accountant(event: Event) -> Bool {
+  event is :taken_on(_, _, _) | :accountant_left(_, _) | :accountant_back(_, _, _)
 }
 
 export mutation mark_seen(_user: User, edit db: State, edit tx: Tx, update_id: Text) {

@@ -43,7 +43,7 @@ pub fn message(event: Event, clock: OfficeClock) -> Message {
     }
     :all_in => Message {
       headline: "All of your papers are in",
-      detail: "Any time that you hold or choose is now firm.",
+      detail: "No other client can take a time that you hold or choose.",
     }
     :missing_again => Message {
       headline: "A paper is missing after all",

@@ -14,13 +14,10 @@ pub view AppointmentCard(appointment: Appointment, today: time.Date, is_standing
   live details = Server.practice.details()
   live booked = appointment.time
 
-  <div
-    class="card stack appointment"
-    data-hold={if appointment.is_withheld { "withheld" } else { appointment.hold.name }}
-  >
+  <div class="card stack appointment" data-hold={appointment.hold.name}>
     <div class="card-title">
       <p class="eyebrow">"Your appointment"</p>
-      if appointment.is_withheld {
+      if appointment.hold is :withheld {
         <span class="hold-badge"><Icon name={icons.user_x}/>"Accountant unavailable"</span>
       } else {
         <HoldBadge hold={appointment.hold}/>
@@ -43,11 +40,10 @@ view Outlook(appointment: Appointment, today: time.Date) {
   (due, opens) = (appointment.time.due, appointment.opens)
 
   match appointment.hold {
-    _ if appointment.is_withheld => {
+    :withheld => {
       <strong>"{appointment.time.accountant} is no longer available."</strong>
       "Please choose another time."
     }
-    :withheld => {}
     :awaiting_list => {
       <strong>"Papers will be due {dates.day_and_time(due)}."</strong>
       "Nobody can take this time while you're waiting for your list."

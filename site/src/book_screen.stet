@@ -102,10 +102,18 @@ view Tally(week: Week) {
   live withheld = @to_come.count(it => it.holder is none and it.is_withheld)
 
   <dl class="tally">
-    for hold in [Hold.firm, Hold.penciled, Hold.open, Hold.closed, Hold.awaiting_list] {
-      <div>
-        <dt><HoldBadge hold={hold}/></dt><dd>{@to_come.count(it => it.holder?.hold == hold)}</dd>
-      </div>
+    for hold in [
+      Hold.firm,
+      Hold.penciled,
+      Hold.open,
+      Hold.closed,
+      Hold.awaiting_list,
+      Hold.withheld,
+    ] {
+      count = @to_come.count(it => it.holder?.hold == hold)
+      if hold is not :withheld or count > 0 {
+        <div><dt><HoldBadge hold={hold}/></dt><dd>{count}</dd></div>
+      }
     }
     <div>
       <dt>"Free"</dt><dd>{@to_come.count(it => it.holder is none and not it.is_withheld)}</dd>

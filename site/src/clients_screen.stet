@@ -89,7 +89,8 @@ view ClientCell(client: Client, field: Str) {
     ("missing", _) => <ProgressBar progress={client.progress}/>
     ("status", some(booked)) => <HoldBadge hold={booked.hold}/>
     ("status", none) => <span class="muted">"No appointment"</span>
-    ("due", some(booked)) if booked.hold is not :firm => "{dates.short_day(booked.time.due.date)}"
+    ("due", some(booked))
+      if client.standing is not :complete => "{dates.short_day(booked.time.due.date)}"
     ("starts", some(booked)) => "{dates.day_and_time(booked.time.starts)}"
     else => {}
   }

@@ -19,7 +19,7 @@ pub view EntryCard(entry: Entry, ...button) {
       <strong>{holder.name}</strong>
       if not entry.has_started {
         <span class="line">
-          <HoldBadge hold={holder.hold}/>
+          if not entry.is_withheld { <HoldBadge hold={holder.hold}/> }
           if holder.progress.asked > 0 {
             <small class="count" data-tip="Papers in">
               "{holder.progress.received}/{holder.progress.asked}"

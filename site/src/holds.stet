@@ -35,6 +35,7 @@ pub view OpeningNote(hold: Hold, opens: When, closes: When) {
       "Open to others since {dates.day_and_time(opens)}, until {dates.day_and_time(closes)}."
     </p>
     :closed => <p class="muted">"Papers are missing, but it's too late for anyone to take it."</p>
-    else => {}
+    :withheld => <p class="muted">"They keep this time, but need another."</p>
+    :awaiting_list | :firm => {}
   }
 }

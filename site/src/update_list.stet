@@ -29,8 +29,8 @@ pub view UpdateList(title: Str, updates: List<Update>, marks_unseen: Bool = fals
 }
 
 // Stays at the top of the client's screen until they say that they've seen it. It's the newest
-// change to their time, since that replaces any before it. But a new accountant doesn't replace a
-// new time, so then it's both.
+// change to their time, since that replaces any before it. But news of its accountant doesn't
+// replace a new time, so then it's both.
 pub view UnseenChange(updates: List<Update>) {
   if updates.first_where(it => it.needs_notice) is some(update) {
     new_time = updates.first_where(it => it.needs_notice and not it.keeps_time)
