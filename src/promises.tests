@@ -1,0 +1,151 @@
+// What a client is promised as they choose a time.
+import calls { Edit, Seen }
+import test_tabs { BrowserTab, css }
+import server/scenarios { TestClient, becomes_true }
+import ./account { UserName }
+import ./appointment { hold_of, own_time }
+import ./main { play }
+import ./office { Office, nadirs_march }
+import ./papers { ask_for_papers, file_of, ticking }
+import ./standby { in_march, stand_by }
+import ./standby_cases { day_of }
+import ./times
+
+with scenarios, test_tabs
+
+fn pressed(client: TestClient, day: Int) -> BrowserTab {
+  tab = client.open_tab("/times")
+  press(tab, day)
+  tab
+}
+
+fn press(tab: BrowserTab, day: Int) { tab.click(css(".choice[aria-label*='Mar {day},']")) }
+fn confirm(tab: BrowserTab) { tab.click(css("dialog .primary")) }
+
+type ListChange = grows | unticked | cleared
+
+fn change_list(admin: TestClient, name: Str, change: ListChange) {
+  file = file_of(admin, name)
+  match change {
+    :grows => ask_for_papers(admin, name, ["1099-B"])
+    :unticked => admin.send(ticking(admin, name, "W-2", is_received: false))
+    :cleared => admin.send(Server.papers.clear(file.client.id, Seen.of(file.papers)))
+  }
+}
+
+test "a client who was promised a firm time is refused if their list is no longer complete" {
+  change = each(ListChange.all)
+  play(() => {
+    office = nadirs_march()
+    ann = office.ann
+    office.book(ann, 25)
+    tab = pressed(ann, 4)
+    expect tab.has_text(css("dialog"), "it will be firm at once")
+    change_list(office.admin, "ann", change)
+    screen = ann.send(Server.appointment.mine())
+    confirm(tab)
+    expect day_of(ann) == 25 and ann.send(Server.appointment.mine()) == screen
+    expect tab.has_text(css("body"), "look again")
+
+    tab.click("Back")
+    press(tab, 4)
+    expect tab.has_text(css("dialog"), "Its papers are due already")
+    tab.click("Pencil in this time")
+    expect day_of(ann) == 4
+  })
+}
+
+test "she keeps the grace that the new paper gave her" {
+  play(() => {
+    office = nadirs_march()
+    office.book(office.ann, 4)
+    tab = pressed(office.ann, 11)
+    change_list(office.admin, "ann", :grows)
+    confirm(tab)
+    expect day_of(office.ann) == 4 and hold_of(office.ann) == :penciled
+  })
+}
+
+test "one whose last paper comes in meanwhile gets the time, and it's firm" {
+  play(() => {
+    office = nadirs_march()
+    tab = pressed(office.bo, 11)
+    office.admin.send(ticking(office.admin, "bo", "W-2"))
+    confirm(tab)
+    expect day_of(office.bo) == 11 and hold_of(office.bo) == :firm
+  })
+}
+
+test "a client is refused a time that has passed to another accountant, even a namesake" {
+  name = each<UserName>("maxine", "nadir")
+  play(() => {
+    office = nadirs_march()
+    tab = pressed(office.ann, 4)
+    expect tab.has_text(css("dialog"), "60 minutes with nadir")
+    _ = office.maxine.send(Server.account.rename(Edit.of("maxine", name)))
+    office.set_nadir_disabled(true)
+    _ = office.maxine.send(office.taking_on())
+    confirm(tab)
+    expect day_of(office.ann) is none and tab.has_text(css("body"), "look again")
+
+    tab.click("Back")
+    press(tab, 4)
+    expect tab.has_text(css("dialog"), "60 minutes with {name}")
+    confirm(tab)
+    expect day_of(office.ann) == 4
+  })
+}
+
+test "but not one whose accountant has only changed their name" {
+  play(() => {
+    office = nadirs_march()
+    tab = pressed(office.ann, 4)
+    _ = office.nadir.send(Server.account.rename(Edit.of("nadir", "Nadir Khan")))
+    confirm(tab)
+    expect day_of(office.ann) == 4
+  })
+}
+
+// ## The time that they have
+
+fn expect_to_read(tab: BrowserTab, words: Str) {
+  expect becomes_true(5s, () => tab.has_text(css("hgroup"), words))
+  expect tab.has_text(css("hgroup"), "keep") == words.contains("keep")
+}
+
+test "a client is only told that they keep their time if nothing but they could change it" {
+  play(() => {
+    office = nadirs_march()
+    Office { ann, bo, .. } = office
+    (anns, bos) = (ann.open_tab("/times"), bo.open_tab("/times"))
+    office.book(bo, 4)
+    expect_to_read(bos, "You have Thu Mar 4, 2027 at 9:00 AM, which is open to others")
+    office.book(bo, 11)
+    expect_to_read(bos, "opens to others Sat Mar 6, 2027 at 9:00 AM")
+    office.book(ann, 18)
+    expect_to_read(
+      anns,
+      "You have Thu Mar 18, 2027 at 9:00 AM, and keep it until you choose another.",
+    )
+    stand_by(ann, request: in_march(last: 3))
+    expect_to_read(anns, "Standby may replace it")
+
+    office.set_nadir_disabled(true)
+    for tab in [anns, bos] {
+      expect_to_read(tab, "its accountant is no longer available")
+      expect not tab.has_text(css("hgroup"), "open") and not tab.has_text(css("hgroup"), "Standby")
+    }
+  })
+}
+
+test "nor that it stays theirs, as they withdraw a request" {
+  play(() => {
+    office = nadirs_march()
+    office.book(office.bo, 4)
+    stand_by(office.bo)
+    tab = office.bo.open_tab("/")
+    tab.click("Withdraw it")
+    expect tab.has_text(css("dialog"), "You'll lose your place in line.")
+    expect not tab.has_text(css("dialog"), "stays yours")
+  })
+}
