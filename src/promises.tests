@@ -1,7 +1,7 @@
 // What a client is promised as they choose a time.
 import calls { Edit, Seen }
 import test_tabs { BrowserTab, css }
-import server/scenarios { TestClient, becomes_true }
+import server/scenarios { TestClient, becomes_true, wait }
 import ./account { UserName }
 import ./appointment { hold_of, own_time }
 import ./main { play }
@@ -147,5 +147,95 @@ test "nor that it stays theirs, as they withdraw a request" {
     tab.click("Withdraw it")
     expect tab.has_text(css("dialog"), "You'll lose your place in line.")
     expect not tab.has_text(css("dialog"), "stays yours")
+  })
+}
+
+// ## Whatever happens before they read a promise, or after
+
+type Step =
+  | change_list(ListChange)
+  | tick_all
+  | set_nadir_disabled(Bool)
+  | maxine_takes_over
+  | bo_books
+  | bo_gives_up
+  | stand_by
+  | day_passes
+
+type Steps = List<Step> where it.size <= 3
+
+// Does this to Ann, or to the times that she's looking at, unless the app refuses it just then.
+fn Office.try_step(self, step: Step) {
+  file = file_of(@admin, "ann")
+  _ = match step {
+    :change_list(change) => {
+      if change is :grows or file.papers.any(it => it.name == "W-2") {
+        change_list(@admin, "ann", change)
+      }
+
+      return
+    }
+    :tick_all => {
+      for paper in file.papers { @admin.send(ticking(@admin, "ann", paper.name)) }
+      return
+    }
+    :set_nadir_disabled(is_disabled) => return @set_nadir_disabled(is_disabled)
+    :maxine_takes_over => {
+      @set_nadir_disabled(true)
+      @maxine.post_call(@taking_on())
+    }
+    :bo_books => @bo.post_call(@penciling(@bo, 9))
+    :bo_gives_up => @bo.post_call(Server.appointment.give_up(@entry(9).time.id))
+    :stand_by => return stand_by(@ann)
+    :day_passes => return wait(24h + 1m)
+  }
+}
+
+test "a booking is just what its client read, and is only refused if something has changed" (
+  before: Steps,
+  meanwhile: Steps,
+) {
+  set_time_limit(5m)
+  play(() => {
+    office = nadirs_march()
+    ann = office.ann
+    for step in before { office.try_step(step) }
+    choices = ann.send(Server.appointment.choices())
+    (time, standing) =
+      ((choices.first() else return).time, file_of(office.admin, "ann").client.standing)
+    tab = pressed(ann, Int(time.starts.date.day))
+    shown = tab.texts(css("hgroup, dialog")).join(" ")
+    for step in meanwhile { office.try_step(step) }
+
+    // Standby has had its turn by then, so only her confirmation changes her time.
+    wait(20m)
+    screen = ann.send(Server.appointment.mine())
+    is_as_shown = ann.send(Server.appointment.choices()) == choices and screen.standing == standing
+    confirm(tab)
+    if tab.count(css("dialog")) == 0 {
+      booked = ann.send(Server.appointment.mine()).appointment else panic("it went through")
+      expect booked.time.id == time.id and shown.contains("minutes with {booked.time.accountant}")
+      expect booked.hold is :firm or not shown.contains("firm")
+    } else {
+      expect ann.send(Server.appointment.mine()) == screen and not is_as_shown
+    }
+  })
+}
+
+test "a client who reads that they keep their time does, whoever wants it" (steps: Steps) {
+  set_time_limit(5m)
+  play(() => {
+    office = nadirs_march()
+    Office { ann, cy, .. } = office
+    office.book(ann, 11)
+    for step in steps { office.try_step(step) }
+    held = own_time(ann) else never
+    if not ann.open_tab("/times").has_text(css("hgroup"), "keep it") { return }
+    stand_by(
+      cy,
+      request: in_march(first: Int(held.starts.date.day), last: Int(held.starts.date.day)),
+    )
+    wait(held.starts.at - 1m - Clock.now())
+    expect own_time(ann) == held and hold_of(ann) != :withheld
   })
 }
