@@ -27,6 +27,8 @@ There are none.
 - A time that has started stays in the book, with its client and their name.
 - A client who is moved, booked by the desk or called off is told just that, with the right times.
 - A client is warned at once if someone else leaves their time open to others, or within two days of it, as by a move, a booking, a new paper, a tick that's taken back, its accountant coming back or its being taken on. That's unless it can't open any more.
+- A booking that was promised as firm is firm when it's made, and it's with the accountant whom its client was shown.
+- A client is only promised that they keep their time if nobody can take it and they aren't standing by.
 - A mail is true when it's sent. One that's held up until it's untrue is dropped.
 - A notice is true when it's given, and is never changed or removed. Only its client marks it as seen.
 
@@ -74,6 +76,8 @@ There are none.
 - Staff can call off a firm time and then book its client elsewhere, and an accountant can post that hour again for someone else. The client is told, and nothing records who did it.
 - A disabled client keeps their time until staff call it off. They can still be booked or moved, and hear nothing of it. Only People shows that they're disabled.
 - Choosing a time that looked free never displaces anyone. If it has gone meanwhile, the client is told to choose again.
+- A client who confirms a time is refused, and asked to look again, if they were promised that it would be firm and their list is no longer complete, or if it has passed to another accountant. A new name isn't another accountant, and a list that has become complete is no reason to refuse.
+- "Choose a time" says if a client's own time is open, when it opens, and that standby may replace it. If its accountant has left, it says that instead.
 - A client is told when their list grows, becomes complete or stops being complete, even by being cleared, but not of each tick. A change to their time stays at the top of their screen until they dismiss it or change their time themselves, and staff can see whether they have. An accountant who is new, has left or is back is such a change, and doesn't hide a new time that they haven't dismissed.
 - A client with papers missing is reminded two days before their time opens to others, and when it does.
 - Each update is also mailed to its client, unless their account is disabled. A mail is tried for three days, and never names a paper. One that says whom a time is with is dropped if the time has passed to someone else. One that says that it's been taken on, or that it stands, is also dropped if that accountant has left.

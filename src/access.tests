@@ -12,6 +12,7 @@ import ./people { invited }
 import ./practice { Details, open_practice }
 import ./roles { Role }
 import ./standby { in_march, stand_by }
+import ./state { Promise }
 import ./times { hours_on, march }
 import ./desk
 
@@ -46,9 +47,11 @@ fn set_up_a_move(name: Str) -> Customer {
   (taker, late) = (ready(admin, name), unready(admin, "late-{name}"))
   from = if name == access_test.names[0] { 9 } else { 12 }
   _ = admin.send(Server.times.post(hours_on(2, from, from + 3)))
-  time_id = late.send(Server.appointment.choices())[0].time.id
+  choice = late.send(Server.appointment.choices())[0]
+  (time_id, promise) =
+    (choice.time.id, Promise { accountant_id: choice.accountant_id, is_firm: true })
   admin.send(Server.desk.pencil_in(time_id, file_of(admin, "late-{name}").client.id))
-  taker.send(Server.appointment.take_over(time_id, none))
+  taker.send(Server.appointment.take_over(time_id, none, promise))
 
   file = file_of(admin, name)
   admin.send(Server.papers.clear(file.client.id, Seen.of(file.papers)))
@@ -129,10 +132,12 @@ fn set_up_users(name: Str) -> Customer {
   _ = colleague.send(Server.times.post(daily_from(16, hour)))
   admin.send(Server.people.set_disabled(colleague_id, true))
   ask_for_papers(accountant, name, ["W-2 for {name}", "Photo ID for {name}"])
-  free = client.send(Server.appointment.choices()).map(it => it.time.id)
-  client.send(Server.appointment.pencil_in(free[0], none))
-  client.send(Server.appointment.pencil_in(free[1], free[0]))
-  client.send(Server.appointment.take_over(free[0], free[1]))
+  choices = client.send(Server.appointment.choices())
+  free = choices.map(it => it.time.id)
+  promise = Promise { accountant_id: choices[0].accountant_id, is_firm: false }
+  client.send(Server.appointment.pencil_in(free[0], none, promise))
+  client.send(Server.appointment.pencil_in(free[1], free[0], promise))
+  client.send(Server.appointment.take_over(free[0], free[1], promise))
   admin.send(Server.desk.remove_free([free[2], free[3]]))
   stand_by(client, request: in_march(last: 10 + hour))
 

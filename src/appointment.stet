@@ -6,7 +6,7 @@ import ./listed_time { Appointment, ListedTime, appointment_of }
 import ./office_clock { OfficeClock, When }
 import ./papers { ListedPaper, listed }
 import ./standby { ListedRequest }
-import ./state { State }
+import ./state { Promise, State }
 import ./updates { Update, updates_of }
 
 pub data Overview {
@@ -49,7 +49,13 @@ export query mine(user: User, db: State, now: Now) -> Overview {
 
 // `is_due` says that the time's papers are due already, `is_closed` that its last 12 hours have
 // begun, and `is_held` that choosing it would move another client.
-pub data Choice { time: ListedTime, is_due: Bool, is_closed: Bool, is_held: Bool }
+pub data Choice {
+  time: ListedTime,
+  accountant_id: Text,
+  is_due: Bool,
+  is_closed: Bool,
+  is_held: Bool,
+}
 
 export query choices(user: User, db: State, now: Now) -> List<Choice> {
   // Each choice is a time that's free, or else one that they may take, and says when its
@@ -57,6 +63,7 @@ export query choices(user: User, db: State, now: Now) -> List<Choice> {
   claim succeeds and every choice in result {
     db.slots.row(choice.time.id) is some(slot)
       and choice.time.shows(choice.time.id, slot)
+      and choice.accountant_id == slot.accountant_id
       and choice.is_due == (slot.due_at <= now)
       and choice.is_closed == (slot.starts_at - 12h <= now)
       and if choice.is_held {
@@ -76,6 +83,7 @@ export query choices(user: User, db: State, now: Now) -> List<Choice> {
   clock = OfficeClock(db.practice)
   db.offers(user, now).map(offer => Choice {
     time: ListedTime(db, clock, offer.slot_id, offer.slot),
+    accountant_id: offer.slot.accountant_id,
     is_due: offer.slot.is_due(now),
     is_closed: offer.slot.closes_at() <= now,
     is_held: offer.is_held,
@@ -88,16 +96,20 @@ export mutation pencil_in(
   edit tx: Tx,
   time_id: Text,
   instead_of: Text?,
+  promise: Promise,
 ) {
   claim succeeds
     == ((old db).may_choose(old tx, instead_of)
       and (old db).is_bookable(time_id, tx.now)
+      and (old db).lives_up_to(promise, tx.user_id, time_id, tx.now)
       and (old db).is_free_for(time_id, tx.user_id))
   claim if succeeds {
     db.holds(tx.user_id, time_id) and db.rebooks_only(old db, tx.user_id)
   }
 
-  db.pencil_in(tx, time_id, instead_of)
+  claim if succeeds { db.lives_up_to(promise, tx.user_id, time_id, tx.now) }
+
+  db.pencil_in(tx, time_id, instead_of, promise)
 }
 
 export mutation take_over(
@@ -106,13 +118,16 @@ export mutation take_over(
   edit tx: Tx,
   time_id: Text,
   instead_of: Text?,
+  promise: Promise,
 ) {
   claim succeeds
     == ((old db).may_choose(old tx, instead_of)
       and (old db).is_bookable(time_id, tx.now)
+      and (old db).lives_up_to(promise, tx.user_id, time_id, tx.now)
       and ((old db).is_free_for(time_id, tx.user_id)
         or (old db).may_take(tx.user_id, time_id, tx.now)))
   claim if succeeds { db.holds(tx.user_id, time_id) }
+  claim if succeeds { db.lives_up_to(promise, tx.user_id, time_id, tx.now) }
 
   // Whoever loses the time had a screen that called it open, from one moment until another.
   claim every id: Text {
@@ -126,7 +141,7 @@ export mutation take_over(
     }
   }
 
-  db.take_over(edit tx, time_id, instead_of)
+  db.take_over(edit tx, time_id, instead_of, promise)
 }
 
 export mutation give_up(_user: User, edit db: State, edit tx: Tx, time_id: Text) {

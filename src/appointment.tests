@@ -2,6 +2,7 @@ import calls { ExportCall }
 import tasks
 import server/scenarios { TestClient, anonymous, wait }
 import ./account { joined }
+import ./book { Entry }
 import ./checklist { Hold }
 import ./main { play }
 import ./papers { ask_for_papers, file_of, ticking }
@@ -33,11 +34,12 @@ pub fn ready(admin: TestClient, name: Str) -> TestClient {
   client
 }
 
-// The id of the time at that hour on March 10.
-pub fn time_at(staff: TestClient, hour: Int) -> Text {
-  copy (entries_on(staff, 10).first_where(it => it.time.starts.time.hour == hour)
-    else panic("not posted")).time.id
+// The time at that hour on March 10.
+fn entry_at(staff: TestClient, hour: Int) -> Entry {
+  entries_on(staff, 10).first_where(it => it.time.starts.time.hour == hour) else panic("not posted")
 }
+
+pub fn time_at(staff: TestClient, hour: Int) -> Text { copy entry_at(staff, hour).time.id }
 
 pub fn own_time(client: TestClient) -> ListedTime? {
   client.send(Server.appointment.mine()).appointment.map(it => it.time)
@@ -49,15 +51,25 @@ pub fn hold_of(client: TestClient) -> Hold? {
   client.send(Server.appointment.mine()).appointment?.hold
 }
 
+// This doesn't ask for the time to be firm.
+pub fn promise_of(entry: Entry) -> Promise {
+  Promise { accountant_id: entry.accountant_id, is_firm: false }
+}
+
+// For any time that `open_with_times` posted.
+pub fn with_admin(admin: TestClient) -> Promise { promise_of(entries_on(admin, 10)[0]) }
+
 pub fn pencil(admin: TestClient, client: TestClient, hour: Int) {
-  client.send(Server.appointment.pencil_in(time_at(admin, hour), own_time(client)?.id))
+  entry = entry_at(admin, hour)
+  client.send(Server.appointment.pencil_in(entry.time.id, own_time(client)?.id, promise_of(entry)))
 }
 
 // From the start of a scene to March 8, when the papers for every time on March 10 are due.
 pub const until_due = 168h
 
 pub fn taking(admin: TestClient, client: TestClient, hour: Int) -> ExportCall<()> {
-  Server.appointment.take_over(time_at(admin, hour), own_time(client)?.id)
+  entry = entry_at(admin, hour)
+  Server.appointment.take_over(entry.time.id, own_time(client)?.id, promise_of(entry))
 }
 
 pub fn hours_offered(client: TestClient) -> List<Int> {
@@ -94,7 +106,8 @@ test "a time is in pencil, opens to others when the papers are due, and is firm 
 test "of four clients who race for a time, one gets it and the rest are told" {
   play(() => {
     simulate(only: [], () => {
-      call = Server.appointment.pencil_in(time_at(open_with_times(9, 10), 9), none)
+      admin = open_with_times(9, 10)
+      call = Server.appointment.pencil_in(time_at(admin, 9), none, with_admin(admin))
       clients = ["ann", "bo", "cy", "di"].map(name => joined(name))
       replies = tasks.map_index(4, i => clients[i].post_call(call))
       expect replies.count(reply => reply.contains("Someone has just booked that time")) == 3
@@ -109,8 +122,8 @@ test "a screen that's out of date can't give up a time that it hasn't shown" {
     pencil(admin, ann, 9)
     pencil(admin, ann, 10)
     for call in [
-      Server.appointment.pencil_in(time_at(admin, 11), none),
-      Server.appointment.pencil_in(time_at(admin, 11), time_at(admin, 9)),
+      Server.appointment.pencil_in(time_at(admin, 11), none, with_admin(admin)),
+      Server.appointment.pencil_in(time_at(admin, 11), time_at(admin, 9), with_admin(admin)),
       Server.appointment.give_up(time_at(admin, 9)),
     ] {
       expect ann.send(call) fails e and e.message.contains("Your appointment has changed")

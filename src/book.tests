@@ -1,7 +1,7 @@
 import test_tabs { css }
 import server/scenarios { TestClient, wait }
 import ./account { joined }
-import ./appointment { open_with_times, pencil, ready, time_at, unready, until_due }
+import ./appointment { open_with_times, pencil, promise_of, ready, time_at, unready, until_due }
 import ./main { play }
 import ./papers { ask_for_papers, file_of }
 import ./times { entries_on, hours_on }
@@ -19,7 +19,8 @@ fn busy_week() -> TestClient {
   pencil(admin, unready(admin, "bo"), 9)
   pencil(admin, joined("cy"), 12)
   pencil(admin, ready(admin, "di"), 13)
-  unready(admin, "ed").send(Server.appointment.pencil_in(entries_on(admin, 12)[0].time.id, none))
+  friday = entries_on(admin, 12)[0]
+  unready(admin, "ed").send(Server.appointment.pencil_in(friday.time.id, none, promise_of(friday)))
   ask_for_papers(admin, "ed", ["1099-B"])
   _ = unready(admin, "flo")
   wait(until_due)

@@ -59,6 +59,25 @@ fn State.check_chooser(self, tx: Tx, instead_of: Str?) {
   }
 }
 
+// What a client read about a time before they confirmed it.
+pub data Promise { accountant_id: Text, is_firm: Bool }
+
+fn State.check_promise(self, client_id: Str, slot_id: Str, promise: Promise) {
+  claim succeeds
+    == ((@slots.row(slot_id) is not some(slot) or slot.accountant_id == promise.accountant_id)
+      and (not promise.is_firm or @is_ready(client_id)))
+
+  if @slots.get(slot_id) is some(slot) and slot.accountant_id != promise.accountant_id {
+    fail calls.invalid("That time has passed to another accountant. Please go back and look again.")
+  }
+
+  if promise.is_firm and @standing_of(client_id) is not :complete {
+    fail calls.invalid(
+      "Your list is no longer complete, so that time wouldn't be firm. Please go back and look again."
+    )
+  }
+}
+
 // Gives a client a time that nobody holds, in place of the one that they had. If it's theirs
 // already, they haven't left it, and keep any grace.
 fn State.place(edit self, client_id: Str, slot_id: Str, now: Moment) {
@@ -91,7 +110,8 @@ fn State.release(edit self, client_id: Str, now: Moment) {
   @bookings.remove(client_id)
 }
 
-pub fn State.pencil_in(edit self, tx: Tx, slot_id: Str, instead_of: Str?) {
+pub fn State.pencil_in(edit self, tx: Tx, slot_id: Str, instead_of: Str?, promise: Promise) {
+  @check_promise(tx.user_id, slot_id, promise)
   @check_chooser(tx, instead_of)
   _ = @bookable_slot(slot_id, tx.now)
   if @holder_of(slot_id) is some(holder_id) and holder_id != tx.user_id {

@@ -4,6 +4,7 @@ import server/scenarios { TestClient, wait }
 import ./account { joined }
 import ./appointment {
   hour_of, hours_offered, open_with_times, pencil, ready, taking, time_at, unready, until_due,
+  with_admin,
 }
 import ./main { play }
 import ./papers { file_of }
@@ -64,7 +65,7 @@ test "calling off an appointment takes its time out of the book, and tells the c
     expect hour_of(ann) is none and hours_offered(bo) == [10]
     expect ann.open_tab("/")
       .is_visible("Your appointment on Wed Mar 10, 2027 at 9:00 AM is called off")
-    expect bo.send(Server.appointment.pencil_in(gone, none)) fails e
+    expect bo.send(Server.appointment.pencil_in(gone, none, with_admin(admin))) fails e
       and e.message == "That time is no longer in the book."
   })
 }

@@ -110,7 +110,7 @@ test "a time whose papers are due after the grace ends opens as posted" {
     office = open_office([])
     Office { admin, maxine, cy, .. } = office
     _ = maxine.send(Server.times.post(hour_at(9, day: 11)))
-    cy.send(Server.appointment.pencil_in(office.entry(9, day: 11).time.id, none))
+    office.book(cy, 11)
     admin.send(ticking(admin, "cy", "W-2", is_received: false))
     expect outlook(cy) == "Opens to others Sat Mar 6, 2027 at 9:00 AM, in 5 days."
     wait_until(thursday, 9, 1)

@@ -151,7 +151,7 @@ test "meanwhile a client is warned of when their papers are due, but not that th
   play(() => {
     office = open_office([])
     _ = office.nadir.send(Server.times.post(hour_at(9, day: 11)))
-    office.bo.send(Server.appointment.pencil_in(office.entry(9, day: 11).time.id, none))
+    office.book(office.bo, 11)
     office.admin.send(Server.people.set_disabled(office.nadir_id, true))
     wait(1m)
     (told, since) = (headlines(office.bo).size, checkpoint())
@@ -198,7 +198,7 @@ test "a client whose time is open is warned at once, and gets no grace" {
     wait(5s)
     expect headlines(bo)[told..] == [stands(11), bos_time_is_open]
     expect mailed_headlines(since, "bo") == [stands(11), bos_time_is_open]
-    ann.send(Server.appointment.take_over(office.entry(9, day: 11).time.id, none))
+    ann.send(office.taking(ann, 9, day: 11))
     expect own_time(bo)?.starts.date == march(18)
   })
 }

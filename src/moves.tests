@@ -2,7 +2,7 @@
 import calls { Seen }
 import tasks
 import server/scenarios { wait }
-import ./appointment { hold_of, hour_of, hours_offered, own_time }
+import ./appointment { hold_of, hour_of, hours_offered, own_time, promise_of }
 import ./checklist { Hold, Standing }
 import ./desk
 import ./main { play }
@@ -31,8 +31,9 @@ fn Office.try_step(self, step: Step) {
   file = file_of(@admin, "bo")
   (bo_id, held_id) = (file.client.id, file.client.appointment?.time.id else "")
   free_id = @bo.send(Server.appointment.choices()).first()?.time.id else ""
+  promise = promise_of(@entry(9))  // Every time is Maxine's.
   _ = match step {
-    :ann_takes => @ann.post_call(Server.appointment.take_over(held_id, own_time(@ann)?.id))
+    :ann_takes => @ann.post_call(Server.appointment.take_over(held_id, own_time(@ann)?.id, promise))
     :tick | :untick => {
       for paper in file.papers {
         @admin.send(Server.papers.set_received(paper.id, bo_id, step is :tick))
@@ -42,8 +43,8 @@ fn Office.try_step(self, step: Step) {
     }
     :ask_for_more => @admin.post_call(Server.papers.ask_for(bo_id, ["Form {file.papers.size}"]))
     :clear_list => @admin.post_call(Server.papers.clear(bo_id, Seen.of(file.papers)))
-    :choose_again => @bo.post_call(Server.appointment.pencil_in(held_id, held_id))
-    :choose_another => @bo.post_call(Server.appointment.pencil_in(free_id, held_id))
+    :choose_again => @bo.post_call(Server.appointment.pencil_in(held_id, held_id, promise))
+    :choose_another => @bo.post_call(Server.appointment.pencil_in(free_id, held_id, promise))
     :desk_rebooks => {
       _ = @bo.post_call(Server.appointment.give_up(held_id))
       @admin.post_call(Server.desk.pencil_in(held_id, bo_id))

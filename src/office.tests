@@ -4,7 +4,7 @@ import calls { ExportCall }
 import time
 import server/scenarios { TestClient, wait }
 import ../share/posting { Posting }
-import ./appointment { own_time, ready, unready }
+import ./appointment { own_time, promise_of, ready, unready }
 import ./book { Entry }
 import ./people { invited }
 import ./practice { open_practice }
@@ -51,12 +51,19 @@ pub fn Office.entry(self, hour: Int, day: Int = thursday) -> Entry {
     else panic("not posted")
 }
 
-pub fn Office.penciling(self, client: TestClient, hour: Int) -> ExportCall<()> {
-  Server.appointment.pencil_in(@entry(hour).time.id, own_time(client)?.id)
+pub fn Office.penciling(
+  self,
+  client: TestClient,
+  hour: Int,
+  day: Int = thursday,
+) -> ExportCall<()> {
+  entry = @entry(hour, day: day)
+  Server.appointment.pencil_in(entry.time.id, own_time(client)?.id, promise_of(entry))
 }
 
-pub fn Office.taking(self, client: TestClient, hour: Int) -> ExportCall<()> {
-  Server.appointment.take_over(@entry(hour).time.id, own_time(client)?.id)
+pub fn Office.taking(self, client: TestClient, hour: Int, day: Int = thursday) -> ExportCall<()> {
+  entry = @entry(hour, day: day)
+  Server.appointment.take_over(entry.time.id, own_time(client)?.id, promise_of(entry))
 }
 
 pub fn Office.pencil(self, client: TestClient, hour: Int) { client.send(@penciling(client, hour)) }
@@ -73,7 +80,7 @@ pub fn office_with(days: [Int]) -> Office {
 }
 
 pub fn Office.book(self, client: TestClient, day: Int) {
-  client.send(Server.appointment.pencil_in(@entry(9, day: day).time.id, own_time(client)?.id))
+  client.send(@penciling(client, 9, day: day))
 }
 
 // Nadir has posted March 4, 11 and 18, and Maxine March 25.

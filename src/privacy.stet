@@ -8,7 +8,7 @@ import ./appointment
 import ./practice
 import ./request { Request }
 import ./standby
-import ./state { State }
+import ./state { Promise, State }
 import ./updates
 
 type Outcome<T, E> = replied(T) | refused(E)
@@ -90,12 +90,15 @@ pub fn penciling_tells_nothing(
   user: User,
   time_id: Text,
   instead_of: Text?,
+  promise: Promise,
 ) -> ProofOnly<Bool> fails nothing {
   proved require are_alike(a, b)
   claim result
 
-  in_a = outcome(() => appointment.pencil_in(user, edit a.db, edit a.tx, time_id, instead_of))
-  in_b = outcome(() => appointment.pencil_in(user, edit b.db, edit b.tx, time_id, instead_of))
+  in_a =
+    outcome(() => appointment.pencil_in(user, edit a.db, edit a.tx, time_id, instead_of, promise))
+  in_b =
+    outcome(() => appointment.pencil_in(user, edit b.db, edit b.tx, time_id, instead_of, promise))
   proof_only(identical(in_a, in_b) and (in_a is :refused(_) or have_same_file(a, b)))
 }
 
@@ -105,14 +108,18 @@ pub fn taking_tells_nothing(
   user: User,
   time_id: Text,
   instead_of: Text?,
+  promise: Promise,
 ) -> ProofOnly<Bool> fails nothing {
   proved require are_alike(a, b)
   claim result
 
-  in_a = outcome(() => appointment.take_over(user, edit a.db, edit a.tx, time_id, instead_of))
-  in_b = outcome(() => appointment.take_over(user, edit b.db, edit b.tx, time_id, instead_of))
+  in_a =
+    outcome(() => appointment.take_over(user, edit a.db, edit a.tx, time_id, instead_of, promise))
+  in_b =
+    outcome(() => appointment.take_over(user, edit b.db, edit b.tx, time_id, instead_of, promise))
 
   // These steps shorten the proof's search.
+  prove (in_a is :replied(_)) == (in_b is :replied(_))
   prove if in_a is :replied(_) and in_b is :replied(_) { a.db.has_same_request(b.db, a.tx.user_id) }
   prove if in_a is :replied(_) and in_b is :replied(_) { have_same_file(a, b) }
   proof_only(identical(in_a, in_b) and (in_a is :refused(_) or have_same_file(a, b)))

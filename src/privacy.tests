@@ -4,7 +4,7 @@
 import server/scenarios { anonymous, wait }
 import server/two_worlds
 import ./appointment {
-  hour_of, open_with_times, pencil, ready, taking, time_at, unready, until_due,
+  hour_of, open_with_times, pencil, ready, taking, time_at, unready, until_due, with_admin,
 }
 import ./main { play }
 import ./papers { ask_for_papers, file_of, ticking }
@@ -19,7 +19,7 @@ test "a client who takes a time can't tell whose it was" {
     admin = open_with_times(9, 12)
     (ann, bo, cy) = (ready(admin, "ann"), unready(admin, "bo"), unready(admin, "cy"))
     ask_for_papers(admin, "cy", ["1099-B", "Rent records"])
-    penciling = Server.appointment.pencil_in(time_at(admin, 9), none)
+    penciling = Server.appointment.pencil_in(time_at(admin, 9), none, with_admin(admin))
     _ = worlds.secretly_either(
       owner: admin,
       outsiders: [ann, anonymous()],

@@ -9,7 +9,6 @@ import ./office { Office, nadirs_march }
 import ./papers { ask_for_papers, file_of, ticking }
 import ./standby { in_march, stand_by }
 import ./standby_cases { day_of }
-import ./times
 
 with scenarios, test_tabs
 
@@ -63,6 +62,22 @@ test "she keeps the grace that the new paper gave her" {
     change_list(office.admin, "ann", :grows)
     confirm(tab)
     expect day_of(office.ann) == 4 and hold_of(office.ann) == :penciled
+  })
+}
+
+test "so is one who was taking a time, even if it has come free" {
+  is_given_up = each(false, true)
+  play(() => {
+    office = nadirs_march()
+    office.book(office.bo, 4)
+    tab = pressed(office.ann, 4)
+    change_list(office.admin, "ann", :grows)
+    if is_given_up {
+      office.bo.send(Server.appointment.give_up(office.entry(9).time.id))
+    }
+
+    tab.click("Take this time")
+    expect day_of(office.ann) is none and tab.has_text(css("dialog"), "look again")
   })
 }
 

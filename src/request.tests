@@ -77,7 +77,7 @@ test "it ends as its client's time starts, even if they're booked again at once"
     if is_by_desk {
       admin.send(Server.desk.pencil_in(next_id, ann_id))
     } else {
-      ann.send(Server.appointment.pencil_in(next_id, none))
+      office.pencil(ann, 10)
     }
 
     expect names_in_line(admin) == []

@@ -228,8 +228,7 @@ test "a time goes to one client when someone books it by hand just as standby lo
     office.book(ann, 18)
     stand_by(ann)
     _ = maxine.send(Server.times.post(hour_at(9, day: 11)))
-    (call, rivals) =
-      (Server.appointment.pencil_in(office.entry(9, day: 11).time.id, none), [bo, cy])
+    (call, rivals) = (office.penciling(bo, 9, day: 11), [bo, cy])
     wait(1s * second)
     replies = tasks.map_index(2, i => rivals[i].post_call(call))
     wait(1m)

@@ -551,7 +551,8 @@ test "a held time is offered, and can be taken, just when the brief says" (drawn
     expect offered.has(id) == (expected is not none)
 
     var after = copy db, tx = saved_state.fake_tx("0", now)
-    was_refused = after.take_over(edit tx, id, db.held_by("0", now)?.slot_id) fails _
+    promise = Promise { accountant_id: db.slots.get(id)?.accountant_id else "", is_firm: false }
+    was_refused = after.take_over(edit tx, id, db.held_by("0", now)?.slot_id, promise) fails _
     expect was_refused == (expected is none)
     if expected is some(hours) {
       given = (after.held_by(id, now) else panic("they were moved")).slot

@@ -94,7 +94,8 @@ fn State.plan_move(self, taker_id: Str, holder_id: Str, slot: Slot, now: Moment)
   Move { client_id: holder_id, to_slot_id }
 }
 
-pub fn State.take_over(edit self, edit tx: Tx, slot_id: Str, instead_of: Str?) {
+pub fn State.take_over(edit self, edit tx: Tx, slot_id: Str, instead_of: Str?, promise: Promise) {
+  @check_promise(tx.user_id, slot_id, promise)
   @get_time(edit tx, slot_id, instead_of)
   @end_request_if_left(tx.user_id, slot_id, instead_of)
   @mark_all_seen(tx.user_id)

@@ -3,7 +3,7 @@ import tasks
 import time
 import server/scenarios { TestClient, checkpoint, wait }
 import ../share/posting { Posting }
-import ./appointment { hold_of }
+import ./appointment { hold_of, promise_of }
 import ./book { Entry }
 import ./main { play }
 import ./office { Office, hour_at, nadirs_march, open_office, thursday, wait_until }
@@ -54,7 +54,7 @@ test "just the times to come that fit pass, nothing else changes, and each clien
     clients = [("ann", ann), ("bo", bo), ("cy", cy)]
     for i, entry in entries_on(admin, thursday) {
       if i < clients.size {
-        clients[i].1.send(Server.appointment.pencil_in(entry.time.id, none))
+        clients[i].1.send(Server.appointment.pencil_in(entry.time.id, none, promise_of(entry)))
       }
     }
 

@@ -107,6 +107,19 @@ pub spec fn State.may_choose(self, tx: Tx, shown_id: Str?) -> Bool {
     and @time_to_come(tx.user_id, tx.now)?.slot_id == shown_id
 }
 
+// The time is with the accountant who was promised, and would be as firm for this client.
+pub spec fn State.lives_up_to(
+  self,
+  promise: Promise,
+  client_id: Str,
+  slot_id: Str,
+  now: Moment,
+) -> Bool {
+  @slots.row(slot_id) is some(slot)
+    and slot.accountant_id == promise.accountant_id
+    and (not promise.is_firm or @hold_on(client_id, slot, now) is :firm)
+}
+
 // Only this client's booking differs from what it was.
 pub spec fn State.rebooks_only(self, earlier: State, client_id: Str) -> Bool {
   every id: Text {

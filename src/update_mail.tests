@@ -1,7 +1,7 @@
 import calls { Edit, Seen }
 import server/scenarios { Checkpoint, TestClient, checkpoint, set_peer, wait }
 import ./appointment {
-  Overview, open_with_times, own_time, pencil, ready, taking, unready, until_due,
+  Overview, open_with_times, own_time, pencil, ready, taking, unready, until_due, with_admin,
 }
 import ./desk
 import ./main { play }
@@ -153,8 +153,10 @@ fn take_step(step: Step, first_day: Int, admin: TestClient, ann: TestClient, bo:
     }
     :ask_for_more => admin.post_call(Server.papers.ask_for(bo_id, ["Form {file.papers.size}"]))
     :clear_list => admin.post_call(Server.papers.clear(bo_id, Seen.of(file.papers)))
-    :lose_time => ann.post_call(Server.appointment.take_over(held_id, own_time(ann)?.id))
-    :choose_time => bo.post_call(Server.appointment.pencil_in(free_id, own_time(bo)?.id))
+    :lose_time =>
+      ann.post_call(Server.appointment.take_over(held_id, own_time(ann)?.id, with_admin(admin)))
+    :choose_time =>
+      bo.post_call(Server.appointment.pencil_in(free_id, own_time(bo)?.id, with_admin(admin)))
     :give_up => bo.post_call(Server.appointment.give_up(held_id))
     :desk_books => admin.post_call(Server.desk.pencil_in(free_id, bo_id))
     :call_off => admin.post_call(Server.desk.call_off(held_id, bo_id))

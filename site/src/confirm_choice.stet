@@ -2,6 +2,7 @@
 import router
 import widgets/dialog
 import ../../src/appointment { Choice, Overview }
+import ../../src/state { Promise }
 import ./dates
 import ./request_words { ending_warning }
 
@@ -19,10 +20,11 @@ pub view ConfirmChoice(question: Question, on.close) {
     <form
       on.submit={
         instead_of = question.overview.appointment?.time.id
+        promise = promise_in(question)
         if @choice.is_held {
-          await Server.appointment.take_over(@choice.time.id, instead_of)
+          await Server.appointment.take_over(@choice.time.id, instead_of, promise)
         } else {
-          await Server.appointment.pencil_in(@choice.time.id, instead_of)
+          await Server.appointment.pencil_in(@choice.time.id, instead_of, promise)
         }
 
         router.push("/")
@@ -42,16 +44,23 @@ pub view ConfirmChoice(question: Question, on.close) {
   </dialog.Dialog>
 }
 
+fn promise_in(question: Question) -> Promise {
+  Promise {
+    accountant_id: question.choice.accountant_id,
+    is_firm: question.overview.standing is :complete,
+  }
+}
+
 fn verb_for(question: Question) -> Text {
   if question.choice.is_held { return "Take" }
   if question.overview.standing is :complete { "Book" } else { "Pencil in" }
 }
 
 fn outlook(question: Question) -> Text {
-  Question { choice, overview } = question
+  choice = question.choice
   if choice.is_held {
     "The client who penciled it in will move to the next free time that's at least as long. Neither of you is told who the other is."
-  } else if overview.standing is :complete {
+  } else if promise_in(question).is_firm {
     "Your papers are in, so it will be firm at once."
   } else if choice.is_closed {
     "It's so soon that nobody can take it from you, even if papers are missing."

@@ -42,7 +42,7 @@ pub view StandbyCard(standby: ListedRequest?, standing: Standing) {
 fn withdraw() {
   is_sure = await dialog.confirm(
     "Withdraw your request?",
-    detail: "You'll lose your place in line. Any time that you hold stays yours.",
+    detail: "You'll lose your place in line. This doesn't give up any time that you hold.",
     accept: "Withdraw my request",
     decline: "Keep it",
     is_destructive: true,

@@ -3,6 +3,7 @@ import icons { Icon }
 import locale
 import time
 import ../../src/appointment { Choice }
+import ../../src/listed_time { Appointment }
 import ./confirm_choice { ConfirmChoice, Question }
 import ./dates
 import ./shell { Shell }
@@ -22,7 +23,7 @@ view TimesScreen() at "/times" in Shell {
       <h1>"Choose a time"</h1>
       <p>
         if @overview.appointment is some(booked) {
-          "You have {dates.day_and_time(booked.time.starts)}, and keep it until you choose another. "
+          "{own_time(booked, @overview.standby is not none)} "
         }
         if @overview.standing is :complete {
           "Your papers are in, so whichever you choose is firm."
@@ -60,6 +61,19 @@ view TimesScreen() at "/times" in Shell {
   }
   if @question is some(asked) {
     <ConfirmChoice question={asked} on.close={@question = none}/>
+  }
+}
+
+// What could become of the time that they have, if they choose no other.
+fn own_time(booked: Appointment, is_standing_by: Bool) -> Text {
+  have = "You have {dates.day_and_time(booked.time.starts)}"
+  standby = if is_standing_by { " Standby may replace it." } else { "" }
+  match booked.hold {
+    :withheld => "{have}, but its accountant is no longer available."
+    :open => "{have}, which is open to others.{standby}"
+    :penciled => "{have}, which opens to others {dates.day_and_time(booked.opens)} if papers are still missing.{standby}"
+    :awaiting_list | :closed | :firm if is_standing_by => "{have}.{standby}"
+    :awaiting_list | :closed | :firm => "{have}, and keep it until you choose another."
   }
 }
 
