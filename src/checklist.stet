@@ -17,6 +17,8 @@ pub fn standing(papers: [Paper]) -> Standing {
   if papers.any(paper => paper.received_at is none) { :missing } else { :complete }
 }
 
+pub fn missing_count(papers: [Paper]) -> Int { papers.count(paper => paper.received_at is none) }
+
 // When standby may begin to serve this list's client. The wait lets the desk undo a slip.
 pub fn settled_at(papers: [Paper]) -> Moment? {
   if standing(papers) is not :complete { return none }

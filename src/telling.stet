@@ -8,6 +8,7 @@ pub type Event =
   | moved(from: Moment, to: Moment)
   | booked(starts: Moment)
   | called_off(starts: Moment)
+  // Only earlier builds gave this. It counts just those that were added.
   | papers_asked(count: Int)
   | all_in
   | missing_again
@@ -21,6 +22,7 @@ pub type Event =
   | accountant_back(slot_id: Text, starts: Moment, accountant: Text)
   // It only opens if it has an accountant by then.
   | due_while_withheld(due: Moment, opens: Moment)
+  | papers_missing(count: Int)  // Their list has grown, and this many are missing in all.
 
 data Notice { at: Moment, event: Event }
 
@@ -56,6 +58,12 @@ fn State.tell_holders(edit self, edit tx: Tx, slot_ids: [Text], news: Accountant
   }
 }
 
+fn State.missing_count(self, client_id: Str) -> Int {
+  claim result == @list_of(client_id).count(paper => paper.received_at is none)
+
+  checklist.missing_count(@saved_papers(client_id))
+}
+
 // Whether a client who got this letter only now would be told the truth.
 pub fn State.is_still_true(self, letter: Letter, now: Moment) -> Bool {
   Letter { client_id, event, accountant_id } = letter
@@ -73,7 +81,7 @@ pub fn State.is_still_true(self, letter: Letter, now: Moment) -> Bool {
         and (slot?.accountant_id == accountant_id or @accountant_at(slot_id) == name)
     :accountant_left(slot_id, _) => held?.slot_id == slot_id and is_withheld
     :called_off(starts) => slot?.starts_at != starts
-    :papers_asked(_) | :missing_again => standing is :missing
+    :papers_asked(_) | :papers_missing(_) | :missing_again => standing is :missing
     :all_in => standing is :complete
     :list_cleared => standing is :no_list
     :due_soon(_) | :grace_ends(_) | :opened(_) | :due_while_withheld(_, _) =>

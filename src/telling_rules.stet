@@ -58,8 +58,10 @@ fn tells_of_leaving(before: State, after: State, tx: Tx) -> Bool {
 
 fn tells_of_the_list(before: State, after: State) -> Bool {
   after.checklists.all_changes(before.checklists, (id, _, _) => {
-    added = after.saved_papers(id).size - before.saved_papers(id).size
-    if added > 0 { return is_told(before, after, id, :papers_asked(added)) }
+    if after.saved_papers(id).size > before.saved_papers(id).size {
+      return is_told(before, after, id, :papers_missing(after.missing_count(id)))
+    }
+
     match (before.standing_of(id), after.standing_of(id)) {
       (:missing, :complete) => is_told(before, after, id, :all_in)
       (:complete, :missing) => is_told(before, after, id, :missing_again)
@@ -103,8 +105,9 @@ fn is_true(event: Event, before: State, after: State, client_id: Str, now: Momen
       and accountant == after.accountant_at(slot_id)
       and before.is_withheld(held.slot)
       and not after.is_withheld(held.slot)
-    :papers_asked(count) =>
-      after.saved_papers(client_id).size - before.saved_papers(client_id).size == count
+    :papers_asked(_) => false
+    :papers_missing(count) => count == after.missing_count(client_id)
+      and after.saved_papers(client_id).size > before.saved_papers(client_id).size
     :all_in => after.standing_of(client_id) is :complete
     :missing_again => after.standing_of(client_id) is :missing
     :list_cleared => after.standing_of(client_id) is :no_list

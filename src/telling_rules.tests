@@ -41,7 +41,8 @@ test "nor can a booking by the desk, or calling one off" {
 
 test "a client is told when their list grows, becomes complete or stops being complete" {
   (client_id, papers, event) = each<(Text, List<Paper>, Event)>(
-    ("cy", [paper("W-2", none), paper("1099", none)], :papers_asked(2)),
+    ("cy", [paper("W-2", none), paper("1099", none)], :papers_missing(2)),
+    ("di", [paper("W-2", now), paper("1099", none)], :papers_missing(1)),
     ("bo", [paper("W-2", now)], :all_in),
     ("di", [paper("W-2", none)], :missing_again),
     ("di", [], :list_cleared),
@@ -56,6 +57,16 @@ test "a client is told when their list grows, becomes complete or stops being co
   }) is none
 }
 
+test "one whose list grows is told how many papers are missing in all" {
+  event = each(Event.papers_missing(2), :papers_missing(1), :papers_missing(3), :papers_asked(1))
+  broken = broken_rule("max", :accountant, db => {
+    give_list(edit db, "bo", [paper("W-2", none), paper("1099", none)])
+    tell(edit db, "bo", event)
+  })
+
+  expect (broken is none) == (event == :papers_missing(2))
+}
+
 test "a notice that's true can be saved" {
   (client_id, event) =
     each(("di", Event.all_in), ("bo", :opened(start_of("tomorrow"))), ("ed", :due_soon(now + 1ms)))
@@ -68,6 +79,7 @@ test "a notice that's false can't" {
     ("bo", :booked(start_of("tomorrow"))),
     ("bo", :called_off(start_of("tomorrow"))),
     ("bo", :papers_asked(1)),
+    ("bo", :papers_missing(1)),
     ("bo", :all_in),
     ("di", :missing_again),
     ("di", :list_cleared),

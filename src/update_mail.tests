@@ -124,6 +124,8 @@ type Step =
   | tick
   | untick
   | ask_for_more
+  | tick_one
+  | remove_one
   | clear_list
   | lose_time
   | choose_time
@@ -143,6 +145,7 @@ fn take_step(step: Step, first_day: Int, admin: TestClient, ann: TestClient, bo:
   (file, today) = (file_of(admin, "bo"), Int(bo.send(Server.appointment.mine()).today.day))
   (bo_id, held_id) = (file.client.id, file.client.appointment?.time.id else "")
   free_id = bo.send(Server.appointment.choices()).first_where(it => not it.is_held)?.time.id else ""
+  missing_id = file.papers.first_where(it => it.received_on is none)?.id else ""
   _ = match step {
     :tick | :untick => {
       for paper in file.papers {
@@ -151,7 +154,9 @@ fn take_step(step: Step, first_day: Int, admin: TestClient, ann: TestClient, bo:
 
       return
     }
-    :ask_for_more => admin.post_call(Server.papers.ask_for(bo_id, ["Form {file.papers.size}"]))
+    :ask_for_more => admin.post_call(Server.papers.ask_for(bo_id, ["Form {file.updates.size}"]))
+    :tick_one => admin.post_call(Server.papers.set_received(missing_id, bo_id, true))
+    :remove_one => admin.post_call(Server.papers.remove(missing_id, bo_id))
     :clear_list => admin.post_call(Server.papers.clear(bo_id, Seen.of(file.papers)))
     :lose_time =>
       ann.post_call(Server.appointment.take_over(held_id, own_time(ann)?.id, with_admin(admin)))
@@ -171,6 +176,16 @@ fn take_step(step: Step, first_day: Int, admin: TestClient, ann: TestClient, bo:
   }
 }
 
+fn count_on(screen: Overview) -> Text {
+  count = screen.papers.count(it => it.received_on is none)
+  if count == 1 { "1 paper is missing" } else { "{count} papers are missing" }
+}
+
+// A mail counts the missing papers afresh.
+fn as_mailed(screen: Overview, headline: Str) -> Text {
+  if headline.ends_with(" missing") { count_on(screen) } else { headline }
+}
+
 // Whether a client who read this would find the same on their screen.
 fn agrees_with(screen: Overview, headline: Str) -> Bool {
   (clock, booked) = (OfficeClock(none), screen.appointment)
@@ -183,8 +198,8 @@ fn agrees_with(screen: Overview, headline: Str) -> Bool {
     ("is open to others", names_start and booked?.hold == :open),
     ("papers are due", names_opening and booked?.hold == :penciled),
     ("opens to others", names_opening and booked?.hold == :penciled),
-    ("accountant needs", screen.standing is :missing),
     ("missing after all", screen.standing is :missing),
+    (" missing", screen.standing is :missing and headline == count_on(screen)),
     ("papers are in", screen.standing is :complete),
     ("has been cleared", screen.standing is :no_list),
   ]
@@ -207,8 +222,9 @@ test "after an outage, a client is mailed just those updates that are still true
     for step in steps {
       told_so_far = headlines(bo).size
       take_step(step, first_day, admin, ann, bo)
-      always_true.extend(headlines(bo)[told_so_far..])
-      screen_then = bo.send(Server.appointment.mine())
+      (news, screen_then) = (copy headlines(bo)[told_so_far..], bo.send(Server.appointment.mine()))
+      if step is :ask_for_more { expect news.first() == count_on(screen_then) }
+      always_true = (always_true + news).map(it => as_mailed(screen_then, it))
       always_true.retain(it => agrees_with(screen_then, it))
     }
 
@@ -216,7 +232,7 @@ test "after an outage, a client is mailed just those updates that are still true
     set_peer("smtp", :ok, optional: true)
     wait(1h)
     (screen, mailed) = (bo.send(Server.appointment.mine()), mailed_headlines(since, "bo"))
-    true_now = headlines(bo)[told_before..].filter(it => agrees_with(screen, it))
+    true_now = headlines(bo)[told_before..].map(it => as_mailed(screen, it)).filter(it => agrees_with(screen, it))
 
     // One that was untrue for a while is dropped if it happened to be tried then.
     expect is_among(always_true, mailed) and is_among(mailed, true_now)

@@ -41,6 +41,10 @@ pub fn message(event: Event, clock: OfficeClock) -> Message {
       headline: "Your accountant needs {count.with_noun("paper", "papers")}",
       detail: "An appointment is only firm once everything on your list is in.",
     }
+    :papers_missing(count) => Message {
+      headline: "{count.with_noun("paper is", "papers are")} missing",
+      detail: "Your accountant needs everything on your list, and an appointment is only firm once it's all in.",
+    }
     :all_in => Message {
       headline: "All of your papers are in",
       detail: "No other client can take a time that you hold or choose.",
