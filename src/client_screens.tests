@@ -158,9 +158,9 @@ test "a client sees their four newest updates, and can ask for the rest" {
     ask_for_papers(admin, "bo", ["W-2", "Photo ID"])
     for number in 1..=4 { ask_for_papers(admin, "bo", ["Receipt {number}"]) }
     tab = bo.open_tab("/")
-    expect tab.texts(css(".updates p")) == List.filled(4, "Your accountant needs 1 paper")
+    expect tab.texts(css(".updates p")) == [6, 5, 4, 3].map(count => "{count} papers are missing")
     tab.click("Show earlier ones")
-    expect tab.texts(css(".updates p"))[4..] == ["Your accountant needs 2 papers"]
+    expect tab.texts(css(".updates p"))[4..] == ["2 papers are missing"]
   })
 }
 

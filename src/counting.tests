@@ -2,9 +2,11 @@
 import server/scenarios { checkpoint, set_peer, wait }
 import ./main { play }
 import ./office { Office, nadirs_march }
+import ./office_clock { OfficeClock }
 import ./papers { ask_for_papers, file_of, ticking }
 import ./update_mail { mailed_headlines }
 import ./updates { headlines }
+import ./wording
 
 with scenarios
 
@@ -34,4 +36,9 @@ test "an update gives the papers that are missing in all, and its mail those mis
     expect mailed_headlines(since, "bo") == [expected]
     expect headlines(bo)[told] == "5 papers are missing"
   })
+}
+
+test "an update that an earlier build gave reads as it did" {
+  expect wording.message(:papers_asked(1), OfficeClock(none)).headline
+    == "Your accountant needs 1 paper"
 }

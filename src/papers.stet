@@ -119,7 +119,7 @@ fn save(edit db: State, edit tx: Tx, staff: Staff, client_id: Str, papers: List<
 }
 
 fn news(earlier: [Paper], papers: [Paper]) -> Event? {
-  if papers.size > earlier.size { return :papers_asked(papers.size - earlier.size) }
+  if papers.size > earlier.size { return :papers_missing(checklist.missing_count(papers)) }
   match (checklist.standing(earlier), checklist.standing(papers)) {
     (:missing, :complete) => :all_in
     (:complete, :missing) => :missing_again

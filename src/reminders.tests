@@ -59,7 +59,7 @@ test "a client is warned at once if a new paper, or a tick taken back, will open
     admin.send(ticking(admin, "bo", "W-2"))
     admin.send(ticking(admin, "bo", "W-2", is_received: false))
     expect headlines(bo) == [
-      "Your accountant needs 1 paper",
+      "1 paper is missing",
       grace_ends,
       "All of your papers are in",
       "A paper is missing after all",

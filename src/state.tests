@@ -378,7 +378,7 @@ test "nothing else starts a grace, lengthens it or cuts it short" {
   expect broken_rule_from(before, "bo", :client, db => set_grace(edit db, "bo", none)) == grace_rule
   expect broken_rule_from(before, "max", :accountant, db => {
     give_list(edit db, "bo", [paper("W-2", none), paper("1099", none)])
-    tell(edit db, "bo", :papers_asked(1))
+    tell(edit db, "bo", :papers_missing(2))
     db.start_grace("bo", now)
   }) == grace_rule
 

@@ -64,8 +64,22 @@ fn State.missing_count(self, client_id: Str) -> Int {
   checklist.missing_count(@saved_papers(client_id))
 }
 
-// Whether a client who got this letter only now would be told the truth.
-pub fn State.is_still_true(self, letter: Letter, now: Moment) -> Bool {
+// What this letter should say if it's sent now, or none if it should be dropped.
+pub fn State.event_to_mail(self, letter: Letter, now: Moment) -> Event? {
+  // A mail that counts papers counts those that are missing as it's sent, and there are some.
+  claim if result is some(:papers_asked(count) | :papers_missing(count)) {
+    0 < count == @list_of(letter.client_id).count(paper => paper.received_at is none)
+  }
+
+  if not @is_still_true(letter, now) { return none }
+  match letter.event {
+    :papers_asked(_) | :papers_missing(_) => :papers_missing(@missing_count(letter.client_id))
+    else => letter.event
+  }
+}
+
+// Whether a client who got this letter only now would be told the truth, apart from its count.
+fn State.is_still_true(self, letter: Letter, now: Moment) -> Bool {
   Letter { client_id, event, accountant_id } = letter
   held = @held_by(client_id, now)
   (slot, standing) = (held?.slot, @standing_of(client_id))

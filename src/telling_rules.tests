@@ -200,6 +200,15 @@ test "a letter that an earlier build saved goes by its accountant's name" {
   expect not db.is_still_true(letter, now)
 }
 
+test "one that counted the papers just added counts those that are missing, or is dropped" {
+  mailed = ["bo", "di"].map(client_id => {
+    sample_state()
+      .event_to_mail(Letter { client_id, event: :papers_asked(3), accountant_id: none }, now)
+  })
+
+  expect mailed[0] == :papers_missing(1) and mailed[1] is none
+}
+
 test "a notice is never changed or removed" {
   rule = "a notice is never changed or removed"
   expect broken_rule("bo", :client, db => db.notices.remove(("bo", "a"))) == rule

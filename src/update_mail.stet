@@ -41,12 +41,12 @@ pub fn send_letters() {
 fn send(mailer: Mailer, site_url: Href, letter: Letter) {
   member = database.members().get(letter.client_id) else return
   if member.disabled { return }
-  if not database.state().is_still_true(letter, Clock.now()) { return }
+  event = database.state().event_to_mail(letter, Clock.now()) else return
   address = smtp.Address.parse_international(member.name)
     else fail jobs.give_up(error.other("a client's address can't be mailed"))
 
   practice = copy database.state().practice
-  message = wording.message(letter.event, OfficeClock(practice))
+  message = wording.message(event, OfficeClock(practice))
   email = smtp.Mail {
     sender: smtp.Mailbox { name: practice?.name else "", address: mailer.sender },
     to: [smtp.Mailbox { name: "", address }],

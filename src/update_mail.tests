@@ -232,7 +232,9 @@ test "after an outage, a client is mailed just those updates that are still true
     set_peer("smtp", :ok, optional: true)
     wait(1h)
     (screen, mailed) = (bo.send(Server.appointment.mine()), mailed_headlines(since, "bo"))
-    true_now = headlines(bo)[told_before..].map(it => as_mailed(screen, it)).filter(it => agrees_with(screen, it))
+    true_now = headlines(bo)[told_before..]
+      .map(it => as_mailed(screen, it))
+      .filter(it => agrees_with(screen, it))
 
     // One that was untrue for a while is dropped if it happened to be tried then.
     expect is_among(always_true, mailed) and is_among(mailed, true_now)

@@ -70,11 +70,11 @@ test "a client is told when their list grows, is complete or stops being, but no
     admin.send(Server.papers.remove(file.papers[0].id, file.client.id))
     ask_for_papers(admin, "ann", ["1099-B"])
     expect headlines(ann) == [
-      "Your accountant needs 2 papers",
+      "2 papers are missing",
       "All of your papers are in",
       "A paper is missing after all",
       "All of your papers are in",
-      "Your accountant needs 1 paper",
+      "1 paper is missing",
     ]
   })
 }

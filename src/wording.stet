@@ -51,7 +51,7 @@ pub fn message(event: Event, clock: OfficeClock) -> Message {
     }
     :missing_again => Message {
       headline: "A paper is missing after all",
-      detail: "Any time that you hold is in pencil again until it's in.",
+      detail: "Any time that you hold is in pencil again until everything on your list is in.",
     }
     :list_cleared => Message {
       headline: "Your list of papers has been cleared",
