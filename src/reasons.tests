@@ -3,8 +3,9 @@ import test_tabs
 import server/scenarios { checkpoint, wait }
 import ./main { play }
 import ./office { Office, nadirs_march, wait_until }
-import ./papers { ask_for_papers }
+import ./papers { ask_for_papers, file_of, ticking }
 import ./standby_cases { day_of }
+import ./appointment
 
 with scenarios
 
@@ -28,5 +29,52 @@ test "a client whose papers were in when they were due isn't told that they were
       )
       expect not words.contains("when they were due")
     }
+  })
+}
+
+// ## However their papers came and went
+
+type Step = tick | untick | ask_for_more | nothing
+
+// One for each day from March 2 to 9, at 10:00.
+type Steps = List<Step> where it.size <= 8
+
+fn Office.take_step(self, step: Step, day: Int) {
+  if step is :ask_for_more { ask_for_papers(@admin, "ann", ["Form {day}"]) }
+  if step is not :tick | :untick { return }
+  for paper in file_of(@admin, "ann").papers {
+    @admin.send(ticking(@admin, "ann", paper.name, is_received: step is :tick))
+  }
+}
+
+test "the reason for a move is true of what its client's screen showed" (steps: Steps) {
+  set_time_limit(5m)
+  play(() => {
+    office = nadirs_march()
+    Office { ann, cy, .. } = office
+    office.book(ann, 11)
+    var was_missing_when_due = false
+    for day in 2..=9 {
+      wait_until(day, 9)
+      if day == 6 {
+        was_missing_when_due = ann.send(Server.appointment.mine()).standing is :missing
+      }
+
+      wait_until(day, 10)
+
+      // Something is missing by the last day, so that she's always moved.
+      office.take_step(if day == 9 { :untick } else { steps.get(day - 2) else :nothing }, day)
+    }
+
+    wait_until(10, 11)
+    screen = ann.send(Server.appointment.mine())
+    cy.send(office.taking(cy, 9, day: 11))
+    move = ann.send(Server.appointment.mine()).updates.first_where(it => it.needs_notice) else never
+    meanings: List<(Text, Bool)> = [
+      ("missing when they were due", was_missing_when_due),
+      ("was open to others", screen.standing is :missing and screen.appointment?.hold == :open),
+    ]
+    given = meanings.filter(it => move.message.detail.contains(it.0))
+    expect given.size == 1 and given[0].1
   })
 }
