@@ -64,6 +64,7 @@ There are none.
 - A client may choose a free time of any length, until it starts. Each time that they're offered shows its length.
 - A ready client who takes an earlier time frees their own. That counts as free for the client they displace, if it's long enough and its accountant is still there.
 - A grace doesn't change when papers are due, so the staff's list of clients still gives and sorts by the posted date.
+- Every move has the same reason given: papers were still missing while the time was open to others.
 - There's no limit on how often a client takes a time or is moved, and nobody is moved back.
 - A client who chooses the time that they already have hasn't left it, and keeps their grace.
 - An open time's client sees until when it's open. Once it can't open any more, their screen and the book say that it can't be taken, and still show that papers are missing. It isn't called firm.

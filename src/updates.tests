@@ -28,7 +28,7 @@ test "a moved client is told at once, and the desk can see whether they know" wi
       == ["Your appointment has moved to Wed Mar 10, 2027 at 10:00 AM"]
     expect tab.has_text(
       css(".change"),
-      "Wed Mar 10, 2027 at 9:00 AM went to a client who was ready",
+      "Wed Mar 10, 2027 at 9:00 AM was open to others, so it went to a client who was ready",
     )
     expect not tab.received_text().contains("annabel")
     expect becomes_true(5s, () => desk.is_visible("Not seen yet"))

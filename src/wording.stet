@@ -8,7 +8,7 @@ pub fn message(event: Event, clock: OfficeClock) -> Message {
   match event {
     :moved(from, to) => Message {
       headline: "Your appointment has moved to {clock.words(to)}",
-      detail: "Papers were still missing when they were due, so {clock.words(from)} went to a client who was ready. The new time is only firm once your papers are in. If it doesn't suit you, you can choose another.",
+      detail: "Papers were still missing while {clock.words(from)} was open to others, so it went to a client who was ready. The new time is only firm once your papers are in. If it doesn't suit you, you can choose another.",
     }
     :booked(starts) => Message {
       headline: "We've booked you for {clock.words(starts)}",
