@@ -80,6 +80,9 @@ test "a client who stands by can't tell whether anyone else does, or for what" {
     call = standby.asking(bo)
     _ = worlds.secretly(owner: bo, outsiders: [ann, anonymous()], () => bo.post_call(call))
 
+    pencil(admin, ann, 9)
+    ann.send(taking(admin, ann, 9))
+    ann.send(Server.appointment.give_up(time_at(admin, 9)))
     stand_by(ann, request: in_march(last: 9))
     ann.send(Server.standby.withdraw())
     stand_by(ann)
