@@ -8,10 +8,12 @@ import ./main { play }
 import ./office { Office, nadirs_march, wait_until }
 import ./papers { file_of, ticking }
 import ./people { invited }
+import ./standby { stand_by }
 import ./update_mail { mailed_headlines }
 import ./updates { headlines }
 import ./times
 import ./appointment
+import ./desk
 
 with scenarios
 
@@ -164,6 +166,32 @@ test "the news stays at the top of their screen, and doesn't hide a move" with t
     expect tab.texts(css(".change strong"))
       == ["Your appointment has moved to Thu Mar 11, 2027 at 9:00 AM", has_left(11)]
     expect tab.has_text(css(".change"), "You still have that time, but please choose another.")
+  })
+}
+
+test "a held-up mail about a new time doesn't pass over its accountant having left since" {
+  way = each("standby", "the desk", "a move")
+  play(() => {
+    office = nadirs_march()
+    Office { admin, ann, bo, .. } = office
+    set_peer("smtp", :down)
+    match way {
+      "standby" => stand_by(ann)
+      "the desk" =>
+        admin.send(Server.desk.pencil_in(office.entry(9).time.id, file_of(admin, "ann").client.id))
+      else => {
+        office.book(bo, 4)
+        office.take_over(ann, 9)
+      }
+    }
+
+    wait(1m)
+    office.set_nadir_disabled(true)
+    since = checkpoint()
+    set_peer("smtp", :ok)
+    wait(30m)
+    mails = since.outgoing_calls(if way == "a move" { "MAIL bo@" } else { "MAIL ann@" })
+    expect mails.size == 2 and mails.all(it => it.body.contains("is no longer available"))
   })
 }
 
