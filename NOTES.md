@@ -82,7 +82,7 @@ There are none.
 - A client is told when their list grows, becomes complete or stops being complete, even by being cleared, but not of each tick. A change to their time stays at the top of their screen until they dismiss it or change their time themselves, and staff can see whether they have. An accountant who is new, has left or is back is such a change, and doesn't hide a new time that they haven't dismissed.
 - When a list grows, its update gives the number of papers that are missing in all, and its mail the number that are missing as it's sent. The mail is dropped if none is. Older updates that read "Your accountant needs…" count just the papers that were added.
 - A client with papers missing is reminded two days before their time opens to others, and when it does.
-- Each update is also mailed to its client, unless their account is disabled. A mail is tried for three days, and never names a paper. One that says whom a time is with is dropped if the time has passed to someone else. One that says that it's been taken on, or that it stands, is also dropped if that accountant has left.
+- Each update is also mailed to its client, unless their account is disabled. A mail is tried for three days, and never names a paper. One that says whom a time is with is dropped if the time has passed to someone else. One that says that it's been taken on, or that it stands, is also dropped if that accountant has left. One that gives a new time still goes then, and says so.
 - A request has a first and last date, days of the week, an earliest and a latest start, and one accountant or any. The limits are inclusive, on the office's clock. It's refused if they're out of order, if it has no days of the week, or if its last date has passed or is after this date next year.
 - A request may name anyone who can post times and is still there, admins included, even if they've posted none.
 - Saving a request unchanged keeps its place. A client isn't shown their place, and isn't told when a request runs out.

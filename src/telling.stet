@@ -78,6 +78,14 @@ pub fn State.event_to_mail(self, letter: Letter, now: Moment) -> Event? {
   }
 }
 
+// Whether it gives a new time whose accountant has left since. It still goes, since it may be the
+// only word that their old time is gone.
+pub fn State.gives_withheld_time(self, letter: Letter, now: Moment) -> Bool {
+  letter.event is :moved(_, _) | :booked(_) | :served(_, _, _, _)
+    and @held_by(letter.client_id, now) is some(held)
+    and @is_withheld(held.slot)
+}
+
 // Whether a client who got this letter only now would be told the truth, apart from its count.
 fn State.is_still_true(self, letter: Letter, now: Moment) -> Bool {
   Letter { client_id, event, accountant_id } = letter

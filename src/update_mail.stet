@@ -46,7 +46,11 @@ fn send(mailer: Mailer, site_url: Href, letter: Letter) {
     else fail jobs.give_up(error.other("a client's address can't be mailed"))
 
   practice = copy database.state().practice
-  message = wording.message(event, OfficeClock(practice))
+  var message = wording.message(event, OfficeClock(practice))
+  if database.state().gives_withheld_time(letter, Clock.now()) {
+    message.detail += " {wording.has_left_since}"
+  }
+
   email = smtp.Mail {
     sender: smtp.Mailbox { name: practice?.name else "", address: mailer.sender },
     to: [smtp.Mailbox { name: "", address }],
