@@ -1,7 +1,9 @@
 # Notes
 
 ## Open questions
-There are none.
+Each says what the app does for now.
+
+1. **Should clients be told if their accountant left before the app began telling them?** They aren't, since the notice is given as the accountant leaves. Their own screen says so, and the desk can find them by filtering the list of clients for "Accountant has left". They're told if the accountant comes back, or the time is taken on.
 
 ## Rules that must always hold
 ### Times
@@ -29,6 +31,7 @@ There are none.
 - A client is warned at once if someone else leaves their time open to others, or within two days of it, as by a move, a booking, a new paper, a tick that's taken back, its accountant coming back or its being taken on. That's unless it can't open any more.
 - A booking that was promised as firm is firm when it's made, and it's with the accountant whom its client was shown.
 - A client is only promised that they keep their time if nobody can take it and they aren't standing by.
+- What a client is told or promised is true when it's said.
 - A mail is true when it's sent. One that's held up until it's untrue is dropped.
 - A notice is true when it's given, and is never changed or removed. Only its client marks it as seen.
 

@@ -1,6 +1,6 @@
 # Appointments for the Prepared
 
-A tax practice's appointment book. A client pencils in a time, and it becomes firm once the front desk has ticked off every paper on their list. If papers are still missing when they're due, a client who is ready may take the time, and the first client moves to the next free one that's at least as long. A client gets a day's grace after a move, or when their papers go missing, and nobody is moved in the last 12 hours. A client can also stand by, and is then given a time that suits them when it comes up. If an accountant leaves, a colleague can take on their times from the book, and each client keeps theirs. NOTES.md has the rules, who may do what, and any open question.
+A tax practice's appointment book. A client pencils in a time, and it becomes firm once the front desk has ticked off every paper on their list. If papers are still missing when they're due, a client who is ready may take the time, and the first client moves to the next free one that's at least as long. A client gets a day's grace after a move, or when their papers go missing, and nobody is moved in the last 12 hours. A client can also stand by, and is then given a time that suits them when it comes up. If an accountant leaves, their clients are told, and a colleague can take on their times from the book. Each client keeps theirs. NOTES.md has the rules, who may do what, and any open question.
 
 Three things that a practice should know:
 - **Anyone can join and hold a time.** Nobody can take it from them until they're given a list, so give one to each client whom the book flags, or call their time off.
@@ -31,12 +31,13 @@ Four things that many of these rules rest on are only tested:
 - Staff can't move a client. They can call an appointment off, and then its time leaves the book and the client has none. Each rule is about one change, so staff can still book that client again afterward, or post the same hour anew.
 - Only a client has a time to come, and no time has two clients. Only staff decide who is a client, apart from someone who is joining.
 - Nothing about a posted time changes but its accountant. It only passes before it starts, from someone who has left, to the accountant or admin who asked. Its client keeps it, with any grace, and is told.
+- When an accountant leaves or comes back, each client who holds one of their times to come is told so, with that time. Nobody is told so by any other change.
 - An accountant's times never overlap. The time zone is set before any is posted, and stays while any is to come.
 - Nobody books a time that has started, or removes one from the book. The book keeps who had it, and their name.
 - When someone else moves a client, books them or calls them off, they're told just that, with the right times. They're also told when their list grows, becomes complete or stops being complete.
 - A client is warned at once if any of these leaves their time open to others, or within two days of opening: someone else gives them that time, their list goes from no papers missing to some, their accountant comes back, or the time is taken on. That's unless it can't open any more. Choosing such a time themselves brings no warning notice.
-- A notice has the right facts when it's saved, and is never changed or removed. Only its client marks it as seen. One that asks for papers counts those just added, and not all that are missing.
-- A warning allows for any grace, and none is given about a time that can't open any more. While a time's accountant has left, no new warning says that it's open, though one may say that it's going to open.
+- A notice has the right facts when it's saved, and is never changed or removed. Only its client marks it as seen. One about a list that has grown counts all the papers that are missing. So does its mail, as it's sent (src/telling.stet), though putting that number into words is only tested.
+- A warning allows for any grace, and none is given about a time that can't open any more. While a time's accountant has left, no new warning says that it's open or is going to be. One that's due before it would open gives that moment, and says why nobody can take it for now.
 - Whenever a client's booking or reminder changes, their next reminder is left set, unless their time has opened. Sending it is only tested.
 - Once someone has a name, only they change it. So an invitation never changes the name on a file. That a second person is refused at the same address is only tested.
 - Only staff tick papers, and only an accountant or an admin posts times or changes what's on a list.
@@ -57,12 +58,12 @@ Each move searches afresh, so a burst of them takes a while. Measured by hand wi
 
 Which times pass, and when it's refused, are proved for a book whose times are in order and don't overlap, which a start checks and every change keeps. The counts that the caller is shown, and the list that they pick from, are only tested.
 
-Measured by hand, taking on 104,000 times, 3,000 of them held, took under four seconds. That's two years of ten-minute times, day and night.
+Measured by hand, taking on 104,000 times, 3,000 of them held, took under four seconds. That's two years of ten-minute times, day and night. Telling those clients that their accountant had left, or was back, took a quarter of a second or less.
 
 ### What a client is sent (src/appointment.stet)
 - They're sent when their own time starts, when its papers are due, when it opens to others, grace included, and when it stops being open. They're sent each paper on their list, and whether it's missing.
-- Their time is marked as open just when papers are missing, and it has opened and not yet closed. Nobody can take it otherwise. Staff are sent the same mark.
-- They're sent whether their accountant has left, and then nobody can take their time. That the page says so, in place of calling it open, is only tested. Staff's screens still call it open.
+- Their time is marked as open just when its accountant is there, papers are missing, and it has opened and not yet closed. Nobody can take it otherwise. Staff are sent the same mark.
+- If their accountant has left, their time is marked as that, and not as firm, open or in pencil. Nobody can take it then, and staff are sent the same mark. How the page words and counts each mark is only tested.
 - They get their own request to stand by, for just as long as it stands.
 - They're offered every time that's free or that they may take, and no other. That leaves out the times of anyone who has left.
 
@@ -78,6 +79,8 @@ An accountant who becomes a client is still named to whoever holds one of their 
 ### That a fair request goes through (src/appointment.stet, src/desk.stet, src/papers.stet)
 Penciling in, taking a time, giving one up, a booking by the desk, calling off and ticking a paper are each refused just when the rules say, or when the screen was out of date. Otherwise they do what was asked. No other client is moved, apart from the one whose time is taken, and a tick changes no other paper.
 
+A time that a client chooses is with the accountant whom their confirmation names, and is firm if that says it would be. Otherwise they're refused. That the confirmation matches what they read is only tested, as is what "Choose a time" says of their own time.
+
 ### Where the proofs stop
 - They're about calls that return, so a panic is left to the tests.
 - They take the library's word for how the store works, who is signed in and what their role is. That a client has one booking at most comes from the store's keys.
@@ -90,7 +93,7 @@ Penciling in, taking a time, giving one up, a booking by the desk, calling off a
 
 ## What's only tested
 - Working out due dates on the office's clock, which times a posting makes, and when reminders are sent.
-- The words of each notice, that it's shown and mailed, and that a mail which is held up is only sent if it's still true.
+- The words of each notice, including the reason for a move, that it's shown and mailed, and that a mail which is held up is only sent if it's still true.
 - Accounts and invitations, that only an admin changes a role, and that each role is refused the routes that aren't for it.
 - That joining, signing in and the staff's routes give no client away, by playing a scene with different clients and comparing every reply.
 - That other requests go through, such as posting times or writing a list, and that no request panics.
@@ -99,7 +102,7 @@ Penciling in, taking a time, giving one up, a booking by the desk, calling off a
 - Races, crashes and lost replies.
 - Everything on the page.
 
-Offering and taking a time, when a grace ends, serving a whole line, and taking on a colleague's times are also compared with a plain model.
+Offering and taking a time, when a grace ends, serving a whole line, who is told of an accountant's leaving, and taking on a colleague's times are also compared with a plain model.
 
 ## Finding your way
 - src/state.stet is the saved data. Its parts are rules, rule_meanings, telling_rules and standby_rules (how it may change), access and offering (who may see it), diary (how times fit together), and booking, taking, taking_on, standing_by, serving, telling and reminding (which change it). The parts terms and knowing are only for claims. src/routes.stet lists the modules that the page calls.
