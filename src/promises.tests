@@ -5,7 +5,7 @@ import server/scenarios { TestClient, becomes_true, wait }
 import ./account { UserName }
 import ./appointment { hold_of, own_time }
 import ./main { play }
-import ./office { Office, nadirs_march }
+import ./office { Office, nadirs_march, wait_until }
 import ./papers { ask_for_papers, file_of, ticking }
 import ./standby { in_march, stand_by }
 import ./standby_cases { day_of }
@@ -121,6 +121,18 @@ test "but not one whose accountant has only changed their name" {
   })
 }
 
+test "a client is refused if the time that they were to give up has started" {
+  play(() => {
+    office = nadirs_march()
+    office.book(office.ann, 4)
+    wait_until(4, 8, minute: 59)
+    tab = pressed(office.ann, 11)
+    wait(2m)
+    confirm(tab)
+    expect day_of(office.ann) is none and tab.has_text(css("dialog"), "has changed")
+  })
+}
+
 // ## The time that they have
 
 fn expect_to_read(tab: BrowserTab, words: Str) {
@@ -175,12 +187,12 @@ type Step =
   | bo_books
   | bo_gives_up
   | stand_by
-  | day_passes
+  | time_passes
 
 type Steps = List<Step> where it.size <= 3
 
 // Does this to Ann, or to the times that she's looking at, unless the app refuses it just then.
-fn Office.try_step(self, step: Step) {
+fn Office.try_step(self, step: Step, pause: Duration = 24h + 1m) {
   file = file_of(@admin, "ann")
   _ = match step {
     :change_list(change) => {
@@ -202,7 +214,7 @@ fn Office.try_step(self, step: Step) {
     :bo_books => @bo.post_call(@penciling(@bo, 9))
     :bo_gives_up => @bo.post_call(Server.appointment.give_up(@entry(9).time.id))
     :stand_by => return stand_by(@ann)
-    :day_passes => return wait(24h + 1m)
+    :time_passes => return wait(pause)
   }
 }
 
@@ -215,17 +227,21 @@ test "a booking is just what its client read, and is only refused if something h
     office = nadirs_march()
     ann = office.ann
     for step in before { office.try_step(step) }
-    choices = ann.send(Server.appointment.choices())
-    (time, standing) =
-      ((choices.first() else return).time, file_of(office.admin, "ann").client.standing)
+    (choices, earlier) =
+      (ann.send(Server.appointment.choices()), ann.send(Server.appointment.mine()))
+    time = (choices.first() else return).time
     tab = pressed(ann, Int(time.starts.date.day))
     shown = tab.texts(css("hgroup, dialog")).join(" ")
-    for step in meanwhile { office.try_step(step) }
+
+    // A day takes seconds to simulate while a tab is open.
+    for step in meanwhile { office.try_step(step, pause: 1h) }
 
     // Standby has had its turn by then, so only her confirmation changes her time.
     wait(20m)
     screen = ann.send(Server.appointment.mine())
-    is_as_shown = ann.send(Server.appointment.choices()) == choices and screen.standing == standing
+    is_as_shown = ann.send(Server.appointment.choices()) == choices
+      and screen.standing == earlier.standing
+      and screen.appointment?.time.id == earlier.appointment?.time.id
     confirm(tab)
     if tab.count(css("dialog")) == 0 {
       booked = ann.send(Server.appointment.mine()).appointment else panic("it went through")
@@ -245,7 +261,9 @@ test "a client who reads that they keep their time does, whoever wants it" (step
     office.book(ann, 11)
     for step in steps { office.try_step(step) }
     held = own_time(ann) else never
-    if not ann.open_tab("/times").has_text(css("hgroup"), "keep it") { return }
+    tab = ann.open_tab("/times")
+    if not tab.has_text(css("hgroup"), "keep it") { return }
+    tab.close()
     stand_by(
       cy,
       request: in_march(first: Int(held.starts.date.day), last: Int(held.starts.date.day)),
