@@ -50,6 +50,8 @@ fn set_up_a_move(name: Str) -> Customer {
   choice = late.send(Server.appointment.choices())[0]
   (time_id, promise) =
     (choice.time.id, Promise { accountant_id: choice.accountant_id, is_firm: true })
+  taker.send(Server.appointment.pencil_in(time_id, none, promise))
+  taker.send(Server.appointment.give_up(time_id))
   admin.send(Server.desk.pencil_in(time_id, file_of(admin, "late-{name}").client.id))
   taker.send(Server.appointment.take_over(time_id, none, promise))
 
