@@ -4,7 +4,8 @@ import ./state { Event }
 
 pub data Message { headline: Text, detail: Text }
 
-pub const has_left_since = "However, its accountant is no longer available, so please choose another time."
+pub const has_left_since =
+  "However, its accountant is no longer available, so please choose another time."
 
 pub fn message(event: Event, clock: OfficeClock) -> Message {
   match event {
