@@ -6,6 +6,7 @@ import ../share/posting { Posting }
 import ./account { joined, sign_in_by_form }
 import ./appointment { hour_of, open_with_times, pencil, ready, taking, unready, until_due }
 import ./main { play }
+import ./office { nadirs_march }
 import ./papers { ask_for_papers, ticking }
 import ./practice { open_practice }
 import ./times { hours_on, march }
@@ -33,6 +34,21 @@ test "a client pencils in a time, sees what's missing and when it opens, and see
 
     for paper in ["W-2", "1099-B"] { admin.send(ticking(admin, "ann", paper)) }
     expect becomes_true(5s, () => tab.is_visible("Firm") and tab.is_visible("3 of 3 in"))
+  })
+}
+
+test "a client with no list reads that there's nothing to do, and that they keep their time" {
+  play(() => {
+    _ = nadirs_march()
+    tab = joined("zed").open_tab("/times")
+    tab.click("Choose Thu Mar 11, 2027 at 9:00 AM with nadir")
+    tab.click("Pencil in this time")
+    expect tab.is_visible("There's nothing to do until your list arrives.")
+    expect tab.texts(css(".hold-badge")) == ["Awaiting list"]
+    expect tab.is_visible("Papers will be due Sat Mar 6, 2027 at 9:00 AM.")
+    expect tab.has_text(css(".outlook"), "Nobody can take this time while you're waiting")
+    tab.click("Choose a time")
+    expect tab.has_text(css("hgroup"), "and keep it until you choose another.")
   })
 }
 

@@ -3,9 +3,11 @@ import test_tabs { css }
 import server/scenarios { becomes_true, wait }
 import ./account { joined }
 import ./main { play }
+import ./office { nadirs_march }
 import ./papers { ask_for_papers, file_of, ticking }
 import ./people { invited }
 import ./practice { open_practice }
+import ./updates { headlines }
 
 with scenarios, test_tabs
 
@@ -27,6 +29,29 @@ test "an accountant builds a list from a bundle and their own words, and removes
     tab.click("Remove")
     expect tab.texts(css(".papers label")) == ["1099-B", "Boat sale contract"]
     expect tab.is_visible("0 of 2 in")
+  })
+}
+
+test "two bundles add a paper that they share once, after a warning if the list was complete" {
+  play(() => {
+    office = nadirs_march()
+    office.book(office.ann, 11)
+    tab = office.maxine.open_tab("/clients")
+    for step in ["ann", "Homeowner", "Landlord"] { tab.click(step) }
+    expect tab.has_text(css(".ask"), "Adding to it puts their time back in pencil.")
+    tab.click("Add to their list")
+    expect tab.texts(css(".papers label"))
+      == ["W-2", "1098 mortgage interest", "Property tax bill", "Rent records", "Repair receipts"]
+    expect headlines(office.ann).last() == "4 papers are missing"
+    expect office.ann.open_tab("/").is_visible("Bring in 4 papers to make your time firm.")
+  })
+}
+
+test "the list of clients sorts by how many papers are missing, and not by how many are in" {
+  play(() => {
+    admin = nadirs_march().admin
+    ask_for_papers(admin, "ann", ["1098", "1099-B"])
+    expect admin.open_tab("/clients?sort=missing").texts(css(".row-link")) == ["cy", "bo", "ann"]
   })
 }
 

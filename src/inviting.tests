@@ -54,6 +54,25 @@ test "the same name gets a new link, and the file keeps its spelling" {
   })
 }
 
+test "a misspelled name is put right by withdrawing the invitation, which ends its link"
+    with test_tabs {
+  play(() => {
+    (admin, began) = (nadirs_march().admin, checkpoint())
+    admin.send(Server.people.invite("Pat Lea", "lee@example.com", :client))
+    first_code = mailed_code("lee", began)
+    inviting = Server.people.invite("Pat Lee", "lee@example.com", :client)
+    expect admin.send(inviting) fails e and e.message.contains("Pat Lea has been invited")
+
+    tab = admin.open_tab("/people")
+    tab.click("Change lee@example.com")
+    tab.click("Withdraw invitation")
+    admin.send(inviting)
+    expect admin.send(Server.clients.list()).map(it => it.name).sorted()
+      == ["Pat Lee", "ann", "bo", "cy"]
+    expect anonymous().send(Server.reset.set_password(first_code, "a-password")) fails _
+  })
+}
+
 test "the form says whose address it is, even if they're staff or disabled" with test_tabs {
   (role, is_disabled) = (each(Role.client, :admin), each(false, true))
   play(() => {

@@ -4,7 +4,7 @@ import server/scenarios { becomes_true, checkpoint, set_peer, wait }
 import ./appointment { hold_of, hour_of, hours_offered }
 import ./desk
 import ./main { play }
-import ./office { Office, open_office, thursday, wait_until, wednesday }
+import ./office { Office, nadirs_march, open_office, thursday, wait_until, wednesday }
 import ./papers { file_of }
 import ./update_mail { mailed_headlines }
 import ./updates { headlines }
@@ -75,6 +75,25 @@ test "a client who gets a time in its last 12 hours isn't warned that it's open"
     expect tab.has_text(css("dialog"), "nobody can take it from you")
     admin.send(Server.desk.pencil_in(office.entry(9).time.id, file_of(admin, "bo").client.id))
     expect headlines(bo)[1..] == ["We've booked you for Thu Mar 4, 2027 at 9:00 AM"]
+  })
+}
+
+test "one who chooses such a time reads that nobody can take it, and that they keep it"
+    with test_tabs {
+  play(() => {
+    office = nadirs_march()
+    wait_until(wednesday, 21, minute: 1)
+    tab = office.bo.open_tab("/times")
+    tab.click("Choose Thu Mar 4, 2027 at 9:00 AM with nadir")
+    expect tab.is_visible(
+      "It's so soon that nobody can take it from you, even if papers are missing."
+    )
+    tab.click("Pencil in this time")
+    tab.click("Choose a time")
+    expect tab.has_text(
+      css("hgroup"),
+      "You have Thu Mar 4, 2027 at 9:00 AM, and keep it until you choose another.",
+    )
   })
 }
 

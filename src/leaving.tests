@@ -87,6 +87,32 @@ test "the book marks those times, free or held, and the desk can clear them away
   })
 }
 
+test "it says so once on each, and counts them apart, until they start" with test_tabs {
+  play(() => {
+    (office, left) = (nadirs_march(), "Accountant has left")
+    _ = office.nadir.send(Server.times.post(hour_at(10)))
+    office.book(office.ann, 4)
+    office.set_nadir_disabled(true)
+    tab = office.admin.open_tab("/book")
+    expect tab.texts(css(".tally dt"))[5..] == [left, "Free", "Withheld"]
+    expect tab.texts(css(".tally dd"))[5..] == ["1", "0", "1"]
+    expect tab.texts(css(".entry")).map(it => it.split_text(left).list().size - 1) == [1, 1]
+    tab.close()
+
+    wait_until(thursday, 10, minute: 1)
+    later = office.admin.open_tab("/book")
+    expect not later.screen().contains(left) and later.texts(css(".tally dt"))[5..] == ["Free"]
+    expect later.texts(css(".entry strong, .entry .muted")) == ["ann", "Not booked"]
+    later.click(css(".entry", showing: "ann"))
+    expect later.is_visible("Open their file") and not later.is_visible("Call off…")
+    expect not later.has_text(css("dialog"), "has left")
+    later.click("Close")
+    later.click(css(".entry", showing: "Not booked"))
+    expect later.is_visible("Nobody booked this time.")
+    expect not later.has_text(css("dialog"), "has left")
+  })
+}
+
 test "it doesn't mark a time that has started" {
   play(() => {
     office = shared_morning()
@@ -144,6 +170,7 @@ test "nor is one whose papers are in told that they're all set" with test_tabs {
     expect tab.is_visible("nadir is no longer available.")
       and tab.is_visible("You need a new time.")
     expect not tab.is_visible("Firm")
+    expect tab.texts(css(".hold-badge")) == ["Accountant unavailable"]
   })
 }
 

@@ -3,7 +3,7 @@ import test_tabs { css }
 import server/scenarios { becomes_true, wait }
 import ./account { joined }
 import ./main { play }
-import ./office { Office, hour_at, office_with, wait_until }
+import ./office { Office, hour_at, nadirs_march, office_with, wait_until }
 import ./papers { ticking }
 import ./people
 import ./request { Request }
@@ -68,6 +68,30 @@ test "a client sees that their request is waiting for their list, changes it and
     tab.click("Withdraw it")
     tab.click("Withdraw my request")
     expect request_of(bo) is none and tab.is_visible("Stand by")
+  })
+}
+
+test "Sunday ends the week, in a posting, a request and the book" {
+  play(() => {
+    office = nadirs_march()
+    Office { maxine, ann, bo, .. } = office
+    book = maxine.open_tab("/book")
+    book.click("Post times")
+    book.type("First day", "2027-03-06")
+    book.type("Last day", "2027-03-08")
+    for day in ["Tue", "Wed", "Thu", "Fri", "Sun"] { book.click(day) }
+    book.type("Until", "10:00")
+    book.click("Post 2 times")
+    expect book.is_visible("Posted 2 times.")
+    expect book.texts(css(".day > h2"))[4..] == ["Fri Mar 5", "Sun Mar 7"]
+
+    office.book(ann, 25)
+    stand_by(ann, request: Request { ..in_march(), weekdays: [:sun] })
+    wait(1m)
+    expect day_of(ann) == 7
+
+    stand_by(bo, request: Request { ..in_march(), weekdays: [:sun, :mon] })
+    expect bo.open_tab("/").texts(css(".standby dd"))[1] == "Mon, Sun"
   })
 }
 

@@ -5,6 +5,7 @@ import ../share/posting { Weekday }
 import ./account { joined, signed_in }
 import ./book { Entry }
 import ./main { play }
+import ./office { hour_at, nadirs_march, wait_until }
 import ./people { invited }
 import ./practice { open_practice }
 
@@ -54,6 +55,20 @@ test "an accountant posts a run of times, and sees them in the book" with test_t
     expect tab.texts(css(".entry time"))[..2] == ["9:00 AM", "9:45 AM"]
     tab.click("Post times")
     expect tab.value("Papers are due this many days before") == "4"
+  })
+}
+
+test "the form suggests the rest of the week's mornings, due as the last time posted was"
+    with test_tabs {
+  play(() => {
+    office = nadirs_march()
+    _ = office.maxine.send(Server.times.post(Posting { ..hour_at(9, day: 30), lead_days: 12 }))
+    wait_until(1, 10, minute: 1)
+    tab = office.nadir.open_tab("/book")
+    tab.click("Post times")
+    tab.click("Post 15 times")
+    expect tab.is_visible("Posted 12 times. Skipped 3 that had passed or overlapped your others.")
+    expect office.entry(11, day: 5).time.due.at == time.parse("2027-02-21T11:00:00Z")
   })
 }
 

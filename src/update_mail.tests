@@ -118,6 +118,30 @@ test "nor that their time is with someone from whom it has since passed" {
   })
 }
 
+test "a mail about a new time doesn't say that its accountant has left, if they're back by then" {
+  play(() => {
+    office = nadirs_march()
+    office.book(office.ann, 25)
+    set_peer("smtp", :down)
+    stand_by(office.ann)
+    wait(1m)
+    office.set_nadir_disabled(true)
+    wait(5m)
+    office.set_nadir_disabled(false)
+    since = checkpoint()
+    set_peer("smtp", :ok)
+    wait(30m)
+    expect mailed_headlines(since, "ann").sorted() == [
+      "Your appointment on Thu Mar 4, 2027 at 9:00 AM stands",
+      "Your new time is Thu Mar 4, 2027 at 9:00 AM",
+    ]
+
+    bodies = since.outgoing_calls("MAIL ann@").map(mail => mail.body).join(" ")
+    expect bodies.contains("It's with nadir, and replaces Thu Mar 25, 2027 at 9:00 AM.")
+    expect not bodies.contains("no longer available")
+  })
+}
+
 // ## Whatever happens while the relay is down
 
 type Step =
