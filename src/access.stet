@@ -71,7 +71,7 @@ pub fn State.papers_of(self, user: User, client_id: Str) -> List<Paper> {
   @saved_papers(client_id)
 }
 
-pub fn State.time_of(self, user: User, client_id: Str, now: Moment) -> Held? {
+pub fn State.client_time(self, user: User, client_id: Str, now: Moment) -> Held? {
   claim if succeeds {
     user.id == client_id or user.role >= Role.receptionist.rank()
   }

@@ -147,7 +147,7 @@ export mutation take_over(
 export mutation give_up(_user: User, edit db: State, edit tx: Tx, time_id: Text) {
   claim succeeds == (old db).may_choose(old tx, time_id)
   claim if succeeds {
-    db.time_to_come(tx.user_id, tx.now) is none and db.rebooks_only(old db, tx.user_id)
+    db.client_time_to_come(tx.user_id, tx.now) is none and db.rebooks_only(old db, tx.user_id)
   }
 
   db.give_up(tx, time_id)

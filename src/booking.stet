@@ -8,7 +8,7 @@ pub data Held { slot_id: Text, slot: Slot }
 fn State.held_by(self, client_id: Str, now: Moment) -> Held? {
   // The rules and the code both call this and `holder_of`, so only their own claims would notice a
   // mistake in them.
-  claim result == @time_to_come(client_id, now)
+  claim result == @client_time_to_come(client_id, now)
 
   slot_id = (try @bookings.get(client_id)).slot_id
   slot = try @slots.get(slot_id)

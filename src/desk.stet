@@ -13,7 +13,7 @@ export mutation pencil_in(
   claim succeeds
     == ((old db).is_client(client_id)
       and (old db).is_free(time_id, tx.now)
-      and (old db).time_to_come(client_id, tx.now) is none)
+      and (old db).client_time_to_come(client_id, tx.now) is none)
   claim if succeeds {
     db.holds(client_id, time_id) and db.rebooks_only(old db, client_id)
   }

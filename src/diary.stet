@@ -27,8 +27,10 @@ pub spec fn State.has_sound_times(self) -> Bool {
 pub proof fn new_book_is_sound() { claim State {}.has_sound_times() }
 
 // The ids of an accountant's times to come, earliest first.
-fn State.times_of(self, accountant_id: Str, now: Moment) -> List<Text> {
-  claim every id: Text { result.has(id) == @is_time_of(id, accountant_id, now) }
+fn State.accountant_times_to_come(self, accountant_id: Str, now: Moment) -> List<Text> {
+  claim every id: Text {
+    result.has(id) == @is_accountant_time_to_come(id, accountant_id, now)
+  }
 
   to_come = @slots.all_by(it => it.start).after(now).keys()
   to_come.filter(id => @slots.get(id)?.accountant_id == accountant_id)

@@ -71,7 +71,7 @@ pub proof fn same_book_offers_the_same(a: State, b: State, user: User, now: Mome
 
   prove every id: Text { a.may_take(user.id, id, now) == b.may_take(user.id, id, now) }
 
-  if times_to_come(a.slots, now) returns to_come {
+  if all_times_to_come(a.slots, now) returns to_come {
     prove to_come.filter_map(((id, slot)) => a.fair_offer(user.id, id, slot, now))
       == to_come.filter_map(((id, slot)) => b.fair_offer(user.id, id, slot, now))
   }

@@ -24,7 +24,7 @@ pub fn ListedTime.new(db: State, clock: OfficeClock, id: Str, slot: Slot) -> Lis
 pub data Appointment { time: ListedTime, hold: Hold, opens: When, closes: When }
 
 pub spec fn is_appointment_of(db: State, client_id: Str, now: Moment, shown: Appointment?) -> Bool {
-  held = db.time_to_come(client_id, now) else return shown is none
+  held = db.client_time_to_come(client_id, now) else return shown is none
   shown is some(appointment)
     and appointment.time.shows(held.slot_id, held.slot)
     and appointment.hold == db.hold_on(client_id, held.slot, now)
@@ -42,7 +42,7 @@ pub fn appointment_of(
 ) -> Appointment? {
   claim if succeeds { is_appointment_of(db, client_id, now, result) }
 
-  held = try db.time_of(user, client_id, now)
+  held = try db.client_time(user, client_id, now)
   standing = checklist.standing(db.papers_of(user, client_id))
   opening = db.opening_of(user, client_id, held.slot)
   Appointment {

@@ -4,7 +4,7 @@ part of state
 // A time that a client could have. If it's held, that's all that they learn of who holds it.
 pub data Offer { slot_id: Text, slot: Slot, is_held: Bool }
 
-// What the brief lets this client be offered of one time.
+// What this client should be offered of one time.
 spec fn State.fair_offer(self, user_id: Str, slot_id: Str, slot: Slot, now: Moment) -> Offer? {
   if @is_free(slot_id, now) { return Offer { slot_id, slot, is_held: false } }
   if @may_take(user_id, slot_id, now) { Offer { slot_id, slot, is_held: true } } else { none }
@@ -16,15 +16,15 @@ pub fn State.offers(self, user: User, now: Moment) -> List<Offer> { @offers_for(
 // Asking `plan_move` about each time would search the book over and over, so this picks out the
 // best spare ones once. The claims of both are about `may_take`, so the two agree.
 fn State.offers_for(self, user_id: Str, now: Moment) -> List<Offer> {
-  claim result
-    == times_to_come(@slots, now).filter_map(((id, slot)) => @fair_offer(user_id, id, slot, now))
+  claim result == all_times_to_come(@slots, now)
+    .filter_map(((id, slot)) => @fair_offer(user_id, id, slot, now))
   claim every id: Text {
     if @is_free(id, now) or @may_take(user_id, id, now) {
       any offer in result { offer.slot_id == id }
     }
   }
 
-  to_come = times_to_come(@slots, now)
+  to_come = all_times_to_come(@slots, now)
   spares = @best_spares(to_come, user_id)
   prove every (_, slot) in to_come {
     (any spare in spares { spare.could_replace(slot) }) == @has_room_for(slot, user_id)
@@ -89,7 +89,7 @@ spec fn Slot.is_as_good_as(self, other: Slot) -> Bool {
 }
 
 // This takes only the table, so that a proof can see that nothing else decides the order of ties.
-fn times_to_come(
+fn all_times_to_come(
   slots: store.Table<Text, Slot, store.InMemory, SlotIndexes>,
   now: Moment,
 ) -> List<(Text, Slot)> {

@@ -117,7 +117,7 @@ export mutation set_role(staff: Staff, edit db: State, edit tx: Tx, id: Text, ro
 
 // Inviting someone again can change their role too, and the desk may have booked them by then.
 fn record_role(edit db: State, edit tx: Tx, staff: Staff, id: Str, role: Role) {
-  if role is not :client and db.time_of(User.of_staff(staff), id, tx.now) is not none {
+  if role is not :client and db.client_time(User.of_staff(staff), id, tx.now) is not none {
     fail calls.invalid("They have an appointment as a client. Call that off first.")
   }
 

@@ -76,7 +76,7 @@ fn State.vacancies(self, now: Moment) -> List<Vacancy> {
   claim @lists_vacancies(result, now)
 
   clock = OfficeClock(@practice)
-  later = times_to_come(@slots, now + least_notice)
+  later = all_times_to_come(@slots, now + least_notice)
   free = later.filter(((id, _)) => @holder_of(id) is none)
 
   // None of these is held, so it doesn't matter who the taker is.
@@ -155,7 +155,7 @@ fn State.serve(edit self, edit tx: Tx, slot_id: Str) {
   }
 
   (client_id, had) = (copy tx.user_id, @held_by(tx.user_id, tx.now))
-  @get_time(edit tx, slot_id, had?.slot_id)
+  @book_or_displace(edit tx, slot_id, had?.slot_id)
   @standbys.remove(client_id)
   starts = @slot_to_come(slot_id, tx.now).starts_at
   @tell(edit tx, client_id, :served(slot_id, starts, @accountant_at(slot_id), had?.slot.starts_at))
@@ -165,7 +165,7 @@ fn State.serve(edit self, edit tx: Tx, slot_id: Str) {
 fn serve_next(edit db: State, edit tx: Tx, operator: saved_state.Operator) -> Bool {
   // It's that client's turn for that time, their request ends, and they're told.
   claim if succeeds and result {
-    db.time_to_come(tx.user_id, tx.now) is some(given)
+    db.client_time_to_come(tx.user_id, tx.now) is some(given)
       and (old db).is_turn(tx.user_id, given.slot_id, tx.now)
       and db.standbys.row(tx.user_id) is none
       and any id: Text {

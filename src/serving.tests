@@ -1,4 +1,4 @@
-// Whole lines served to the end, against a plain model that's written from the ticket's words.
+// Whole lines served to the end, against a plain model that's written from the rules in NOTES.md.
 import ../share/posting { Weekday }
 import ./standby { clock_time }
 
@@ -184,7 +184,7 @@ fn expect_as_modeled(scene: Scene) {
   }
 }
 
-test "the line is served just as the ticket says" (
+test "the line is served just as the model says" (
   drawn: Scene,
   all_settled: List<(Time?, Wish, u8)>,
 ) {

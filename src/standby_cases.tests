@@ -1,5 +1,5 @@
-// The cases from the ticket on standing by. Times are Maxine's, start at 9:00, last an hour and
-// have papers due five days before, unless a case says otherwise.
+// Who standby gives which time, and when. Times are Maxine's, start at 9:00, last an hour and have
+// papers due five days before, unless a test says otherwise.
 import tasks
 import server/scenarios { set_disk_fault, set_peer, TestClient, checkpoint, kill, start, wait }
 import ../share/posting { Posting }

@@ -110,7 +110,7 @@ pub fn State.remove_client(edit self, id: Str) {
 pub fn State.record_if_accountant(edit self, edit tx: Tx, id: Str) {
   is_there = is_working_accountant(tx.members.get(id))
   if is_there == @accountants.has(id) { return }
-  to_come = @times_of(id, tx.now)
+  to_come = @accountant_times_to_come(id, tx.now)
   if is_there {
     @accountants.put(id, ())
     @tell_holders(edit tx, to_come, :is_back)

@@ -96,13 +96,13 @@ fn State.plan_move(self, taker_id: Str, holder_id: Str, slot: Slot, now: Moment)
 
 pub fn State.take_over(edit self, edit tx: Tx, slot_id: Str, instead_of: Str?, promise: Promise) {
   @check_promise(tx.user_id, slot_id, promise)
-  @get_time(edit tx, slot_id, instead_of)
+  @book_or_displace(edit tx, slot_id, instead_of)
   @end_request_if_left(tx.user_id, slot_id, instead_of)
   @mark_all_seen(tx.user_id)
 }
 
-// By hand, or by standby. If the time is free, the taker simply gets it.
-fn State.get_time(edit self, edit tx: Tx, slot_id: Str, instead_of: Str?) {
+// Gives the caller this time, by hand or by standby. If another client holds it, they're moved.
+fn State.book_or_displace(edit self, edit tx: Tx, slot_id: Str, instead_of: Str?) {
   claim if succeeds { @bookings.row(tx.user_id)?.slot_id == slot_id }
 
   // The taker has no grace, unless the time was theirs already.

@@ -11,7 +11,7 @@ pub fn State.take_on(edit self, edit tx: Tx, leaver_id: Str) -> TakenOn {
     fail calls.invalid("They're still here, or have come back, so their times stay theirs.")
   }
 
-  to_come = @times_of(leaver_id, tx.now)
+  to_come = @accountant_times_to_come(leaver_id, tx.now)
   if to_come.is_empty() { fail calls.invalid("They have no times to come.") }
   passed = @pass_times(to_come, tx.user_id)
   if passed.is_empty() {

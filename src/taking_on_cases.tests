@@ -1,4 +1,4 @@
-// The cases from the ticket on taking on a colleague's times. The last is in leaving.tests.
+// Taking on the times of a colleague who has left.
 import server/scenarios { TestClient, checkpoint, wait }
 import ./appointment { hold_of, own_time }
 import ./main { play }

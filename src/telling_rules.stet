@@ -42,7 +42,7 @@ fn tells_of_passing(before: State, after: State) -> Bool {
 
 fn tells_of_leaving(before: State, after: State, tx: Tx) -> Bool {
   after.accountants.all_changes(before.accountants, (id, was_there, is_there) => {
-    was_there == is_there or after.times_of(id, tx.now).all(slot_id => {
+    was_there == is_there or after.accountant_times_to_come(id, tx.now).all(slot_id => {
       client_id = after.holder_of(slot_id) else return true
       starts = (after.slots.get(slot_id) else return true).starts_at
       event: Event = if is_there is none {
@@ -171,7 +171,8 @@ fn warns_at_once(before: State, after: State, tx: Tx) -> Bool {
   warns_of_return = after.accountants.all_changes(before.accountants, (id, was_there, is_there) => {
     was_there is not none
       or is_there is none
-      or after.times_of(id, tx.now).all(it => warns_holder(before, after, it, tx.now))
+      or after.accountant_times_to_come(id, tx.now)
+        .all(it => warns_holder(before, after, it, tx.now))
   })
 
   warns_of_passing =

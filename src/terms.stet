@@ -1,5 +1,5 @@
-// The brief's terms, for claims. None of this is built, and it calls none of the code that it's
-// used to check, so a slip there can't change what a claim means.
+// The rules in NOTES.md, as terms for claims. None of this is built, and it calls none of the code
+// that it's used to check, so a slip there can't change what a claim means.
 part of state
 
 pub spec fn State.list_of(self, client_id: Str) -> [Paper] {
@@ -28,7 +28,7 @@ pub spec fn State.is_free_for(self, slot_id: Str, taker_id: Str) -> Bool {
   every id: Text { id == taker_id or not @holds(id, slot_id) }
 }
 
-pub spec fn State.time_to_come(self, client_id: Str, now: Moment) -> Held? {
+pub spec fn State.client_time_to_come(self, client_id: Str, now: Moment) -> Held? {
   slot_id = (try @bookings.row(client_id)).slot_id
   slot = try @slots.row(slot_id)
   if now < slot.starts_at { Held { slot_id, slot } } else { none }
@@ -89,7 +89,7 @@ pub spec fn State.has_room_for(self, lost: Slot, taker_id: Str) -> Bool {
   any id: Text { @is_room_for(id, lost, taker_id) }
 }
 
-// The brief's rule for taking another client's time.
+// When a client may take another's time.
 pub spec fn State.may_take(self, taker_id: Str, slot_id: Str, now: Moment) -> Bool {
   @slots.row(slot_id) is some(slot)
     and @is_bookable(slot_id, now)
@@ -104,7 +104,7 @@ pub spec fn State.is_client(self, id: Str) -> Bool { @clients.row(id) is not non
 pub spec fn State.may_choose(self, tx: Tx, shown_id: Str?) -> Bool {
   @is_client(tx.user_id)
     and tx.role < Role.receptionist.rank()
-    and @time_to_come(tx.user_id, tx.now)?.slot_id == shown_id
+    and @client_time_to_come(tx.user_id, tx.now)?.slot_id == shown_id
 }
 
 // The time is with the accountant who was promised, and would be as firm for this client.
@@ -144,7 +144,12 @@ pub spec fn State.has_told(self, earlier: State, client_id: Str, event: Event) -
 
 // ## Taking on
 
-pub spec fn State.is_time_of(self, slot_id: Str, accountant_id: Str, now: Moment) -> Bool {
+pub spec fn State.is_accountant_time_to_come(
+  self,
+  slot_id: Str,
+  accountant_id: Str,
+  now: Moment,
+) -> Bool {
   @slots.row(slot_id) is some(slot) and slot.accountant_id == accountant_id and now < slot.starts_at
 }
 
@@ -157,11 +162,11 @@ pub spec fn State.fits_diary(self, slot_id: Str, accountant_id: Str) -> Bool {
   }
 }
 
-// The ticket's rule for which times pass, apart from any that would overlap.
+// Which of a leaver's times pass to a colleague who takes them on.
 pub spec fn State.may_pass(self, slot_id: Str, leaver_id: Str, taker_id: Str, now: Moment) -> Bool {
   @accountants.row(leaver_id) is none
     and @accountants.row(taker_id) is not none
-    and @is_time_of(slot_id, leaver_id, now)
+    and @is_accountant_time_to_come(slot_id, leaver_id, now)
     and @fits_diary(slot_id, taker_id)
 }
 
@@ -208,13 +213,13 @@ pub spec fn Slot.improves_on(self, own: Slot) -> Bool {
   @starts_at < own.starts_at and @ends_at - @starts_at >= own.ends_at - own.starts_at
 }
 
-// The ticket's rule for which times suit.
+// Which times standby may give this client.
 pub spec fn State.suits(self, client_id: Str, request: Request, slot_id: Str, now: Moment) -> Bool {
   @slots.row(slot_id) is some(slot)
     and is_within(request, slot.accountant_id, @on_clock(slot.starts_at))
     and now + 24h < slot.starts_at
     and (@is_free(slot_id, now) or @may_take(client_id, slot_id, now))
-    and (@time_to_come(client_id, now) is not some(own) or slot.improves_on(own.slot))
+    and (@client_time_to_come(client_id, now) is not some(own) or slot.improves_on(own.slot))
 }
 
 pub spec fn State.could_serve(self, client_id: Str, slot_id: Str, now: Moment) -> Bool {
@@ -240,7 +245,7 @@ pub spec fn State.is_preferred(self, slot_id: Str, other_id: Str) -> Bool {
   }
 }
 
-// The ticket's rule for who gets which time next.
+// Who gets which time next.
 pub spec fn State.is_turn(self, client_id: Str, slot_id: Str, now: Moment) -> Bool {
   @could_serve(client_id, slot_id, now)
     and every id: Text {
