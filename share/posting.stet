@@ -6,6 +6,10 @@ import time
 pub const max_minutes = 480
 
 pub type Weekday = mon | tue | wed | thu | fri | sat | sun
+
+// A date's `weekday()` and the locale's names count from Monday as 1, but cases count from 0.
+pub fn Weekday.number(self) -> Int { Int(self) + 1 }
+
 pub type Minutes = Int where 10 <= it <= max_minutes, "Choose from 10 to 480 minutes."
 pub type LeadDays = Int where 1 <= it <= 60, "Choose from 1 to 60 days."
 
@@ -24,7 +28,7 @@ pub const max_days = 366
 // It's empty if the dates are the wrong way round, or more than `max_days` apart.
 pub fn Posting.days(self) -> List<time.Date> {
   if not 0 <= time.days_between(@first_day, @last_day) <= max_days { return [] }
-  @first_day.through(@last_day).filter(day => @weekdays.any(it => Int(it) + 1 == day.weekday()))
+  @first_day.through(@last_day).filter(day => @weekdays.any(it => it.number() == day.weekday()))
 }
 
 // When each of a day's times starts. They follow one another, and the last ends by `until`.

@@ -37,5 +37,5 @@ pub fn Request.fits(self, accountant_id: Str, starts: When) -> Bool {
   @first_day <= starts.date <= @last_day
     and @earliest <= starts.time <= @latest
     and (@accountant_id is not some(id) or id == accountant_id)
-    and @weekdays.any(day => Int(day) + 1 == starts.date.weekday())
+    and @weekdays.any(day => day.number() == starts.date.weekday())
 }

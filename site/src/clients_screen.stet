@@ -6,7 +6,7 @@ import ../../src/clients { Client }
 import ./dates
 import ./holds { HoldBadge, hold_label }
 import ./invite { InviteButton }
-import ./progress { ProgressBar }
+import ./progress { ProgressBar, missing_count }
 import ./shell { Shell }
 
 // What the table sorts, searches and filters by. `due` is none if nothing is waited for.
@@ -27,7 +27,7 @@ fn Row.new(client: Client) -> Row {
     id: client.id,
     name: client.name,
     email: client.email,
-    missing: client.progress.asked - client.progress.received,
+    missing: missing_count(client.progress),
     status: client.appointment?.hold.name else "unbooked",
     starts: client.appointment?.time.starts.at,
     due: if client.standing is :complete { none } else { client.appointment?.time.due.at },

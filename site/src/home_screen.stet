@@ -7,7 +7,7 @@ import ../../src/appointment { Overview }
 import ../../src/office_clock { When }
 import ./appointment_card { AppointmentCard }
 import ./dates
-import ./progress { ProgressBar }
+import ./progress { ProgressBar, missing_count }
 import ./shell { Shell }
 import ./standby_card { StandbyCard }
 import ./update_list { UnseenChange, UpdateList }
@@ -50,7 +50,7 @@ view HomeScreen() at "/" in Shell {
 
 fn next_step(overview: Overview) -> Text {
   if overview.appointment?.hold == :withheld { return "You need a new time." }
-  missing = (overview.progress.asked - overview.progress.received).with_noun("paper", "papers")
+  missing = missing_count(overview.progress).with_noun("paper", "papers")
   match (overview.appointment is not none, overview.standing) {
     (false, :complete) => "Your papers are all in, so any time that you choose is firm at once."
     (false, _) => "Start by penciling in a time."

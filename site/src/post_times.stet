@@ -1,14 +1,14 @@
 // The dialog in which an accountant posts a run of times.
 import editing { Draft }
-import locale
 import router
 import time
 import widgets/dialog
 import widgets/toasts
-import ../../share/posting { Posting, Weekday }
+import ../../share/posting { Posting }
 import ../../src/book { Week }
 import ../../src/times
 import ./layout { Field }
+import ./weekdays { WeekdayBoxes }
 
 pub view PostTimes(week: Week, on.close) {
   var draft = Draft<Posting>.blank().preset((edit new) => new.set(suggestion(week)))
@@ -30,15 +30,7 @@ pub view PostTimes(week: Week, on.close) {
         <Field label="First day" type="date" value={edit @draft.first_day} required/>
         <Field label="Last day" type="date" value={edit @draft.last_day} required/>
       </div>
-      <fieldset class="weekdays">
-        <legend>"On"</legend>
-        for day in Weekday.all {
-          <label>
-            <input type="checkbox" value={day} checked={edit @draft.weekdays}/>
-            {locale.weekday_name(Int(day) + 1, short: true)}
-          </label>
-        }
-      </fieldset>
+      <WeekdayBoxes chosen={edit @draft.weekdays}/>
       <div class="field-row">
         <Field label="From" type="time" value={edit @draft.from} required/>
         <Field label="Until" type="time" value={edit @draft.until} required/>

@@ -1,6 +1,8 @@
 // How many of a client's papers are in.
 import ../../src/checklist { Progress }
 
+pub fn missing_count(progress: Progress) -> Int { progress.asked - progress.received }
+
 pub fn progress_text(progress: Progress) -> Text {
   if progress.asked == 0 { "No list yet" } else { "{progress.received} of {progress.asked} in" }
 }

@@ -3,6 +3,7 @@ import locale
 import ../../share/posting { Weekday }
 import ../../src/request { Request }
 import ../../src/standby { ListedRequest }
+import ./weekdays
 
 pub const ending_warning = "This ends your request to stand by."
 
@@ -17,7 +18,7 @@ pub fn dates(request: Request) -> Text {
 
 pub fn days(request: Request) -> Text {
   if request.weekdays.size == Weekday.all.size { return "Any day" }
-  request.weekdays.map(day => locale.weekday_name(Int(day) + 1, short: true)).join(", ")
+  request.weekdays.map(day => weekdays.short_name(day)).join(", ")
 }
 
 pub fn starts(request: Request) -> Text {

@@ -1,6 +1,5 @@
 // Where a client asks to stand by, or changes their request.
 import editing { Draft }
-import locale
 import router
 import time
 import ../../share/posting { Weekday }
@@ -11,6 +10,7 @@ import ./dates
 import ./layout { Field }
 import ./request_words
 import ./shell { Shell }
+import ./weekdays { WeekdayBoxes }
 
 view StandByScreen() at "/stand-by" in Shell {
   live overview = await Server.appointment.mine()
@@ -37,15 +37,7 @@ view StandByScreen() at "/stand-by" in Shell {
       <Field label="First date" type="date" value={edit @draft.first_day} required/>
       <Field label="Last date" type="date" value={edit @draft.last_day} required/>
     </div>
-    <fieldset class="weekdays">
-      <legend>"On"</legend>
-      for day in Weekday.all {
-        <label>
-          <input type="checkbox" value={day} checked={edit @draft.weekdays}/>
-          {locale.weekday_name(Int(day) + 1, short: true)}
-        </label>
-      }
-    </fieldset>
+    <WeekdayBoxes chosen={edit @draft.weekdays}/>
     <div class="field-row">
       <Field label="Earliest start" type="time" value={edit @draft.earliest} required/>
       <Field label="Latest start" type="time" value={edit @draft.latest} required/>
