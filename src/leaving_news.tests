@@ -192,6 +192,8 @@ test "a held-up mail about a new time doesn't pass over its accountant having le
     wait(30m)
     mails = since.outgoing_calls(if way == "a move" { "MAIL bo@" } else { "MAIL ann@" })
     expect mails.size == 2 and mails.all(it => it.body.contains("is no longer available"))
+    added = ". However, its accountant is no longer available, so please choose another time.\n"
+    expect mails.count(it => it.body.contains(added)) == 1
   })
 }
 

@@ -10,8 +10,8 @@ import ./office_clock { OfficeClock }
 import ./state { database, Event }
 import ./wording
 
-// `accountant_id` is whom their time was with, since a name can change. An earlier build's letters
-// have none, and go by the name.
+// An update that's waiting to be mailed. `accountant_id` is whom the client's time was with when it
+// was queued. held_up_mail.stet decides what it says by the time that it's sent.
 pub data Letter { client_id: Text, event: Event, accountant_id: Text? }
 
 pub Letter is Json { is_saved = true }
@@ -41,16 +41,12 @@ pub fn send_letters() {
 fn send(mailer: Mailer, site_url: Href, letter: Letter) {
   member = database.members().get(letter.client_id) else return
   if member.disabled { return }
-  event = database.state().event_to_mail(letter, Clock.now()) else return
+  mailing = database.state().mailing_for(letter, Clock.now()) else return
   address = smtp.Address.parse_international(member.name)
     else fail jobs.give_up(error.other("a client's address can't be mailed"))
 
   practice = copy database.state().practice
-  var message = wording.message(event, OfficeClock(practice))
-  if database.state().gives_withheld_time(letter, Clock.now()) {
-    message.detail += " {wording.has_left_since}"
-  }
-
+  message = wording.mail_message(mailing, OfficeClock(practice))
   email = smtp.Mail {
     sender: smtp.Mailbox { name: practice?.name else "", address: mailer.sender },
     to: [smtp.Mailbox { name: "", address }],

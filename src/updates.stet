@@ -14,18 +14,9 @@ pub fn updates_of(db: State, clock: OfficeClock, user: User, client_id: Str) -> 
     id: told.id,
     at: clock.when(told.at),
     message: wording.message(told.event, clock),
-    needs_notice: changes_their_time(told.event) and not told.is_seen,
-    keeps_time: is_about_their_accountant(told.event),
+    needs_notice: told.event.topic() is not :papers and not told.is_seen,
+    keeps_time: told.event.topic() is :accountant,
   })
-}
-
-fn changes_their_time(event: Event) -> Bool {
-  event is :moved(_, _) | :booked(_) | :called_off(_) | :served(_, _, _, _)
-    or is_about_their_accountant(event)
-}
-
-fn is_about_their_accountant(event: Event) -> Bool {
-  event is :taken_on(_, _, _) | :accountant_left(_, _) | :accountant_back(_, _, _)
 }
 
 export mutation mark_seen(_user: User, edit db: State, edit tx: Tx, update_id: Text) {

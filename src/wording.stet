@@ -1,11 +1,17 @@
 // The words in which a client is told of each event.
 import ./office_clock { OfficeClock }
-import ./state { Event }
+import ./state { Event, Mailing }
 
 pub data Message { headline: Text, detail: Text }
 
-pub const has_left_since =
-  "However, its accountant is no longer available, so please choose another time."
+pub fn mail_message(mailing: Mailing, clock: OfficeClock) -> Message {
+  var mailed = message(mailing.event, clock)
+  if mailing.adds_accountant_left {
+    mailed.detail += " However, its accountant is no longer available, so please choose another time."
+  }
+
+  mailed
+}
 
 pub fn message(event: Event, clock: OfficeClock) -> Message {
   match event {
