@@ -14,7 +14,8 @@ spec fn State.fair_offer(self, user_id: Str, slot_id: Str, slot: Slot, now: Mome
 pub fn State.offers(self, user: User, now: Moment) -> List<Offer> { @offers_for(user.id, now) }
 
 // Asking `plan_move` about each time would search the book over and over, so this picks out the
-// best spare ones once. The claims of both are about `may_take`, so the two agree.
+// best free ones once, and adds the user's own, which they'd be leaving. The claims of both are
+// about `may_take`, so the two agree.
 fn State.offers_for(self, user_id: Str, now: Moment) -> List<Offer> {
   claim result == all_times_to_come(@slots, now)
     .filter_map(((id, slot)) => @fair_offer(user_id, id, slot, now))
@@ -25,7 +26,11 @@ fn State.offers_for(self, user_id: Str, now: Moment) -> List<Offer> {
   }
 
   to_come = all_times_to_come(@slots, now)
-  spares = @best_spares(to_come, user_id)
+  var spares = @best_free_times(to_come)
+  if @held_by(user_id, now) is some(own) and @is_spare_after_taking(own.slot_id, user_id) {
+    spares.push(own.slot)
+  }
+
   prove every (_, slot) in to_come {
     (any spare in spares { spare.could_replace(slot) }) == @has_room_for(slot, user_id)
   }
@@ -40,52 +45,11 @@ fn State.offers_for(self, user_id: Str, now: Moment) -> List<Offer> {
       }
     }
 
-    can_move_holder =
-      is_ready and spares.any(it => it.starts_at > slot.starts_at and it.length() >= slot.length())
+    can_move_holder = is_ready and spares.any(it => it.would_do_for(slot))
     if @offer_of(slot_id, slot, now, can_move_holder) is some(offer) { offers.push(offer) }
   }
 
   offers
-}
-
-// The last spare time of each length, unless a longer one comes later still. If any time would do
-// for a displaced client, one of these few does.
-fn State.best_spares(self, to_come: [(Text, Slot)], taker_id: Str) -> List<Slot> {
-  claim every spare in result {
-    any (id, slot) in to_come { slot == spare and @is_spare(id, taker_id) }
-  }
-
-  claim every (id, slot) in to_come {
-    if @is_spare(id, taker_id) {
-      any spare in result { spare.is_as_good_as(slot) }
-    }
-  }
-
-  proved require every j in 0..to_come.size {
-    every i in 0..j { to_come[i].1.starts_at <= to_come[j].1.starts_at }
-  }
-
-  var best = List<Slot>()
-  for at, (slot_id, slot) in reverse to_come {
-    invariant every spare in best {
-      any i in at..to_come.size { to_come[i].1 == spare and @is_spare(to_come[i].0, taker_id) }
-    }
-
-    invariant every i in at..to_come.size {
-      if @is_spare(to_come[i].0, taker_id) {
-        any spare in best { spare.is_as_good_as(to_come[i].1) }
-      }
-    }
-
-    is_longest = best.all(it => it.length() < slot.length())
-    if is_longest and @is_spare_after_taking(slot_id, taker_id) { best.push(slot) }
-  }
-
-  best
-}
-
-spec fn Slot.is_as_good_as(self, other: Slot) -> Bool {
-  @starts_at >= other.starts_at and @ends_at - @starts_at >= other.ends_at - other.starts_at
 }
 
 // This takes only the table, so that a proof can see that nothing else decides the order of ties.

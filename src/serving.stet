@@ -49,10 +49,7 @@ spec fn State.is_vacant(self, slot_id: Str, now: Moment) -> Bool {
 
 spec fn State.has_free_room_for(self, lost: Slot) -> Bool {
   any id: Text {
-    @slots.row(id) is some(slot)
-      and slot.could_replace(lost)
-      and @has_accountant(slot)
-      and not @is_held(id)
+    @slots.row(id) is some(slot) and slot.could_replace(lost) and @is_unclaimed(id, slot)
   }
 }
 
@@ -77,12 +74,9 @@ fn State.vacancies(self, now: Moment) -> List<Vacancy> {
 
   clock = OfficeClock(@practice)
   later = all_times_to_come(@slots, now + least_notice)
-  free = later.filter(((id, _)) => @holder_of(id) is none)
-
-  // None of these is held, so it doesn't matter who the taker is.
-  spares = @best_spares(free, "")
+  best_free = @best_free_times(later)
   prove every (_, slot) in later {
-    (any spare in spares { spare.could_replace(slot) }) == @has_free_room_for(slot)
+    (any free in best_free { free.could_replace(slot) }) == @has_free_room_for(slot)
   }
 
   var vacancies = List<Vacancy>()
@@ -94,9 +88,12 @@ fn State.vacancies(self, now: Moment) -> List<Vacancy> {
       }
     }
 
-    // Whether its holder has a time to go to is left until the taker is known.
-    is_held = (@offer_of(slot_id, slot, now, true) else continue).is_held
-    has_room = spares.any(it => it.starts_at > slot.starts_at and it.length() >= slot.length())
+    if @is_withheld(slot) { continue }
+    holder_id = @holder_of(slot_id)
+    if holder_id is some(id) and @hold_of(id, slot, now) is not :open { continue }
+
+    // With no room, it's still a vacancy, since its client might move to the taker's own time.
+    (is_held, has_room) = (holder_id is not none, best_free.any(it => it.would_do_for(slot)))
     vacancies.push(Vacancy { slot_id, slot, starts: clock.when(slot.starts_at), is_held, has_room })
   }
 
@@ -137,12 +134,14 @@ fn State.best_time(
 
 // `own` is the client's time. If that's spare, someone whom they displace could be moved to it.
 fn Vacancy.suits(self, request: Request, own: Slot?, is_own_spare: Bool) -> Bool {
-  if own is some(slot) and (@slot.starts_at >= slot.starts_at or @slot.length() < slot.length()) {
-    return false
-  }
-
-  can_swap = is_own_spare and own is some(slot) and slot.length() >= @slot.length()
+  if own is some(slot) and not @slot.is_better_than(slot) { return false }
+  can_swap = is_own_spare and own is some(slot) and slot.would_do_for(@slot)
   (not @is_held or @has_room or can_swap) and request.fits(@slot.accountant_id, @starts)
+}
+
+// Standby only brings a client's time forward, and never shortens it.
+fn Slot.is_better_than(self, own: Slot) -> Bool {
+  @starts_at < own.starts_at and @length() >= own.length()
 }
 
 // The change is made for the client, so every rule on taking a time by hand applies to it.

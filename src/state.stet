@@ -5,6 +5,7 @@ part booking
 part diary
 part held_up_mail
 part knowing
+part making_room
 part marking_seen
 part offering
 part reminding

@@ -26,47 +26,6 @@ fn State.hold_of(self, client_id: Str, slot: Slot, now: Moment) -> Hold {
   checklist.hold(@standing_of(client_id), @opening_for(client_id, slot), @is_withheld(slot), now)
 }
 
-fn State.is_spare_after_taking(self, slot_id: Str, taker_id: Str) -> Bool {
-  claim result == @is_spare(slot_id, taker_id)
-
-  slot = @slots.get(slot_id) else return false
-  not @is_withheld(slot) and (@holder_of(slot_id) is not some(holder_id) or holder_id == taker_id)
-}
-
-fn State.next_free(self, lost: Slot, taker_id: Str) -> Text? {
-  claim if result is some(id) { @is_room_for(id, lost, taker_id) }
-
-  // No time that would do is passed over.
-  claim every id: Text {
-    if @slots.row(id) is some(other) and @is_room_for(id, lost, taker_id) {
-      result is some(found)
-        and @slots.row(found) is some(next)
-        and next.starts_at <= other.starts_at
-    }
-  }
-
-  later = @slots.all_by(it => it.start).after(lost.starts_at).keys()
-  prove every id: Text {
-    if @slots.row(id) is some(slot) and slot.starts_at > lost.starts_at { later.has(id) }
-  }
-
-  position = try later.find_where(id => {
-    @is_spare_after_taking(id, taker_id)
-      and @slots.get(id) is some(slot)
-      and slot.length() >= lost.length()
-  })
-
-  prove every i in 0..later.size {
-    if @is_room_for(later[i], lost, taker_id) {
-      @slots.row(later[position]) is some(next)
-        and @slots.row(later[i]) is some(other)
-        and next.starts_at <= other.starts_at
-    }
-  }
-
-  later[position]
-}
-
 // Says who would move where if `taker_id` took this time from its holder, or fails with the reason
 // that they can't. No reason names the holder.
 fn State.plan_move(self, taker_id: Str, holder_id: Str, slot: Slot, now: Moment) -> Move {
