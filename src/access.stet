@@ -80,13 +80,13 @@ pub fn State.client_time(self, user: User, client_id: Str, now: Moment) -> Held?
   @held_by(client_id, now)
 }
 
-pub fn State.opening_of(self, user: User, client_id: Str, slot: Slot) -> Opening {
+pub fn State.holding_of(self, user: User, client_id: Str, slot: Slot, now: Moment) -> Holding {
   claim if succeeds {
     user.id == client_id or user.role >= Role.receptionist.rank()
   }
 
   check_may_see(user, client_id)
-  @opening_for(client_id, slot)
+  @holding_for(client_id, slot, now)
 }
 
 // When the user's latest appointment started, if it has.

@@ -136,7 +136,7 @@ export mutation take_over(
           and id != tx.user_id
           and (old db).holds(id, time_id)
           and listed_time.is_appointment_of(old db, id, tx.now, shown) {
-        shown.hold is :open and shown.opens.at <= tx.now < shown.closes.at
+        shown.status.hold is :open and shown.status.opens.at <= tx.now < shown.status.closes.at
       }
     }
   }

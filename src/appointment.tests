@@ -48,7 +48,7 @@ pub fn own_time(client: TestClient) -> ListedTime? {
 pub fn hour_of(client: TestClient) -> Int? { own_time(client).map(it => Int(it.starts.time.hour)) }
 
 pub fn hold_of(client: TestClient) -> Hold? {
-  client.send(Server.appointment.mine()).appointment?.hold
+  client.send(Server.appointment.mine()).appointment?.status.hold
 }
 
 // This doesn't ask for the time to be firm.

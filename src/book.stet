@@ -3,12 +3,12 @@ import calls
 import time
 import server/backend { Now, Staff, User }
 import ../share/posting { LeadDays }
-import ./checklist { Hold, Progress }
-import ./listed_time { ListedTime }
-import ./office_clock { OfficeClock, When }
+import ./checklist { Progress }
+import ./listed_time { HoldStatus, ListedTime }
+import ./office_clock { OfficeClock }
 import ./state { Slot, State }
 
-pub data Holder { id: Text, name: Text, hold: Hold, opens: When, closes: When, progress: Progress }
+pub data Holder { id: Text, name: Text, status: HoldStatus, progress: Progress }
 
 // `is_withheld` marks a time to come whose accountant has left.
 pub data Entry {
@@ -60,23 +60,17 @@ fn holder(
   // Staff see who holds the time, and the same hold and moments that they do.
   claim every id: Text {
     if succeeds and db.holds(id, slot_id) {
-      result?.id == id
-        and result?.hold == db.hold_on(id, slot, now)
-        and result?.opens.at == db.opens_at(id, slot)
-        and result?.closes.at == slot.starts_at - 12h
+      result is some(shown) and shown.id == id and shown.status.shows(db, id, slot, now)
     }
   }
 
   id = try db.client_at(staff, slot_id)
-  papers = db.papers_of(User.of_staff(staff), id)
-  opening = db.opening_of(User.of_staff(staff), id, slot)
+  user = User.of_staff(staff)
   Holder {
     id,
     name: db.name_of(staff, id),
-    hold: checklist.hold(checklist.standing(papers), opening, db.is_withheld(slot), now),
-    opens: clock.when(opening.from),
-    closes: clock.when(opening.until),
-    progress: checklist.progress(papers),
+    status: HoldStatus(db.holding_of(user, id, slot, now), clock),
+    progress: checklist.progress(db.papers_of(user, id)),
   }
 }
 

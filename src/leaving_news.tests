@@ -257,7 +257,7 @@ test "a client is told just when their accountant changes, and isn't mailed what
       }
 
       expect headlines(ann)[told..] == news
-      expect booked.hold == if is_there { Hold.firm } else { Hold.withheld }
+      expect booked.status.hold == if is_there { Hold.firm } else { Hold.withheld }
       latest = news.first() else latest
     }
 

@@ -2,7 +2,7 @@
 import server/backend { User }
 import ./checklist { Hold }
 import ./office_clock { OfficeClock, When }
-import ./state { Slot, State }
+import ./state { Holding, Slot, State }
 
 pub data ListedTime { key id: Text, starts: When, due: When, minutes: Int, accountant: Text }
 
@@ -20,16 +20,31 @@ pub fn ListedTime.new(db: State, clock: OfficeClock, id: Str, slot: Slot) -> Lis
   }
 }
 
-// `opens` allows for any grace. It and `closes` only matter while the hold is penciled or open.
-pub data Appointment { time: ListedTime, hold: Hold, opens: When, closes: When }
+// How surely a client has a time, as both they and the staff are shown it. `opens` allows for any
+// grace. It and `closes` only matter while the hold is penciled or open.
+pub data HoldStatus { hold: Hold, opens: When, closes: When }
+
+pub spec fn HoldStatus.shows(self, db: State, client_id: Str, slot: Slot, now: Moment) -> Bool {
+  @hold == db.hold_on(client_id, slot, now)
+    and @opens.at == db.opens_at(client_id, slot)
+    and @closes.at == slot.starts_at - 12h
+}
+
+pub fn HoldStatus.new(holding: Holding, clock: OfficeClock) -> HoldStatus {
+  HoldStatus {
+    hold: holding.hold,
+    opens: clock.when(holding.opening.from),
+    closes: clock.when(holding.opening.until),
+  }
+}
+
+pub data Appointment { time: ListedTime, status: HoldStatus }
 
 pub spec fn is_appointment_of(db: State, client_id: Str, now: Moment, shown: Appointment?) -> Bool {
   held = db.client_time_to_come(client_id, now) else return shown is none
   shown is some(appointment)
     and appointment.time.shows(held.slot_id, held.slot)
-    and appointment.hold == db.hold_on(client_id, held.slot, now)
-    and appointment.opens.at == db.opens_at(client_id, held.slot)
-    and appointment.closes.at == held.slot.starts_at - 12h
+    and appointment.status.shows(db, client_id, held.slot, now)
 }
 
 // A client's appointment to come, for themselves or for staff.
@@ -43,12 +58,8 @@ pub fn appointment_of(
   claim if succeeds { is_appointment_of(db, client_id, now, result) }
 
   held = try db.client_time(user, client_id, now)
-  standing = checklist.standing(db.papers_of(user, client_id))
-  opening = db.opening_of(user, client_id, held.slot)
   Appointment {
     time: ListedTime(db, clock, held.slot_id, held.slot),
-    hold: checklist.hold(standing, opening, db.is_withheld(held.slot), now),
-    opens: clock.when(opening.from),
-    closes: clock.when(opening.until),
+    status: HoldStatus(db.holding_of(user, client_id, held.slot, now), clock),
   }
 }

@@ -81,7 +81,7 @@ test "a time is offered and taken just when its client's screen, and the model, 
       (some(had), some(has)) = (earlier.appointment, screen.appointment) else return
 
       has_changed = has.time.id != had.time.id
-      if step is :ann_takes { expect has_changed == (had.hold is :open) }
+      if step is :ann_takes { expect has_changed == (had.status.hold is :open) }
       if has_changed or step is :desk_rebooks { grace_until = none }
       if (has_changed and step is :ann_takes)
           or (earlier.standing is not :missing and screen.standing is :missing) {
@@ -89,10 +89,10 @@ test "a time is offered and taken just when its client's screen, and the model, 
       }
 
       opens_at = grace_until else has.time.due.at
-      expect has.hold == model_hold(screen.standing, opens_at, has.time.starts.at)
-      expect opens_at - 1ms <= has.opens.at < opens_at + 1s  // A step takes a moment.
-      expect hours_offered(ann).has(Int(has.time.starts.time.hour)) == (has.hold is :open)
-      if had.hold is :closed and has.hold is :closed {
+      expect has.status.hold == model_hold(screen.standing, opens_at, has.time.starts.at)
+      expect opens_at - 1ms <= has.status.opens.at < opens_at + 1s  // A step takes a moment.
+      expect hours_offered(ann).has(Int(has.time.starts.time.hour)) == (has.status.hold is :open)
+      if had.status.hold is :closed and has.status.hold is :closed {
         expect not headlines(bo)[told..].any(it => it.contains("to others") or it.contains("due"))
       }
     }

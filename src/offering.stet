@@ -89,6 +89,6 @@ fn State.offer_of(self, slot_id: Str, slot: Slot, now: Moment, can_move_holder: 
 
   if @is_withheld(slot) { return none }
   holder_id = @holder_of(slot_id) else return Offer { slot_id, slot, is_held: false }
-  may_take = can_move_holder and @hold_of(holder_id, slot, now) is :open
+  may_take = can_move_holder and @holding_for(holder_id, slot, now).hold is :open
   if may_take { Offer { slot_id, slot, is_held: true } } else { none }
 }

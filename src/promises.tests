@@ -246,7 +246,7 @@ test "a booking is just what its client read, and is only refused if something h
     if tab.count(css("dialog")) == 0 {
       booked = ann.send(Server.appointment.mine()).appointment else panic("it went through")
       expect booked.time.id == time.id and shown.contains("minutes with {booked.time.accountant}")
-      expect booked.hold is :firm or not shown.contains("firm")
+      expect booked.status.hold is :firm or not shown.contains("firm")
     } else {
       expect ann.send(Server.appointment.mine()) == screen and not is_as_shown
     }

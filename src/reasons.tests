@@ -72,7 +72,10 @@ test "the reason for a move is true of what its client's screen showed" (steps: 
     move = ann.send(Server.appointment.mine()).updates.first_where(it => it.needs_notice) else never
     meanings: List<(Text, Bool)> = [
       ("missing when they were due", was_missing_when_due),
-      ("was open to others", screen.standing is :missing and screen.appointment?.hold == :open),
+      (
+        "was open to others",
+        screen.standing is :missing and screen.appointment?.status.hold == :open,
+      ),
     ]
     given = meanings.filter(it => move.message.detail.contains(it.0))
     expect given.size == 1 and given[0].1

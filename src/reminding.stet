@@ -29,7 +29,7 @@ fn State.warning_for(self, client_id: Str, now: Moment) -> Event? {
   slot = (try @held_by(client_id, now)).slot
   Opening { from: opens_at, until } = @opening_for(client_id, slot)
   if now < opens_at - warning_time { return none }
-  match @hold_of(client_id, slot, now) {
+  match @holding_for(client_id, slot, now).hold {
     :penciled => if opens_at == slot.due_at { :due_soon(opens_at) } else { :grace_ends(opens_at) }
     :open => :opened(slot.starts_at)
 

@@ -90,7 +90,7 @@ fn State.vacancies(self, now: Moment) -> List<Vacancy> {
 
     if @is_withheld(slot) { continue }
     holder_id = @holder_of(slot_id)
-    if holder_id is some(id) and @hold_of(id, slot, now) is not :open { continue }
+    if holder_id is some(id) and @holding_for(id, slot, now).hold is not :open { continue }
 
     // With no room, it's still a vacancy, since its client might move to the taker's own time.
     (is_held, has_room) = (holder_id is not none, best_free.any(it => it.would_do_for(slot)))

@@ -127,7 +127,7 @@ test "nobody is displaced while a free time suits" {
     if is_thursdays_only {
       expect hold_of(bo) == :penciled
       expect office.entry(9, day: 5).holder is some(holder)
-        and 24h <= holder.opens.at - asked_at < 24h + 1m
+        and 24h <= holder.status.opens.at - asked_at < 24h + 1m
     }
   })
 }

@@ -4,6 +4,7 @@ part access
 part booking
 part diary
 part held_up_mail
+part holding
 part knowing
 part making_room
 part marking_seen
@@ -154,12 +155,6 @@ fn State.saved_papers(self, client_id: Str) -> List<Paper> {
 
   stored = @checklists.get(client_id) else return []
   stored.read(private_rows.read_as(client_id)) else panic("a list is saved under its owner's id")
-}
-
-fn State.missing_count(self, client_id: Str) -> Int {
-  claim result == @list_of(client_id).count(paper => paper.received_at is none)
-
-  checklist.missing_count(@saved_papers(client_id))
 }
 
 pub const database = saved_state.Database<State>.new()

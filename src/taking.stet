@@ -5,27 +5,6 @@ part of state
 // The client who makes way, and the time that they get instead.
 data Move { client_id: Text, to_slot_id: Text }
 
-fn State.standing_of(self, client_id: Str) -> Standing {
-  claim (result is :complete) == @is_ready(client_id)
-  claim (result is :missing) == @is_missing_papers(client_id)
-
-  checklist.standing(@saved_papers(client_id))
-}
-
-// `slot` is the time that this client holds.
-fn State.opening_for(self, client_id: Str, slot: Slot) -> Opening {
-  claim result.from == @opens_at(client_id, slot) and result.until == slot.starts_at - 12h
-
-  grace_until = @bookings.get(client_id)?.grace_until else slot.due_at
-  Opening { from: max(slot.due_at, grace_until), until: slot.closes_at() }
-}
-
-fn State.hold_of(self, client_id: Str, slot: Slot, now: Moment) -> Hold {
-  claim result == @hold_on(client_id, slot, now)
-
-  checklist.hold(@standing_of(client_id), @opening_for(client_id, slot), @is_withheld(slot), now)
-}
-
 // Says who would move where if `taker_id` took this time from its holder, or fails with the reason
 // that they can't. No reason names the holder.
 fn State.plan_move(self, taker_id: Str, holder_id: Str, slot: Slot, now: Moment) -> Move {
@@ -43,7 +22,7 @@ fn State.plan_move(self, taker_id: Str, holder_id: Str, slot: Slot, now: Moment)
     fail calls.forbidden("You can only take someone's time once all of your own papers are in.")
   }
 
-  if @hold_of(holder_id, slot, now) is not :open {
+  if @holding_for(holder_id, slot, now).hold is not :open {
     fail calls.invalid("That time isn't open to others now. Please choose another.")
   }
 

@@ -214,14 +214,14 @@ fn as_mailed(screen: Overview, headline: Str) -> Text {
 fn agrees_with(screen: Overview, headline: Str) -> Bool {
   (clock, booked) = (OfficeClock(none), screen.appointment)
   names_start = booked is some(it) and headline.contains(clock.words(it.time.starts.at))
-  names_opening = booked is some(it) and headline.contains(clock.words(it.opens.at))
+  names_opening = booked is some(it) and headline.contains(clock.words(it.status.opens.at))
   meanings: List<(Text, Bool)> = [
     ("has moved to", names_start),
     ("booked you for", names_start),
     ("is called off", not names_start),
-    ("is open to others", names_start and booked?.hold == :open),
-    ("papers are due", names_opening and booked?.hold == :penciled),
-    ("opens to others", names_opening and booked?.hold == :penciled),
+    ("is open to others", names_start and booked?.status.hold == :open),
+    ("papers are due", names_opening and booked?.status.hold == :penciled),
+    ("opens to others", names_opening and booked?.status.hold == :penciled),
     ("missing after all", screen.standing is :missing),
     (" missing", screen.standing is :missing and headline == count_on(screen)),
     ("papers are in", screen.standing is :complete),

@@ -14,13 +14,13 @@ pub view AppointmentCard(appointment: Appointment, today: time.Date, is_standing
   live details = Server.practice.details()
   live booked = appointment.time
 
-  <div class="card stack appointment" data-hold={appointment.hold.name}>
+  <div class="card stack appointment" data-hold={appointment.status.hold.name}>
     <div class="card-title">
       <p class="eyebrow">"Your appointment"</p>
-      if appointment.hold is :withheld {
+      if appointment.status.hold is :withheld {
         <span class="hold-badge"><Icon name={icons.user_x}/>"Accountant unavailable"</span>
       } else {
-        <HoldBadge hold={appointment.hold}/>
+        <HoldBadge hold={appointment.status.hold}/>
       }
     </div>
     <div>
@@ -37,9 +37,9 @@ pub view AppointmentCard(appointment: Appointment, today: time.Date, is_standing
 }
 
 view Outlook(appointment: Appointment, today: time.Date) {
-  (due, opens) = (appointment.time.due, appointment.opens)
+  (due, opens) = (appointment.time.due, appointment.status.opens)
 
-  match appointment.hold {
+  match appointment.status.hold {
     :withheld => {
       <strong>"{appointment.time.accountant} is no longer available."</strong>
       "Please choose another time."
@@ -57,7 +57,7 @@ view Outlook(appointment: Appointment, today: time.Date) {
     :open => {
       cause = if opens == due { "papers were due" } else { "your day's grace ended" }
       <strong>"Open to others, since {cause} {dates.day_and_time(opens)}."</strong>
-      "It's open until {dates.day_and_time(appointment.closes)}, unless your papers are in first. A client who is ready may take it, but only if a later time that's at least as long is free for you."
+      "It's open until {dates.day_and_time(appointment.status.closes)}, unless your papers are in first. A client who is ready may take it, but only if a later time that's at least as long is free for you."
     }
     :closed => {
       <strong>"This time can't be taken."</strong>

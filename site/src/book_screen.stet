@@ -110,7 +110,7 @@ view Tally(week: Week) {
       Hold.awaiting_list,
       Hold.withheld,
     ] {
-      count = @to_come.count(it => it.holder?.hold == hold)
+      count = @to_come.count(it => it.holder?.status.hold == hold)
       if hold is not :withheld or count > 0 {
         <div><dt><HoldBadge hold={hold}/></dt><dd>{count}</dd></div>
       }

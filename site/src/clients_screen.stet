@@ -28,7 +28,7 @@ fn Row.new(client: Client) -> Row {
     name: client.name,
     email: client.email,
     missing: missing_count(client.progress),
-    status: client.appointment?.hold.name else "unbooked",
+    status: client.appointment?.status.hold.name else "unbooked",
     starts: client.appointment?.time.starts.at,
     due: if client.standing is :complete { none } else { client.appointment?.time.due.at },
   }
@@ -87,7 +87,7 @@ view ClientCell(client: Client, field: Str) {
       <small class="email">{client.email}</small>
     }
     ("missing", _) => <ProgressBar progress={client.progress}/>
-    ("status", some(booked)) => <HoldBadge hold={booked.hold}/>
+    ("status", some(booked)) => <HoldBadge hold={booked.status.hold}/>
     ("status", none) => <span class="muted">"No appointment"</span>
     ("due", some(booked))
       if client.standing is not :complete => "{dates.short_day(booked.time.due.date)}"

@@ -8,7 +8,7 @@ pub view EntryCard(entry: Entry, ...button) {
   <button
     class="plain entry"
     class.past={entry.has_started}
-    data-hold={if not entry.has_started { entry.holder?.hold.name }}
+    data-hold={if not entry.has_started { entry.holder?.status.hold.name }}
     ...
   >
     <span class="line">
@@ -19,7 +19,7 @@ pub view EntryCard(entry: Entry, ...button) {
       <strong>{holder.name}</strong>
       if not entry.has_started {
         <span class="line">
-          if not entry.is_withheld { <HoldBadge hold={holder.hold}/> }
+          if not entry.is_withheld { <HoldBadge hold={holder.status.hold}/> }
           if holder.progress.asked > 0 {
             <small class="count" data-tip="Papers in">
               "{holder.progress.received}/{holder.progress.asked}"

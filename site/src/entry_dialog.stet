@@ -50,12 +50,12 @@ view HeldTime(entry: Entry, holder: Holder, on.close) {
     <strong>{holder.name}</strong>
     if not entry.has_started {
       <span class="row">
-        <ProgressBar progress={holder.progress}/><HoldBadge hold={holder.hold}/>
+        <ProgressBar progress={holder.progress}/><HoldBadge hold={holder.status.hold}/>
       </span>
     }
   </div>
   if not entry.has_started {
-    <OpeningNote hold={holder.hold} opens={holder.opens} closes={holder.closes}/>
+    <OpeningNote status={holder.status}/>
   }
   if @is_calling_off {
     <form on.submit={await Server.desk.call_off(entry.time.id, holder.id)}>

@@ -33,17 +33,17 @@ view FileScreen(id: Text) at "/clients/{id}" in Shell {
 }
 
 view TheirAppointment(appointment: Appointment?) {
-  <div class="card stack appointment" data-hold={appointment?.hold.name}>
+  <div class="card stack appointment" data-hold={appointment?.status.hold.name}>
     <div class="card-title">
       <p class="eyebrow">"Appointment"</p>
-      if appointment is some(booked) { <HoldBadge hold={booked.hold}/> }
+      if appointment is some(booked) { <HoldBadge hold={booked.status.hold}/> }
     </div>
     if appointment is some(booked) {
       <div>
         <h2>{dates.in_full(booked.time.starts)}</h2>
         <p class="muted">"{booked.time.minutes} minutes with {booked.time.accountant}"</p>
         <p class="muted">"Papers due {dates.day_and_time(booked.time.due)}"</p>
-        <OpeningNote hold={booked.hold} opens={booked.opens} closes={booked.closes}/>
+        <OpeningNote status={booked.status}/>
       </div>
       <a href="/book?day={booked.time.starts.date}">"See it in the book"</a>
     } else {

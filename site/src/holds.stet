@@ -1,7 +1,7 @@
 // How the screens name and mark the hold that a client has on their time.
 import icons { Icon }
 import ../../src/checklist { Hold }
-import ../../src/office_clock { When }
+import ../../src/listed_time { HoldStatus }
 import ./dates
 
 pub table hold_label(hold: Hold) -> Str {
@@ -28,8 +28,10 @@ pub view HoldBadge(hold: Hold) {
 }
 
 // Tells staff whether a time whose papers are missing can be taken, and when.
-pub view OpeningNote(hold: Hold, opens: When, closes: When) {
-  match hold {
+pub view OpeningNote(status: HoldStatus) {
+  (opens, closes) = (status.opens, status.closes)
+
+  match status.hold {
     :penciled => <p class="muted">"Opens to others {dates.day_and_time(opens)}."</p>
     :open => <p class="muted">
       "Open to others since {dates.day_and_time(opens)}, until {dates.day_and_time(closes)}."

@@ -49,7 +49,7 @@ view HomeScreen() at "/" in Shell {
 }
 
 fn next_step(overview: Overview) -> Text {
-  if overview.appointment?.hold == :withheld { return "You need a new time." }
+  if overview.appointment?.status.hold == :withheld { return "You need a new time." }
   missing = missing_count(overview.progress).with_noun("paper", "papers")
   match (overview.appointment is not none, overview.standing) {
     (false, :complete) => "Your papers are all in, so any time that you choose is firm at once."

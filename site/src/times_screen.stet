@@ -68,10 +68,10 @@ view TimesScreen() at "/times" in Shell {
 fn own_time(booked: Appointment, is_standing_by: Bool) -> Text {
   have = "You have {dates.day_and_time(booked.time.starts)}"
   standby = if is_standing_by { " Standby may replace it." } else { "" }
-  match booked.hold {
+  match booked.status.hold {
     :withheld => "{have}, but its accountant is no longer available."
     :open => "{have}, which is open to others.{standby}"
-    :penciled => "{have}, which opens to others {dates.day_and_time(booked.opens)} if papers are still missing.{standby}"
+    :penciled => "{have}, which opens to others {dates.day_and_time(booked.status.opens)} if papers are still missing.{standby}"
     :awaiting_list | :closed | :firm if is_standing_by => "{have}.{standby}"
     :awaiting_list | :closed | :firm => "{have}, and keep it until you choose another."
   }
