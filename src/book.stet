@@ -10,14 +10,11 @@ import ./state { Slot, State }
 
 pub data Holder { id: Text, name: Text, status: HoldStatus, progress: Progress }
 
-// `is_withheld` marks a time to come whose accountant has left.
-pub data Entry {
-  time: ListedTime,
-  accountant_id: Text,
-  has_started: Bool,
-  is_withheld: Bool,
-  holder: Holder?,
-}
+// If a time's accountant has left, it's `withheld` while nobody holds it, and otherwise its
+// holder's status says so. Once it has started, all that matters is who had it.
+pub type Occupancy = free | withheld | held(Holder) | started(Holder?)
+
+pub data Entry { time: ListedTime, accountant_id: Text, occupancy: Occupancy }
 
 pub data Day { key date: time.Date, entries: List<Entry> }
 
@@ -38,15 +35,21 @@ export query week(staff: Staff, db: State, now: Now, day: time.Date?) -> Week {
   entries = in_week.to_list().map(((id, slot)) => Entry {
     time: ListedTime(db, clock, id, slot),
     accountant_id: slot.accountant_id,
-    has_started: slot.starts_at <= now,
-    is_withheld: now < slot.starts_at and db.is_withheld(slot),
-    holder: holder(db, clock, staff, now, id, slot),
+    occupancy: occupancy(db, holder(db, clock, staff, now, id, slot), slot, now),
   })
 
   days = monday.through(next_monday)[..7]
     .map(date => Day { date, entries: entries.filter(it => it.time.starts.date == date) })
 
   Week { monday, today, days, lead_days: last_lead_days(db, clock) else usual_lead_days }
+}
+
+fn occupancy(db: State, take held_by: Holder?, slot: Slot, now: Moment) -> Occupancy {
+  if slot.starts_at <= now { return :started(held_by) }
+  match take held_by {
+    some(client) => :held(client)
+    none => if db.is_withheld(slot) { :withheld } else { :free }
+  }
 }
 
 fn holder(

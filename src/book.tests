@@ -3,6 +3,7 @@ import server/scenarios { TestClient, wait }
 import ./account { joined }
 import ./appointment { open_with_times, pencil, promise_of, ready, time_at, unready, until_due }
 import ./main { play }
+import ./office { holder_of }
 import ./papers { ask_for_papers, file_of }
 import ./times { entries_on, hours_on }
 import ./people
@@ -87,7 +88,7 @@ test "it keeps the name of a client who never accepted their invitation, too" {
     admin.send(Server.desk.call_off(time_at(admin, 11), ann_id))
 
     withdrawal = admin.post_call(Server.people.withdraw(ann_id))
-    expect entries_on(admin, 10)[0].holder?.name == "ann"
+    expect holder_of(entries_on(admin, 10)[0])?.name == "ann"
     expect withdrawal.contains("Disable their account instead")
   })
 }

@@ -127,8 +127,7 @@ test "a time whose grace runs into its last 12 hours never opens" {
     office.pencil(cy, 9)
     wait_until(tuesday, hour)
     admin.send(ticking(admin, "cy", "W-2", is_received: false))
-    expect outlook(cy) == "This time can't be taken."
-      and office.entry(9).holder?.status.hold == :closed
+    expect outlook(cy) == "This time can't be taken." and office.holder(9)?.status.hold == :closed
     while hour_of(cy) == 9 {
       expect hours_offered(ann) == [10]
       wait(1h)

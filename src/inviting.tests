@@ -34,7 +34,7 @@ test "a second person can't be invited at an address, and the first keeps their 
 
     wait(1m)
     expect since.outgoing_calls("MAIL").is_empty() and rita.send(Server.clients.list()) == clients
-    expect office.entry(9, day: 18).holder?.name == "Pat Lee"
+    expect office.holder(9, day: 18)?.name == "Pat Lee"
 
     rita.send(Server.people.invite("Sam Lee", "sam@example.com", :client))
     expect file_of(rita, "Sam Lee").client.standing is :no_list

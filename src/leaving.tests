@@ -5,7 +5,7 @@ import ./appointment { hour_of, hours_offered, own_time }
 import ./desk
 import ./leaving_news { has_left, stands }
 import ./main { play }
-import ./office { Office, hour_at, nadirs_march, open_office, thursday, wait_until }
+import ./office { Office, is_marked_left, hour_at, nadirs_march, open_office, thursday, wait_until }
 import ./papers { file_of }
 import ./people
 import ./roles { Role }
@@ -38,7 +38,7 @@ test "a client isn't moved to see an accountant who has left, until they come ba
 
     office.pencil(bo, 9)
     admin.send(leaving)
-    expect hours_offered(ann) == [9, 11] and office.entry(10).is_withheld
+    expect hours_offered(ann) == [9, 11] and is_marked_left(office.entry(10))
     booking = Server.desk.pencil_in(office.entry(10).time.id, file_of(admin, "ann").client.id)
     expect admin.send(booking) fails e and e.message.contains("accountant has left")
     office.take_over(ann, 9)
@@ -118,7 +118,7 @@ test "it doesn't mark a time that has started" {
     office = shared_morning()
     wait_until(thursday, 10)
     office.admin.send(Server.people.set_disabled(office.nadir_id, true))
-    expect not office.entry(10).is_withheld
+    expect not is_marked_left(office.entry(10))
   })
 }
 
@@ -319,12 +319,12 @@ test "an accountant's times are offered and given just while they're there" (
     for hour in nadirs_hours { _ = office.nadir.send(Server.times.post(hour_at(hour))) }
     office.pencil(office.bo, 9)
     for step in [Step.set_role(role)] + steps {
-      holders_before = nadirs_hours.map(hour => office.entry(hour).holder?.id)
+      holders_before = nadirs_hours.map(hour => office.holder(hour)?.id)
       office.try_step(step)
       (is_there, offered) = (office.is_nadir_there(), hours_offered(office.cy))
       for i, hour in nadirs_hours {
-        holder = office.entry(hour).holder?.id
-        expect office.entry(hour).is_withheld == not is_there
+        holder = office.holder(hour)?.id
+        expect is_marked_left(office.entry(hour)) == not is_there
         if is_there {
           expect holder is not none or offered.has(hour)
         } else {

@@ -5,7 +5,7 @@ import time
 import server/scenarios { TestClient, wait }
 import ../share/posting { Posting }
 import ./appointment { own_time, promise_of, ready, unready }
-import ./book { Entry }
+import ./book { Entry, Holder }
 import ./people { invited }
 import ./practice { open_practice }
 import ./state { TakenOn }
@@ -49,6 +49,20 @@ pub fn wait_until(day: Int, hour: Int, minute: Int = 0, second: Int = 0) {
 pub fn Office.entry(self, hour: Int, day: Int = thursday) -> Entry {
   entries_on(@admin, day).first_where(it => it.time.starts.time.hour == hour)
     else panic("not posted")
+}
+
+// Whoever has that time, or had it.
+pub fn holder_of(entry: Entry) -> Holder? {
+  if entry.occupancy is :held(holder) | :started(some(holder)) { holder } else { none }
+}
+
+pub fn Office.holder(self, hour: Int, day: Int = thursday) -> Holder? {
+  holder_of(@entry(hour, day: day))
+}
+
+// Whether the book says that its accountant has left.
+pub fn is_marked_left(entry: Entry) -> Bool {
+  entry.occupancy is :withheld or (entry.occupancy is :held(it) and it.status.hold is :withheld)
 }
 
 pub fn Office.penciling(

@@ -37,7 +37,7 @@ test "a time that's given up goes to a client who is standing by, and they're to
     give_up(di)
     wait(1m)
     expect day_of(ann) == 4 and hold_of(ann) == :firm
-    expect request_of(ann) is none and office.entry(9, day: 18).holder is none
+    expect request_of(ann) is none and office.holder(9, day: 18) is none
 
     update = ann.send(Server.appointment.mine()).updates[0]
     news = "It's with maxine, and replaces Thu Mar 18, 2027 at 9:00 AM."
@@ -126,7 +126,7 @@ test "nobody is displaced while a free time suits" {
     expect (day_of(ann), day_of(bo)) == if is_thursdays_only { (4, 5) } else { (5, 4) }
     if is_thursdays_only {
       expect hold_of(bo) == :penciled
-      expect office.entry(9, day: 5).holder is some(holder)
+      expect office.holder(9, day: 5) is some(holder)
         and 24h <= holder.status.opens.at - asked_at < 24h + 1m
     }
   })
@@ -141,7 +141,7 @@ test "a client is passed over, and keeps their place, until their last tick is 1
     for client in [bo, cy] { stand_by(client) }
     _ = maxine.send(Server.times.post(Posting { ..hour_at(9, day: 11), until: clock_time(12) }))
     wait(1m)
-    expect office.entry(9, day: 11).holder?.name == "cy" and names_in_line(admin) == ["bo"]
+    expect office.holder(9, day: 11)?.name == "cy" and names_in_line(admin) == ["bo"]
     expect cy.send(Server.appointment.mine()).updates[0].message.detail
       .starts_with("It's with maxine.")
 
@@ -155,7 +155,7 @@ test "a client is passed over, and keeps their place, until their last tick is 1
     if is_slip {
       expect day_of(bo) == 18 and names_in_line(admin) == ["bo"]
     } else {
-      expect office.entry(10, day: 11).holder?.name == "bo"
+      expect office.holder(10, day: 11)?.name == "bo"
     }
   })
 }
@@ -185,7 +185,7 @@ test "a time has to fit the request, be over a day away, and be as long as the c
     expect day_of(ann) == 18
     _ = maxine.send(Server.times.post(two_hours_at(11, 12)))
     wait(1m)
-    expect office.entry(11, day: 12).holder?.name == "ann"
+    expect office.holder(11, day: 12)?.name == "ann"
   })
 }
 
@@ -197,7 +197,7 @@ test "a client who changes to a later time isn't moved back" {
     wait(5m)
     office.book(office.ann, 18)
     wait(5m)
-    expect day_of(office.ann) == 18 and office.entry(9, day: 11).holder is none
+    expect day_of(office.ann) == 18 and office.holder(9, day: 11) is none
   })
 }
 

@@ -2,7 +2,7 @@
 import server/scenarios { TestClient, checkpoint, wait }
 import ./appointment { hold_of, own_time }
 import ./main { play }
-import ./office { Office, nadirs_march, wait_until }
+import ./office { Office, is_marked_left, nadirs_march, wait_until }
 import ./papers { ticking }
 import ./people { invited }
 import ./request { Request }
@@ -35,7 +35,7 @@ test "a colleague gets the free and the held times, and a client keeps theirs an
     wait(5s)
     expect mailed_headlines(since, "ann") == [news] and mailed_headlines(since, "cy") == []
     expect offered(cy) == [(4, "maxine"), (18, "maxine"), (25, "maxine")]
-    expect [4, 11, 18, 25].all(day => not office.entry(9, day: day).is_withheld)
+    expect [4, 11, 18, 25].all(day => not is_marked_left(office.entry(9, day: day)))
   })
 }
 
@@ -89,7 +89,7 @@ test "a time that has started is left alone, and the rest don't go back" {
     told = headlines(office.ann)
     office.set_nadir_disabled(true)
     expect office.maxine.send(office.taking_on()) == TakenOn { count: 2, overlapping: 0 }
-    expect office.entry(9).holder?.name == "ann" and headlines(office.ann) == told
+    expect office.holder(9)?.name == "ann" and headlines(office.ann) == told
     office.set_nadir_disabled(false)
     expect office.accountants() == ["nadir", "maxine", "maxine"]
   })

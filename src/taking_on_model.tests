@@ -6,7 +6,7 @@ import ../share/posting { Posting }
 import ./appointment { hold_of, promise_of }
 import ./book { Entry }
 import ./main { play }
-import ./office { Office, hour_at, nadirs_march, open_office, thursday, wait_until }
+import ./office { Office, holder_of, hour_at, nadirs_march, open_office, thursday, wait_until }
 import ./papers { ticking }
 import ./standby { clock_time }
 import ./state { TakenOn }
@@ -59,10 +59,10 @@ test "just the times to come that fit pass, nothing else changes, and each clien
     }
 
     if now is some(count) { wait_until(thursday, 9, minute: 30 * count) }
-    holders = entries_on(admin, thursday).map(it => it.holder)
+    holders = entries_on(admin, thursday).map(it => holder_of(it))
     office.set_nadir_disabled(true)
     before = entries_on(admin, thursday)
-    to_come = before.filter(it => it.time.accountant == "nadir" and not it.has_started)
+    to_come = before.filter(it => it.time.accountant == "nadir" and it.occupancy is not :started(_))
     passing = to_come.filter(
       it => not before.any(own => own.time.accountant == "maxine" and share_a_moment(it, own))
     )
@@ -78,7 +78,7 @@ test "just the times to come that fit pass, nothing else changes, and each clien
 
     // A time that passes is held just as it was before he left.
     for i, entry in before {
-      expect after[i].holder == if passing.has(entry) { holders[i] } else { entry.holder }
+      expect holder_of(after[i]) == if passing.has(entry) { holders[i] } else { holder_of(entry) }
     }
 
     expect after.map(it => it.time) == before.map(it => if passing.has(it) {
@@ -89,7 +89,7 @@ test "just the times to come that fit pass, nothing else changes, and each clien
 
     for (name, client) in clients {
       expect headlines(client).count(it => it.ends_with("is now with maxine"))
-        == passing.count(it => it.holder?.name == name)
+        == passing.count(it => holder_of(it)?.name == name)
     }
   })
 }

@@ -1,5 +1,4 @@
 // A client's appointment, and what could happen to it.
-import icons { Icon }
 import locale
 import time
 import widgets/dialog
@@ -17,11 +16,7 @@ pub view AppointmentCard(appointment: Appointment, today: time.Date, is_standing
   <div class="card stack appointment" data-hold={appointment.status.hold.name}>
     <div class="card-title">
       <p class="eyebrow">"Your appointment"</p>
-      if appointment.status.hold is :withheld {
-        <span class="hold-badge"><Icon name={icons.user_x}/>"Accountant unavailable"</span>
-      } else {
-        <HoldBadge hold={appointment.status.hold}/>
-      }
+      <HoldBadge hold={appointment.status.hold} reader={:client}/>
     </div>
     <div>
       <h2>{dates.in_full(@booked.starts)}</h2>

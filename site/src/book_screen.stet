@@ -98,8 +98,8 @@ view DayColumn(day: Day, is_today: Bool) {
 
 // Counts the week's times that are still to come.
 view Tally(week: Week) {
-  live to_come = week.days.flat_map(day => day.entries).filter(entry => not entry.has_started)
-  live withheld = @to_come.count(it => it.holder is none and it.is_withheld)
+  live entries = week.days.flat_map(day => day.entries)
+  live withheld = @entries.count(it => it.occupancy is :withheld)
 
   <dl class="tally">
     for hold in [
@@ -110,14 +110,12 @@ view Tally(week: Week) {
       Hold.awaiting_list,
       Hold.withheld,
     ] {
-      count = @to_come.count(it => it.holder?.status.hold == hold)
+      count = @entries.count(it => it.occupancy is :held(holder) and holder.status.hold == hold)
       if hold is not :withheld or count > 0 {
         <div><dt><HoldBadge hold={hold}/></dt><dd>{count}</dd></div>
       }
     }
-    <div>
-      <dt>"Free"</dt><dd>{@to_come.count(it => it.holder is none and not it.is_withheld)}</dd>
-    </div>
+    <div><dt>"Free"</dt><dd>{@entries.count(it => it.occupancy is :free)}</dd></div>
     if @withheld > 0 { <div><dt>"Withheld"</dt><dd>{@withheld}</dd></div> }
   </dl>
 }

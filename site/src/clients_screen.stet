@@ -35,7 +35,8 @@ fn Row.new(client: Client) -> Row {
 }
 
 fn columns() -> List<data_table.Column> {
-  var statuses = Hold.all.map(hold => FilterOption { value: hold.name, label: hold_label(hold) })
+  var statuses =
+    Hold.all.map(hold => FilterOption { value: hold.name, label: hold_label(hold, :staff) })
   statuses.push(FilterOption { value: "unbooked", label: "No appointment" })
   [
     data_table.column("name", "Client", also_shows: ["email"]),

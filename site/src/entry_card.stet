@@ -1,45 +1,55 @@
 // One time in the staff's book.
 import icons { Icon }
 import locale
-import ../../src/book { Entry }
-import ./holds { HoldBadge }
+import ../../src/book { Entry, Holder }
+import ./holds { HoldBadge, hold_label }
 
 pub view EntryCard(entry: Entry, ...button) {
   <button
     class="plain entry"
-    class.past={entry.has_started}
-    data-hold={if not entry.has_started { entry.holder?.status.hold.name }}
+    class.past={entry.occupancy is :started(_)}
+    data-hold={if entry.occupancy is :held(holder) { holder.status.hold.name }}
     ...
   >
     <span class="line">
       <time>{locale.time(entry.time.starts.time)}</time>
       <small>{entry.time.accountant}</small>
     </span>
-    if entry.holder is some(holder) {
-      <strong>{holder.name}</strong>
-      if not entry.has_started {
-        <span class="line">
-          if not entry.is_withheld { <HoldBadge hold={holder.status.hold}/> }
-          if holder.progress.asked > 0 {
-            <small class="count" data-tip="Papers in">
-              "{holder.progress.received}/{holder.progress.asked}"
-            </small>
-          }
-        </span>
+    match entry.occupancy {
+      :free => <span class="muted">"Free"</span>
+      :withheld => {
+        <span class="muted">"Withheld"</span>
+        <LeftLine/>
       }
-    } else {
-      <span class="muted">
-        if entry.has_started {
-          "Not booked"
-        } else if entry.is_withheld {
-          "Withheld"
-        } else {
-          "Free"
-        }
-      </span>
-    }
-    if entry.is_withheld {
-      <small class="left danger"><Icon name={icons.user_x}/>"Accountant has left"</small>
+      :held(holder) => <HolderLines holder={holder}/>
+      :started(some(holder)) => <strong>{holder.name}</strong>
+      :started(none) => <span class="muted">"Not booked"</span>
     }
   </button>
+}
+
+view HolderLines(holder: Holder) {
+  <strong>{holder.name}</strong>
+  match holder.status.hold {
+    // These words are too long to go beside the count.
+    :withheld => {
+      <span class="line"><PaperCount holder={holder}/></span>
+      <LeftLine/>
+    }
+    else => <span class="line">
+      <HoldBadge hold={holder.status.hold}/><PaperCount holder={holder}/>
+    </span>
+  }
+}
+
+view PaperCount(holder: Holder) {
+  if holder.progress.asked > 0 {
+    <small class="count" data-tip="Papers in">
+      "{holder.progress.received}/{holder.progress.asked}"
+    </small>
+  }
+}
+
+view LeftLine() {
+  <small class="left danger"><Icon name={icons.user_x}/>{hold_label(:withheld, :staff)}</small>
 }

@@ -21,40 +21,51 @@ pub view EntryDialog(entry: Entry, day: Day, on.close) {
           "{entry.time.minutes} minutes with {entry.time.accountant}. Papers due {dates.day_and_time(entry.time.due)}."
         </p>
       </hgroup>
-      if entry.is_withheld {
-        <p class="alert warning">
-          "{entry.time.accountant} has left, so nobody new can have this time unless they come back or a colleague takes it on."
-        </p>
-      }
-      if entry.holder is some(holder) {
-        <HeldTime entry={entry} holder={holder} key={holder.id} on.close={on.close()}/>
-      } else if entry.has_started {
-        <p>"Nobody booked this time."</p>
-        <div><button on.click={on.close()}>"Close"</button></div>
-      } else {
-        if entry.is_withheld {
-          <div><button on.click={on.close()}>"Close"</button></div>
-        } else {
+      match entry.occupancy {
+        :free => {
           <PencilInForm time={entry.time} on.close={on.close()}/>
+          <RemoveButtons entry={entry} day={day}/>
         }
-        <RemoveButtons entry={entry} day={day}/>
+        :withheld => {
+          <LeftWarning time={entry.time}/>
+          <div><button on.click={on.close()}>"Close"</button></div>
+          <RemoveButtons entry={entry} day={day}/>
+        }
+        :held(holder) | :started(some(holder)) => <HeldTime
+          entry={entry}
+          holder={holder}
+          key={holder.id}
+          on.close={on.close()}
+        />
+        :started(none) => {
+          <p>"Nobody booked this time."</p>
+          <div><button on.click={on.close()}>"Close"</button></div>
+        }
       }
     </div>
   </dialog.Dialog>
 }
 
+view LeftWarning(time: ListedTime) {
+  <p class="alert warning">
+    "{time.accountant} has left, so nobody new can have this time unless they come back or a colleague takes it on."
+  </p>
+}
+
 view HeldTime(entry: Entry, holder: Holder, on.close) {
   var is_calling_off = false
+  live is_to_come = entry.occupancy is :held(_)
 
+  if @is_to_come and holder.status.hold is :withheld { <LeftWarning time={entry.time}/> }
   <div class="card-title">
     <strong>{holder.name}</strong>
-    if not entry.has_started {
+    if @is_to_come {
       <span class="row">
         <ProgressBar progress={holder.progress}/><HoldBadge hold={holder.status.hold}/>
       </span>
     }
   </div>
-  if not entry.has_started {
+  if @is_to_come {
     <OpeningNote status={holder.status}/>
   }
   if @is_calling_off {
@@ -69,7 +80,7 @@ view HeldTime(entry: Entry, holder: Holder, on.close) {
     </form>
   } else {
     <div class="row">
-      if not entry.has_started {
+      if @is_to_come {
         <button on.click={@is_calling_off = true}>"Call off…"</button>
       }
       <button class="end" autofocus on.click={on.close()}>"Close"</button>
@@ -114,9 +125,7 @@ view PencilInForm(time: ListedTime, on.close) {
 
 view RemoveButtons(entry: Entry, day: Day) {
   live same_day = day.entries
-    .filter(
-      it => it.holder is none and not it.has_started and it.accountant_id == entry.accountant_id
-    )
+    .filter(it => it.occupancy is :free | :withheld and it.accountant_id == entry.accountant_id)
     .map(it => it.time.id)
 
   <div class="row remove">

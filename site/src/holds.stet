@@ -4,16 +4,19 @@ import ../../src/checklist { Hold }
 import ../../src/listed_time { HoldStatus }
 import ./dates
 
-pub table hold_label(hold: Hold) -> Str {
-  :awaiting_list => "Awaiting list"
-  :penciled      => "Penciled in"
-  :open          => "Open to others"
-  :closed        => "Can't be taken"
-  :firm          => "Firm"
-  :withheld      => "Accountant has left"
+pub type Reader = staff | client
+
+pub table hold_label(hold: Hold, reader: Reader) -> Str {
+  :awaiting_list | _       => "Awaiting list"
+  :penciled      | _       => "Penciled in"
+  :open          | _       => "Open to others"
+  :closed        | _       => "Can't be taken"
+  :firm          | _       => "Firm"
+  :withheld      | :staff  => "Accountant has left"
+  :withheld      | :client => "Accountant unavailable"
 }
 
-pub view HoldBadge(hold: Hold) {
+pub view HoldBadge(hold: Hold, reader: Reader = :staff) {
   <span class="hold-badge" data-hold={hold.name}>
     match hold {
       :awaiting_list => <Icon name={icons.hourglass}/>
@@ -23,7 +26,7 @@ pub view HoldBadge(hold: Hold) {
       :firm => <Icon name={icons.stamp}/>
       :withheld => <Icon name={icons.user_x}/>
     }
-    {hold_label(hold)}
+    {hold_label(hold, reader)}
   </span>
 }
 
