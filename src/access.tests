@@ -4,17 +4,20 @@ import server/request_search
 import server/scenarios { anonymous }
 import server/two_worlds
 import ../share/posting { Posting }
-import ./account { joined, signed_in }
-import ./appointment { ready, unready }
-import ./main { play }
-import ./papers { ask_for_papers, file_of, ticking }
-import ./people { invited }
-import ./practice { Details, open_practice }
-import ./roles { Role }
-import ./standby { in_march, stand_by }
-import ./state { Promise }
-import ./times { hours_on, march }
+import ./appointment
 import ./desk
+import ./helpers {
+  ask_for_papers, file_of, hours_on, in_march, invited, joined, march, open_practice, ready,
+  signed_in, stand_by, ticking, unready,
+}
+import ./main { play }
+import ./papers
+import ./people
+import ./practice { Details }
+import ./roles { Role }
+import ./standby
+import ./state { Promise }
+import ./times
 
 // This fails if a client can see or change what's another's, or anyone can use what's beyond their
 // role. It finds each export by itself.

@@ -1,80 +1,14 @@
-import calls { ExportCall }
 import tasks
-import server/scenarios { TestClient, anonymous, wait }
-import ./account { joined }
-import ./book { Entry }
-import ./checklist { Hold }
-import ./main { play }
-import ./papers { ask_for_papers, file_of, ticking }
-import ./practice { open_practice }
-import ./times { entries_on, hours_on }
-import ./people
+import server/scenarios { anonymous, wait }
 import ./desk
+import ./helpers {
+  ask_for_papers, file_of, hold_of, hour_of, hours_offered, joined, open_with_times, pencil,
+  ticking, time_at, with_admin,
+}
+import ./main { play }
+import ./people
 
 with scenarios
-
-// Opens a practice with hourly times on March 10, whose papers are due on March 7. Returns its
-// admin.
-pub fn open_with_times(from: Int, until: Int) -> TestClient {
-  admin = open_practice()
-  _ = admin.send(Server.times.post(hours_on(10, from, until)))
-  admin
-}
-
-// A new client who has been asked for a W-2, and hasn't brought it.
-pub fn unready(admin: TestClient, name: Str) -> TestClient {
-  client = joined(name)
-  ask_for_papers(admin, name, ["W-2"])
-  client
-}
-
-pub fn ready(admin: TestClient, name: Str) -> TestClient {
-  client = unready(admin, name)
-  admin.send(ticking(admin, name, "W-2"))
-  client
-}
-
-// The time at that hour on March 10.
-fn entry_at(staff: TestClient, hour: Int) -> Entry {
-  entries_on(staff, 10).first_where(it => it.time.starts.time.hour == hour) else panic("not posted")
-}
-
-pub fn time_at(staff: TestClient, hour: Int) -> Text { copy entry_at(staff, hour).time.id }
-
-pub fn own_time(client: TestClient) -> ListedTime? {
-  client.send(Server.appointment.mine()).appointment.map(it => it.time)
-}
-
-pub fn hour_of(client: TestClient) -> Int? { own_time(client).map(it => Int(it.starts.time.hour)) }
-
-pub fn hold_of(client: TestClient) -> Hold? {
-  client.send(Server.appointment.mine()).appointment?.status.hold
-}
-
-// This doesn't ask for the time to be firm.
-pub fn promise_of(entry: Entry) -> Promise {
-  Promise { accountant_id: entry.accountant_id, is_firm: false }
-}
-
-// For any time that `open_with_times` posted.
-pub fn with_admin(admin: TestClient) -> Promise { promise_of(entries_on(admin, 10)[0]) }
-
-pub fn pencil(admin: TestClient, client: TestClient, hour: Int) {
-  entry = entry_at(admin, hour)
-  client.send(Server.appointment.pencil_in(entry.time.id, own_time(client)?.id, promise_of(entry)))
-}
-
-// From the start of a scene to March 8, when the papers for every time on March 10 are due.
-pub const until_due = 168h
-
-pub fn taking(admin: TestClient, client: TestClient, hour: Int) -> ExportCall<()> {
-  entry = entry_at(admin, hour)
-  Server.appointment.take_over(entry.time.id, own_time(client)?.id, promise_of(entry))
-}
-
-pub fn hours_offered(client: TestClient) -> List<Int> {
-  client.send(Server.appointment.choices()).map(it => Int(it.time.starts.time.hour))
-}
 
 test "a client holds one time, and changing it or giving it up frees it for others" {
   play(() => {

@@ -1,13 +1,14 @@
 import test_tabs { css }
 import server/scenarios { TestClient, wait }
-import ./account { joined }
-import ./appointment { open_with_times, pencil, promise_of, ready, time_at, unready, until_due }
-import ./main { play }
-import ./office { holder_of }
-import ./papers { ask_for_papers, file_of }
-import ./times { entries_on, hours_on }
-import ./people
+import ./appointment
 import ./desk
+import ./helpers {
+  ask_for_papers, entries_on, file_of, holder_of, hours_on, joined, open_with_times, pencil,
+  promise_of, ready, time_at, unready, until_due,
+}
+import ./main { play }
+import ./people
+import ./times
 
 with scenarios
 

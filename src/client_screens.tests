@@ -3,13 +3,12 @@ import test_tabs { css, open_blank_tab }
 import time
 import server/scenarios { becomes_true, wait }
 import ../share/posting { Posting }
-import ./account { joined, sign_in_by_form }
-import ./appointment { hour_of, open_with_times, pencil, ready, taking, unready, until_due }
+import ./helpers {
+  ask_for_papers, hour_of, hours_on, joined, march, nadirs_march, open_practice, open_with_times,
+  pencil, ready, sign_in_by_form, taking, ticking, unready, until_due,
+}
 import ./main { play }
-import ./office { nadirs_march }
-import ./papers { ask_for_papers, ticking }
-import ./practice { open_practice }
-import ./times { hours_on, march }
+import ./times
 
 with scenarios, test_tabs
 

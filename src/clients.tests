@@ -1,13 +1,11 @@
 import calls { Seen }
 import test_tabs { css }
 import server/scenarios { becomes_true, wait }
-import ./account { joined }
+import ./helpers {
+  ask_for_papers, file_of, headlines, invited, joined, nadirs_march, open_practice, ticking,
+}
 import ./main { play }
-import ./office { nadirs_march }
-import ./papers { ask_for_papers, file_of, ticking }
-import ./people { invited }
-import ./practice { open_practice }
-import ./updates { headlines }
+import ./papers
 
 with scenarios, test_tabs
 

@@ -1,11 +1,11 @@
 // How many papers a client is told are missing.
 import server/scenarios { checkpoint, set_peer, wait }
+import ./helpers {
+  Office, ask_for_papers, file_of, headlines, mailed_headlines, nadirs_march, ticking,
+}
 import ./main { play }
-import ./office { Office, nadirs_march }
 import ./office_clock { OfficeClock }
-import ./papers { ask_for_papers, file_of, ticking }
-import ./update_mail { mailed_headlines }
-import ./updates { headlines }
+import ./papers
 import ./wording
 
 with scenarios

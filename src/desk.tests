@@ -1,18 +1,15 @@
 import calls { Edit }
 import test_tabs { css }
 import server/scenarios { TestClient, wait }
-import ./account { joined }
-import ./appointment {
-  hour_of, hours_offered, open_with_times, pencil, ready, taking, time_at, unready, until_due,
-  with_admin,
+import ./account
+import ./appointment
+import ./clients
+import ./helpers {
+  entries_on, file_of, headlines, hour_of, hours_offered, hours_on, invited, joined, open_practice,
+  open_with_times, pencil, ready, taking, time_at, unready, until_due, with_admin,
 }
 import ./main { play }
-import ./papers { file_of }
-import ./practice { open_practice }
-import ./people { invited }
-import ./times { entries_on, hours_on }
-import ./updates { headlines }
-import ./clients
+import ./times
 
 with scenarios
 

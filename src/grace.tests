@@ -1,13 +1,12 @@
 // A day's grace, for a client who is moved or whose papers go missing.
 import test_tabs { css }
 import server/scenarios { TestClient, checkpoint, kill, start, wait }
-import ./appointment { hold_of, hour_of, hours_offered }
+import ./helpers {
+  Office, ask_for_papers, headlines, hold_of, hour_at, hour_of, hours_offered, mailed_headlines,
+  monday, open_office, thursday, ticking, tuesday, wait_until,
+}
 import ./main { play }
-import ./office { Office, hour_at, monday, open_office, thursday, tuesday, wait_until }
-import ./papers { ask_for_papers, ticking }
 import ./times
-import ./update_mail { mailed_headlines }
-import ./updates { headlines }
 
 with scenarios, test_tabs
 

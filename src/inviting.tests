@@ -2,15 +2,13 @@
 import tasks
 import test_tabs { css }
 import server/scenarios { anonymous, checkpoint, wait }
-import ./account { mailed_code, signed_in }
+import ./clients
 import ./desk
+import ./helpers { ask_for_papers, file_of, invited, mailed_code, nadirs_march, signed_in, ticking }
 import ./main { play }
-import ./office { nadirs_march }
-import ./papers { ask_for_papers, file_of, ticking }
-import ./people { invited }
+import ./people
 import ./reset
 import ./roles { Role }
-import ./clients
 
 with scenarios
 

@@ -1,13 +1,12 @@
 // Nobody is moved on their way in.
 import test_tabs { css }
 import server/scenarios { becomes_true, checkpoint, set_peer, wait }
-import ./appointment { hold_of, hour_of, hours_offered }
 import ./desk
+import ./helpers {
+  Office, file_of, headlines, hold_of, hour_of, hours_offered, mailed_headlines, nadirs_march,
+  open_office, thursday, wait_until, wednesday,
+}
 import ./main { play }
-import ./office { Office, nadirs_march, open_office, thursday, wait_until, wednesday }
-import ./papers { file_of }
-import ./update_mail { mailed_headlines }
-import ./updates { headlines }
 
 with scenarios
 

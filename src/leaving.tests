@@ -1,17 +1,17 @@
 // What becomes of the times of an accountant who leaves.
 import test_tabs { css }
 import server/scenarios { TestClient, becomes_true, checkpoint, kill, set_disk_fault, start, wait }
-import ./appointment { hour_of, hours_offered, own_time }
+import ./appointment
 import ./desk
-import ./leaving_news { has_left, stands }
+import ./helpers {
+  Office, file_of, give_up, has_left, headlines, hour_at, hour_of, hours_offered, is_marked_left,
+  mailed_headlines, march, nadirs_march, open_office, own_time, stands, taking, thursday,
+  wait_until,
+}
 import ./main { play }
-import ./office { Office, is_marked_left, hour_at, nadirs_march, open_office, thursday, wait_until }
-import ./papers { file_of }
 import ./people
 import ./roles { Role }
-import ./times { march }
-import ./update_mail { mailed_headlines }
-import ./updates { headlines }
+import ./times
 
 with scenarios
 

@@ -2,26 +2,18 @@
 import tasks
 import test_tabs { css }
 import server/scenarios { TestClient, checkpoint, set_peer, wait }
-import ./account { signed_in }
-import ./checklist { Hold }
-import ./main { play }
-import ./office { Office, nadirs_march, wait_until }
-import ./papers { file_of, ticking }
-import ./people { invited }
-import ./standby { stand_by }
-import ./update_mail { mailed_headlines }
-import ./updates { headlines }
-import ./times
 import ./appointment
+import ./checklist { Hold }
 import ./desk
+import ./helpers {
+  Office, file_of, has_left, headlines, invited, mailed_headlines, nadirs_march, signed_in,
+  stand_by, stands, ticking, wait_until,
+}
+import ./main { play }
+import ./people
+import ./times
 
 with scenarios
-
-pub fn has_left(day: Int) -> Text {
-  "Your accountant for Thu Mar {day}, 2027 at 9:00 AM is no longer available"
-}
-
-pub fn stands(day: Int) -> Text { "Your appointment on Thu Mar {day}, 2027 at 9:00 AM stands" }
 
 // Bo holds March 4, Ann March 11 and Cy March 25.
 fn all_booked() -> Office {

@@ -2,13 +2,15 @@
 import calls { Seen }
 import tasks
 import server/scenarios { wait }
-import ./appointment { hold_of, hour_of, hours_offered, own_time, promise_of }
+import ./appointment
 import ./checklist { Hold, Standing }
 import ./desk
+import ./helpers {
+  Office, file_of, headlines, hold_of, hour_of, hours_offered, open_office, own_time, promise_of,
+  ticking,
+}
 import ./main { play }
-import ./office { Office, open_office }
-import ./papers { file_of, ticking }
-import ./updates { headlines }
+import ./papers
 
 with scenarios
 

@@ -1,35 +1,12 @@
 import tasks
 import server/scenarios { TestClient }
-import ./account { joined }
 import ./checklist { Standing }
-import ./clients { File }
+import ./clients
+import ./helpers { ask_for_papers, file_of, invited, joined, open_practice, ticking }
 import ./main { play }
-import ./people { invited }
-import ./practice { open_practice }
+import ./people
 
 with scenarios
-
-pub fn file_of(staff: TestClient, name: Str) -> File {
-  found =
-    staff.send(Server.clients.list()).first_where(it => it.name == name) else panic("not listed")
-  staff.send(Server.clients.file(found.id))
-}
-
-pub fn ask_for_papers(accountant: TestClient, name: Str, papers: List<PaperName>) {
-  accountant.send(Server.papers.ask_for(file_of(accountant, name).client.id, papers))
-}
-
-// The call that ticks one of a client's papers, or takes the tick back.
-pub fn ticking(
-  staff: TestClient,
-  name: Str,
-  paper_name: Str,
-  is_received: Bool = true,
-) -> calls.ExportCall<()> {
-  file = file_of(staff, name)
-  paper = file.papers.first_where(it => it.name == paper_name) else panic("not on their list")
-  Server.papers.set_received(paper.id, file.client.id, is_received)
-}
 
 fn standing_of(staff: TestClient, name: Str) -> Standing { file_of(staff, name).client.standing }
 

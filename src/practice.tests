@@ -1,22 +1,7 @@
 import test_tabs { css, open_tab }
-import server/scenarios { TestClient, anonymous }
-import ./account { joined, signed_in }
+import server/scenarios { anonymous }
+import ./helpers { invited, joined, open_practice, reed_and_lowe, signed_in }
 import ./main { play }
-import ./people { invited }
-
-const reed_and_lowe = Details {
-  name: "Reed & Lowe",
-  contact: "12 Mill Street, 555-0142",
-  zone: "UTC",
-}
-
-// Sets the practice up, and returns its admin.
-pub fn open_practice(zone: Str = "UTC") -> TestClient {
-  admin = signed_in("admin")
-  saved = admin.send(Server.practice.details())
-  _ = admin.send(Server.practice.save(Edit.of(saved, some(Details { ..reed_and_lowe, zone }))))
-  admin
-}
 
 test "an admin sets up the practice, and visitors see its name" with scenarios, test_tabs {
   play(() => {

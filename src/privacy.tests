@@ -3,13 +3,15 @@
 // the routes for staff and accounts, and the ids in a reply.
 import server/scenarios { anonymous, wait }
 import server/two_worlds
-import ./appointment {
-  hour_of, open_with_times, pencil, ready, taking, time_at, unready, until_due, with_admin,
+import ./appointment
+import ./helpers {
+  ask_for_papers, asking, clock_time, file_of, hour_of, in_march, open_with_times, pencil, ready,
+  stand_by, taking, ticking, time_at, unready, until_due, with_admin,
 }
 import ./main { play }
-import ./papers { ask_for_papers, file_of, ticking }
+import ./papers
 import ./request { Request }
-import ./standby { clock_time, in_march, stand_by }
+import ./standby
 
 with scenarios
 
@@ -77,7 +79,7 @@ test "a client who stands by can't tell whether anyone else does, or for what" {
   two_worlds.run(play, worlds => {
     admin = open_with_times(9, 10)
     (ann, bo) = (ready(admin, "ann"), unready(admin, "bo"))
-    call = standby.asking(bo)
+    call = asking(bo)
     _ = worlds.secretly(owner: bo, outsiders: [ann, anonymous()], () => bo.post_call(call))
 
     pencil(admin, ann, 9)
@@ -98,7 +100,7 @@ test "a client who is moved by standby can't tell who was standing by" {
     (ann, bo, di) = (ready(admin, "ann"), unready(admin, "bo"), ready(admin, "di"))
     pencil(admin, bo, 9)
     wait(until_due)
-    call = standby.asking(ann, request: Request { ..in_march(), latest: clock_time(9) })
+    call = asking(ann, request: Request { ..in_march(), latest: clock_time(9) })
     _ = worlds.secretly_either(
       owner: admin,
       outsiders: [bo, anonymous()],

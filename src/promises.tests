@@ -3,12 +3,13 @@ import calls { Edit, Seen }
 import test_tabs { BrowserTab, css }
 import server/scenarios { TestClient, becomes_true, wait }
 import ./account { UserName }
-import ./appointment { hold_of, own_time }
+import ./appointment
+import ./helpers {
+  Office, ask_for_papers, day_of, file_of, hold_of, in_march, nadirs_march, own_time, stand_by,
+  ticking, wait_until,
+}
 import ./main { play }
-import ./office { Office, nadirs_march, wait_until }
-import ./papers { ask_for_papers, file_of, ticking }
-import ./standby { in_march, stand_by }
-import ./standby_cases { day_of }
+import ./papers
 
 with scenarios, test_tabs
 

@@ -1,11 +1,9 @@
 // The reason that a client is given for being moved.
 import test_tabs
 import server/scenarios { checkpoint, wait }
-import ./main { play }
-import ./office { Office, nadirs_march, wait_until }
-import ./papers { ask_for_papers, file_of, ticking }
-import ./standby_cases { day_of }
 import ./appointment
+import ./helpers { Office, ask_for_papers, day_of, file_of, nadirs_march, ticking, wait_until }
+import ./main { play }
 
 with scenarios
 

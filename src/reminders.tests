@@ -1,12 +1,13 @@
 import test_tabs
 import server/scenarios { becomes_true, kill, start, wait }
-import ./account { joined }
-import ./appointment { open_with_times, pencil, ready, taking, time_at, unready, until_due }
+import ./appointment
 import ./desk
+import ./helpers {
+  ask_for_papers, file_of, headlines, hours_on, joined, open_with_times, pencil, ready, taking,
+  ticking, time_at, unready, until_due,
+}
 import ./main { play }
-import ./papers { ask_for_papers, file_of, ticking }
-import ./times { hours_on }
-import ./updates { headlines }
+import ./times
 
 with scenarios
 

@@ -1,13 +1,14 @@
 // What ends a request, and what doesn't. No time here ever suits one.
 import server/scenarios { kill, start, wait }
-import ./appointment { hour_of, ready }
+import ./appointment
 import ./desk
+import ./helpers {
+  Office, file_of, hour_of, in_march, names_in_line, open_office, open_practice, ready, request_of,
+  stand_by, thursday, wait_until,
+}
 import ./main { play }
-import ./office { Office, hour_at, open_office, thursday, wait_until }
-import ./papers { file_of }
 import ./people
-import ./practice { open_practice }
-import ./standby { in_march, names_in_line, request_of, stand_by }
+import ./standby
 
 with scenarios
 

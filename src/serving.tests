@@ -1,6 +1,6 @@
 // Whole lines served to the end, against a plain model that's written from the rules in NOTES.md.
 import ../share/posting { Weekday }
-import ./standby { clock_time }
+import ./helpers { clock_time }
 
 // The office is in Tokyo, where `now` is 1:00 on Thursday, February 12, 1970. So these hours from
 // now are early on Friday or Saturday, though they're a day earlier in UTC.

@@ -1,49 +1,17 @@
 // Making, changing and withdrawing a request.
-import calls { ExportCall }
 import tasks
 import time
-import server/scenarios { TestClient, kill, start }
+import server/scenarios { kill, start }
 import ../share/posting { Weekday }
 import ./appointment
+import ./helpers {
+  Office, asking, clock_time, file_of, in_march, march, names_in_line, open_office, request_of,
+  stand_by,
+}
 import ./main { play }
-import ./office { Office, open_office }
-import ./papers { file_of }
 import ./people
-import ./times { march }
 
 with scenarios
-
-pub fn clock_time(hour: Int, minute: Int = 0) -> time.TimeOfDay {
-  time.TimeOfDay.of(hour, minute, 0) else panic("not a time of day")
-}
-
-// On any day, at any hour and with any accountant.
-pub fn in_march(first: Int = 2, last: Int = 31) -> Request {
-  Request {
-    first_day: march(first),
-    last_day: march(last),
-    weekdays: Weekday.all,
-    earliest: clock_time(0),
-    latest: clock_time(23, minute: 59),
-    accountant_id: none,
-  }
-}
-
-pub fn request_of(client: TestClient) -> Request? {
-  client.send(Server.appointment.mine()).standby?.request
-}
-
-pub fn asking(client: TestClient, request: Request = in_march()) -> ExportCall<Request?> {
-  Server.standby.ask(Edit.of(request_of(client), some(request)))
-}
-
-pub fn stand_by(client: TestClient, request: Request = in_march()) {
-  _ = client.send(asking(client, request: request))
-}
-
-pub fn names_in_line(staff: TestClient) -> List<Text> {
-  staff.send(Server.standby.line()).map(it => it.name)
-}
 
 test "requests stand in line oldest first, and only a change sends one to the back" {
   play(() => {

@@ -1,27 +1,19 @@
 // Who standby gives which time, and when. Times are Maxine's, start at 9:00, last an hour and have
 // papers due five days before, unless a test says otherwise.
 import tasks
-import server/scenarios { set_disk_fault, set_peer, TestClient, checkpoint, kill, start, wait }
+import server/scenarios { checkpoint, kill, set_disk_fault, set_peer, start, wait }
 import ../share/posting { Posting }
-import ./account { joined }
-import ./appointment { hold_of, own_time }
+import ./appointment
+import ./helpers {
+  Office, clock_time, day_of, give_up, headlines, hold_of, hour_at, in_march, joined,
+  mailed_headlines, names_in_line, office_with, request_of, stand_by, ticking, wait_until,
+}
 import ./main { play }
-import ./office { Office, hour_at, office_with, wait_until }
-import ./papers { ticking }
 import ./people
 import ./request { Request }
-import ./standby { clock_time, in_march, names_in_line, request_of, stand_by }
 import ./times
-import ./update_mail { mailed_headlines }
-import ./updates { headlines }
 
 with scenarios
-
-pub fn day_of(client: TestClient) -> Int? { own_time(client).map(it => Int(it.starts.date.day)) }
-
-pub fn give_up(client: TestClient) {
-  client.send(Server.appointment.give_up((own_time(client) else panic("they have no time")).id))
-}
 
 test "a time that's given up goes to a client who is standing by, and they're told" {
   play(() => {

@@ -1,5 +1,5 @@
 // These tests break each rule about standing by on purpose, as state.tests does the rest.
-import ./standby { in_march }
+import ./helpers { in_march }
 
 fn put_in_line(edit db: State, client_id: Str, place: Int, asked_at: Moment = now) {
   db.standbys.put(client_id, Standby { request: in_march(), place, asked_at })

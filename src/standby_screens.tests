@@ -1,14 +1,13 @@
 // Standing by, through the page.
 import test_tabs { css }
 import server/scenarios { becomes_true, wait }
-import ./account { joined }
+import ./helpers {
+  Office, clock_time, day_of, hour_at, in_march, joined, nadirs_march, office_with, request_of,
+  stand_by, ticking, wait_until,
+}
 import ./main { play }
-import ./office { Office, hour_at, nadirs_march, office_with, wait_until }
-import ./papers { ticking }
 import ./people
 import ./request { Request }
-import ./standby { clock_time, in_march, request_of, stand_by }
-import ./standby_cases { day_of }
 import ./times
 
 with scenarios, test_tabs

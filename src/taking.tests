@@ -2,16 +2,14 @@ import tasks
 import time
 import server/scenarios { kill, start, wait }
 import ../share/posting { Minutes, Posting }
-import ./account { joined }
-import ./appointment {
-  hold_of, hour_of, hours_offered, open_with_times, own_time, pencil, ready, taking, time_at,
-  unready, until_due,
+import ./appointment
+import ./helpers {
+  Office, ask_for_papers, hold_of, hour_at, hour_of, hours_offered, hours_on, invited, joined,
+  open_office, open_with_times, own_time, pencil, ready, taking, ticking, time_at, unready,
+  until_due,
 }
 import ./main { play }
-import ./office { Office, hour_at, open_office }
-import ./papers { ask_for_papers, ticking }
-import ./people { invited }
-import ./times { hours_on }
+import ./times
 
 with scenarios
 

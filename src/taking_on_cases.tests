@@ -1,16 +1,14 @@
 // Taking on the times of a colleague who has left.
 import server/scenarios { TestClient, checkpoint, wait }
-import ./appointment { hold_of, own_time }
+import ./appointment
+import ./helpers {
+  Office, day_of, headlines, hold_of, in_march, invited, is_marked_left, mailed_headlines,
+  nadirs_march, names_in_line, own_time, request_of, stand_by, ticking, wait_until,
+}
 import ./main { play }
-import ./office { Office, is_marked_left, nadirs_march, wait_until }
-import ./papers { ticking }
-import ./people { invited }
+import ./people
 import ./request { Request }
-import ./standby { in_march, names_in_line, request_of, stand_by }
-import ./standby_cases { day_of }
 import ./state { TakenOn }
-import ./update_mail { mailed_headlines }
-import ./updates { headlines }
 
 with scenarios
 

@@ -3,18 +3,17 @@ import tasks
 import time
 import server/scenarios { TestClient, checkpoint, wait }
 import ../share/posting { Posting }
-import ./appointment { hold_of, promise_of }
+import ./appointment
 import ./book { Entry }
-import ./main { play }
-import ./office { Office, holder_of, hour_at, nadirs_march, open_office, thursday, wait_until }
-import ./papers { ticking }
-import ./standby { clock_time }
-import ./state { TakenOn }
-import ./times { entries_on }
-import ./update_mail { mailed_headlines }
-import ./updates { headlines }
+import ./helpers {
+  Office, clock_time, entries_on, headlines, hold_of, holder_of, hour_at, mailed_headlines,
+  nadirs_march, open_office, promise_of, thursday, ticking, wait_until,
+}
 import ./listed_time { ListedTime }
+import ./main { play }
 import ./people
+import ./state { TakenOn }
+import ./times
 
 with scenarios
 

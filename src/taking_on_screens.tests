@@ -1,9 +1,9 @@
 // What taking on a colleague's times looks like, to staff and to clients.
 import test_tabs { css }
 import server/scenarios { becomes_true }
+import ./helpers { hour_at, invited, nadirs_march, wait_until }
 import ./main { play }
-import ./office { Office, hour_at, nadirs_march, wait_until }
-import ./people { invited }
+import ./people
 import ./times
 
 with scenarios, test_tabs

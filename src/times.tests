@@ -1,39 +1,13 @@
 import test_tabs { css }
 import tzdata
-import server/scenarios { TestClient, wait }
-import ../share/posting { Weekday }
-import ./account { joined, signed_in }
-import ./book { Entry }
+import server/scenarios { wait }
+import ./helpers {
+  entries_on, hour_at, hours_on, invited, joined, march, nadirs_march, open_practice, signed_in,
+  wait_until,
+}
 import ./main { play }
-import ./office { hour_at, nadirs_march, wait_until }
-import ./people { invited }
-import ./practice { open_practice }
 
 with scenarios
-
-// A scene starts just after 09:00 UTC on Monday, March 1, 2027.
-pub fn march(day: Int) -> time.Date { time.Date.of(2027, 3, day) else panic("not a day in March") }
-
-fn o_clock(hour: Int) -> time.TimeOfDay { time.TimeOfDay.of(hour, 0, 0) else panic("not an hour") }
-
-// Hour-long times on one day in March, whose papers are due three days before.
-pub fn hours_on(day: Int, from: Int, until: Int) -> Posting {
-  Posting {
-    first_day: march(day),
-    last_day: march(day),
-    weekdays: Weekday.all,
-    from: o_clock(from),
-    until: o_clock(until),
-    minutes: 60,
-    lead_days: 3,
-  }
-}
-
-pub fn entries_on(staff: TestClient, day: Int) -> List<Entry> {
-  staff.send(Server.book.week(march(day))).days
-    .filter(it => it.date == march(day))
-    .flat_map(it => it.entries)
-}
 
 test "an accountant posts a run of times, and sees them in the book" with test_tabs {
   play(() => {

@@ -1,27 +1,21 @@
 import calls { Edit, Seen }
 import server/scenarios { Checkpoint, TestClient, checkpoint, set_peer, wait }
-import ./appointment {
-  Overview, open_with_times, own_time, pencil, ready, taking, unready, until_due, with_admin,
-}
-import ./desk
-import ./main { play }
-import ./office { Office, nadirs_march }
-import ./papers { ask_for_papers, file_of, ticking }
-import ./people
-import ./standby { stand_by }
-import ./updates { headlines }
 import ./account
+import ./appointment { Overview }
+import ./desk
+import ./helpers {
+  Office, ask_for_papers, file_of, headlines, mailed_headlines, nadirs_march, open_with_times,
+  own_time, pencil, ready, stand_by, taking, ticking, unready, until_due, with_admin,
+}
+import ./main { play }
+import ./papers
+import ./people
 import ./times
 
 with scenarios
 
 fn mail_count(since: Checkpoint, name: Str) -> Int {
   since.outgoing_calls("MAIL {name}@example.com").size
-}
-
-// Each mail starts with its update's headline. The oldest comes first.
-pub fn mailed_headlines(since: Checkpoint, name: Str) -> List<Text> {
-  since.outgoing_calls("MAIL {name}@example.com").map(mail => Text(mail.body.cut('.').0))
 }
 
 test "a client who is moved gets a mail that doesn't name the taker, even after a crash" {

@@ -1,17 +1,15 @@
 import calls { Seen }
 import test_tabs { css }
-import server/scenarios { TestClient, becomes_true, wait }
-import ./account { joined }
-import ./appointment { open_with_times, pencil, ready, taking, unready, until_due }
+import server/scenarios { becomes_true, wait }
+import ./appointment
+import ./helpers {
+  ask_for_papers, file_of, headlines, joined, open_with_times, pencil, ready, taking, ticking,
+  unready, until_due,
+}
 import ./main { play }
-import ./papers { ask_for_papers, file_of, ticking }
+import ./papers
 
 with scenarios
-
-// Oldest first.
-pub fn headlines(client: TestClient) -> List<Text> {
-  client.send(Server.appointment.mine()).updates.reversed().map(it => it.message.headline)
-}
 
 test "a moved client is told at once, and the desk can see whether they know" with test_tabs {
   play(() => {

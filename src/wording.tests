@@ -1,10 +1,9 @@
 // The book spans years, and so do a client's updates and ticks, so a date needs its year.
 import test_tabs { css }
 import server/scenarios { checkpoint, wait }
-import ./appointment { open_with_times, pencil, ready, taking, time_at, unready, until_due }
 import ./desk
+import ./helpers { file_of, open_with_times, pencil, ready, taking, time_at, unready, until_due }
 import ./main { play }
-import ./papers { file_of }
 
 // Every date in these scenes is in March 2027.
 fn expect_whole_dates(text: Str) {
