@@ -2,7 +2,7 @@ import calls { Seen }
 import test_tabs { css }
 import server/scenarios { becomes_true, wait }
 import ./helpers {
-  ask_for_papers, file_of, headlines, invited, joined, nadirs_march, open_practice, ticking,
+  Cast, ask_for_papers, file_of, headlines, invited, joined, nadirs_march, open_practice, ticking,
 }
 import ./main { play }
 import ./papers
@@ -32,16 +32,16 @@ test "an accountant builds a list from a bundle and their own words, and removes
 
 test "two bundles add a paper that they share once, after a warning if the list was complete" {
   play(() => {
-    office = nadirs_march()
-    office.book(office.ann, 11)
-    tab = office.maxine.open_tab("/clients")
+    Cast { office, maxine, ann, .. } = nadirs_march()
+    office.book(ann, 11)
+    tab = maxine.open_tab("/clients")
     for step in ["ann", "Homeowner", "Landlord"] { tab.click(step) }
     expect tab.has_text(css(".ask"), "Adding to it puts their time back in pencil.")
     tab.click("Add to their list")
     expect tab.texts(css(".papers label"))
       == ["W-2", "1098 mortgage interest", "Property tax bill", "Rent records", "Repair receipts"]
-    expect headlines(office.ann).last() == "4 papers are missing"
-    expect office.ann.open_tab("/").is_visible("Bring in 4 papers to make your time firm.")
+    expect headlines(ann).last() == "4 papers are missing"
+    expect ann.open_tab("/").is_visible("Bring in 4 papers to make your time firm.")
   })
 }
 

@@ -1,7 +1,7 @@
 // How many papers a client is told are missing.
 import server/scenarios { checkpoint, set_peer, wait }
 import ./helpers {
-  Office, ask_for_papers, file_of, headlines, mailed_headlines, nadirs_march, ticking,
+  Cast, ask_for_papers, file_of, headlines, mailed_headlines, nadirs_march, ticking,
 }
 import ./main { play }
 import ./office_clock { OfficeClock }
@@ -14,7 +14,7 @@ test "an update gives the papers that are missing in all, and its mail those mis
   (is_ticked, expected) =
     each<(Bool, Text)>((false, "2 papers are missing"), (true, "All of your papers are in"))
   play(() => {
-    (Office { admin, bo, .. }, began) = (nadirs_march(), checkpoint())
+    (Cast { admin, bo, .. }, began) = (nadirs_march(), checkpoint())
     ask_for_papers(admin, "bo", ["1099-B"])
     wait(1m)
     expect headlines(bo).last() == "2 papers are missing"

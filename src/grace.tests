@@ -2,7 +2,7 @@
 import test_tabs { css }
 import server/scenarios { TestClient, checkpoint, kill, start, wait }
 import ./helpers {
-  Office, ask_for_papers, headlines, hold_of, hour_at, hour_of, hours_offered, mailed_headlines,
+  Cast, ask_for_papers, headlines, hold_of, hour_at, hour_of, hours_offered, mailed_headlines,
   monday, open_office, thursday, ticking, tuesday, wait_until,
 }
 import ./main { play }
@@ -14,11 +14,11 @@ const opens_on_tuesday = "Opens to others Tue Mar 2, 2027 at 10:00 AM, tomorrow.
 const warning = "Your time opens to others Tue Mar 2, 2027 at 10:00 AM"
 
 // Ann has just taken Bo's 9:00, so he has 10:00, and 11:00 is free.
-fn after_a_move() -> Office {
-  office = open_office([9, 10, 11])
-  office.pencil(office.bo, 9)
-  office.take_over(office.ann, 9)
-  office
+fn after_a_move() -> Cast {
+  cast = open_office([9, 10, 11])
+  cast.office.pencil(cast.bo, 9)
+  cast.office.take_over(cast.ann, 9)
+  cast
 }
 
 fn outlook(client: TestClient) -> Text {
@@ -30,8 +30,7 @@ fn outlook(client: TestClient) -> Text {
 
 test "a client who is moved can't be moved again for a day, even after a restart" {
   play(() => {
-    office = after_a_move()
-    Office { ann, bo, .. } = office
+    Cast { office, ann, bo, .. } = after_a_move()
     expect hour_of(bo) == 10 and outlook(bo) == opens_on_tuesday and headlines(bo).last() == warning
     kill()
     start([])
@@ -63,8 +62,7 @@ test "the book gives that moment too" {
 
 test "a grace ends if the client leaves that time, and doesn't come back with them" {
   play(() => {
-    office = after_a_move()
-    Office { bo, .. } = office
+    Cast { office, bo, .. } = after_a_move()
     office.pencil(bo, 11)
     expect outlook(bo) == "Open to others, since papers were due Sat Feb 27, 2027 at 11:00 AM."
     office.pencil(bo, 10)
@@ -74,18 +72,17 @@ test "a grace ends if the client leaves that time, and doesn't come back with th
 
 test "choosing the same time again neither ends a grace nor lengthens it" {
   play(() => {
-    office = after_a_move()
+    Cast { office, bo, .. } = after_a_move()
     wait_until(monday, 15)
-    office.pencil(office.bo, 10)
-    office.take_over(office.bo, 10)
-    expect outlook(office.bo) == opens_on_tuesday
+    office.pencil(bo, 10)
+    office.take_over(bo, 10)
+    expect outlook(bo) == opens_on_tuesday
   })
 }
 
 test "a tick that's taken back starts a grace, and a second missing paper doesn't lengthen it" {
   play(() => {
-    office = open_office([9, 10])
-    Office { admin, ann, cy, .. } = office
+    Cast { office, admin, ann, cy, .. } = open_office([9, 10])
     office.pencil(cy, 9)
     since = checkpoint()
     admin.send(ticking(admin, "cy", "W-2", is_received: false))
@@ -106,8 +103,7 @@ test "a tick that's taken back starts a grace, and a second missing paper doesn'
 
 test "a time whose papers are due after the grace ends opens as posted" {
   play(() => {
-    office = open_office([])
-    Office { admin, maxine, cy, .. } = office
+    Cast { office, admin, maxine, cy, .. } = open_office([])
     _ = maxine.send(Server.times.post(hour_at(9, day: 11)))
     office.book(cy, 11)
     admin.send(ticking(admin, "cy", "W-2", is_received: false))
@@ -121,8 +117,7 @@ test "a time whose papers are due after the grace ends opens as posted" {
 test "a time whose grace runs into its last 12 hours never opens" {
   hour = each(21, 22)
   play(() => {
-    office = open_office([9, 10])
-    Office { admin, ann, cy, .. } = office
+    Cast { office, admin, ann, cy, .. } = open_office([9, 10])
     office.pencil(cy, 9)
     wait_until(tuesday, hour)
     admin.send(ticking(admin, "cy", "W-2", is_received: false))

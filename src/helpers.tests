@@ -21,7 +21,7 @@ import ./request { Request }
 import ./reset
 import ./roles { Role }
 import ./standby
-import ./state { Promise, TakenOn }
+import ./state { Promise }
 import ./times
 
 // ## Accounts
@@ -266,37 +266,25 @@ pub fn taking(admin: TestClient, client: TestClient, hour: Int) -> ExportCall<()
   Server.appointment.take_over(entry.time.id, own_time(client)?.id, promise_of(entry))
 }
 
-// Ann and Cy have complete lists, and Bo is missing his W-2.
-pub data Office {
-  admin: TestClient,
-  maxine: TestClient,
-  nadir: TestClient,
-  nadir_id: Text,
-  ann: TestClient,
-  bo: TestClient,
-  cy: TestClient,
-}
+// A practice that's been set up. Its methods find a time by its hour, on `day` unless they're given
+// another day in March.
+pub data Office { admin: TestClient, day: Int }
 
-pub fn Office.entry(self, hour: Int, day: Int = thursday) -> Entry {
-  entries_on(@admin, day).first_where(it => it.time.starts.time.hour == hour)
+pub fn Office.entry(self, hour: Int, day: Int? = none) -> Entry {
+  entries_on(@admin, day else @day).first_where(it => it.time.starts.time.hour == hour)
     else panic("not posted")
 }
 
-pub fn Office.holder(self, hour: Int, day: Int = thursday) -> Holder? {
+pub fn Office.holder(self, hour: Int, day: Int? = none) -> Holder? {
   holder_of(@entry(hour, day: day))
 }
 
-pub fn Office.penciling(
-  self,
-  client: TestClient,
-  hour: Int,
-  day: Int = thursday,
-) -> ExportCall<()> {
+pub fn Office.penciling(self, client: TestClient, hour: Int, day: Int? = none) -> ExportCall<()> {
   entry = @entry(hour, day: day)
   Server.appointment.pencil_in(entry.time.id, own_time(client)?.id, promise_of(entry))
 }
 
-pub fn Office.taking(self, client: TestClient, hour: Int, day: Int = thursday) -> ExportCall<()> {
+pub fn Office.taking(self, client: TestClient, hour: Int, day: Int? = none) -> ExportCall<()> {
   entry = @entry(hour, day: day)
   Server.appointment.take_over(entry.time.id, own_time(client)?.id, promise_of(entry))
 }
@@ -305,19 +293,13 @@ pub fn Office.pencil(self, client: TestClient, hour: Int) { client.send(@pencili
 
 pub fn Office.take_over(self, client: TestClient, hour: Int) { client.send(@taking(client, hour)) }
 
+// Pencils in 9:00 on that day.
 pub fn Office.book(self, client: TestClient, day: Int) {
   client.send(@penciling(client, 9, day: day))
 }
 
-pub fn Office.set_nadir_disabled(self, is_disabled: Bool) {
-  @admin.send(Server.people.set_disabled(@nadir_id, is_disabled))
-}
-
-pub fn Office.taking_on(self) -> ExportCall<TakenOn> { Server.times.take_on(@nadir_id) }
-
-// Whom the book shows each of Nadir's three times as being with.
-pub fn Office.accountants(self) -> List<Text> {
-  [4, 11, 18].map(day => @entry(9, day: day).time.accountant)
+pub fn Office.set_disabled(self, id: Str, is_disabled: Bool) {
+  @admin.send(Server.people.set_disabled(id, is_disabled))
 }
 
 // ## Practices to start from
@@ -347,35 +329,53 @@ pub fn open_with_times(from: Int, until: Int) -> TestClient {
 // From the start of a scene to March 8, when the papers for every time on March 10 are due.
 pub const until_due = 168h
 
-// Maxine posts a time at each of these hours.
-pub fn open_office(hours: [Int]) -> Office {
+// An office, and the people in it. Maxine and Nadir are accountants. Ann and Cy have had complete
+// lists for about an hour, and Bo is missing his W-2.
+pub data Cast {
+  office: Office,
+  admin: TestClient,
+  maxine: TestClient,
+  nadir: TestClient,
+  nadir_id: Text,
+  ann: TestClient,
+  bo: TestClient,
+  cy: TestClient,
+}
+
+// It's 10:00 on Monday, and Maxine has posted a time at each of these hours on Thursday, March 4.
+// Their papers are due already.
+pub fn open_office(hours: [Int]) -> Cast {
   admin = open_practice()
   ((maxine, _), (nadir, nadir_id)) = (invited("maxine", :accountant), invited("nadir", :accountant))
   for hour in hours { _ = maxine.send(Server.times.post(hour_at(hour))) }
   (ann, bo, cy) = (ready(admin, "ann"), unready(admin, "bo"), ready(admin, "cy"))
   wait_until(monday, 10)
-  Office { admin, maxine, nadir, nadir_id, ann, bo, cy }
+  Cast { office: Office { admin, day: thursday }, admin, maxine, nadir, nadir_id, ann, bo, cy }
 }
 
-// Maxine posts a time on each of these days in March.
-pub fn office_with(days: [Int]) -> Office {
-  office = open_office([])
+// Maxine has posted 9:00 on each of these days in March.
+pub fn office_with(days: [Int]) -> Cast {
+  cast = open_office([])
   for day in days {
-    _ = office.maxine.send(Server.times.post(hour_at(9, day: day)))
+    _ = cast.maxine.send(Server.times.post(hour_at(9, day: day)))
   }
 
-  office
+  cast
 }
 
 // Nadir has posted March 4, 11 and 18, and Maxine March 25.
-pub fn nadirs_march() -> Office {
-  office = office_with([25])
-  for day in [4, 11, 18] {
-    _ = office.nadir.send(Server.times.post(hour_at(9, day: day)))
-  }
-
-  office
+pub fn nadirs_march() -> Cast {
+  cast = office_with([25])
+  for day in [4, 11, 18] { _ = cast.nadir.send(Server.times.post(hour_at(9, day: day))) }
+  cast
 }
+
+// Whom the book shows each of Nadir's three times as being with.
+pub fn Office.accountants(self) -> List<Text> {
+  [4, 11, 18].map(day => @entry(9, day: day).time.accountant)
+}
+
+// ## What a client is told of a Thursday's 9:00
 
 pub fn has_left(day: Int) -> Text {
   "Your accountant for Thu Mar {day}, 2027 at 9:00 AM is no longer available"

@@ -4,7 +4,9 @@ import test_tabs { css }
 import server/scenarios { anonymous, checkpoint, wait }
 import ./clients
 import ./desk
-import ./helpers { ask_for_papers, file_of, invited, mailed_code, nadirs_march, signed_in, ticking }
+import ./helpers {
+  Cast, ask_for_papers, file_of, invited, mailed_code, nadirs_march, signed_in, ticking,
+}
 import ./main { play }
 import ./people
 import ./reset
@@ -14,8 +16,8 @@ with scenarios
 
 test "a second person can't be invited at an address, and the first keeps their file and link" {
   play(() => {
-    (office, (rita, _), began) = (nadirs_march(), invited("rita", :receptionist), checkpoint())
-    admin = office.admin
+    Cast { office, admin, .. } = nadirs_march()
+    ((rita, _), began) = (invited("rita", :receptionist), checkpoint())
     rita.send(Server.people.invite("Pat Lee", "lee@example.com", :client))
     code = mailed_code("lee", began)
     ask_for_papers(admin, "Pat Lee", ["W-2"])

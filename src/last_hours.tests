@@ -3,7 +3,7 @@ import test_tabs { css }
 import server/scenarios { becomes_true, checkpoint, set_peer, wait }
 import ./desk
 import ./helpers {
-  Office, file_of, headlines, hold_of, hour_of, hours_offered, mailed_headlines, nadirs_march,
+  Cast, file_of, headlines, hold_of, hour_of, hours_offered, mailed_headlines, nadirs_march,
   open_office, thursday, wait_until, wednesday,
 }
 import ./main { play }
@@ -12,19 +12,18 @@ with scenarios
 
 test "a time can be taken with a minute to go before its last 12 hours" {
   play(() => {
-    office = open_office([9, 10])
-    office.pencil(office.bo, 9)
+    Cast { office, ann, bo, .. } = open_office([9, 10])
+    office.pencil(bo, 9)
     wait_until(wednesday, 20, 59)
-    expect hours_offered(office.ann) == [9, 10]
-    office.take_over(office.ann, 9)
-    expect hour_of(office.bo) == 10
+    expect hours_offered(ann) == [9, 10]
+    office.take_over(ann, 9)
+    expect hour_of(bo) == 10
   })
 }
 
 test "after that it can't, though a free time can be booked until it starts" {
   play(() => {
-    office = open_office([9, 10])
-    Office { ann, bo, .. } = office
+    Cast { office, ann, bo, .. } = open_office([9, 10])
     office.pencil(bo, 9)
     wait_until(wednesday, 21)
     expect hours_offered(ann) == [10] and hold_of(bo) == :closed
@@ -38,8 +37,7 @@ test "after that it can't, though a free time can be booked until it starts" {
 test "the client and the desk see until when it's open, and then that it can't be taken"
     with test_tabs {
   play(() => {
-    office = open_office([9, 10])
-    Office { admin, bo, .. } = office
+    Cast { office, admin, bo, .. } = open_office([9, 10])
     office.pencil(bo, 9)
     wait_until(wednesday, 20, 59)
     (tab, book, told) = (bo.open_tab("/"), admin.open_tab("/book"), headlines(bo))
@@ -66,8 +64,7 @@ test "the client and the desk see until when it's open, and then that it can't b
 
 test "a client who gets a time in its last 12 hours isn't warned that it's open" with test_tabs {
   play(() => {
-    office = open_office([9, 10])
-    Office { admin, bo, .. } = office
+    Cast { office, admin, bo, .. } = open_office([9, 10])
     wait_until(wednesday, 21)
     tab = bo.open_tab("/times")
     tab.click("Choose Thu Mar 4, 2027 at 9:00 AM with maxine")
@@ -80,9 +77,9 @@ test "a client who gets a time in its last 12 hours isn't warned that it's open"
 test "one who chooses such a time reads that nobody can take it, and that they keep it"
     with test_tabs {
   play(() => {
-    office = nadirs_march()
+    Cast { bo, .. } = nadirs_march()
     wait_until(wednesday, 21, minute: 1)
-    tab = office.bo.open_tab("/times")
+    tab = bo.open_tab("/times")
     tab.click("Choose Thu Mar 4, 2027 at 9:00 AM with nadir")
     expect tab.is_visible(
       "It's so soon that nobody can take it from you, even if papers are missing."
@@ -98,8 +95,7 @@ test "one who chooses such a time reads that nobody can take it, and that they k
 
 test "a warning that's held up until then isn't mailed" {
   play(() => {
-    office = open_office([9, 10])
-    Office { admin, bo, .. } = office
+    Cast { office, admin, bo, .. } = open_office([9, 10])
     wait_until(wednesday, 20, 50)
     set_peer("smtp", :down)
     admin.send(Server.desk.pencil_in(office.entry(9).time.id, file_of(admin, "bo").client.id))

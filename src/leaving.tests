@@ -4,9 +4,8 @@ import server/scenarios { TestClient, becomes_true, checkpoint, kill, set_disk_f
 import ./appointment
 import ./desk
 import ./helpers {
-  Office, file_of, give_up, has_left, headlines, hour_at, hour_of, hours_offered, is_marked_left,
-  mailed_headlines, march, nadirs_march, open_office, own_time, stands, taking, thursday,
-  wait_until,
+  Cast, file_of, give_up, has_left, headlines, hour_at, hour_of, hours_offered, is_marked_left,
+  mailed_headlines, march, nadirs_march, open_office, own_time, stands, thursday, wait_until,
 }
 import ./main { play }
 import ./people
@@ -16,17 +15,16 @@ import ./times
 with scenarios
 
 // Maxine has 9:00 and 11:00, and Nadir has 10:00.
-fn shared_morning() -> Office {
-  office = open_office([9, 11])
-  _ = office.nadir.send(Server.times.post(hour_at(10)))
-  office
+fn shared_morning() -> Cast {
+  cast = open_office([9, 11])
+  _ = cast.nadir.send(Server.times.post(hour_at(10)))
+  cast
 }
 
 test "a client isn't moved to see an accountant who has left, until they come back" {
   is_demoted = each(false, true)
   play(() => {
-    office = shared_morning()
-    Office { admin, nadir_id, ann, bo, .. } = office
+    Cast { office, admin, nadir_id, ann, bo, cy, .. } = shared_morning()
     (leaving, returning) = if is_demoted {
       (
         Server.people.set_role(nadir_id, :receptionist),
@@ -44,23 +42,22 @@ test "a client isn't moved to see an accountant who has left, until they come ba
     office.take_over(ann, 9)
     expect (hour_of(ann), hour_of(bo)) == (9, 11)
     admin.send(returning)
-    expect hours_offered(office.cy).has(10)
+    expect hours_offered(cy).has(10)
   })
 }
 
 test "a client keeps such a time, and nobody can take it or be moved into it" {
   play(() => {
-    office = shared_morning()
-    Office { admin, ann, bo, cy, .. } = office
+    Cast { office, nadir_id, ann, bo, cy, .. } = shared_morning()
     office.pencil(bo, 10)
-    admin.send(Server.people.set_disabled(office.nadir_id, true))
+    office.set_disabled(nadir_id, true)
     expect hour_of(bo) == 10 and hours_offered(ann) == [9, 11]
     expect office.take_over(ann, 10) fails e and e.message.contains("accountant has left")
 
     // Nor does it count as free when it's the taker's own.
-    admin.send(Server.people.set_disabled(office.nadir_id, false))
+    office.set_disabled(nadir_id, false)
     for (client, hour) in [(bo, 9), (ann, 10), (cy, 11)] { office.pencil(client, hour) }
-    admin.send(Server.people.set_disabled(office.nadir_id, true))
+    office.set_disabled(nadir_id, true)
     expect hours_offered(ann) == []
     expect office.take_over(ann, 9) fails e and e.message.contains("no later one")
   })
@@ -68,11 +65,11 @@ test "a client keeps such a time, and nobody can take it or be moved into it" {
 
 test "the book marks those times, free or held, and the desk can clear them away" with test_tabs {
   play(() => {
-    office = shared_morning()
-    for hour in [12, 13] { _ = office.nadir.send(Server.times.post(hour_at(hour))) }
-    office.pencil(office.bo, 10)
-    office.admin.send(Server.people.set_disabled(office.nadir_id, true))
-    tab = office.admin.open_tab("/book")
+    Cast { office, admin, nadir, nadir_id, bo, .. } = shared_morning()
+    for hour in [12, 13] { _ = nadir.send(Server.times.post(hour_at(hour))) }
+    office.pencil(bo, 10)
+    office.set_disabled(nadir_id, true)
+    tab = admin.open_tab("/book")
     expect tab.texts(css(".entry:has(.left) time")) == ["10:00 AM", "12:00 PM", "1:00 PM"]
     expect tab.texts(css(".tally dt")).reversed()[..2] == ["Withheld", "Free"]
     expect tab.texts(css(".tally dd")).reversed()[..2] == ["2", "2"]
@@ -89,18 +86,19 @@ test "the book marks those times, free or held, and the desk can clear them away
 
 test "it says so once on each, and counts them apart, until they start" with test_tabs {
   play(() => {
-    (office, left) = (nadirs_march(), "Accountant has left")
-    _ = office.nadir.send(Server.times.post(hour_at(10)))
-    office.book(office.ann, 4)
-    office.set_nadir_disabled(true)
-    tab = office.admin.open_tab("/book")
+    Cast { office, admin, nadir, nadir_id, ann, .. } = nadirs_march()
+    left = "Accountant has left"
+    _ = nadir.send(Server.times.post(hour_at(10)))
+    office.book(ann, 4)
+    office.set_disabled(nadir_id, true)
+    tab = admin.open_tab("/book")
     expect tab.texts(css(".tally dt"))[5..] == [left, "Free", "Withheld"]
     expect tab.texts(css(".tally dd"))[5..] == ["1", "0", "1"]
     expect tab.texts(css(".entry")).map(it => it.split_text(left).list().size - 1) == [1, 1]
     tab.close()
 
     wait_until(thursday, 10, minute: 1)
-    later = office.admin.open_tab("/book")
+    later = admin.open_tab("/book")
     expect not later.screen().contains(left) and later.texts(css(".tally dt"))[5..] == ["Free"]
     expect later.texts(css(".entry strong, .entry .muted")) == ["ann", "Not booked"]
     later.click(css(".entry", showing: "ann"))
@@ -115,31 +113,31 @@ test "it says so once on each, and counts them apart, until they start" with tes
 
 test "it doesn't mark a time that has started" {
   play(() => {
-    office = shared_morning()
+    Cast { office, nadir_id, .. } = shared_morning()
     wait_until(thursday, 10)
-    office.admin.send(Server.people.set_disabled(office.nadir_id, true))
+    office.set_disabled(nadir_id, true)
     expect not is_marked_left(office.entry(10))
   })
 }
 
 test "the server still starts, and offers the right times, when its disk is full" {
   play(() => {
-    office = shared_morning()
-    office.admin.send(Server.people.set_disabled(office.nadir_id, true))
+    Cast { admin, nadir_id, ann, .. } = shared_morning()
+    admin.send(Server.people.set_disabled(nadir_id, true))
     kill()
     set_disk_fault(:full)
     start([])
-    expect hours_offered(office.ann) == [9, 11]
+    expect hours_offered(ann) == [9, 11]
   })
 }
 
 test "a client reads that their accountant has left, and isn't told that their time is open"
     with test_tabs {
   play(() => {
-    office = shared_morning()
-    office.pencil(office.bo, 10)
-    (tab, told, since) = (office.bo.open_tab("/"), headlines(office.bo), checkpoint())
-    office.admin.send(Server.people.set_disabled(office.nadir_id, true))
+    Cast { office, nadir_id, bo, .. } = shared_morning()
+    office.pencil(bo, 10)
+    (tab, told, since) = (bo.open_tab("/"), headlines(bo), checkpoint())
+    office.set_disabled(nadir_id, true)
     expect becomes_true(5s, () => tab.is_visible("nadir is no longer available."))
     expect tab.has_text(css(".outlook"), "Please choose another time.")
     expect not tab.screen().lower_ascii().contains("open")
@@ -147,26 +145,26 @@ test "a client reads that their accountant has left, and isn't told that their t
     var news: List<Text> = [
       "Your accountant for Thu Mar 4, 2027 at 10:00 AM is no longer available",
     ]
-    expect headlines(office.bo)[told.size..] == news and mailed_headlines(since, "bo") == news
+    expect headlines(bo)[told.size..] == news and mailed_headlines(since, "bo") == news
     expect tab.texts(css(".change strong")) == news
 
-    office.admin.send(Server.people.set_disabled(office.nadir_id, false))
+    office.set_disabled(nadir_id, false)
     expect becomes_true(5s, () => tab.is_visible("Open to others"))
     news.push("Your appointment on Thu Mar 4, 2027 at 10:00 AM stands")
     expect tab.texts(css(".change strong")) == news[1..]
     expect not tab.has_text(css(".appointment"), "available")
     wait(1m)
     news.push("Your time on Thu Mar 4, 2027 at 10:00 AM is open to others")
-    expect headlines(office.bo)[told.size..] == news and mailed_headlines(since, "bo") == news
+    expect headlines(bo)[told.size..] == news and mailed_headlines(since, "bo") == news
   })
 }
 
 test "nor is one whose papers are in told that they're all set" with test_tabs {
   play(() => {
-    office = shared_morning()
-    office.pencil(office.ann, 10)
-    office.admin.send(Server.people.set_role(office.nadir_id, :receptionist))
-    tab = office.ann.open_tab("/")
+    Cast { office, admin, nadir_id, ann, .. } = shared_morning()
+    office.pencil(ann, 10)
+    admin.send(Server.people.set_role(nadir_id, :receptionist))
+    tab = ann.open_tab("/")
     expect tab.is_visible("nadir is no longer available.")
       and tab.is_visible("You need a new time.")
     expect not tab.is_visible("Firm")
@@ -176,25 +174,25 @@ test "nor is one whose papers are in told that they're all set" with test_tabs {
 
 test "meanwhile a client is warned of when their papers are due, but not that their time has opened" {
   play(() => {
-    office = open_office([])
-    _ = office.nadir.send(Server.times.post(hour_at(9, day: 11)))
-    office.book(office.bo, 11)
-    office.admin.send(Server.people.set_disabled(office.nadir_id, true))
+    Cast { office, nadir, nadir_id, bo, .. } = open_office([])
+    _ = nadir.send(Server.times.post(hour_at(9, day: 11)))
+    office.book(bo, 11)
+    office.set_disabled(nadir_id, true)
     wait(1m)
-    (told, since) = (headlines(office.bo).size, checkpoint())
+    (told, since) = (headlines(bo).size, checkpoint())
     wait_until(7, 9)
-    expect headlines(office.bo)[told..] == ["Your papers are due Sat Mar 6, 2027 at 9:00 AM"]
-    expect mailed_headlines(since, "bo") == headlines(office.bo)[told..]
+    expect headlines(bo)[told..] == ["Your papers are due Sat Mar 6, 2027 at 9:00 AM"]
+    expect mailed_headlines(since, "bo") == headlines(bo)[told..]
   })
 }
 
 // ## When they come back
 
 // Bo holds Nadir's March 11, which opens on March 6 at 9:00.
-fn bo_with_nadir() -> Office {
-  office = nadirs_march()
-  office.book(office.bo, 11)
-  office
+fn bo_with_nadir() -> Cast {
+  cast = nadirs_march()
+  cast.office.book(cast.bo, 11)
+  cast
 }
 
 const bos_time_is_open = "Your time on Thu Mar 11, 2027 at 9:00 AM is open to others"
@@ -203,8 +201,7 @@ const bos_papers_are_due = "Your papers are due Sat Mar 6, 2027 at 9:00 AM"
 test "a client whose time is open is warned at once, and gets no grace" {
   is_demoted = each(false, true)
   play(() => {
-    office = bo_with_nadir()
-    Office { admin, nadir_id, ann, bo, .. } = office
+    Cast { office, admin, nadir_id, ann, bo, .. } = bo_with_nadir()
     wait_until(5, 10)
     admin.send(
       if is_demoted {
@@ -216,7 +213,7 @@ test "a client whose time is open is warned at once, and gets no grace" {
 
     wait_until(7, 10)
     (told, since) = (headlines(bo).size, checkpoint())
-    admin.send(Server.people.set_disabled(nadir_id, false))
+    office.set_disabled(nadir_id, false)
     admin.send(Server.people.set_role(nadir_id, :accountant))
     expect headlines(bo)[told..] == [stands(11), bos_time_is_open]
 
@@ -239,7 +236,7 @@ test "so is one whose time is within two days of opening, but not if it can't op
     (5, 10, 22, []),
   )
   play(() => {
-    Office { admin, nadir_id, bo, .. } = bo_with_nadir()
+    Cast { admin, nadir_id, bo, .. } = bo_with_nadir()
     wait_until(left, 11)
     admin.send(Server.people.set_disabled(nadir_id, true))
     wait_until(back, hour)
@@ -253,7 +250,7 @@ test "so is one whose time is within two days of opening, but not if it can't op
 
 test "one whose time is further off isn't warned until their usual reminder" {
   play(() => {
-    Office { admin, nadir_id, bo, .. } = bo_with_nadir()
+    Cast { admin, nadir_id, bo, .. } = bo_with_nadir()
     told = headlines(bo).size
     admin.send(Server.people.set_disabled(nadir_id, true))
     wait_until(2, 10)
@@ -281,10 +278,10 @@ type Step =
 
 type Steps = List<Step> where it.size <= 8
 
-fn Office.client(self, client: Client) -> TestClient { [@ann, @bo, @cy][Int(client)] }
+fn Cast.client(self, client: Client) -> TestClient { [@ann, @bo, @cy][Int(client)] }
 
 // Does this, unless the app refuses it just then.
-fn Office.try_step(self, step: Step) {
+fn Cast.try_step(self, step: Step) {
   _ = match step {
     :set_disabled(is_disabled) =>
       @admin.post_call(Server.people.set_disabled(@nadir_id, is_disabled))
@@ -293,10 +290,10 @@ fn Office.try_step(self, step: Step) {
       kill()
       return start([])
     }
-    :pencil_in(who, hour) => @client(who).post_call(@penciling(@client(who), hour))
-    :take_over(who, hour) => @client(who).post_call(@taking(@client(who), hour))
+    :pencil_in(who, hour) => @client(who).post_call(@office.penciling(@client(who), hour))
+    :take_over(who, hour) => @client(who).post_call(@office.taking(@client(who), hour))
     :desk_books(who, hour) => @admin.post_call(
-      Server.desk.pencil_in(@entry(hour).time.id, file_of(@admin, who.name).client.id)
+      Server.desk.pencil_in(@office.entry(hour).time.id, file_of(@admin, who.name).client.id)
     )
     :give_up(who) =>
       @client(who).post_call(Server.appointment.give_up(own_time(@client(who))?.id else ""))
@@ -304,7 +301,7 @@ fn Office.try_step(self, step: Step) {
 }
 
 // This goes by the accounts, as People shows them.
-fn Office.is_nadir_there(self) -> Bool {
+fn Cast.is_nadir_there(self) -> Bool {
   @admin.send(Server.people.list())
     .any(it => it.id == @nadir_id and not it.is_disabled and it.role is :accountant | :admin)
 }
@@ -315,13 +312,14 @@ test "an accountant's times are offered and given just while they're there" (
 ) {
   set_time_limit(5m)
   play(() => {
-    (office, nadirs_hours) = (open_office([9, 11, 13]), [10, 12])
-    for hour in nadirs_hours { _ = office.nadir.send(Server.times.post(hour_at(hour))) }
-    office.pencil(office.bo, 9)
+    (cast, nadirs_hours) = (open_office([9, 11, 13]), [10, 12])
+    Cast { office, nadir, bo, cy, .. } = cast
+    for hour in nadirs_hours { _ = nadir.send(Server.times.post(hour_at(hour))) }
+    office.pencil(bo, 9)
     for step in [Step.set_role(role)] + steps {
       holders_before = nadirs_hours.map(hour => office.holder(hour)?.id)
-      office.try_step(step)
-      (is_there, offered) = (office.is_nadir_there(), hours_offered(office.cy))
+      cast.try_step(step)
+      (is_there, offered) = (cast.is_nadir_there(), hours_offered(cy))
       for i, hour in nadirs_hours {
         holder = office.holder(hour)?.id
         expect is_marked_left(office.entry(hour)) == not is_there

@@ -6,8 +6,8 @@ import ./appointment
 import ./checklist { Hold }
 import ./desk
 import ./helpers {
-  Office, file_of, has_left, headlines, invited, mailed_headlines, nadirs_march, signed_in,
-  stand_by, stands, ticking, wait_until,
+  Cast, file_of, has_left, headlines, invited, mailed_headlines, nadirs_march, signed_in, stand_by,
+  stands, ticking, wait_until,
 }
 import ./main { play }
 import ./people
@@ -16,23 +16,23 @@ import ./times
 with scenarios
 
 // Bo holds March 4, Ann March 11 and Cy March 25.
-fn all_booked() -> Office {
-  office = nadirs_march()
-  for (client, day) in [(office.bo, 4), (office.ann, 11), (office.cy, 25)] {
-    office.book(client, day)
+fn all_booked() -> Cast {
+  cast = nadirs_march()
+  for (client, day) in [(cast.bo, 4), (cast.ann, 11), (cast.cy, 25)] {
+    cast.office.book(client, day)
   }
 
-  office
+  cast
 }
 
 test "each of their clients is told and mailed once when they leave, and once when they're back" {
   play(() => {
-    office = all_booked()
-    (names, clients) = (["ann", "bo", "cy"], [office.ann, office.bo, office.cy])
+    Cast { office, nadir_id, ann, bo, cy, .. } = all_booked()
+    (names, clients) = (["ann", "bo", "cy"], [ann, bo, cy])
     (told, since) = (clients.map(it => headlines(it).size), checkpoint())
     var news: List<List<Text>> = [[has_left(11)], [has_left(4)], []]
     for is_disabled in [true, false] {
-      office.set_nadir_disabled(is_disabled)
+      office.set_disabled(nadir_id, is_disabled)
       wait(1h)
       for i, client in clients {
         expect headlines(client)[told[i]..] == news[i]
@@ -50,9 +50,9 @@ test "each of their clients is told and mailed once when they leave, and once wh
 test "meanwhile the desk reads that they've left, and not that a time is firm or open"
     with test_tabs {
   play(() => {
-    office = all_booked()
-    (admin, left) = (office.admin, "Accountant has left")
-    office.set_nadir_disabled(true)
+    Cast { office, admin, nadir_id, .. } = all_booked()
+    left = "Accountant has left"
+    office.set_disabled(nadir_id, true)
     for name in ["ann", "bo"] {
       file = admin.open_tab("/clients/{file_of(admin, name).client.id}")
       expect file.texts(css(".appointment .hold-badge")) == [left]
@@ -71,7 +71,7 @@ test "meanwhile the desk reads that they've left, and not that a time is firm or
       expect not tab.has_text(css("dialog"), "to others")
     }
 
-    office.set_nadir_disabled(false)
+    office.set_disabled(nadir_id, false)
     tab.visit("/clients/{file_of(admin, "ann").client.id}")
     expect tab.texts(css(".appointment .hold-badge")) == ["Firm"]
   })
@@ -79,21 +79,20 @@ test "meanwhile the desk reads that they've left, and not that a time is firm or
 
 test "leaving twice over is one update, whose held-up mail gives way to the new accountant's" {
   play(() => {
-    office = nadirs_march()
-    Office { admin, maxine, nadir_id, ann, .. } = office
+    Cast { office, admin, maxine, nadir_id, ann, .. } = nadirs_march()
     office.book(ann, 11)
     told = headlines(ann).size
     set_peer("smtp", :down)
     admin.send(Server.people.set_role(nadir_id, :receptionist))
-    office.set_nadir_disabled(true)
+    office.set_disabled(nadir_id, true)
     expect headlines(ann)[told..] == [has_left(11)]
 
     wait(1m)
-    _ = maxine.send(office.taking_on())
+    _ = maxine.send(Server.times.take_on(nadir_id))
     since = checkpoint()
     set_peer("smtp", :ok)
     wait(30m)
-    office.set_nadir_disabled(false)
+    office.set_disabled(nadir_id, false)
     admin.send(Server.people.set_role(nadir_id, :accountant))
     wait(30m)
     passed = now_with("maxine")
@@ -104,26 +103,25 @@ test "leaving twice over is one update, whose held-up mail gives way to the new 
 
 test "a client whose time has started is told nothing" {
   play(() => {
-    office = nadirs_march()
-    office.book(office.ann, 4)
+    Cast { office, nadir_id, ann, .. } = nadirs_march()
+    office.book(ann, 4)
     wait_until(4, 9, minute: 30)
-    (told, since) = (headlines(office.ann), checkpoint())
+    (told, since) = (headlines(ann), checkpoint())
     for is_disabled in [true, false] {
-      office.set_nadir_disabled(is_disabled)
+      office.set_disabled(nadir_id, is_disabled)
       wait(1m)
     }
 
-    expect headlines(office.ann) == told and mailed_headlines(since, "ann") == []
+    expect headlines(ann) == told and mailed_headlines(since, "ann") == []
   })
 }
 
 test "meanwhile no mail promises that the time is firm, or says that it's going to open" {
   play(() => {
-    office = nadirs_march()
-    Office { admin, ann, bo, .. } = office
+    Cast { office, admin, nadir_id, ann, bo, .. } = nadirs_march()
     office.book(ann, 4)
     office.book(bo, 11)
-    office.set_nadir_disabled(true)
+    office.set_disabled(nadir_id, true)
     since = checkpoint()
     admin.send(ticking(admin, "ann", "W-2", is_received: false))
     wait_until(5, 9)
@@ -139,22 +137,22 @@ test "meanwhile no mail promises that the time is firm, or says that it's going 
 
 test "a client who gets a grace meanwhile is still warned of when it ends" {
   play(() => {
-    office = nadirs_march()
-    office.book(office.ann, 4)
-    office.set_nadir_disabled(true)
-    office.admin.send(ticking(office.admin, "ann", "W-2", is_received: false))
+    Cast { office, admin, nadir_id, ann, .. } = nadirs_march()
+    office.book(ann, 4)
+    office.set_disabled(nadir_id, true)
+    admin.send(ticking(admin, "ann", "W-2", is_received: false))
     wait_until(3, 9)
-    expect headlines(office.ann).last() == "Your day's grace ends Tue Mar 2, 2027 at 10:00 AM"
+    expect headlines(ann).last() == "Your day's grace ends Tue Mar 2, 2027 at 10:00 AM"
   })
 }
 
 test "the news stays at the top of their screen, and doesn't hide a move" with test_tabs {
   play(() => {
-    office = nadirs_march()
-    office.book(office.bo, 4)
-    office.take_over(office.ann, 9)
-    office.set_nadir_disabled(true)
-    tab = office.bo.open_tab("/")
+    Cast { office, nadir_id, ann, bo, .. } = nadirs_march()
+    office.book(bo, 4)
+    office.take_over(ann, 9)
+    office.set_disabled(nadir_id, true)
+    tab = bo.open_tab("/")
     expect tab.texts(css(".change strong"))
       == ["Your appointment has moved to Thu Mar 11, 2027 at 9:00 AM", has_left(11)]
     expect tab.has_text(css(".change"), "You still have that time, but please choose another.")
@@ -164,8 +162,7 @@ test "the news stays at the top of their screen, and doesn't hide a move" with t
 test "a held-up mail about a new time doesn't pass over its accountant having left since" {
   way = each("standby", "the desk", "a move")
   play(() => {
-    office = nadirs_march()
-    Office { admin, ann, bo, .. } = office
+    Cast { office, admin, nadir_id, ann, bo, .. } = nadirs_march()
     set_peer("smtp", :down)
     match way {
       "standby" => stand_by(ann)
@@ -178,7 +175,7 @@ test "a held-up mail about a new time doesn't pass over its accountant having le
     }
 
     wait(1m)
-    office.set_nadir_disabled(true)
+    office.set_disabled(nadir_id, true)
     since = checkpoint()
     set_peer("smtp", :ok)
     wait(30m)
@@ -191,13 +188,14 @@ test "a held-up mail about a new time doesn't pass over its accountant having le
 
 test "when two admins disable an accountant at once, through crashes, a client is told once" {
   play(() => {
-    (office, (ada, _)) = (all_booked(), invited("ada", :admin))
-    (admins, since) = ([office.admin, ada], checkpoint())
-    disabling = Server.people.set_disabled(office.nadir_id, true)
+    Cast { admin, nadir_id, ann, .. } = all_booked()
+    (ada, _) = invited("ada", :admin)
+    (admins, since) = ([admin, ada], checkpoint())
+    disabling = Server.people.set_disabled(nadir_id, true)
     _ = simulate(() => tasks.map_index(2, i => admins[i].post_call(disabling)))
     ada.send(disabling)
     wait(30m)
-    expect headlines(office.ann).count(it => it == has_left(11)) == 1
+    expect headlines(ann).count(it => it == has_left(11)) == 1
     expect mailed_headlines(since, "ann").has(has_left(11))
   })
 }
@@ -213,9 +211,8 @@ test "a client is told just when their accountant changes, and isn't mailed what
 ) {
   set_time_limit(5m)
   play(() => {
-    office = nadirs_march()
-    Office { admin, ann, .. } = office
-    ids = [office.nadir_id, office.entry(9, day: 25).accountant_id]
+    Cast { office, admin, nadir_id, ann, .. } = nadirs_march()
+    ids = [nadir_id, office.entry(9, day: 25).accountant_id]
     office.book(ann, 11)
     set_peer("smtp", :down, optional: true)
     var is_there = true, with_whom = "nadir", latest: Text? = none

@@ -6,7 +6,7 @@ import ./appointment
 import ./checklist { Hold, Standing }
 import ./desk
 import ./helpers {
-  Office, file_of, headlines, hold_of, hour_of, hours_offered, open_office, own_time, promise_of,
+  Cast, file_of, headlines, hold_of, hour_of, hours_offered, open_office, own_time, promise_of,
   ticking,
 }
 import ./main { play }
@@ -29,11 +29,11 @@ type Step =
 type Steps = List<Step> where it.size <= 10
 
 // Does this to Bo, unless the app refuses it just then.
-fn Office.try_step(self, step: Step) {
+fn Cast.try_step(self, step: Step) {
   file = file_of(@admin, "bo")
   (bo_id, held_id) = (file.client.id, file.client.appointment?.time.id else "")
   free_id = @bo.send(Server.appointment.choices()).first()?.time.id else ""
-  promise = promise_of(@entry(9))  // Every time is Maxine's.
+  promise = promise_of(@office.entry(9))  // Every time is Maxine's.
   _ = match step {
     :ann_takes => @ann.post_call(Server.appointment.take_over(held_id, own_time(@ann)?.id, promise))
     :tick | :untick => {
@@ -71,14 +71,14 @@ test "a time is offered and taken just when its client's screen, and the model, 
   set_time_limit(5m)
   play(() => {
     // There are enough for Bo to have one to go to, whatever the steps.
-    office = open_office(List.filled_by(13, i => 9 + i))
-    Office { ann, bo, .. } = office
+    cast = open_office(List.filled_by(13, i => 9 + i))
+    Cast { office, ann, bo, .. } = cast
     office.pencil(bo, 9)
     var grace_until: Moment? = none
     for step in steps {
       earlier = bo.send(Server.appointment.mine())
       (began, told) = (Clock.now(), headlines(bo).size)
-      office.try_step(step)
+      cast.try_step(step)
       screen = bo.send(Server.appointment.mine())
       (some(had), some(has)) = (earlier.appointment, screen.appointment) else return
 
@@ -105,8 +105,7 @@ test "a time is offered and taken just when its client's screen, and the model, 
 
 test "a taker who races a slip at the desk never gets the time" {
   play(() => {
-    office = open_office([9, 10])
-    Office { admin, ann, cy, .. } = office
+    Cast { office, admin, ann, cy, .. } = open_office([9, 10])
     office.pencil(cy, 9)
     (slip, attempt) = (ticking(admin, "cy", "W-2", is_received: false), office.taking(ann, 9))
     replies = simulate(only: [], () => tasks.map_index(2, i => {
@@ -120,8 +119,7 @@ test "a taker who races a slip at the desk never gets the time" {
 
 test "when two ready clients go for a time and the one after it, its client is moved once" {
   play(() => {
-    office = open_office([9, 10, 11, 12])
-    Office { ann, bo, cy, .. } = office
+    Cast { office, ann, bo, cy, .. } = open_office([9, 10, 11, 12])
     office.pencil(bo, 9)
     (takers, attempts) = ([ann, cy], [office.taking(ann, 9), office.taking(cy, 10)])
     _ = simulate(only: [], () => tasks.map_index(2, i => takers[i].post_call(attempts[i])))

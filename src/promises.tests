@@ -5,11 +5,12 @@ import server/scenarios { TestClient, becomes_true, wait }
 import ./account { UserName }
 import ./appointment
 import ./helpers {
-  Office, ask_for_papers, day_of, file_of, hold_of, in_march, nadirs_march, own_time, stand_by,
+  Cast, ask_for_papers, day_of, file_of, hold_of, in_march, nadirs_march, own_time, stand_by,
   ticking, wait_until,
 }
 import ./main { play }
 import ./papers
+import ./times
 
 with scenarios, test_tabs
 
@@ -36,12 +37,11 @@ fn change_list(admin: TestClient, name: Str, change: ListChange) {
 test "a client who was promised a firm time is refused if their list is no longer complete" {
   change = each(ListChange.all)
   play(() => {
-    office = nadirs_march()
-    ann = office.ann
+    Cast { office, admin, ann, .. } = nadirs_march()
     office.book(ann, 25)
     tab = pressed(ann, 4)
     expect tab.has_text(css("dialog"), "it will be firm at once")
-    change_list(office.admin, "ann", change)
+    change_list(admin, "ann", change)
     screen = ann.send(Server.appointment.mine())
     confirm(tab)
     expect day_of(ann) == 25 and ann.send(Server.appointment.mine()) == screen
@@ -57,80 +57,78 @@ test "a client who was promised a firm time is refused if their list is no longe
 
 test "she keeps the grace that the new paper gave her" {
   play(() => {
-    office = nadirs_march()
-    office.book(office.ann, 4)
-    tab = pressed(office.ann, 11)
-    change_list(office.admin, "ann", :grows)
+    Cast { office, admin, ann, .. } = nadirs_march()
+    office.book(ann, 4)
+    tab = pressed(ann, 11)
+    change_list(admin, "ann", :grows)
     confirm(tab)
-    expect day_of(office.ann) == 4 and hold_of(office.ann) == :penciled
+    expect day_of(ann) == 4 and hold_of(ann) == :penciled
   })
 }
 
 test "so is one who was taking a time, even if it has come free" {
   is_given_up = each(false, true)
   play(() => {
-    office = nadirs_march()
-    office.book(office.bo, 4)
-    tab = pressed(office.ann, 4)
-    change_list(office.admin, "ann", :grows)
-    if is_given_up {
-      office.bo.send(Server.appointment.give_up(office.entry(9).time.id))
-    }
+    Cast { office, admin, ann, bo, .. } = nadirs_march()
+    office.book(bo, 4)
+    tab = pressed(ann, 4)
+    change_list(admin, "ann", :grows)
+    if is_given_up { bo.send(Server.appointment.give_up(office.entry(9).time.id)) }
 
     tab.click("Take this time")
-    expect day_of(office.ann) is none and tab.has_text(css("dialog"), "look again")
+    expect day_of(ann) is none and tab.has_text(css("dialog"), "look again")
   })
 }
 
 test "one whose last paper comes in meanwhile gets the time, and it's firm" {
   play(() => {
-    office = nadirs_march()
-    tab = pressed(office.bo, 11)
-    office.admin.send(ticking(office.admin, "bo", "W-2"))
+    Cast { admin, bo, .. } = nadirs_march()
+    tab = pressed(bo, 11)
+    admin.send(ticking(admin, "bo", "W-2"))
     confirm(tab)
-    expect day_of(office.bo) == 11 and hold_of(office.bo) == :firm
+    expect day_of(bo) == 11 and hold_of(bo) == :firm
   })
 }
 
 test "a client is refused a time that has passed to another accountant, even a namesake" {
   name = each<UserName>("maxine", "nadir")
   play(() => {
-    office = nadirs_march()
-    tab = pressed(office.ann, 4)
+    Cast { office, maxine, nadir_id, ann, .. } = nadirs_march()
+    tab = pressed(ann, 4)
     expect tab.has_text(css("dialog"), "60 minutes with nadir")
-    _ = office.maxine.send(Server.account.rename(Edit.of("maxine", name)))
-    office.set_nadir_disabled(true)
-    _ = office.maxine.send(office.taking_on())
+    _ = maxine.send(Server.account.rename(Edit.of("maxine", name)))
+    office.set_disabled(nadir_id, true)
+    _ = maxine.send(Server.times.take_on(nadir_id))
     confirm(tab)
-    expect day_of(office.ann) is none and tab.has_text(css("body"), "look again")
+    expect day_of(ann) is none and tab.has_text(css("body"), "look again")
 
     tab.click("Back")
     press(tab, 4)
     expect tab.has_text(css("dialog"), "60 minutes with {name}")
     confirm(tab)
-    expect day_of(office.ann) == 4
+    expect day_of(ann) == 4
   })
 }
 
 test "but not one whose accountant has only changed their name" {
   play(() => {
-    office = nadirs_march()
-    tab = pressed(office.ann, 4)
-    _ = office.nadir.send(Server.account.rename(Edit.of("nadir", "Nadir Khan")))
+    Cast { nadir, ann, .. } = nadirs_march()
+    tab = pressed(ann, 4)
+    _ = nadir.send(Server.account.rename(Edit.of("nadir", "Nadir Khan")))
     confirm(tab)
-    expect day_of(office.ann) == 4
+    expect day_of(ann) == 4
   })
 }
 
 test "a client is refused if the time that they were to give up has started" {
   play(() => {
-    office = nadirs_march()
-    office.book(office.ann, 4)
+    Cast { office, ann, .. } = nadirs_march()
+    office.book(ann, 4)
     wait_until(4, 8, minute: 59)
-    tab = pressed(office.ann, 11)
+    tab = pressed(ann, 11)
     wait(2m)
     confirm(tab)
-    expect day_of(office.ann) is none and tab.has_text(css("dialog"), "has changed")
+    expect day_of(ann) is none and tab.has_text(css("dialog"), "has changed")
   })
 }
 
@@ -143,8 +141,7 @@ fn expect_to_read(tab: BrowserTab, words: Str) {
 
 test "a client is only told that they keep their time if nothing but they could change it" {
   play(() => {
-    office = nadirs_march()
-    Office { ann, bo, .. } = office
+    Cast { office, nadir_id, ann, bo, .. } = nadirs_march()
     (anns, bos) = (ann.open_tab("/times"), bo.open_tab("/times"))
     office.book(bo, 4)
     expect_to_read(bos, "You have Thu Mar 4, 2027 at 9:00 AM, which is open to others")
@@ -158,7 +155,7 @@ test "a client is only told that they keep their time if nothing but they could 
     stand_by(ann, request: in_march(last: 3))
     expect_to_read(anns, "Standby may replace it")
 
-    office.set_nadir_disabled(true)
+    office.set_disabled(nadir_id, true)
     for tab in [anns, bos] {
       expect_to_read(tab, "its accountant is no longer available")
       expect not tab.has_text(css("hgroup"), "open") and not tab.has_text(css("hgroup"), "Standby")
@@ -168,10 +165,10 @@ test "a client is only told that they keep their time if nothing but they could 
 
 test "nor that it stays theirs, as they withdraw a request" {
   play(() => {
-    office = nadirs_march()
-    office.book(office.bo, 4)
-    stand_by(office.bo)
-    tab = office.bo.open_tab("/")
+    Cast { office, bo, .. } = nadirs_march()
+    office.book(bo, 4)
+    stand_by(bo)
+    tab = bo.open_tab("/")
     tab.click("Withdraw it")
     expect tab.has_text(css("dialog"), "You'll lose your place in line.")
     expect not tab.has_text(css("dialog"), "stays yours")
@@ -193,7 +190,7 @@ type Step =
 type Steps = List<Step> where it.size <= 3
 
 // Does this to Ann, or to the times that she's looking at, unless the app refuses it just then.
-fn Office.try_step(self, step: Step, pause: Duration = 24h + 1m) {
+fn Cast.try_step(self, step: Step, pause: Duration = 24h + 1m) {
   file = file_of(@admin, "ann")
   _ = match step {
     :change_list(change) => {
@@ -207,13 +204,13 @@ fn Office.try_step(self, step: Step, pause: Duration = 24h + 1m) {
       for paper in file.papers { @admin.send(ticking(@admin, "ann", paper.name)) }
       return
     }
-    :set_nadir_disabled(is_disabled) => return @set_nadir_disabled(is_disabled)
+    :set_nadir_disabled(is_disabled) => return @office.set_disabled(@nadir_id, is_disabled)
     :maxine_takes_over => {
-      @set_nadir_disabled(true)
-      @maxine.post_call(@taking_on())
+      @office.set_disabled(@nadir_id, true)
+      @maxine.post_call(Server.times.take_on(@nadir_id))
     }
-    :bo_books => @bo.post_call(@penciling(@bo, 9))
-    :bo_gives_up => @bo.post_call(Server.appointment.give_up(@entry(9).time.id))
+    :bo_books => @bo.post_call(@office.penciling(@bo, 9))
+    :bo_gives_up => @bo.post_call(Server.appointment.give_up(@office.entry(9).time.id))
     :stand_by => return stand_by(@ann)
     :time_passes => return wait(pause)
   }
@@ -225,9 +222,9 @@ test "a booking is just what its client read, and is only refused if something h
 ) {
   set_time_limit(5m)
   play(() => {
-    office = nadirs_march()
-    ann = office.ann
-    for step in before { office.try_step(step) }
+    cast = nadirs_march()
+    Cast { ann, .. } = cast
+    for step in before { cast.try_step(step) }
     (choices, earlier) =
       (ann.send(Server.appointment.choices()), ann.send(Server.appointment.mine()))
     time = (choices.first() else return).time
@@ -235,7 +232,7 @@ test "a booking is just what its client read, and is only refused if something h
     shown = tab.texts(css("hgroup, dialog")).join(" ")
 
     // A day takes seconds to simulate while a tab is open.
-    for step in meanwhile { office.try_step(step, pause: 1h) }
+    for step in meanwhile { cast.try_step(step, pause: 1h) }
 
     // Standby has had its turn by then, so only her confirmation changes her time.
     wait(20m)
@@ -257,10 +254,10 @@ test "a booking is just what its client read, and is only refused if something h
 test "a client who reads that they keep their time does, whoever wants it" (steps: Steps) {
   set_time_limit(5m)
   play(() => {
-    office = nadirs_march()
-    Office { ann, cy, .. } = office
+    cast = nadirs_march()
+    Cast { office, ann, cy, .. } = cast
     office.book(ann, 11)
-    for step in steps { office.try_step(step) }
+    for step in steps { cast.try_step(step) }
     held = own_time(ann) else never
     tab = ann.open_tab("/times")
     if not tab.has_text(css("hgroup"), "keep it") { return }

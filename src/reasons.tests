@@ -2,7 +2,7 @@
 import test_tabs
 import server/scenarios { checkpoint, wait }
 import ./appointment
-import ./helpers { Office, ask_for_papers, day_of, file_of, nadirs_march, ticking, wait_until }
+import ./helpers { Cast, ask_for_papers, day_of, file_of, nadirs_march, ticking, wait_until }
 import ./main { play }
 
 with scenarios
@@ -10,8 +10,7 @@ with scenarios
 test "a client whose papers were in when they were due isn't told that they weren't"
     with test_tabs {
   play(() => {
-    office = nadirs_march()
-    Office { admin, ann, cy, .. } = office
+    Cast { office, admin, ann, cy, .. } = nadirs_march()
     office.book(ann, 11)
     wait_until(8, 10)
     ask_for_papers(admin, "ann", ["1099-B"])
@@ -37,7 +36,7 @@ type Step = tick | untick | ask_for_more | nothing
 // One for each day from March 2 to 9, at 10:00.
 type Steps = List<Step> where it.size <= 8
 
-fn Office.take_step(self, step: Step, day: Int) {
+fn Cast.take_step(self, step: Step, day: Int) {
   if step is :ask_for_more { ask_for_papers(@admin, "ann", ["Form {day}"]) }
   if step is not :tick | :untick { return }
   for paper in file_of(@admin, "ann").papers {
@@ -48,8 +47,8 @@ fn Office.take_step(self, step: Step, day: Int) {
 test "the reason for a move is true of what its client's screen showed" (steps: Steps) {
   set_time_limit(5m)
   play(() => {
-    office = nadirs_march()
-    Office { ann, cy, .. } = office
+    cast = nadirs_march()
+    Cast { office, ann, cy, .. } = cast
     office.book(ann, 11)
     var was_missing_when_due = false
     for day in 2..=9 {
@@ -61,7 +60,7 @@ test "the reason for a move is true of what its client's screen showed" (steps: 
       wait_until(day, 10)
 
       // Something is missing by the last day, so that she's always moved.
-      office.take_step(if day == 9 { :untick } else { steps.get(day - 2) else :nothing }, day)
+      cast.take_step(if day == 9 { :untick } else { steps.get(day - 2) else :nothing }, day)
     }
 
     wait_until(10, 11)

@@ -3,7 +3,7 @@ import server/scenarios { kill, start, wait }
 import ./appointment
 import ./desk
 import ./helpers {
-  Office, file_of, hour_of, in_march, names_in_line, open_office, open_practice, ready, request_of,
+  Cast, file_of, hour_of, in_march, names_in_line, open_office, open_practice, ready, request_of,
   stand_by, thursday, wait_until,
 }
 import ./main { play }
@@ -17,8 +17,7 @@ const late_march = in_march(first: 20)
 test "a request ends when its client changes their time, takes another's or gives theirs up" {
   how = each("changes", "takes", "gives up")
   play(() => {
-    office = open_office([9, 10, 11])
-    Office { admin, ann, bo, .. } = office
+    Cast { office, admin, ann, bo, .. } = open_office([9, 10, 11])
     office.pencil(bo, 9)
     office.pencil(ann, 10)
     stand_by(ann, request: late_march)
@@ -34,8 +33,7 @@ test "a request ends when its client changes their time, takes another's or give
 
 test "it survives a first time, choosing that again, being displaced and being called off" {
   play(() => {
-    office = open_office([9, 10, 11, 12])
-    Office { admin, ann, bo, cy, .. } = office
+    Cast { office, admin, ann, bo, cy, .. } = open_office([9, 10, 11, 12])
     for client in [bo, ann, cy] { stand_by(client, request: late_march) }
     office.pencil(bo, 9)
     office.pencil(bo, 9)
@@ -52,7 +50,7 @@ test "it survives a first time, choosing that again, being displaced and being c
 
 test "it ends for good when its client is disabled or becomes staff" {
   play(() => {
-    Office { admin, ann, bo, cy, .. } = open_office([])
+    Cast { admin, ann, bo, cy, .. } = open_office([])
     for client in [ann, bo, cy] { stand_by(client) }
     ids = admin.send(Server.standby.line()).map(it => it.id)
     for is_disabled in [true, false] { admin.send(Server.people.set_disabled(ids[0], is_disabled)) }
@@ -66,8 +64,7 @@ test "it ends for good when its client is disabled or becomes staff" {
 test "it ends as its client's time starts, even if they're booked again at once" {
   is_by_desk = each(false, true)
   play(() => {
-    office = open_office([9, 10])
-    Office { admin, ann, .. } = office
+    Cast { office, admin, ann, .. } = open_office([9, 10])
     office.pencil(ann, 9)
     stand_by(ann, request: late_march)
     (next_id, ann_id) = (office.entry(10).time.id, file_of(admin, "ann").client.id)
@@ -87,13 +84,13 @@ test "it ends as its client's time starts, even if they're booked again at once"
 
 test "a client whose last time has passed can stand by, and book again" {
   play(() => {
-    office = open_office([9, 10])
-    office.pencil(office.ann, 9)
+    Cast { office, ann, .. } = open_office([9, 10])
+    office.pencil(ann, 9)
     wait_until(thursday, 9)
-    stand_by(office.ann, request: late_march)
+    stand_by(ann, request: late_march)
     wait(5m)
-    office.pencil(office.ann, 10)
-    expect request_of(office.ann) == late_march
+    office.pencil(ann, 10)
+    expect request_of(ann) == late_march
   })
 }
 

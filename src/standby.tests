@@ -5,7 +5,7 @@ import server/scenarios { kill, start }
 import ../share/posting { Weekday }
 import ./appointment
 import ./helpers {
-  Office, asking, clock_time, file_of, in_march, march, names_in_line, open_office, request_of,
+  Cast, asking, clock_time, file_of, in_march, march, names_in_line, open_office, request_of,
   stand_by,
 }
 import ./main { play }
@@ -15,7 +15,7 @@ with scenarios
 
 test "requests stand in line oldest first, and only a change sends one to the back" {
   play(() => {
-    Office { admin, ann, bo, cy, .. } = open_office([])
+    Cast { admin, ann, bo, cy, .. } = open_office([])
     for client in [cy, ann, bo] { stand_by(client) }
     expect names_in_line(admin) == ["cy", "ann", "bo"]
     stand_by(cy, request: Request {
@@ -40,7 +40,7 @@ fn date(text: Str) -> time.Date { time.Date.parse(text) else panic("not a date")
 
 test "a request is refused if it's out of order, has no days, has passed or is too far ahead" {
   play(() => {
-    Office { ann, .. } = open_office([])
+    Cast { ann, .. } = open_office([])
     (any_time, february) = (in_march(), date("2027-02-28"))
     refused: List<(Request, Text)> = [
       (in_march(first: 12, last: 5), "before the first"),
@@ -71,7 +71,7 @@ test "a request is refused if it's out of order, has no days, has passed or is t
 
 test "a request only names an accountant who is still there" {
   play(() => {
-    Office { admin, nadir_id, ann, cy, .. } = open_office([])
+    Cast { admin, nadir_id, ann, cy, .. } = open_office([])
     with_nadir = Request { ..in_march(), accountant_id: nadir_id }
     stand_by(ann, request: with_nadir)
     expect ann.send(Server.appointment.mine()).standby?.accountant == "nadir"
@@ -92,7 +92,7 @@ test "a request only names an accountant who is still there" {
 
 test "staff can't make a request, and a client can't see the line" {
   play(() => {
-    Office { admin, maxine, ann, .. } = open_office([])
+    Cast { admin, maxine, ann, .. } = open_office([])
     for staff in [admin, maxine] { expect stand_by(staff) fails e and e.kind is :forbidden }
     expect names_in_line(ann) fails e and e.kind is :forbidden
   })
@@ -100,7 +100,7 @@ test "staff can't make a request, and a client can't see the line" {
 
 test "a form that's out of date doesn't bring back a request that has ended" {
   play(() => {
-    Office { ann, .. } = open_office([])
+    Cast { ann, .. } = open_office([])
     stand_by(ann)
     change = asking(ann, request: in_march(last: 30))
     ann.send(Server.standby.withdraw())
@@ -111,7 +111,7 @@ test "a form that's out of date doesn't bring back a request that has ended" {
 
 test "clients who ask at once each get one place in line" {
   play(() => {
-    Office { admin, ann, bo, cy, .. } = open_office([])
+    Cast { admin, ann, bo, cy, .. } = open_office([])
     (call, clients) = (asking(ann), [ann, bo, cy])
     _ = simulate(only: [], () => tasks.map_index(4, i => clients[i % 3].post_call(call)))
     expect names_in_line(admin).sorted() == ["ann", "bo", "cy"]

@@ -5,7 +5,7 @@ import server/scenarios { checkpoint, kill, set_disk_fault, set_peer, start, wai
 import ../share/posting { Posting }
 import ./appointment
 import ./helpers {
-  Office, clock_time, day_of, give_up, headlines, hold_of, hour_at, in_march, joined,
+  Cast, clock_time, day_of, give_up, headlines, hold_of, hour_at, in_march, joined,
   mailed_headlines, names_in_line, office_with, request_of, stand_by, ticking, wait_until,
 }
 import ./main { play }
@@ -17,8 +17,8 @@ with scenarios
 
 test "a time that's given up goes to a client who is standing by, and they're told" {
   play(() => {
-    (office, di) = (office_with([4, 18]), joined("di"))
-    ann = office.ann
+    Cast { office, ann, .. } = office_with([4, 18])
+    di = joined("di")
     office.book(di, 4)
     office.book(ann, 18)
     stand_by(ann)
@@ -41,18 +41,18 @@ test "a time that's given up goes to a client who is standing by, and they're to
 }
 
 // Bo holds March 11, whose papers are due on March 6 at 9:00.
-fn waiting_for_bos_time() -> Office {
-  office = office_with([11, 18])
-  office.book(office.bo, 11)
-  office.book(office.ann, 18)
-  stand_by(office.ann)
-  office
+fn waiting_for_bos_time() -> Cast {
+  cast = office_with([11, 18])
+  cast.office.book(cast.bo, 11)
+  cast.office.book(cast.ann, 18)
+  stand_by(cast.ann)
+  cast
 }
 
 test "a time is taken as it opens, unless its client's last paper comes in first" {
   is_ticked = each(false, true)
   play(() => {
-    Office { admin, ann, bo, .. } = waiting_for_bos_time()
+    Cast { admin, ann, bo, .. } = waiting_for_bos_time()
     wait_until(6, 8, minute: 59)
     expect (day_of(ann), day_of(bo)) == (18, 11)
     if is_ticked { admin.send(ticking(admin, "bo", "W-2")) }
@@ -69,7 +69,7 @@ test "a time is taken as it opens, unless its client's last paper comes in first
 test "after an outage, it goes by how things stand on starting" {
   (day, hour, minute, days) = each((7, 9, 0, (11, 18)), (10, 8, 59, (11, 18)), (10, 9, 0, (18, 11)))
   play(() => {
-    Office { ann, bo, .. } = waiting_for_bos_time()
+    Cast { ann, bo, .. } = waiting_for_bos_time()
     wait_until(5, 9)
     kill()
     wait_until(day, hour, minute: minute)
@@ -82,8 +82,8 @@ test "after an outage, it goes by how things stand on starting" {
 test "the front of the line is served first, and the time that they leave goes to the next" {
   does_ann_change = each(false, true)
   play(() => {
-    (office, di) = (office_with([4, 11, 18]), joined("di"))
-    Office { admin, ann, cy, .. } = office
+    Cast { office, admin, ann, cy, .. } = office_with([4, 11, 18])
+    di = joined("di")
     for (client, day) in [(di, 4), (ann, 11), (cy, 18)] { office.book(client, day) }
     for client in [ann, cy] { stand_by(client) }
     expect names_in_line(admin) == ["ann", "cy"]
@@ -101,8 +101,7 @@ test "the front of the line is served first, and the time that they leave goes t
 test "nobody is displaced while a free time suits" {
   is_thursdays_only = each(false, true)
   play(() => {
-    office = office_with([4, 5, 18])
-    Office { ann, bo, .. } = office
+    Cast { office, ann, bo, .. } = office_with([4, 5, 18])
     office.book(bo, 4)
     office.book(ann, 18)
     asked_at = Clock.now()
@@ -127,8 +126,7 @@ test "nobody is displaced while a free time suits" {
 test "a client is passed over, and keeps their place, until their last tick is 15 minutes old" {
   is_slip = each(false, true)
   play(() => {
-    office = office_with([18])
-    Office { admin, maxine, bo, cy, .. } = office
+    Cast { office, admin, maxine, bo, cy, .. } = office_with([18])
     office.book(bo, 18)
     for client in [bo, cy] { stand_by(client) }
     _ = maxine.send(Server.times.post(Posting { ..hour_at(9, day: 11), until: clock_time(12) }))
@@ -158,8 +156,7 @@ fn two_hours_at(hour: Int, day: Int) -> Posting {
 
 test "a time has to fit the request, be over a day away, and be as long as the client's own" {
   play(() => {
-    office = office_with([3])
-    Office { maxine, nadir, ann, .. } = office
+    Cast { office, maxine, nadir, ann, .. } = office_with([3])
     for (hour, day) in [(9, 18), (9, 2), (12, 3), (9, 15)] {
       _ = maxine.send(Server.times.post(two_hours_at(hour, day)))
     }
@@ -183,20 +180,19 @@ test "a time has to fit the request, be over a day away, and be as long as the c
 
 test "a client who changes to a later time isn't moved back" {
   play(() => {
-    office = office_with([11, 18])
-    office.book(office.ann, 11)
-    stand_by(office.ann)
+    Cast { office, ann, .. } = office_with([11, 18])
+    office.book(ann, 11)
+    stand_by(ann)
     wait(5m)
-    office.book(office.ann, 18)
+    office.book(ann, 18)
     wait(5m)
-    expect day_of(office.ann) == 18 and office.holder(9, day: 11) is none
+    expect day_of(ann) == 18 and office.holder(9, day: 11) is none
   })
 }
 
 test "the times of an accountant who has left are given to nobody, until they come back" {
   play(() => {
-    office = office_with([18])
-    Office { admin, nadir, nadir_id, ann, bo, .. } = office
+    Cast { office, admin, nadir, nadir_id, ann, bo, .. } = office_with([18])
     for day in [4, 5] { _ = nadir.send(Server.times.post(hour_at(9, day: day))) }
     office.book(bo, 4)
     office.book(ann, 18)
@@ -215,8 +211,7 @@ test "the times of an accountant who has left are given to nobody, until they co
 test "a time goes to one client when someone books it by hand just as standby looks" {
   second = each(0..10)
   play(() => {
-    office = office_with([18])
-    Office { admin, maxine, ann, bo, cy, .. } = office
+    Cast { office, admin, maxine, ann, bo, cy, .. } = office_with([18])
     office.book(ann, 18)
     stand_by(ann)
     _ = maxine.send(Server.times.post(hour_at(9, day: 11)))
@@ -233,7 +228,7 @@ test "a time goes to one client when someone books it by hand just as standby lo
 test "a last tick that races standby either keeps the time, or comes after the move" {
   second = each(0..10)
   play(() => {
-    Office { admin, ann, bo, .. } = waiting_for_bos_time()
+    Cast { admin, ann, bo, .. } = waiting_for_bos_time()
     tick = ticking(admin, "bo", "W-2")
     wait_until(6, 9, second: second)
     admin.send(tick)
@@ -247,8 +242,8 @@ test "a last tick that races standby either keeps the time, or comes after the m
 test "each client is served and told once, whenever the server crashes" {
   set_time_limit(5m)
   play(() => {
-    (office, di) = (office_with([4, 11, 18]), joined("di"))
-    Office { admin, ann, cy, .. } = office
+    Cast { office, admin, ann, cy, .. } = office_with([4, 11, 18])
+    di = joined("di")
     for (client, day) in [(di, 4), (ann, 11), (cy, 18)] { office.book(client, day) }
     for client in [ann, cy] { stand_by(client) }
     give_up(di)
@@ -263,7 +258,7 @@ test "each client is served and told once, whenever the server crashes" {
 
 test "the line moves on once a full disk has room again" {
   play(() => {
-    Office { ann, .. } = waiting_for_bos_time()
+    Cast { ann, .. } = waiting_for_bos_time()
     wait_until(6, 8, minute: 59)
     set_disk_fault(:full)
     wait(9m)
@@ -277,11 +272,11 @@ test "the line moves on once a full disk has room again" {
 test "a mail about a time from standby is dropped if they've left that time before it's sent" {
   does_she_leave = each(false, true)
   play(() => {
-    office = office_with([11, 18])
+    Cast { office, ann, .. } = office_with([11, 18])
     set_peer("smtp", :down)
-    stand_by(office.ann)
+    stand_by(ann)
     wait(1m)
-    if does_she_leave { office.book(office.ann, 18) }
+    if does_she_leave { office.book(ann, 18) }
     since = checkpoint()
     set_peer("smtp", :ok)
     wait(30m)

@@ -2,7 +2,7 @@
 import test_tabs { css }
 import server/scenarios { becomes_true, wait }
 import ./helpers {
-  Office, clock_time, day_of, hour_at, in_march, joined, nadirs_march, office_with, request_of,
+  Cast, clock_time, day_of, hour_at, in_march, joined, nadirs_march, office_with, request_of,
   stand_by, ticking, wait_until,
 }
 import ./main { play }
@@ -14,9 +14,9 @@ with scenarios, test_tabs
 
 test "a client reads that they'll be moved, asks, sees their request, and then their new time" {
   play(() => {
-    office = office_with([18])
-    office.book(office.ann, 18)
-    tab = office.ann.open_tab("/")
+    Cast { office, nadir, ann, .. } = office_with([18])
+    office.book(ann, 18)
+    tab = ann.open_tab("/")
     tab.click("Stand by")
     expect tab.has_text(css("form"), "you'll be moved to it without being asked again.")
     tab.type("First date", "2027-03-12")
@@ -34,7 +34,7 @@ test "a client reads that they'll be moved, asks, sees their request, and then t
       == ["Mar 2, 2027 to Mar 5, 2027", "Tue, Thu, Fri", "9:00 AM to 11:30 AM", "nadir"]
     expect not tab.screen().contains("waiting for your list")
 
-    _ = office.nadir.send(Server.times.post(hour_at(11)))
+    _ = nadir.send(Server.times.post(hour_at(11)))
     expect becomes_true(1m, () => tab.is_visible("Thursday, Mar 4, 2027 at 11:00 AM"))
     expect tab.is_visible("Firm") and not tab.is_visible("You're standing by")
     tab.reload()
@@ -50,7 +50,7 @@ test "a client reads that they'll be moved, asks, sees their request, and then t
 
 test "a client sees that their request is waiting for their list, changes it and withdraws it" {
   play(() => {
-    Office { admin, bo, .. } = office_with([])
+    Cast { admin, bo, .. } = office_with([])
     tab = bo.open_tab("/times")
     tab.click("Stand by")
     tab.click("Stand by")
@@ -72,8 +72,7 @@ test "a client sees that their request is waiting for their list, changes it and
 
 test "Sunday ends the week, in a posting, a request and the book" {
   play(() => {
-    office = nadirs_march()
-    Office { maxine, ann, bo, .. } = office
+    Cast { office, maxine, ann, bo, .. } = nadirs_march()
     book = maxine.open_tab("/book")
     book.click("Post times")
     book.type("First day", "2027-03-06")
@@ -96,7 +95,7 @@ test "Sunday ends the week, in a posting, a request and the book" {
 
 test "a client whose request names an accountant who has left can ask for any instead" {
   play(() => {
-    Office { admin, nadir_id, ann, .. } = office_with([])
+    Cast { admin, nadir_id, ann, .. } = office_with([])
     stand_by(ann, request: Request { ..in_march(), accountant_id: nadir_id })
     admin.send(Server.people.set_disabled(nadir_id, true))
     tab = ann.open_tab("/")
@@ -113,7 +112,7 @@ test "a client whose request names an accountant who has left can ask for any in
 test "a client is warned before they change or give up a time, but not before their first" {
   is_giving_up = each(false, true)
   play(() => {
-    (Office { ann, .. }, warning) = (office_with([11, 18]), "This ends your request to stand by.")
+    (Cast { ann, .. }, warning) = (office_with([11, 18]), "This ends your request to stand by.")
     stand_by(ann, request: in_march(last: 10))
     tab = ann.open_tab("/times")
     tab.click("Choose Thu Mar 11, 2027 at 9:00 AM with maxine")
@@ -137,7 +136,7 @@ test "a client is warned before they change or give up a time, but not before th
 
 test "a screen that's left open stops showing a request that has run out" {
   play(() => {
-    Office { cy, .. } = office_with([])
+    Cast { cy, .. } = office_with([])
     stand_by(cy, request: in_march(first: 1, last: 1))
     wait(13h + 58m)
     tab = cy.open_tab("/")
@@ -148,9 +147,9 @@ test "a screen that's left open stops showing a request that has run out" {
 
 test "staff see the line in order, with each request, and who is being passed over" {
   play(() => {
-    (office, di) = (office_with([]), joined("di"))
-    Office { admin, nadir_id, ann, bo, .. } = office
-    tab = office.maxine.open_tab("/book")
+    Cast { admin, maxine, nadir_id, ann, bo, .. } = office_with([])
+    di = joined("di")
+    tab = maxine.open_tab("/book")
     tab.click("Standby")
     expect tab.is_visible("Nobody is standing by.")
 

@@ -4,7 +4,7 @@ import server/scenarios { kill, start, wait }
 import ../share/posting { Minutes, Posting }
 import ./appointment
 import ./helpers {
-  Office, ask_for_papers, hold_of, hour_at, hour_of, hours_offered, hours_on, invited, joined,
+  Cast, ask_for_papers, hold_of, hour_at, hour_of, hours_offered, hours_on, invited, joined,
   open_office, open_with_times, own_time, pencil, ready, taking, ticking, time_at, unready,
   until_due,
 }
@@ -92,8 +92,7 @@ fn lasting(minutes: Minutes, hour: Int) -> Posting {
 
 test "a client is only moved to a time that's at least as long as theirs" {
   play(() => {
-    office = open_office([])
-    Office { maxine, nadir, ann, bo, .. } = office
+    Cast { office, maxine, nadir, ann, bo, .. } = open_office([])
     _ = maxine.send(Server.times.post(lasting(120, 9)))
     _ = nadir.send(Server.times.post(lasting(15, 10)))
     office.pencil(bo, 9)

@@ -2,13 +2,14 @@
 import server/scenarios { TestClient, checkpoint, wait }
 import ./appointment
 import ./helpers {
-  Office, day_of, headlines, hold_of, in_march, invited, is_marked_left, mailed_headlines,
+  Cast, day_of, headlines, hold_of, in_march, invited, is_marked_left, mailed_headlines,
   nadirs_march, names_in_line, own_time, request_of, stand_by, ticking, wait_until,
 }
 import ./main { play }
 import ./people
 import ./request { Request }
 import ./state { TakenOn }
+import ./times
 
 with scenarios
 
@@ -19,12 +20,11 @@ fn offered(client: TestClient) -> List<(Int, Text)> {
 
 test "a colleague gets the free and the held times, and a client keeps theirs and is told" {
   play(() => {
-    office = nadirs_march()
-    Office { maxine, ann, cy, .. } = office
+    Cast { office, maxine, nadir_id, ann, cy, .. } = nadirs_march()
     office.book(ann, 11)
-    office.set_nadir_disabled(true)
+    office.set_disabled(nadir_id, true)
     (told, since) = (headlines(ann).size, checkpoint())
-    expect maxine.send(office.taking_on()) == TakenOn { count: 3, overlapping: 0 }
+    expect maxine.send(Server.times.take_on(nadir_id)) == TakenOn { count: 3, overlapping: 0 }
 
     screen = ann.send(Server.appointment.mine())
     expect day_of(ann) == 11 and hold_of(ann) == :firm
@@ -39,12 +39,11 @@ test "a colleague gets the free and the held times, and a client keeps theirs an
 
 test "an admin can take them on, and a time still opens when it would have" {
   play(() => {
-    office = nadirs_march()
-    Office { admin, bo, .. } = office
+    Cast { office, admin, nadir_id, bo, .. } = nadirs_march()
     office.book(bo, 11)
-    admin.send(Server.people.set_role(office.nadir_id, :receptionist))
+    admin.send(Server.people.set_role(nadir_id, :receptionist))
     told = headlines(bo).size
-    _ = admin.send(office.taking_on())
+    _ = admin.send(Server.times.take_on(nadir_id))
 
     news = "Your appointment on Thu Mar 11, 2027 at 9:00 AM is now with Admin"
     wait_until(4, 8, minute: 59)
@@ -60,12 +59,11 @@ test "an admin can take them on, and a time still opens when it would have" {
 
 test "a client whose time is open is warned, and it can be taken at once" {
   play(() => {
-    office = nadirs_march()
-    Office { maxine, ann, bo, .. } = office
+    Cast { office, maxine, nadir_id, ann, bo, .. } = nadirs_march()
     office.book(bo, 4)
-    office.set_nadir_disabled(true)
+    office.set_disabled(nadir_id, true)
     (told, since) = (headlines(bo).size, checkpoint())
-    _ = maxine.send(office.taking_on())
+    _ = maxine.send(Server.times.take_on(nadir_id))
     wait(5s)
     news: List<Text> = [
       "Your appointment on Thu Mar 4, 2027 at 9:00 AM is now with maxine",
@@ -81,59 +79,61 @@ test "a client whose time is open is warned, and it can be taken at once" {
 test "a time that has started is left alone, and the rest don't go back" {
   minute = each(0, 30)
   play(() => {
-    office = nadirs_march()
-    office.book(office.ann, 4)
+    Cast { office, maxine, nadir_id, ann, .. } = nadirs_march()
+    office.book(ann, 4)
     wait_until(4, 9, minute: minute)
-    told = headlines(office.ann)
-    office.set_nadir_disabled(true)
-    expect office.maxine.send(office.taking_on()) == TakenOn { count: 2, overlapping: 0 }
-    expect office.holder(9)?.name == "ann" and headlines(office.ann) == told
-    office.set_nadir_disabled(false)
+    told = headlines(ann)
+    office.set_disabled(nadir_id, true)
+    expect maxine.send(Server.times.take_on(nadir_id)) == TakenOn { count: 2, overlapping: 0 }
+    expect office.holder(9)?.name == "ann" and headlines(ann) == told
+    office.set_disabled(nadir_id, false)
     expect office.accountants() == ["nadir", "maxine", "maxine"]
   })
 }
 
 test "it's refused while they're there, to anyone but an accountant, and once none are left" {
   play(() => {
-    (office, (rita, _)) = (nadirs_march(), invited("rita", :receptionist))
-    Office { admin, maxine, nadir, ann, .. } = office
+    Cast { office, admin, maxine, nadir, nadir_id, ann, .. } = nadirs_march()
+    (rita, _) = invited("rita", :receptionist)
     for accountant in [maxine, nadir] {
-      expect accountant.send(office.taking_on()) fails e and e.message.contains("still here")
+      expect accountant.send(Server.times.take_on(nadir_id)) fails e
+        and e.message.contains("still here")
     }
 
-    office.set_nadir_disabled(true)
-    office.set_nadir_disabled(false)
-    expect maxine.send(office.taking_on()) fails e and e.message.contains("have come back")
-    office.set_nadir_disabled(true)
+    office.set_disabled(nadir_id, true)
+    office.set_disabled(nadir_id, false)
+    expect maxine.send(Server.times.take_on(nadir_id)) fails e
+      and e.message.contains("have come back")
+    office.set_disabled(nadir_id, true)
     for other in [rita, ann] {
-      expect other.send(office.taking_on()) fails e and e.kind is :forbidden
+      expect other.send(Server.times.take_on(nadir_id)) fails e and e.kind is :forbidden
     }
 
     expect office.accountants() == ["nadir", "nadir", "nadir"]
-    expect maxine.send(office.taking_on()).count == 3
-    expect admin.send(office.taking_on()) fails e and e.message == "They have no times to come."
+    expect maxine.send(Server.times.take_on(nadir_id)).count == 3
+    expect admin.send(Server.times.take_on(nadir_id)) fails e
+      and e.message == "They have no times to come."
     expect office.accountants() == ["maxine", "maxine", "maxine"]
   })
 }
 
 test "standby gives those times away, but not to a client who asked for whoever left" {
   play(() => {
-    office = nadirs_march()
-    Office { admin, maxine, ann, cy, .. } = office
+    Cast { office, admin, maxine, nadir_id, ann, cy, .. } = nadirs_march()
     for is_received in [false, true] {
       admin.send(ticking(admin, "cy", "W-2", is_received: is_received))
     }
 
-    stand_by(cy, request: Request { ..in_march(), accountant_id: office.nadir_id })
+    stand_by(cy, request: Request { ..in_march(), accountant_id: nadir_id })
     wait(1m)
-    office.set_nadir_disabled(true)
+    office.set_disabled(nadir_id, true)
     office.book(ann, 25)
     stand_by(ann)
     wait_until(1, 11)
     asked = request_of(cy)
     expect day_of(ann) == 25 and names_in_line(admin) == ["cy", "ann"]
 
-    _ = maxine.send(office.taking_on())
+    _ = maxine.send(Server.times.take_on(nadir_id))
     wait(1m)
     expect day_of(ann) == 4 and own_time(ann)?.accountant == "maxine"
     expect day_of(cy) is none and names_in_line(admin) == ["cy"] and request_of(cy) == asked

@@ -6,7 +6,7 @@ import ../share/posting { Posting }
 import ./appointment
 import ./book { Entry }
 import ./helpers {
-  Office, clock_time, entries_on, headlines, hold_of, holder_of, hour_at, mailed_headlines,
+  Cast, clock_time, entries_on, headlines, hold_of, holder_of, hour_at, mailed_headlines,
   nadirs_march, open_office, promise_of, thursday, ticking, wait_until,
 }
 import ./listed_time { ListedTime }
@@ -46,8 +46,7 @@ test "just the times to come that fit pass, nothing else changes, and each clien
 ) {
   set_time_limit(5m)
   play(() => {
-    office = open_office([])
-    Office { admin, maxine, nadir, ann, bo, cy, .. } = office
+    Cast { office, admin, maxine, nadir, nadir_id, ann, bo, cy } = open_office([])
     post_each(nadir, nadirs)
     post_each(maxine, maxines)
     clients = [("ann", ann), ("bo", bo), ("cy", cy)]
@@ -59,7 +58,7 @@ test "just the times to come that fit pass, nothing else changes, and each clien
 
     if now is some(count) { wait_until(thursday, 9, minute: 30 * count) }
     holders = entries_on(admin, thursday).map(it => holder_of(it))
-    office.set_nadir_disabled(true)
+    office.set_disabled(nadir_id, true)
     before = entries_on(admin, thursday)
     to_come = before.filter(it => it.time.accountant == "nadir" and it.occupancy is not :started(_))
     passing = to_come.filter(
@@ -67,9 +66,9 @@ test "just the times to come that fit pass, nothing else changes, and each clien
     )
 
     if passing.is_empty() {
-      expect maxine.send(office.taking_on()) fails e and e.kind is :invalid
+      expect maxine.send(Server.times.take_on(nadir_id)) fails e and e.kind is :invalid
     } else {
-      expect maxine.send(office.taking_on())
+      expect maxine.send(Server.times.take_on(nadir_id))
         == TakenOn { count: passing.size, overlapping: to_come.size - passing.size }
     }
 
@@ -95,13 +94,12 @@ test "just the times to come that fit pass, nothing else changes, and each clien
 
 test "a client keeps their grace, and is warned of when it ends" {
   play(() => {
-    office = nadirs_march()
-    Office { admin, maxine, ann, .. } = office
+    Cast { office, admin, maxine, nadir_id, ann, .. } = nadirs_march()
     office.book(ann, 4)
     admin.send(ticking(admin, "ann", "W-2", is_received: false))
     wait_until(1, 15)
-    office.set_nadir_disabled(true)
-    _ = maxine.send(office.taking_on())
+    office.set_disabled(nadir_id, true)
+    _ = maxine.send(Server.times.take_on(nadir_id))
     expect headlines(ann).last() == "Your time opens to others Tue Mar 2, 2027 at 10:00 AM"
     wait_until(2, 9, minute: 59)
     expect hold_of(ann) == :penciled
@@ -113,13 +111,15 @@ test "a client keeps their grace, and is warned of when it ends" {
 test "when two colleagues race each other and the leaver's return, one of them has all the times" {
   play(() => {
     simulate(only: [], () => {
-      office = nadirs_march()
-      Office { admin, maxine, ann, .. } = office
+      Cast { office, admin, maxine, nadir_id, ann, .. } = nadirs_march()
       office.book(ann, 11)
-      office.set_nadir_disabled(true)
+      office.set_disabled(nadir_id, true)
       replies = tasks.map_index(3, i => {
-        if i < 2 { return [maxine, admin][i].post_call(office.taking_on()) }
-        admin.post_call(Server.people.set_disabled(office.nadir_id, false))
+        if i < 2 {
+          return [maxine, admin][i].post_call(Server.times.take_on(nadir_id))
+        }
+
+        admin.post_call(Server.people.set_disabled(nadir_id, false))
       })
 
       has_won = replies[..2].map(reply => reply.status() == 200)
@@ -132,17 +132,17 @@ test "when two colleagues race each other and the leaver's return, one of them h
 
 test "through crashes and lost replies, they pass once, and their client is told and mailed" {
   play(() => {
-    office = nadirs_march()
-    office.book(office.ann, 11)
-    office.set_nadir_disabled(true)
-    (since, same_call) = (checkpoint(), office.maxine.with_header("idempotency-key", "take on"))
-    _ = simulate(() => same_call.post_call(office.taking_on()))
-    expect same_call.send(office.taking_on()).count == 3
+    Cast { office, maxine, nadir_id, ann, .. } = nadirs_march()
+    office.book(ann, 11)
+    office.set_disabled(nadir_id, true)
+    (since, same_call) = (checkpoint(), maxine.with_header("idempotency-key", "take on"))
+    _ = simulate(() => same_call.post_call(Server.times.take_on(nadir_id)))
+    expect same_call.send(Server.times.take_on(nadir_id)).count == 3
     wait(30m)
 
     news = "Your appointment on Thu Mar 11, 2027 at 9:00 AM is now with maxine"
     expect office.accountants() == ["maxine", "maxine", "maxine"]
-    expect headlines(office.ann).count(it => it == news) == 1
+    expect headlines(ann).count(it => it == news) == 1
     expect mailed_headlines(since, "ann").has(news)
   })
 }

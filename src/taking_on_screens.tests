@@ -1,7 +1,7 @@
 // What taking on a colleague's times looks like, to staff and to clients.
 import test_tabs { css }
 import server/scenarios { becomes_true }
-import ./helpers { hour_at, invited, nadirs_march, wait_until }
+import ./helpers { Cast, hour_at, invited, nadirs_march, wait_until }
 import ./main { play }
 import ./people
 import ./times
@@ -10,11 +10,11 @@ with scenarios, test_tabs
 
 test "an accountant picks who has left, confirms, and is shown how many they got" {
   play(() => {
-    office = nadirs_march()
-    office.book(office.ann, 11)
-    (book, home) = (office.maxine.open_tab("/book?day=2027-03-11"), office.ann.open_tab("/"))
+    Cast { office, maxine, nadir_id, ann, .. } = nadirs_march()
+    office.book(ann, 11)
+    (book, home) = (maxine.open_tab("/book?day=2027-03-11"), ann.open_tab("/"))
     expect not book.is_visible("Take on times")
-    office.set_nadir_disabled(true)
+    office.set_disabled(nadir_id, true)
     expect becomes_true(
       5s,
       () => book.is_visible("Take on times") and book.count(css(".left")) == 1,
@@ -43,16 +43,17 @@ test "an accountant picks who has left, confirms, and is shown how many they got
 
 test "the menu has just those who have left with times to come, and isn't for a receptionist" {
   play(() => {
-    (office, (rita, _)) = (nadirs_march(), invited("rita", :receptionist))
+    Cast { office, admin, nadir_id, .. } = nadirs_march()
+    (rita, _) = invited("rita", :receptionist)
     for (name, day) in [("zed", 2), ("olga", 30), ("abe", 31)] {
       (colleague, id) = invited(name, :accountant)
       _ = colleague.send(Server.times.post(hour_at(9, day: day)))
-      office.admin.send(Server.people.set_role(id, :client))
+      admin.send(Server.people.set_role(id, :client))
     }
 
     wait_until(4, 9)
-    office.set_nadir_disabled(true)
-    tab = office.admin.open_tab("/book")
+    office.set_disabled(nadir_id, true)
+    tab = admin.open_tab("/book")
     tab.click("Take on times")
     expect tab.texts(css("[role=menuitem]")) == ["abe (1 time)", "nadir (2 times)", "olga (1 time)"]
     expect not rita.open_tab("/book").is_visible("Take on times")
@@ -61,12 +62,12 @@ test "the menu has just those who have left with times to come, and isn't for a 
 
 test "it's refused if they come back before it's confirmed" {
   play(() => {
-    office = nadirs_march()
-    office.set_nadir_disabled(true)
-    tab = office.maxine.open_tab("/book")
+    Cast { office, maxine, nadir_id, .. } = nadirs_march()
+    office.set_disabled(nadir_id, true)
+    tab = maxine.open_tab("/book")
     tab.click("Take on times")
     tab.click("nadir (3 times)")
-    office.set_nadir_disabled(false)
+    office.set_disabled(nadir_id, false)
     expect becomes_true(5s, () => tab.count(css(".left")) == 0)
     tab.click("Take them on")
     expect tab.screen().contains("have come back, so their times stay theirs.")
@@ -76,10 +77,10 @@ test "it's refused if they come back before it's confirmed" {
 
 test "they're shown how many stayed behind, and can make room for those" {
   play(() => {
-    office = nadirs_march()
-    _ = office.maxine.send(Server.times.post(hour_at(9)))
-    office.set_nadir_disabled(true)
-    tab = office.maxine.open_tab("/book")
+    Cast { office, maxine, nadir_id, .. } = nadirs_march()
+    _ = maxine.send(Server.times.post(hour_at(9)))
+    office.set_disabled(nadir_id, true)
+    tab = maxine.open_tab("/book")
     for step in ["Take on times", "nadir (3 times)", "Take them on"] { tab.click(step) }
     expect tab.is_visible("You took on 2 times. nadir still has 1 that would overlap your own.")
     for step in ["Take on times", "nadir (1 time)", "Take them on"] { tab.click(step) }
@@ -94,12 +95,12 @@ test "they're shown how many stayed behind, and can make room for those" {
 
 test "a new accountant doesn't hide a move that the client hasn't yet seen" {
   play(() => {
-    office = nadirs_march()
-    office.book(office.bo, 4)
-    office.take_over(office.ann, 9)
-    office.set_nadir_disabled(true)
-    _ = office.maxine.send(office.taking_on())
-    tab = office.bo.open_tab("/")
+    Cast { office, maxine, nadir_id, ann, bo, .. } = nadirs_march()
+    office.book(bo, 4)
+    office.take_over(ann, 9)
+    office.set_disabled(nadir_id, true)
+    _ = maxine.send(Server.times.take_on(nadir_id))
+    tab = bo.open_tab("/")
     expect tab.texts(css(".change strong")) == [
       "Your appointment has moved to Thu Mar 11, 2027 at 9:00 AM",
       "Your appointment on Thu Mar 11, 2027 at 9:00 AM is now with maxine",

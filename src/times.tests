@@ -2,8 +2,8 @@ import test_tabs { css }
 import tzdata
 import server/scenarios { wait }
 import ./helpers {
-  entries_on, hour_at, hours_on, invited, joined, march, nadirs_march, open_practice, signed_in,
-  wait_until,
+  Cast, entries_on, hour_at, hours_on, invited, joined, march, nadirs_march, open_practice,
+  signed_in, wait_until,
 }
 import ./main { play }
 
@@ -35,10 +35,10 @@ test "an accountant posts a run of times, and sees them in the book" with test_t
 test "the form suggests the rest of the week's mornings, due as the last time posted was"
     with test_tabs {
   play(() => {
-    office = nadirs_march()
-    _ = office.maxine.send(Server.times.post(Posting { ..hour_at(9, day: 30), lead_days: 12 }))
+    Cast { office, maxine, nadir, .. } = nadirs_march()
+    _ = maxine.send(Server.times.post(Posting { ..hour_at(9, day: 30), lead_days: 12 }))
     wait_until(1, 10, minute: 1)
-    tab = office.nadir.open_tab("/book")
+    tab = nadir.open_tab("/book")
     tab.click("Post times")
     tab.click("Post 15 times")
     expect tab.is_visible("Posted 12 times. Skipped 3 that had passed or overlapped your others.")

@@ -4,7 +4,7 @@ import ./account
 import ./appointment { Overview }
 import ./desk
 import ./helpers {
-  Office, ask_for_papers, file_of, headlines, mailed_headlines, nadirs_march, open_with_times,
+  Cast, ask_for_papers, file_of, headlines, mailed_headlines, nadirs_march, open_with_times,
   own_time, pencil, ready, stand_by, taking, ticking, unready, until_due, with_admin,
 }
 import ./main { play }
@@ -91,8 +91,7 @@ test "nor that their time is with someone from whom it has since passed" {
     (2, "Your appointment on Thu Mar 4, 2027 at 9:00 AM is now with Admin"),
   )
   play(() => {
-    office = nadirs_march()
-    Office { admin, maxine, nadir, ann, .. } = office
+    Cast { office, admin, maxine, nadir, nadir_id, ann, .. } = nadirs_march()
     maxine_id = office.entry(9, day: 25).accountant_id
     set_peer("smtp", :down)
     stand_by(ann)
@@ -100,7 +99,7 @@ test "nor that their time is with someone from whom it has since passed" {
 
     // A new name isn't a new accountant, and so is no reason to drop a mail.
     _ = nadir.send(Server.account.rename(Edit.of("nadir", "Nadir Khan")))
-    for (taker, leaver_id) in [(maxine, office.nadir_id), (admin, maxine_id)][..passes] {
+    for (taker, leaver_id) in [(maxine, nadir_id), (admin, maxine_id)][..passes] {
       admin.send(Server.people.set_disabled(leaver_id, true))
       _ = taker.send(Server.times.take_on(leaver_id))
     }
@@ -114,14 +113,14 @@ test "nor that their time is with someone from whom it has since passed" {
 
 test "a mail about a new time doesn't say that its accountant has left, if they're back by then" {
   play(() => {
-    office = nadirs_march()
-    office.book(office.ann, 25)
+    Cast { office, nadir_id, ann, .. } = nadirs_march()
+    office.book(ann, 25)
     set_peer("smtp", :down)
-    stand_by(office.ann)
+    stand_by(ann)
     wait(1m)
-    office.set_nadir_disabled(true)
+    office.set_disabled(nadir_id, true)
     wait(5m)
-    office.set_nadir_disabled(false)
+    office.set_disabled(nadir_id, false)
     since = checkpoint()
     set_peer("smtp", :ok)
     wait(30m)
