@@ -32,7 +32,7 @@ test "nobody joins without the code that was mailed to their address" with scena
 test "the first admin gives their name, which clients then see beside their times"
     with scenarios, test_tabs {
   play(() => {
-    tab = open_with_times(9, 10).open_tab("/account")
+    tab = open_with_times(9, 10).admin.open_tab("/account")
     tab.type("Name", "Miriam Lowe")
     tab.click("Change name")
     expect joined("ann").send(Server.appointment.choices())[0].time.accountant == "Miriam Lowe"

@@ -3,8 +3,8 @@ import server/scenarios { TestClient, wait }
 import ./appointment
 import ./desk
 import ./helpers {
-  ask_for_papers, entries_on, file_of, holder_of, hours_on, joined, open_with_times, pencil,
-  promise_of, ready, time_at, unready, until_due,
+  ask_for_papers, entries_on, file_of, holder_of, hours_on, joined, open_with_times, promise_of,
+  ready, unready, until_due,
 }
 import ./main { play }
 import ./people
@@ -15,12 +15,13 @@ with scenarios
 // It's March 8. On March 10 Ann and Di are ready, Bo is late, Cy has no list and three times are
 // free. Ed's time is on March 12, and his papers aren't due yet. Flo has no time.
 fn busy_week() -> TestClient {
-  admin = open_with_times(9, 16)
+  office = open_with_times(9, 16)
+  admin = office.admin
   _ = admin.send(Server.times.post(hours_on(12, 9, 10)))
-  pencil(admin, ready(admin, "ann"), 10)
-  pencil(admin, unready(admin, "bo"), 9)
-  pencil(admin, joined("cy"), 12)
-  pencil(admin, ready(admin, "di"), 13)
+  office.pencil(ready(admin, "ann"), 10)
+  office.pencil(unready(admin, "bo"), 9)
+  office.pencil(joined("cy"), 12)
+  office.pencil(ready(admin, "di"), 13)
   friday = entries_on(admin, 12)[0]
   unready(admin, "ed").send(Server.appointment.pencil_in(friday.time.id, none, promise_of(friday)))
   ask_for_papers(admin, "ed", ["1099-B"])
@@ -68,11 +69,11 @@ test "the clients are listed by whose papers are due first, and can be filtered"
 
 test "a past time keeps its client's name after they book again, and isn't counted" with test_tabs {
   play(() => {
-    (admin, ann) = (open_with_times(8, 12), joined("ann"))
-    pencil(admin, ann, 8)
+    (office, ann) = (open_with_times(8, 12), joined("ann"))
+    office.pencil(ann, 8)
     wait(216h)
-    pencil(admin, ann, 11)
-    tab = admin.open_tab("/book")
+    office.pencil(ann, 11)
+    tab = office.admin.open_tab("/book")
     expect tab.texts(css(".entry strong")) == ["ann", "ann"]
     expect tab.texts(css(".tally dd")) == ["0", "0", "0", "0", "1", "1"]
   })
@@ -80,13 +81,14 @@ test "a past time keeps its client's name after they book again, and isn't count
 
 test "it keeps the name of a client who never accepted their invitation, too" {
   play(() => {
-    admin = open_with_times(8, 12)
+    office = open_with_times(8, 12)
+    admin = office.admin
     admin.send(Server.people.invite("ann", "ann@example.com", :client))
     ann_id = file_of(admin, "ann").client.id
-    admin.send(Server.desk.pencil_in(time_at(admin, 8), ann_id))
+    admin.send(Server.desk.pencil_in(office.time_id(8), ann_id))
     wait(216h)
-    admin.send(Server.desk.pencil_in(time_at(admin, 11), ann_id))
-    admin.send(Server.desk.call_off(time_at(admin, 11), ann_id))
+    admin.send(Server.desk.pencil_in(office.time_id(11), ann_id))
+    admin.send(Server.desk.call_off(office.time_id(11), ann_id))
 
     withdrawal = admin.post_call(Server.people.withdraw(ann_id))
     expect holder_of(entries_on(admin, 10)[0])?.name == "ann"
@@ -96,7 +98,7 @@ test "it keeps the name of a client who never accepted their invitation, too" {
 
 test "a Saturday has a column only if it has times" with test_tabs {
   play(() => {
-    admin = open_with_times(9, 10)
+    admin = open_with_times(9, 10).admin
     tab = admin.open_tab("/book?day=2027-03-10")
     expect tab.texts(css(".day > h2")).last() == "Fri Mar 12"
     _ = admin.send(Server.times.post(hours_on(13, 9, 10)))

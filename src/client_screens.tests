@@ -5,7 +5,7 @@ import server/scenarios { becomes_true, wait }
 import ../share/posting { Posting }
 import ./helpers {
   ask_for_papers, hour_of, hours_on, joined, march, nadirs_march, open_practice, open_with_times,
-  pencil, ready, sign_in_by_form, taking, ticking, unready, until_due,
+  ready, sign_in_by_form, ticking, unready, until_due,
 }
 import ./main { play }
 import ./times
@@ -14,7 +14,7 @@ with scenarios, test_tabs
 
 test "a client pencils in a time, sees what's missing and when it opens, and sees it turn firm" {
   play(() => {
-    (admin, ann) = (open_with_times(9, 11), joined("ann"))
+    (admin, ann) = (open_with_times(9, 11).admin, joined("ann"))
     ask_for_papers(admin, "ann", ["Photo ID", "W-2", "1099-B"])
     admin.send(ticking(admin, "ann", "Photo ID"))
     tab = ann.open_tab("/")
@@ -53,10 +53,10 @@ test "a client with no list reads that there's nothing to do, and that they keep
 
 test "a ready client sees which times are open to them, and takes one" {
   play(() => {
-    admin = open_with_times(9, 12)
-    (ann, bo) = (ready(admin, "ann"), unready(admin, "bo"))
-    pencil(admin, bo, 9)
-    pencil(admin, ann, 11)
+    office = open_with_times(9, 12)
+    (ann, bo) = (ready(office.admin, "ann"), unready(office.admin, "bo"))
+    office.pencil(bo, 9)
+    office.pencil(ann, 11)
     wait(until_due)
     expect bo.open_tab("/")
       .is_visible("Open to others, since papers were due Sun Mar 7, 2027 at 9:00 AM.")
@@ -73,10 +73,10 @@ test "a ready client sees which times are open to them, and takes one" {
 
 test "each time that's offered shows its length, whether it's free or open" {
   play(() => {
-    admin = open_with_times(9, 10)
-    _ = admin.send(Server.times.post(Posting { ..hours_on(10, 10, 12), minutes: 90 }))
-    (ann, bo) = (ready(admin, "ann"), unready(admin, "bo"))
-    pencil(admin, bo, 9)
+    office = open_with_times(9, 10)
+    _ = office.admin.send(Server.times.post(Posting { ..hours_on(10, 10, 12), minutes: 90 }))
+    (ann, bo) = (ready(office.admin, "ann"), unready(office.admin, "bo"))
+    office.pencil(bo, 9)
     wait(until_due)
     expect ann.open_tab("/times").texts(css(".choice strong + small"))
       == ["60 minutes", "90 minutes"]
@@ -85,9 +85,10 @@ test "each time that's offered shows its length, whether it's free or open" {
 
 test "a taker is told if the last tick lands while they're making up their mind" {
   play(() => {
-    admin = open_with_times(9, 11)
+    office = open_with_times(9, 11)
+    admin = office.admin
     (ann, bo) = (ready(admin, "ann"), unready(admin, "bo"))
-    pencil(admin, bo, 9)
+    office.pencil(bo, 9)
     wait(until_due)
     tab = ann.open_tab("/times")
     tab.click("Take Wed Mar 10, 2027 at 9:00 AM with Admin")
@@ -100,9 +101,9 @@ test "a taker is told if the last tick lands while they're making up their mind"
 
 test "a time is taken once, whatever the network does" {
   play(() => {
-    admin = open_with_times(9, 12)
-    (ann, bo) = (ready(admin, "ann"), unready(admin, "bo"))
-    pencil(admin, bo, 9)
+    office = open_with_times(9, 12)
+    (ann, bo) = (ready(office.admin, "ann"), unready(office.admin, "bo"))
+    office.pencil(bo, 9)
     wait(until_due)
     tab = ann.open_tab("/times")
     tab.click("Take Wed Mar 10, 2027 at 9:00 AM with Admin")
@@ -115,8 +116,8 @@ test "a time is taken once, whatever the network does" {
 
 test "a client gives up their time, once they've said that they're sure" {
   play(() => {
-    (admin, ann) = (open_with_times(9, 10), joined("ann"))
-    pencil(admin, ann, 9)
+    (office, ann) = (open_with_times(9, 10), joined("ann"))
+    office.pencil(ann, 9)
     tab = ann.open_tab("/times")
     expect tab.has_text(css(".empty"), "No times are free just now.")
     tab.visit("/")
@@ -150,8 +151,8 @@ test "staff start at the book" {
 
 test "a client whose time has started is shown when it was" {
   play(() => {
-    (admin, ann) = (open_with_times(9, 10), joined("ann"))
-    pencil(admin, ann, 9)
+    (office, ann) = (open_with_times(9, 10), joined("ann"))
+    office.pencil(ann, 9)
     wait(216h)
     expect ann.open_tab("/").is_visible("Your last appointment was Wed Mar 10, 2027 at 9:00 AM")
   })
@@ -159,7 +160,7 @@ test "a client whose time has started is shown when it was" {
 
 test "a client with papers missing is warned before they choose a time that's open already" {
   play(() => {
-    bo = unready(open_with_times(9, 10), "bo")
+    bo = unready(open_with_times(9, 10).admin, "bo")
     wait(until_due)
     tab = bo.open_tab("/times")
     tab.click("Choose Wed Mar 10, 2027 at 9:00 AM with Admin")
@@ -181,20 +182,20 @@ test "a client sees their four newest updates, and can ask for the rest" {
 
 test "a client who is moved into next year is told which year it is" {
   play(() => {
-    admin = open_with_times(9, 10)
+    office = open_with_times(9, 10)
     day = time.Date.of(2028, 3, 15) else never
-    _ = admin.send(Server.times.post(Posting {
+    _ = office.admin.send(Server.times.post(Posting {
       ..hours_on(1, 9, 10),
       first_day: day,
       last_day: day,
     }))
 
-    (ann, bo) = (ready(admin, "ann"), unready(admin, "bo"))
-    pencil(admin, bo, 9)
+    (ann, bo) = (ready(office.admin, "ann"), unready(office.admin, "bo"))
+    office.pencil(bo, 9)
     wait(until_due)
     expect ann.open_tab("/times").texts(css(".days h2"))
       == ["Wednesday, Mar 10, 2027", "Wednesday, Mar 15, 2028"]
-    ann.send(taking(admin, ann, 9))
+    office.take_over(ann, 9)
     tab = bo.open_tab("/")
     expect tab.is_visible("Your appointment has moved to Wed Mar 15, 2028 at 9:00 AM")
     expect tab.is_visible("Wednesday, Mar 15, 2028 at 9:00 AM")

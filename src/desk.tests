@@ -5,8 +5,8 @@ import ./account
 import ./appointment
 import ./clients
 import ./helpers {
-  entries_on, file_of, headlines, hour_of, hours_offered, hours_on, invited, joined, open_practice,
-  open_with_times, pencil, ready, taking, time_at, unready, until_due, with_admin,
+  Office, entries_on, file_of, headlines, hour_of, hours_offered, hours_on, invited, joined,
+  open_practice, open_with_times, ready, unready, until_due,
 }
 import ./main { play }
 import ./times
@@ -15,8 +15,8 @@ with scenarios
 
 test "the receptionist pencils in a client who has phoned, and they're told" with test_tabs {
   play(() => {
-    (admin, ann, bo) = (open_with_times(9, 11), joined("ann"), joined("bo"))
-    pencil(admin, bo, 9)
+    (office, ann, bo) = (open_with_times(9, 11), joined("ann"), joined("bo"))
+    office.pencil(bo, 9)
     tab = invited("rita", :receptionist).0.open_tab("/book?day=2027-03-10")
     expect not tab.is_visible("Post times")
     tab.click(css(".entry", showing: "Free"))
@@ -31,17 +31,18 @@ test "the receptionist pencils in a client who has phoned, and they're told" wit
 
 test "staff can't move a client, hand their time to another, or book one of themselves" {
   play(() => {
-    admin = open_with_times(9, 11)
+    office = open_with_times(9, 11)
+    admin = office.admin
     (bo, _, (_, rita_id)) =
       (unready(admin, "bo"), ready(admin, "ann"), invited("rita", :receptionist))
-    pencil(admin, bo, 9)
+    office.pencil(bo, 9)
     wait(until_due)
     (ann_id, bo_id) = (file_of(admin, "ann").client.id, file_of(admin, "bo").client.id)
-    expect admin.send(Server.desk.pencil_in(time_at(admin, 10), bo_id)) fails e
+    expect admin.send(Server.desk.pencil_in(office.time_id(10), bo_id)) fails e
       and e.message.contains("already have")
-    expect admin.send(Server.desk.pencil_in(time_at(admin, 9), ann_id)) fails e
+    expect admin.send(Server.desk.pencil_in(office.time_id(9), ann_id)) fails e
       and e.message.contains("just booked")
-    expect admin.send(Server.desk.pencil_in(time_at(admin, 10), rita_id)) fails e
+    expect admin.send(Server.desk.pencil_in(office.time_id(10), rita_id)) fails e
       and e.kind is :not_found
     expect hour_of(bo) == 9
   })
@@ -50,11 +51,11 @@ test "staff can't move a client, hand their time to another, or book one of them
 test "calling off an appointment takes its time out of the book, and tells the client"
     with test_tabs {
   play(() => {
-    admin = open_with_times(9, 11)
-    (ann, bo) = (ready(admin, "ann"), joined("bo"))
-    pencil(admin, ann, 9)
-    gone = time_at(admin, 9)
-    tab = admin.open_tab("/book?day=2027-03-10")
+    office = open_with_times(9, 11)
+    (ann, bo) = (ready(office.admin, "ann"), joined("bo"))
+    office.pencil(ann, 9)
+    gone = office.time_id(9)
+    tab = office.admin.open_tab("/book?day=2027-03-10")
     tab.click(css(".entry", showing: "ann"))
     tab.click("Call off…")
     tab.click("Call it off")
@@ -62,20 +63,21 @@ test "calling off an appointment takes its time out of the book, and tells the c
     expect hour_of(ann) is none and hours_offered(bo) == [10]
     expect ann.open_tab("/")
       .is_visible("Your appointment on Wed Mar 10, 2027 at 9:00 AM is called off")
-    expect bo.send(Server.appointment.pencil_in(gone, none, with_admin(admin))) fails e
+    expect bo.send(Server.appointment.pencil_in(gone, none, office.promise())) fails e
       and e.message == "That time is no longer in the book."
   })
 }
 
 test "a screen that's behind can't call off, or remove, the time of a client it hasn't shown" {
   play(() => {
-    admin = open_with_times(9, 12)
+    office = open_with_times(9, 12)
+    admin = office.admin
     (ann, bo) = (ready(admin, "ann"), unready(admin, "bo"))
-    pencil(admin, bo, 9)
+    office.pencil(bo, 9)
     wait(until_due)
-    calling_off = Server.desk.call_off(time_at(admin, 9), file_of(admin, "bo").client.id)
-    removing = Server.desk.remove_free([time_at(admin, 11), time_at(admin, 10)])
-    ann.send(taking(admin, ann, 9))
+    calling_off = Server.desk.call_off(office.time_id(9), file_of(admin, "bo").client.id)
+    removing = Server.desk.remove_free([office.time_id(11), office.time_id(10)])
+    office.take_over(ann, 9)
     expect admin.send(calling_off) fails e and e.message.contains("no longer theirs")
     expect admin.send(removing) fails e and e.message.contains("just booked")
     expect entries_on(admin, 10).size == 3 and (hour_of(ann), hour_of(bo)) == (9, 10)
@@ -84,10 +86,10 @@ test "a screen that's behind can't call off, or remove, the time of a client it 
 
 test "a day's free times are removed together, but not a colleague's" with test_tabs {
   play(() => {
-    (admin, (max, _)) = (open_with_times(9, 12), invited("max", :accountant))
+    (office, (max, _)) = (open_with_times(9, 12), invited("max", :accountant))
     _ = max.send(Server.times.post(hours_on(10, 14, 15)))
-    pencil(admin, joined("ann"), 10)
-    tab = admin.open_tab("/book?day=2027-03-10")
+    office.pencil(joined("ann"), 10)
+    tab = office.admin.open_tab("/book?day=2027-03-10")
     tab.click(css(".entry", showing: "9:00 AM"))
     tab.click("Remove Admin's 2 free times that day")
     expect tab.texts(css(".entry time")) == ["10:00 AM", "2:00 PM"]
@@ -96,7 +98,7 @@ test "a day's free times are removed together, but not a colleague's" with test_
 
 test "nor are those of a colleague who has the same name" with test_tabs {
   play(() => {
-    (admin, (max, _)) = (open_with_times(9, 11), invited("max", :accountant))
+    (admin, (max, _)) = (open_with_times(9, 11).admin, invited("max", :accountant))
     _ = max.send(Server.account.rename(Edit.of("max", "Admin")))
     _ = max.send(Server.times.post(hours_on(10, 14, 15)))
     tab = admin.open_tab("/book?day=2027-03-10")
@@ -108,16 +110,16 @@ test "nor are those of a colleague who has the same name" with test_tabs {
 
 test "a time that has started can't be called off, removed or filled" {
   play(() => {
-    (admin, ann) = (open_with_times(8, 10), joined("ann"))
-    pencil(admin, ann, 8)
+    (office, ann) = (open_with_times(8, 10), joined("ann"))
+    office.pencil(ann, 8)
     wait(216h)
-    ann_id = file_of(admin, "ann").client.id
+    ann_id = file_of(office.admin, "ann").client.id
     for call in [
-      Server.desk.call_off(time_at(admin, 8), ann_id),
-      Server.desk.remove_free([time_at(admin, 9)]),
-      Server.desk.pencil_in(time_at(admin, 9), ann_id),
+      Server.desk.call_off(office.time_id(8), ann_id),
+      Server.desk.remove_free([office.time_id(9)]),
+      Server.desk.pencil_in(office.time_id(9), ann_id),
     ] {
-      expect admin.send(call) fails e and e.message == "That time has already started."
+      expect office.admin.send(call) fails e and e.message == "That time has already started."
     }
   })
 }
@@ -130,11 +132,12 @@ type DeskJob = remove_day | pencil_in | call_off | tick
 // Everyone is called Pat. Returns the admin.
 fn practice_of_pats() -> TestClient {
   admin = open_practice()
+  office = Office { admin, day: 10 }
   var pats = List<(Text, TestClient)>()
   for (name, client_name, hour) in [("max", "ann", 9), ("mia", "bo", 13)] {
     (accountant, client) = (invited(name, :accountant).0, unready(admin, client_name))
     _ = accountant.send(Server.times.post(hours_on(10, hour, hour + 3)))
-    pencil(admin, client, hour)
+    office.pencil(client, hour)
     pats.extend([(name, accountant), (client_name, client)])
   }
 

@@ -246,26 +246,6 @@ pub fn give_up(client: TestClient) {
   client.send(Server.appointment.give_up((own_time(client) else panic("they have no time")).id))
 }
 
-// The time at that hour on March 10.
-fn entry_at(staff: TestClient, hour: Int) -> Entry {
-  entries_on(staff, 10).first_where(it => it.time.starts.time.hour == hour) else panic("not posted")
-}
-
-pub fn time_at(staff: TestClient, hour: Int) -> Text { copy entry_at(staff, hour).time.id }
-
-// For any time that `open_with_times` posted.
-pub fn with_admin(admin: TestClient) -> Promise { promise_of(entries_on(admin, 10)[0]) }
-
-pub fn pencil(admin: TestClient, client: TestClient, hour: Int) {
-  entry = entry_at(admin, hour)
-  client.send(Server.appointment.pencil_in(entry.time.id, own_time(client)?.id, promise_of(entry)))
-}
-
-pub fn taking(admin: TestClient, client: TestClient, hour: Int) -> ExportCall<()> {
-  entry = entry_at(admin, hour)
-  Server.appointment.take_over(entry.time.id, own_time(client)?.id, promise_of(entry))
-}
-
 // A practice that's been set up. Its methods find a time by its hour, on `day` unless they're given
 // another day in March.
 pub data Office { admin: TestClient, day: Int }
@@ -275,9 +255,16 @@ pub fn Office.entry(self, hour: Int, day: Int? = none) -> Entry {
     else panic("not posted")
 }
 
+pub fn Office.time_id(self, hour: Int, day: Int? = none) -> Text {
+  copy @entry(hour, day: day).time.id
+}
+
 pub fn Office.holder(self, hour: Int, day: Int? = none) -> Holder? {
   holder_of(@entry(hour, day: day))
 }
+
+// For any time that's with the accountant who has the day's first.
+pub fn Office.promise(self) -> Promise { promise_of(entries_on(@admin, @day)[0]) }
 
 pub fn Office.penciling(self, client: TestClient, hour: Int, day: Int? = none) -> ExportCall<()> {
   entry = @entry(hour, day: day)
@@ -318,12 +305,12 @@ pub fn open_practice(zone: Str = "UTC") -> TestClient {
   admin
 }
 
-// Opens a practice with hourly times on March 10, whose papers are due on March 7. Returns its
-// admin.
-pub fn open_with_times(from: Int, until: Int) -> TestClient {
+// The admin has posted hourly times on March 10, whose papers are due on March 7. Nobody else has
+// an account.
+pub fn open_with_times(from: Int, until: Int) -> Office {
   admin = open_practice()
   _ = admin.send(Server.times.post(hours_on(10, from, until)))
-  admin
+  Office { admin, day: 10 }
 }
 
 // From the start of a scene to March 8, when the papers for every time on March 10 are due.

@@ -23,7 +23,7 @@ test "a second person can't be invited at an address, and the first keeps their 
     ask_for_papers(admin, "Pat Lee", ["W-2"])
     rita.send(ticking(rita, "Pat Lee", "W-2"))
     pat_id = file_of(rita, "Pat Lee").client.id
-    rita.send(Server.desk.pencil_in(office.entry(9, day: 18).time.id, pat_id))
+    rita.send(Server.desk.pencil_in(office.time_id(9, day: 18), pat_id))
     wait(1m)
 
     (clients, since) = (rita.send(Server.clients.list()), checkpoint())

@@ -69,7 +69,7 @@ test "a client who gets a time in its last 12 hours isn't warned that it's open"
     tab = bo.open_tab("/times")
     tab.click("Choose Thu Mar 4, 2027 at 9:00 AM with maxine")
     expect tab.has_text(css("dialog"), "nobody can take it from you")
-    admin.send(Server.desk.pencil_in(office.entry(9).time.id, file_of(admin, "bo").client.id))
+    admin.send(Server.desk.pencil_in(office.time_id(9), file_of(admin, "bo").client.id))
     expect headlines(bo)[1..] == ["We've booked you for Thu Mar 4, 2027 at 9:00 AM"]
   })
 }
@@ -98,7 +98,7 @@ test "a warning that's held up until then isn't mailed" {
     Cast { office, admin, bo, .. } = open_office([9, 10])
     wait_until(wednesday, 20, 50)
     set_peer("smtp", :down)
-    admin.send(Server.desk.pencil_in(office.entry(9).time.id, file_of(admin, "bo").client.id))
+    admin.send(Server.desk.pencil_in(office.time_id(9), file_of(admin, "bo").client.id))
     expect headlines(bo).last() == "Your time on Thu Mar 4, 2027 at 9:00 AM is open to others"
     wait_until(wednesday, 21)
     since = checkpoint()

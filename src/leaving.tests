@@ -37,7 +37,7 @@ test "a client isn't moved to see an accountant who has left, until they come ba
     office.pencil(bo, 9)
     admin.send(leaving)
     expect hours_offered(ann) == [9, 11] and is_marked_left(office.entry(10))
-    booking = Server.desk.pencil_in(office.entry(10).time.id, file_of(admin, "ann").client.id)
+    booking = Server.desk.pencil_in(office.time_id(10), file_of(admin, "ann").client.id)
     expect admin.send(booking) fails e and e.message.contains("accountant has left")
     office.take_over(ann, 9)
     expect (hour_of(ann), hour_of(bo)) == (9, 11)
@@ -293,7 +293,7 @@ fn Cast.try_step(self, step: Step) {
     :pencil_in(who, hour) => @client(who).post_call(@office.penciling(@client(who), hour))
     :take_over(who, hour) => @client(who).post_call(@office.taking(@client(who), hour))
     :desk_books(who, hour) => @admin.post_call(
-      Server.desk.pencil_in(@office.entry(hour).time.id, file_of(@admin, who.name).client.id)
+      Server.desk.pencil_in(@office.time_id(hour), file_of(@admin, who.name).client.id)
     )
     :give_up(who) =>
       @client(who).post_call(Server.appointment.give_up(own_time(@client(who))?.id else ""))

@@ -167,7 +167,7 @@ test "a held-up mail about a new time doesn't pass over its accountant having le
     match way {
       "standby" => stand_by(ann)
       "the desk" =>
-        admin.send(Server.desk.pencil_in(office.entry(9).time.id, file_of(admin, "ann").client.id))
+        admin.send(Server.desk.pencil_in(office.time_id(9), file_of(admin, "ann").client.id))
       else => {
         office.book(bo, 4)
         office.take_over(ann, 9)

@@ -5,8 +5,8 @@ import server/scenarios { anonymous, wait }
 import server/two_worlds
 import ./appointment
 import ./helpers {
-  ask_for_papers, asking, clock_time, file_of, hour_of, in_march, open_with_times, pencil, ready,
-  stand_by, taking, ticking, time_at, unready, until_due, with_admin,
+  ask_for_papers, asking, clock_time, file_of, hour_of, in_march, open_with_times, ready, stand_by,
+  ticking, unready, until_due,
 }
 import ./main { play }
 import ./papers
@@ -18,10 +18,11 @@ with scenarios
 test "a client who takes a time can't tell whose it was" {
   set_time_limit(5m)
   two_worlds.run(play, worlds => {
-    admin = open_with_times(9, 12)
+    office = open_with_times(9, 12)
+    admin = office.admin
     (ann, bo, cy) = (ready(admin, "ann"), unready(admin, "bo"), unready(admin, "cy"))
     ask_for_papers(admin, "cy", ["1099-B", "Rent records"])
-    penciling = Server.appointment.pencil_in(time_at(admin, 9), none, with_admin(admin))
+    penciling = Server.appointment.pencil_in(office.time_id(9), none, office.promise())
     _ = worlds.secretly_either(
       owner: admin,
       outsiders: [ann, anonymous()],
@@ -30,22 +31,23 @@ test "a client who takes a time can't tell whose it was" {
     )
 
     expect ann.send(penciling) fails _
-    expect ann.send(taking(admin, ann, 9)) fails _
+    expect office.take_over(ann, 9) fails _
     wait(until_due)
     expect ann.send(Server.appointment.choices())[0].is_held
-    ann.send(taking(admin, ann, 9))
-    pencil(admin, ann, 11)
+    office.take_over(ann, 9)
+    office.pencil(ann, 11)
   })
 }
 
 test "a client who is moved can't tell who took their time" {
   set_time_limit(5m)
   two_worlds.run(play, worlds => {
-    admin = open_with_times(9, 12)
+    office = open_with_times(9, 12)
+    admin = office.admin
     (ann, bo, di) = (ready(admin, "ann"), unready(admin, "bo"), ready(admin, "di"))
-    pencil(admin, bo, 9)
+    office.pencil(bo, 9)
     wait(until_due)
-    attempt = taking(admin, ann, 9)
+    attempt = office.taking(ann, 9)
     _ = worlds.secretly_either(
       owner: admin,
       outsiders: [bo, anonymous()],
@@ -54,37 +56,38 @@ test "a client who is moved can't tell who took their time" {
     )
 
     expect hour_of(bo) == 10
-    expect pencil(admin, bo, 9) fails _
+    expect office.pencil(bo, 9) fails _
     admin.send(ticking(admin, "bo", "W-2"))
-    expect bo.send(taking(admin, bo, 9)) fails _
+    expect office.take_over(bo, 9) fails _
   })
 }
 
 test "until a time's papers are due, nobody can tell whether its client has any missing" {
   set_time_limit(5m)
   two_worlds.run(play, worlds => {
-    admin = open_with_times(9, 10)
+    office = open_with_times(9, 10)
+    admin = office.admin
     (ann, bo) = (ready(admin, "ann"), ready(admin, "bo"))
-    pencil(admin, bo, 9)
+    office.pencil(bo, 9)
     asking = Server.papers.ask_for(file_of(admin, "bo").client.id, ["Divorce decree"])
     _ = worlds.secretly(owner: admin, outsiders: [ann, anonymous()], () => admin.post_call(asking))
 
-    expect pencil(admin, ann, 9) fails _
-    expect ann.send(taking(admin, ann, 9)) fails _
+    expect office.pencil(ann, 9) fails _
+    expect office.take_over(ann, 9) fails _
   })
 }
 
 test "a client who stands by can't tell whether anyone else does, or for what" {
   set_time_limit(5m)
   two_worlds.run(play, worlds => {
-    admin = open_with_times(9, 10)
-    (ann, bo) = (ready(admin, "ann"), unready(admin, "bo"))
+    office = open_with_times(9, 10)
+    (ann, bo) = (ready(office.admin, "ann"), unready(office.admin, "bo"))
     call = asking(bo)
     _ = worlds.secretly(owner: bo, outsiders: [ann, anonymous()], () => bo.post_call(call))
 
-    pencil(admin, ann, 9)
-    ann.send(taking(admin, ann, 9))
-    ann.send(Server.appointment.give_up(time_at(admin, 9)))
+    office.pencil(ann, 9)
+    office.take_over(ann, 9)
+    ann.send(Server.appointment.give_up(office.time_id(9)))
     stand_by(ann, request: in_march(last: 9))
     ann.send(Server.standby.withdraw())
     stand_by(ann)
@@ -96,9 +99,10 @@ test "a client who stands by can't tell whether anyone else does, or for what" {
 test "a client who is moved by standby can't tell who was standing by" {
   set_time_limit(5m)
   two_worlds.run(play, worlds => {
-    admin = open_with_times(9, 11)
+    office = open_with_times(9, 11)
+    admin = office.admin
     (ann, bo, di) = (ready(admin, "ann"), unready(admin, "bo"), ready(admin, "di"))
-    pencil(admin, bo, 9)
+    office.pencil(bo, 9)
     wait(until_due)
     call = asking(ann, request: Request { ..in_march(), latest: clock_time(9) })
     _ = worlds.secretly_either(

@@ -73,7 +73,7 @@ test "so is one who was taking a time, even if it has come free" {
     office.book(bo, 4)
     tab = pressed(ann, 4)
     change_list(admin, "ann", :grows)
-    if is_given_up { bo.send(Server.appointment.give_up(office.entry(9).time.id)) }
+    if is_given_up { bo.send(Server.appointment.give_up(office.time_id(9))) }
 
     tab.click("Take this time")
     expect day_of(ann) is none and tab.has_text(css("dialog"), "look again")
@@ -210,7 +210,7 @@ fn Cast.try_step(self, step: Step, pause: Duration = 24h + 1m) {
       @maxine.post_call(Server.times.take_on(@nadir_id))
     }
     :bo_books => @bo.post_call(@office.penciling(@bo, 9))
-    :bo_gives_up => @bo.post_call(Server.appointment.give_up(@office.entry(9).time.id))
+    :bo_gives_up => @bo.post_call(Server.appointment.give_up(@office.time_id(9)))
     :stand_by => return stand_by(@ann)
     :time_passes => return wait(pause)
   }

@@ -3,8 +3,8 @@ import server/scenarios { becomes_true, kill, start, wait }
 import ./appointment
 import ./desk
 import ./helpers {
-  ask_for_papers, file_of, headlines, hours_on, joined, open_with_times, pencil, ready, taking,
-  ticking, time_at, unready, until_due,
+  ask_for_papers, file_of, headlines, hours_on, joined, open_with_times, ready, ticking, unready,
+  until_due,
 }
 import ./main { play }
 import ./times
@@ -18,9 +18,9 @@ const opened = "Your time on Wed Mar 10, 2027 at 10:00 AM is open to others"
 test "a client with papers missing is warned two days ahead, and again when their time opens"
     with test_tabs {
   play(() => {
-    admin = open_with_times(10, 11)
-    bo = unready(admin, "bo")
-    pencil(admin, bo, 10)
+    office = open_with_times(10, 11)
+    bo = unready(office.admin, "bo")
+    office.pencil(bo, 10)
     wait(96h)
     expect headlines(bo)[1..] == []
     wait(2h)
@@ -40,12 +40,12 @@ test "a client with papers missing is warned two days ahead, and again when thei
 
 test "nobody is reminded who is ready, has no list or has given up their time" {
   play(() => {
-    admin = open_with_times(9, 12)
-    (ann, bo, cy) = (ready(admin, "ann"), joined("bo"), unready(admin, "cy"))
-    pencil(admin, ann, 9)
-    pencil(admin, bo, 10)
-    pencil(admin, cy, 11)
-    cy.send(Server.appointment.give_up(time_at(admin, 11)))
+    office = open_with_times(9, 12)
+    (ann, bo, cy) = (ready(office.admin, "ann"), joined("bo"), unready(office.admin, "cy"))
+    office.pencil(ann, 9)
+    office.pencil(bo, 10)
+    office.pencil(cy, 11)
+    cy.send(Server.appointment.give_up(office.time_id(11)))
     wait(until_due)
     expect [ann, bo, cy].map(client => headlines(client).size) == [2, 0, 1]
   })
@@ -53,8 +53,9 @@ test "nobody is reminded who is ready, has no list or has given up their time" {
 
 test "a client is warned at once if a new paper, or a tick taken back, will open their time" {
   play(() => {
-    (admin, bo) = (open_with_times(10, 11), joined("bo"))
-    pencil(admin, bo, 10)
+    (office, bo) = (open_with_times(10, 11), joined("bo"))
+    admin = office.admin
+    office.pencil(bo, 10)
     wait(until_due)
     ask_for_papers(admin, "bo", ["W-2"])
     admin.send(ticking(admin, "bo", "W-2"))
@@ -71,10 +72,12 @@ test "a client is warned at once if a new paper, or a tick taken back, will open
 
 test "a client whom the desk pencils into a time that's open already is told so" {
   play(() => {
-    admin = open_with_times(10, 11)
-    bo = unready(admin, "bo")
+    office = open_with_times(10, 11)
+    bo = unready(office.admin, "bo")
     wait(until_due)
-    admin.send(Server.desk.pencil_in(time_at(admin, 10), file_of(admin, "bo").client.id))
+    office.admin.send(
+      Server.desk.pencil_in(office.time_id(10), file_of(office.admin, "bo").client.id)
+    )
     expect headlines(bo)[1..] == ["We've booked you for Wed Mar 10, 2027 at 10:00 AM", opened]
   })
 }
@@ -82,12 +85,12 @@ test "a client whom the desk pencils into a time that's open already is told so"
 test "a client who is moved to a time that will soon be open is told so" {
   (day, warning) = each((10, grace_ends), (12, "Your papers are due Tue Mar 9, 2027 at 10:00 AM"))
   play(() => {
-    admin = open_with_times(9, 10)
-    _ = admin.send(Server.times.post(hours_on(day, 10, 11)))
-    (ann, bo) = (ready(admin, "ann"), unready(admin, "bo"))
-    pencil(admin, bo, 9)
+    office = open_with_times(9, 10)
+    _ = office.admin.send(Server.times.post(hours_on(day, 10, 11)))
+    (ann, bo) = (ready(office.admin, "ann"), unready(office.admin, "bo"))
+    office.pencil(bo, 9)
     wait(until_due)
-    ann.send(taking(admin, ann, 9))
+    office.take_over(ann, 9)
     expect headlines(bo)[4..] == [warning]
   })
 }

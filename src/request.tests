@@ -24,7 +24,7 @@ test "a request ends when its client changes their time, takes another's or give
     ann.send(match how {
       "changes" => office.penciling(ann, 11)
       "takes" => office.taking(ann, 9)
-      else => Server.appointment.give_up(office.entry(10).time.id)
+      else => Server.appointment.give_up(office.time_id(10))
     })
 
     expect request_of(ann) is none and names_in_line(admin) == []
@@ -39,10 +39,10 @@ test "it survives a first time, choosing that again, being displaced and being c
     office.pencil(bo, 9)
     office.take_over(ann, 9)
     office.take_over(ann, 9)
-    admin.send(Server.desk.pencil_in(office.entry(12).time.id, file_of(admin, "cy").client.id))
+    admin.send(Server.desk.pencil_in(office.time_id(12), file_of(admin, "cy").client.id))
     expect office.pencil(cy, 9) fails _
     expect (hour_of(ann), hour_of(bo), hour_of(cy)) == (9, 10, 12)
-    admin.send(Server.desk.call_off(office.entry(10).time.id, file_of(admin, "bo").client.id))
+    admin.send(Server.desk.call_off(office.time_id(10), file_of(admin, "bo").client.id))
     wait_until(thursday, 8)
     expect names_in_line(admin) == ["bo", "ann", "cy"]
   })
@@ -67,7 +67,7 @@ test "it ends as its client's time starts, even if they're booked again at once"
     Cast { office, admin, ann, .. } = open_office([9, 10])
     office.pencil(ann, 9)
     stand_by(ann, request: late_march)
-    (next_id, ann_id) = (office.entry(10).time.id, file_of(admin, "ann").client.id)
+    (next_id, ann_id) = (office.time_id(10), file_of(admin, "ann").client.id)
     wait_until(thursday, 8, minute: 59, second: 59)
     expect names_in_line(admin) == ["ann"]
     wait_until(thursday, 9)

@@ -5,8 +5,7 @@ import ../share/posting { Minutes, Posting }
 import ./appointment
 import ./helpers {
   Cast, ask_for_papers, hold_of, hour_at, hour_of, hours_offered, hours_on, invited, joined,
-  open_office, open_with_times, own_time, pencil, ready, taking, ticking, time_at, unready,
-  until_due,
+  open_office, open_with_times, own_time, ready, ticking, unready, until_due,
 }
 import ./main { play }
 import ./times
@@ -17,13 +16,14 @@ const not_open = "That time isn't open to others now. Please choose another."
 
 test "a ready client takes a late client's time, who moves to the next free one" {
   play(() => {
-    admin = open_with_times(9, 14)
-    (ann, bo, cy) = (ready(admin, "ann"), unready(admin, "bo"), ready(admin, "cy"))
-    pencil(admin, bo, 10)
-    pencil(admin, cy, 11)
+    office = open_with_times(9, 14)
+    (ann, bo, cy) =
+      (ready(office.admin, "ann"), unready(office.admin, "bo"), ready(office.admin, "cy"))
+    office.pencil(bo, 10)
+    office.pencil(cy, 11)
     wait(until_due)
     expect hours_offered(ann) == [9, 10, 12, 13]
-    ann.send(taking(admin, ann, 10))
+    office.take_over(ann, 10)
     expect (hour_of(ann), hour_of(cy), hour_of(bo)) == (10, 11, 12)
     expect hold_of(ann) == :firm
   })
@@ -31,25 +31,26 @@ test "a ready client takes a late client's time, who moves to the next free one"
 
 test "a time isn't open until its papers are due" {
   play(() => {
-    admin = open_with_times(10, 12)
-    (ann, bo) = (ready(admin, "ann"), unready(admin, "bo"))
-    pencil(admin, bo, 10)
+    office = open_with_times(10, 12)
+    (ann, bo) = (ready(office.admin, "ann"), unready(office.admin, "bo"))
+    office.pencil(bo, 10)
     wait(144h + 50m)
     expect hours_offered(ann) == [11]
-    expect ann.send(taking(admin, ann, 10)) fails e and e.message == not_open
+    expect office.take_over(ann, 10) fails e and e.message == not_open
     wait(10m)
-    ann.send(taking(admin, ann, 10))
+    office.take_over(ann, 10)
   })
 }
 
 test "a client whose last tick has just landed keeps their time" {
   play(() => {
-    admin = open_with_times(9, 11)
+    office = open_with_times(9, 11)
+    admin = office.admin
     (ann, bo) = (ready(admin, "ann"), unready(admin, "bo"))
-    pencil(admin, bo, 9)
+    office.pencil(bo, 9)
     wait(until_due)
     expect hours_offered(ann) == [9, 10]
-    attempt = taking(admin, ann, 9)
+    attempt = office.taking(ann, 9)
     admin.send(ticking(admin, "bo", "W-2"))
     expect ann.send(attempt) fails e and e.message == not_open
     expect hour_of(bo) == 9 and hours_offered(ann) == [10]
@@ -58,10 +59,10 @@ test "a client whose last tick has just landed keeps their time" {
 
 test "nobody is displaced if only an earlier time, or one at the same hour, is free" {
   play(() => {
-    admin = open_with_times(9, 11)
-    (ann, bo) = (ready(admin, "ann"), unready(admin, "bo"))
-    pencil(admin, bo, 10)
-    attempt = taking(admin, ann, 10)
+    office = open_with_times(9, 11)
+    (ann, bo) = (ready(office.admin, "ann"), unready(office.admin, "bo"))
+    office.pencil(bo, 10)
+    attempt = office.taking(ann, 10)
     _ = invited("max", :accountant).0.send(Server.times.post(hours_on(10, 10, 11)))
     wait(until_due)
     expect hours_offered(ann) == [9, 10]
@@ -72,14 +73,15 @@ test "nobody is displaced if only an earlier time, or one at the same hour, is f
 
 test "the taker's own time counts as free, if it's later" {
   play(() => {
-    admin = open_with_times(9, 12)
-    (ann, bo, cy) = (ready(admin, "ann"), unready(admin, "bo"), unready(admin, "cy"))
-    pencil(admin, bo, 9)
-    pencil(admin, ann, 10)
-    pencil(admin, cy, 11)
+    office = open_with_times(9, 12)
+    (ann, bo, cy) =
+      (ready(office.admin, "ann"), unready(office.admin, "bo"), unready(office.admin, "cy"))
+    office.pencil(bo, 9)
+    office.pencil(ann, 10)
+    office.pencil(cy, 11)
     wait(until_due)
     expect hours_offered(ann) == [9]
-    ann.send(taking(admin, ann, 9))
+    office.take_over(ann, 9)
     expect (hour_of(ann), hour_of(bo), hour_of(cy)) == (9, 10, 11)
   })
 }
@@ -114,65 +116,66 @@ test "a client is only moved to a time that's at least as long as theirs" {
 
 test "a client with papers missing, or with no list, can't take a time" {
   play(() => {
-    admin = open_with_times(9, 11)
-    (bo, cy, di) = (unready(admin, "bo"), unready(admin, "cy"), joined("di"))
-    pencil(admin, bo, 9)
+    office = open_with_times(9, 11)
+    (bo, cy, di) = (unready(office.admin, "bo"), unready(office.admin, "cy"), joined("di"))
+    office.pencil(bo, 9)
     wait(until_due)
     for other in [cy, di] {
       expect hours_offered(other) == [10]
-      expect other.send(taking(admin, other, 9)) fails e and e.kind is :forbidden
+      expect office.take_over(other, 9) fails e and e.kind is :forbidden
     }
   })
 }
 
 test "a client with no list can't be displaced, but one whose list has grown can, a day later" {
   play(() => {
-    admin = open_with_times(9, 12)
-    (ann, bo, cy) = (ready(admin, "ann"), joined("bo"), ready(admin, "cy"))
-    pencil(admin, bo, 9)
-    pencil(admin, cy, 10)
+    office = open_with_times(9, 12)
+    (ann, bo, cy) = (ready(office.admin, "ann"), joined("bo"), ready(office.admin, "cy"))
+    office.pencil(bo, 9)
+    office.pencil(cy, 10)
     wait(until_due)
-    expect ann.send(taking(admin, ann, 9)) fails e and e.message == not_open
-    ask_for_papers(admin, "cy", ["1099-B"])
-    expect ann.send(taking(admin, ann, 10)) fails e and e.message == not_open
+    expect office.take_over(ann, 9) fails e and e.message == not_open
+    ask_for_papers(office.admin, "cy", ["1099-B"])
+    expect office.take_over(ann, 10) fails e and e.message == not_open
     wait(24h)
-    ann.send(taking(admin, ann, 10))
+    office.take_over(ann, 10)
     expect hour_of(cy) == 11
   })
 }
 
 test "penciling in never displaces, and taking a time that has become free just books it" {
   play(() => {
-    admin = open_with_times(9, 11)
-    (ann, bo) = (ready(admin, "ann"), unready(admin, "bo"))
-    pencil(admin, bo, 9)
+    office = open_with_times(9, 11)
+    (ann, bo) = (ready(office.admin, "ann"), unready(office.admin, "bo"))
+    office.pencil(bo, 9)
     wait(until_due)
-    expect pencil(admin, ann, 9) fails e and e.message.contains("just booked")
-    bo.send(Server.appointment.give_up(time_at(admin, 9)))
-    ann.send(taking(admin, ann, 9))
+    expect office.pencil(ann, 9) fails e and e.message.contains("just booked")
+    bo.send(Server.appointment.give_up(office.time_id(9)))
+    office.take_over(ann, 9)
     expect hour_of(ann) == 9 and hour_of(bo) is none
   })
 }
 
 test "a time that has started can't be taken" {
   play(() => {
-    admin = open_with_times(9, 12)
-    (ann, bo) = (ready(admin, "ann"), unready(admin, "bo"))
-    pencil(admin, bo, 9)
+    office = open_with_times(9, 12)
+    (ann, bo) = (ready(office.admin, "ann"), unready(office.admin, "bo"))
+    office.pencil(bo, 9)
     wait(216h)
-    expect ann.send(taking(admin, ann, 9)) fails e and e.message == "That time has already started."
+    expect office.take_over(ann, 9) fails e and e.message == "That time has already started."
   })
 }
 
 test "when two ready clients go for two times and one is free, only one client is moved" {
   play(() => {
-    admin = open_with_times(9, 12)
+    office = open_with_times(9, 12)
+    admin = office.admin
     (bo, cy) = (unready(admin, "bo"), unready(admin, "cy"))
     takers = [ready(admin, "ann"), ready(admin, "di")]
-    pencil(admin, bo, 9)
-    pencil(admin, cy, 10)
+    office.pencil(bo, 9)
+    office.pencil(cy, 10)
     wait(until_due)
-    attempts = [taking(admin, takers[0], 9), taking(admin, takers[1], 10)]
+    attempts = [office.taking(takers[0], 9), office.taking(takers[1], 10)]
     replies = simulate(only: [], () => tasks.map_index(2, i => takers[i].post_call(attempts[i])))
     expect replies.count(reply => reply.contains("no later one")) == 1
     expect (hour_of(bo), hour_of(cy)) is (some(11), some(10)) | (some(9), some(11))
@@ -181,11 +184,12 @@ test "when two ready clients go for two times and one is free, only one client i
 
 test "when the last tick races a taker, the client is only moved if the taker was first" {
   play(() => {
-    admin = open_with_times(9, 11)
+    office = open_with_times(9, 11)
+    admin = office.admin
     (ann, bo) = (ready(admin, "ann"), unready(admin, "bo"))
-    pencil(admin, bo, 9)
+    office.pencil(bo, 9)
     wait(until_due)
-    (tick, attempt) = (ticking(admin, "bo", "W-2"), taking(admin, ann, 9))
+    (tick, attempt) = (ticking(admin, "bo", "W-2"), office.taking(ann, 9))
     replies = simulate(only: [], () => tasks.map_index(2, i => {
       if i == 0 { admin.post_call(tick) } else { ann.post_call(attempt) }
     }))
@@ -198,11 +202,11 @@ test "when the last tick races a taker, the client is only moved if the taker wa
 
 test "a client is moved once and never lost, even if the server crashes or its disk fails" {
   play(() => {
-    admin = open_with_times(9, 12)
-    (ann, bo) = (ready(admin, "ann"), unready(admin, "bo"))
-    pencil(admin, bo, 9)
+    office = open_with_times(9, 12)
+    (ann, bo) = (ready(office.admin, "ann"), unready(office.admin, "bo"))
+    office.pencil(bo, 9)
     wait(until_due)
-    (same_call, attempt) = (ann.with_header("idempotency-key", "take"), taking(admin, ann, 9))
+    (same_call, attempt) = (ann.with_header("idempotency-key", "take"), office.taking(ann, 9))
     _ = simulate(() => same_call.post_call(attempt))
     same_call.send(attempt)
     kill()

@@ -4,8 +4,8 @@ import ./account
 import ./appointment { Overview }
 import ./desk
 import ./helpers {
-  Cast, ask_for_papers, file_of, headlines, mailed_headlines, nadirs_march, open_with_times,
-  own_time, pencil, ready, stand_by, taking, ticking, unready, until_due, with_admin,
+  Cast, Office, ask_for_papers, file_of, headlines, mailed_headlines, nadirs_march, open_with_times,
+  own_time, ready, stand_by, ticking, unready, until_due,
 }
 import ./main { play }
 import ./papers
@@ -20,12 +20,12 @@ fn mail_count(since: Checkpoint, name: Str) -> Int {
 
 test "a client who is moved gets a mail that doesn't name the taker, even after a crash" {
   play(() => {
-    admin = open_with_times(9, 11)
-    (ann, bo) = (ready(admin, "annabel"), unready(admin, "bo"))
-    pencil(admin, bo, 9)
+    office = open_with_times(9, 11)
+    (ann, bo) = (ready(office.admin, "annabel"), unready(office.admin, "bo"))
+    office.pencil(bo, 9)
     wait(until_due)
     (since, same_call, attempt) =
-      (checkpoint(), ann.with_header("idempotency-key", "take"), taking(admin, ann, 9))
+      (checkpoint(), ann.with_header("idempotency-key", "take"), office.taking(ann, 9))
     _ = simulate(() => same_call.post_call(attempt))
     same_call.send(attempt)
     wait(30m)
@@ -39,7 +39,7 @@ test "a client who is moved gets a mail that doesn't name the taker, even after 
 
 test "a client whose account is disabled gets no mail" {
   play(() => {
-    admin = open_with_times(9, 11)
+    admin = open_with_times(9, 11).admin
     _ = (unready(admin, "ann"), unready(admin, "bo"))
     admin.send(Server.people.set_disabled(file_of(admin, "bo").client.id, true))
     wait(1m)
@@ -52,15 +52,16 @@ test "a client whose account is disabled gets no mail" {
 
 test "after a mail outage, a client who was moved twice isn't sent to the time that they've lost" {
   play(() => {
-    admin = open_with_times(9, 12)
-    (ann, bo, cy) = (ready(admin, "ann"), unready(admin, "bo"), ready(admin, "cy"))
-    pencil(admin, bo, 9)
+    office = open_with_times(9, 12)
+    (ann, bo, cy) =
+      (ready(office.admin, "ann"), unready(office.admin, "bo"), ready(office.admin, "cy"))
+    office.pencil(bo, 9)
     wait(until_due)
     set_peer("smtp", :down)
-    ann.send(taking(admin, ann, 9))
+    office.take_over(ann, 9)
     wait(24h + 20m)
     since = checkpoint()
-    cy.send(taking(admin, cy, 10))
+    office.take_over(cy, 10)
     set_peer("smtp", :ok)
     wait(30m)
     expect mailed_headlines(since, "bo").filter(it => it.contains("moved"))
@@ -70,8 +71,9 @@ test "after a mail outage, a client who was moved twice isn't sent to the time t
 
 test "nor is one told that all of their papers are in, once a tick has been taken back" {
   play(() => {
-    admin = open_with_times(9, 10)
-    pencil(admin, unready(admin, "bo"), 9)
+    office = open_with_times(9, 10)
+    admin = office.admin
+    office.pencil(unready(admin, "bo"), 9)
     wait(1m)
     set_peer("smtp", :down)
     admin.send(ticking(admin, "bo", "W-2"))
@@ -158,7 +160,8 @@ type Steps = List<Step> where it.size <= 8
 
 // Does this to Bo, unless the app refuses it just then. Ann is ready. A mail is only tried for
 // three days, so the steps end within two of `first_day`.
-fn take_step(step: Step, first_day: Int, admin: TestClient, ann: TestClient, bo: TestClient) {
+fn take_step(step: Step, first_day: Int, office: Office, ann: TestClient, bo: TestClient) {
+  admin = office.admin
   (file, today) = (file_of(admin, "bo"), Int(bo.send(Server.appointment.mine()).today.day))
   (bo_id, held_id) = (file.client.id, file.client.appointment?.time.id else "")
   free_id = bo.send(Server.appointment.choices()).first_where(it => not it.is_held)?.time.id else ""
@@ -176,9 +179,9 @@ fn take_step(step: Step, first_day: Int, admin: TestClient, ann: TestClient, bo:
     :remove_one => admin.post_call(Server.papers.remove(missing_id, bo_id))
     :clear_list => admin.post_call(Server.papers.clear(bo_id, Seen.of(file.papers)))
     :lose_time =>
-      ann.post_call(Server.appointment.take_over(held_id, own_time(ann)?.id, with_admin(admin)))
+      ann.post_call(Server.appointment.take_over(held_id, own_time(ann)?.id, office.promise()))
     :choose_time =>
-      bo.post_call(Server.appointment.pencil_in(free_id, own_time(bo)?.id, with_admin(admin)))
+      bo.post_call(Server.appointment.pencil_in(free_id, own_time(bo)?.id, office.promise()))
     :give_up => bo.post_call(Server.appointment.give_up(held_id))
     :desk_books => admin.post_call(Server.desk.pencil_in(free_id, bo_id))
     :call_off => admin.post_call(Server.desk.call_off(held_id, bo_id))
@@ -229,16 +232,16 @@ test "after an outage, a client is mailed just those updates that are still true
 ) {
   set_time_limit(5m)
   play(() => {
-    admin = open_with_times(14, 22)
-    (ann, bo) = (ready(admin, "ann"), unready(admin, "bo"))
-    pencil(admin, bo, 14)
+    office = open_with_times(14, 22)
+    (ann, bo) = (ready(office.admin, "ann"), unready(office.admin, "bo"))
+    office.pencil(bo, 14)
     wait(24h * (first_day - 1))
     told_before = headlines(bo).size
     set_peer("smtp", :down, optional: true)
     var always_true = List<Text>()
     for step in steps {
       told_so_far = headlines(bo).size
-      take_step(step, first_day, admin, ann, bo)
+      take_step(step, first_day, office, ann, bo)
       (news, screen_then) = (copy headlines(bo)[told_so_far..], bo.send(Server.appointment.mine()))
       if step is :ask_for_more { expect news.first() == count_on(screen_then) }
       always_true = (always_true + news).map(it => as_mailed(screen_then, it))
@@ -266,13 +269,13 @@ fn is_among(few: [Text], many: [Text]) -> Bool {
 test "while the relay is up, a client is mailed every update" (first_day: FirstDay, steps: Steps) {
   set_time_limit(5m)
   play(() => {
-    admin = open_with_times(14, 22)
-    (ann, bo) = (ready(admin, "ann"), unready(admin, "bo"))
-    pencil(admin, bo, 14)
+    office = open_with_times(14, 22)
+    (ann, bo) = (ready(office.admin, "ann"), unready(office.admin, "bo"))
+    office.pencil(bo, 14)
     wait(24h * (first_day - 1))
     (since, told_before) = (checkpoint(), headlines(bo).size)
     for step in steps {
-      take_step(step, first_day, admin, ann, bo)
+      take_step(step, first_day, office, ann, bo)
       wait(5s)
     }
 

@@ -3,8 +3,7 @@ import test_tabs { css }
 import server/scenarios { becomes_true, wait }
 import ./appointment
 import ./helpers {
-  ask_for_papers, file_of, headlines, joined, open_with_times, pencil, ready, taking, ticking,
-  unready, until_due,
+  ask_for_papers, file_of, headlines, joined, open_with_times, ready, ticking, unready, until_due,
 }
 import ./main { play }
 import ./papers
@@ -13,13 +12,14 @@ with scenarios
 
 test "a moved client is told at once, and the desk can see whether they know" with test_tabs {
   play(() => {
-    admin = open_with_times(9, 11)
+    office = open_with_times(9, 11)
+    admin = office.admin
     (ann, bo) = (ready(admin, "annabel"), unready(admin, "bonifacio"))
-    pencil(admin, bo, 9)
+    office.pencil(bo, 9)
     wait(until_due)
     (tab, desk) =
       (bo.open_tab("/"), admin.open_tab("/clients/{file_of(admin, "bonifacio").client.id}"))
-    ann.send(taking(admin, ann, 9))
+    office.take_over(ann, 9)
 
     expect becomes_true(5s, () => tab.is_visible("Wednesday, Mar 10, 2027 at 10:00 AM"))
     expect tab.texts(css(".change strong"))
@@ -39,15 +39,16 @@ test "a moved client is told at once, and the desk can see whether they know" wi
 
 test "confirming one move doesn't hide a second, and nobody can confirm another's" {
   play(() => {
-    admin = open_with_times(9, 12)
-    (ann, bo, cy) = (ready(admin, "ann"), unready(admin, "bo"), ready(admin, "cy"))
-    pencil(admin, bo, 9)
+    office = open_with_times(9, 12)
+    (ann, bo, cy) =
+      (ready(office.admin, "ann"), unready(office.admin, "bo"), ready(office.admin, "cy"))
+    office.pencil(bo, 9)
     wait(until_due)
-    ann.send(taking(admin, ann, 9))
+    office.take_over(ann, 9)
     news = bo.send(Server.appointment.mine()).updates.filter(it => it.needs_notice)
     first_move = Server.updates.mark_seen(news[0].id)
     wait(24h)
-    cy.send(taking(admin, cy, 10))
+    office.take_over(cy, 10)
 
     expect ann.send(first_move) fails e and e.kind is :not_found
     bo.send(first_move)
@@ -59,7 +60,7 @@ test "confirming one move doesn't hide a second, and nobody can confirm another'
 
 test "a client is told when their list grows, is complete or stops being, but not of every tick" {
   play(() => {
-    (admin, ann) = (open_with_times(9, 10), joined("ann"))
+    (admin, ann) = (open_with_times(9, 10).admin, joined("ann"))
     ask_for_papers(admin, "ann", ["W-2", "Photo ID"])
     ask_for_papers(admin, "ann", ["W-2"])
     for paper in ["W-2", "Photo ID", "Photo ID"] { admin.send(ticking(admin, "ann", paper)) }
@@ -79,7 +80,7 @@ test "a client is told when their list grows, is complete or stops being, but no
 
 test "a client is told when a complete list is emptied, since their time is no longer firm" {
   play(() => {
-    admin = open_with_times(9, 10)
+    admin = open_with_times(9, 10).admin
     clients = [ready(admin, "ann"), ready(admin, "bo"), unready(admin, "cy")]
     [ann, bo, cy] = ["ann", "bo", "cy"].map(name => file_of(admin, name)) else never
     admin.send(Server.papers.remove(ann.papers[0].id, ann.client.id))
@@ -94,12 +95,12 @@ test "a client is told when a complete list is emptied, since their time is no l
 
 test "word of a move goes once the client has chosen another time, since it's no longer true" {
   play(() => {
-    admin = open_with_times(9, 12)
-    (ann, bo) = (ready(admin, "ann"), unready(admin, "bo"))
-    pencil(admin, bo, 9)
+    office = open_with_times(9, 12)
+    (ann, bo) = (ready(office.admin, "ann"), unready(office.admin, "bo"))
+    office.pencil(bo, 9)
     wait(until_due)
-    ann.send(taking(admin, ann, 9))
-    pencil(admin, bo, 11)
+    office.take_over(ann, 9)
+    office.pencil(bo, 11)
     expect not bo.send(Server.appointment.mine()).updates.any(it => it.needs_notice)
   })
 }

@@ -2,7 +2,7 @@
 import test_tabs { css }
 import server/scenarios { checkpoint, wait }
 import ./desk
-import ./helpers { file_of, open_with_times, pencil, ready, taking, time_at, unready, until_due }
+import ./helpers { file_of, open_with_times, ready, unready, until_due }
 import ./main { play }
 
 // Every date in these scenes is in March 2027.
@@ -19,16 +19,17 @@ const digits = ascii_set("0123456789")
 
 test "every date on a screen or in a mail has its year" with scenarios, test_tabs {
   play(() => {
-    (admin, since) = (open_with_times(9, 14), checkpoint())
+    (office, since) = (open_with_times(9, 14), checkpoint())
+    admin = office.admin
     (ann, bo) = (ready(admin, "ann"), unready(admin, "bo"))
     (ann_id, bo_id) = (file_of(admin, "ann").client.id, file_of(admin, "bo").client.id)
-    admin.send(Server.desk.pencil_in(time_at(admin, 13), bo_id))
+    admin.send(Server.desk.pencil_in(office.time_id(13), bo_id))
     wait(1m)
-    admin.send(Server.desk.call_off(time_at(admin, 13), bo_id))
-    pencil(admin, bo, 9)
+    admin.send(Server.desk.call_off(office.time_id(13), bo_id))
+    office.pencil(bo, 9)
     expect_whole_dates(bo.open_tab("/").screen())
     wait(until_due)
-    ann.send(taking(admin, ann, 9))
+    office.take_over(ann, 9)
 
     for client in [ann, bo] {
       tab = client.open_tab("/")
