@@ -3,7 +3,7 @@ import test_tabs { css }
 import server/scenarios { TestClient, checkpoint, kill, start, wait }
 import ./helpers {
   Cast, ask_for_papers, headlines, hold_of, hour_at, hour_of, hours_offered, mailed_headlines,
-  monday, open_office, thursday, ticking, tuesday, wait_until,
+  monday, open_office, thursday, tick_all, ticking, tuesday, wait_until,
 }
 import ./main { play }
 import ./times
@@ -92,7 +92,7 @@ test "a tick that's taken back starts a grace, and a second missing paper doesn'
     ask_for_papers(admin, "cy", ["1099-B"])
     expect outlook(cy) == opens_on_tuesday
     wait_until(monday, 16)
-    for paper in ["W-2", "1099-B"] { admin.send(ticking(admin, "cy", paper)) }
+    tick_all(admin, "cy")
     expect hold_of(cy) == :firm
 
     // Each slip has a grace of its own.

@@ -148,6 +148,14 @@ pub fn ticking(
   Server.papers.set_received(paper.id, file.client.id, is_received)
 }
 
+// Ticks every paper on a client's list, or takes every tick back.
+pub fn tick_all(staff: TestClient, name: Str, is_received: Bool = true) {
+  file = file_of(staff, name)
+  for paper in file.papers {
+    staff.send(Server.papers.set_received(paper.id, file.client.id, is_received))
+  }
+}
+
 // A new client who has been asked for a W-2, and hasn't brought it.
 pub fn unready(admin: TestClient, name: Str) -> TestClient {
   client = joined(name)

@@ -7,7 +7,7 @@ import ./checklist { Hold, Standing }
 import ./desk
 import ./helpers {
   Cast, file_of, headlines, hold_of, hour_of, hours_offered, open_office, own_time, promise_of,
-  ticking,
+  tick_all, ticking,
 }
 import ./main { play }
 import ./papers
@@ -36,13 +36,7 @@ fn Cast.try_step(self, step: Step) {
   promise = promise_of(@office.entry(9))  // Every time is Maxine's.
   _ = match step {
     :ann_takes => @ann.post_call(Server.appointment.take_over(held_id, own_time(@ann)?.id, promise))
-    :tick | :untick => {
-      for paper in file.papers {
-        @admin.send(Server.papers.set_received(paper.id, bo_id, step is :tick))
-      }
-
-      return
-    }
+    :tick | :untick => return tick_all(@admin, "bo", is_received: step is :tick)
     :ask_for_more => @admin.post_call(Server.papers.ask_for(bo_id, ["Form {file.papers.size}"]))
     :clear_list => @admin.post_call(Server.papers.clear(bo_id, Seen.of(file.papers)))
     :choose_again => @bo.post_call(Server.appointment.pencil_in(held_id, held_id, promise))

@@ -6,7 +6,7 @@ import ./account { UserName }
 import ./appointment
 import ./helpers {
   Cast, ask_for_papers, day_of, file_of, hold_of, in_march, nadirs_march, own_time, stand_by,
-  ticking, wait_until,
+  tick_all, ticking, wait_until,
 }
 import ./main { play }
 import ./papers
@@ -200,10 +200,7 @@ fn Cast.try_step(self, step: Step, pause: Duration = 24h + 1m) {
 
       return
     }
-    :tick_all => {
-      for paper in file.papers { @admin.send(ticking(@admin, "ann", paper.name)) }
-      return
-    }
+    :tick_all => return tick_all(@admin, "ann")
     :set_nadir_disabled(is_disabled) => return @office.set_disabled(@nadir_id, is_disabled)
     :maxine_takes_over => {
       @office.set_disabled(@nadir_id, true)

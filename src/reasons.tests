@@ -2,7 +2,7 @@
 import test_tabs
 import server/scenarios { checkpoint, wait }
 import ./appointment
-import ./helpers { Cast, ask_for_papers, day_of, file_of, nadirs_march, ticking, wait_until }
+import ./helpers { Cast, ask_for_papers, day_of, nadirs_march, tick_all, wait_until }
 import ./main { play }
 
 with scenarios
@@ -38,10 +38,7 @@ type Steps = List<Step> where it.size <= 8
 
 fn Cast.take_step(self, step: Step, day: Int) {
   if step is :ask_for_more { ask_for_papers(@admin, "ann", ["Form {day}"]) }
-  if step is not :tick | :untick { return }
-  for paper in file_of(@admin, "ann").papers {
-    @admin.send(ticking(@admin, "ann", paper.name, is_received: step is :tick))
-  }
+  if step is :tick | :untick { tick_all(@admin, "ann", is_received: step is :tick) }
 }
 
 test "the reason for a move is true of what its client's screen showed" (steps: Steps) {

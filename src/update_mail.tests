@@ -5,7 +5,7 @@ import ./appointment { Overview }
 import ./desk
 import ./helpers {
   Cast, Office, ask_for_papers, file_of, headlines, mailed_headlines, nadirs_march, open_with_times,
-  own_time, ready, stand_by, ticking, unready, until_due,
+  own_time, ready, stand_by, tick_all, ticking, unready, until_due,
 }
 import ./main { play }
 import ./papers
@@ -167,13 +167,7 @@ fn take_step(step: Step, first_day: Int, office: Office, ann: TestClient, bo: Te
   free_id = bo.send(Server.appointment.choices()).first_where(it => not it.is_held)?.time.id else ""
   missing_id = file.papers.first_where(it => it.received_on is none)?.id else ""
   _ = match step {
-    :tick | :untick => {
-      for paper in file.papers {
-        admin.send(Server.papers.set_received(paper.id, bo_id, step is :tick))
-      }
-
-      return
-    }
+    :tick | :untick => return tick_all(admin, "bo", is_received: step is :tick)
     :ask_for_more => admin.post_call(Server.papers.ask_for(bo_id, ["Form {file.updates.size}"]))
     :tick_one => admin.post_call(Server.papers.set_received(missing_id, bo_id, true))
     :remove_one => admin.post_call(Server.papers.remove(missing_id, bo_id))
