@@ -1,4 +1,4 @@
-// Making, changing and withdrawing a request.
+// Making, changing and withdrawing a request to stand by.
 import tasks
 import time
 import server/scenarios { kill, start }

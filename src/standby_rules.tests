@@ -1,4 +1,4 @@
-// These tests break each rule about standing by on purpose, as state.tests does the rest.
+// These tests break each rule about standing by on purpose, as rules.tests does the rest.
 import ./helpers { in_march }
 
 fn put_in_line(edit db: State, client_id: Str, place: Int, asked_at: Moment = now) {

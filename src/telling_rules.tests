@@ -1,4 +1,4 @@
-// These tests break each rule about notices and reminders on purpose, as state.tests does the rest.
+// These tests break each rule about notices and reminders on purpose, as rules.tests does the rest.
 
 const told_of_time = "a client is told just what someone else did to their time"
 const told_the_truth = "what a notice says is true as it's saved"
@@ -152,15 +152,6 @@ test "a client who is served can't be told of the wrong time, accountant or old 
     book(edit db, "di", "too short")
     tell(edit db, "di", event)
   }) == broken
-}
-
-// Max has left, so Ada can take on his times.
-fn without_max() -> State {
-  var db = sample_state()
-  db.accountants.remove("max")
-  db.accountants.put("ada", ())
-  db.names.put("ada", "Ada")
-  db
 }
 
 test "a client whose time passes to another accountant is told whom it's now with" {

@@ -1,4 +1,5 @@
 // Taking on the times of a colleague who has left.
+import tasks
 import server/scenarios { TestClient, checkpoint, wait }
 import ./appointment
 import ./helpers {
@@ -8,7 +9,6 @@ import ./helpers {
 import ./main { play }
 import ./people
 import ./request { Request }
-import ./state { TakenOn }
 import ./times
 
 with scenarios
@@ -137,5 +137,62 @@ test "standby gives those times away, but not to a client who asked for whoever 
     wait(1m)
     expect day_of(ann) == 4 and own_time(ann)?.accountant == "maxine"
     expect day_of(cy) is none and names_in_line(admin) == ["cy"] and request_of(cy) == asked
+  })
+}
+
+test "a client keeps their grace, and is warned of when it ends" {
+  play(() => {
+    Cast { office, admin, maxine, nadir_id, ann, .. } = nadirs_march()
+    office.book(ann, 4)
+    admin.send(ticking(admin, "ann", "W-2", is_received: false))
+    wait_until(1, 15)
+    office.set_disabled(nadir_id, true)
+    _ = maxine.send(Server.times.take_on(nadir_id))
+    expect headlines(ann).last() == "Your time opens to others Tue Mar 2, 2027 at 10:00 AM"
+    wait_until(2, 9, minute: 59)
+    expect hold_of(ann) == :penciled
+    wait_until(2, 10, minute: 1)
+    expect headlines(ann).last() == "Your time on Thu Mar 4, 2027 at 9:00 AM is open to others"
+  })
+}
+
+// ## Races and faults
+
+test "when two colleagues race each other and the leaver's return, one of them has all the times" {
+  play(() => {
+    simulate(only: [], () => {
+      Cast { office, admin, maxine, nadir_id, ann, .. } = nadirs_march()
+      office.book(ann, 11)
+      office.set_disabled(nadir_id, true)
+      replies = tasks.map_index(3, i => {
+        if i < 2 {
+          return [maxine, admin][i].post_call(Server.times.take_on(nadir_id))
+        }
+
+        admin.post_call(Server.people.set_disabled(nadir_id, false))
+      })
+
+      has_won = replies[..2].map(reply => reply.status() == 200)
+      winner = if has_won[0] { "maxine" } else if has_won[1] { "Admin" } else { "nadir" }
+      expect has_won.count(it => it) <= 1 and office.accountants().all(it => it == winner)
+      expect headlines(ann).count(it => it.contains("is now with")) == has_won.count(it => it)
+    })
+  })
+}
+
+test "through crashes and lost replies, they pass once, and their client is told and mailed" {
+  play(() => {
+    Cast { office, maxine, nadir_id, ann, .. } = nadirs_march()
+    office.book(ann, 11)
+    office.set_disabled(nadir_id, true)
+    (since, same_call) = (checkpoint(), maxine.with_header("idempotency-key", "take on"))
+    _ = simulate(() => same_call.post_call(Server.times.take_on(nadir_id)))
+    expect same_call.send(Server.times.take_on(nadir_id)).count == 3
+    wait(30m)
+
+    news = "Your appointment on Thu Mar 11, 2027 at 9:00 AM is now with maxine"
+    expect office.accountants() == ["maxine", "maxine", "maxine"]
+    expect headlines(ann).count(it => it == news) == 1
+    expect mailed_headlines(since, "ann").has(news)
   })
 }

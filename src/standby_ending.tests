@@ -1,4 +1,4 @@
-// What ends a request, and what doesn't. No time here ever suits one.
+// What ends a request to stand by, and what doesn't. No time here ever suits one.
 import server/scenarios { kill, start, wait }
 import ./appointment
 import ./desk
