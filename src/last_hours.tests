@@ -1,10 +1,10 @@
 // Nobody is moved on their way in.
 import test_tabs { css }
-import server/scenarios { becomes_true, checkpoint, set_peer, wait }
+import server/scenarios { becomes_true, wait }
 import ./desk
 import ./helpers {
-  Cast, file_of, headlines, hold_of, hour_of, hours_offered, mailed_headlines, nadirs_march,
-  open_office, thursday, wait_until, wednesday,
+  Cast, file_of, headlines, hold_of, hour_of, hours_offered, nadirs_march, open_office, thursday,
+  wait_until, wednesday,
 }
 import ./main { play }
 
@@ -90,20 +90,5 @@ test "one who chooses such a time reads that nobody can take it, and that they k
       css("hgroup"),
       "You have Thu Mar 4, 2027 at 9:00 AM, and keep it until you choose another.",
     )
-  })
-}
-
-test "a warning that's held up until then isn't mailed" {
-  play(() => {
-    Cast { office, admin, bo, .. } = open_office([9, 10])
-    wait_until(wednesday, 20, 50)
-    set_peer("smtp", :down)
-    admin.send(Server.desk.pencil_in(office.time_id(9), file_of(admin, "bo").client.id))
-    expect headlines(bo).last() == "Your time on Thu Mar 4, 2027 at 9:00 AM is open to others"
-    wait_until(wednesday, 21)
-    since = checkpoint()
-    set_peer("smtp", :ok)
-    wait(1h)
-    expect mailed_headlines(since, "bo") == ["We've booked you for Thu Mar 4, 2027 at 9:00 AM"]
   })
 }

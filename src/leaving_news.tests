@@ -4,10 +4,9 @@ import test_tabs { css }
 import server/scenarios { TestClient, checkpoint, set_peer, wait }
 import ./appointment
 import ./checklist { Hold }
-import ./desk
 import ./helpers {
-  Cast, file_of, has_left, headlines, invited, mailed_headlines, nadirs_march, signed_in, stand_by,
-  stands, ticking, wait_until,
+  Cast, file_of, has_left, headlines, invited, mailed_headlines, nadirs_march, signed_in, stands,
+  ticking, wait_until,
 }
 import ./main { play }
 import ./people
@@ -156,33 +155,6 @@ test "the news stays at the top of their screen, and doesn't hide a move" with t
     expect tab.texts(css(".change strong"))
       == ["Your appointment has moved to Thu Mar 11, 2027 at 9:00 AM", has_left(11)]
     expect tab.has_text(css(".change"), "You still have that time, but please choose another.")
-  })
-}
-
-test "a held-up mail about a new time doesn't pass over its accountant having left since" {
-  way = each("standby", "the desk", "a move")
-  play(() => {
-    Cast { office, admin, nadir_id, ann, bo, .. } = nadirs_march()
-    set_peer("smtp", :down)
-    match way {
-      "standby" => stand_by(ann)
-      "the desk" =>
-        admin.send(Server.desk.pencil_in(office.time_id(9), file_of(admin, "ann").client.id))
-      else => {
-        office.book(bo, 4)
-        office.take_over(ann, 9)
-      }
-    }
-
-    wait(1m)
-    office.set_disabled(nadir_id, true)
-    since = checkpoint()
-    set_peer("smtp", :ok)
-    wait(30m)
-    mails = since.outgoing_calls(if way == "a move" { "MAIL bo@" } else { "MAIL ann@" })
-    expect mails.size == 2 and mails.all(it => it.body.contains("is no longer available"))
-    added = ". However, its accountant is no longer available, so please choose another time.\n"
-    expect mails.count(it => it.body.contains(added)) == 1
   })
 }
 

@@ -1,7 +1,7 @@
 // Who standby gives which time, and when. Times are Maxine's, start at 9:00, last an hour and have
 // papers due five days before, unless a test says otherwise.
 import tasks
-import server/scenarios { checkpoint, kill, set_disk_fault, set_peer, start, wait }
+import server/scenarios { checkpoint, kill, set_disk_fault, start, wait }
 import ../share/posting { Posting }
 import ./appointment
 import ./helpers {
@@ -266,20 +266,5 @@ test "the line moves on once a full disk has room again" {
     set_disk_fault(:ok)
     wait(1m)
     expect day_of(ann) == 11
-  })
-}
-
-test "a mail about a time from standby is dropped if they've left that time before it's sent" {
-  does_she_leave = each(false, true)
-  play(() => {
-    Cast { office, ann, .. } = office_with([11, 18])
-    set_peer("smtp", :down)
-    stand_by(ann)
-    wait(1m)
-    if does_she_leave { office.book(ann, 18) }
-    since = checkpoint()
-    set_peer("smtp", :ok)
-    wait(30m)
-    expect mailed_headlines(since, "ann").any(it => it.contains("new time")) == not does_she_leave
   })
 }

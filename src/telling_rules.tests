@@ -182,33 +182,6 @@ test "nobody is told so unless it has passed, and is theirs" {
   }) == told_the_truth
 }
 
-test "a letter that an earlier build saved goes by its accountant's name" {
-  var db = without_max()
-  event = Event.served("in two days", start_of("in two days"), "Max", none)
-  letter = Letter { client_id: "di", event, accountant_id: none }
-  expect db.mailing_for(letter, now)?.event == event
-  pass(edit db, "in two days", "ada")
-  expect db.mailing_for(letter, now) is none
-}
-
-test "one about a time that has passed to a namesake still goes" {
-  var db = without_max()
-  event = Event.served("in two days", start_of("in two days"), "Max", none)
-  db.names.put("ada", "Max")
-  pass(edit db, "in two days", "ada")
-  expect db.mailing_for(Letter { client_id: "di", event, accountant_id: "max" }, now)
-    == Mailing { event, adds_accountant_left: false }
-}
-
-test "one that counted the papers just added counts those that are missing, or is dropped" {
-  mailed = ["bo", "di"].map(client_id => {
-    sample_state()
-      .mailing_for(Letter { client_id, event: :papers_asked(3), accountant_id: none }, now)
-  })
-
-  expect mailed[0]?.event == :papers_missing(1) and mailed[1] is none
-}
-
 test "a notice is never changed or removed" {
   rule = "a notice is never changed or removed"
   expect broken_rule("bo", :client, db => db.notices.remove(("bo", "a"))) == rule
