@@ -1,5 +1,5 @@
-// All that the scenes share. No test is here, and no other file has a helper for others to use,
-// apart from `play` in main.tests. A scene starts just after 09:00 UTC on Monday, March 1, 2027.
+// All that the scenes share, apart from `play` in main.tests. No test is here. A scene starts just
+// after 09:00 UTC on Monday, March 1, 2027.
 import calls { Edit, ExportCall }
 import test_tabs { BrowserTab }
 import time
@@ -369,11 +369,3 @@ pub fn nadirs_march() -> Cast {
 pub fn Office.accountants(self) -> List<Text> {
   [4, 11, 18].map(day => @entry(9, day: day).time.accountant)
 }
-
-// ## What a client is told of a Thursday's 9:00
-
-pub fn has_left(day: Int) -> Text {
-  "Your accountant for Thu Mar {day}, 2027 at 9:00 AM is no longer available"
-}
-
-pub fn stands(day: Int) -> Text { "Your appointment on Thu Mar {day}, 2027 at 9:00 AM stands" }

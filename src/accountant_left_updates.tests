@@ -1,18 +1,28 @@
-// What a client and the desk are told when an accountant leaves, or comes back.
+// What a client is told when their accountant leaves, or comes back.
 import tasks
 import test_tabs { css }
-import server/scenarios { TestClient, checkpoint, set_peer, wait }
+import server/scenarios { TestClient, becomes_true, checkpoint, set_peer, wait }
 import ./appointment
 import ./checklist { Hold }
 import ./helpers {
-  Cast, file_of, has_left, headlines, invited, mailed_headlines, nadirs_march, signed_in, stands,
-  ticking, wait_until,
+  Cast, headlines, hour_at, invited, mailed_headlines, march, nadirs_march, open_office, own_time,
+  signed_in, ticking, wait_until,
 }
 import ./main { play }
 import ./people
 import ./times
 
 with scenarios
+
+fn has_left(day: Int) -> Text {
+  "Your accountant for Thu Mar {day}, 2027 at 9:00 AM is no longer available"
+}
+
+fn stands(day: Int) -> Text { "Your appointment on Thu Mar {day}, 2027 at 9:00 AM stands" }
+
+fn now_with(name: Str) -> Text {
+  "Your appointment on Thu Mar 11, 2027 at 9:00 AM is now with {name}"
+}
 
 // Bo holds March 4, Ann March 11 and Cy March 25.
 fn all_booked() -> Cast {
@@ -43,36 +53,6 @@ test "each of their clients is told and mailed once when they leave, and once wh
     }
 
     expect since.outgoing_calls("MAIL ann@")[0].body.contains("choose another")
-  })
-}
-
-test "meanwhile the desk reads that they've left, and not that a time is firm or open"
-    with test_tabs {
-  play(() => {
-    Cast { office, admin, nadir_id, .. } = all_booked()
-    left = "Accountant has left"
-    office.set_disabled(nadir_id, true)
-    for name in ["ann", "bo"] {
-      file = admin.open_tab("/clients/{file_of(admin, name).client.id}")
-      expect file.texts(css(".appointment .hold-badge")) == [left]
-      expect not file.screen().contains("Firm") and not file.screen().contains("to others")
-    }
-
-    tab = admin.open_tab("/clients?sort=name")
-    expect tab.texts(css("td .hold-badge")) == [left, left, "Firm"]
-    for day in ["04", "11"] {
-      tab.visit("/book?day=2027-03-{day}")
-      expect tab.texts(css(".entry .left, .entry .hold-badge")) == [left]
-      expect tab.texts(css(".tally dt"))[5..] == [left, "Free"]
-      expect tab.texts(css(".tally dd")) == ["0", "0", "0", "0", "0", "1", "0"]
-      tab.click(css(".entry"))
-      expect tab.texts(css("dialog .hold-badge")) == [left]
-      expect not tab.has_text(css("dialog"), "to others")
-    }
-
-    office.set_disabled(nadir_id, false)
-    tab.visit("/clients/{file_of(admin, "ann").client.id}")
-    expect tab.texts(css(".appointment .hold-badge")) == ["Firm"]
   })
 }
 
@@ -112,6 +92,63 @@ test "a client whose time has started is told nothing" {
     }
 
     expect headlines(ann) == told and mailed_headlines(since, "ann") == []
+  })
+}
+
+test "a client reads that their accountant has left, and isn't told that their time is open"
+    with test_tabs {
+  play(() => {
+    Cast { office, nadir, nadir_id, bo, .. } = open_office([9, 11])
+    _ = nadir.send(Server.times.post(hour_at(10)))
+    office.pencil(bo, 10)
+    (tab, told, since) = (bo.open_tab("/"), headlines(bo), checkpoint())
+    office.set_disabled(nadir_id, true)
+    expect becomes_true(5s, () => tab.is_visible("nadir is no longer available."))
+    expect tab.has_text(css(".outlook"), "Please choose another time.")
+    expect not tab.screen().lower_ascii().contains("open")
+    wait(1m)
+    var news: List<Text> = [
+      "Your accountant for Thu Mar 4, 2027 at 10:00 AM is no longer available",
+    ]
+    expect headlines(bo)[told.size..] == news and mailed_headlines(since, "bo") == news
+    expect tab.texts(css(".change strong")) == news
+
+    office.set_disabled(nadir_id, false)
+    expect becomes_true(5s, () => tab.is_visible("Open to others"))
+    news.push("Your appointment on Thu Mar 4, 2027 at 10:00 AM stands")
+    expect tab.texts(css(".change strong")) == news[1..]
+    expect not tab.has_text(css(".appointment"), "available")
+    wait(1m)
+    news.push("Your time on Thu Mar 4, 2027 at 10:00 AM is open to others")
+    expect headlines(bo)[told.size..] == news and mailed_headlines(since, "bo") == news
+  })
+}
+
+test "nor is one whose papers are in told that they're all set" with test_tabs {
+  play(() => {
+    Cast { office, admin, nadir, nadir_id, ann, .. } = open_office([9, 11])
+    _ = nadir.send(Server.times.post(hour_at(10)))
+    office.pencil(ann, 10)
+    admin.send(Server.people.set_role(nadir_id, :receptionist))
+    tab = ann.open_tab("/")
+    expect tab.is_visible("nadir is no longer available.")
+      and tab.is_visible("You need a new time.")
+    expect not tab.is_visible("Firm")
+    expect tab.texts(css(".hold-badge")) == ["Accountant unavailable"]
+  })
+}
+
+test "meanwhile a client is warned of when their papers are due, but not that their time has opened" {
+  play(() => {
+    Cast { office, nadir, nadir_id, bo, .. } = open_office([])
+    _ = nadir.send(Server.times.post(hour_at(9, day: 11)))
+    office.book(bo, 11)
+    office.set_disabled(nadir_id, true)
+    wait(1m)
+    (told, since) = (headlines(bo).size, checkpoint())
+    wait_until(7, 9)
+    expect headlines(bo)[told..] == ["Your papers are due Sat Mar 6, 2027 at 9:00 AM"]
+    expect mailed_headlines(since, "bo") == headlines(bo)[told..]
   })
 }
 
@@ -172,6 +209,82 @@ test "when two admins disable an accountant at once, through crashes, a client i
   })
 }
 
+// ## When they come back
+
+// Bo holds Nadir's March 11, which opens on March 6 at 9:00.
+fn bo_with_nadir() -> Cast {
+  cast = nadirs_march()
+  cast.office.book(cast.bo, 11)
+  cast
+}
+
+const bos_time_is_open = "Your time on Thu Mar 11, 2027 at 9:00 AM is open to others"
+const bos_papers_are_due = "Your papers are due Sat Mar 6, 2027 at 9:00 AM"
+
+test "a client whose time is open is warned at once, and gets no grace" {
+  is_demoted = each(false, true)
+  play(() => {
+    Cast { office, admin, nadir_id, ann, bo, .. } = bo_with_nadir()
+    wait_until(5, 10)
+    admin.send(
+      if is_demoted {
+        Server.people.set_role(nadir_id, :receptionist)
+      } else {
+        Server.people.set_disabled(nadir_id, true)
+      }
+    )
+
+    wait_until(7, 10)
+    (told, since) = (headlines(bo).size, checkpoint())
+    office.set_disabled(nadir_id, false)
+    admin.send(Server.people.set_role(nadir_id, :accountant))
+    expect headlines(bo)[told..] == [stands(11), bos_time_is_open]
+
+    // He's there already, so this brings nobody back.
+    admin.send(Server.people.set_role(nadir_id, :admin))
+    wait(5s)
+    expect headlines(bo)[told..] == [stands(11), bos_time_is_open]
+    expect mailed_headlines(since, "bo") == [stands(11), bos_time_is_open]
+    ann.send(office.taking(ann, 9, day: 11))
+    expect own_time(bo)?.starts.date == march(18)
+  })
+}
+
+test "so is one whose time is within two days of opening, but not if it can't open any more" {
+  (left, back, hour, warnings) = each<(Int, Int, Int, List<Text>)>(
+    (1, 2, 10, []),
+    (1, 4, 8, []),
+    (1, 5, 10, [bos_papers_are_due]),
+    (5, 10, 20, [bos_time_is_open]),
+    (5, 10, 22, []),
+  )
+  play(() => {
+    Cast { admin, nadir_id, bo, .. } = bo_with_nadir()
+    wait_until(left, 11)
+    admin.send(Server.people.set_disabled(nadir_id, true))
+    wait_until(back, hour)
+    (told, since) = (headlines(bo).size, checkpoint())
+    admin.send(Server.people.set_disabled(nadir_id, false))
+    wait(1m)
+    news = [stands(11)] + warnings
+    expect headlines(bo)[told..] == news and mailed_headlines(since, "bo") == news
+  })
+}
+
+test "one whose time is further off isn't warned until their usual reminder" {
+  play(() => {
+    Cast { admin, nadir_id, bo, .. } = bo_with_nadir()
+    told = headlines(bo).size
+    admin.send(Server.people.set_disabled(nadir_id, true))
+    wait_until(2, 10)
+    admin.send(Server.people.set_disabled(nadir_id, false))
+    wait_until(4, 8, minute: 59)
+    expect headlines(bo)[told..] == [has_left(11), stands(11)]
+    wait_until(4, 9, second: 5)
+    expect headlines(bo)[told + 2..] == [bos_papers_are_due]
+  })
+}
+
 // ## Whatever happens to their accountant
 
 type Accountant = nadir | maxine
@@ -229,10 +342,6 @@ test "a client is told just when their accountant changes, and isn't mailed what
     true_now: List<Text> = if is_there { [stands(11), now_with(with_whom)] } else { [has_left(11)] }
     expect mailed.all(it => true_now.has(it)) and mailed.any(it => it == latest)
   })
-}
-
-fn now_with(name: Str) -> Text {
-  "Your appointment on Thu Mar 11, 2027 at 9:00 AM is now with {name}"
 }
 
 // This goes by the accounts, as People shows them.

@@ -1,11 +1,11 @@
-// What becomes of the times of an accountant who leaves.
+// Who can have the times of an accountant who has left, and how staff see those times.
 import test_tabs { css }
-import server/scenarios { TestClient, becomes_true, checkpoint, kill, set_disk_fault, start, wait }
+import server/scenarios { TestClient, kill, set_disk_fault, start }
 import ./appointment
 import ./desk
 import ./helpers {
-  Cast, file_of, give_up, has_left, headlines, hour_at, hour_of, hours_offered, is_marked_left,
-  mailed_headlines, march, nadirs_march, open_office, own_time, stands, thursday, wait_until,
+  Cast, file_of, give_up, hour_at, hour_of, hours_offered, is_marked_left, nadirs_march,
+  open_office, own_time, thursday, wait_until,
 }
 import ./main { play }
 import ./people
@@ -62,6 +62,19 @@ test "a client keeps such a time, and nobody can take it or be moved into it" {
     expect office.take_over(ann, 9) fails e and e.message.contains("no later one")
   })
 }
+
+test "the server still starts, and offers the right times, when its disk is full" {
+  play(() => {
+    Cast { admin, nadir_id, ann, .. } = shared_morning()
+    admin.send(Server.people.set_disabled(nadir_id, true))
+    kill()
+    set_disk_fault(:full)
+    start([])
+    expect hours_offered(ann) == [9, 11]
+  })
+}
+
+// ## What staff see
 
 test "the book marks those times, free or held, and the desk can clear them away" with test_tabs {
   play(() => {
@@ -120,145 +133,34 @@ test "it doesn't mark a time that has started" {
   })
 }
 
-test "the server still starts, and offers the right times, when its disk is full" {
-  play(() => {
-    Cast { admin, nadir_id, ann, .. } = shared_morning()
-    admin.send(Server.people.set_disabled(nadir_id, true))
-    kill()
-    set_disk_fault(:full)
-    start([])
-    expect hours_offered(ann) == [9, 11]
-  })
-}
-
-test "a client reads that their accountant has left, and isn't told that their time is open"
+test "the desk reads that an accountant has left, and not that a time is firm or open"
     with test_tabs {
   play(() => {
-    Cast { office, nadir_id, bo, .. } = shared_morning()
-    office.pencil(bo, 10)
-    (tab, told, since) = (bo.open_tab("/"), headlines(bo), checkpoint())
+    Cast { office, admin, nadir_id, ann, bo, cy, .. } = nadirs_march()
+    for (client, day) in [(bo, 4), (ann, 11), (cy, 25)] { office.book(client, day) }
+    left = "Accountant has left"
     office.set_disabled(nadir_id, true)
-    expect becomes_true(5s, () => tab.is_visible("nadir is no longer available."))
-    expect tab.has_text(css(".outlook"), "Please choose another time.")
-    expect not tab.screen().lower_ascii().contains("open")
-    wait(1m)
-    var news: List<Text> = [
-      "Your accountant for Thu Mar 4, 2027 at 10:00 AM is no longer available",
-    ]
-    expect headlines(bo)[told.size..] == news and mailed_headlines(since, "bo") == news
-    expect tab.texts(css(".change strong")) == news
+    for name in ["ann", "bo"] {
+      file = admin.open_tab("/clients/{file_of(admin, name).client.id}")
+      expect file.texts(css(".appointment .hold-badge")) == [left]
+      expect not file.screen().contains("Firm") and not file.screen().contains("to others")
+    }
+
+    tab = admin.open_tab("/clients?sort=name")
+    expect tab.texts(css("td .hold-badge")) == [left, left, "Firm"]
+    for day in ["04", "11"] {
+      tab.visit("/book?day=2027-03-{day}")
+      expect tab.texts(css(".entry .left, .entry .hold-badge")) == [left]
+      expect tab.texts(css(".tally dt"))[5..] == [left, "Free"]
+      expect tab.texts(css(".tally dd")) == ["0", "0", "0", "0", "0", "1", "0"]
+      tab.click(css(".entry"))
+      expect tab.texts(css("dialog .hold-badge")) == [left]
+      expect not tab.has_text(css("dialog"), "to others")
+    }
 
     office.set_disabled(nadir_id, false)
-    expect becomes_true(5s, () => tab.is_visible("Open to others"))
-    news.push("Your appointment on Thu Mar 4, 2027 at 10:00 AM stands")
-    expect tab.texts(css(".change strong")) == news[1..]
-    expect not tab.has_text(css(".appointment"), "available")
-    wait(1m)
-    news.push("Your time on Thu Mar 4, 2027 at 10:00 AM is open to others")
-    expect headlines(bo)[told.size..] == news and mailed_headlines(since, "bo") == news
-  })
-}
-
-test "nor is one whose papers are in told that they're all set" with test_tabs {
-  play(() => {
-    Cast { office, admin, nadir_id, ann, .. } = shared_morning()
-    office.pencil(ann, 10)
-    admin.send(Server.people.set_role(nadir_id, :receptionist))
-    tab = ann.open_tab("/")
-    expect tab.is_visible("nadir is no longer available.")
-      and tab.is_visible("You need a new time.")
-    expect not tab.is_visible("Firm")
-    expect tab.texts(css(".hold-badge")) == ["Accountant unavailable"]
-  })
-}
-
-test "meanwhile a client is warned of when their papers are due, but not that their time has opened" {
-  play(() => {
-    Cast { office, nadir, nadir_id, bo, .. } = open_office([])
-    _ = nadir.send(Server.times.post(hour_at(9, day: 11)))
-    office.book(bo, 11)
-    office.set_disabled(nadir_id, true)
-    wait(1m)
-    (told, since) = (headlines(bo).size, checkpoint())
-    wait_until(7, 9)
-    expect headlines(bo)[told..] == ["Your papers are due Sat Mar 6, 2027 at 9:00 AM"]
-    expect mailed_headlines(since, "bo") == headlines(bo)[told..]
-  })
-}
-
-// ## When they come back
-
-// Bo holds Nadir's March 11, which opens on March 6 at 9:00.
-fn bo_with_nadir() -> Cast {
-  cast = nadirs_march()
-  cast.office.book(cast.bo, 11)
-  cast
-}
-
-const bos_time_is_open = "Your time on Thu Mar 11, 2027 at 9:00 AM is open to others"
-const bos_papers_are_due = "Your papers are due Sat Mar 6, 2027 at 9:00 AM"
-
-test "a client whose time is open is warned at once, and gets no grace" {
-  is_demoted = each(false, true)
-  play(() => {
-    Cast { office, admin, nadir_id, ann, bo, .. } = bo_with_nadir()
-    wait_until(5, 10)
-    admin.send(
-      if is_demoted {
-        Server.people.set_role(nadir_id, :receptionist)
-      } else {
-        Server.people.set_disabled(nadir_id, true)
-      }
-    )
-
-    wait_until(7, 10)
-    (told, since) = (headlines(bo).size, checkpoint())
-    office.set_disabled(nadir_id, false)
-    admin.send(Server.people.set_role(nadir_id, :accountant))
-    expect headlines(bo)[told..] == [stands(11), bos_time_is_open]
-
-    // He's there already, so this brings nobody back.
-    admin.send(Server.people.set_role(nadir_id, :admin))
-    wait(5s)
-    expect headlines(bo)[told..] == [stands(11), bos_time_is_open]
-    expect mailed_headlines(since, "bo") == [stands(11), bos_time_is_open]
-    ann.send(office.taking(ann, 9, day: 11))
-    expect own_time(bo)?.starts.date == march(18)
-  })
-}
-
-test "so is one whose time is within two days of opening, but not if it can't open any more" {
-  (left, back, hour, warnings) = each<(Int, Int, Int, List<Text>)>(
-    (1, 2, 10, []),
-    (1, 4, 8, []),
-    (1, 5, 10, [bos_papers_are_due]),
-    (5, 10, 20, [bos_time_is_open]),
-    (5, 10, 22, []),
-  )
-  play(() => {
-    Cast { admin, nadir_id, bo, .. } = bo_with_nadir()
-    wait_until(left, 11)
-    admin.send(Server.people.set_disabled(nadir_id, true))
-    wait_until(back, hour)
-    (told, since) = (headlines(bo).size, checkpoint())
-    admin.send(Server.people.set_disabled(nadir_id, false))
-    wait(1m)
-    news = [stands(11)] + warnings
-    expect headlines(bo)[told..] == news and mailed_headlines(since, "bo") == news
-  })
-}
-
-test "one whose time is further off isn't warned until their usual reminder" {
-  play(() => {
-    Cast { admin, nadir_id, bo, .. } = bo_with_nadir()
-    told = headlines(bo).size
-    admin.send(Server.people.set_disabled(nadir_id, true))
-    wait_until(2, 10)
-    admin.send(Server.people.set_disabled(nadir_id, false))
-    wait_until(4, 8, minute: 59)
-    expect headlines(bo)[told..] == [has_left(11), stands(11)]
-    wait_until(4, 9, second: 5)
-    expect headlines(bo)[told + 2..] == [bos_papers_are_due]
+    tab.visit("/clients/{file_of(admin, "ann").client.id}")
+    expect tab.texts(css(".appointment .hold-badge")) == ["Firm"]
   })
 }
 
