@@ -68,12 +68,12 @@ fn holder(
   }
 
   id = try db.client_at(staff, slot_id)
-  user = User.of_staff(staff)
+  holding = db.holding_of(User.of_staff(staff), id, slot, now)
   Holder {
     id,
     name: db.name_of(staff, id),
-    status: HoldStatus(db.holding_of(user, id, slot, now), clock),
-    progress: checklist.progress(db.papers_of(user, id)),
+    status: HoldStatus(holding, clock),
+    progress: holding.progress,
   }
 }
 

@@ -1,7 +1,8 @@
 // How surely a client has their time. Taking a time, the warnings and every screen go by this.
 part of state
 
-pub data Holding { hold: Hold, opening: Opening }
+// A hold, with what it rests on. The book shows all three for each time, from one read of a list.
+pub data Holding { hold: Hold, opening: Opening, progress: Progress }
 
 // `slot` is the time that this client holds.
 fn State.holding_for(self, client_id: Str, slot: Slot, now: Moment) -> Holding {
@@ -9,11 +10,9 @@ fn State.holding_for(self, client_id: Str, slot: Slot, now: Moment) -> Holding {
   claim result.opening.from == @opens_at(client_id, slot)
     and result.opening.until == slot.starts_at - 12h
 
-  opening = @opening_for(client_id, slot)
-  Holding {
-    hold: checklist.hold(@standing_of(client_id), opening, @is_withheld(slot), now),
-    opening,
-  }
+  (papers, opening) = (@saved_papers(client_id), @opening_for(client_id, slot))
+  hold = checklist.hold(checklist.standing(papers), opening, @is_withheld(slot), now)
+  Holding { hold, opening, progress: checklist.progress(papers) }
 }
 
 fn State.standing_of(self, client_id: Str) -> Standing {

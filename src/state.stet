@@ -30,7 +30,7 @@ import server/private_rows { Private }
 import server/saved_state { Tx }
 import server/store
 import ../share/posting { max_minutes }
-import ./checklist { Hold, Opening, Paper, Standing }
+import ./checklist { Hold, Opening, Paper, Progress, Standing }
 import ./office_clock { OfficeClock, When }
 import ./request { Request }
 import ./roles { Role }
