@@ -57,12 +57,12 @@ An accountant has left if they're disabled, or are neither an accountant nor an 
 ### Posting times
 - A time lasts from 10 minutes to eight hours. Its papers are due from 1 to 60 days before, as the accountant chooses, at the same hour on the office's clock.
 - Up to 1,000 times are posted at once, over at most a year and no more than two years ahead. Any that has passed, or would overlap one of the accountant's own, is skipped.
-- Times are shown with their year, on the office's clock, wherever the reader is. Its time zone has to be set before any time is posted, and can't change while there are times to come. After a change, past times are shown on the new clock.
+- Times are shown with their year, on the office's clock, wherever the reader is. If its time zone changes, past times are shown on the new clock.
 
 ### Lists of papers
-- A client with no list is neither ready nor late, so they can't take anyone's time.
-- Asking again for a paper that's on a list does nothing, and it keeps its tick.
-- A comma or a semicolon ends a paper's name as it's typed, unless the name is in double quotes.
+- A client with no list is neither ready nor late. They can't take anyone's time.
+- A paper that's asked for again keeps its tick.
+- A comma or a semicolon ends a paper's name as it's typed, unless the name is in double quotes, which stay in the name.
 
 ### Choosing a time
 - A client may choose a free time of any length, until it starts. Each time that they're offered shows its length.
@@ -70,18 +70,19 @@ An accountant has left if they're disabled, or are neither an accountant nor an 
 - A client who confirms a time is refused, and asked to look again, if they were promised that it would be firm and their list is no longer complete, or if it has passed to another accountant. A new name isn't another accountant, and a list that has become complete is no reason to refuse.
 - A client who chooses the time that they already have hasn't left it, so they keep their grace and their request to stand by.
 - A ready client who takes an earlier time frees their own, and the client whom they displace may be moved to it.
-- There's no limit on how often a client takes a time or is moved, and nobody is moved back.
+- There's no limit on how often a client takes a time or is moved.
 - "Choose a time" says if a client's own time is open, when it opens, and that standby may replace it.
 - An open time's client sees until when it's open. Once it can't open any more, their screen and the book say that it can't be taken, and still show that papers are missing. It isn't called firm.
+- No screen shows which of the staff booked a client or called them off.
 - The staff's list of clients gives and sorts by the date that papers are due, and not by the end of a grace.
 
 ### Updates and mail
-- A client is told when their list grows, becomes complete or stops being complete, even by being cleared, but not of each tick.
-- When a list grows, its update gives the number of papers that are missing in all, and its mail the number that are missing as it's sent. The mail is dropped if none is. Older updates that read "Your accountant needs…" count just the papers that were added.
+- A client isn't told of each tick. They're told when a complete list is cleared.
+- A mail that counts the missing papers is dropped if none is missing as it's sent. Older updates that read "Your accountant needs…" count just the papers that were added.
 - A client with papers missing is reminded two days before their time opens to others, and when it does. Choosing such a time themselves brings no warning at once.
 - Every move has the same reason given: papers were still missing while the time was open to others.
 - A change to a client's time stays at the top of their screen until they dismiss it or change their time themselves, and staff can see whether they have. An accountant who is new, has left or is back is such a change, and doesn't hide a new time that they haven't dismissed.
-- Each update is also mailed to its client, unless their account is disabled. A mail is tried for three days, and never names a paper.
+- A mail is tried for three days, and never names a paper.
 - A held-up mail that says whom a time is with is dropped if the time has passed to someone of another name. If that accountant has left, one that says that it's been taken on or that it stands is dropped too, but one that gives a new time still goes, and says that they've left.
 
 ### An accountant who has left
@@ -100,4 +101,4 @@ An accountant has left if they're disabled, or are neither an accountant nor an 
 ### Accounts
 - Whether an invitation is for the same person goes by the name, ignoring capitals and the spaces around it. Capitals in the address are ignored too. The same name gets a new link and keeps its first spelling, and a refusal says whose address it is.
 - An invitation can't be withdrawn once its client has a list, or a time in the book, even a past one.
-- An accountant who becomes a client keeps their name on the times that are still theirs, and can still change it. Other clients aren't told that they're a client.
+- An accountant who becomes a client can still change the name that's shown on their times. Other clients aren't told that they're a client.
